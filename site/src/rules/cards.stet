@@ -1,0 +1,46 @@
+// A hive card has every entry that mentions one colony, so that a question about that colony
+// doesn't have to read the whole season.
+import ./records { ColonyId, Day, Entry }
+
+pub data Card { colony: ColonyId, entries: List<Entry> }
+
+pub spec fn are_cards_of(cards: [Card], entries: [Entry]) -> Bool {
+  every colony in 0..cards.size {
+    cards[colony].colony == colony
+      and cards[colony].entries == entries.filter(entry => entry.mentions(colony))
+  }
+}
+
+pub fn deal(entries: [Entry], colony_count: Size) -> List<Card> {
+  claim result.size == colony_count and are_cards_of(result, entries)
+
+  var cards = List.filled_by(colony_count, colony => Card { colony, entries: [] })
+  for entry in entries {
+    cards[entry.colony].entries.push(entry)
+    if entry.source() is some(from) and from != entry.colony { cards[from].entries.push(entry) }
+  }
+
+  cards
+}
+
+pub fn starts(entry: Entry, colony: ColonyId) -> Bool {
+  entry.colony == colony and entry.event is :stocked | :link(:split, _)
+}
+
+pub fn ends(entry: Entry, colony: ColonyId) -> Bool {
+  match entry.event {
+    :died => entry.colony == colony
+    :link(:merge, from) => from == colony
+    else => false
+  }
+}
+
+pub fn Card.start(self) -> Entry? { @entries.first_where(entry => starts(entry, @colony)) }
+
+pub fn Card.end(self) -> Entry? { @entries.first_where(entry => ends(entry, @colony)) }
+
+// A colony is alive on its first day and on its last, which is when a merge takes from it.
+pub fn Card.is_alive(self, day: Day) -> Bool {
+  @entries.any(entry => starts(entry, @colony) and entry.day <= day)
+    and not @entries.any(entry => ends(entry, @colony) and entry.day < day)
+}

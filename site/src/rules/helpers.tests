@@ -1,0 +1,22 @@
+import ./records { Calendar, Colony, ColonyId, Day, Entry, Event, LinkKind, Pallet, Records, Yard }
+import ./season { Season }
+
+pub fn entry(colony: ColonyId, day: Day, event: Event) -> Entry { Entry { colony, day, event } }
+
+pub fn link(kind: LinkKind, from: ColonyId, to: ColonyId, day: Day) -> Entry {
+  entry(to, day, :link(kind, from))
+}
+
+// Days 0 to 99. Home has colonies 0 to 3, and Ridge has 4 to 7 and a pallet of empty stands, 8 to
+// 11. Each colony's tag is its id plus 100.
+pub fn outfit(entries: [Entry] = []) -> Season {
+  var all = List.filled_by(8, colony => entry(colony, 0, :stocked))
+  all.extend(entries)
+  Season(Records {
+    calendar: Calendar { first: 0, last: 99 },
+    yards: [Yard { name: "Home" }, Yard { name: "Ridge" }],
+    pallets: [Pallet { yard: 0 }, Pallet { yard: 1 }, Pallet { yard: 1 }],
+    colonies: List.filled_by(12, id => Colony { tag: "{100 + id}", pallet: id / 4 }),
+    entries: all,
+  })
+}

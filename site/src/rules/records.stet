@@ -1,0 +1,61 @@
+// What a beekeeper writes down: where each hive stands, and a dated entry for all that happens to
+// it. Lifespans, queens and traces are all worked out from these, and are never stored.
+import time
+
+// Each of these is a position in its list in Records.
+pub type YardId = Size
+pub type PalletId = Size
+pub type ColonyId = Size
+
+// A day, counted from January 1, 1970.
+pub type Day = time.DayNumber
+
+// Two years is more than any season, and keeps the diagram to a size that can be drawn.
+pub const longest_season = 731
+
+pub data Calendar { first: Day, last: Day } where first < last and last - first < longest_season
+
+pub fn Calendar.day_count(self) -> Int { Int(@last) - @first + 1 }
+
+pub fn Calendar.has(self, day: Int) -> Bool { @first <= day <= @last }
+
+pub data Yard { name: Text }
+pub data Pallet { yard: YardId }
+
+// A numbered stand on a pallet. It's empty until it's stocked or a split is put on it.
+pub data Colony { tag: Text, pallet: PalletId }
+
+pub table LinkKind | label: Str       | moves_comb: Bool {
+  split            | "Split"          | true
+  merge            | "Merge"          | true
+  daughter         | "Daughter queen" | false
+  brood            | "Borrowed brood" | true
+}
+
+pub type Event =
+  | stocked  // It was overwintered, bought or caught, so it has no ancestry in these records.
+  | died
+  | bought_queen
+  | superseded  // It replaced its queen with her own daughter.
+  | link(kind: LinkKind, from: ColonyId)
+  | foulbrood(since: Day?)  // Its comb is suspect from that day, or else for all of its life.
+  | bad_temper
+  | found_clean
+
+// A link is entered under the colony that receives the comb or the queen.
+pub data Entry { colony: ColonyId, day: Day, event: Event }
+
+// The colony that a link takes from.
+pub fn Entry.source(self) -> ColonyId? {
+  if @event is :link(_, from) { from } else { none }
+}
+
+pub fn Entry.mentions(self, colony: ColonyId) -> Bool { @colony == colony or @source() == colony }
+
+pub data Records {
+  calendar: Calendar,
+  yards: List<Yard> = [],
+  pallets: List<Pallet> = [],
+  colonies: List<Colony> = [],
+  entries: List<Entry> = [],
+}

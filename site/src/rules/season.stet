@@ -1,0 +1,101 @@
+// A Season is a set of records that keeps the rules. Only this file can make or change one.
+import ./cards { Card, are_cards_of, deal, ends, starts }
+import ./records { ColonyId, Day, Entry, Records }
+
+pub type Refusal =
+  | not_alive(colony: ColonyId, day: Day)
+  | links_to_itself(colony: ColonyId)
+  | starts_twice(colony: ColonyId)
+  | ends_twice(colony: ColonyId)
+  | entered_twice(entry: Entry)
+  | suspect_after_found
+  | outside_calendar
+  | unknown_place
+
+// The colony was stocked or made as a split by that day, and hadn't died or been merged before it.
+pub spec fn was_alive(entries: [Entry], colony: ColonyId, day: Day) -> Bool {
+  has_begun = any entry in entries {
+    entry.day <= day and entry.colony == colony and entry.event is :stocked | :link(:split, _)
+  }
+
+  has_gone = any entry in entries {
+    entry.day < day
+      and ((entry.colony == colony and entry.event == :died)
+        or entry.event == :link(:merge, colony))
+  }
+
+  has_begun and not has_gone
+}
+
+pub type Season { pub readonly records: Records, pub readonly cards: List<Card> }
+  claim @cards.size == @records.colonies.size and are_cards_of(@cards, @records.entries)
+  // No link takes from a colony that wasn't alive that day.
+  claim every entry in @records.entries {
+    if entry.event is :link(_, from) { was_alive(@records.entries, from, entry.day) }
+  }
+
+pub fn Season.new(take records: Records) -> Season {
+  claim if succeeds { result.records == old records }
+
+  if not knows_every_place(records) { fail Refusal.unknown_place }
+  dealt = deal(records.entries, records.colonies.size)
+  for entry in records.entries {
+    check_dates(records, entry)
+    check_repeats(dealt, entry)
+  }
+
+  for entry in records.entries { check_lives(dealt, entry) }
+  Season { records, cards: dealt }
+}
+
+// Takes some entries out and puts others in, all at once or not at all.
+pub fn Season.revise(edit self, removed: [Entry] = [], added: [Entry] = []) {
+  claim if fails { identical(self, old self) }
+  claim if succeeds {
+    @records.entries == (old @records.entries).filter(entry => not removed.has(entry)) + added
+  }
+
+  var entries = @records.entries.filter(entry => not removed.has(entry))
+  entries.extend(added)
+  self = Season(Records { ..@records, entries })
+}
+
+fn knows_every_place(records: Records) -> Bool {
+  count = records.colonies.size
+  records.pallets.all(pallet => pallet.yard < records.yards.size)
+    and records.colonies.all(colony => colony.pallet < records.pallets.size)
+    and records.entries.all(entry => max(entry.colony, entry.source() else 0) < count)
+}
+
+fn check_dates(records: Records, entry: Entry) {
+  if not records.calendar.has(entry.day) { fail Refusal.outside_calendar }
+  :foulbrood(some(since)) = entry.event else return
+  if not records.calendar.has(since) { fail Refusal.outside_calendar }
+  if since > entry.day { fail Refusal.suspect_after_found }
+}
+
+fn check_repeats(dealt: [Card], entry: Entry) {
+  colony = entry.colony
+  own = dealt[colony].entries
+  if entry.source() == colony { fail Refusal.links_to_itself(colony) }
+  if own.count(other => other == entry) > 1 { fail Refusal.entered_twice(entry) }
+  if own.count(other => starts(other, colony)) > 1 { fail Refusal.starts_twice(colony) }
+
+  // A merge ends the colony that it takes from.
+  ended = entry.source() else colony
+  if dealt[ended].entries.count(other => ends(other, ended)) > 1 { fail Refusal.ends_twice(ended) }
+}
+
+fn check_lives(dealt: [Card], entry: Entry) {
+  if entry.source() is some(from) and not dealt[from].is_alive(entry.day) {
+    fail Refusal.not_alive(from, entry.day)
+  }
+
+  // Comb outlasts its bees, and foulbrood is often found by looking into a dead-out.
+  card = dealt[entry.colony]
+  is_about_comb = entry.event is :foulbrood(_) | :found_clean
+  has_comb = card.start() is some(start) and start.day <= entry.day
+  if not (card.is_alive(entry.day) or (is_about_comb and has_comb)) {
+    fail Refusal.not_alive(entry.colony, entry.day)
+  }
+}
