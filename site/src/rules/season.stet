@@ -1,9 +1,12 @@
 // A Season is a set of records that keeps the rules. Only this file can make or change one.
 import ./cards { Card, are_cards_of, deal, ends, starts }
+import ./queens { Queen, has_circle, is_own_ancestor, requeens }
 import ./records { ColonyId, Day, Entry, Records }
 
 pub type Refusal =
   | not_alive(colony: ColonyId, day: Day)
+  | own_ancestor
+  | requeened_twice(colony: ColonyId, day: Day)
   | links_to_itself(colony: ColonyId)
   | starts_twice(colony: ColonyId)
   | ends_twice(colony: ColonyId)
@@ -33,18 +36,21 @@ pub type Season { pub readonly records: Records, pub readonly cards: List<Card> 
   claim every entry in @records.entries {
     if entry.event is :link(_, from) { was_alive(@records.entries, from, entry.day) }
   }
+  // No queen is her own ancestor.
+  claim every queen: Queen { not is_own_ancestor(@cards, queen) }
 
 pub fn Season.new(take records: Records) -> Season {
   claim if succeeds { result.records == old records }
 
   if not knows_every_place(records) { fail Refusal.unknown_place }
   dealt = deal(records.entries, records.colonies.size)
+  if has_circle(dealt) { fail Refusal.own_ancestor }
   for entry in records.entries {
     check_dates(records, entry)
+    check_lives(dealt, entry)
     check_repeats(dealt, entry)
   }
 
-  for entry in records.entries { check_lives(dealt, entry) }
   Season { records, cards: dealt }
 }
 
@@ -57,7 +63,8 @@ pub fn Season.revise(edit self, removed: [Entry] = [], added: [Entry] = []) {
 
   var entries = @records.entries.filter(entry => not removed.has(entry))
   entries.extend(added)
-  self = Season(Records { ..@records, entries })
+  revised = Season(Records { ..copy @records, entries })
+  self = revised
 }
 
 fn knows_every_place(records: Records) -> Bool {
@@ -80,6 +87,9 @@ fn check_repeats(dealt: [Card], entry: Entry) {
   if entry.source() == colony { fail Refusal.links_to_itself(colony) }
   if own.count(other => other == entry) > 1 { fail Refusal.entered_twice(entry) }
   if own.count(other => starts(other, colony)) > 1 { fail Refusal.starts_twice(colony) }
+  if own.count(other => other.day == entry.day and requeens(other, colony)) > 1 {
+    fail Refusal.requeened_twice(colony, entry.day)
+  }
 
   // A merge ends the colony that it takes from.
   ended = entry.source() else colony
