@@ -44,3 +44,16 @@ pub fn Card.is_alive(self, day: Day) -> Bool {
   @entries.any(entry => starts(entry, @colony) and entry.day <= day)
     and not @entries.any(entry => ends(entry, @colony) and entry.day < day)
 }
+
+// The colony in which this one's comb now stands, which is another if it was merged away. This is
+// none if the merges go round in a circle.
+pub fn holder(cards: [Card], colony: ColonyId) -> ColonyId? {
+  var at = colony
+  for _ in cards {
+    end = cards[at].end() else return at
+    if end.event == :died { return at }
+    at = end.colony
+  }
+
+  none
+}

@@ -1,5 +1,5 @@
 // A Season is a set of records that keeps the rules. Only this file can make or change one.
-import ./cards { Card, are_cards_of, deal, ends, starts }
+import ./cards { Card, are_cards_of, deal, ends, holder, starts }
 import ./queens { Queen, has_circle, is_own_ancestor, requeens }
 import ./records { ColonyId, Day, Entry, Records }
 
@@ -84,7 +84,10 @@ fn check_dates(records: Records, entry: Entry) {
 fn check_repeats(dealt: [Card], entry: Entry) {
   colony = entry.colony
   own = dealt[colony].entries
-  if entry.source() == colony { fail Refusal.links_to_itself(colony) }
+  if entry.source() == colony or holder(dealt, colony) is none {
+    fail Refusal.links_to_itself(colony)
+  }
+
   if own.count(other => other == entry) > 1 { fail Refusal.entered_twice(entry) }
   if own.count(other => starts(other, colony)) > 1 { fail Refusal.starts_twice(colony) }
   if own.count(other => other.day == entry.day and requeens(other, colony)) > 1 {

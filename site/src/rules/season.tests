@@ -49,3 +49,4 @@ expect outfit([link(:brood, 0, 1, 5), link(:brood, 0, 1, 5)]) fails Refusal.ente
 expect outfit([link(:brood, 0, 1, 100)]) fails Refusal.outside_calendar
 expect outfit([link(:brood, 12, 1, 5)]) fails Refusal.unknown_place
 expect outfit([entry(0, 5, :foulbrood(6))]) fails Refusal.suspect_after_found
+expect outfit([link(:merge, 0, 1, 5), link(:merge, 1, 0, 5)]) fails Refusal.links_to_itself(0)

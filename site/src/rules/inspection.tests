@@ -1,0 +1,35 @@
+import ./helpers { entry, link, outfit }
+
+const found_in_0 = Finding { colony: 0, day: 50 }
+
+fn statuses(entries: [Entry]) -> List<(ColonyId, Status)> {
+  season = outfit([entry(0, 50, :foulbrood(none))] + entries)
+  outbreak(season, [found_in_0]).visits.map((colony, visit) => (colony, visit.status(season)))
+}
+
+test "the list has the receivers and the sources, and not comb that left too early" {
+  early = link(:split, 1, 8, 10)
+  entries = [early, link(:brood, 0, 1, 20), link(:brood, 1, 2, 30), link(:brood, 4, 0, 5)]
+  expect statuses(entries) == [(0, :infected), (1, :to_inspect), (2, :to_inspect), (4, :to_inspect)]
+  season = outfit(entries)
+  expect outbreak(season, [found_in_0]).cleared(season) == [early]
+}
+
+test "a source that was merged away is inspected where its comb stands now" {
+  entries = [link(:brood, 4, 0, 5), link(:merge, 4, 5, 60), link(:merge, 5, 6, 70)]
+  too_soon = entry(6, 69, :found_clean)
+  expect statuses(entries + [too_soon]) == [(0, :infected), (4, :merged_into(6)), (6, :to_inspect)]
+}
+
+test "an inspection counts only after the finding and the last suspect frames" {
+  (early, late) = (link(:brood, 0, 1, 20), link(:brood, 0, 1, 60))
+  looked = entry(1, 50, :found_clean)
+  expect statuses([early, entry(1, 49, :found_clean)])[1] == (1, :to_inspect)
+  expect statuses([early, looked])[1] == (1, :clean(looked))
+  expect statuses([early, looked, late])[1] == (1, :to_inspect)
+}
+
+test "a colony is suspect from the first frames that reached it by any route" {
+  season = outfit([link(:brood, 0, 2, 40), link(:brood, 0, 1, 10), link(:brood, 1, 2, 20)])
+  expect outbreak(season, [found_in_0]).visits.get(2)?.suspect_from(season) == 20
+}
