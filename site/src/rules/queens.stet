@@ -75,6 +75,12 @@ pub spec fn is_own_ancestor(hive_cards: [Card], queen: Queen) -> Bool {
 // circle.
 pub fn line_of(hive_cards: [Card], queen: Queen) -> List<Queen>? {
   claim if result is not none { not is_own_ancestor(hive_cards, queen) }
+  claim if result is some(found) {
+    every elder: Queen {
+      found.has(elder) == any back: Int { back >= 0 and ancestor(hive_cards, queen, back) == elder }
+    }
+  }
+
   claim if result is none {
     any elder: Queen { is_own_ancestor(hive_cards, elder) }
   }
@@ -86,6 +92,12 @@ pub fn line_of(hive_cards: [Card], queen: Queen) -> List<Queen>? {
 
     elder = mother(hive_cards, line[line.size - 1]) else {
       proof ended_line_is_no_circle(hive_cards, queen, line.size)
+      prove every back: Int {
+        if back >= line.size { ancestor(hive_cards, queen, back) is none }
+      } by {
+        stays_ended(hive_cards, queen, line.size, back)
+      }
+
       return line
     }
 
@@ -121,6 +133,13 @@ proof fn generations_add(hive_cards: [Card], queen: Queen, back: Int, elder: Que
   claim ancestor(hive_cards, queen, back + more) == ancestor(hive_cards, elder, more)
 
   if more > 0 { generations_add(hive_cards, queen, back, elder, more - 1) }
+}
+
+proof fn stays_ended(hive_cards: [Card], queen: Queen, end: Int, back: Int) {
+  require 0 <= end <= back and ancestor(hive_cards, queen, end) is none
+  claim ancestor(hive_cards, queen, back) is none
+
+  if back > end { stays_ended(hive_cards, queen, end, back - 1) }
 }
 
 proof fn circle_never_ends(hive_cards: [Card], queen: Queen, circle: Int, back: Int) {
