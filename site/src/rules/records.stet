@@ -59,3 +59,17 @@ pub data Records {
   colonies: List<Colony> = [],
   entries: List<Entry> = [],
 }
+
+pub fn Records.tag(self, colony: ColonyId) -> Str { @colonies[colony].tag }
+
+pub fn Records.yard_of(self, colony: ColonyId) -> YardId { @pallets[@colonies[colony].pallet].yard }
+
+pub fn Records.colony_ids(self) -> List<ColonyId> { List.filled_by(@colonies.size, id => id) }
+
+pub fn Records.stands_on(self, pallet: PalletId) -> List<ColonyId> {
+  @colony_ids().filter(colony => @colonies[colony].pallet == pallet)
+}
+
+pub fn Records.pallets_in(self, yard: YardId) -> List<PalletId> {
+  List.filled_by(@pallets.size, id => Size(id)).filter(pallet => @pallets[pallet].yard == yard)
+}

@@ -1,0 +1,32 @@
+// How the page speaks of dates, places and entries.
+import time
+import ./records { ColonyId, Day, Entry, PalletId, Records }
+
+const months: List<Text> = [
+  "Jan", "Feb", "Mar", "Apr", "May", "Jun", "Jul", "Aug", "Sep", "Oct", "Nov", "Dec",
+]
+
+pub fn month(day: Day) -> Text { months[time.Date.from_day_number(day).month - 1] }
+
+pub fn date(day: Day) -> Text { "{time.Date.from_day_number(day).day} {month(day)}" }
+
+pub fn pallet(id: PalletId) -> Text { "P{id + 1}" }
+
+pub fn entry(book: Records, it: Entry) -> Text {
+  to = book.tag(it.colony)
+  match it.event {
+    :stocked => "{to} stocked"
+    :died => "{to} died out"
+    :bought_queen => "Bought queen into {to}"
+    :superseded => "{to} superseded its queen"
+    :link(:split, from) => "{to} split from {book.tag(from)}"
+    :link(:merge, from) => "{book.tag(from)} merged into {to}"
+    :link(:daughter, from) => "Daughter of {book.tag(from)} into {to}"
+    :link(:brood, from) => "Brood from {book.tag(from)} into {to}"
+    :foulbrood(_) => "Foulbrood in {to}"
+    :bad_temper => "Bad temper in {to}"
+    :found_clean => "{to} inspected clean"
+  }
+}
+
+pub fn dated_entry(book: Records, it: Entry) -> Text { "{entry(book, it)}, {date(it.day)}" }

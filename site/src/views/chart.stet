@@ -1,0 +1,75 @@
+// The chart: a lane for each colony, and an arc for each link.
+import ../drawing/layout { Band, Row, band_height }
+import ../drawing/shapes { Arc }
+import ../rules/records { Entry }
+import ../rules/words
+import ../state/book
+import ../state/viewing
+import ./symbols { Symbol }
+
+pub view Chart() {
+  live arcs = shapes.arcs(book.records, book.records.entries, viewing.placed, viewing.scale)
+
+  <svg
+    class="chart"
+    width={viewing.scale.width}
+    height={viewing.placed.height}
+    role="img"
+    aria-label="Colonies and their links"
+  >
+    for band in viewing.placed.bands { <Backdrop band={band}/> }
+    for day in viewing.scale.month_starts() {
+      <path class="month-line" d="M{viewing.scale.x(day)} 0V{viewing.placed.height}"/>
+    }
+    for band in viewing.placed.bands {
+      for block in band.pallets {
+        for row in block.rows { <Lane row={row}/> }
+      }
+    }
+    for arc in @arcs { <Link arc={arc}/> }
+  </svg>
+}
+
+view Backdrop(band: Band) {
+  <rect class="band" y={band.top} width="100%" height={band_height}/>
+  for block in band.pallets {
+    <rect class="pallet-line" y={block.top + block.height() - 1} width="100%" height="1"/>
+  }
+}
+
+view Lane(row: Row) {
+  card = book.current.cards.get(row.colony) else return
+
+  <g class="lane" data-hive={book.records.tag(row.colony)} transform="translate(0 {row.middle})">
+    if shapes.life(card, viewing.scale) is some(life) {
+      <path class="comb" d="M{life.left} 0H{life.right}"/>
+      <path class="queen" d="M{life.left} 0H{life.right}"/>
+    } else {
+      <text class="vacant" x="12" y="3">"empty stand"</text>
+    }
+    for entry in card.entries key entry {
+      if entry.event is not :stocked | :link(_, _) { <Mark entry={entry}/> }
+    }
+  </g>
+}
+
+view Mark(entry: Entry) {
+  <g
+    class="mark"
+    transform="translate({viewing.scale.x(entry.day)} 0)"
+    data-tip={words.dated_entry(book.records, entry)}
+  >
+    <Symbol of={entry.event}/>
+  </g>
+}
+
+view Link(arc: Arc) {
+  <g
+    class="arc kind-{arc.kind.name} reach-{arc.reach.name}"
+    data-tip={words.dated_entry(book.records, arc.entry)}
+  >
+    <path class="line" d={arc.path()}/>
+    <circle cx={arc.x} cy={arc.from_y} r="2.5"/>
+    <path d={arc.arrowhead()}/>
+  </g>
+}

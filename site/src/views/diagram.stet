@@ -1,0 +1,61 @@
+// The diagram's frame: the calendar along the top, the names down the side and the chart itself.
+import browser
+import time
+import ../drawing/layout { Band, band_height, row_height }
+import ../rules/words
+import ../state/book
+import ../state/viewing
+import ./chart { Chart }
+
+const names_width = 84.0
+
+fn follow_width(element: HTMLElement) {
+  ResizeObserver(_ => viewing.fit_to(F64(element.client_width) - names_width)).observe(element)
+}
+
+pub view Diagram() {
+  <div id="diagram" class="diagram" on.mount={follow_width(element)}>
+    <div class="sheet" style.width="{viewing.scale.width + names_width}px">
+      <CalendarStrip/>
+      <div class="names" style.height="{viewing.placed.height}px">
+        for band in viewing.placed.bands { <YardNames band={band}/> }
+      </div>
+      <Chart/>
+    </div>
+  </div>
+}
+
+view CalendarStrip() {
+  scale = viewing.scale
+
+  <div class="calendar">
+    <div class="corner">"{time.Date.from_day_number(scale.calendar.first).year}"</div>
+    <svg width={scale.width} height="32" role="img" aria-label="Calendar">
+      for day in scale.month_starts() {
+        <text class="month" x={scale.x(day) + 4.0} y="13">{words.month(day)}</text>
+        <line x1={scale.x(day)} x2={scale.x(day)} y1="3" y2="16"/>
+      }
+      for day in scale.mondays() {
+        <text class="monday" x={scale.x(day)} y="27">"{time.Date.from_day_number(day).day}"</text>
+      }
+    </svg>
+  </div>
+}
+
+view YardNames(band: Band) {
+  <div class="yard" style.height="{band.bottom - band.top}px">
+    <div class="heading" style.height="{band_height}px">
+      <strong>{book.records.yards[band.yard].name}</strong>
+    </div>
+    for block in band.pallets {
+      <div class="pallet" style.height="{block.height()}px">
+        <span class="pallet-name">{words.pallet(block.pallet)}</span>
+        <div class="tags">
+          for row in block.rows {
+            <span class="tag" style.height="{row_height}px">{book.records.tag(row.colony)}</span>
+          }
+        </div>
+      </div>
+    }
+  </div>
+}

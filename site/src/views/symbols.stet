@@ -1,0 +1,30 @@
+// The small signs that stand for entries, in the chart and in its key.
+import ../rules/records { Event }
+
+// It's drawn around the origin, about 12 pixels across.
+pub view Symbol(of: Event) {
+  match of {
+    :stocked => <path class="comb" d="M-3 0H3"/>
+    :died => <path class="died" d="M-3.5 -3.5l7 7m0 -7l-7 7"/>
+    :bought_queen => <path class="bought" d="M0 -4.5l4.5 4.5l-4.5 4.5l-4.5 -4.5z"/>
+    :superseded => <path class="superseded" d="M0 -4.5l4.5 4.5l-4.5 4.5l-4.5 -4.5z"/>
+    :foulbrood(_) => {
+      <path class="foulbrood" d="M-8 0l4 -7h8l4 7l-4 7h-8z"/>
+      <path class="inlay" d="M0 -3.5v3.5m0 3.2v0.1"/>
+    }
+    :bad_temper => {
+      <circle class="temper" r="7.5"/>
+      <path class="inlay" d="M1.5 -4l-3.5 4h4l-3.5 4"/>
+    }
+    :found_clean => {
+      <circle class="clean" r="6"/>
+      <path class="inlay" d="M-2.5 0l2 2l3 -4"/>
+    }
+    :link(kind, _) => {
+      <g class="arc kind-{kind.name}">
+        <path class="line" d="M-10 0H5"/>
+        <path d="M10 0l-6.5 -3.5v7z"/>
+      </g>
+    }
+  }
+}

@@ -1,0 +1,63 @@
+/* The frame around the chart. The calendar and the names stay in view as it scrolls. */
+.diagram { height: 100%; overflow: auto scroll; scroll-padding: 80px 0 40px; user-select: none; isolation: isolate }
+.diagram .sheet { display: grid; grid-template-columns: 84px auto }
+
+.calendar {
+  position: sticky;
+  top: 0;
+  z-index: 2;
+  grid-column: 1 / -1;
+  display: flex;
+  height: 32px;
+  background: var(--paper);
+  box-shadow: 0 1px var(--border);
+}
+
+.calendar svg { flex: none }
+.calendar line { stroke: var(--muted-foreground) }
+.calendar .month { font-size: 11px; font-weight: 700; fill: var(--foreground) }
+.calendar .monday { font-size: 9px; text-anchor: middle; fill: var(--muted-foreground) }
+
+.corner {
+  position: sticky;
+  left: 0;
+  flex: 0 0 84px;
+  padding: 6px 12px;
+  font: 700 15px var(--font-heading);
+  background: var(--paper);
+}
+
+.names { position: sticky; left: 0; z-index: 1; background: var(--panel) }
+
+.yard .heading {
+  position: sticky;
+  top: 32px;
+  z-index: 1;
+  display: flex;
+  align-items: center;
+  gap: 6px;
+  width: max-content;
+  min-width: 100%;
+  padding: 0 8px 0 4px;
+  border-radius: 0;
+  font-size: 12px;
+  white-space: nowrap;
+  background: var(--band);
+}
+
+.pallet { display: flex; box-shadow: inset 0 -1px var(--rule) }
+.pallet-name { flex: 0 0 34px; font-size: 10px; text-align: center; color: var(--muted-foreground) }
+.tags { flex: 1; min-width: 0; padding-top: 2px }
+
+.tags .tag {
+  display: block;
+  width: 100%;
+  padding: 0 6px;
+  overflow: hidden;
+  border-radius: 3px;
+  font-size: 11px;
+  line-height: 14px;
+  text-align: right;
+  text-overflow: ellipsis;
+  white-space: nowrap;
+}
