@@ -39,3 +39,19 @@
 
 h1 { margin: 0 12px 0 0; font-size: 19px; white-space: nowrap }
 h1 span { color: var(--comb); font-style: italic }
+
+.search { flex: 0 1 300px; min-width: 0 }
+
+.desk { display: flex; flex-direction: column; height: 100% }
+
+.toolbar {
+  display: flex;
+  flex-wrap: wrap;
+  align-items: center;
+  gap: 4px 14px;
+  padding: 4px 8px 4px 12px;
+  border-bottom: 1px solid var(--border);
+}
+
+.group { display: flex; align-items: center; gap: 4px }
+.group.end { margin-left: auto }

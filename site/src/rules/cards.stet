@@ -39,6 +39,8 @@ pub fn Card.start(self) -> Entry? { @entries.first_where(entry => starts(entry, 
 
 pub fn Card.end(self) -> Entry? { @entries.first_where(entry => ends(entry, @colony)) }
 
+pub fn Card.is_living(self) -> Bool { @start() is not none and @end() is none }
+
 // A colony is alive on its first day and on its last, which is when a merge takes from it.
 pub fn Card.is_alive(self, day: Day) -> Bool {
   @entries.any(entry => starts(entry, @colony) and entry.day <= day)

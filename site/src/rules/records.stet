@@ -1,5 +1,6 @@
 // What a beekeeper writes down: where each hive stands, and a dated entry for all that happens to
 // it. Lifespans, queens and traces are all worked out from these, and are never stored.
+import json { Json }
 import time
 
 // Each of these is a position in its list in Records.
@@ -59,6 +60,8 @@ pub data Records {
   colonies: List<Colony> = [],
   entries: List<Entry> = [],
 }
+
+pub Records is Json
 
 pub fn Records.tag(self, colony: ColonyId) -> Str { @colonies[colony].tag }
 

@@ -1,7 +1,7 @@
 // A Season is a set of records that keeps the rules. Only this file can make or change one.
 import ./cards { Card, are_cards_of, deal, ends, holder, starts }
 import ./queens { Queen, has_circle, is_own_ancestor, requeens }
-import ./records { ColonyId, Day, Entry, Records }
+import ./records { ColonyId, Day, Entry, Records, YardId }
 
 pub type Refusal =
   | not_alive(colony: ColonyId, day: Day)
@@ -65,6 +65,11 @@ pub fn Season.revise(edit self, removed: [Entry] = [], added: [Entry] = []) {
   entries.extend(added)
   revised = Season(Records { ..copy @records, entries })
   self = revised
+}
+
+// How many of a yard's colonies are alive as the records end.
+pub fn Season.living_in(self, yard: YardId) -> Int {
+  @cards.count(card => @records.yard_of(card.colony) == yard and card.is_living())
 }
 
 fn knows_every_place(records: Records) -> Bool {

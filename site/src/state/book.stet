@@ -1,10 +1,15 @@
 // The season that's open.
+import storage
+import ../rules/files
+import ../rules/records { Records }
 import ../rules/sample
 import ../rules/season { Season }
 
-pub var current = invented_season()
+live saved = storage.slot("season", sample.invented(), from_text: files.read_records)
+
+pub var current = checked(@saved.value)
 pub live records = @current.records
 
-fn invented_season() -> Season {
-  Season(sample.invented()) catch _ { panic("the invented season breaks a rule") }
+fn checked(book: Records) -> Season {
+  Season(book) catch _ { panic("these records have been checked already") }
 }

@@ -1,17 +1,45 @@
 // What part of the season is on show. None of this is saved or undone.
 import ../drawing/layout { Scale }
+import ../rules/records { YardId }
+import ../rules/search
 import ./book
 
 // Any narrower, and a pointer couldn't pick out one day.
 const least_day_width = 3.0
 
+pub const most_zoom = 4
+
 var room = 800.0
+pub var zoom = 1
+pub var query = ""
+var folded = Set<YardId>()
+
+// A search opens every yard, and the folds come back when it's cleared.
+var folded_before_search = Set<YardId>()
 
 pub live scale = Scale {
   calendar: book.records.calendar,
-  width: max(@room, least_day_width * F64(book.records.calendar.day_count())).floor(),
+  width: max(@room, least_day_width * F64(book.records.calendar.day_count())).floor() * F64(@zoom),
 }
 
-pub live placed = layout.arrange(book.records, Set(), none)
+pub live found = search.matches(book.records, @query)
+pub live placed = layout.arrange(book.records, @folded, @found)
+pub live is_all_folded = @placed.bands.all(band => band.is_folded)
 
 pub fn fit_to(width: F64) { @room = width }
+
+pub fn zoom_by(steps: Int) { @zoom = (@zoom + steps).clamp(1, most_zoom) }
+
+pub fn search_for(text: Str) {
+  if @query.is_empty() { @folded_before_search = @folded }
+  @query = text
+  @folded = if text.is_empty() { @folded_before_search } else { Set() }
+}
+
+pub fn toggle_fold(yard: YardId) {
+  if @folded.has(yard) { @folded.swap_remove(yard) } else { @folded.add(yard) }
+}
+
+pub fn fold_all() {
+  @folded = if @is_all_folded { Set() } else { Set.of(@placed.bands.map(band => band.yard)) }
+}

@@ -1,5 +1,6 @@
 // The diagram's frame: the calendar along the top, the names down the side and the chart itself.
 import browser
+import icons { Icon }
 import time
 import ../drawing/layout { Band, band_height, row_height }
 import ../rules/words
@@ -22,6 +23,7 @@ pub view Diagram() {
       </div>
       <Chart/>
     </div>
+    if viewing.placed.bands.is_empty() { <Nothing/> }
   </div>
 }
 
@@ -44,9 +46,16 @@ view CalendarStrip() {
 
 view YardNames(band: Band) {
   <div class="yard" style.height="{band.bottom - band.top}px">
-    <div class="heading" style.height="{band_height}px">
+    <button
+      class="plain heading"
+      style.height="{band_height}px"
+      aria-expanded={not band.is_folded}
+      on.click={viewing.toggle_fold(band.yard)}
+    >
+      <Icon name={if band.is_folded { icons.chevron_right } else { icons.chevron_down }}/>
       <strong>{book.records.yards[band.yard].name}</strong>
-    </div>
+      <span class="muted">"{book.current.living_in(band.yard)} alive"</span>
+    </button>
     for block in band.pallets {
       <div class="pallet" style.height="{block.height()}px">
         <span class="pallet-name">{words.pallet(block.pallet)}</span>
@@ -57,5 +66,12 @@ view YardNames(band: Band) {
         </div>
       </div>
     }
+  </div>
+}
+
+view Nothing() {
+  <div class="empty">
+    <p>"No hive, pallet or yard matches “{viewing.query}”."</p>
+    <button on.click={viewing.search_for("")}>"Clear the search"</button>
   </div>
 }

@@ -1,0 +1,37 @@
+import test_tabs { css }
+import ../pages { open_outfit, tags }
+import ../rules/helpers { entry, link }
+
+with test_tabs
+
+test "a yard counts its living colonies, and folds away with its links still attached" {
+  tab = open_outfit([entry(0, 5, :died), link(:split, 1, 8, 9), link(:merge, 2, 3, 9)])
+  expect tab.texts(css(".heading")) == ["Home 2 alive", "Ridge 5 alive"]
+  tab.click(css(".heading", showing: "Home"))
+  expect tags(tab) == "104 105 106 107 108 109 110 111"
+  expect tab.attribute(css(".chart .arc"), "data-tip") == "108 split from 101, 10 Jan"
+  tab.click("Fold all yards")
+  expect tags(tab) == ""
+  tab.click("Unfold all yards")
+  expect tab.count(css(".lane")) == 12 and tab.count(css(".chart .arc")) == 2
+}
+
+test "a search finds hives, pallets and yards, even in a folded yard" {
+  tab = open_outfit()
+  tab.click(css(".heading", showing: "Ridge"))
+  tab.type("Search", "102, p3,")
+  expect tags(tab) == "102 108 109 110 111"
+  tab.type("Search", "HOM")
+  expect tags(tab) == "100 101 102 103"
+  tab.type("Search", "wasp")
+  expect tab.is_visible("No hive, pallet or yard matches “wasp”.")
+  tab.click("Clear the search")
+  expect tags(tab) == "100 101 102 103"
+}
+
+test "the calendar fits the window until it's zoomed" {
+  tab = open_outfit()
+  expect not tab.overflows_horizontally(css(".diagram"))
+  tab.click("Zoom in")
+  expect tab.overflows_horizontally(css(".diagram"))
+}
