@@ -1,6 +1,7 @@
 @import "stet/look";
 @import "./styles/diagram.css";
 @import "./styles/chart.css";
+@import "./styles/traces.css";
 
 @palette { color: #b9770e; gray: warm; buttons: ink }
 
@@ -53,5 +54,5 @@ h1 span { color: var(--comb); font-style: italic }
   border-bottom: 1px solid var(--border);
 }
 
-.group { display: flex; align-items: center; gap: 4px }
-.group.end { margin-left: auto }
+.cluster { display: flex; align-items: center; gap: 4px }
+.cluster.end { margin-left: auto }

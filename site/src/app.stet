@@ -1,11 +1,28 @@
+import extra/panes { Pane, Panes }
 import widgets/tooltips
 import ./views/diagram { Diagram }
+import ./views/foulbrood { FoulbroodPanel }
 import ./views/toolbar { Search, Toolbar }
+
+const side_by_side = [
+  Pane { label: "Diagram", least: 400 },
+  Pane { label: "Traces", size: 340, least: 290, most: 600, collapses: true },
+]
 
 view Page() {
   <div class="app">
     <header class="masthead"><h1>"Queen " <span>"&"</span> " Comb Lines"</h1><Search/></header>
-    <main><div class="desk"><Toolbar/><Diagram/></div></main>
+    <main>
+      <Panes panes={side_by_side}>
+        view pane(index) {
+          if index == 0 {
+            <div class="desk"><Toolbar/><Diagram/></div>
+          } else {
+            <aside class="traces"><div class="panel"><FoulbroodPanel/></div></aside>
+          }
+        }
+      </Panes>
+    </main>
     <tooltips.Tooltips/>
   </div>
 }

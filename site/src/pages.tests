@@ -13,3 +13,24 @@ pub fn open_outfit(entries: [Entry] = []) -> BrowserTab {
 }
 
 pub fn tags(tab: BrowserTab) -> Text { tab.texts(css(".tags .tag")).join(" ") }
+
+// The rows of the list beside the diagram, with its yards' headings.
+pub fn listed(tab: BrowserTab) -> List<Text> {
+  tab.texts(css(".by-yard tbody tr")).filter(row => row != "")
+}
+
+// The tone in which the link with this description is drawn.
+pub fn tone_of(tab: BrowserTab, link: Str) -> Text {
+  classes = tab.attribute(css(".chart .arc[data-tip='{link}']"), "class") else ""
+  classes.words().list().filter_map(name => name.strip_prefix("tone-")).join(" ")
+}
+
+// The days between which a lane glows, measured from its drawing.
+pub fn glow_of(tab: BrowserTab, hive: Int, tone: Str) -> List<Int> {
+  path = tab.attribute(css(".lane[data-hive='{hive}'] .glow.tone-{tone}"), "d") else ""
+  path.replace("M", "").split_text(" 0H").list().map(x => {
+    (((x.to_float() else 0.0) - 12.0) / day_width(tab)).round().to_int() else -1
+  })
+}
+
+fn day_width(tab: BrowserTab) -> F64 { (tab.bounding_box(css(".chart")).width - 24.0) / 99.0 }

@@ -22,3 +22,19 @@ path.queen { stroke: var(--queen); stroke-opacity: 0.45 }
 .arc.kind-brood .line { stroke-dasharray: 4 2.5 }
 .arc.kind-daughter { color: var(--queen) }
 .arc.reach-far .line { stroke-opacity: 0.3 }
+
+/* A trace colors what it reaches, and the rest steps back. */
+.tone-infected, .tone-exposed { --tone: var(--disease) }
+.tone-source { --tone: var(--source) }
+.tone-cleared { --tone: var(--clean) }
+
+.glow { stroke: color-mix(in srgb, var(--tone) 42%, var(--paper)); stroke-width: 8; stroke-linecap: round }
+.glow.tone-infected { stroke: color-mix(in srgb, var(--tone) 80%, var(--paper)) }
+
+.tracing path.comb { stroke-opacity: 0.55 }
+.tracing path.queen { stroke-opacity: 0.22 }
+.tracing .arc.tone-unlit { fill-opacity: 0.4; stroke-opacity: 0.35 }
+.tracing .arc.tone-unlit.reach-far .line { stroke-opacity: 0.08 }
+.tracing .arc:not(.tone-unlit) { color: var(--tone) }
+.tracing .arc:not(.tone-unlit) .line { stroke-width: calc(var(--weight) + 0.6px); stroke-opacity: 1 }
+.tracing .arc:not(.tone-unlit) circle { stroke: var(--paper); paint-order: stroke; stroke-width: 2 }

@@ -42,7 +42,7 @@
   border-radius: 0;
   font-size: 12px;
   white-space: nowrap;
-  background: var(--band);
+  background: color-mix(in srgb, var(--band) 88%, transparent);
 }
 
 .pallet { display: flex; box-shadow: inset 0 -1px var(--rule) }
@@ -61,3 +61,6 @@
   text-overflow: ellipsis;
   white-space: nowrap;
 }
+
+.tag:not(.tone-unlit) { font-weight: 700; color: var(--tone) }
+.lit-count { padding: 0 6px; border-radius: 8px; font-size: 10px; font-weight: 700; background: var(--paper) }

@@ -12,11 +12,9 @@ pub fn life(card: Card, scale: Scale) -> Stretch? {
 }
 
 // A link's line, which leaves one lane and returns to the same day on another. If only one of its
-// colonies is in the diagram, it's a short stub. A `far` one crosses between yards.
-pub type Reach = near | far | stub
+// colonies is in the diagram, just that end is drawn. A `far` one crosses between yards.
+pub type Reach = near | far | outgoing | incoming
 pub data Arc { key entry: Entry, kind: LinkKind, x: F64, from_y: Int, to_y: Int, reach: Reach }
-
-const stub_length = 7
 
 pub fn arcs(book: Records, entries: [Entry], placed: Layout, scale: Scale) -> List<Arc> {
   entries.filter_map(entry => {
@@ -25,8 +23,8 @@ pub fn arcs(book: Records, entries: [Entry], placed: Layout, scale: Scale) -> Li
       (some(a), some(b)) if a == b => return none
       (some(a), some(b)) if book.yard_of(from) == book.yard_of(entry.colony) => (a, b, Reach.near)
       (some(a), some(b)) => (a, b, Reach.far)
-      (some(a), none) => (a, a + stub_length, Reach.stub)
-      (none, some(b)) => (b - stub_length, b, Reach.stub)
+      (some(a), none) => (a, a, Reach.outgoing)
+      (none, some(b)) => (b, b, Reach.incoming)
       (none, none) => return none
     }
 

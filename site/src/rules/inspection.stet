@@ -8,7 +8,7 @@ pub type Reason =
   | found(Finding)
   | received(Entry)
   | gave(Entry)
-  | took_in(source: ColonyId)  // A source of the comb was later merged into this colony.
+  | took_in(source: ColonyId, day: Day)  // A source of the comb was later merged into this colony.
 
 // `reasons` has the gravest first. An inspection only counts from `due`, by when the foulbrood had
 // been found and the last of the suspect frames had arrived.
@@ -64,7 +64,8 @@ fn Outbreak.add_sources(edit self, season: Season, finding: Finding) {
     @came_from.add(link)
     @call_on(source, :gave(link), finding.day)
     if holder(season.cards, source) is some(heir) and heir != source {
-      @call_on(heir, :took_in(source), max(finding.day, last_merge_day(season, source)))
+      merged = last_merge_day(season, source)
+      @call_on(heir, :took_in(source, merged), max(finding.day, merged))
     }
   }
 }
@@ -90,7 +91,7 @@ pub fn Visit.suspect_from(self, season: Season) -> Day? {
   days = @reasons.filter_map(reason => match reason {
     :found(finding) => finding.since else season.cards[@colony].start()?.day
     :received(link) => some(link.day)
-    :gave(_) | :took_in(_) => none
+    :gave(_) | :took_in(_, _) => none
   })
 
   days.min()

@@ -67,6 +67,10 @@ pub fn Records.tag(self, colony: ColonyId) -> Str { @colonies[colony].tag }
 
 pub fn Records.yard_of(self, colony: ColonyId) -> YardId { @pallets[@colonies[colony].pallet].yard }
 
+pub fn Records.walking_order(self, colony: ColonyId) -> (YardId, PalletId, ColonyId) {
+  (@yard_of(colony), @colonies[colony].pallet, colony)
+}
+
 pub fn Records.colony_ids(self) -> List<ColonyId> { List.filled_by(@colonies.size, id => id) }
 
 pub fn Records.stands_on(self, pallet: PalletId) -> List<ColonyId> {

@@ -3,6 +3,7 @@ import ../drawing/layout { Scale }
 import ../rules/records { YardId }
 import ../rules/search
 import ./book
+import ./tracing
 
 // Any narrower, and a pointer couldn't pick out one day.
 const least_day_width = 3.0
@@ -12,6 +13,7 @@ pub const most_zoom = 4
 var room = 800.0
 pub var zoom = 1
 pub var query = ""
+pub var shows_only_lit = false
 var folded = Set<YardId>()
 
 // A search opens every yard, and the folds come back when it's cleared.
@@ -23,10 +25,13 @@ pub live scale = Scale {
 }
 
 pub live found = search.matches(book.records, @query)
-pub live placed = layout.arrange(book.records, @folded, @found)
+live traced = if @shows_only_lit and tracing.is_lit { some(tracing.lit.colonies()) } else { none }
+pub live placed = layout.arrange(book.records, @folded, @found else @traced)
 pub live is_all_folded = @placed.bands.all(band => band.is_folded)
 
 pub fn fit_to(width: F64) { @room = width }
+
+pub fn show_only_lit(is_on: Bool) { @shows_only_lit = is_on }
 
 pub fn zoom_by(steps: Int) { @zoom = (@zoom + steps).clamp(1, most_zoom) }
 

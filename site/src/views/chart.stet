@@ -1,17 +1,21 @@
 // The chart: a lane for each colony, and an arc for each link.
 import ../drawing/layout { Band, Row, band_height }
+import ../drawing/lighting { Glow, Tone }
 import ../drawing/shapes { Arc }
 import ../rules/records { Entry }
 import ../rules/words
 import ../state/book
+import ../state/tracing
 import ../state/viewing
 import ./symbols { Symbol }
 
 pub view Chart() {
   live arcs = shapes.arcs(book.records, book.records.entries, viewing.placed, viewing.scale)
+  live tinted = @arcs.map(arc => (arc, tracing.lit.links.get(arc.entry) else Tone.unlit))
 
   <svg
     class="chart"
+    class.tracing={tracing.is_lit}
     width={viewing.scale.width}
     height={viewing.placed.height}
     role="img"
@@ -26,7 +30,10 @@ pub view Chart() {
         for row in block.rows { <Lane row={row}/> }
       }
     }
-    for arc in @arcs { <Link arc={arc}/> }
+    // The lit links are drawn last, so that they lie on top.
+    for (arc, tone) in @tinted.sorted_by(it => it.1 != :unlit) key arc.entry {
+      <Link arc={arc} tone={tone}/>
+    }
   </svg>
 }
 
@@ -44,6 +51,7 @@ view Lane(row: Row) {
     if shapes.life(card, viewing.scale) is some(life) {
       <path class="comb" d="M{life.left} 0H{life.right}"/>
       <path class="queen" d="M{life.left} 0H{life.right}"/>
+      for glow in tracing.lit.lanes.get(row.colony) else [] key glow { <Light glow={glow}/> }
     } else {
       <text class="vacant" x="12" y="3">"empty stand"</text>
     }
@@ -51,6 +59,13 @@ view Lane(row: Row) {
       if entry.event is not :stocked | :link(_, _) { <Mark entry={entry}/> }
     }
   </g>
+}
+
+view Light(glow: Glow) {
+  <path
+    class="glow tone-{glow.tone.name}"
+    d="M{viewing.scale.x(glow.from)} 0H{viewing.scale.x(glow.to)}"
+  />
 }
 
 view Mark(entry: Entry) {
@@ -63,13 +78,13 @@ view Mark(entry: Entry) {
   </g>
 }
 
-view Link(arc: Arc) {
+view Link(arc: Arc, tone: Tone) {
   <g
-    class="arc kind-{arc.kind.name} reach-{arc.reach.name}"
+    class="arc kind-{arc.kind.name} reach-{arc.reach.name} tone-{tone.name}"
     data-tip={words.dated_entry(book.records, arc.entry)}
   >
     <path class="line" d={arc.path()}/>
-    <circle cx={arc.x} cy={arc.from_y} r="2.5"/>
-    <path d={arc.arrowhead()}/>
+    if arc.reach != :incoming { <circle cx={arc.x} cy={arc.from_y} r="2.5"/> }
+    if arc.reach != :outgoing { <path d={arc.arrowhead()}/> }
   </g>
 }

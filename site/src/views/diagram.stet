@@ -5,6 +5,7 @@ import time
 import ../drawing/layout { Band, band_height, row_height }
 import ../rules/words
 import ../state/book
+import ../state/tracing
 import ../state/viewing
 import ./chart { Chart }
 
@@ -45,6 +46,8 @@ view CalendarStrip() {
 }
 
 view YardNames(band: Band) {
+  lit_count = tracing.lit.lanes.count((colony, _) => book.records.yard_of(colony) == band.yard)
+
   <div class="yard" style.height="{band.bottom - band.top}px">
     <button
       class="plain heading"
@@ -55,13 +58,17 @@ view YardNames(band: Band) {
       <Icon name={if band.is_folded { icons.chevron_right } else { icons.chevron_down }}/>
       <strong>{book.records.yards[band.yard].name}</strong>
       <span class="muted">"{book.current.living_in(band.yard)} alive"</span>
+      if lit_count > 0 { <span class="lit-count">"{lit_count} traced"</span> }
     </button>
     for block in band.pallets {
       <div class="pallet" style.height="{block.height()}px">
         <span class="pallet-name">{words.pallet(block.pallet)}</span>
         <div class="tags">
           for row in block.rows {
-            <span class="tag" style.height="{row_height}px">{book.records.tag(row.colony)}</span>
+            tone = tracing.lit.tone_of(row.colony)
+            <span class="tag tone-{tone.name}" style.height="{row_height}px">
+              {book.records.tag(row.colony)}
+            </span>
           }
         </div>
       </div>

@@ -3,24 +3,31 @@ import icons { Icon }
 import ../state/viewing
 
 pub view Search() {
-  <div class="input search">
-    <Icon name={icons.search}/>
-    <input
-      id="search"
-      type="search"
-      aria-label="Search"
-      placeholder="Hive, pallet or yard: 117, P12, canal"
-      value={viewing.query}
-      on.input={viewing.search_for(value)}
-    />
-  </div>
+  <input
+    class="search"
+    id="search"
+    type="search"
+    aria-label="Search"
+    placeholder="Hive, pallet or yard: 117, P12, canal"
+    value={viewing.query}
+    on.input={viewing.search_for(value)}
+  />
 }
 
 pub view Toolbar() {
   fold_label = if viewing.is_all_folded { "Unfold all yards" } else { "Fold all yards" }
 
   <div class="toolbar">
-    <div class="group end">
+    <div class="cluster end">
+      <label>
+        <input
+          type="checkbox"
+          role="switch"
+          checked={viewing.shows_only_lit}
+          on.change={viewing.show_only_lit(checked)}
+        />
+        "Only traced"
+      </label>
       <button
         class="ghost icon"
         aria-label={fold_label}

@@ -1,0 +1,57 @@
+// Which links, and which stretches of which lanes, a trace lights up.
+import ../rules/inspection { Outbreak, Visit }
+import ../rules/records { ColonyId, Day, Entry }
+import ../rules/season { Season }
+
+pub type Tone = unlit | infected | exposed | source | cleared
+
+pub data Glow { from: Day, to: Day, tone: Tone }
+
+// A lane's glows are in the order in which they're painted, so the last is the one that matters
+// most.
+pub data Lighting { links: Map<Entry, Tone> = Map(), lanes: Map<ColonyId, List<Glow>> = Map() }
+
+pub fn Lighting.tone_of(self, colony: ColonyId) -> Tone {
+  @lanes.get(colony)?.last()?.tone else :unlit
+}
+
+// The colonies that are lit, and those at either end of a lit link.
+pub fn Lighting.colonies(self) -> Set<ColonyId> {
+  links = @links.keys()
+  Set.of(@lanes.keys() + links.map(link => link.colony) + links.filter_map(link => link.source()))
+}
+
+// Lights a lane between two days. Where a day is none, the light runs to that end of the lane.
+fn Lighting.glow(edit self, season: Season, colony: ColonyId, from: Day?, to: Day?, tone: Tone) {
+  card = season.cards[colony]
+  start = card.start() else return
+  last = to else card.end()?.day else season.records.calendar.last
+  @lanes.get_or_insert(colony, [])
+    .push(Glow { from: min(from else start.day, last), to: last, tone })
+}
+
+pub fn of_outbreak(season: Season, outbreak: Outbreak) -> Lighting {
+  var lit = Lighting {}
+  for link in outbreak.cleared(season) { lit.links[link] = :cleared }
+  for link in outbreak.came_from { lit.links[link] = :source }
+  for link in outbreak.went_to { lit.links[link] = :exposed }
+  for _, visit in outbreak.visits { lit.light_visit(season, visit) }
+  lit
+}
+
+fn Lighting.light_visit(edit self, season: Season, visit: Visit) {
+  if visit.source_until() is some(day) { @glow(season, visit.colony, none, day, :source) }
+  for reason in visit.reasons {
+    if reason is :took_in(_, day) { @glow(season, visit.colony, day, none, :source) }
+  }
+
+  if visit.suspect_from(season) is some(day) {
+    @glow(
+      season,
+      visit.colony,
+      day,
+      none,
+      if visit.reasons[0] is :found(_) { :infected } else { :exposed },
+    )
+  }
+}

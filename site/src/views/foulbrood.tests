@@ -1,0 +1,50 @@
+import test_tabs { css }
+import ../pages { glow_of, listed, open_outfit, tags, tone_of }
+import ../rules/helpers { entry, link }
+
+with test_tabs
+
+const outbreak = [
+  link(:brood, 5, 0, 4),
+  link(:brood, 6, 5, 9),
+  link(:split, 1, 8, 17),
+  link(:brood, 0, 1, 19),
+  link(:split, 1, 9, 29),
+  link(:daughter, 0, 2, 29),
+  entry(9, 40, :died),
+  entry(0, 50, :foulbrood(none)),
+]
+
+test "the inspection list goes by yard, and says why each hive is on it" {
+  tab = open_outfit(outbreak)
+  expect listed(tab) == [
+    "Home 2",
+    "100 P1 Found 20 Feb. Has foulbrood",
+    "101 P1 Got brood from 100, 20 Jan.",
+    "Ridge 2",
+    "105 P2 Gave brood to 100, 5 Jan.",
+    "109 P3 Got a split from 101, 30 Jan. Dead-out: check the comb",
+  ]
+  expect tab.texts(css(".tally")) == ["3 hives to open in 2 yards"]
+  expect tab.texts(css(".cleared li")) == ["108 split from 101, 18 Jan 2 days before"]
+}
+
+test "the diagram lights the comb's path, from the day that it arrived" {
+  tab = open_outfit(outbreak)
+  expect tone_of(tab, "Brood from 105 into 100, 5 Jan") == "source"
+  expect tone_of(tab, "Brood from 106 into 105, 10 Jan") == "unlit"
+  expect tone_of(tab, "108 split from 101, 18 Jan") == "cleared"
+  expect tone_of(tab, "109 split from 101, 30 Jan") == "exposed"
+  expect tone_of(tab, "Daughter of 100 into 102, 30 Jan") == "unlit"
+  expect glow_of(tab, 100, "infected") == [0, 99] and glow_of(tab, 105, "source") == [0, 4]
+  expect glow_of(tab, 101, "exposed") == [19, 99] and glow_of(tab, 109, "exposed") == [29, 40]
+  expect tab.texts(css(".lit-count")) == ["2 traced", "2 traced"]
+  tab.click("Only traced")
+  expect tags(tab) == "100 101 105 108 109"
+}
+
+test "a finding that's switched off lights nothing" {
+  tab = open_outfit(outbreak)
+  tab.click("Foulbrood in 100, 20 Feb")
+  expect tab.count(css(".glow")) == 0 and tab.is_visible("Tick a finding to trace it.")
+}

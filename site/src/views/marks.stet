@@ -1,0 +1,32 @@
+// The parts that the panels share.
+import ../drawing/lighting { Tone }
+import ../rules/records { ColonyId }
+import ../rules/words
+import ../state/book
+import ../state/tracing
+
+// The marks that can be traced, each of which can be switched off.
+pub view Marks() {
+  <ul class="marks">
+    for mark in tracing.marks key mark {
+      is_followed = not book.focus.muted.has(mark)
+      <li class.off={not is_followed}>
+        <label>
+          <input type="checkbox" checked={is_followed} on.change={book.toggle_trace(mark)}/>
+          {words.dated_entry(book.records, mark)}
+        </label>
+      </li>
+    }
+  </ul>
+}
+
+pub view Swatch(tone: Tone, children: view()) {
+  <li class="tone-{tone.name}"><i></i> children()</li>
+}
+
+// A colony's tag, in the color that the trace gives it.
+pub view HiveChip(colony: ColonyId) {
+  tone = tracing.lit.tone_of(colony)
+
+  <span class="hive-chip tone-{tone.name}">{book.records.tag(colony)}</span>
+}

@@ -1,0 +1,33 @@
+/* The panels beside the diagram. */
+.traces { display: flex; flex-direction: column; height: 100%; background: var(--panel) }
+.traces .panel { flex: 1; min-height: 0; margin: 0; padding: 10px 12px 24px; overflow-y: auto }
+.traces ul { margin: 0; padding: 0; list-style: none }
+.traces header { display: flex; align-items: center; gap: 2px; margin: 12px 0 6px }
+.traces hgroup { flex: 1 }
+.traces h2 { margin: 0; font-size: 17px }
+.traces h3 { margin: 16px 0 4px; font-size: 14px }
+.traces small { color: var(--muted-foreground) }
+.tally { margin: 0; color: var(--muted-foreground) }
+
+.marks li { display: flex; align-items: center; justify-content: space-between; min-height: 24px }
+.marks label { font-weight: 600 }
+.marks .off label { font-weight: 400 }
+
+.traces .swatches { display: flex; flex-wrap: wrap; gap: 0 14px; margin-top: 6px; font-size: 11px }
+.swatches i { display: inline-block; width: 16px; height: 4px; margin: 0 5px 2px 0; border-radius: 2px; background: var(--tone) }
+
+.hive-chip {
+  display: inline-block;
+  padding: 0 5px;
+  border-radius: 4px;
+  font-weight: 700;
+  color: var(--tone, var(--foreground));
+  background: color-mix(in srgb, var(--tone, var(--comb)) 12%, transparent);
+}
+
+.by-yard table { font-size: 11.5px }
+.by-yard :is(td, th) { height: auto; padding: 3px 6px }
+.by-yard td.wrap { min-width: 0 }
+.by-yard button { min-height: 0; height: auto; padding-block: 0 }
+
+.cleared li { display: flex; justify-content: space-between; padding: 1px 0; font-size: 11.5px }
