@@ -80,3 +80,16 @@ pub fn Records.stands_on(self, pallet: PalletId) -> List<ColonyId> {
 pub fn Records.pallets_in(self, yard: YardId) -> List<PalletId> {
   List.filled_by(@pallets.size, id => Size(id)).filter(pallet => @pallets[pallet].yard == yard)
 }
+
+// All the stands on this one's pallet, including itself.
+pub fn Records.pallet_mates(self, colony: ColonyId) -> List<ColonyId> {
+  @stands_on(@colonies[colony].pallet)
+}
+
+// The first free number in the yard's own hundred, or beyond it if that's full.
+pub fn Records.next_tag(self, yard: YardId) -> Text {
+  taken = Set.of(@colonies.map(colony => colony.tag))
+  var number = (yard + 1) * 100 + 1
+  while taken.has("{number}") { number += 1 }
+  "{number}"
+}

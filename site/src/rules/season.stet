@@ -1,7 +1,7 @@
 // A Season is a set of records that keeps the rules. Only this file can make or change one.
 import ./cards { Card, are_cards_of, deal, ends, holder, starts }
 import ./queens { Queen, has_circle, is_own_ancestor, requeens }
-import ./records { ColonyId, Day, Entry, Records, YardId }
+import ./records { Colony, ColonyId, Day, Entry, Pallet, Records, YardId }
 
 pub type Refusal =
   | not_alive(colony: ColonyId, day: Day)
@@ -13,6 +13,7 @@ pub type Refusal =
   | entered_twice(entry: Entry)
   | suspect_after_found
   | outside_calendar
+  | needs_a_colony
   | unknown_place
 
 // The colony was stocked or made as a split by that day, and hadn't died or been merged before it.
@@ -65,6 +66,19 @@ pub fn Season.revise(edit self, removed: [Entry] = [], added: [Entry] = []) {
   entries.extend(added)
   revised = Season(Records { ..copy @records, entries })
   self = revised
+}
+
+// Adds a pallet of empty stands, and returns those.
+pub fn Season.add_pallet(edit self, yard: YardId, stand_count: Size) -> List<ColonyId> {
+  var book = copy @records
+  book.pallets.push(Pallet { yard })
+  pallet = book.pallets.size - 1
+  for _ in 0..stand_count {
+    book.colonies.push(Colony { tag: book.next_tag(yard), pallet })
+  }
+
+  self = Season(book)
+  @records.stands_on(pallet)
 }
 
 // How many of a yard's colonies are alive as the records end.

@@ -1,6 +1,6 @@
 // How the page speaks of dates, places and entries.
 import time
-import ./records { ColonyId, Day, Entry, PalletId, Records }
+import ./records { Calendar, ColonyId, Day, Entry, PalletId, Records }
 
 const months: List<Text> = [
   "Jan", "Feb", "Mar", "Apr", "May", "Jun", "Jul", "Aug", "Sep", "Oct", "Nov", "Dec",
@@ -9,6 +9,12 @@ const months: List<Text> = [
 pub fn month(day: Day) -> Text { months[time.Date.from_day_number(day).month - 1] }
 
 pub fn date(day: Day) -> Text { "{time.Date.from_day_number(day).day} {month(day)}" }
+
+pub fn year(day: Day) -> Int { time.Date.from_day_number(day).year }
+
+pub fn span(calendar: Calendar) -> Text {
+  "{date(calendar.first)} {year(calendar.first)} to {date(calendar.last)} {year(calendar.last)}"
+}
 
 pub fn pallet(id: PalletId) -> Text { "P{id + 1}" }
 

@@ -32,7 +32,7 @@ view CalendarStrip() {
   scale = viewing.scale
 
   <div class="calendar">
-    <div class="corner">"{time.Date.from_day_number(scale.calendar.first).year}"</div>
+    <div class="corner">"{words.year(scale.calendar.first)}"</div>
     <svg width={scale.width} height="32" role="img" aria-label="Calendar">
       for day in scale.month_starts() {
         <text class="month" x={scale.x(day) + 4.0} y="13">{words.month(day)}</text>

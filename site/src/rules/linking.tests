@@ -1,0 +1,41 @@
+import ./helpers { entry, link, outfit }
+
+fn pairs(
+  season: Season,
+  kind: LinkKind,
+  from: ColonyId,
+  to: Target,
+  by_pallet: Bool,
+) -> List<(Int, Int)> {
+  links = apply(season, Gesture { kind, from, to, day: 20, by_pallet }).links
+  links.map(it => (Int(it.source() else 99), Int(it.colony)))
+}
+
+test "a split goes to the stand that it's dropped on, or else to an empty one in that yard" {
+  expect pairs(outfit(), :split, 0, :colony(10), false) == [(0, 10)]
+  expect pairs(outfit(), :split, 0, each(Target.colony(5), Target.yard(1)), false) == [(0, 8)]
+}
+
+test "a yard with no room gets a new pallet, with tags that aren't in use" {
+  split = apply(outfit(), Gesture { kind: :split, from: 0, to: :yard(0), day: 20 })
+  expect split.links == [link(:split, 0, 12, 20)]
+  book = split.season.records
+  expect book.pallets_in(0) == [0, 3]
+  expect book.stands_on(3).map(it => "{book.tag(it)}") == ["112", "113", "114", "115"]
+}
+
+test "by the pallet, the living colonies are paired in order" {
+  season = outfit([entry(1, 5, :died)])
+  expect pairs(season, :split, 1, :colony(8), true) == [(0, 8), (2, 9), (3, 10)]
+  expect pairs(season, each(LinkKind.brood, LinkKind.merge), 6, :colony(3), true)
+    == [(4, 0), (5, 2), (6, 3)]
+  expect pairs(season, :daughter, 6, :colony(3), true) == [(6, 0), (6, 2), (6, 3)]
+}
+
+test "a breeder keeps her place when her own pallet is requeened from her" {
+  expect pairs(outfit(), :daughter, 1, :colony(3), true) == [(1, 0), (1, 2), (1, 3)]
+}
+
+expect pairs(outfit(), :daughter, 1, :colony(1), false) fails Refusal.own_ancestor
+expect pairs(outfit(), :split, 8, :yard(0), true) fails Refusal.not_alive(8, 20)
+expect pairs(outfit(), :brood, 0, :yard(1), false) fails Refusal.needs_a_colony

@@ -1,0 +1,54 @@
+// Says why a change was refused.
+import ./records { ColonyId, Day }
+import ./season { Refusal, Season }
+import ./words
+
+// `season` is the one that refused the change, and so doesn't have it.
+pub fn explain(season: Season, refusal: Refusal) -> Text {
+  book = season.records
+  match refusal {
+    :not_alive(colony, day) => why_not_alive(season, colony, day)
+    :own_ancestor => "That would make a queen her own ancestor."
+    :requeened_twice(colony, day) =>
+      "{book.tag(colony)} already gets a new queen on {words.date(day)}."
+    :links_to_itself(colony) => "{book.tag(colony)} can't give comb to itself."
+    :starts_twice(colony) => "{book.tag(colony)} already has a colony this season."
+    :ends_twice(colony) => "{book.tag(colony)} already ends: {last_entry(season, colony)}."
+    :entered_twice(entry) => "That's already recorded: {words.dated_entry(book, entry)}."
+    :suspect_after_found => "Comb can't become suspect after the foulbrood was found."
+    :outside_calendar => "This season runs from {words.span(book.calendar)}."
+    :needs_a_colony => "Only a split can go to a yard. Drop this on a colony."
+    :unknown_place => "That hive or yard isn't in this season."
+  }
+}
+
+fn why_not_alive(season: Season, colony: ColonyId, day: Day) -> Text {
+  card = season.cards[colony]
+  tag = season.records.tag(colony)
+  start = card.start() else return "{tag} wasn't alive on {words.date(day)}: it's an empty stand."
+
+  // It's alive now, so the change would have cut its life short of something that's recorded.
+  if card.is_alive(day) {
+    needed = card.entries.last_where(entry => entry.day == day) else start
+    return "{tag} has to be alive for this: {words.dated_entry(season.records, needed)}."
+  }
+
+  cause = if day < start.day {
+    "it began on {words.date(start.day)}"
+  } else {
+    last_entry(season, colony)
+  }
+
+  "{tag} wasn't alive on {words.date(day)}: {cause}."
+}
+
+fn last_entry(season: Season, colony: ColonyId) -> Text {
+  end = season.cards[colony].end() else return "it has gone"
+  how = if end.event == :died {
+    "died out"
+  } else {
+    "was merged into {season.records.tag(end.colony)}"
+  }
+
+  "it {how} on {words.date(end.day)}"
+}

@@ -1,0 +1,17 @@
+import ./helpers { entry, link, outfit }
+import ./records { Entry }
+
+fn answer(added: Entry) -> Text {
+  var season = outfit([link(:split, 0, 8, 10), link(:merge, 8, 1, 20), entry(2, 5, :died)])
+  season.revise(added: [added]) catch refusal { return explain(season, refusal) }
+  "accepted"
+}
+
+test "a refusal names the colony, the day and the cause" {
+  expect answer(link(:brood, 8, 3, 9)) == "108 wasn't alive on 10 Jan: it began on 11 Jan."
+  expect answer(link(:brood, 8, 3, 21))
+    == "108 wasn't alive on 22 Jan: it was merged into 101 on 21 Jan."
+  expect answer(link(:brood, 3, 2, 6)) == "102 wasn't alive on 7 Jan: it died out on 6 Jan."
+  expect answer(link(:brood, 9, 3, 6)) == "109 wasn't alive on 7 Jan: it's an empty stand."
+  expect answer(entry(0, 5, :died)) == "100 has to be alive for this: 108 split from 100, 11 Jan."
+}
