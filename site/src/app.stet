@@ -1,8 +1,9 @@
 import extra/panes { Pane, Panes }
+import widgets/toasts
 import widgets/tooltips
 import ./views/diagram { Diagram }
 import ./views/foulbrood { FoulbroodPanel }
-import ./views/toolbar { Search, Toolbar }
+import ./views/toolbar { Search, Toolbar, UndoButtons }
 
 const side_by_side = [
   Pane { label: "Diagram", least: 400 },
@@ -11,7 +12,10 @@ const side_by_side = [
 
 view Page() {
   <div class="app">
-    <header class="masthead"><h1>"Queen " <span>"&"</span> " Comb Lines"</h1><Search/></header>
+    <header class="masthead">
+      <h1>"Queen " <span>"&"</span> " Comb Lines"</h1><Search/>
+      <div class="cluster end"><UndoButtons/></div>
+    </header>
     <main>
       <Panes panes={side_by_side}>
         view pane(index) {
@@ -24,5 +28,6 @@ view Page() {
       </Panes>
     </main>
     <tooltips.Tooltips/>
+    <toasts.ToastList/>
   </div>
 }

@@ -2,7 +2,7 @@
 import json
 import test_tabs { BrowserTab, css, open_blank_tab }
 import ./rules/helpers { outfit }
-import ./rules/records { Entry }
+import ./rules/records { Entry, Records }
 
 // Opens the page on the small outfit, whose day 0 is 1 Jan and whose tags are 100 to 111.
 pub fn open_outfit(entries: [Entry] = []) -> BrowserTab {
@@ -34,3 +34,28 @@ pub fn glow_of(tab: BrowserTab, hive: Int, tone: Str) -> List<Int> {
 }
 
 fn day_width(tab: BrowserTab) -> F64 { (tab.bounding_box(css(".chart")).width - 24.0) / 99.0 }
+
+// Moves the pointer to a day on a hive's lane, which is level with its tag.
+pub fn point(tab: BrowserTab, hive: Int, day: Int) {
+  tag = tab.bounding_box(css(".tags .tag", text: "{hive}"))
+  y = tag.y + tag.height / 2.0 - tab.bounding_box(css(".chart")).y
+  tab.point_at(css(".plot"), 12.0 + F64(day) * day_width(tab), y)
+}
+
+// Begins a drag, and leaves it in the air.
+pub fn lift(tab: BrowserTab, from: Int, to: Int, day: Int) {
+  point(tab, from, day)
+  tab.pointer_down()
+  point(tab, to, day)
+}
+
+pub fn drag(tab: BrowserTab, kind: Str, from: Int, to: Int, day: Int) {
+  tab.click(css(".toolbar button", text: kind))
+  lift(tab, from, to, day)
+  tab.pointer_up()
+}
+
+// The entries that are saved, apart from the eight that stock the outfit.
+pub fn saved(tab: BrowserTab) -> List<Entry> {
+  json.decode<Records>(tab.stored(:local, "season") else "").entries[8..]
+}

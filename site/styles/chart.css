@@ -38,3 +38,33 @@ path.queen { stroke: var(--queen); stroke-opacity: 0.45 }
 .tracing .arc:not(.tone-unlit) { color: var(--tone) }
 .tracing .arc:not(.tone-unlit) .line { stroke-width: calc(var(--weight) + 0.6px); stroke-opacity: 1 }
 .tracing .arc:not(.tone-unlit) circle { stroke: var(--paper); paint-order: stroke; stroke-width: 2 }
+
+.sign { flex: none; width: 22px; height: 16px; vertical-align: -3px }
+
+/* The pointer, and the link that it's dragging. */
+.plot { position: relative; cursor: crosshair }
+.hovered { fill: var(--foreground); opacity: 0.06 }
+.hovered-day { stroke: var(--foreground); opacity: 0.18 }
+.hovered-flag rect { fill: var(--band) }
+.hovered-flag text { font-size: 10px; font-weight: 700; text-anchor: middle; fill: var(--foreground) }
+
+.ghosts { color: var(--foreground); fill: currentColor; pointer-events: none }
+.ghosts .line { fill: none; stroke: currentColor; stroke-width: 2 }
+.ghosts.refused { color: var(--disease); stroke-dasharray: 2 3 }
+
+.drag-caption {
+  position: absolute;
+  z-index: 3;
+  width: max-content;
+  max-width: 280px;
+  padding: 3px 8px;
+  border-radius: var(--radius);
+  font-weight: 600;
+  color: var(--paper);
+  background: var(--foreground);
+  translate: 24px -50%;
+  pointer-events: none;
+}
+
+.drag-caption.flipped { translate: calc(-100% - 24px) -50% }
+.drag-caption.refused { background: var(--disease) }

@@ -1,5 +1,6 @@
 // Where things are in the diagram, in pixels: days across, and yards, pallets and colonies down.
 import time
+import ../rules/linking { Target }
 import ../rules/records { Calendar, ColonyId, Day, PalletId, Records, YardId }
 
 pub const row_height = 14
@@ -95,3 +96,11 @@ fn Layout.add_pallet(edit self, pallet: PalletId, colonies: [ColonyId]) -> Palle
 }
 
 pub fn PalletRows.height(self) -> Int { @rows.size * row_height + pallet_gap }
+
+// The colony or the yard's heading that's this far down. A gap belongs to the nearest row.
+pub fn Layout.spot_at(self, y: F64) -> Target? {
+  band = try @bands.first_where(it => F64(it.top) <= y < F64(it.bottom))
+  block = band.pallets.last_where(it => F64(it.top) <= y) else return :yard(band.yard)
+  down = y.to_int_clamped(0, @height)
+  :colony((try block.rows.min_by(row => (row.middle - down).abs())).colony)
+}

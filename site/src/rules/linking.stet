@@ -1,6 +1,8 @@
 // Turns one gesture, from a hive or a whole pallet, into the links that it means.
 import ./records { ColonyId, Day, Entry, LinkKind, YardId }
+import ./refusals
 import ./season { Refusal, Season }
+import ./words
 
 pub type Target = colony(ColonyId) | yard(YardId)
 
@@ -31,6 +33,21 @@ pub fn apply(take season: Season, gesture: Gesture) -> Linked {
 
   season.revise(added: links)
   Linked { season, links }
+}
+
+// The links that a gesture would make, or else none and the reason.
+pub data Preview { links: List<Entry>, caption: Text }
+
+pub fn Preview.is_refused(self) -> Bool { @links.is_empty() }
+
+pub fn preview(season: Season, gesture: Gesture) -> Preview {
+  linked = apply(season, gesture) catch refusal {
+    return Preview { links: [], caption: refusals.explain(season, refusal) }
+  }
+
+  book = linked.season.records
+  note = if book.pallets.size > season.records.pallets.size { ", on a new pallet" } else { "" }
+  Preview { caption: words.batch(book, linked.links) + note, links: linked.links }
 }
 
 // The colony, or those on its pallet that are alive that day. It's never empty.

@@ -36,3 +36,9 @@ pub fn entry(book: Records, it: Entry) -> Text {
 }
 
 pub fn dated_entry(book: Records, it: Entry) -> Text { "{entry(book, it)}, {date(it.day)}" }
+
+// Entries that were made together, such as a pallet's splits.
+pub fn batch(book: Records, entries: [Entry]) -> Text {
+  first = entries.first() else return "Nothing"
+  dated_entry(book, first) + if entries.size > 1 { ", and {entries.size - 1} more" } else { "" }
+}

@@ -1,5 +1,6 @@
-// The season that's open.
+// The season that's open, with its saved copy and its undo history.
 import storage
+import extra/undo
 import ../rules/files
 import ../rules/records { Entry, Records }
 import ../rules/sample
@@ -8,14 +9,64 @@ import ../rules/season { Season }
 // `muted` has the marks whose traces are switched off.
 pub data Focus { muted: List<Entry> = [] }
 
-live saved = storage.slot("season", sample.invented(), from_text: files.read_records)
+// One step of Undo has both the entries and the focus, so links and traces come back together.
+data Version { season: Season, focus: Focus, last_change: Text }
+
+live saved = storage.slot(
+  "season",
+  sample.invented(),
+  from_text: files.read_records,
+  on.outside_change: take_saved(),
+)
 
 pub var current = checked(@saved.value)
 pub var focus = Focus {}
+var last_change = ""
+var history = undo.History<Version>.new(max_steps: 200)
+
 pub live records = @current.records
+pub live can_undo = @history.can_undo()
+pub live can_redo = @history.can_redo()
 
 fn checked(book: Records) -> Season {
   Season(book) catch _ { panic("these records have been checked already") }
+}
+
+// Another tab has saved. An Undo here would erase its work, so the history goes.
+fn take_saved() {
+  @current = checked(@saved.value)
+  @history.clear()
+}
+
+fn version() -> Version {
+  Version { season: @current, focus: @focus, last_change: @last_change }
+}
+
+fn restore(take version: Version) {
+  @saved.set(version.season.records)
+  (@current, @focus, @last_change) = (version.season, version.focus, version.last_change)
+}
+
+pub fn commit(take season: Season, description: Str) {
+  if season.records == @current.records { return }
+  @history.record(version())
+  restore(Version { season, focus: @focus, last_change: description })
+}
+
+// Returns the description of the change that was undone, if there was one.
+pub fn step_back() -> Text? {
+  var moved = version()
+  undone = copy moved.last_change
+  if not @history.undo(edit moved) { return none }
+  restore(moved)
+  undone
+}
+
+pub fn step_forward() -> Text? {
+  var moved = version()
+  if not @history.redo(edit moved) { return none }
+  restore(moved)
+  @last_change
 }
 
 pub fn toggle_trace(mark: Entry) {

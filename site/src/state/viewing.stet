@@ -8,6 +8,8 @@ import ./tracing
 // Any narrower, and a pointer couldn't pick out one day.
 const least_day_width = 3.0
 
+const least_width = 200.0
+
 pub const most_zoom = 4
 
 var room = 800.0
@@ -29,7 +31,7 @@ live traced = if @shows_only_lit and tracing.is_lit { some(tracing.lit.colonies(
 pub live placed = layout.arrange(book.records, @folded, @found else @traced)
 pub live is_all_folded = @placed.bands.all(band => band.is_folded)
 
-pub fn fit_to(width: F64) { @room = width }
+pub fn fit_to(width: F64) { @room = max(width, least_width) }
 
 pub fn show_only_lit(is_on: Bool) { @shows_only_lit = is_on }
 

@@ -1,12 +1,14 @@
 // The chart: a lane for each colony, and an arc for each link.
-import ../drawing/layout { Band, Row, band_height }
+import ../drawing/layout { Band, Row, band_height, row_height }
 import ../drawing/lighting { Glow, Tone }
 import ../drawing/shapes { Arc }
 import ../rules/records { Entry }
 import ../rules/words
 import ../state/book
+import ../state/dragging
 import ../state/tracing
 import ../state/viewing
+import ./preview { Ghosts }
 import ./symbols { Symbol }
 
 pub view Chart() {
@@ -20,8 +22,14 @@ pub view Chart() {
     height={viewing.placed.height}
     role="img"
     aria-label="Colonies and their links"
+    on.pointerdown={dragging.begin(event)}
+    on.pointermove={dragging.move(event)}
+    on.pointerup={dragging.finish(event)}
+    on.pointercancel={dragging.cancel()}
+    on.pointerleave={dragging.leave()}
   >
     for band in viewing.placed.bands { <Backdrop band={band}/> }
+    <Crosshair/>
     for day in viewing.scale.month_starts() {
       <path class="month-line" d="M{viewing.scale.x(day)} 0V{viewing.placed.height}"/>
     }
@@ -34,6 +42,7 @@ pub view Chart() {
     for (arc, tone) in @tinted.sorted_by(it => it.1 != :unlit) key arc.entry {
       <Link arc={arc} tone={tone}/>
     }
+    <Ghosts/>
   </svg>
 }
 
@@ -41,6 +50,15 @@ view Backdrop(band: Band) {
   <rect class="band" y={band.top} width="100%" height={band_height}/>
   for block in band.pallets {
     <rect class="pallet-line" y={block.top + block.height() - 1} width="100%" height="1"/>
+  }
+}
+
+view Crosshair() {
+  if dragging.spot is some(:colony(colony)) and viewing.placed.anchors.get(colony) is some(middle) {
+    <rect class="hovered" y={middle - row_height / 2} width="100%" height={row_height}/>
+  }
+  if dragging.day is some(day) {
+    <path class="hovered-day" d="M{viewing.scale.x(day)} 0V{viewing.placed.height}"/>
   }
 }
 

@@ -3,11 +3,14 @@ import browser
 import icons { Icon }
 import time
 import ../drawing/layout { Band, band_height, row_height }
+import ../rules/records { Day }
 import ../rules/words
 import ../state/book
+import ../state/dragging
 import ../state/tracing
 import ../state/viewing
 import ./chart { Chart }
+import ./preview { Caption }
 
 const names_width = 84.0
 
@@ -16,13 +19,22 @@ fn follow_width(element: HTMLElement) {
 }
 
 pub view Diagram() {
+  task scroll_with_drag {
+    run while dragging.pull != 0.0
+
+    loop {
+      _ = await Window.next_frame()
+      if document.get_element_by_id("diagram") is some(frame) { frame.scroll_top += dragging.pull }
+    }
+  }
+
   <div id="diagram" class="diagram" on.mount={follow_width(element)}>
     <div class="sheet" style.width="{viewing.scale.width + names_width}px">
       <CalendarStrip/>
       <div class="names" style.height="{viewing.placed.height}px">
         for band in viewing.placed.bands { <YardNames band={band}/> }
       </div>
-      <Chart/>
+      <div class="plot"><Chart/><Caption/></div>
     </div>
     if viewing.placed.bands.is_empty() { <Nothing/> }
   </div>
@@ -41,8 +53,16 @@ view CalendarStrip() {
       for day in scale.mondays() {
         <text class="monday" x={scale.x(day)} y="27">"{time.Date.from_day_number(day).day}"</text>
       }
+      if dragging.day is some(day) { <DayFlag day={day} class="hovered-flag"/> }
     </svg>
   </div>
+}
+
+view DayFlag(day: Day, ...g) {
+  <g transform="translate({viewing.scale.x(day).clamp(22.0, viewing.scale.width - 22.0)} 24)" ...>
+    <rect x="-22" y="-8" width="44" height="16" rx="4"/>
+    <text y="4">{words.date(day)}</text>
+  </g>
 }
 
 view YardNames(band: Band) {

@@ -28,3 +28,8 @@ pub view Symbol(of: Event) {
     }
   }
 }
+
+// A symbol that stands in a line of text.
+pub view Sign(of: Event) {
+  <svg class="sign" viewBox="-11 -8 22 16" aria-hidden="true"><Symbol of={of}/></svg>
+}

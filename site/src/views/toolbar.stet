@@ -1,6 +1,11 @@
 // The controls above the diagram.
 import icons { Icon }
+import ../rules/records { LinkKind }
+import ../state/book
+import ../state/dragging
+import ../state/editing
 import ../state/viewing
+import ./symbols { Sign }
 
 pub view Search() {
   <input
@@ -18,6 +23,7 @@ pub view Toolbar() {
   fold_label = if viewing.is_all_folded { "Unfold all yards" } else { "Fold all yards" }
 
   <div class="toolbar">
+    <Tools/>
     <div class="cluster end">
       <label>
         <input
@@ -58,4 +64,33 @@ pub view Toolbar() {
       </button>
     </div>
   </div>
+}
+
+view Tools() {
+  <div class="segmented" role="group" aria-label="What a drag makes">
+    for kind in LinkKind.all {
+      <button aria-pressed={dragging.kind == kind} on.click={dragging.choose_kind(kind)}>
+        <Sign of={:link(kind, 0)}/>
+        {kind.label}
+      </button>
+    }
+  </div>
+  <label>
+    <input
+      type="checkbox"
+      role="switch"
+      checked={dragging.by_pallet}
+      on.change={dragging.set_by_pallet(checked)}
+    />
+    "By the pallet"
+  </label>
+}
+
+pub view UndoButtons() {
+  <button class="ghost" disabled={not book.can_undo} on.click={editing.undo()}>
+    <Icon name={icons.undo_2}/> <span class="roomy">"Undo"</span>
+  </button>
+  <button class="ghost" disabled={not book.can_redo} on.click={editing.redo()}>
+    <Icon name={icons.redo_2}/> <span class="roomy">"Redo"</span>
+  </button>
 }

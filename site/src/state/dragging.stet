@@ -1,0 +1,92 @@
+// The pointer on the chart, and the link that it's dragging.
+import page
+import ../rules/linking { Gesture, Target }
+import ../rules/records { LinkKind }
+import ./book
+import ./editing
+import ./viewing
+
+// A press that strays by less than this many pixels up or down is still a click.
+const slack = 6.0
+
+// The calendar covers this much of the top of the diagram.
+const calendar_height = 32.0
+
+// A drag scrolls the diagram once it's this near to the top or the bottom.
+const edge = 24.0
+
+data Press { pointer: Int, y: F64, spot: Target?, is_drag: Bool = false }
+
+pub var kind = LinkKind.split
+pub var by_pallet = false
+
+var press: Press? = none
+var is_shift_held = false
+
+// Where the pointer is in the chart, or none if it's outside the part that shows.
+pub var point: (F64, F64)? = none
+
+// How many pixels to scroll in each frame, while a drag is held at the top or the bottom.
+pub var pull = 0.0
+
+pub live day = @point.map(at => viewing.scale.day_at(at.0))
+pub live spot = if @point is some(at) { viewing.placed.spot_at(at.1) } else { none }
+
+pub live gesture = gesture_now()
+pub live preview = @gesture.map(it => linking.preview(book.current, it))
+
+fn gesture_now() -> Gesture? {
+  held = try @press
+  some(:colony(from)) = held.spot else return none
+
+  // Undo or another tab may have taken the colony away since it was pressed.
+  if not held.is_drag or from >= book.records.colonies.size { return none }
+
+  // Any other link to itself is refused, but a split would be given a stand.
+  if @kind == :split and @spot == held.spot { return none }
+  Gesture {
+    kind: @kind,
+    from,
+    to: try @spot,
+    day: try @day,
+    by_pallet: @by_pallet or @is_shift_held,
+  }
+}
+
+pub fn choose_kind(chosen: LinkKind) { @kind = chosen }
+
+pub fn set_by_pallet(is_on: Bool) { @by_pallet = is_on }
+
+pub fn begin(event: PointerEvent) {
+  if event.button != 0 { return }
+  @point = (event.x, event.y)
+  @press = Press { pointer: event.id, y: event.y, spot: @spot }
+}
+
+pub fn move(event: PointerEvent) {
+  frame = page.rect("#diagram") else return
+  (top, bottom) = (frame.y + calendar_height, frame.y + frame.height)
+  is_inside = top <= event.client_y <= bottom and frame.x <= event.client_x <= frame.x + frame.width
+  @point = if is_inside { some((event.x, event.y)) } else { none }
+  @is_shift_held = event.shift
+  now_on = copy @spot
+  if edit @press is some(held) {
+    if (event.y - held.y).abs() > slack and now_on != held.spot { held.is_drag = true }
+    overshoot = min(event.client_y - top - edge, 0.0) + max(event.client_y - bottom + edge, 0.0)
+    @pull = if held.is_drag { overshoot.clamp(-60.0, 60.0) / 2.0 } else { 0.0 }
+  }
+}
+
+pub fn finish(event: PointerEvent) {
+  if @press?.pointer != event.id { return }
+  dropped = copy @gesture
+  cancel()
+  if dropped is some(it) { editing.link(it) }
+}
+
+pub fn cancel() {
+  @press = none
+  @pull = 0.0
+}
+
+pub fn leave() { @point = none }

@@ -1,0 +1,96 @@
+import test_tabs { css, open_tab, wait }
+import ../pages { drag, lift, listed, open_outfit, saved, tags, tone_of }
+import ../rules/helpers { entry, link }
+
+with test_tabs
+
+test "each kind of link is dragged, and is still there after a reload" {
+  tab = open_outfit()
+  drag(tab, "Split", 100, 109, 10)
+  drag(tab, "Daughter queen", 105, 101, 20)
+  drag(tab, "Borrowed brood", 109, 102, 30)
+  drag(tab, "Merge", 103, 104, 40)
+  tab.reload()
+  expect saved(tab) == [
+    link(:split, 0, 9, 10), link(:daughter, 5, 1, 20), link(:brood, 9, 2, 30),
+    link(:merge, 3, 4, 40),
+  ]
+  expect tab.count(css(".chart .arc")) == 4
+}
+
+test "a drag says what it would do, and takes the day on which it's dropped" {
+  tab = open_outfit()
+  lift(tab, 100, 102, 10)
+  pages.point(tab, 102, 12)
+  expect tab.texts(css(".drag-caption")) == ["112 split from 100, 13 Jan, on a new pallet"]
+  tab.pointer_up()
+  expect tags(tab).starts_with("100 101 102 103 112 113 114 115 104")
+  expect saved(tab) == [link(:split, 0, 12, 12)]
+  tab.click("Undo")
+  expect tags(tab).starts_with("100 101 102 103 104")
+}
+
+test "a refused link says why, and changes nothing" {
+  before = [entry(0, 10, :died), link(:daughter, 1, 2, 30)]
+  tab = open_outfit(before)
+  drag(tab, "Borrowed brood", 100, 104, 11)
+  expect tab.is_visible("Refused. 100 wasn't alive on 12 Jan: it died out on 11 Jan.")
+  drag(tab, "Daughter queen", 102, 101, 30)
+  expect tab.is_visible("Refused. That would make a queen her own ancestor.")
+  expect saved(tab) == before and tab.is_disabled("Undo")
+}
+
+test "a whole pallet is split by one drag, and comes back with one Undo" {
+  tab = open_outfit([entry(1, 5, :died)])
+  tab.click("By the pallet")
+  drag(tab, "Split", 102, 108, 20)
+  expect saved(tab)[1..]
+    == [link(:split, 0, 8, 20), link(:split, 2, 9, 20), link(:split, 3, 10, 20)]
+  tab.click("Undo")
+  expect saved(tab) == [entry(1, 5, :died)]
+}
+
+test "Undo and Redo restore a link and its trace together" {
+  tab = open_outfit([entry(0, 50, :foulbrood(none)), link(:split, 4, 8, 30)])
+  before = listed(tab)
+  drag(tab, "Borrowed brood", 100, 104, 20)
+  after = listed(tab)
+  expect after.has("108 P3 Got a split from 104, 31 Jan.")
+  tab.click("Undo")
+  expect listed(tab) == before and tone_of(tab, "108 split from 104, 31 Jan") == "unlit"
+  expect tab.count(css(".chart .arc")) == 1
+  tab.click("Redo")
+  expect listed(tab) == after and tone_of(tab, "108 split from 104, 31 Jan") == "exposed"
+}
+
+test "a drag that's dropped off the diagram, or back where it began, makes nothing" {
+  tab = open_outfit()
+  lift(tab, 100, 108, 10)
+  tab.point_at(css(".traces"), 100.0, 150.0)
+  tab.pointer_up()
+  lift(tab, 100, 108, 10)
+  pages.point(tab, 100, 30)
+  tab.pointer_up()
+  expect saved(tab).is_empty()
+}
+
+test "a drag that's held at the edge scrolls to the other yards" {
+  tab = open_tab("/")
+  tab.point_at(css(".plot"), 50.0, 33.0)
+  tab.pointer_down()
+  top = tab.bounding_box(css(".chart")).y
+  tab.point_at(css(".diagram"), 200.0, tab.bounding_box(css(".diagram")).height - 2.0)
+  wait(500ms)
+  expect tab.bounding_box(css(".chart")).y < top - 300.0
+}
+
+test "two tabs share one season, and neither can undo the other's work" {
+  first = open_outfit()
+  second = open_tab("/")
+  drag(first, "Merge", 100, 101, 10)
+  lift(first, 102, 108, 30)
+  drag(second, "Merge", 102, 103, 20)
+  first.pointer_up()
+  expect saved(first) == [link(:merge, 0, 1, 10), link(:merge, 2, 3, 20)]
+  expect first.count(css(".chart .arc")) == 2 and first.is_disabled("Undo")
+}
