@@ -1,6 +1,7 @@
 @import "stet/look";
 @import "./styles/diagram.css";
 @import "./styles/chart.css";
+@import "./styles/dock.css";
 @import "./styles/traces.css";
 
 @palette { color: #b9770e; gray: warm; buttons: ink }

@@ -2,6 +2,7 @@ import extra/panes { Pane, Panes }
 import widgets/toasts
 import widgets/tooltips
 import ./views/diagram { Diagram }
+import ./views/dock { Dock }
 import ./views/foulbrood { FoulbroodPanel }
 import ./views/toolbar { Search, Toolbar, UndoButtons }
 
@@ -20,7 +21,7 @@ view Page() {
       <Panes panes={side_by_side}>
         view pane(index) {
           if index == 0 {
-            <div class="desk"><Toolbar/><Diagram/></div>
+            <div class="desk"><Toolbar/><Diagram/><Dock/></div>
           } else {
             <aside class="traces"><div class="panel"><FoulbroodPanel/></div></aside>
           }

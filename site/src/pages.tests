@@ -59,3 +59,10 @@ pub fn drag(tab: BrowserTab, kind: Str, from: Int, to: Int, day: Int) {
 pub fn saved(tab: BrowserTab) -> List<Entry> {
   json.decode<Records>(tab.stored(:local, "season") else "").entries[8..]
 }
+
+pub fn select(tab: BrowserTab, hive: Int) { tab.click(css(".tags .tag", text: "{hive}")) }
+
+pub fn record(tab: BrowserTab, what: Str, date: Str) {
+  tab.type("Day to record", date)
+  tab.click(css(".dock button", text: what))
+}

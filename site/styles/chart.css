@@ -45,8 +45,8 @@ path.queen { stroke: var(--queen); stroke-opacity: 0.45 }
 .plot { position: relative; cursor: crosshair }
 .hovered { fill: var(--foreground); opacity: 0.06 }
 .hovered-day { stroke: var(--foreground); opacity: 0.18 }
-.hovered-flag rect { fill: var(--band) }
-.hovered-flag text { font-size: 10px; font-weight: 700; text-anchor: middle; fill: var(--foreground) }
+.flag rect { fill: var(--band) }
+.flag text { font-size: 10px; font-weight: 700; text-anchor: middle; fill: var(--foreground) }
 
 .ghosts { color: var(--foreground); fill: currentColor; pointer-events: none }
 .ghosts .line { fill: none; stroke: currentColor; stroke-width: 2 }
@@ -68,3 +68,19 @@ path.queen { stroke: var(--queen); stroke-opacity: 0.45 }
 
 .drag-caption.flipped { translate: calc(-100% - 24px) -50% }
 .drag-caption.refused { background: var(--disease) }
+
+/* The selection. A grip is the unseen margin that makes a thin line easy to click. */
+.selected-row { fill: var(--comb); opacity: 0.22 }
+.selected-day { stroke: var(--foreground); opacity: 0.6 }
+.flag.selected rect { fill: var(--foreground) }
+.flag.selected text { fill: var(--paper) }
+
+.chart :is(.mark, .arc) { cursor: pointer }
+.mark .grip { fill: transparent }
+.mark .grip.selected { fill: var(--foreground); opacity: 0.35 }
+.arc .grip { fill: none; stroke: transparent; stroke-width: 7; stroke-linecap: round }
+.arc .grip.selected { stroke: currentColor; stroke-opacity: 0.3 }
+.chart .arc:is(:hover, :has(.selected)) .line { stroke-opacity: 1 !important }
+
+/* A faint line that's only passing through a yard mustn't take the clicks meant for its lanes. */
+.arc.reach-far.tone-unlit :is(.grip, .line) { pointer-events: none }

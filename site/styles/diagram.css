@@ -64,3 +64,6 @@
 
 .tag:not(.tone-unlit) { font-weight: 700; color: var(--tone) }
 .lit-count { padding: 0 6px; border-radius: 8px; font-size: 10px; font-weight: 700; background: var(--paper) }
+.tag[aria-pressed="true"] { background: color-mix(in srgb, var(--comb) 28%, transparent) }
+.pallet button { min-height: 0 }
+.pallet button:hover { background: var(--band) }

@@ -1,6 +1,6 @@
 // A hive card has every entry that mentions one colony, so that a question about that colony
 // doesn't have to read the whole season.
-import ./records { ColonyId, Day, Entry }
+import ./records { ColonyId, Day, Entry, Event }
 
 pub data Card { colony: ColonyId, entries: List<Entry> }
 
@@ -45,6 +45,13 @@ pub fn Card.is_living(self) -> Bool { @start() is not none and @end() is none }
 pub fn Card.is_alive(self, day: Day) -> Bool {
   @entries.any(entry => starts(entry, @colony) and entry.day <= day)
     and not @entries.any(entry => ends(entry, @colony) and entry.day < day)
+}
+
+// Whether this could happen to the colony that day. Comb outlasts its bees, and foulbrood is often
+// found by looking into a dead-out.
+pub fn Card.admits(self, event: Event, day: Day) -> Bool {
+  is_dead_out = @end() is some(last) and last.event == :died and last.day < day
+  @is_alive(day) or (is_dead_out and event is :foulbrood(_) | :found_clean)
 }
 
 // The colony in which this one's comb now stands, which is another if it was merged away. This is

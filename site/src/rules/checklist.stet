@@ -13,6 +13,7 @@ pub data Stop {
   why: Text,
   state: Text,
   is_due: Bool,
+  is_clean: Bool,
 }
 
 pub Stop is fields.Fields
@@ -29,6 +30,7 @@ pub fn stops(season: Season, outbreak: Outbreak) -> List<Stop> {
     why: visit.reasons.map(reason => explain(book, reason)).join(" "),
     state: describe(season, colony, visit.status(season)),
     is_due: visit.status(season) == :to_inspect,
+    is_clean: visit.status(season) is :clean(_),
   })
 
   listed.sort_by(stop => book.walking_order(stop.colony))

@@ -123,11 +123,7 @@ fn check_lives(dealt: [Card], entry: Entry) {
     fail Refusal.not_alive(from, entry.day)
   }
 
-  // Comb outlasts its bees, and foulbrood is often found by looking into a dead-out.
-  card = dealt[entry.colony]
-  is_about_comb = entry.event is :foulbrood(_) | :found_clean
-  has_comb = card.start() is some(start) and start.day <= entry.day
-  if not (card.is_alive(entry.day) or (is_about_comb and has_comb)) {
+  if not dealt[entry.colony].admits(entry.event, entry.day) {
     fail Refusal.not_alive(entry.colony, entry.day)
   }
 }

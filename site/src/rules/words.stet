@@ -1,6 +1,6 @@
 // How the page speaks of dates, places and entries.
 import time
-import ./records { Calendar, ColonyId, Day, Entry, PalletId, Records }
+import ./records { Calendar, ColonyId, Day, Entry, Event, PalletId, Records }
 
 const months: List<Text> = [
   "Jan", "Feb", "Mar", "Apr", "May", "Jun", "Jul", "Aug", "Sep", "Oct", "Nov", "Dec",
@@ -17,6 +17,25 @@ pub fn span(calendar: Calendar) -> Text {
 }
 
 pub fn pallet(id: PalletId) -> Text { "P{id + 1}" }
+
+pub fn hives(book: Records, colonies: [ColonyId]) -> Text {
+  if colonies.size > 6 { return "{colonies.size} hives" }
+  tags = colonies.sorted().map(colony => "{book.tag(colony)}").join(", ")
+  if colonies.size == 1 { "Hive {tags}" } else { "Hives {tags}" }
+}
+
+pub fn event(it: Event) -> Text {
+  match it {
+    :stocked => "Stocked"
+    :died => "Died out"
+    :bought_queen => "Bought queen"
+    :superseded => "Superseded"
+    :link(kind, _) => kind.label
+    :foulbrood(_) => "Foulbrood"
+    :bad_temper => "Bad temper"
+    :found_clean => "Inspected clean"
+  }
+}
 
 pub fn entry(book: Records, it: Entry) -> Text {
   to = book.tag(it.colony)

@@ -76,3 +76,5 @@ pub fn toggle_trace(mark: Entry) {
     @focus.muted.push(mark)
   }
 }
+
+pub fn show_traces_of(marks: [Entry]) { @focus.muted.retain(it => not marks.has(it)) }

@@ -1,9 +1,10 @@
 // The pointer on the chart, and the link that it's dragging.
 import page
 import ../rules/linking { Gesture, Target }
-import ../rules/records { LinkKind }
+import ../rules/records { Entry, LinkKind }
 import ./book
 import ./editing
+import ./selecting
 import ./viewing
 
 // A press that strays by less than this many pixels up or down is still a click.
@@ -15,13 +16,16 @@ const calendar_height = 32.0
 // A drag scrolls the diagram once it's this near to the top or the bottom.
 const edge = 24.0
 
-data Press { pointer: Int, y: F64, spot: Target?, is_drag: Bool = false }
+data Press { pointer: Int, y: F64, spot: Target?, entry: Entry?, is_drag: Bool = false }
 
 pub var kind = LinkKind.split
 pub var by_pallet = false
 
 var press: Press? = none
 var is_shift_held = false
+
+// A link or a mark hears a press just before the chart does, and leaves its entry here.
+var touched: Entry? = none
 
 // Where the pointer is in the chart, or none if it's outside the part that shows.
 pub var point: (F64, F64)? = none
@@ -57,10 +61,13 @@ pub fn choose_kind(chosen: LinkKind) { @kind = chosen }
 
 pub fn set_by_pallet(is_on: Bool) { @by_pallet = is_on }
 
+pub fn touch(entry: Entry) { @touched = entry }
+
 pub fn begin(event: PointerEvent) {
+  entry = @touched.take()
   if event.button != 0 { return }
   @point = (event.x, event.y)
-  @press = Press { pointer: event.id, y: event.y, spot: @spot }
+  @press = Press { pointer: event.id, y: event.y, spot: @spot, entry }
 }
 
 pub fn move(event: PointerEvent) {
@@ -78,10 +85,27 @@ pub fn move(event: PointerEvent) {
 }
 
 pub fn finish(event: PointerEvent) {
-  if @press?.pointer != event.id { return }
+  held = copy (@press else return)
+  if held.pointer != event.id { return }
   dropped = copy @gesture
   cancel()
   if dropped is some(it) { editing.link(it) }
+  if not held.is_drag { click(held, event.shift) }
+}
+
+fn click(held: Press, adds: Bool) {
+  if held.entry is some(entry) { return selecting.pick_entries([entry]) }
+  match held.spot {
+    some(:colony(colony)) => {
+      selecting.pick_colonies(
+        if @by_pallet { book.records.pallet_mates(colony) } else { [colony] },
+        adds,
+      )
+      selecting.set_day(@day)
+    }
+    some(:yard(yard)) => viewing.toggle_fold(yard)
+    none => selecting.clear()
+  }
 }
 
 pub fn cancel() {

@@ -2,10 +2,13 @@
 // behind but its reason.
 import widgets/toasts
 import ../rules/linking { Gesture }
+import ../rules/records { ColonyId, Day, Entry, Event }
 import ../rules/refusals
 import ../rules/season { Refusal }
 import ../rules/words
 import ./book
+import ./selecting
+import ./tracing
 
 fn refuse(refusal: Refusal) {
   toasts.show("Refused. {refusals.explain(book.current, refusal)}", kind: :error)
@@ -14,6 +17,58 @@ fn refuse(refusal: Refusal) {
 pub fn link(gesture: Gesture) {
   linked = linking.apply(book.current, gesture) catch refusal { return refuse(refusal) }
   book.commit(linked.season, words.batch(linked.season.records, linked.links))
+  selecting.pick_entries(linked.links)
+}
+
+// Returns false if the change was refused.
+fn revise(removed: [Entry], added: [Entry], description: Str) -> Bool {
+  var draft = copy book.current
+  draft.revise(removed, added) catch refusal {
+    refuse(refusal)
+    return false
+  }
+
+  book.commit(draft, description)
+  true
+}
+
+// A pallet often has a dead or empty stand, which is passed over. If that leaves nobody, the season
+// is asked anyway, so that it gives the reason.
+pub fn record(colonies: [ColonyId], event: Event, day: Day) {
+  fitting = colonies.filter(colony => {
+    card = book.current.cards[colony]
+    if event == :stocked { card.start() is none } else { card.admits(event, day) }
+  })
+
+  added = (if fitting.is_empty() { colonies } else { fitting[..] }).map(colony => Entry {
+    colony,
+    day,
+    event,
+  })
+
+  description = words.batch(book.records, added)
+  if not revise([], added, description) { return }
+  book.show_traces_of(added)
+  toasts.show(description, kind: :success, duration: 3s)
+}
+
+pub fn amend(take before: List<Entry>, take after: List<Entry>) {
+  if before == after { return }
+  if revise(before, after, "Change to {words.batch(book.records, after)}") {
+    selecting.pick_entries(after)
+  }
+}
+
+pub fn remove(take entries: List<Entry>) {
+  _ = revise(entries, [], "Deletion of {words.batch(book.records, entries)}")
+}
+
+// Ticks a hive off the inspection list, or takes the tick back. An inspection is dated the day in
+// hand, or the first on which it would count if that's later.
+pub fn toggle_clean(colony: ColonyId) {
+  visit = copy (tracing.outbreak.visits.get(colony) else return)
+  if visit.status(book.current) is :clean(inspection) { return remove([inspection]) }
+  record([colony], :found_clean, max(selecting.day, visit.due))
 }
 
 pub fn undo() {

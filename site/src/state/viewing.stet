@@ -1,8 +1,9 @@
 // What part of the season is on show. None of this is saved or undone.
 import ../drawing/layout { Scale }
-import ../rules/records { YardId }
+import ../rules/records { ColonyId, YardId }
 import ../rules/search
 import ./book
+import ./selecting
 import ./tracing
 
 // Any narrower, and a pointer couldn't pick out one day.
@@ -28,7 +29,10 @@ pub live scale = Scale {
 
 pub live found = search.matches(book.records, @query)
 live traced = if @shows_only_lit and tracing.is_lit { some(tracing.lit.colonies()) } else { none }
-pub live placed = layout.arrange(book.records, @folded, @found else @traced)
+
+// What's selected stays in the diagram, so that a new split doesn't vanish as it's made.
+live narrowed = (@found else @traced).map(only => Set.of(only.keys() + selecting.involved))
+pub live placed = layout.arrange(book.records, @folded, @narrowed)
 pub live is_all_folded = @placed.bands.all(band => band.is_folded)
 
 pub fn fit_to(width: F64) { @room = max(width, least_width) }
@@ -39,6 +43,7 @@ pub fn zoom_by(steps: Int) { @zoom = (@zoom + steps).clamp(1, most_zoom) }
 
 pub fn search_for(text: Str) {
   if @query.is_empty() { @folded_before_search = @folded }
+  selecting.clear()
   @query = text
   @folded = if text.is_empty() { @folded_before_search } else { Set() }
 }
@@ -49,4 +54,10 @@ pub fn toggle_fold(yard: YardId) {
 
 pub fn fold_all() {
   @folded = if @is_all_folded { Set() } else { Set.of(@placed.bands.map(band => band.yard)) }
+}
+
+pub fn go_to(colony: ColonyId) {
+  @folded.swap_remove(book.records.yard_of(colony))
+  selecting.pick_colonies([colony])
+  Window.scroll_into_view("hive-{colony}")
 }

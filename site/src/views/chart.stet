@@ -6,6 +6,7 @@ import ../rules/records { Entry }
 import ../rules/words
 import ../state/book
 import ../state/dragging
+import ../state/selecting
 import ../state/tracing
 import ../state/viewing
 import ./preview { Ghosts }
@@ -29,6 +30,7 @@ pub view Chart() {
     on.pointerleave={dragging.leave()}
   >
     for band in viewing.placed.bands { <Backdrop band={band}/> }
+    <Selected/>
     <Crosshair/>
     for day in viewing.scale.month_starts() {
       <path class="month-line" d="M{viewing.scale.x(day)} 0V{viewing.placed.height}"/>
@@ -50,6 +52,16 @@ view Backdrop(band: Band) {
   <rect class="band" y={band.top} width="100%" height={band_height}/>
   for block in band.pallets {
     <rect class="pallet-line" y={block.top + block.height() - 1} width="100%" height="1"/>
+  }
+}
+
+view Selected() {
+  for colony in selecting.colonies {
+    middle = viewing.placed.anchors.get(colony) else continue
+    <rect class="selected-row" y={middle - row_height / 2} width="100%" height={row_height}/>
+  }
+  if selecting.shown_day is some(day) {
+    <path class="selected-day" d="M{viewing.scale.x(day)} 0V{viewing.placed.height}"/>
   }
 }
 
@@ -89,9 +101,11 @@ view Light(glow: Glow) {
 view Mark(entry: Entry) {
   <g
     class="mark"
+    on.pointerdown={dragging.touch(entry)}
     transform="translate({viewing.scale.x(entry.day)} 0)"
     data-tip={words.dated_entry(book.records, entry)}
   >
+    <circle class="grip" class.selected={selecting.entries.has(entry)} r="9"/>
     <Symbol of={entry.event}/>
   </g>
 }
@@ -99,8 +113,10 @@ view Mark(entry: Entry) {
 view Link(arc: Arc, tone: Tone) {
   <g
     class="arc kind-{arc.kind.name} reach-{arc.reach.name} tone-{tone.name}"
+    on.pointerdown={dragging.touch(arc.entry)}
     data-tip={words.dated_entry(book.records, arc.entry)}
   >
+    <path class="grip" class.selected={selecting.entries.has(arc.entry)} d={arc.path()}/>
     <path class="line" d={arc.path()}/>
     if arc.reach != :incoming { <circle cx={arc.x} cy={arc.from_y} r="2.5"/> }
     if arc.reach != :outgoing { <path d={arc.arrowhead()}/> }

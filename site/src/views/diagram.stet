@@ -2,11 +2,12 @@
 import browser
 import icons { Icon }
 import time
-import ../drawing/layout { Band, band_height, row_height }
+import ../drawing/layout { Band, PalletRows, band_height, row_height }
 import ../rules/records { Day }
 import ../rules/words
 import ../state/book
 import ../state/dragging
+import ../state/selecting
 import ../state/tracing
 import ../state/viewing
 import ./chart { Chart }
@@ -53,7 +54,8 @@ view CalendarStrip() {
       for day in scale.mondays() {
         <text class="monday" x={scale.x(day)} y="27">"{time.Date.from_day_number(day).day}"</text>
       }
-      if dragging.day is some(day) { <DayFlag day={day} class="hovered-flag"/> }
+      if selecting.shown_day is some(day) { <DayFlag day={day} class="flag selected"/> }
+      if dragging.day is some(day) { <DayFlag day={day} class="flag"/> }
     </svg>
   </div>
 }
@@ -80,19 +82,31 @@ view YardNames(band: Band) {
       <span class="muted">"{book.current.living_in(band.yard)} alive"</span>
       if lit_count > 0 { <span class="lit-count">"{lit_count} traced"</span> }
     </button>
-    for block in band.pallets {
-      <div class="pallet" style.height="{block.height()}px">
-        <span class="pallet-name">{words.pallet(block.pallet)}</span>
-        <div class="tags">
-          for row in block.rows {
-            tone = tracing.lit.tone_of(row.colony)
-            <span class="tag tone-{tone.name}" style.height="{row_height}px">
-              {book.records.tag(row.colony)}
-            </span>
-          }
-        </div>
-      </div>
-    }
+    for block in band.pallets { <PalletNames block={block}/> }
+  </div>
+}
+
+view PalletNames(block: PalletRows) {
+  <div class="pallet" style.height="{block.height()}px">
+    <button
+      class="plain pallet-name"
+      on.click={selecting.pick_colonies(book.records.stands_on(block.pallet), event.shift)}
+    >
+      {words.pallet(block.pallet)}
+    </button>
+    <div class="tags">
+      for row in block.rows {
+        <button
+          id="hive-{row.colony}"
+          class="plain tag tone-{tracing.lit.tone_of(row.colony).name}"
+          style.height="{row_height}px"
+          aria-pressed={selecting.colonies.has(row.colony)}
+          on.click={selecting.pick_colonies([row.colony], event.shift)}
+        >
+          {book.records.tag(row.colony)}
+        </button>
+      }
+    </div>
   </div>
 }
 

@@ -4,6 +4,7 @@ import ../rules/checklist { Stop }
 import ../rules/records { Entry }
 import ../rules/words
 import ../state/book
+import ../state/editing
 import ../state/tracing
 import ./marks { HiveChip, Marks, Swatch }
 
@@ -30,6 +31,7 @@ const columns = [
   data_table.column("yard", "Yard", hidden: true),
   data_table.column("hive", "Hive", sortable: false, width: 78),
   data_table.column("why", "Why", sortable: false, cell_class: "wrap"),
+  data_table.column("is_clean", "Clean", sortable: false, width: 48),
 ]
 
 view InspectionList() {
@@ -65,6 +67,14 @@ view Cell(stop: Stop, field: Str) {
     "hive" => {
       <HiveChip colony={stop.colony}/>
       <small>" {stop.pallet}"</small>
+    }
+    "is_clean" => if stop.is_due or stop.is_clean {
+      <input
+        type="checkbox"
+        aria-label="{stop.hive} is clean"
+        checked={stop.is_clean}
+        on.change={editing.toggle_clean(stop.colony)}
+      />
     }
     else => {
       <span class.muted={not stop.is_due}>{stop.why}</span>

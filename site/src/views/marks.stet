@@ -3,7 +3,9 @@ import ../drawing/lighting { Tone }
 import ../rules/records { ColonyId }
 import ../rules/words
 import ../state/book
+import ../state/selecting
 import ../state/tracing
+import ../state/viewing
 
 // The marks that can be traced, each of which can be switched off.
 pub view Marks() {
@@ -15,6 +17,13 @@ pub view Marks() {
           <input type="checkbox" checked={is_followed} on.change={book.toggle_trace(mark)}/>
           {words.dated_entry(book.records, mark)}
         </label>
+        <button
+          class="link"
+          aria-label="Edit {words.dated_entry(book.records, mark)}"
+          on.click={selecting.pick_entries([mark])}
+        >
+          "Edit"
+        </button>
       </li>
     }
   </ul>
@@ -24,9 +33,11 @@ pub view Swatch(tone: Tone, children: view()) {
   <li class="tone-{tone.name}"><i></i> children()</li>
 }
 
-// A colony's tag, in the color that the trace gives it.
+// A colony's tag, in the color that the trace gives it. A click finds it in the diagram.
 pub view HiveChip(colony: ColonyId) {
   tone = tracing.lit.tone_of(colony)
 
-  <span class="hive-chip tone-{tone.name}">{book.records.tag(colony)}</span>
+  <button class="plain hive-chip tone-{tone.name}" on.click={viewing.go_to(colony)}>
+    {book.records.tag(colony)}
+  </button>
 }

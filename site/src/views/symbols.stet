@@ -4,7 +4,10 @@ import ../rules/records { Event }
 // It's drawn around the origin, about 12 pixels across.
 pub view Symbol(of: Event) {
   match of {
-    :stocked => <path class="comb" d="M-3 0H3"/>
+    :stocked => {
+      <path class="comb" d="M-5 0H5"/>
+      <path class="queen" d="M-5 0H5"/>
+    }
     :died => <path class="died" d="M-3.5 -3.5l7 7m0 -7l-7 7"/>
     :bought_queen => <path class="bought" d="M0 -4.5l4.5 4.5l-4.5 4.5l-4.5 -4.5z"/>
     :superseded => <path class="superseded" d="M0 -4.5l4.5 4.5l-4.5 4.5l-4.5 -4.5z"/>

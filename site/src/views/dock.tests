@@ -1,0 +1,71 @@
+import test_tabs { css }
+import ../pages { drag, listed, open_outfit, point, record, saved, select }
+import ../rules/helpers { entry, link }
+
+with test_tabs
+
+test "a click on a lane chooses its colony and the day, and marking it makes the list" {
+  tab = open_outfit([link(:brood, 1, 5, 10)])
+  point(tab, 101, 40)
+  tab.pointer_down()
+  tab.pointer_up()
+  tab.click(css(".dock button", text: "Foulbrood"))
+  expect saved(tab)[1..] == [entry(1, 40, :foulbrood(none))]
+  expect listed(tab)[2..] == ["Ridge 1", "105 P2 Got brood from 101, 11 Jan."]
+  expect tab.texts(css(".history li"))
+    == ["1 Jan 101 stocked", "11 Jan Brood from 101 into 105", "10 Feb Foulbrood in 101"]
+  tab.click(css(".dock button", text: "Foulbrood"))
+  expect tab.is_visible("Refused. That's already recorded: Foulbrood in 101, 10 Feb.")
+  tab.click("Undo")
+  expect tab.count(css(".glow")) == 0 and tab.count(css(".by-yard")) == 0
+}
+
+test "an entry for a pallet passes over its dead stands" {
+  tab = open_outfit([entry(1, 5, :died)])
+  tab.click("P1")
+  record(tab, "Bought queen", "1970-01-21")
+  expect saved(tab)[1..] == [0, 2, 3].map(colony => entry(colony, 20, :bought_queen))
+  select(tab, 101)
+  record(tab, "Bought queen", "1970-01-21")
+  expect tab.is_visible("Refused. 101 wasn't alive on 21 Jan: it died out on 6 Jan.")
+}
+
+test "a link can be moved or deleted, unless a later one depends on it" {
+  tab = open_outfit([link(:split, 0, 8, 10), link(:brood, 8, 1, 30)])
+  select(tab, 108)
+  tab.click(css(".history button", showing: "split"))
+  tab.click("Delete")
+  expect tab.is_visible("Refused. 108 has to be alive for this: Brood from 108 into 101, 31 Jan.")
+  tab.type("Date", "1970-02-01")
+  tab.click("Save")
+  expect tab.is_disabled("Undo")
+  tab.type("Date", "1970-01-31")
+  tab.click("Save")
+  expect saved(tab) == [link(:brood, 8, 1, 30), link(:split, 0, 8, 30)]
+  drag(tab, "Merge", 102, 103, 60)
+  tab.click("Delete")
+  expect saved(tab).size == 2
+}
+
+test "blaming one lot of frames clears the comb that left before they came" {
+  tab = open_outfit([
+    link(:split, 0, 8, 10), link(:brood, 4, 0, 20), entry(0, 50, :foulbrood(none)),
+  ])
+  expect tab.texts(css(".by-yard .hive-chip")) == ["100", "104", "108"]
+  tab.click(css(".chart .mark"))
+  tab.click(css(".dock button", text: "Brood from 104 into 100, 21 Jan"))
+  expect tab.texts(css(".by-yard .hive-chip")) == ["100", "104"]
+  expect tab.value("Suspect since") == "1970-01-21"
+}
+
+test "a hive is ticked off the list, and is due again if more suspect frames reach it" {
+  tab = open_outfit([link(:brood, 0, 4, 20), entry(0, 50, :foulbrood(none))])
+  tab.click("104 is clean")
+  expect saved(tab)[2..] == [entry(4, 50, :found_clean)]
+    and tab.is_visible("Nothing left to inspect")
+  drag(tab, "Borrowed brood", 100, 104, 60)
+  expect not tab.is_checked("104 is clean") and tab.is_visible("1 hive to open in 1 yard")
+  tab.click("Undo")
+  tab.click("104 is clean")
+  expect saved(tab).size == 2
+}
