@@ -3,7 +3,7 @@ import widgets/toasts
 import widgets/tooltips
 import ./views/diagram { Diagram }
 import ./views/dock { Dock }
-import ./views/foulbrood { FoulbroodPanel }
+import ./views/traces { Traces }
 import ./views/toolbar { Search, Toolbar, UndoButtons }
 
 const side_by_side = [
@@ -23,7 +23,7 @@ view Page() {
           if index == 0 {
             <div class="desk"><Toolbar/><Diagram/><Dock/></div>
           } else {
-            <aside class="traces"><div class="panel"><FoulbroodPanel/></div></aside>
+            <Traces/>
           }
         }
       </Panes>

@@ -27,9 +27,13 @@ path.queen { stroke: var(--queen); stroke-opacity: 0.45 }
 .tone-infected, .tone-exposed { --tone: var(--disease) }
 .tone-source { --tone: var(--source) }
 .tone-cleared { --tone: var(--clean) }
+.tone-hot, .tone-kin { --tone: var(--temper) }
+.tone-queen { --tone: var(--queen) }
+.tone-comb { --tone: var(--comb) }
 
 .glow { stroke: color-mix(in srgb, var(--tone) 42%, var(--paper)); stroke-width: 8; stroke-linecap: round }
-.glow.tone-infected { stroke: color-mix(in srgb, var(--tone) 80%, var(--paper)) }
+.glow.tone-queen { stroke: var(--tone); stroke-width: 3 }
+.glow:is(.tone-infected, .tone-hot) { stroke: color-mix(in srgb, var(--tone) 80%, var(--paper)) }
 
 .tracing path.comb { stroke-opacity: 0.55 }
 .tracing path.queen { stroke-opacity: 0.22 }

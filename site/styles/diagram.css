@@ -1,5 +1,5 @@
 /* The frame around the chart. The calendar and the names stay in view as it scrolls. */
-.diagram { flex: 1; min-height: 0; overflow: auto scroll; scroll-padding: 80px 0 40px; user-select: none; isolation: isolate }
+.diagram { flex: 1; min-height: 0; overflow: auto scroll; scroll-padding: 56px 0 8px; user-select: none; isolation: isolate }
 .diagram .sheet { display: grid; grid-template-columns: 84px auto }
 
 .calendar {

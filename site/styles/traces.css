@@ -1,7 +1,7 @@
 /* The panels beside the diagram. */
 .traces { display: flex; flex-direction: column; height: 100%; background: var(--panel) }
 .traces .panel { flex: 1; min-height: 0; margin: 0; padding: 10px 12px 24px; overflow-y: auto }
-.traces ul { margin: 0; padding: 0; list-style: none }
+.traces :is(ul, ol) { margin: 0; padding: 0; list-style: none }
 .traces header { display: flex; align-items: center; gap: 2px; margin: 12px 0 6px }
 .traces hgroup { flex: 1 }
 .traces h2 { margin: 0; font-size: 17px }
@@ -31,3 +31,13 @@
 .by-yard button { min-height: 0; height: auto; padding-block: 0 }
 
 .cleared li { display: flex; justify-content: space-between; padding: 1px 0; font-size: 11.5px }
+
+.swatches .tone-kin i { opacity: 0.45 }
+.traces [role="tablist"] { flex: none; margin: 0; padding: 6px 8px 0 }
+.traces [role="tab"] { gap: 1px }
+
+.lineage li { position: relative; margin-left: 4px; padding: 2px 0 6px 14px; border-left: 2px solid var(--tone) }
+.lineage li::before { content: ""; position: absolute; top: 7px; left: -6px; width: 10px; height: 10px; border-radius: 50%; background: var(--tone) }
+.lineage small { display: block }
+.totals li { display: flex; align-items: center; gap: 6px; padding: 2px 0 }
+.totals strong { margin-left: auto }

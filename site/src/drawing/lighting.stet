@@ -1,9 +1,12 @@
 // Which links, and which stretches of which lanes, a trace lights up.
 import ../rules/inspection { Outbreak, Visit }
+import ../rules/pedigree { Pedigree }
+import ../rules/queens { Queen, mother, origin }
 import ../rules/records { ColonyId, Day, Entry }
 import ../rules/season { Season }
+import ../rules/temper { Relative, last_day }
 
-pub type Tone = unlit | infected | exposed | source | cleared
+pub type Tone = unlit | infected | exposed | source | cleared | hot | kin | queen | comb
 
 pub data Glow { from: Day, to: Day, tone: Tone }
 
@@ -54,4 +57,40 @@ fn Lighting.light_visit(edit self, season: Season, visit: Visit) {
       if visit.reasons[0] is :found(_) { :infected } else { :exposed },
     )
   }
+}
+
+pub fn of_family(season: Season, relatives: [Relative]) -> Lighting {
+  var lit = Lighting {}
+  for relative in relatives.sorted_by(it => it.kin == :marked) {
+    queen = relative.queen
+    tone = if relative.kin == :marked { Tone.hot } else { Tone.kin }
+    lit.glow(season, queen.colony, queen.since, last_day(season, queen), tone)
+    elder = mother(season.cards, queen)
+    if relatives.any(it => elder == it.queen) { lit.light_birth(season, queen, :kin) }
+  }
+
+  lit
+}
+
+fn Lighting.light_birth(edit self, season: Season, queen: Queen, tone: Tone) {
+  if origin(season.cards[queen.colony], queen) is some(entry) { @links[entry] = tone }
+}
+
+// Each ancestor is lit up to the day on which it passed its comb or its line on.
+pub fn of_pedigree(season: Season, lines: Pedigree) -> Lighting {
+  var lit = Lighting {}
+  lit.glow(season, lines.colony, none, lines.day, :comb)
+  for link in lines.comb {
+    lit.links[link] = :comb
+    lit.glow(season, link.source() else continue, none, link.day, :comb)
+  }
+
+  var until = lines.day
+  for queen in lines.queens {
+    lit.light_birth(season, queen, :queen)
+    lit.glow(season, queen.colony, queen.since, until, :queen)
+    until = queen.since
+  }
+
+  lit
 }

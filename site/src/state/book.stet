@@ -6,8 +6,10 @@ import ../rules/records { Entry, Records }
 import ../rules/sample
 import ../rules/season { Season }
 
+pub type Lens = foulbrood | temper | ancestry
+
 // `muted` has the marks whose traces are switched off.
-pub data Focus { muted: List<Entry> = [] }
+pub data Focus { lens: Lens = :foulbrood, muted: List<Entry> = [] }
 
 // One step of Undo has both the entries and the focus, so links and traces come back together.
 data Version { season: Season, focus: Focus, last_change: Text }
@@ -77,4 +79,18 @@ pub fn toggle_trace(mark: Entry) {
   }
 }
 
-pub fn show_traces_of(marks: [Entry]) { @focus.muted.retain(it => not marks.has(it)) }
+pub fn look_through(lens: Lens) { @focus.lens = lens }
+
+pub fn lens_for(mark: Entry) -> Lens? {
+  match mark.event {
+    :foulbrood(_) => :foulbrood
+    :bad_temper => :temper
+    else => none
+  }
+}
+
+// A new mark is lit along with the others, so that no hive drops off a list that's being worked.
+pub fn show_traces_of(marks: [Entry]) {
+  @focus.lens = marks.filter_map(lens_for).first() else return
+  @focus.muted.retain(it => not marks.has(it))
+}

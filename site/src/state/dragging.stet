@@ -102,6 +102,9 @@ fn click(held: Press, adds: Bool) {
         adds,
       )
       selecting.set_day(@day)
+
+      // The editor that opens below may cover the lane.
+      viewing.scroll_to(colony)
     }
     some(:yard(yard)) => viewing.toggle_fold(yard)
     none => selecting.clear()

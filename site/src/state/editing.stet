@@ -9,6 +9,7 @@ import ../rules/words
 import ./book
 import ./selecting
 import ./tracing
+import ./viewing
 
 fn refuse(refusal: Refusal) {
   toasts.show("Refused. {refusals.explain(book.current, refusal)}", kind: :error)
@@ -18,6 +19,7 @@ pub fn link(gesture: Gesture) {
   linked = linking.apply(book.current, gesture) catch refusal { return refuse(refusal) }
   book.commit(linked.season, words.batch(linked.season.records, linked.links))
   selecting.pick_entries(linked.links)
+  for made in linked.links { viewing.scroll_to(made.colony) }
 }
 
 // Returns false if the change was refused.

@@ -1,15 +1,34 @@
 // The traces. They're worked out afresh from the season, so they can't fall out of step with it.
-import ../drawing/lighting
+import ../drawing/lighting { Lighting }
 import ../rules/checklist
 import ../rules/comb
+import ../rules/family
 import ../rules/inspection
+import ../rules/pedigree
+import ../rules/temper
 import ./book
+import ./selecting
 
-pub live marks = book.records.entries.filter(entry => entry.event is :foulbrood(_))
-live followed = @marks.filter(mark => not book.focus.muted.has(mark))
+pub live marks = book.records.entries.filter(entry => book.lens_for(entry) == book.focus.lens)
+pub live followed = @marks.filter(mark => not book.focus.muted.has(mark))
 
 pub live outbreak = inspection.outbreak(book.current, @followed.filter_map(comb.finding_of))
 pub live stops = checklist.stops(book.current, @outbreak)
 
-pub live lit = lighting.of_outbreak(book.current, @outbreak)
+live hot_queens = @followed.filter_map(mark => temper.marked_queen(book.current, mark))
+live relatives = temper.relatives(book.current, @hot_queens)
+pub live members = family.members(book.current, @relatives)
+
+pub live ancestry = if selecting.colonies is [colony] {
+  pedigree.of(book.current, colony, selecting.day)
+} else {
+  none
+}
+
+pub live lit = match book.focus.lens {
+  :foulbrood => lighting.of_outbreak(book.current, @outbreak)
+  :temper => lighting.of_family(book.current, @relatives)
+  :ancestry => @ancestry.map(it => lighting.of_pedigree(book.current, it)) else Lighting {}
+}
+
 pub live is_lit = not @lit.lanes.is_empty()

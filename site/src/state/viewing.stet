@@ -56,8 +56,10 @@ pub fn fold_all() {
   @folded = if @is_all_folded { Set() } else { Set.of(@placed.bands.map(band => band.yard)) }
 }
 
+pub fn scroll_to(colony: ColonyId) { Window.scroll_into_view("hive-{colony}") }
+
 pub fn go_to(colony: ColonyId) {
   @folded.swap_remove(book.records.yard_of(colony))
   selecting.pick_colonies([colony])
-  Window.scroll_into_view("hive-{colony}")
+  scroll_to(colony)
 }

@@ -81,7 +81,7 @@ view Lane(row: Row) {
     if shapes.life(card, viewing.scale) is some(life) {
       <path class="comb" d="M{life.left} 0H{life.right}"/>
       <path class="queen" d="M{life.left} 0H{life.right}"/>
-      for glow in tracing.lit.lanes.get(row.colony) else [] key glow { <Light glow={glow}/> }
+      for at, glow in tracing.lit.lanes.get(row.colony) else [] key at { <Light glow={glow}/> }
     } else {
       <text class="vacant" x="12" y="3">"empty stand"</text>
     }

@@ -1,0 +1,38 @@
+// The queens who are related to a bad-tempered one, in words and in walking order.
+import fields
+import ./records { ColonyId }
+import ./season { Season }
+import ./temper { Relative, last_day }
+import ./words
+
+pub data Member {
+  id: Text,
+  colony: ColonyId,
+  yard: Text,
+  pallet: Text,
+  hive: Text,
+  tie: Text,
+  reign: Text,
+  is_laying: Bool,
+}
+
+pub Member is fields.Fields
+
+pub fn members(season: Season, relatives: [Relative]) -> List<Member> {
+  book = season.records
+  relatives.sorted_by(it => book.walking_order(it.queen.colony)).map(relative => {
+    (colony, since) = (relative.queen.colony, words.date(relative.queen.since))
+    gone = last_day(season, relative.queen)
+    Member {
+      id: "{colony} {relative.queen.since}",
+      colony,
+      yard: book.yards[book.yard_of(colony)].name,
+      pallet: words.pallet(book.colonies[colony].pallet),
+      hive: book.tag(colony),
+      tie: relative.kin.label
+        + if relative.kin == :marked { "" } else { " of {book.tag(relative.of.colony)}" },
+      reign: if gone is some(day) { "{since} to {words.date(day)}" } else { "since {since}" },
+      is_laying: gone is none,
+    }
+  })
+}
