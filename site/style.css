@@ -57,3 +57,6 @@ h1 span { color: var(--comb); font-style: italic }
 
 .cluster { display: flex; align-items: center; gap: 4px }
 .cluster.end { margin-left: auto }
+
+.pair { display: grid; grid-template-columns: 1fr 1fr; gap: 12px }
+.verdict { min-height: 3em; margin: 0 }

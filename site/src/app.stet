@@ -3,8 +3,9 @@ import widgets/toasts
 import widgets/tooltips
 import ./views/diagram { Diagram }
 import ./views/dock { Dock }
+import ./views/forms/forms { OpenForm }
 import ./views/traces { Traces }
-import ./views/toolbar { Search, Toolbar, UndoButtons }
+import ./views/toolbar { AddButtons, Search, Toolbar, UndoButtons }
 
 const side_by_side = [
   Pane { label: "Diagram", least: 400 },
@@ -15,7 +16,7 @@ view Page() {
   <div class="app">
     <header class="masthead">
       <h1>"Queen " <span>"&"</span> " Comb Lines"</h1><Search/>
-      <div class="cluster end"><UndoButtons/></div>
+      <div class="cluster end"><UndoButtons/><AddButtons/></div>
     </header>
     <main>
       <Panes panes={side_by_side}>
@@ -28,6 +29,7 @@ view Page() {
         }
       </Panes>
     </main>
+    <OpenForm/>
     <tooltips.Tooltips/>
     <toasts.ToastList/>
   </div>

@@ -1,6 +1,7 @@
 // What a beekeeper writes down: where each hive stands, and a dated entry for all that happens to
 // it. Lifespans, queens and traces are all worked out from these, and are never stored.
 import json { Json }
+import text_search
 import time
 
 // Each of these is a position in its list in Records.
@@ -93,3 +94,14 @@ pub fn Records.next_tag(self, yard: YardId) -> Text {
   while taken.has("{number}") { number += 1 }
   "{number}"
 }
+
+pub fn Records.colony_tagged(self, tag: Str) -> ColonyId? {
+  @colonies.find_where(colony => name_key(colony.tag) == name_key(tag))
+}
+
+pub fn Records.yard_named(self, name: Str) -> YardId? {
+  @yards.find_where(yard => name_key(yard.name) == name_key(name))
+}
+
+// Names that differ only in case, accents or the space around them are the same name.
+pub fn name_key(name: Str) -> Text { text_search.fold(name.trim()) }

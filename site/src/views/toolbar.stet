@@ -1,6 +1,7 @@
 // The controls above the diagram.
 import icons { Icon }
 import ../rules/records { LinkKind }
+import ../state/asking
 import ../state/book
 import ../state/dragging
 import ../state/editing
@@ -92,5 +93,11 @@ pub view UndoButtons() {
   </button>
   <button class="ghost" disabled={not book.can_redo} on.click={editing.redo()}>
     <Icon name={icons.redo_2}/> <span class="roomy">"Redo"</span>
+  </button>
+}
+
+pub view AddButtons() {
+  <button on.click={asking.open(:link)}>
+    <Icon name={icons.spline}/> <span class="roomy">"Add a link"</span>
   </button>
 }

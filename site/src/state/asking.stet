@@ -1,0 +1,8 @@
+// Which dialog is open.
+pub type Form = link
+
+pub var shown: Form? = none
+
+pub fn open(form: Form) { @shown = form }
+
+pub fn close() { @shown = none }
