@@ -73,5 +73,8 @@ fn make_room(edit season: Season, gesture: Gesture, count: Size) -> List<ColonyI
     if empty.size >= count { return empty[..count].sorted() }
   }
 
-  season.add_pallet(yard, season.records.pallet_mates(gesture.from).size)[..count]
+  var book = copy season.records
+  added = book.add_pallet(yard, book.pallet_mates(gesture.from).size)
+  season = Season(book)
+  added[..count]
 }

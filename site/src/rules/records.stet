@@ -87,8 +87,16 @@ pub fn Records.pallet_mates(self, colony: ColonyId) -> List<ColonyId> {
   @stands_on(@colonies[colony].pallet)
 }
 
+// Adds a pallet of empty stands, and returns those.
+pub fn Records.add_pallet(edit self, yard: YardId, stand_count: Size) -> List<ColonyId> {
+  pallet = @pallets.size
+  @pallets.push(Pallet { yard })
+  for _ in 0..stand_count { @colonies.push(Colony { tag: @next_tag(yard), pallet }) }
+  @stands_on(pallet)
+}
+
 // The first free number in the yard's own hundred, or beyond it if that's full.
-pub fn Records.next_tag(self, yard: YardId) -> Text {
+fn Records.next_tag(self, yard: YardId) -> Text {
   taken = Set.of(@colonies.map(colony => colony.tag))
   var number = (yard + 1) * 100 + 1
   while taken.has("{number}") { number += 1 }

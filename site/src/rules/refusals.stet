@@ -18,6 +18,8 @@ pub fn explain(season: Season, refusal: Refusal) -> Text {
     :suspect_after_found => "Comb can't become suspect after the foulbrood was found."
     :outside_calendar => "This season runs from {words.span(book.calendar)}."
     :needs_a_colony => "Only a split can go to a yard. Drop this on a colony."
+    :bad_name(name) if name.is_blank() => "A name can't be blank."
+    :bad_name(name) => "The name {name} is already in use."
     :unknown_place => "That hive or yard isn't in this season."
   }
 }

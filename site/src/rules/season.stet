@@ -1,7 +1,7 @@
 // A Season is a set of records that keeps the rules. Only this file can make or change one.
 import ./cards { Card, are_cards_of, deal, ends, holder, starts }
 import ./queens { Queen, has_circle, is_own_ancestor, requeens }
-import ./records { Colony, ColonyId, Day, Entry, Pallet, Records, YardId }
+import ./records { Colony, ColonyId, Day, Entry, Pallet, Records, YardId, name_key }
 
 pub type Refusal =
   | not_alive(colony: ColonyId, day: Day)
@@ -14,6 +14,7 @@ pub type Refusal =
   | suspect_after_found
   | outside_calendar
   | needs_a_colony
+  | bad_name(name: Text)
   | unknown_place
 
 // The colony was stocked or made as a split by that day, and hadn't died or been merged before it.
@@ -44,6 +45,8 @@ pub fn Season.new(take records: Records) -> Season {
   claim if succeeds { result.records == old records }
 
   if not knows_every_place(records) { fail Refusal.unknown_place }
+  check_names(records.yards.map(yard => yard.name))
+  check_names(records.colonies.map(colony => colony.tag))
   dealt = deal(records.entries, records.colonies.size)
   if has_circle(dealt) { fail Refusal.own_ancestor }
   for entry in records.entries {
@@ -68,19 +71,6 @@ pub fn Season.revise(edit self, removed: [Entry] = [], added: [Entry] = []) {
   self = revised
 }
 
-// Adds a pallet of empty stands, and returns those.
-pub fn Season.add_pallet(edit self, yard: YardId, stand_count: Size) -> List<ColonyId> {
-  var book = copy @records
-  book.pallets.push(Pallet { yard })
-  pallet = book.pallets.size - 1
-  for _ in 0..stand_count {
-    book.colonies.push(Colony { tag: book.next_tag(yard), pallet })
-  }
-
-  self = Season(book)
-  @records.stands_on(pallet)
-}
-
 // How many of a yard's colonies are alive as the records end.
 pub fn Season.living_in(self, yard: YardId) -> Int {
   @cards.count(card => @records.yard_of(card.colony) == yard and card.is_living())
@@ -91,6 +81,13 @@ fn knows_every_place(records: Records) -> Bool {
   records.pallets.all(pallet => pallet.yard < records.yards.size)
     and records.colonies.all(colony => colony.pallet < records.pallets.size)
     and records.entries.all(entry => max(entry.colony, entry.source() else 0) < count)
+}
+
+fn check_names(names: [Text]) {
+  var seen = Set<Text>()
+  for name in names {
+    if name.is_blank() or not seen.add(name_key(name)) { fail Refusal.bad_name(name) }
+  }
 }
 
 fn check_dates(records: Records, entry: Entry) {

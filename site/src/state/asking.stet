@@ -1,5 +1,5 @@
 // Which dialog is open.
-pub type Form = link
+pub type Form = link | pallets | rename
 
 pub var shown: Form? = none
 

@@ -97,14 +97,8 @@ fn click(held: Press, adds: Bool) {
   if held.entry is some(entry) { return selecting.pick_entries([entry]) }
   match held.spot {
     some(:colony(colony)) => {
-      selecting.pick_colonies(
-        if @by_pallet { book.records.pallet_mates(colony) } else { [colony] },
-        adds,
-      )
+      viewing.go_to(if @by_pallet { book.records.pallet_mates(colony) } else { [colony] }, adds)
       selecting.set_day(@day)
-
-      // The editor that opens below may cover the lane.
-      viewing.scroll_to(colony)
     }
     some(:yard(yard)) => viewing.toggle_fold(yard)
     none => selecting.clear()

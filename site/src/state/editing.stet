@@ -2,9 +2,10 @@
 // behind but its reason.
 import widgets/toasts
 import ../rules/linking { Gesture }
-import ../rules/records { ColonyId, Day, Entry, Event }
+import ../rules/outfit
+import ../rules/records { ColonyId, Day, Entry, Event, PalletId, YardId }
 import ../rules/refusals
-import ../rules/season { Refusal }
+import ../rules/season { Refusal, Season }
 import ../rules/words
 import ./book
 import ./selecting
@@ -23,15 +24,22 @@ pub fn link(gesture: Gesture) {
 }
 
 // Returns false if the change was refused.
-fn revise(removed: [Entry], added: [Entry], description: Str) -> Bool {
-  var draft = copy book.current
-  draft.revise(removed, added) catch refusal {
+fn attempt(description: Str, changed: fn() -> Season fails Refusal) -> Bool {
+  draft = changed() catch refusal {
     refuse(refusal)
     return false
   }
 
   book.commit(draft, description)
   true
+}
+
+fn revise(removed: [Entry], added: [Entry], description: Str) -> Bool {
+  attempt(description, () => {
+    var draft = copy book.current
+    draft.revise(removed, added)
+    draft
+  })
 }
 
 // A pallet often has a dead or empty stand, which is passed over. If that leaves nobody, the season
@@ -71,6 +79,26 @@ pub fn toggle_clean(colony: ColonyId) {
   visit = copy (tracing.outbreak.visits.get(colony) else return)
   if visit.status(book.current) is :clean(inspection) { return remove([inspection]) }
   record([colony], :found_clean, max(selecting.day, visit.due))
+}
+
+pub fn add_pallets(yard: Str, pallets: Size, stands: Size, stocked_on: Day?) -> Bool {
+  first_new = book.records.colonies.size
+  description = "{pallets.with_noun("pallet", "pallets")} added to {yard}"
+  is_added =
+    attempt(description, () => outfit.add_pallets(book.records, yard, pallets, stands, stocked_on))
+  if is_added { viewing.go_to(book.records.colony_ids()[first_new..]) }
+  is_added
+}
+
+pub fn move_pallet(pallet: PalletId, yard: YardId) {
+  description = "{words.pallet(pallet)} moved to {book.records.yards[yard].name}"
+  if attempt(description, () => outfit.move_pallet(book.records, pallet, yard)) {
+    viewing.go_to(book.records.stands_on(pallet))
+  }
+}
+
+pub fn rename(colony: ColonyId, tag: Str, yard: Str) -> Bool {
+  attempt("Renaming {tag} in {yard}", () => outfit.rename(book.records, colony, tag, yard))
 }
 
 pub fn undo() {

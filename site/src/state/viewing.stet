@@ -58,8 +58,10 @@ pub fn fold_all() {
 
 pub fn scroll_to(colony: ColonyId) { Window.scroll_into_view("hive-{colony}") }
 
-pub fn go_to(colony: ColonyId) {
-  @folded.swap_remove(book.records.yard_of(colony))
-  selecting.pick_colonies([colony])
-  scroll_to(colony)
+// Selects the colonies and brings them into view, even from under the editor that this opens.
+pub fn go_to(colonies: [ColonyId], adds: Bool = false) {
+  last = colonies.last() else return
+  @folded.swap_remove(book.records.yard_of(last))
+  selecting.pick_colonies(colonies, adds)
+  scroll_to(last)
 }

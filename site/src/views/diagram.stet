@@ -90,7 +90,7 @@ view PalletNames(block: PalletRows) {
   <div class="pallet" style.height="{block.height()}px">
     <button
       class="plain pallet-name"
-      on.click={selecting.pick_colonies(book.records.stands_on(block.pallet), event.shift)}
+      on.click={viewing.go_to(book.records.stands_on(block.pallet), event.shift)}
     >
       {words.pallet(block.pallet)}
     </button>
@@ -101,7 +101,7 @@ view PalletNames(block: PalletRows) {
           class="plain tag tone-{tracing.lit.tone_of(row.colony).name}"
           style.height="{row_height}px"
           aria-pressed={selecting.colonies.has(row.colony)}
-          on.click={selecting.pick_colonies([row.colony], event.shift)}
+          on.click={viewing.go_to([row.colony], event.shift)}
         >
           {book.records.tag(row.colony)}
         </button>

@@ -1,7 +1,9 @@
 // Records what happened to the selected hives, and shows one hive's card.
 import time
-import ../rules/records { ColonyId, Event }
+import widgets/menus
+import ../rules/records { ColonyId, Event, PalletId }
 import ../rules/words
+import ../state/asking
 import ../state/book
 import ../state/editing
 import ../state/selecting
@@ -18,10 +20,9 @@ pub view HiveEditor(colonies: [ColonyId]) {
 
   <header>
     <h2>{words.hives(book.records, colonies)}</h2>
-    if is_one_pallet {
-      <span class="muted">
-        "{words.pallet(pallet)}, {book.records.yards[book.records.yard_of(first)].name}"
-      </span>
+    if is_one_pallet { <MoveMenu pallet={pallet}/> }
+    if colonies.size == 1 {
+      <button class="small ghost" on.click={asking.open(:rename)}>"Rename"</button>
     }
   </header>
   <div class="actions">
@@ -37,6 +38,20 @@ pub view HiveEditor(colonies: [ColonyId]) {
     }
   </div>
   if colonies.size == 1 { <HiveCard colony={first}/> }
+}
+
+view MoveMenu(pallet: PalletId) {
+  home = book.records.pallets[pallet].yard
+
+  <span class="muted">"{words.pallet(pallet)}, {book.records.yards[home].name}"</span>
+  <menus.Menu class="small ghost">
+    view label() { "Move pallet" }
+    for id, yard in book.records.yards key id {
+      <menus.RadioItem checked={id == home} on.click={editing.move_pallet(pallet, id)}>
+        {yard.name}
+      </menus.RadioItem>
+    }
+  </menus.Menu>
 }
 
 view Record(happening: Event) {

@@ -37,7 +37,7 @@ pub view Swatch(tone: Tone, children: view()) {
 pub view HiveChip(colony: ColonyId) {
   tone = tracing.lit.tone_of(colony)
 
-  <button class="plain hive-chip tone-{tone.name}" on.click={viewing.go_to(colony)}>
+  <button class="plain hive-chip tone-{tone.name}" on.click={viewing.go_to([colony])}>
     {book.records.tag(colony)}
   </button>
 }

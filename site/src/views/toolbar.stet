@@ -100,4 +100,7 @@ pub view AddButtons() {
   <button on.click={asking.open(:link)}>
     <Icon name={icons.spline}/> <span class="roomy">"Add a link"</span>
   </button>
+  <button on.click={asking.open(:pallets)}>
+    <Icon name={icons.grid_2x2_plus}/> <span class="roomy">"Add pallets"</span>
+  </button>
 }

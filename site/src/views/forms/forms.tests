@@ -1,0 +1,51 @@
+import test_tabs { css, role }
+import ../../pages { listed, open_outfit, record, saved, select, tags }
+import ../../rules/helpers { entry, link }
+
+with test_tabs
+
+test "pallets are added to a new yard, and Undo takes the yard away too" {
+  tab = open_outfit()
+  tab.click("Add pallets")
+  tab.type("Yard, or the name of a new one", " Marsh ")
+  tab.type("Pallets", "2")
+  tab.type("Hives on each", "3")
+  tab.type("Since", "1971-01-01")
+  tab.click("Add")
+  expect tab.is_visible("Refused. This season runs from 1 Jan 1970 to 10 Apr 1970.")
+  tab.type("Since", "1970-02-01")
+  tab.click("Add")
+  expect tags(tab).ends_with("111 301 302 303 304 305 306")
+  expect tab.texts(css(".heading")).last() == "Marsh 6 alive"
+  tab.click("Undo")
+  expect tab.count(css(".heading")) == 2 and saved(tab).is_empty()
+}
+
+test "empty stands are stocked by the pallet" {
+  tab = open_outfit([link(:split, 0, 9, 5)])
+  tab.click("P3")
+  record(tab, "Stocked", "1970-01-21")
+  expect saved(tab)[1..] == [8, 10, 11].map(colony => entry(colony, 20, :stocked))
+}
+
+test "the inspection list follows a pallet that's moved" {
+  tab = open_outfit([link(:brood, 0, 4, 19), entry(0, 50, :foulbrood(none))])
+  tab.click("P2")
+  tab.click("Move pallet")
+  tab.click(role(:menuitemradio, "Home"))
+  expect listed(tab)
+    == ["Home 2", "100 P1 Found 20 Feb. Has foulbrood", "104 P2 Got brood from 100, 20 Jan."]
+}
+
+test "a hive can be renamed, but not to a tag that's in use" {
+  tab = open_outfit()
+  select(tab, 100)
+  tab.click("Rename")
+  tab.type("This hive's tag", "105")
+  tab.click("Save names")
+  expect tab.is_visible("Refused. The name 105 is already in use.")
+  tab.type("This hive's tag", "Blue 7")
+  tab.type("Its yard's name", "Orchard")
+  tab.click("Save names")
+  expect tags(tab).starts_with("Blue 7 101") and tab.texts(css(".heading"))[0] == "Orchard 4 alive"
+}
