@@ -60,3 +60,14 @@ h1 span { color: var(--comb); font-style: italic }
 
 .pair { display: grid; grid-template-columns: 1fr 1fr; gap: 12px }
 .verdict { min-height: 3em; margin: 0 }
+
+.printout { display: none }
+
+@media print {
+  .app:has(.printout) { height: auto; background: none }
+  .app:has(.printout) > * { display: none }
+  .app > .printout.printout { display: block }
+  .printout h2 { margin: 1.2em 0 0.3em; border-bottom: 1px solid; break-after: avoid }
+  .printout li { padding: 0.3em 0; list-style: none }
+  .printout li.due { list-style: "☐  " }
+}

@@ -1,11 +1,14 @@
 import extra/panes { Pane, Panes }
+import widgets/dialog
 import widgets/toasts
 import widgets/tooltips
 import ./views/diagram { Diagram }
 import ./views/dock { Dock }
 import ./views/forms/forms { OpenForm }
 import ./views/traces { Traces }
-import ./views/toolbar { AddButtons, Search, Toolbar, UndoButtons }
+import ./views/masthead { Masthead }
+import ./views/printout { Printout }
+import ./views/toolbar { Toolbar }
 
 const side_by_side = [
   Pane { label: "Diagram", least: 400 },
@@ -14,10 +17,7 @@ const side_by_side = [
 
 view Page() {
   <div class="app">
-    <header class="masthead">
-      <h1>"Queen " <span>"&"</span> " Comb Lines"</h1><Search/>
-      <div class="cluster end"><UndoButtons/><AddButtons/></div>
-    </header>
+    <Masthead/>
     <main>
       <Panes panes={side_by_side}>
         view pane(index) {
@@ -29,7 +29,9 @@ view Page() {
         }
       </Panes>
     </main>
+    <Printout/>
     <OpenForm/>
+    <dialog.ConfirmDialog/>
     <tooltips.Tooltips/>
     <toasts.ToastList/>
   </div>

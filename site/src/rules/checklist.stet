@@ -1,4 +1,5 @@
 // The inspection list, in words and in the order in which it's walked.
+import csv
 import fields
 import ./inspection { Outbreak, Reason, Status }
 import ./records { ColonyId, Entry, Records }
@@ -35,6 +36,18 @@ pub fn stops(season: Season, outbreak: Outbreak) -> List<Stop> {
 
   listed.sort_by(stop => book.walking_order(stop.colony))
   listed
+}
+
+pub fn spreadsheet(listed: [Stop]) -> Text {
+  var sheet = csv.Writer.for_people(',')
+  sheet.write_row(["Yard", "Pallet", "Hive", "Why", "To inspect", "Note"])
+  for stop in listed {
+    due = if stop.is_due { "yes" } else { "no" }
+    sheet.write_row([stop.yard, stop.pallet, stop.hive, stop.why, due, stop.state])
+  }
+
+  // Excel needs the byte-order mark to read the file as UTF-8.
+  "\u{feff}{sheet.take_text()}"
 }
 
 fn explain(book: Records, reason: Reason) -> Text {

@@ -13,9 +13,13 @@ pub type ColonyId = Size
 pub type Day = time.DayNumber
 
 // Two years is more than any season, and keeps the diagram to a size that can be drawn.
-pub const longest_season = 731
+const longest_season = 731
 
 pub data Calendar { first: Day, last: Day } where first < last and last - first < longest_season
+
+pub fn Calendar.between(first: Day, last: Day) -> Calendar? {
+  if first < last and last - first < longest_season { Calendar { first, last } } else { none }
+}
 
 pub fn Calendar.day_count(self) -> Int { Int(@last) - @first + 1 }
 

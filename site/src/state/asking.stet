@@ -1,5 +1,5 @@
 // Which dialog is open.
-pub type Form = link | pallets | rename
+pub type Form = link | pallets | rename | dates | new_season | file
 
 pub var shown: Form? = none
 

@@ -27,10 +27,11 @@ var last_change = ""
 var history = undo.History<Version>.new(max_steps: 200)
 
 pub live records = @current.records
+pub live is_unreadable = @saved.is_unreadable
 pub live can_undo = @history.can_undo()
 pub live can_redo = @history.can_redo()
 
-fn checked(book: Records) -> Season {
+pub fn checked(book: Records) -> Season {
   Season(book) catch _ { panic("these records have been checked already") }
 }
 

@@ -3,7 +3,7 @@
 import widgets/toasts
 import ../rules/linking { Gesture }
 import ../rules/outfit
-import ../rules/records { ColonyId, Day, Entry, Event, PalletId, YardId }
+import ../rules/records { Calendar, ColonyId, Day, Entry, Event, PalletId, Records, YardId }
 import ../rules/refusals
 import ../rules/season { Refusal, Season }
 import ../rules/words
@@ -99,6 +99,18 @@ pub fn move_pallet(pallet: PalletId, yard: YardId) {
 
 pub fn rename(colony: ColonyId, tag: Str, yard: Str) -> Bool {
   attempt("Renaming {tag} in {yard}", () => outfit.rename(book.records, colony, tag, yard))
+}
+
+pub fn set_calendar(calendar: Calendar) -> Bool {
+  if book.records.entries.first_where(entry => not calendar.has(entry.day)) is some(entry) {
+    toasts.show(
+      "Refused. That would leave out: {words.dated_entry(book.records, entry)}.",
+      kind: :error,
+    )
+    return false
+  }
+
+  attempt("New dates for the season", () => Season(Records { ..book.records, calendar }))
 }
 
 pub fn undo() {

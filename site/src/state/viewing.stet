@@ -65,3 +65,8 @@ pub fn go_to(colonies: [ColonyId], adds: Bool = false) {
   selecting.pick_colonies(colonies, adds)
   scroll_to(last)
 }
+
+pub fn start_over() {
+  search_for("")
+  @folded.clear()
+}

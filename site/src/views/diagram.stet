@@ -5,6 +5,7 @@ import time
 import ../drawing/layout { Band, PalletRows, band_height, row_height }
 import ../rules/records { Day }
 import ../rules/words
+import ../state/asking
 import ../state/book
 import ../state/dragging
 import ../state/selecting
@@ -112,7 +113,12 @@ view PalletNames(block: PalletRows) {
 
 view Nothing() {
   <div class="empty">
-    <p>"No hive, pallet or yard matches “{viewing.query}”."</p>
-    <button on.click={viewing.search_for("")}>"Clear the search"</button>
+    if book.records.yards.is_empty() {
+      <p>"This season has no hives yet."</p>
+      <button class="primary" on.click={asking.open(:pallets)}>"Add the first yard"</button>
+    } else {
+      <p>"No hive, pallet or yard matches “{viewing.query}”."</p>
+      <button on.click={viewing.search_for("")}>"Clear the search"</button>
+    }
   </div>
 }

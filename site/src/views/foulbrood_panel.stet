@@ -1,10 +1,12 @@
 // The panel for foulbrood: what was found, and the inspection list that follows from it.
+import icons { Icon }
 import extra/data_table
 import ../rules/checklist { Stop }
 import ../rules/records { Entry }
 import ../rules/words
 import ../state/book
 import ../state/editing
+import ../state/seasons
 import ../state/tracing
 import ./marks { HiveChip, Marks, Swatch }
 
@@ -50,6 +52,22 @@ view InspectionList() {
         }
       </p>
     </hgroup>
+    <button
+      class="ghost icon"
+      aria-label="Print the list"
+      data-tip="Print the list"
+      on.click={Window.print()}
+    >
+      <Icon name={icons.printer}/>
+    </button>
+    <button
+      class="ghost icon"
+      aria-label="Download the list"
+      data-tip="Download as CSV"
+      on.click={seasons.download_list()}
+    >
+      <Icon name={icons.download}/>
+    </button>
   </header>
   <data_table.GroupedTable
     table={@table}

@@ -1,24 +1,11 @@
 // The controls above the diagram.
 import icons { Icon }
 import ../rules/records { LinkKind }
-import ../state/asking
 import ../state/book
 import ../state/dragging
 import ../state/editing
 import ../state/viewing
 import ./symbols { Sign }
-
-pub view Search() {
-  <input
-    class="search"
-    id="search"
-    type="search"
-    aria-label="Search"
-    placeholder="Hive, pallet or yard: 117, P12, canal"
-    value={viewing.query}
-    on.input={viewing.search_for(value)}
-  />
-}
 
 pub view Toolbar() {
   fold_label = if viewing.is_all_folded { "Unfold all yards" } else { "Fold all yards" }
@@ -85,22 +72,4 @@ view Tools() {
     />
     "By the pallet"
   </label>
-}
-
-pub view UndoButtons() {
-  <button class="ghost" disabled={not book.can_undo} on.click={editing.undo()}>
-    <Icon name={icons.undo_2}/> <span class="roomy">"Undo"</span>
-  </button>
-  <button class="ghost" disabled={not book.can_redo} on.click={editing.redo()}>
-    <Icon name={icons.redo_2}/> <span class="roomy">"Redo"</span>
-  </button>
-}
-
-pub view AddButtons() {
-  <button on.click={asking.open(:link)}>
-    <Icon name={icons.spline}/> <span class="roomy">"Add a link"</span>
-  </button>
-  <button on.click={asking.open(:pallets)}>
-    <Icon name={icons.grid_2x2_plus}/> <span class="roomy">"Add pallets"</span>
-  </button>
 }

@@ -3,12 +3,16 @@ import ../../state/selecting
 import ./link_form { LinkForm }
 import ./pallets_form { PalletsForm }
 import ./rename_form { RenameForm }
+import ./season_forms { CalendarForm, FileForm }
 
 pub view OpenForm() {
   form = asking.shown else return
 
   match form {
     :link => <LinkForm/>
+    :dates => <CalendarForm is_new={false}/>
+    :new_season => <CalendarForm is_new={true}/>
+    :file => <FileForm/>
     :pallets => <PalletsForm/>
     :rename => if selecting.colonies is [colony] { <RenameForm colony={colony}/> }
   }

@@ -1,0 +1,69 @@
+import test_tabs { css, open_blank_tab }
+import ../pages { open_outfit, saved, tags }
+import ../rules/helpers { entry, link }
+
+with test_tabs
+
+const outbreak = [link(:brood, 0, 4, 19), entry(0, 50, :foulbrood(none))]
+
+test "a season is downloaded, replaced by an empty one and opened again" {
+  tab = open_outfit(outbreak)
+  tab.click("Season")
+  tab.click("Download this season")
+  tab.add_file("mine.json", "application/json", tab.downloads()[0].body)
+  tab.click("Season")
+  tab.click("Start an empty season…")
+  tab.click("Start")
+  expect tab.is_visible("This season has no hives yet.")
+  tab.click("Season")
+  tab.click("Open a season…")
+  tab.type("Season file", "mine.json")
+  tab.click("Open")
+  expect saved(tab) == outbreak
+  tab.click("Undo")
+  expect tags(tab) == ""
+}
+
+test "a file that isn't a season changes nothing" {
+  tab = open_outfit(outbreak)
+  tab.add_file("recipes.json", "application/json", "[]".bytes)
+  tab.click("Season")
+  tab.click("Open a season…")
+  tab.type("Season file", "recipes.json")
+  tab.click("Open")
+  expect tab.is_visible("That file isn't a season, or it breaks one of the rules.")
+  expect saved(tab) == outbreak
+}
+
+test "the dates can be changed, but not so as to leave an entry out" {
+  tab = open_outfit(outbreak)
+  tab.click("Season")
+  tab.click("Change its dates…")
+  tab.type("Last day", "1969-12-01")
+  expect tab.is_disabled("Save dates")
+  tab.type("Last day", "1970-02-19")
+  tab.click("Save dates")
+  expect tab.is_visible("Refused. That would leave out: Foulbrood in 100, 20 Feb.")
+  tab.type("Last day", "1970-02-20")
+  tab.click("Save dates")
+  expect tab.texts(css(".month")) == ["Jan", "Feb"]
+}
+
+test "a saved season that can't be read is reported" {
+  tab = open_blank_tab()
+  tab.store(:local, "season", "scribble")
+  tab.visit("/")
+  expect tab.has_text(css(".alert"), "couldn't be read") and tab.count(css(".yard")) == 8
+}
+
+test "the inspection list is downloaded and printed" {
+  tab = open_outfit(outbreak)
+  tab.click("Download the list")
+  expect tab.downloads()[0].text().replace("\"", "").lines()[1..] == [
+    "Home,P1,100,Found 20 Feb.,no,Has foulbrood",
+    "Ridge,P2,104,Got brood from 100, 20 Jan.,yes,",
+  ]
+  tab.set_printing(true)
+  expect tab.texts(css("h2")) == ["Home", "Ridge"]
+  expect tab.texts(css(".printout .due")) == ["104 on P2. Got brood from 100, 20 Jan."]
+}
