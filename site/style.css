@@ -71,3 +71,22 @@ h1 span { color: var(--comb); font-style: italic }
   .printout li { padding: 0.3em 0; list-style: none }
   .printout li.due { list-style: "☐  " }
 }
+
+dialog.help { width: 680px; max-width: calc(100vw - 24px) }
+.help p { margin: 6px 0; color: inherit }
+.help dl.shortcuts { display: block; margin: 14px 0; columns: 260px; column-gap: 32px }
+
+@media (max-width: 1000px) {
+  /* The buttons keep their words for screen readers. */
+  .roomy { position: absolute; width: 1px; height: 1px; overflow: hidden; clip-path: inset(50%) }
+}
+
+@media (max-width: 760px) {
+  .masthead { flex-wrap: wrap; gap: 2px 6px }
+  .masthead h1 { margin: 0; font-size: 17px }
+  .masthead .cluster { flex: 1 0 100%; justify-content: space-between }
+  .search { flex: 1 1 120px }
+  .toolbar { flex-wrap: nowrap; flex: none; overflow-x: auto; white-space: nowrap }
+  .toolbar > * { flex: none; max-width: none }
+  .dock .key { display: none }
+}

@@ -1,8 +1,23 @@
 import test_tabs { css, open_tab }
+import ./pages
+import ./rules/helpers { entry, link }
 
 test "the first visit draws the invented season" with test_tabs {
   tab = open_tab("/")
   expect tab.count(css(".yard")) == 8 and tab.count(css(".lane")) == 352
   expect tab.count(css(".lane .comb")) == 324
   expect tab.count(css(".chart .kind-split")) == 100
+}
+
+test "the page fits a phone" with test_tabs {
+  tab = open_tab("/")
+  tab.resize(390, 800)
+  tab.tap(css(".tags .tag", text: "103"))
+  expect tab.is_visible("Hive 103") and not tab.overflows_horizontally(css("html"))
+}
+
+test "random use never breaks the page" with test_tabs {
+  set_time_limit(120s)
+  tab = pages.open_outfit([link(:brood, 0, 4, 19), entry(0, 50, :foulbrood(none))])
+  tab.run_random_steps(120)
 }

@@ -1,8 +1,14 @@
 // Which dialog is open.
-pub type Form = link | pallets | rename | dates | new_season | file
+import ./dragging
+
+pub type Form = link | pallets | rename | dates | new_season | file | help
 
 pub var shown: Form? = none
 
-pub fn open(form: Form) { @shown = form }
+// A shortcut can open one in the middle of a drag.
+pub fn open(form: Form) {
+  dragging.cancel()
+  @shown = form
+}
 
 pub fn close() { @shown = none }

@@ -33,6 +33,7 @@ pub var point: (F64, F64)? = none
 // How many pixels to scroll in each frame, while a drag is held at the top or the bottom.
 pub var pull = 0.0
 
+pub live is_pressed = @press is not none
 pub live day = @point.map(at => viewing.scale.day_at(at.0))
 pub live spot = if @point is some(at) { viewing.placed.spot_at(at.1) } else { none }
 

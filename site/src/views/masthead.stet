@@ -33,6 +33,9 @@ pub view Masthead() {
         <Icon name={icons.grid_2x2_plus}/> <span class="roomy">"Add pallets"</span>
       </button>
       <SeasonMenu/>
+      <button class="ghost icon" aria-label="Help" data-tip="Help" on.click={asking.open(:help)}>
+        <Icon name={icons.circle_question_mark}/>
+      </button>
     </div>
   </header>
   if book.is_unreadable {

@@ -1,5 +1,6 @@
 import ../../state/asking
 import ../../state/selecting
+import ./help { Help }
 import ./link_form { LinkForm }
 import ./pallets_form { PalletsForm }
 import ./rename_form { RenameForm }
@@ -9,6 +10,7 @@ pub view OpenForm() {
   form = asking.shown else return
 
   match form {
+    :help => <Help/>
     :link => <LinkForm/>
     :dates => <CalendarForm is_new={false}/>
     :new_season => <CalendarForm is_new={true}/>

@@ -1,0 +1,27 @@
+import widgets/dialog
+import widgets/shortcuts
+import ../../rules/records { LinkKind }
+import ../../state/asking
+import ../../state/keys
+import ../symbols { Sign }
+
+table meaning(kind: LinkKind) -> Str {
+  :split    => "starts a colony with this one's comb. It raises a daughter queen, unless it's given another that day. Drop it anywhere in a yard, and it finds an empty stand."
+  :merge    => "moves all the comb and ends the colony that you drag from. The other keeps its queen."
+  :daughter => "requeens a colony from this one's line, and moves no comb."
+  :brood    => "moves frames, and leaves both queens where they are."
+}
+
+pub view Help() {
+  <dialog.Dialog class="help" aria-label="Help" on.close={asking.close()}>
+    <h2>"How it works"</h2>
+    for kind in LinkKind.all {
+      <p><Sign of={:link(kind, 0)}/> <strong>" {kind.label} "</strong> {meaning(kind)}</p>
+    }
+    <p>
+      "Hold Shift to drag a whole pallet, or to select several hives. To link two that are far apart, search for both, as in “117, 526”."
+    </p>
+    <shortcuts.Sheet commands={keys.commands}/>
+    <button class="primary" on.click={asking.close()}>"Close"</button>
+  </dialog.Dialog>
+}
