@@ -40,6 +40,7 @@
   min-width: 100%;
   padding: 0 8px 0 4px;
   border-radius: 0;
+  box-shadow: inset 0 -1px var(--paper);
   font-size: 12px;
   white-space: nowrap;
   background: color-mix(in srgb, var(--band) 88%, transparent);

@@ -9,8 +9,8 @@
 .traces small { color: var(--muted-foreground) }
 .tally { margin: 0; color: var(--muted-foreground) }
 
-.marks li { display: flex; align-items: center; justify-content: space-between; min-height: 24px }
-.marks label { font-weight: 600 }
+.marks li { display: flex; align-items: center; gap: 10px; min-height: 24px }
+.marks label { flex: 1; font-weight: 600 }
 .marks .off label { font-weight: 400 }
 
 .traces .swatches { display: flex; flex-wrap: wrap; gap: 0 14px; margin-top: 6px; font-size: 11px }

@@ -6,6 +6,7 @@ import ../rules/records { ColonyId, Day, Entry }
 import ../rules/season { Season }
 import ../rules/temper { Relative, last_day }
 
+// Where the lanes of a folded yard overlap, an earlier tone covers a later one.
 pub type Tone = unlit | infected | exposed | source | cleared | hot | kin | queen | comb
 
 pub data Glow { from: Day, to: Day, tone: Tone }

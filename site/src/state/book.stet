@@ -80,6 +80,11 @@ pub fn toggle_trace(mark: Entry) {
   }
 }
 
+pub fn mute_all_but(mark: Entry) {
+  @focus.muted.retain(it => lens_for(it) != lens_for(mark))
+  @focus.muted.extend(@records.entries.filter(it => lens_for(it) == lens_for(mark) and it != mark))
+}
+
 pub fn look_through(lens: Lens) { @focus.lens = lens }
 
 pub fn lens_for(mark: Entry) -> Lens? {

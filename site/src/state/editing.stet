@@ -79,7 +79,7 @@ pub fn remove(take entries: List<Entry>) {
 pub fn toggle_clean(colony: ColonyId) {
   visit = copy (tracing.outbreak.visits.get(colony) else return)
   if visit.status(book.current) is :clean(inspection) { return remove([inspection]) }
-  record([colony], :found_clean, max(selecting.day, visit.due))
+  record([colony], :found_clean, selecting.day.clamp(visit.due, book.records.calendar.last))
 }
 
 pub fn add_pallets(yard: Str, pallets: Size, stands: Size, stocked_on: Day?) -> Bool {

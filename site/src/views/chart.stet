@@ -36,6 +36,7 @@ pub view Chart() {
       <path class="month-line" d="M{viewing.scale.x(day)} 0V{viewing.placed.height}"/>
     }
     for band in viewing.placed.bands {
+      if band.is_folded { <Summary band={band}/> }
       for block in band.pallets {
         for row in block.rows { <Lane row={row}/> }
       }
@@ -49,7 +50,7 @@ pub view Chart() {
 }
 
 view Backdrop(band: Band) {
-  <rect class="band" y={band.top} width="100%" height={band_height}/>
+  <rect class="band" y={band.top} width="100%" height={band_height - 1}/>
   for block in band.pallets {
     <rect class="pallet-line" y={block.top + block.height() - 1} width="100%" height="1"/>
   }
@@ -87,6 +88,21 @@ view Lane(row: Row) {
     }
     for entry in card.entries key entry {
       if entry.event is not :stocked | :link(_, _) { <Mark entry={entry}/> }
+    }
+  </g>
+}
+
+// A folded yard keeps its traces and its warnings, laid over one another on its heading.
+view Summary(band: Band) {
+  colonies =
+    viewing.placed.anchors.keys().filter(colony => book.records.yard_of(colony) == band.yard)
+  glows = colonies.flat_map(colony => tracing.lit.lanes.get(colony) else [])
+  entries = colonies.flat_map(colony => book.current.cards[colony].entries)
+
+  <g class="summary" transform="translate(0 {band.top + band_height / 2})">
+    for at, glow in glows.sorted_by(it => -Int(it.tone)) key at { <Light glow={glow}/> }
+    for mark in entries.filter(it => it.event is :foulbrood(_) | :bad_temper) key mark {
+      <Mark entry={mark}/>
     }
   </g>
 }

@@ -48,3 +48,18 @@ test "a finding that's switched off lights nothing" {
   tab.click("Foulbrood in 100, 20 Feb")
   expect tab.count(css(".glow")) == 0 and tab.is_visible("Tick a finding to trace it.")
 }
+
+test "several findings make one list, and each can be traced alone" {
+  tab = open_outfit(outbreak + [entry(6, 60, :foulbrood(none))])
+  expect listed(tab).has("105 P2 Got brood from 106, 10 Jan. Gave brood to 100, 5 Jan.")
+  tab.click("Only Foulbrood in 106, 2 Mar")
+  expect tab.texts(css(".by-yard .hive-chip")) == ["105", "106"]
+}
+
+test "a folded yard keeps its part of the trace" {
+  tab = open_outfit(outbreak)
+  before = listed(tab)
+  tab.click(css(".heading", showing: "Home"))
+  expect tab.count(css(".summary .glow")) == 2 and tab.count(css(".summary .mark")) == 1
+  expect listed(tab) == before
+}

@@ -17,6 +17,15 @@ pub view Marks() {
           <input type="checkbox" checked={is_followed} on.change={book.toggle_trace(mark)}/>
           {words.dated_entry(book.records, mark)}
         </label>
+        if tracing.marks.size > 1 {
+          <button
+            class="link"
+            aria-label="Only {words.dated_entry(book.records, mark)}"
+            on.click={book.mute_all_but(mark)}
+          >
+            "Only"
+          </button>
+        }
         <button
           class="link"
           aria-label="Edit {words.dated_entry(book.records, mark)}"
