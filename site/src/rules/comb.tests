@@ -49,3 +49,15 @@ test "a trace agrees with playing the season through" (drawn: List<(LinkKind, Fe
 
   expect Set.of(follow(entries, found_in_0, :onward)) == carried
 }
+
+test "a colony is a source just when its own comb could have got here" (
+  drawn: List<(LinkKind, Few, Few, Few)>,
+) {
+  entries = drawn.map(((kind, from, to, day)) => link(kind, from, to, day))
+  sources = follow(entries, found_in_0, :back).filter_map(it => it.source())
+  for other in 1..=4 {
+    reaches_0 =
+      follow(entries, Finding { colony: other, day: 50 }, :onward).any(it => it.colony == 0)
+    expect sources.has(other) == reaches_0
+  }
+}

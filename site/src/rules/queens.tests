@@ -50,3 +50,20 @@ expect outfit([link(:daughter, 0, 1, 5), entry(1, 5, :bought_queen)]) fails Refu
   1,
   5,
 )
+
+type Few = Int where 0 <= it <= 3
+
+// A mother is never younger than her daughter, so a circle has to be made within one day.
+test "a daughter is refused only for a circle, or as a colony's second that day" (
+  drawn: List<(Few, Few, Few)>,
+) {
+  var season = outfit(), breeder_of = Map<(Int, Int), Int>()
+  for (from, to, day) in drawn {
+    var at: Int = from
+    while at != to { at = breeder_of.get((at, day)) else break }
+    var is_accepted = true
+    season.revise(added: [link(:daughter, from, to, day)]) catch _ { is_accepted = false }
+    expect is_accepted == (at != to and not breeder_of.has((to, day)))
+    if is_accepted { breeder_of[(to, day)] = from }
+  }
+}
