@@ -21,3 +21,10 @@ test "random use never breaks the page" with test_tabs {
   tab = pages.open_outfit([link(:brood, 0, 4, 19), entry(0, 50, :foulbrood(none))])
   tab.run_random_steps(120)
 }
+
+test "the invented outbreak reaches the hives that its story says" with test_tabs {
+  tab = open_tab("/")
+  expect tab.texts(css(".by-yard .hive-chip")).join(" ")
+    == "302 311 103 112 113 117 125 141 214 235 241 526"
+  expect tab.texts(css(".tally")) == ["9 hives to open in 4 yards"]
+}

@@ -27,10 +27,27 @@ pub fn tone_of(tab: BrowserTab, link: Str) -> Text {
 
 // The days between which a lane glows, measured from its drawing.
 pub fn glow_of(tab: BrowserTab, hive: Int, tone: Str) -> List<Int> {
-  path = tab.attribute(css(".lane[data-hive='{hive}'] .glow.tone-{tone}"), "d") else ""
-  path.replace("M", "").split_text(" 0H").list().map(x => {
-    (((x.to_float() else 0.0) - 12.0) / day_width(tab)).round().to_int() else -1
-  })
+  days_of(tab, ".lane[data-hive='{hive}'] .glow.tone-{tone}")
+}
+
+pub fn life_of(tab: BrowserTab, hive: Int) -> List<Int> {
+  days_of(tab, ".lane[data-hive='{hive}'] .comb")
+}
+
+fn days_of(tab: BrowserTab, line: Str) -> List<Int> {
+  path = tab.attribute(css(line), "d") else ""
+  path.replace("M", "").split_text(" 0H").list().map(x => day_at(tab, x.to_float() else 0.0))
+}
+
+fn day_at(tab: BrowserTab, x: F64) -> Int { ((x - 12.0) / day_width(tab)).round().to_int() else -1 }
+
+// The hive and the day on which a small shape is drawn.
+pub fn place_of(tab: BrowserTab, shape: Str) -> (Text, Int) {
+  box = tab.bounding_box(css(shape))
+  (x, y) = (box.x + box.width / 2.0, box.y + box.height / 2.0)
+  row = tab.bounding_boxes(css(".tags .tag")).find_where(tag => tag.y <= y < tag.y + tag.height)
+    else panic("it isn't on a lane")
+  (tab.texts(css(".tags .tag"))[row], day_at(tab, x - tab.bounding_box(css(".chart")).x))
 }
 
 fn day_width(tab: BrowserTab) -> F64 { (tab.bounding_box(css(".chart")).width - 24.0) / 99.0 }

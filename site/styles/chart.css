@@ -60,7 +60,7 @@ path.queen { stroke: var(--queen); stroke-opacity: 0.45 }
   position: absolute;
   z-index: 3;
   width: max-content;
-  max-width: 280px;
+  max-width: 340px;
   padding: 3px 8px;
   border-radius: var(--radius);
   font-weight: 600;

@@ -20,6 +20,7 @@
 .dock label { display: flex; align-items: center; gap: 6px; margin-right: 6px; white-space: nowrap }
 .dock :is(input, select) { width: auto }
 .actions button:has(.sign) { gap: 0; padding-left: 2px }
+.actions [aria-pressed="true"] { font-weight: 600; background: var(--wax); box-shadow: inset 0 0 0 1px var(--comb) }
 .dock .key { column-gap: 12px; font-size: 11px; color: var(--muted-foreground) }
 
 .history { columns: 240px; font-size: 12px }

@@ -29,6 +29,7 @@
 .by-yard :is(td, th) { height: auto; padding: 3px 6px }
 .by-yard td.wrap { min-width: 0 }
 .by-yard button { min-height: 0; height: auto; padding-block: 0 }
+.by-yard button[aria-expanded] svg { opacity: 1 }
 
 .cleared li { display: flex; justify-content: space-between; padding: 1px 0; font-size: 11.5px }
 

@@ -67,3 +67,13 @@ test "the inspection list is downloaded and printed" {
   expect tab.texts(css("h2")) == ["Home", "Ridge"]
   expect tab.texts(css(".printout .due")) == ["104 on P2. Got brood from 100, 20 Jan."]
 }
+
+test "the invented season is loaded only once that's confirmed" {
+  tab = open_outfit(outbreak)
+  for (answer, yards) in [("Cancel", 2), ("Load", 8)] {
+    tab.click("Season")
+    tab.click("Load the invented season…")
+    tab.click(answer)
+    expect tab.count(css(".yard")) == yards
+  }
+}

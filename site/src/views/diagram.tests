@@ -1,5 +1,5 @@
 import test_tabs { css }
-import ../pages { open_outfit, tags }
+import ../pages { life_of, open_outfit, place_of, tags }
 import ../rules/helpers { entry, link }
 
 with test_tabs
@@ -34,4 +34,13 @@ test "the calendar fits the window until it's zoomed" {
   expect not tab.overflows_horizontally(css(".diagram"))
   tab.click("Zoom in")
   expect tab.overflows_horizontally(css(".diagram"))
+}
+
+test "lanes, links and marks are drawn on their own hives and days" {
+  tab = open_outfit([link(:split, 1, 9, 12), link(:merge, 9, 2, 70), entry(5, 33, :died)])
+  expect [101, 105, 109].map(hive => life_of(tab, hive)) == [[0, 99], [0, 33], [12, 70]]
+  expect place_of(tab, ".chart .kind-split circle") == ("101", 12)
+  expect place_of(tab, ".chart .kind-split path:last-of-type") == ("109", 12)
+  expect place_of(tab, ".chart .kind-merge path:last-of-type") == ("102", 70)
+  expect place_of(tab, ".chart .died") == ("105", 33)
 }

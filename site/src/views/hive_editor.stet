@@ -22,7 +22,7 @@ pub view HiveEditor(colonies: [ColonyId]) {
     <h2>{words.hives(book.records, colonies)}</h2>
     if is_one_pallet { <MoveMenu pallet={pallet}/> }
     if colonies.size == 1 {
-      <button class="small ghost" on.click={asking.open(:rename)}>"Rename"</button>
+      <button class="small ghost" on.click={asking.open(:rename(first))}>"Rename"</button>
     }
   </header>
   <div class="actions">

@@ -5,6 +5,7 @@ import ./link_form { LinkForm }
 import ./pallets_form { PalletsForm }
 import ./rename_form { RenameForm }
 import ./season_forms { CalendarForm, FileForm }
+import ../../state/book
 
 pub view OpenForm() {
   form = asking.shown else return
@@ -16,6 +17,6 @@ pub view OpenForm() {
     :new_season => <CalendarForm is_new={true}/>
     :file => <FileForm/>
     :pallets => <PalletsForm/>
-    :rename => if selecting.colonies is [colony] { <RenameForm colony={colony}/> }
+    :rename(colony) => if colony < book.records.colonies.size { <RenameForm colony={colony}/> }
   }
 }
