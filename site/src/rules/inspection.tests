@@ -33,3 +33,8 @@ test "a colony is suspect from the first frames that reached it by any route" {
   season = outfit([link(:brood, 0, 2, 40), link(:brood, 0, 1, 10), link(:brood, 1, 2, 20)])
   expect outbreak(season, [found_in_0]).visits.get(2)?.suspect_from(season) == 20
 }
+
+test "comb that left on the day that suspect frames arrived isn't cleared" {
+  season = outfit([link(:split, 1, 8, 20), link(:brood, 0, 1, 20)])
+  expect outbreak(season, [found_in_0]).cleared(season).is_empty()
+}

@@ -37,3 +37,11 @@ test "a mark stays with the old queen when she's replaced the same day" {
   expect last_day(outfit(entries), Queen { colony: 1, since: 0 }) == 50
   expect last_day(outfit(entries), Queen { colony: 1, since: 50 }) is none
 }
+
+test "a queen who's related to two marked ones is listed once, by the closer tie" {
+  entries = [
+    link(:daughter, 0, 1, 10), link(:daughter, 0, 2, 10), entry(0, 50, :bad_temper),
+    entry(1, 50, :bad_temper),
+  ]
+  expect family(entries) == [(0, 0, :marked), (1, 10, :marked), (2, 10, :daughter)]
+}

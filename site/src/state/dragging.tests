@@ -94,3 +94,18 @@ test "two tabs share one season, and neither can undo the other's work" {
   expect saved(first) == [link(:merge, 0, 1, 10), link(:merge, 2, 3, 20)]
   expect first.count(css(".chart .arc")) == 2 and first.is_disabled("Undo")
 }
+
+test "a split that's made during a search stays in view" {
+  tab = open_outfit()
+  tab.type("Search", "100, 104")
+  drag(tab, "Split", 100, 104, 10)
+  expect tags(tab) == "100 104 108"
+}
+
+test "a touch that's interrupted leaves no drag behind" {
+  tab = open_outfit()
+  tab.finger_down(css(".plot"), 300.0, 33.0)
+  tab.cancel_touch()
+  pages.point(tab, 108, 30)
+  expect tab.count(css(".ghosts")) == 0
+}

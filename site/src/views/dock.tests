@@ -69,3 +69,12 @@ test "a hive is ticked off the list, and is due again if more suspect frames rea
   tab.click("104 is clean")
   expect saved(tab).size == 2
 }
+
+test "Shift adds a hive to the selection, or takes it out" {
+  tab = open_outfit()
+  tab.click("P1")
+  tab.key_down("shift")
+  select(tab, 106)
+  select(tab, 101)
+  expect tab.is_visible("Hives 100, 102, 103, 106")
+}
