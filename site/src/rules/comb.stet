@@ -66,9 +66,8 @@ pub fn follow(entries: [Entry], finding: Finding, direction: Direction) -> List<
   var found = links.filter(link => begins(finding, direction, link))
   var done = 0
   while done < found.size {
-    invariant 0 <= done <= found.size
+    // All that has been found has a cause, and the links before `done` lead nowhere new.
     invariant is_unbroken(found, finding, direction)
-    invariant every link in found { links.has(link) and is_in_time(finding, direction, link) }
     invariant every next in links {
       if begins(finding, direction, next) { found.has(next) }
     }

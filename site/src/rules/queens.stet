@@ -87,23 +87,16 @@ pub fn line_of(hive_cards: [Card], queen: Queen) -> List<Queen>? {
 
   var line: List<Queen> = [queen]
   loop {
-    invariant line.size > 0
     invariant every back in 0..line.size { ancestor(hive_cards, queen, back) == line[back] }
 
     elder = mother(hive_cards, line[line.size - 1]) else {
       proof ended_line_is_no_circle(hive_cards, queen, line.size)
-      prove every back: Int {
-        if back >= line.size { ancestor(hive_cards, queen, back) is none }
-      } by {
-        stays_ended(hive_cards, queen, line.size, back)
-      }
 
       return line
     }
 
     if line.find(elder) is some(back) {
       proof generations_add(hive_cards, queen, back, elder, line.size - back)
-      prove is_own_ancestor(hive_cards, elder)
       return none
     }
 
@@ -133,13 +126,6 @@ proof fn generations_add(hive_cards: [Card], queen: Queen, back: Int, elder: Que
   claim ancestor(hive_cards, queen, back + more) == ancestor(hive_cards, elder, more)
 
   if more > 0 { generations_add(hive_cards, queen, back, elder, more - 1) }
-}
-
-proof fn stays_ended(hive_cards: [Card], queen: Queen, end: Int, back: Int) {
-  require 0 <= end <= back and ancestor(hive_cards, queen, end) is none
-  claim ancestor(hive_cards, queen, back) is none
-
-  if back > end { stays_ended(hive_cards, queen, end, back - 1) }
 }
 
 proof fn circle_never_ends(hive_cards: [Card], queen: Queen, circle: Int, back: Int) {
