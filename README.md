@@ -76,6 +76,6 @@ In `site/src`, `rules` has the season and its traces, and `drawing` has the geom
 vars or views. `state` holds the page's vars and `views` draws them. The styles are in `site/styles`.
 
 The page uses Stet's look, data table, panes, undo, icons, dialogs, toasts, tabs, menus, tooltips,
-shortcuts and combobox. It leaves out `zoomable`, which scales both ways, where here only the
-calendar stretches and the names stay put. It leaves out `tree_view`, which draws only the rows near
-the screen, where each of these has to stay level with its lane in one tall drawing.
+shortcuts, uploads and combobox. It leaves out `zoomable`, which scales both ways, where here only
+the calendar stretches and the names stay put. It leaves out `tree_view`, which draws only the rows
+near the screen, where each of these has to stay level with its lane in one tall drawing.

@@ -17,7 +17,7 @@ test "a season is downloaded, replaced by an empty one and opened again" {
   expect tab.is_visible("This season has no hives yet.")
   tab.click("Season")
   tab.click("Open a season…")
-  tab.type("Season file", "mine.json")
+  tab.drop_files(css(".drop-zone"), ["mine.json"])
   tab.click("Open")
   expect saved(tab) == outbreak
   tab.click("Undo")
@@ -29,7 +29,7 @@ test "a file that isn't a season changes nothing" {
   tab.add_file("recipes.json", "application/json", "[]".bytes)
   tab.click("Season")
   tab.click("Open a season…")
-  tab.type("Season file", "recipes.json")
+  tab.drop_files(css(".drop-zone"), ["recipes.json"])
   tab.click("Open")
   expect tab.is_visible("That file isn't a season, or it breaks one of the rules.")
   expect saved(tab) == outbreak

@@ -1,5 +1,6 @@
 // The dialogs that are about a whole season.
 import time
+import uploads
 import ../../rules/records { Calendar }
 import ../../state/asking
 import ../../state/book
@@ -44,6 +45,13 @@ pub view CalendarForm(is_new: Bool) {
 
 pub view FileForm() {
   var file: File? = none
+  var caption = "or drop one here"
+
+  fn choose(offered: [File]) {
+    chosen = offered.first() else return
+    @caption = Files.name(chosen)
+    @file = chosen
+  }
 
   <Frame
     title="Open a season"
@@ -51,9 +59,12 @@ pub view FileForm() {
     is_ready={@file is not none}
     on.accept={seasons.open_file(@file else return)}
   >
-    <label>
-      "Season file" <input type="file" accept=".json" on.change={@file = event.files.first()}/>
-    </label>
+    <uploads.DropZone class="empty" on.files={choose(value)}>
+      <uploads.FileButton accept=".json" multiple={false} on.files={choose(value)}>
+        "Choose a file"
+      </uploads.FileButton>
+      <p>{@caption}</p>
+    </uploads.DropZone>
     <p class="verdict">{seasons.replacing_note}</p>
   </Frame>
 }
