@@ -2,7 +2,7 @@
 import ../rules/inspection { Outbreak, Visit }
 import ../rules/pedigree { Pedigree }
 import ../rules/queens { Queen, mother, origin }
-import ../rules/records { ColonyId, Day, Entry }
+import ../rules/records { ColonyId, Day, Entry, Records, YardId }
 import ../rules/season { Season }
 import ../rules/temper { Relative, last_day }
 
@@ -17,6 +17,15 @@ pub data Lighting { links: Map<Entry, Tone> = Map(), lanes: Map<ColonyId, List<G
 
 pub fn Lighting.tone_of(self, colony: ColonyId) -> Tone {
   @lanes.get(colony)?.last()?.tone else :unlit
+}
+
+pub fn Lighting.glows_in(self, book: Records, yard: YardId) -> List<Glow> {
+  var glows = List<Glow>()
+  for colony, lane in @lanes {
+    if book.yard_of(colony) == yard { glows.extend(lane) }
+  }
+
+  glows.sorted_by(glow => -Int(glow.tone))
 }
 
 // The colonies that are lit, and those at either end of a lit link.

@@ -1,6 +1,6 @@
 // The shapes of lanes and links.
 import ../rules/cards { Card }
-import ../rules/records { Entry, LinkKind, Records }
+import ../rules/records { Entry, LinkKind, Records, YardId }
 import ./layout { Layout, Scale }
 
 pub data Stretch { left: F64, right: F64 }
@@ -9,6 +9,13 @@ pub data Stretch { left: F64, right: F64 }
 pub fn life(card: Card, scale: Scale) -> Stretch? {
   start = try card.start()
   Stretch { left: scale.x(start.day), right: scale.x(card.end()?.day else scale.calendar.last) }
+}
+
+// The marks that still show when the yard is folded.
+pub fn warnings_in(book: Records, yard: YardId) -> List<Entry> {
+  book.entries.filter(
+    entry => book.yard_of(entry.colony) == yard and entry.event is :foulbrood(_) | :bad_temper
+  )
 }
 
 // A link's line, which leaves one lane and returns to the same day on another. If only one of its

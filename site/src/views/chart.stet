@@ -94,16 +94,9 @@ view Lane(row: Row) {
 
 // A folded yard keeps its traces and its warnings, laid over one another on its heading.
 view Summary(band: Band) {
-  colonies =
-    viewing.placed.anchors.keys().filter(colony => book.records.yard_of(colony) == band.yard)
-  glows = colonies.flat_map(colony => tracing.lit.lanes.get(colony) else [])
-  entries = colonies.flat_map(colony => book.current.cards[colony].entries)
-
   <g class="summary" transform="translate(0 {band.top + band_height / 2})">
-    for at, glow in glows.sorted_by(it => -Int(it.tone)) key at { <Light glow={glow}/> }
-    for mark in entries.filter(it => it.event is :foulbrood(_) | :bad_temper) key mark {
-      <Mark entry={mark}/>
-    }
+    for at, glow in tracing.lit.glows_in(book.records, band.yard) key at { <Light glow={glow}/> }
+    for mark in shapes.warnings_in(book.records, band.yard) key mark { <Mark entry={mark}/> }
   </g>
 }
 
