@@ -1,4 +1,7 @@
+import random
+import ./drawn
 import ./helpers { entry, link, outfit }
+import ./plain
 import ./records { LinkKind }
 
 test "a link takes from a colony only from its first day to its last" {
@@ -50,3 +53,25 @@ expect outfit([link(:brood, 0, 1, 100)]) fails Refusal.outside_calendar
 expect outfit([link(:brood, 12, 1, 5)]) fails Refusal.unknown_place
 expect outfit([entry(0, 5, :foulbrood(6))]) fails Refusal.suspect_after_found
 expect outfit([link(:merge, 0, 1, 5), link(:merge, 1, 0, 5)]) fails Refusal.links_to_itself(0)
+
+test "an addition, a deletion or a new date is accepted just if it keeps the rules" (seed: u64) {
+  var dice = random.new(seed), season = outfit()
+  for _ in 0..60 {
+    before = copy season
+    chosen = drawn.one_of(edit dice, before.records.entries)
+    (removed, added): (List<Entry>, List<Entry>) = match dice.below(8) {
+      0 if before.records.entries.size > 1 => ([chosen], [])
+      1 => ([chosen], [Entry { ..chosen, day: drawn.day(edit dice) }])
+      else => ([], [drawn.any_entry(edit dice)])
+    }
+
+    wanted = before.records.entries.filter(it => not removed.has(it)) + added
+    if plain.keeps_the_rules(wanted) {
+      season.revise(removed, added)
+      expect season.records == Records { ..before.records, entries: wanted }
+    } else {
+      expect season.revise(removed, added) fails _
+      expect season == before
+    }
+  }
+}

@@ -1,0 +1,38 @@
+// Draws entries and seasons for the small outfit. They fall on a few days, so that ties are common,
+// and come in no order of date.
+import random { Rng }
+import ./helpers { entry, outfit }
+import ./records { ColonyId, Day, Entry, Event }
+import ./season { Season }
+
+pub const day_count = 6
+
+pub fn day(edit dice: Rng) -> Day { dice.below(day_count) }
+
+pub fn colony(edit dice: Rng) -> ColonyId { dice.below(12) }
+
+pub fn one_of<T: Copy>(edit dice: Rng, items: [T]) -> T { items[dice.below(items.size)] }
+
+// A season may well refuse it.
+pub fn any_entry(edit dice: Rng) -> Entry {
+  event: Event = match dice.below(24) {
+    0..=5 => :link(:brood, colony(edit dice))
+    6..=9 => :link(:split, colony(edit dice))
+    10..=12 => :link(:daughter, colony(edit dice))
+    13..=15 => :link(:merge, colony(edit dice))
+    16 => :foulbrood(none)
+    17 => :foulbrood(day(edit dice))
+    18..=20 => :found_clean
+    21 => :bad_temper
+    else => one_of(edit dice, [Event.stocked, :died, :bought_queen, :superseded])
+  }
+
+  entry(colony(edit dice), day(edit dice), event)
+}
+
+// The outfit, with those of up to 80 drawn entries that it accepts.
+pub fn any_season(edit dice: Rng) -> Season {
+  var season = outfit()
+  for _ in 0..dice.below(81) { season.revise(added: [any_entry(edit dice)]) catch _ { continue } }
+  season
+}
