@@ -33,6 +33,14 @@ pub fn any_entry(edit dice: Rng) -> Entry {
 // The outfit, with those of up to 80 drawn entries that it accepts.
 pub fn any_season(edit dice: Rng) -> Season {
   var season = outfit()
-  for _ in 0..dice.below(81) { season.revise(added: [any_entry(edit dice)]) catch _ { continue } }
+  for _ in 0..dice.below(81) {
+    season.revise(added: [any_entry(edit dice)]) catch _ { continue }
+  }
+
   season
+}
+
+// The season's marks, with about one in four switched off.
+pub fn followed_marks(edit dice: Rng, season: Season) -> List<Entry> {
+  season.records.entries.filter(it => it.event is :foulbrood(_) | :bad_temper and dice.below(4) > 0)
 }

@@ -1,4 +1,7 @@
+import random
+import ./drawn
 import ./helpers { entry, link, outfit }
+import ./plain
 
 const found_in_0 = Finding { colony: 0, day: 50 }
 
@@ -37,4 +40,21 @@ test "a colony is suspect from the first frames that reached it by any route" {
 test "comb that left on the day that suspect frames arrived isn't cleared" {
   season = outfit([link(:split, 1, 8, 20), link(:brood, 0, 1, 20)])
   expect outbreak(season, [found_in_0]).cleared(season).is_empty()
+}
+
+test "an outbreak agrees with playing the season forward and backward" (seed: u64) {
+  var dice = random.new(seed)
+  season = drawn.any_season(edit dice)
+  marks = drawn.followed_marks(edit dice, season)
+  traced = outbreak(season, marks.filter_map(comb.finding_of))
+  model = plain.foulbrood(season.records.entries, marks)
+  expect traced.went_to == model.went_to
+  expect traced.came_from == model.came_from
+  expect traced.cleared(season) == model.cleared
+  expect Map.of(traced.visits.values(), it => (it.colony, it.due)) == model.counts_from
+  for colony, visit in traced.visits {
+    expect visit.suspect_from(season) == model.suspect_from.get(colony)
+    gifts = model.came_from.keys().filter(it => it.source() == colony)
+    expect visit.source_until() == gifts.map(it => it.day).max()
+  }
 }

@@ -4,7 +4,8 @@ import ./queens { Queen }
 import ./records { ColonyId, Day, Entry }
 
 pub fn first_days(entries: [Entry], colony: ColonyId) -> List<Day> {
-  entries.filter(it => it.colony == colony and it.event is :stocked | :link(:split, _))
+  entries
+    .filter(it => it.colony == colony and it.event is :stocked | :link(:split, _))
     .map(it => it.day)
 }
 
@@ -92,4 +93,87 @@ fn is_sound(entries: [Entry], entry: Entry) -> Bool {
     :found_clean => has_comb
     else => has_bees
   }
+}
+
+pub data Trace {
+  went_to: Set<Entry> = Set(),
+  came_from: Set<Entry> = Set(),
+  cleared: List<Entry> = [],
+  suspect_from: Map<ColonyId, Day> = Map(),
+  counts_from: Map<ColonyId, Day> = Map(),  // Each listed hive's first day for an inspection.
+}
+
+// Plays the season forward and then backward for each of the marks that's foulbrood.
+pub fn foulbrood(entries: [Entry], marks: [Entry]) -> Trace {
+  comb = entries.filter(it => it.event is :link(:split | :merge | :brood, _))
+  var traced = Trace {}
+  for mark in marks {
+    :foulbrood(since) = mark.event else continue
+    first = since else first_days(entries, mark.colony)[0]
+    traced.list(mark.colony, mark.day)
+    traced.suspect(mark.colony, first)
+    traced.play_forward(comb, mark, first)
+    traced.play_backward(comb, mark, first)
+  }
+
+  traced.cleared = comb.filter(it => {
+    traced.suspect_from.get(giver(it)) is some(day)
+      and it.day < day
+      and not traced.came_from.has(it)
+  })
+
+  traced
+}
+
+fn giver(link: Entry) -> ColonyId {
+  :link(_, from) = link.event else panic("it's a link")
+  from
+}
+
+// The links by date. Each day's come round again and again, since they may have been in any order.
+fn in_every_order(links: [Entry]) -> List<Entry> {
+  links.flat_map(link => links.filter(it => it.day == link.day)).sorted_by(it => it.day)
+}
+
+fn Trace.play_forward(edit self, comb: [Entry], mark: Entry, first: Day) {
+  var holding = Set.of([mark.colony])
+  for link in in_every_order(comb) {
+    if link.day < first or not holding.has(giver(link)) { continue }
+    holding.add(link.colony)
+    @went_to.add(link)
+    @suspect(link.colony, link.day)
+    @list(link.colony, max(mark.day, link.day))
+  }
+}
+
+fn Trace.play_backward(edit self, comb: [Entry], mark: Entry, first: Day) {
+  var sources = Set<ColonyId>()
+  for link in in_every_order(comb).reversed() {
+    is_direct = link.colony == mark.colony and first <= link.day <= mark.day
+    if not is_direct and not sources.has(link.colony) { continue }
+    sources.add(giver(link))
+    @came_from.add(link)
+    @list(giver(link), mark.day)
+    if merges_from(comb, giver(link))?.last() is some(last) {
+      @list(last.colony, max(mark.day, last.day))
+    }
+  }
+}
+
+fn Trace.list(edit self, colony: ColonyId, day: Day) {
+  @counts_from[colony] = max(day, @counts_from.get(colony) else day)
+}
+
+fn Trace.suspect(edit self, colony: ColonyId, day: Day) {
+  @suspect_from[colony] = min(day, @suspect_from.get(colony) else day)
+}
+
+// Whether the hive is ticked off. It's none if there's nothing to tick: it isn't listed, it's known
+// to be infected, or its comb has gone to another.
+pub fn Trace.is_ticked(self, entries: [Entry], colony: ColonyId) -> Bool? {
+  first = try @counts_from.get(colony)
+  own = entries.filter(it => it.colony == colony)
+  if own.any(it => it.event is :foulbrood(_)) { return none }
+  if entries.any(it => it.event == :link(:merge, colony)) { return none }
+  own.any(it => it.event == :found_clean and it.day >= first)
 }
