@@ -4,6 +4,8 @@ import ./comb { Finding, follow, moves_comb }
 import ./records { ColonyId, Day, Entry }
 import ./season { Season }
 
+part proofs/inspection
+
 pub type Reason =
   | found(Finding)
   | received(Entry)
@@ -20,54 +22,148 @@ pub data Outbreak {
   visits: Map<ColonyId, Visit> = Map(),
 }
 
-pub fn outbreak(season: Season, findings: [Finding]) -> Outbreak {
-  // Nobody on a trace is left off the list.
-  claim every finding in findings {
-    result.visits.has(finding.colony)
-      and result.lists_receivers(season, finding)
-      and result.lists_sources(season, finding)
-  }
+// One reason to open a colony, and the day from which an inspection answers it.
+data Call { colony: ColonyId, reason: Reason, due: Day }
 
-  var traced = Outbreak {}
-  for finding in findings { traced.call_on(finding.colony, :found(finding), finding.day) }
-  for finding in findings { traced.add_receivers(season, finding) }
-  for finding in findings { traced.add_sources(season, finding) }
+// Whether this finding is cause for the call.
+spec fn is_cause(season: Season, finding: Finding, call: Call) -> Bool {
+  onward = follow(season.records.entries, finding, :onward)
+  back = follow(season.records.entries, finding, :back)
+  match call.reason {
+    :found(it) => it == finding and call.colony == finding.colony and call.due == finding.day
+    :received(link) =>
+      onward.has(link) and call.colony == link.colony and call.due == max(finding.day, link.day)
+    :gave(link) => back.has(link) and link.source() == call.colony and call.due == finding.day
+    :took_in(source, day) => back.any(link => link.source() == source)
+      and holder(season.cards, source) == call.colony
+      and call.colony != source
+      and day == last_merge_day(season, source)
+      and call.due == max(finding.day, day)
+  }
+}
+
+spec fn is_called_for(season: Season, findings: [Finding], call: Call) -> Bool {
+  any finding in findings { is_cause(season, finding, call) }
+}
+
+spec fn Outbreak.answers(self, call: Call) -> Bool {
+  @visits.get(call.colony) is some(visit)
+    and visit.reasons.has(call.reason)
+    and call.due <= visit.due
+}
+
+// Whether it has the links of these findings' traces, and no others.
+spec fn Outbreak.has_the_traces(self, season: Season, findings: [Finding]) -> Bool {
+  entries = season.records.entries
+  every link: Entry {
+    @went_to.has(link) == (any finding in findings { follow(entries, finding, :onward).has(link) })
+      and @came_from.has(link)
+        == any finding in findings { follow(entries, finding, :back).has(link) }
+  }
+}
+
+spec fn Outbreak.leaves_nobody_off(self, season: Season, findings: [Finding]) -> Bool {
+  every call: Call {
+    if is_called_for(season, findings, call) { @answers(call) }
+  }
+}
+
+// Whether each visit, each of its reasons and the day from which it's due all have a cause.
+spec fn Outbreak.adds_nothing(self, season: Season, findings: [Finding]) -> Bool {
+  every colony, visit in @visits {
+    visit.colony == colony
+      and (any reason in visit.reasons {
+        is_called_for(season, findings, Call { colony, reason, due: visit.due })
+      })
+      and every reason in visit.reasons {
+        any due: Day {
+          is_called_for(season, findings, Call { colony, reason, due })
+        }
+      }
+  }
+}
+
+// A lemma knows nothing of a call unless it's told that the call returns.
+spec fn can_be_traced(season: Season, finding: Finding) -> Bool {
+  follow(season.records.entries, finding, :onward) returns _ and can_find_sources(season, finding)
+}
+
+spec fn can_find_sources(season: Season, finding: Finding) -> Bool {
+  follow(season.records.entries, finding, :back) returns _
+    and every link in follow(season.records.entries, finding, :back) {
+      if link.source() is some(source)
+          and holder(season.cards, source) is some(heir)
+          and heir != source {
+        last_merge_day(season, source) returns _
+      }
+    }
+}
+
+pub spec fn Outbreak.is_traced_from(self, season: Season, findings: [Finding]) -> Bool {
+  (every finding in findings { can_be_traced(season, finding) })
+    and @has_the_traces(season, findings)
+    and @leaves_nobody_off(season, findings)
+    and @adds_nothing(season, findings)
+}
+
+pub fn outbreak(season: Season, findings: [Finding]) -> Outbreak {
+  claim result.is_traced_from(season, findings)
+
+  traced = gather(calls_for(season, findings))
+  prove traced.has_the_traces(season, findings) by { links_are_called_for(season, findings) }
+  prove traced.leaves_nobody_off(season, findings)
+  prove traced.adds_nothing(season, findings)
   traced
 }
 
-spec fn Outbreak.lists_receivers(self, season: Season, finding: Finding) -> Bool {
-  every link in follow(season.records.entries, finding, :onward) { @visits.has(link.colony) }
+// The gravest reasons come first.
+fn calls_for(season: Season, findings: [Finding]) -> List<Call> {
+  claim every finding in findings { can_be_traced(season, finding) }
+  claim every call: Call { result.has(call) == is_called_for(season, findings, call) }
+
+  findings.map(finding => Call {
+    colony: finding.colony,
+    reason: :found(finding),
+    due: finding.day,
+  })
+    + findings.flat_map(finding => receivers(season, finding))
+    + findings.flat_map(finding => sources(season, finding))
 }
 
-spec fn Outbreak.lists_sources(self, season: Season, finding: Finding) -> Bool {
-  every link in follow(season.records.entries, finding, :back) {
-    if link.source() is some(source) { @visits.has(source) }
+fn receivers(season: Season, finding: Finding) -> List<Call> {
+  claim every call: Call {
+    result.has(call) == (call.reason is :received(_) and is_cause(season, finding, call))
   }
+
+  follow(season.records.entries, finding, :onward).map(link => Call {
+    colony: link.colony,
+    reason: :received(link),
+    due: max(finding.day, link.day),
+  })
 }
 
-fn Outbreak.add_receivers(edit self, season: Season, finding: Finding) {
-  claim @lists_receivers(season, finding)
-  claim every listed, _ in old @visits { @visits.has(listed) }
-
-  for link in follow(season.records.entries, finding, :onward) {
-    @went_to.add(link)
-    @call_on(link.colony, :received(link), max(finding.day, link.day))
+fn sources(season: Season, finding: Finding) -> List<Call> {
+  claim can_find_sources(season, finding)
+  claim every call: Call {
+    result.has(call)
+      == (call.reason is :gave(_) | :took_in(_, _) and is_cause(season, finding, call))
   }
-}
 
-fn Outbreak.add_sources(edit self, season: Season, finding: Finding) {
-  claim @lists_sources(season, finding)
-  claim every listed, _ in old @visits { @visits.has(listed) }
-
+  var calls = List<Call>()
   for link in follow(season.records.entries, finding, :back) {
     source = link.source() else continue
-    @came_from.add(link)
-    @call_on(source, :gave(link), finding.day)
+    calls.push(Call { colony: source, reason: :gave(link), due: finding.day })
     if holder(season.cards, source) is some(heir) and heir != source {
       merged = last_merge_day(season, source)
-      @call_on(heir, :took_in(source, merged), max(finding.day, merged))
+      calls.push(Call {
+        colony: heir,
+        reason: :took_in(source, merged),
+        due: max(finding.day, merged),
+      })
     }
   }
+
+  calls
 }
 
 // The day on which the comb of a colony that was merged away reached the colony that holds it now.
@@ -77,13 +173,40 @@ fn last_merge_day(season: Season, colony: ColonyId) -> Day {
   last_merge_day(season, merge.colony)
 }
 
-fn Outbreak.call_on(edit self, colony: ColonyId, reason: Reason, due: Day) {
-  claim @visits.has(colony)
-  claim every listed, _ in old @visits { @visits.has(listed) }
+spec fn Outbreak.has_only(self, calls: [Call]) -> Bool {
+  every colony, visit in @visits {
+    visit.colony == colony
+      and (any call in calls { call.colony == colony and call.due == visit.due })
+      and every reason in visit.reasons {
+        any call in calls { call.colony == colony and call.reason == reason }
+      }
+  }
+}
 
-  edit visit = @visits.get_or_insert(colony, Visit { colony, reasons: [], due })
-  if not visit.reasons.has(reason) { visit.reasons.push(reason) }
-  visit.due = max(visit.due, due)
+// Makes one visit of all the calls on each colony.
+fn gather(calls: [Call]) -> Outbreak {
+  claim every link: Entry {
+    result.went_to.has(link) == calls.any(call => call.reason == :received(link))
+  }
+
+  claim every link: Entry {
+    result.came_from.has(link) == calls.any(call => call.reason == :gave(link))
+  }
+
+  claim every call in calls { result.answers(call) }
+  claim result.has_only(calls)
+
+  var traced = Outbreak {}
+  for call in calls {
+    Call { colony, reason, due } = call
+    if reason is :received(link) { traced.went_to.add(link) }
+    if reason is :gave(link) { traced.came_from.add(link) }
+    edit visit = traced.visits.get_or_insert(colony, Visit { colony, reasons: [], due })
+    if not visit.reasons.has(reason) { visit.reasons.push(reason) }
+    visit.due = max(visit.due, due)
+  }
+
+  traced
 }
 
 // The first day on which the colony held suspect comb. It's none if it's only a possible source.

@@ -1,0 +1,139 @@
+// What a beekeeper relies on in an outbreak, said of its links and its list, without `follow`.
+part of inspection
+
+// Comb is lit as exposed just if it left a marked colony that was suspect by then, or one that
+// suspect frames had already reached.
+pub proof fn exposure_respects_dates(
+  traced: Outbreak,
+  season: Season,
+  findings: [Finding],
+  left: Entry,
+) {
+  require traced.is_traced_from(season, findings)
+
+  spec is_comb =
+    season.records.entries.has(left) and left.event is :link(:split | :merge | :brood, _)
+  spec left_a_mark = any finding in findings {
+    left.source() == finding.colony and (finding.since else left.day) <= left.day
+  }
+
+  spec followed_frames = any arrived in traced.went_to {
+    left.source() == arrived.colony and arrived.day <= left.day
+  }
+
+  claim traced.went_to.has(left) == (is_comb and (left_a_mark or followed_frames))
+}
+
+// Comb is lit as a source just if it reached a marked colony by the day of the finding, or reached
+// a source before that gave its own comb away.
+pub proof fn blame_respects_dates(
+  traced: Outbreak,
+  season: Season,
+  findings: [Finding],
+  arrived: Entry,
+) {
+  require traced.is_traced_from(season, findings)
+
+  spec is_comb =
+    season.records.entries.has(arrived) and arrived.event is :link(:split | :merge | :brood, _)
+  spec reached_a_mark = any finding in findings {
+    arrived.colony == finding.colony
+      and (finding.since else arrived.day) <= arrived.day <= finding.day
+  }
+
+  spec was_passed_on = any left in traced.came_from {
+    left.source() == arrived.colony and arrived.day <= left.day
+  }
+
+  claim traced.came_from.has(arrived) == (is_comb and (reached_a_mark or was_passed_on))
+}
+
+// A hive is listed just if it's marked, got exposed comb, is a source or holds a source's comb.
+pub proof fn list_follows_the_links(
+  traced: Outbreak,
+  season: Season,
+  findings: [Finding],
+  colony: ColonyId,
+) {
+  require traced.is_traced_from(season, findings)
+
+  spec is_marked = any finding in findings { finding.colony == colony }
+  spec is_exposed = any link in traced.went_to { link.colony == colony }
+  spec is_source = any link in traced.came_from {
+    link.source() is some(source) and (source == colony or holder(season.cards, source) == colony)
+  }
+
+  claim traced.visits.has(colony) == (is_marked or is_exposed or is_source)
+
+  nobody_is_left_off(traced, season, findings)
+}
+
+// Whether the colony is listed, and no inspection before that day will count.
+pub spec fn Outbreak.is_due_from(self, colony: ColonyId, day: Day) -> Bool {
+  @visits.get(colony) is some(visit) and day <= visit.due
+}
+
+// Everyone on a trace is listed, and is due no sooner than the finding or the comb's arrival.
+pub proof fn nobody_is_left_off(traced: Outbreak, season: Season, findings: [Finding]) {
+  require traced.is_traced_from(season, findings)
+
+  claim every finding in findings { traced.is_due_from(finding.colony, finding.day) } by {
+    prove is_called_for(season, findings, Call {
+      colony: finding.colony,
+      reason: :found(finding),
+      due: finding.day,
+    })
+  }
+
+  claim every finding in findings {
+    every link in follow(season.records.entries, finding, :onward) {
+      traced.is_due_from(link.colony, max(finding.day, link.day))
+    }
+  }
+
+  claim every finding in findings {
+    every link in follow(season.records.entries, finding, :back) {
+      link.source() is some(source) and traced.is_due_from(source, finding.day)
+    }
+  }
+
+  claim every finding in findings {
+    every link in follow(season.records.entries, finding, :back) {
+      if link.source() is some(source)
+          and holder(season.cards, source) is some(heir)
+          and heir != source {
+        traced.is_due_from(heir, max(finding.day, last_merge_day(season, source)))
+      }
+    }
+  } by {
+    if link.source() is some(source)
+        and holder(season.cards, source) is some(heir)
+        and heir != source {
+      spec day = last_merge_day(season, source)
+      spec call = Call { colony: heir, reason: :took_in(source, day), due: max(finding.day, day) }
+      prove is_cause(season, finding, call)
+      prove traced.answers(call)
+    }
+  }
+
+  links_are_called_for(season, findings)
+}
+
+proof fn links_are_called_for(season: Season, findings: [Finding]) {
+  claim every finding in findings {
+    every link in follow(season.records.entries, finding, :onward) {
+      is_called_for(season, findings, Call {
+        colony: link.colony,
+        reason: :received(link),
+        due: max(finding.day, link.day),
+      })
+    }
+  }
+
+  claim every finding in findings {
+    every link in follow(season.records.entries, finding, :back) {
+      link.source() is some(colony)
+        and is_called_for(season, findings, Call { colony, reason: :gave(link), due: finding.day })
+    }
+  }
+}
