@@ -43,16 +43,35 @@ fn Lighting.glow(edit self, season: Season, colony: ColonyId, from: Day?, to: Da
     .push(Glow { from: min(from else start.day, last), to: last, tone })
 }
 
+// A link that's on both traces shows as exposed.
+spec fn tone_in(season: Season, outbreak: Outbreak, link: Entry) -> Tone? {
+  if outbreak.went_to.has(link) { return :exposed }
+  if outbreak.came_from.has(link) { return :source }
+  if outbreak.is_cleared(season, link) { :cleared } else { none }
+}
+
 pub fn of_outbreak(season: Season, outbreak: Outbreak) -> Lighting {
+  claim every link: Entry { result.links.get(link) == tone_in(season, outbreak, link) }
+
   var lit = Lighting {}
-  for link in outbreak.cleared(season) { lit.links[link] = :cleared }
-  for link in outbreak.came_from { lit.links[link] = :source }
-  for link in outbreak.went_to { lit.links[link] = :exposed }
+  lit.tint(outbreak.cleared(season), :cleared)
+  lit.tint(outbreak.came_from.keys(), :source)
+  lit.tint(outbreak.went_to.keys(), :exposed)
   for _, visit in outbreak.visits { lit.light_visit(season, visit) }
   lit
 }
 
+fn Lighting.tint(edit self, links: [Entry], tone: Tone) {
+  claim every link: Entry {
+    @links.get(link) == if links.has(link) { some(tone) } else { (old @links).get(link) }
+  }
+
+  for link in links { @links[link] = tone }
+}
+
 fn Lighting.light_visit(edit self, season: Season, visit: Visit) {
+  claim identical(@links, old @links)
+
   if visit.source_until() is some(day) { @glow(season, visit.colony, none, day, :source) }
   for reason in visit.reasons {
     if reason is :took_in(_, day) { @glow(season, visit.colony, day, none, :source) }

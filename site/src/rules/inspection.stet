@@ -1,5 +1,5 @@
 // Turns the traces from some foulbrood findings into the colonies that have to be opened.
-import ./cards { holder }
+import ./cards { holder, starts }
 import ./comb { Finding, follow, moves_comb }
 import ./records { ColonyId, Day, Entry }
 import ./season { Season }
@@ -209,8 +209,29 @@ fn gather(calls: [Call]) -> Outbreak {
   traced
 }
 
+// Whether the finding makes its own colony's comb suspect by that day.
+spec fn reaches_back_to(season: Season, finding: Finding, day: Int) -> Bool {
+  if finding.since is some(since) { return since <= day }
+  any entry in season.records.entries { starts(entry, finding.colony) and entry.day <= day }
+}
+
+// Whether the colony held suspect comb on that day, or had before.
+spec fn Visit.is_suspect_by(self, season: Season, day: Int) -> Bool {
+  any reason in @reasons {
+    match reason {
+      :found(finding) => reaches_back_to(season, Finding { ..finding, colony: @colony }, day)
+      :received(link) => link.day <= day
+      :gave(_) | :took_in(_, _) => false
+    }
+  }
+}
+
 // The first day on which the colony held suspect comb. It's none if it's only a possible source.
 pub fn Visit.suspect_from(self, season: Season) -> Day? {
+  claim every day: Day {
+    @is_suspect_by(season, day) == (result is some(first) and first <= day)
+  }
+
   days = @reasons.filter_map(reason => match reason {
     :found(finding) => finding.since else season.cards[@colony].start()?.day
     :received(link) => some(link.day)
@@ -237,13 +258,28 @@ pub fn Visit.status(self, season: Season) -> Status {
   }
 }
 
+pub spec fn Outbreak.is_cleared(self, season: Season, left: Entry) -> Bool {
+  season.records.entries.has(left)
+    and not @came_from.has(left)
+    and left.event is :link(:split | :merge | :brood, from)
+    and @visits.get(from) is some(visit)
+    and not visit.is_suspect_by(season, left.day)
+    and visit.is_suspect_by(season, Int.max_value())
+}
+
 // The comb that left a suspect colony too early to have been infected there.
 pub fn Outbreak.cleared(self, season: Season) -> List<Entry> {
-  season.records.entries.filter(entry => {
-    visit = @visits.get(entry.source() else return false) else return false
-    moves_comb(entry)
-      and not @came_from.has(entry)
-      and visit.suspect_from(season) is some(day)
-      and entry.day < day
-  })
+  claim every left: Entry { result.has(left) == @is_cleared(season, left) }
+
+  season.records.entries.filter(entry => @clears(season, entry))
+}
+
+fn Outbreak.clears(self, season: Season, entry: Entry) -> Bool {
+  claim if season.records.entries.has(entry) { result == @is_cleared(season, entry) }
+
+  visit = @visits.get(entry.source() else return false) else return false
+  moves_comb(entry)
+    and not @came_from.has(entry)
+    and visit.suspect_from(season) is some(day)
+    and entry.day < day
 }

@@ -32,11 +32,29 @@ pub spec fn was_alive(entries: [Entry], colony: ColonyId, day: Day) -> Bool {
   has_begun and not has_gone
 }
 
+// Whether the two entries both begin one colony, or both end one.
+spec fn are_rivals(entry: Entry, other: Entry) -> Bool {
+  ended = entry.source() else entry.colony
+  (starts(entry, entry.colony) and starts(other, entry.colony))
+    or (ends(entry, ended) and ends(other, ended))
+}
+
 pub type Season { pub readonly records: Records, pub readonly cards: List<Card> }
   claim @cards.size == @records.colonies.size and are_cards_of(@cards, @records.entries)
   // No link takes from a colony that wasn't alive that day.
   claim every entry in @records.entries {
     if entry.event is :link(_, from) { was_alive(@records.entries, from, entry.day) }
+  }
+  // No link gives to one that wasn't, either.
+  claim every entry in @records.entries {
+    if entry.event is :link(_, _) { was_alive(@records.entries, entry.colony, entry.day) }
+  }
+  // A colony begins only once, and ends only once.
+  claim every entry in @records.entries {
+    every other in @records.entries { entry == other or not are_rivals(entry, other) }
+  }
+  claim every entry in @records.entries {
+    entry.colony < @cards.size and (entry.source() else 0) < @cards.size
   }
   // No queen is her own ancestor.
   claim every queen: Queen { not is_own_ancestor(@cards, queen) }
@@ -97,7 +115,29 @@ fn check_dates(records: Records, entry: Entry) {
   if since > entry.day { fail Refusal.suspect_after_found }
 }
 
+spec fn has_no_rival(dealt: [Card], entry: Entry) -> Bool {
+  ended = entry.source() else entry.colony
+  max(entry.colony, ended) < dealt.size
+    and is_unique(dealt[entry.colony].entries, other => starts(other, entry.colony))
+    and is_unique(dealt[ended].entries, other => ends(other, ended))
+}
+
+spec fn is_unique(entries: [Entry], is_wanted: fn(Entry) -> Bool) -> Bool {
+  every one in entries {
+    every other in entries {
+      if is_wanted(one) and is_wanted(other) { one == other }
+    }
+  }
+}
+
+proof fn only_one(entries: [Entry], is_wanted: fn(Entry) -> Bool) {
+  require entries.count(is_wanted) <= 1
+  claim is_unique(entries, is_wanted)
+}
+
 fn check_repeats(dealt: [Card], entry: Entry) {
+  claim if succeeds { has_no_rival(dealt, entry) }
+
   colony = entry.colony
   own = dealt[colony].entries
   if entry.source() == colony or holder(dealt, colony) is none {
@@ -113,9 +153,13 @@ fn check_repeats(dealt: [Card], entry: Entry) {
   // A merge ends the colony that it takes from.
   ended = entry.source() else colony
   if dealt[ended].entries.count(other => ends(other, ended)) > 1 { fail Refusal.ends_twice(ended) }
+  proof only_one(own, other => starts(other, colony))
+  proof only_one(dealt[ended].entries, other => ends(other, ended))
 }
 
 fn check_lives(dealt: [Card], entry: Entry) {
+  claim if succeeds and entry.event is :link(_, _) { dealt[entry.colony].is_alive(entry.day) }
+
   if entry.source() is some(from) and not dealt[from].is_alive(entry.day) {
     fail Refusal.not_alive(from, entry.day)
   }

@@ -119,6 +119,75 @@ pub proof fn nobody_is_left_off(traced: Outbreak, season: Season, findings: [Fin
   links_are_called_for(season, findings)
 }
 
+// Comb is said to have left in time just if its colony became suspect, and it left before every
+// cause of that. Comb that may have brought the disease, or carried it on, never is.
+pub proof fn cleared_comb_left_in_time(
+  traced: Outbreak,
+  season: Season,
+  findings: [Finding],
+  left: Entry,
+) {
+  require traced.is_traced_from(season, findings)
+
+  spec is_comb =
+    season.records.entries.has(left) and left.event is :link(:split | :merge | :brood, _)
+  spec became_suspect = (any finding in findings { left.source() == finding.colony })
+    or any arrived in traced.went_to { left.source() == arrived.colony }
+  spec is_before_marks = every finding in findings {
+    if left.source() == finding.colony { finding.since is some(since) and left.day < since }
+  }
+
+  spec is_before_frames = every arrived in traced.went_to {
+    if left.source() == arrived.colony { left.day < arrived.day }
+  }
+
+  claim traced.is_cleared(season, left)
+    == (is_comb
+      and became_suspect
+      and is_before_marks
+      and is_before_frames
+      and not traced.came_from.has(left))
+  claim if traced.is_cleared(season, left) { not traced.went_to.has(left) }
+
+  exposure_respects_dates(traced, season, findings, left)
+  if left.source() is some(from) {
+    suspicion_has_a_cause(traced, season, findings, from, left.day)
+    suspicion_has_a_cause(traced, season, findings, from, Int.max_value())
+  }
+}
+
+proof fn suspicion_has_a_cause(
+  traced: Outbreak,
+  season: Season,
+  findings: [Finding],
+  colony: ColonyId,
+  day: Int,
+) {
+  require traced.is_traced_from(season, findings)
+
+  spec is_marked = any finding in findings {
+    finding.colony == colony and reaches_back_to(season, finding, day)
+  }
+
+  spec is_exposed = any arrived in traced.went_to {
+    arrived.colony == colony and arrived.day <= day
+  }
+
+  spec is_suspect = traced.visits.get(colony) is some(visit) and visit.is_suspect_by(season, day)
+  claim if is_suspect { is_marked or is_exposed }
+  claim if is_marked { is_suspect }
+  claim if is_exposed { is_suspect }
+
+  links_are_called_for(season, findings)
+  prove every finding in findings {
+    is_called_for(season, findings, Call {
+      colony: finding.colony,
+      reason: :found(finding),
+      due: finding.day,
+    })
+  }
+}
+
 proof fn links_are_called_for(season: Season, findings: [Finding]) {
   claim every finding in findings {
     every link in follow(season.records.entries, finding, :onward) {
