@@ -54,11 +54,33 @@ pub fn Card.admits(self, event: Event, day: Day) -> Bool {
   @is_alive(day) or (is_dead_out and event is :foulbrood(_) | :found_clean)
 }
 
+// The colony that this one was merged into, or else itself.
+pub spec fn heir_of(cards: [Card], colony: ColonyId) -> ColonyId {
+  if cards.get(colony)?.end() is some(end) and end.event != :died { end.colony } else { colony }
+}
+
+pub spec fn after_merges(cards: [Card], colony: ColonyId, merges: Int) -> ColonyId {
+  if merges <= 0 { colony } else { heir_of(cards, after_merges(cards, colony, merges - 1)) }
+}
+
 // The colony in which this one's comb now stands, which is another if it was merged away. This is
 // none if the merges go round in a circle.
 pub fn holder(cards: [Card], colony: ColonyId) -> ColonyId? {
+  claim if colony < cards.size and (cards[colony].end()?.event else :died) == :died {
+    result == colony
+  }
+
+  claim if result is some(last) {
+    last < cards.size
+      and (cards[last].end()?.event else :died) == :died
+      and any merges: Int { after_merges(cards, colony, merges) == last }
+  }
+
   var at = colony
-  for _ in cards {
+  for merges in 0..cards.size {
+    invariant at == after_merges(cards, colony, merges)
+    invariant if heir_of(cards, colony) == colony { at == colony }
+
     end = cards[at].end() else return at
     if end.event == :died { return at }
     at = end.colony

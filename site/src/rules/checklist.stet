@@ -1,7 +1,8 @@
 // The inspection list, in words and in the order in which it's walked.
 import csv
 import fields
-import ./inspection { Outbreak, Reason, Status }
+import ./comb { Finding, follow }
+import ./inspection { Outbreak, Reason, Status, is_worth_opening, was_clean_since }
 import ./records { ColonyId, Entry, Records }
 import ./season { Season }
 import ./words
@@ -19,8 +20,23 @@ pub data Stop {
 
 pub Stop is fields.Fields
 
+// Whether it names the right hive in the right yard, and is due until a clean inspection counts.
+spec fn Stop.is_true_to(self, season: Season, outbreak: Outbreak) -> Bool {
+  visit = outbreak.visits.get(@colony) else return false
+  hive = season.records.colonies.get(@colony) else return false
+  pallet = season.records.pallets.get(hive.pallet) else return false
+  was_clean = was_clean_since(season, @colony, visit.due)
+  @hive == hive.tag
+    and season.records.yards.get(pallet.yard)?.name == @yard
+    and @is_due == (is_worth_opening(season, @colony) and not was_clean)
+    and @is_clean == (is_worth_opening(season, @colony) and was_clean)
+}
+
 pub fn stops(season: Season, outbreak: Outbreak) -> List<Stop> {
   claim is_permutation(result.map(stop => stop.colony), outbreak.visits.keys())
+  claim if every colony, visit in outbreak.visits { visit.colony == colony } {
+    every stop in result { stop.is_true_to(season, outbreak) }
+  }
 
   book = season.records
   var listed = outbreak.visits.map((colony, visit) => Stop {
@@ -36,6 +52,32 @@ pub fn stops(season: Season, outbreak: Outbreak) -> List<Stop> {
 
   listed.sort_by(stop => book.walking_order(stop.colony))
   listed
+}
+
+// From the findings to the list: a hive that the comb went to or came from has to be opened, unless
+// it's been seen clean since both the finding and the day on which that comb moved.
+pub proof fn no_suspect_hive_goes_unopened(
+  season: Season,
+  findings: [Finding],
+  finding: Finding,
+  link: Entry,
+  colony: ColonyId,
+  traced: Outbreak,
+) {
+  require traced.is_traced_from(season, findings) and findings.has(finding)
+  require (follow(season.records.entries, finding, :onward).has(link) and link.colony == colony)
+    or (follow(season.records.entries, finding, :back).has(link) and link.source() == colony)
+  require is_worth_opening(season, colony)
+  require not was_clean_since(season, colony, max(finding.day, link.day))
+
+  claim if stops(season, traced) returns listed {
+    listed.map(stop => stop.colony).has(colony) and every stop in listed {
+      if stop.colony == colony { stop.is_due }
+    }
+  }
+
+  inspection.nobody_is_left_off(traced, season, findings)
+  prove traced.is_due_from(colony, max(finding.day, link.day))
 }
 
 pub fn spreadsheet(listed: [Stop]) -> Text {

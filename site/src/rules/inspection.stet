@@ -1,5 +1,5 @@
 // Turns the traces from some foulbrood findings into the colonies that have to be opened.
-import ./cards { holder, starts }
+import ./cards { Card, after_merges, heir_of, holder, starts }
 import ./comb { Finding, follow, moves_comb }
 import ./records { ColonyId, Day, Entry }
 import ./season { Season }
@@ -166,9 +166,21 @@ fn sources(season: Season, finding: Finding) -> List<Call> {
   calls
 }
 
+spec fn is_merged_by(season: Season, colony: ColonyId, day: Day) -> Bool {
+  every entry in season.records.entries {
+    if entry.event == :link(:merge, colony) { entry.day <= day }
+  }
+}
+
 // The day on which the comb of a colony that was merged away reached the colony that holds it now.
 fn last_merge_day(season: Season, colony: ColonyId) -> Day {
+  // No merge along the way came later.
+  claim every merges: Int {
+    is_merged_by(season, after_merges(season.cards, colony, merges), result)
+  }
+
   merge = season.cards[colony].end() else panic("the colony was merged away")
+  proof merges_go_on(season, colony, merge)
   if holder(season.cards, merge.colony) == merge.colony { return merge.day }
   last_merge_day(season, merge.colony)
 }
@@ -248,7 +260,32 @@ pub fn Visit.source_until(self) -> Day? {
 
 pub type Status = infected | to_inspect | clean(Entry) | merged_into(ColonyId)
 
+spec fn is_infected(season: Season, colony: ColonyId) -> Bool {
+  any entry in season.records.entries { entry.colony == colony and entry.event is :foulbrood(_) }
+}
+
+spec fn was_merged_away(season: Season, colony: ColonyId) -> Bool {
+  any entry in season.records.entries { entry.event == :link(:merge, colony) }
+}
+
+// Whether there's comb on this stand that might be infected or clean. A dead-out has some.
+pub spec fn is_worth_opening(season: Season, colony: ColonyId) -> Bool {
+  not is_infected(season, colony) and not was_merged_away(season, colony)
+}
+
+pub spec fn was_clean_since(season: Season, colony: ColonyId, day: Day) -> Bool {
+  any entry in season.records.entries {
+    entry.colony == colony and entry.event == :found_clean and day <= entry.day
+  }
+}
+
 pub fn Visit.status(self, season: Season) -> Status {
+  spec was_clean = was_clean_since(season, @colony, @due)
+  claim (result == :to_inspect) == (is_worth_opening(season, @colony) and not was_clean)
+  claim (result is :clean(_)) == (is_worth_opening(season, @colony) and was_clean)
+  claim (result == :infected) == is_infected(season, @colony)
+  claim if result is :merged_into(heir) { holder(season.cards, @colony) == heir }
+
   card = season.cards[@colony]
   if card.entries.any(entry => entry.event is :foulbrood(_)) { return :infected }
   if holder(season.cards, @colony) is some(heir) and heir != @colony { return :merged_into(heir) }

@@ -56,6 +56,16 @@ pub type Season { pub readonly records: Records, pub readonly cards: List<Card> 
   claim every entry in @records.entries {
     entry.colony < @cards.size and (entry.source() else 0) < @cards.size
   }
+  // Comb is suspect by the day that foulbrood is found in it, which is before it's merged away.
+  claim every found in @records.entries {
+    if found.event is :foulbrood(since) {
+      (since else found.day) <= found.day and every merge in @records.entries {
+        if merge.event == :link(:merge, found.colony) { found.day <= merge.day }
+      }
+    }
+  }
+  // Merges never go round in a circle, so all comb stands somewhere.
+  claim every entry in @records.entries { holder(@cards, entry.colony) is not none }
   // No queen is her own ancestor.
   claim every queen: Queen { not is_own_ancestor(@cards, queen) }
 
@@ -136,7 +146,9 @@ proof fn only_one(entries: [Entry], is_wanted: fn(Entry) -> Bool) {
 }
 
 fn check_repeats(dealt: [Card], entry: Entry) {
-  claim if succeeds { has_no_rival(dealt, entry) }
+  claim if succeeds {
+    has_no_rival(dealt, entry) and holder(dealt, entry.colony) is not none
+  }
 
   colony = entry.colony
   own = dealt[colony].entries
@@ -159,6 +171,9 @@ fn check_repeats(dealt: [Card], entry: Entry) {
 
 fn check_lives(dealt: [Card], entry: Entry) {
   claim if succeeds and entry.event is :link(_, _) { dealt[entry.colony].is_alive(entry.day) }
+  claim if succeeds {
+    dealt[entry.colony].is_alive(entry.day) or dealt[entry.colony].end()?.event == :died
+  }
 
   if entry.source() is some(from) and not dealt[from].is_alive(entry.day) {
     fail Refusal.not_alive(from, entry.day)

@@ -63,9 +63,21 @@ pub proof fn list_follows_the_links(
     link.source() is some(source) and (source == colony or holder(season.cards, source) == colony)
   }
 
-  claim traced.visits.has(colony) == (is_marked or is_exposed or is_source)
+  claim if is_marked or is_exposed or is_source { traced.visits.has(colony) } by {
+    nobody_is_left_off(traced, season, findings)
+  }
 
-  nobody_is_left_off(traced, season, findings)
+  claim if traced.visits.has(colony) { is_marked or is_exposed or is_source } by {
+    prove every finding in findings {
+      every call: Call {
+        if call.colony == colony and is_cause(season, finding, call) {
+          is_marked or is_exposed or is_source
+        }
+      }
+    } by {
+      cases call.reason
+    }
+  }
 }
 
 // Whether the colony is listed, and no inspection before that day will count.
@@ -156,6 +168,77 @@ pub proof fn cleared_comb_left_in_time(
   }
 }
 
+// A listed hive that was merged away needn't be opened, since the one that has its comb is listed.
+pub proof fn merged_comb_is_still_listed(
+  traced: Outbreak,
+  season: Season,
+  findings: [Finding],
+  colony: ColonyId,
+  last: ColonyId,
+) {
+  require traced.is_traced_from(season, findings)
+  require are_recorded(season, findings)
+  require traced.visits.has(colony) and holder(season.cards, colony) == last
+  claim traced.visits.has(last)
+
+  list_follows_the_links(traced, season, findings, colony)
+  list_follows_the_links(traced, season, findings, last)
+  if traced.has_suspect_comb(findings, colony) {
+    prove every merges: Int {
+      traced.has_suspect_comb(findings, after_merges(season.cards, colony, merges))
+    } by {
+      suspicion_follows_merges(traced, season, findings, colony, merges)
+    }
+  }
+}
+
+spec fn Outbreak.has_suspect_comb(self, findings: [Finding], colony: ColonyId) -> Bool {
+  (any finding in findings { finding.colony == colony })
+    or any link in @went_to { link.colony == colony }
+}
+
+proof fn suspicion_follows_merges(
+  traced: Outbreak,
+  season: Season,
+  findings: [Finding],
+  colony: ColonyId,
+  merges: Int,
+) {
+  require traced.is_traced_from(season, findings) and are_recorded(season, findings)
+  require traced.has_suspect_comb(findings, colony)
+  claim traced.has_suspect_comb(findings, after_merges(season.cards, colony, merges))
+
+  if merges > 0 {
+    suspicion_follows_merges(traced, season, findings, colony, merges - 1)
+    spec gone = after_merges(season.cards, colony, merges - 1)
+    if season.cards.get(gone)?.end() is some(end) and end.event != :died {
+      exposure_respects_dates(traced, season, findings, end)
+      prove season.records.entries.has(end) and end.event == :link(:merge, gone)
+      prove every it in findings {
+        if it.colony == gone { (it.since else end.day) <= end.day }
+      }
+
+      prove every link in traced.went_to {
+        if link.colony == gone { link.day <= end.day }
+      } by {
+        exposure_respects_dates(traced, season, findings, link)
+      }
+
+      prove traced.went_to.has(end)
+    }
+  }
+}
+
+spec fn are_recorded(season: Season, findings: [Finding]) -> Bool {
+  every it in findings {
+    season.records.entries.has(Entry {
+      colony: it.colony,
+      day: it.day,
+      event: :foulbrood(it.since),
+    })
+  }
+}
+
 proof fn suspicion_has_a_cause(
   traced: Outbreak,
   season: Season,
@@ -205,4 +288,43 @@ proof fn links_are_called_for(season: Season, findings: [Finding]) {
         and is_called_for(season, findings, Call { colony, reason: :gave(link), due: finding.day })
     }
   }
+}
+
+proof fn merges_go_on(season: Season, colony: ColonyId, merge: Entry) {
+  require season.cards.get(colony)?.end() == merge
+
+  spec heir = merge.colony
+  claim is_merged_by(season, colony, merge.day) and after_merges(season.cards, heir, 0) == heir
+  claim every next in season.records.entries {
+    if next.event == :link(:merge, heir) { merge.day <= next.day }
+  }
+
+  claim every merges: Int {
+    if merges > 0 {
+      after_merges(season.cards, colony, merges) == after_merges(season.cards, heir, merges - 1)
+    }
+  } by {
+    merges_start_with_the_heir(season.cards, colony, merges)
+  }
+
+  claim every merges: Int {
+    if not was_merged_away(season, heir) { after_merges(season.cards, heir, merges) == heir }
+  } by {
+    merges_stop(season.cards, heir, merges)
+  }
+
+  claim if holder(season.cards, heir) returns last {
+    (last == heir) == not was_merged_away(season, heir)
+  }
+}
+
+proof fn merges_stop(hive_cards: [Card], colony: ColonyId, merges: Int) {
+  require heir_of(hive_cards, colony) == colony
+  claim after_merges(hive_cards, colony, merges) == colony
+}
+
+proof fn merges_start_with_the_heir(hive_cards: [Card], colony: ColonyId, merges: Int) {
+  require merges > 0
+  claim after_merges(hive_cards, colony, merges)
+    == after_merges(hive_cards, heir_of(hive_cards, colony), merges - 1)
 }
