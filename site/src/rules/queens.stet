@@ -2,6 +2,9 @@
 // it.
 import ./cards { Card, starts }
 import ./records { ColonyId, Day, Entry }
+import ./season { Season }
+
+part proofs/queens
 
 pub data Queen { colony: ColonyId, since: Day }
 
@@ -16,10 +19,54 @@ fn brings_queen(entry: Entry, colony: ColonyId) -> Bool {
 // The queen that this entry brings, if it brings one.
 pub fn arrival(entry: Entry) -> Queen { Queen { colony: entry.colony, since: entry.day } }
 
+// Whether the entries tell of her.
+pub spec fn is_queen(entries: [Entry], queen: Queen) -> Bool {
+  any entry in entries {
+    entry.colony == queen.colony
+      and entry.day == queen.since
+      and entry.event is :stocked | :bought_queen | :superseded | :link(:split | :daughter, _)
+  }
+}
+
+// Whether she's the last to have come to her colony by the end of that day.
+pub spec fn reigns(entries: [Entry], queen: Queen, day: Int) -> Bool {
+  is_queen(entries, queen) and queen.since <= day and every other: Queen {
+    if other.colony == queen.colony and is_queen(entries, other) {
+      other.since <= queen.since or day < other.since
+    }
+  }
+}
+
+// Whether she was there the night before, or else is her colony's first queen and came that day.
+pub spec fn was_found(entries: [Entry], queen: Queen, day: Day) -> Bool {
+  is_first = every other: Queen {
+    if other.colony == queen.colony and is_queen(entries, other) { queen.since <= other.since }
+  }
+
+  reigns(entries, queen, Int(day) - 1)
+    or (is_queen(entries, queen) and queen.since == day and is_first)
+}
+
 // All the queens that have headed this colony, oldest first.
 pub fn queens_of(card: Card) -> List<Queen> {
+  claim every queen: Queen {
+    result.has(queen) == (queen.colony == card.colony and is_queen(card.entries, queen))
+  }
+
+  claim every later in 0..result.size {
+    every earlier in 0..later { result[earlier].since < result[later].since }
+  }
+
   var days = List<Day>()
-  for entry in card.entries {
+  for at, entry in card.entries {
+    invariant every since: Day {
+      days.has(since) == is_queen(card.entries[..at], Queen { colony: card.colony, since })
+    }
+
+    invariant every later in 0..days.size {
+      every earlier in 0..later { days[earlier] != days[later] }
+    }
+
     if brings_queen(entry, card.colony) and not days.has(entry.day) { days.push(entry.day) }
   }
 
@@ -28,12 +75,20 @@ pub fn queens_of(card: Card) -> List<Queen> {
 
 // The queen who heads the colony once that day's work is done.
 pub fn queen_on(card: Card, day: Day) -> Queen? {
+  claim every queen: Queen {
+    (result == queen) == (queen.colony == card.colony and reigns(card.entries, queen, day))
+  }
+
   queens_of(card).last_where(queen => queen.since <= day)
 }
 
 // The queen who was there when the hive was opened that day. Its eggs and its temper are hers, even
 // if she was replaced before the lid went back on.
 pub fn queen_found_on(card: Card, day: Day) -> Queen? {
+  claim every queen: Queen {
+    (result == queen) == (queen.colony == card.colony and was_found(card.entries, queen, day))
+  }
+
   queens_of(card).last_where(queen => queen.since < day) else queen_on(card, day)
 }
 
@@ -41,6 +96,22 @@ pub fn queen_found_on(card: Card, day: Day) -> Queen? {
 pub fn origin(card: Card, queen: Queen) -> Entry? {
   card.entries.first_where(entry => entry.day == queen.since and requeens(entry, queen.colony))
     else card.entries.first_where(entry => entry.day == queen.since and starts(entry, queen.colony))
+}
+
+// Who is whose mother, by the entries alone.
+pub spec fn is_mother(entries: [Entry], elder: Queen, queen: Queen) -> Bool {
+  (colony, day) = (queen.colony, queen.since)
+  is_grafted = entries.has(Entry { colony, day, event: :link(:daughter, elder.colony) })
+  is_successor = entries.has(Entry { colony, day, event: :superseded }) and elder.colony == colony
+  is_split = entries.has(Entry { colony, day, event: :link(:split, elder.colony) })
+  is_given = any it in entries {
+    it.colony == colony
+      and it.day == day
+      and it.event is :bought_queen | :superseded | :link(:daughter, _)
+  }
+
+  if is_grafted { return reigns(entries, elder, day) }
+  (is_successor or (is_split and not is_given)) and was_found(entries, elder, day)
 }
 
 // This is none for a queen who came from outside the records.
@@ -119,34 +190,4 @@ pub fn has_circle(hive_cards: [Card]) -> Bool {
   }
 
   false
-}
-
-proof fn generations_add(hive_cards: [Card], queen: Queen, back: Int, elder: Queen, more: Int) {
-  require back >= 0 and more >= 0 and ancestor(hive_cards, queen, back) == elder
-  claim ancestor(hive_cards, queen, back + more) == ancestor(hive_cards, elder, more)
-
-  if more > 0 { generations_add(hive_cards, queen, back, elder, more - 1) }
-}
-
-proof fn circle_never_ends(hive_cards: [Card], queen: Queen, circle: Int, back: Int) {
-  require circle > 0 and back >= 0 and ancestor(hive_cards, queen, circle) == queen
-  claim ancestor(hive_cards, queen, back) is not none
-  decreases if back > circle { back } else { circle - back }
-
-  if back < circle { circle_never_ends(hive_cards, queen, circle, back + 1) }
-  if back > circle {
-    generations_add(hive_cards, queen, circle, queen, back - circle)
-    circle_never_ends(hive_cards, queen, circle, back - circle)
-  }
-}
-
-proof fn ended_line_is_no_circle(hive_cards: [Card], queen: Queen, end: Int) {
-  require end >= 0 and ancestor(hive_cards, queen, end) is none
-  claim not is_own_ancestor(hive_cards, queen)
-
-  prove every circle: Int {
-    if circle > 0 and ancestor(hive_cards, queen, circle) == queen { false }
-  } by {
-    circle_never_ends(hive_cards, queen, circle, end)
-  }
 }

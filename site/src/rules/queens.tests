@@ -1,4 +1,7 @@
+import random
+import ./drawn
 import ./helpers { entry, link, outfit }
+import ./plain
 import ./season { Refusal }
 
 fn queen(colony: ColonyId, since: Day) -> Queen { Queen { colony, since } }
@@ -65,5 +68,15 @@ test "a daughter is refused only for a circle, or as a colony's second that day"
     season.revise(added: [link(:daughter, from, to, day)]) catch _ { is_accepted = false }
     expect is_accepted == (at != to and not breeder_of.has((to, day)))
     if is_accepted { breeder_of[(to, day)] = from }
+  }
+}
+
+test "each queen's mother and line agree with playing the season through" (seed: u64) {
+  var dice = random.new(seed)
+  season = drawn.any_season(edit dice)
+  model = plain.mothers(season.records.entries)
+  expect Map.of(season.cards.flat_map(queens_of), it => (it, mother(season.cards, it))) == model
+  for it, _ in model {
+    expect (line_of(season.cards, it) else []) == [it] + plain.elders(model, it)
   }
 }

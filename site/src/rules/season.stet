@@ -32,11 +32,12 @@ pub spec fn was_alive(entries: [Entry], colony: ColonyId, day: Day) -> Bool {
   has_begun and not has_gone
 }
 
-// Whether the two entries both begin one colony, or both end one.
+// Whether the two entries both begin one colony, both end one, or both requeen one on one day.
 spec fn are_rivals(entry: Entry, other: Entry) -> Bool {
   ended = entry.source() else entry.colony
   (starts(entry, entry.colony) and starts(other, entry.colony))
     or (ends(entry, ended) and ends(other, ended))
+    or (requeens(entry, entry.colony) and requeens(other, entry.colony) and entry.day == other.day)
 }
 
 pub type Season { pub readonly records: Records, pub readonly cards: List<Card> }
@@ -49,7 +50,7 @@ pub type Season { pub readonly records: Records, pub readonly cards: List<Card> 
   claim every entry in @records.entries {
     if entry.event is :link(_, _) { was_alive(@records.entries, entry.colony, entry.day) }
   }
-  // A colony begins only once, and ends only once.
+  // A colony begins only once, ends only once, and gets only one new queen in a day.
   claim every entry in @records.entries {
     every other in @records.entries { entry == other or not are_rivals(entry, other) }
   }
@@ -129,6 +130,10 @@ spec fn has_no_rival(dealt: [Card], entry: Entry) -> Bool {
   ended = entry.source() else entry.colony
   max(entry.colony, ended) < dealt.size
     and is_unique(dealt[entry.colony].entries, other => starts(other, entry.colony))
+    and is_unique(
+      dealt[entry.colony].entries,
+      other => other.day == entry.day and requeens(other, entry.colony),
+    )
     and is_unique(dealt[ended].entries, other => ends(other, ended))
 }
 
@@ -166,6 +171,7 @@ fn check_repeats(dealt: [Card], entry: Entry) {
   ended = entry.source() else colony
   if dealt[ended].entries.count(other => ends(other, ended)) > 1 { fail Refusal.ends_twice(ended) }
   proof only_one(own, other => starts(other, colony))
+  proof only_one(own, other => other.day == entry.day and requeens(other, colony))
   proof only_one(dealt[ended].entries, other => ends(other, ended))
 }
 
