@@ -2,6 +2,7 @@
 // these, so they must call none of it.
 import ./queens { Queen }
 import ./records { ColonyId, Day, Entry }
+import ./temper { Kin }
 
 pub fn first_days(entries: [Entry], colony: ColonyId) -> List<Day> {
   entries
@@ -68,6 +69,34 @@ pub fn elders(mother_of: Map<Queen, Queen?>, queen: Queen) -> List<Queen> {
   }
 
   found
+}
+
+// Each queen's closest tie to one of those that are marked as bad-tempered.
+pub fn family(entries: [Entry], marks: [Entry]) -> Map<Queen, Kin> {
+  mother_of = mothers(entries)
+  hot = marks.filter(mark => mark.event == :bad_temper).map(mark => {
+    own = mother_of.keys().filter(queen => queen.colony == mark.colony)
+    own.last_where(queen => queen.since < mark.day) else own[0]
+  })
+
+  breeders = hot.filter_map(queen => elders(mother_of, queen).first())
+  var found = Map<Queen, Kin>()
+  for queen, _ in mother_of {
+    line = elders(mother_of, queen)
+    if breeders.has(queen) { found[queen] = :mother }
+    if line.any(elder => hot.has(elder)) { found[queen] = :descendant }
+    if line.first() is some(elder) and breeders.has(elder) { found[queen] = :sister }
+    if line.first() is some(elder) and hot.has(elder) { found[queen] = :daughter }
+    if hot.has(queen) { found[queen] = :marked }
+  }
+
+  found
+}
+
+pub fn end_of_reign(entries: [Entry], queen: Queen) -> Day? {
+  later =
+    entries.filter(it => it.colony == queen.colony and gives_a_queen(it) and it.day > queen.since)
+  (later.map(it => it.day) + last_days(entries, queen.colony)).min()
 }
 
 // Whether a season could have these entries, given that their days and hives are its own.

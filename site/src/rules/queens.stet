@@ -152,6 +152,10 @@ pub fn line_of(hive_cards: [Card], queen: Queen) -> List<Queen>? {
     }
   }
 
+  claim if result is some(found) {
+    every back in 0..found.size { ancestor(hive_cards, queen, back) == found[back] }
+  }
+
   claim if result is none {
     any elder: Queen { is_own_ancestor(hive_cards, elder) }
   }

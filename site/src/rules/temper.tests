@@ -1,4 +1,7 @@
+import random
+import ./drawn
 import ./helpers { entry, link, outfit }
+import ./plain
 import ./records { ColonyId }
 
 fn family(entries: [Entry]) -> List<(ColonyId, Day, Kin)> {
@@ -44,4 +47,16 @@ test "a queen who's related to two marked ones is listed once, by the closer tie
     entry(1, 50, :bad_temper),
   ]
   expect family(entries) == [(0, 0, :marked), (1, 10, :marked), (2, 10, :daughter)]
+}
+
+test "the family of some marked queens agrees with a plain search, with nobody twice" (seed: u64) {
+  var dice = random.new(seed)
+  season = drawn.any_season(edit dice)
+  marks = drawn.followed_marks(edit dice, season)
+  found = relatives(season, marks.filter_map(mark => marked_queen(season, mark)))
+  model = plain.family(season.records.entries, marks)
+  expect Map.of(found, it => (it.queen, it.kin)) == model and found.size == model.size
+  for it in found {
+    expect last_day(season, it.queen) == plain.end_of_reign(season.records.entries, it.queen)
+  }
 }
