@@ -2,7 +2,8 @@
 // and come in no order of date.
 import random { Rng }
 import ./helpers { entry, outfit }
-import ./records { ColonyId, Day, Entry, Event }
+import ./linking { Gesture }
+import ./records { ColonyId, Day, Entry, Event, LinkKind, Records }
 import ./season { Season }
 
 pub const day_count = 6
@@ -43,4 +44,15 @@ pub fn any_season(edit dice: Rng) -> Season {
 // The season's marks, with about one in four switched off.
 pub fn followed_marks(edit dice: Rng, season: Season) -> List<Entry> {
   season.records.entries.filter(it => it.event is :foulbrood(_) | :bad_temper and dice.below(4) > 0)
+}
+
+pub fn any_gesture(edit dice: Rng, book: Records) -> Gesture {
+  count = book.colonies.size
+  Gesture {
+    kind: one_of(edit dice, LinkKind.all),
+    from: dice.below(count),
+    to: if dice.below(8) == 0 { :yard(dice.below(2)) } else { :colony(dice.below(count)) },
+    day: day(edit dice),
+    by_pallet: dice.below(3) == 0,
+  }
 }

@@ -1,4 +1,7 @@
+import random
+import ./drawn
 import ./helpers { entry, link, outfit }
+import ./plain
 
 fn pairs(
   season: Season,
@@ -39,3 +42,39 @@ test "a breeder keeps her place when her own pallet is requeened from her" {
 expect pairs(outfit(), :daughter, 1, :colony(1), false) fails Refusal.own_ancestor
 expect pairs(outfit(), :split, 8, :yard(0), true) fails Refusal.not_alive(8, 20)
 expect pairs(outfit(), :brood, 0, :yard(1), false) fails Refusal.needs_a_colony
+
+test "a new pallet's tags pass over one that a file spells another way" {
+  var book = outfit().records
+  book.colonies[0].tag = each("112 ", "11\u{301}2")
+  split = apply(Season(book), Gesture { kind: :split, from: 0, to: :yard(0), day: 20 })
+  expect split.season.records.tag(12) == "113"
+}
+
+test "a gesture makes the links that it means, unless they'd break a rule" (seed: u64) {
+  var dice = random.new(seed)
+  var season = drawn.any_season(edit dice)
+  for _ in 0..12 {
+    before = copy season.records
+    gesture = drawn.any_gesture(edit dice, before)
+    meant = plain.links_meant(before, gesture)
+    shown = preview(season, gesture)
+    if meant.is_empty() or not plain.keeps_the_rules(before.entries + meant) {
+      expect apply(season, gesture) fails _
+      expect shown.is_refused()
+      continue
+    }
+
+    linked = apply(season, gesture)
+    expect linked.links == meant and shown.links == meant
+    season = linked.season
+    expect season.records.entries == before.entries + meant
+    expect season.records.colonies[..before.colonies.size] == before.colonies
+    new_stands = season.records.colony_ids()[before.colonies.size..]
+    if meant[0].colony < before.colonies.size {
+      expect new_stands.is_empty() and season.records.pallets == before.pallets
+    } else {
+      yard = plain.yard_meant(before, gesture)
+      expect new_stands.map(it => season.records.yard_of(it)) == [yard, yard, yard, yard]
+    }
+  }
+}

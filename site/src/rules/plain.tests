@@ -1,7 +1,8 @@
 // The README's rules, worked out slowly from the bare entries. The tests compare the real code with
 // these, so they must call none of it.
+import ./linking { Gesture }
 import ./queens { Queen }
-import ./records { ColonyId, Day, Entry }
+import ./records { ColonyId, Day, Entry, PalletId, Records, YardId }
 import ./temper { Kin }
 
 pub fn first_days(entries: [Entry], colony: ColonyId) -> List<Day> {
@@ -205,4 +206,61 @@ pub fn Trace.is_ticked(self, entries: [Entry], colony: ColonyId) -> Bool? {
   if own.any(it => it.event is :foulbrood(_)) { return none }
   if entries.any(it => it.event == :link(:merge, colony)) { return none }
   own.any(it => it.event == :found_clean and it.day >= first)
+}
+
+// The links that a gesture asks for, whether or not a season could have them.
+pub fn links_meant(book: Records, gesture: Gesture) -> List<Entry> {
+  Gesture { kind, from, day, .. } = gesture
+  givers = living_with(book, from, gesture)
+  takers = match gesture.to {
+    _ if kind == :split => stands_for(book, gesture, givers.size)
+    :colony(to) => living_with(book, to, gesture)
+    :yard(_) => []
+  }
+
+  var links = List<Entry>()
+  for at, colony in takers {
+    if kind == :daughter and colony == from and takers.size > 1 { continue }
+    source = if kind == :daughter { from } else { givers.get(at) else break }
+    links.push(Entry { colony, day, event: :link(kind, source) })
+  }
+
+  links
+}
+
+fn stands(book: Records, pallet: PalletId) -> List<ColonyId> {
+  var found = List<ColonyId>()
+  for id, colony in book.colonies {
+    if colony.pallet == pallet { found.push(id) }
+  }
+
+  found
+}
+
+fn living_with(book: Records, colony: ColonyId, gesture: Gesture) -> List<ColonyId> {
+  stands(book, book.colonies[colony].pallet)
+    .filter(it => (gesture.by_pallet or it == colony) and is_alive(book.entries, it, gesture.day))
+}
+
+pub fn yard_meant(book: Records, gesture: Gesture) -> YardId {
+  match gesture.to {
+    :colony(to) => book.pallets[book.colonies[to].pallet].yard
+    :yard(to) => to
+  }
+}
+
+// The pallet that it's dropped on is tried first, then the yard's others, and then a new one.
+fn stands_for(book: Records, gesture: Gesture, count: Size) -> List<ColonyId> {
+  var pallets = List<List<ColonyId>>()
+  for id, pallet in book.pallets {
+    if pallet.yard != yard_meant(book, gesture) { continue }
+    pallets.push(stands(book, id).sorted_by(it => gesture.to != :colony(it)))
+  }
+
+  for pallet in pallets.sorted_by(it => gesture.to != :colony(it[0])) {
+    empty = pallet.filter(it => first_days(book.entries, it).is_empty())
+    if empty.size >= count { return empty[..count].sorted() }
+  }
+
+  List.filled_by(count, at => book.colonies.size + at)
 }

@@ -95,16 +95,20 @@ pub fn Records.pallet_mates(self, colony: ColonyId) -> List<ColonyId> {
 pub fn Records.add_pallet(edit self, yard: YardId, stand_count: Size) -> List<ColonyId> {
   pallet = @pallets.size
   @pallets.push(Pallet { yard })
-  for _ in 0..stand_count { @colonies.push(Colony { tag: @next_tag(yard), pallet }) }
+  for tag in @free_tags(yard, stand_count) { @colonies.push(Colony { tag, pallet }) }
   @stands_on(pallet)
 }
 
-// The first free number in the yard's own hundred, or beyond it if that's full.
-fn Records.next_tag(self, yard: YardId) -> Text {
-  taken = Set.of(@colonies.map(colony => colony.tag))
-  var number = (yard + 1) * 100 + 1
-  while taken.has("{number}") { number += 1 }
-  "{number}"
+// The first free numbers in the yard's own hundred, or beyond it if that's full.
+fn Records.free_tags(self, yard: YardId, count: Size) -> List<Text> {
+  taken = Set.of(@colonies.map(colony => name_key(colony.tag)))
+  var tags = List<Text>(), number = (yard + 1) * 100
+  while tags.size < count {
+    number += 1
+    if not taken.has("{number}") { tags.push("{number}") }
+  }
+
+  tags
 }
 
 pub fn Records.colony_tagged(self, tag: Str) -> ColonyId? {
