@@ -1,7 +1,8 @@
 // Turns one gesture, from a hive or a whole pallet, into the links that it means.
+import ./cards { starts }
 import ./records { ColonyId, Day, Entry, LinkKind, YardId }
 import ./refusals
-import ./season { Refusal, Season }
+import ./season { Refusal, Season, was_alive }
 import ./words
 
 pub type Target = colony(ColonyId) | yard(YardId)
@@ -10,8 +11,48 @@ pub data Gesture { kind: LinkKind, from: ColonyId, to: Target, day: Day, by_pall
 
 pub data Linked { season: Season, links: List<Entry> }
 
+// Whether a gesture that points at one colony means this one.
+spec fn is_meant(
+  season: Season,
+  colony: ColonyId,
+  pointed_at: ColonyId,
+  day: Day,
+  by_pallet: Bool,
+) -> Bool {
+  hives = season.records.colonies
+  is_mate = hives.get(colony) is some(hive) and hives.get(pointed_at)?.pallet == hive.pallet
+  (colony == pointed_at or (by_pallet and is_mate))
+    and was_alive(season.records.entries, colony, day)
+}
+
+spec fn Gesture.asks_for(self, season: Season, link: Entry) -> Bool {
+  :link(kind, from) = link.event else return false
+  is_taker = if kind == :split {
+    not any entry in season.records.entries { starts(entry, link.colony) }
+  } else {
+    @to is :colony(to) and is_meant(season, link.colony, to, @day, @by_pallet)
+  }
+
+  kind == @kind
+    and link.day == @day
+    and is_taker
+    and is_meant(season, from, @from, @day, @by_pallet and kind != :daughter)
+}
+
 // Returns the season as it would be after the gesture, or fails with the reason that it's refused.
 pub fn apply(take season: Season, gesture: Gesture) -> Linked {
+  claim if succeeds {
+    result.season.records.entries == (old season.records.entries) + result.links
+  }
+
+  claim if succeeds {
+    result.links.size == 1 or (gesture.by_pallet and result.links.size > 1)
+  }
+
+  claim if succeeds {
+    every link in result.links { gesture.asks_for(old season, link) }
+  }
+
   // A whole pallet is requeened from one breeder.
   givers =
     taking_part(season, gesture.from, gesture.day, gesture.by_pallet and gesture.kind != :daughter)
@@ -52,6 +93,17 @@ pub fn preview(season: Season, gesture: Gesture) -> Preview {
 
 // The colony, or those on its pallet that are alive that day. It's never empty.
 fn taking_part(season: Season, colony: ColonyId, day: Day, by_pallet: Bool) -> List<ColonyId> {
+  claim if succeeds {
+    every it in result { is_meant(season, it, colony, day, by_pallet) }
+  }
+
+  claim if succeeds {
+    if by_pallet { result.size > 0 } else { result == [colony] }
+  }
+
+  claim if succeeds and result.size > 1 { result[0] < result[1] }
+  claim if was_alive(season.records.entries, colony, day) and not by_pallet { succeeds }
+
   asked: List<ColonyId> = if by_pallet { season.records.pallet_mates(colony) } else { [colony] }
   alive = asked.filter(it => season.cards[it].is_alive(day))
   if alive.is_empty() { fail Refusal.not_alive(colony, day) }
@@ -61,6 +113,16 @@ fn taking_part(season: Season, colony: ColonyId, day: Day, by_pallet: Bool) -> L
 // Finds empty stands for some splits, as near as it can to where they were dropped. They stay
 // together on one pallet, which is a new one if the yard has no room.
 fn make_room(edit season: Season, gesture: Gesture, count: Size) -> List<ColonyId> {
+  claim if succeeds {
+    result.size == count and season.records.entries == old season.records.entries
+  }
+
+  claim if succeeds {
+    every stand in result {
+      not any entry in season.records.entries { starts(entry, stand) }
+    }
+  }
+
   (yard, nearest) = match gesture.to {
     :colony(to) =>
       (season.records.yard_of(to), [to] + season.records.pallet_mates(to).filter(it => it != to))

@@ -93,6 +93,12 @@ pub fn Records.pallet_mates(self, colony: ColonyId) -> List<ColonyId> {
 
 // Adds a pallet of empty stands, and returns those.
 pub fn Records.add_pallet(edit self, yard: YardId, stand_count: Size) -> List<ColonyId> {
+  claim if every colony in old @colonies { colony.pallet < old @pallets.size } {
+    every stand in result { stand >= old @colonies.size }
+  }
+
+  claim @entries == old @entries
+
   pallet = @pallets.size
   @pallets.push(Pallet { yard })
   for tag in @free_tags(yard, stand_count) { @colonies.push(Colony { tag, pallet }) }

@@ -65,6 +65,7 @@ pub type Season { pub readonly records: Records, pub readonly cards: List<Card> 
       }
     }
   }
+  claim every colony in @records.colonies { colony.pallet < @records.pallets.size }
   // Merges never go round in a circle, so all comb stands somewhere.
   claim every entry in @records.entries { holder(@cards, entry.colony) is not none }
   // No queen is her own ancestor.
