@@ -2,6 +2,8 @@
 // doesn't have to read the whole season.
 import ./records { ColonyId, Day, Entry, Event }
 
+part proofs/cards
+
 pub data Card { colony: ColonyId, entries: List<Entry> }
 
 pub spec fn are_cards_of(cards: [Card], entries: [Entry]) -> Bool {
@@ -59,31 +61,45 @@ pub spec fn heir_of(cards: [Card], colony: ColonyId) -> ColonyId {
   if cards.get(colony)?.end() is some(end) and end.event != :died { end.colony } else { colony }
 }
 
+// Whether the colony still has its comb.
+pub spec fn is_settled(cards: [Card], colony: ColonyId) -> Bool {
+  colony < cards.size and (cards[colony].end()?.event else :died) == :died
+}
+
 pub spec fn after_merges(cards: [Card], colony: ColonyId, merges: Int) -> ColonyId {
   if merges <= 0 { colony } else { heir_of(cards, after_merges(cards, colony, merges - 1)) }
+}
+
+pub spec fn settles_within(cards: [Card], colony: ColonyId, limit: Int) -> Bool {
+  any merges in 0..limit { is_settled(cards, after_merges(cards, colony, merges)) }
 }
 
 // The colony in which this one's comb now stands, which is another if it was merged away. This is
 // none if the merges go round in a circle.
 pub fn holder(cards: [Card], colony: ColonyId) -> ColonyId? {
-  claim if colony < cards.size and (cards[colony].end()?.event else :died) == :died {
-    result == colony
+  claim if is_settled(cards, colony) { result == colony }
+  claim if result is some(last) {
+    is_settled(cards, last)
+      and any merges in 0..cards.size { after_merges(cards, colony, merges) == last }
   }
 
-  claim if result is some(last) {
-    last < cards.size
-      and (cards[last].end()?.event else :died) == :died
-      and any merges: Int { after_merges(cards, colony, merges) == last }
+  claim if result is none {
+    every merges: Int { not is_settled(cards, after_merges(cards, colony, merges)) }
   }
 
   var at = colony
   for merges in 0..cards.size {
     invariant at == after_merges(cards, colony, merges)
     invariant if heir_of(cards, colony) == colony { at == colony }
+    invariant keeps_moving(cards, colony, merges)
 
     end = cards[at].end() else return at
     if end.event == :died { return at }
     at = end.colony
+  }
+
+  prove every merges: Int { not is_settled(cards, after_merges(cards, colony, merges)) } by {
+    never_settles(cards, colony, merges)
   }
 
   none

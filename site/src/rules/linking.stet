@@ -2,7 +2,7 @@
 import ./cards { starts }
 import ./records { ColonyId, Day, Entry, LinkKind, YardId }
 import ./refusals
-import ./season { Refusal, Season, was_alive }
+import ./season { Refusal, Season, is_good_link, was_alive }
 import ./words
 
 pub type Target = colony(ColonyId) | yard(YardId)
@@ -25,10 +25,14 @@ spec fn is_meant(
     and was_alive(season.records.entries, colony, day)
 }
 
+spec fn is_empty_stand(season: Season, stand: ColonyId) -> Bool {
+  not any entry in season.records.entries { starts(entry, stand) }
+}
+
 spec fn Gesture.asks_for(self, season: Season, link: Entry) -> Bool {
   :link(kind, from) = link.event else return false
   is_taker = if kind == :split {
-    not any entry in season.records.entries { starts(entry, link.colony) }
+    is_empty_stand(season, link.colony)
   } else {
     @to is :colony(to) and is_meant(season, link.colony, to, @day, @by_pallet)
   }
@@ -37,6 +41,13 @@ spec fn Gesture.asks_for(self, season: Season, link: Entry) -> Bool {
     and link.day == @day
     and is_taker
     and is_meant(season, from, @from, @day, @by_pallet and kind != :daughter)
+}
+
+spec fn Gesture.draws(self, link: Entry) -> Bool {
+  not @by_pallet
+    and @to == :colony(link.colony)
+    and link.day == @day
+    and link.event == :link(@kind, @from)
 }
 
 // Returns the season as it would be after the gesture, or fails with the reason that it's refused.
@@ -51,6 +62,13 @@ pub fn apply(take season: Season, gesture: Gesture) -> Linked {
 
   claim if succeeds {
     every link in result.links { gesture.asks_for(old season, link) }
+  }
+
+  // A good split, merge or loan of brood between two hives is always made, just as it was drawn.
+  claim every link: Entry {
+    if gesture.draws(link) and is_good_link(old season.records, link) {
+      succeeds and result.links == [link]
+    }
   }
 
   // A whole pallet is requeened from one breeder.
@@ -118,9 +136,11 @@ fn make_room(edit season: Season, gesture: Gesture, count: Size) -> List<ColonyI
   }
 
   claim if succeeds {
-    every stand in result {
-      not any entry in season.records.entries { starts(entry, stand) }
-    }
+    every stand in result { is_empty_stand(season, stand) }
+  }
+
+  claim if count == 1 and gesture.to is :colony(to) and is_empty_stand(old season, to) {
+    succeeds and result == [to] and identical(season, old season)
   }
 
   (yard, nearest) = match gesture.to {

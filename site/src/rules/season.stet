@@ -1,7 +1,14 @@
 // A Season is a set of records that keeps the rules. Only this file can make or change one.
-import ./cards { Card, are_cards_of, deal, ends, holder, starts }
-import ./queens { Queen, has_circle, is_own_ancestor, requeens }
+import ./cards {
+  Card, after_merges, are_cards_of, deal, ends, heir_of, holder, is_settled, settles_within, starts,
+}
+import ./queens {
+  Queen, ancestor, has_circle, is_own_ancestor, is_queen, mother, origin, reigns, requeens,
+  was_found,
+}
 import ./records { Colony, ColonyId, Day, Entry, Pallet, Records, YardId, name_key }
+
+part proofs/season
 
 pub type Refusal =
   | not_alive(colony: ColonyId, day: Day)
@@ -40,6 +47,23 @@ spec fn are_rivals(entry: Entry, other: Entry) -> Bool {
     or (requeens(entry, entry.colony) and requeens(other, entry.colony) and entry.day == other.day)
 }
 
+// Whether it's a split onto an empty stand, a new loan of brood, or a merge of a colony that has no
+// later history into one that isn't merged away itself. Both have to be alive, but for that stand.
+pub spec fn is_good_link(records: Records, link: Entry) -> Bool {
+  :link(kind, from) = link.event else return false
+  (entries, to, day) = (records.entries, link.colony, link.day)
+  records.calendar.has(day) and from != to and was_alive(entries, from, day) and match kind {
+    :split => to < records.colonies.size and not any entry in entries { starts(entry, to) }
+    :brood => was_alive(entries, to, day) and not entries.has(link)
+    :merge => was_alive(entries, to, day) and every entry in entries {
+      entry.event != :link(:merge, to)
+        and not ends(entry, from)
+        and (entry.day <= day or not entry.mentions(from))
+    }
+    :daughter => false
+  }
+}
+
 pub type Season { pub readonly records: Records, pub readonly cards: List<Card> }
   claim @cards.size == @records.colonies.size and are_cards_of(@cards, @records.entries)
   // No link takes from a colony that wasn't alive that day.
@@ -67,12 +91,14 @@ pub type Season { pub readonly records: Records, pub readonly cards: List<Card> 
   }
   claim every colony in @records.colonies { colony.pallet < @records.pallets.size }
   // Merges never go round in a circle, so all comb stands somewhere.
-  claim every entry in @records.entries { holder(@cards, entry.colony) is not none }
+  claim every entry in @records.entries { settles_within(@cards, entry.colony, @cards.size) }
   // No queen is her own ancestor.
   claim every queen: Queen { not is_own_ancestor(@cards, queen) }
+  claim passes_checks(@records, @cards)
 
 pub fn Season.new(take records: Records) -> Season {
   claim if succeeds { result.records == old records }
+  claim if would_pass(old records) { succeeds }
 
   if not knows_every_place(records) { fail Refusal.unknown_place }
   check_names(records.yards.map(yard => yard.name))
@@ -95,9 +121,21 @@ pub fn Season.revise(edit self, removed: [Entry] = [], added: [Entry] = []) {
     @records.entries == (old @records.entries).filter(entry => not removed.has(entry)) + added
   }
 
+  // A good split, merge or loan of brood is never refused.
+  claim if removed.is_empty() and added is [link] and is_good_link(old @records, link) { succeeds }
+
   var entries = @records.entries.filter(entry => not removed.has(entry))
   entries.extend(added)
-  revised = Season(Records { ..copy @records, entries })
+  draft = Records { ..copy @records, entries }
+  prove every link in added {
+    if draft.entries == @records.entries + [link] and is_good_link(@records, link) {
+      would_pass(draft)
+    }
+  } by {
+    good_link_passes(self, link, draft)
+  }
+
+  revised = Season(draft)
   self = revised
 }
 
@@ -127,33 +165,10 @@ fn check_dates(records: Records, entry: Entry) {
   if since > entry.day { fail Refusal.suspect_after_found }
 }
 
-spec fn has_no_rival(dealt: [Card], entry: Entry) -> Bool {
-  ended = entry.source() else entry.colony
-  max(entry.colony, ended) < dealt.size
-    and is_unique(dealt[entry.colony].entries, other => starts(other, entry.colony))
-    and is_unique(
-      dealt[entry.colony].entries,
-      other => other.day == entry.day and requeens(other, entry.colony),
-    )
-    and is_unique(dealt[ended].entries, other => ends(other, ended))
-}
-
-spec fn is_unique(entries: [Entry], is_wanted: fn(Entry) -> Bool) -> Bool {
-  every one in entries {
-    every other in entries {
-      if is_wanted(one) and is_wanted(other) { one == other }
-    }
-  }
-}
-
-proof fn only_one(entries: [Entry], is_wanted: fn(Entry) -> Bool) {
-  require entries.count(is_wanted) <= 1
-  claim is_unique(entries, is_wanted)
-}
-
 fn check_repeats(dealt: [Card], entry: Entry) {
+  claim succeeds == has_no_repeats(dealt, entry)
   claim if succeeds {
-    has_no_rival(dealt, entry) and holder(dealt, entry.colony) is not none
+    has_no_rival(dealt, entry) and settles_within(dealt, entry.colony, dealt.size)
   }
 
   colony = entry.colony
@@ -177,10 +192,7 @@ fn check_repeats(dealt: [Card], entry: Entry) {
 }
 
 fn check_lives(dealt: [Card], entry: Entry) {
-  claim if succeeds and entry.event is :link(_, _) { dealt[entry.colony].is_alive(entry.day) }
-  claim if succeeds {
-    dealt[entry.colony].is_alive(entry.day) or dealt[entry.colony].end()?.event == :died
-  }
+  claim succeeds == fits_the_lives(dealt, entry)
 
   if entry.source() is some(from) and not dealt[from].is_alive(entry.day) {
     fail Refusal.not_alive(from, entry.day)
