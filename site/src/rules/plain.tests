@@ -94,6 +94,19 @@ pub fn family(entries: [Entry], marks: [Entry]) -> Map<Queen, Kin> {
   found
 }
 
+// The links by which one queen of that family came from another.
+pub fn links_between_kin(entries: [Entry], marks: [Entry]) -> List<Entry> {
+  (kin, mother_of) = (family(entries, marks), mothers(entries))
+  entries.filter(link => {
+    queen = Queen { colony: link.colony, since: link.day }
+    is_given = entries.any(it => it.colony == link.colony and it.day == link.day and gives_a_queen(it))
+    (link.event is :link(:daughter, _) or (link.event is :link(:split, _) and not is_given))
+      and kin.has(queen)
+      and elders(mother_of, queen).first() is some(elder)
+      and kin.has(elder)
+  })
+}
+
 pub fn end_of_reign(entries: [Entry], queen: Queen) -> Day? {
   later =
     entries.filter(it => it.colony == queen.colony and gives_a_queen(it) and it.day > queen.since)

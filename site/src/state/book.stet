@@ -26,6 +26,8 @@ pub var focus = Focus {}
 var last_change = ""
 var history = undo.History<Version>.new(max_steps: 200)
 
+tested claim @focus.muted.all(mark => @current.records.entries.has(mark))
+
 pub live records = @current.records
 pub live is_unreadable = @saved.is_unreadable
 pub live can_undo = @history.can_undo()
@@ -39,6 +41,12 @@ pub fn checked(book: Records) -> Season {
 fn take_saved() {
   @current = checked(@saved.value)
   @history.clear()
+  forget_lost_marks()
+}
+
+// Otherwise a mark that went while it was switched off would be off, unasked, if it came back.
+fn forget_lost_marks() {
+  @focus.muted = @focus.muted.filter(mark => @current.records.entries.has(mark))
 }
 
 fn version() -> Version {
@@ -54,6 +62,7 @@ pub fn commit(take season: Season, description: Str) {
   if season.records == @current.records { return }
   @history.record(version())
   restore(Version { season, focus: @focus, last_change: description })
+  forget_lost_marks()
 }
 
 // Returns the description of the change that was undone, if there was one.

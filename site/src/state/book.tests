@@ -1,0 +1,289 @@
+// Drawn runs of edits on the real page, beside a model of what Undo and Redo should bring back.
+import json
+import random { Rng }
+import test_tabs { BrowserTab, css, role }
+import ../pages
+import ../rules/drawn
+import ../rules/helpers { entry, link }
+import ../rules/plain
+import ../rules/records { ColonyId, Day, Event }
+import ../rules/words
+
+with test_tabs
+
+// What the page draws of the links, the lighting and the lists.
+data Picture { tones: Map<Entry, Text>, glows: List<Text>, rows: List<Text>, notes: List<Text> }
+
+data Expected { book: Records, is_temper: Bool = false, switched_off: List<Entry> = [] }
+
+data Run {
+  tab: BrowserTab,
+  dice: Rng,
+  now: Expected,
+  shown: Picture,
+  done: List<(Expected, Picture)> = [],
+  undone: List<(Expected, Picture)> = [],
+}
+
+// A run takes about ten seconds in Chromium, so these seeds are fixed. Widen them to search.
+test "Undo and Redo bring back the links, the lists and the lighting together" {
+  set_time_limit(10m)
+  var run = begin(each(25..=32))
+  for _ in 0..30 { run.take_a_step() }
+  while not run.done.is_empty() { run.undo() }
+  while not run.undone.is_empty() { run.redo() }
+}
+
+test "a mark that's changed is switched on, and stays on when it's changed back" {
+  tab = pages.open_outfit([link(:brood, 4, 0, 20), entry(0, 50, :foulbrood(none))])
+  whole_list = pages.listed(tab)
+  tab.click("Foulbrood in 100, 20 Feb")
+  tab.click("Edit Foulbrood in 100, 20 Feb")
+  tab.click(css(".dock button", text: "Brood from 104 into 100, 21 Jan"))
+  expect pages.listed(tab) == whole_list
+  tab.click("All its comb")
+  expect pages.listed(tab) == whole_list
+  tab.click("Undo")
+  tab.click("Undo")
+  expect tab.is_visible("Tick a finding to trace it.")
+}
+
+fn begin(seed: Int) -> Run {
+  var dice = random.new(seed)
+  var season = helpers.outfit([entry(0, 3, :foulbrood(none)), entry(4, 0, :bad_temper)])
+  for _ in 0..25 {
+    season.revise(added: [drawn.any_entry(edit dice)]) catch _ { continue }
+  }
+
+  tab = pages.open_outfit(season.records.entries[8..])
+  tab.resize(1400, 1800)
+  Run { tab, dice, now: Expected { book: season.records }, shown: picture(tab, season.records) }
+}
+
+fn Run.take_a_step(edit self) {
+  match @dice.below(16) {
+    0..=3 => @drag()
+    4..=5 => @record()
+    6..=7 => @pick_an_entry()
+    8 => @tick()
+    9 => @move_a_pallet()
+    10..=11 => @switch_a_mark()
+    12 => @change_lens()
+    13..=14 => @undo()
+    else => @redo()
+  }
+}
+
+fn Run.undo(edit self) {
+  (expected, seen) = @done.pop() else return
+  @undone.push((@now, @shown))
+  @tab.click("Undo")
+  @now = expected
+  @look()
+  expect @shown == seen
+}
+
+fn Run.redo(edit self) {
+  (expected, seen) = @undone.pop() else return
+  @done.push((@now, @shown))
+  @tab.click("Redo")
+  @now = expected
+  @look()
+  expect @shown == seen
+}
+
+fn Run.drag(edit self) {
+  gesture = drawn.any_gesture(edit @dice, @now.book)
+  :colony(to) = gesture.to else return
+  if to == gesture.from { return }
+  if @tab.is_checked("By the pallet") != gesture.by_pallet { @tab.click("By the pallet") }
+  pages.drag(@tab, gesture.kind.label, @number(gesture.from), @number(to), gesture.day)
+  links = plain.links_meant(@now.book, gesture)
+
+  // The new links are left selected, so a pallet's can be changed all at once.
+  if @follow_edit([], links) and @dice.below(2) == 0 { @change_selected(links) }
+}
+
+fn Run.record(edit self) {
+  colony = drawn.one_of(edit @dice, @now.book.entries).colony
+  event = drawn.one_of(edit @dice, [Event.foulbrood(none), :bad_temper, :superseded, :died])
+  day = drawn.day(edit @dice)
+  mates = @now.book.pallet_mates(colony)
+  by_pallet = @dice.below(3) == 0 and mates.all(it => plain.is_alive(@now.book.entries, it, day))
+  if by_pallet {
+    @tab.click(words.pallet(@now.book.colonies[colony].pallet))
+  } else {
+    pages.select(@tab, @number(colony))
+  }
+
+  pages.record(@tab, words.event(event), typed(day))
+  added = mates.filter(it => by_pallet or it == colony).map(it => entry(it, day, event))
+  _ = @follow_edit([], added)
+}
+
+fn Run.pick_an_entry(edit self) {
+  picked = drawn.one_of(edit @dice, @now.book.entries)
+  pages.select(@tab, @number(picked.colony))
+  card = @now.book.entries.filter(it => it.mentions(picked.colony)).sorted_by(it => it.day)
+  @tab.click(css(".history {row_of(card, picked)} button"))
+  @change_selected([picked])
+}
+
+fn Run.change_selected(edit self, selected: [Entry]) {
+  if @dice.below(2) == 0 {
+    @tab.click("Delete")
+    _ = @follow_edit(selected, [])
+    return
+  }
+
+  day: Day = (selected[0].day + 1 + @dice.below(drawn.day_count - 1)) % drawn.day_count
+  @tab.type("Date", typed(day))
+  @tab.click("Save")
+  _ = @follow_edit(selected, selected.map(it => Entry { ..it, day }))
+}
+
+fn Run.tick(edit self) {
+  entries = copy @now.book.entries
+  traced = plain.foulbrood(entries, @now.followed())
+  open = traced.counts_from.keys().filter(it => traced.is_ticked(entries, it) == false)
+  colony = @dice.choice(open) else return
+  day = drawn.day(edit @dice)
+  pages.select(@tab, @number(colony))
+  @tab.type("Day to record", typed(day))
+  @tab.click("{@number(colony)} is clean")
+  _ = @follow_edit([], [entry(colony, max(day, traced.counts_from[colony]), :found_clean)])
+  expect @tab.is_checked("{@number(colony)} is clean")
+}
+
+fn Run.move_a_pallet(edit self) {
+  pallet = @dice.below(@now.book.pallets.size)
+  yard = 1 - @now.book.pallets[pallet].yard
+  @tab.click(words.pallet(pallet))
+  @tab.click("Move pallet")
+  @tab.click(role(:menuitemradio, @now.book.yards[yard].name))
+  @remember()
+  @now.book.pallets[pallet].yard = yard
+  @look()
+}
+
+fn Run.switch_a_mark(edit self) {
+  marks = @now.marks()
+  mark = @dice.choice(marks) else return
+  if marks.size > 1 and @dice.below(3) == 0 {
+    @tab.click(css(".marks {row_of(marks, mark)} button", text: "Only"))
+    @now.switched_off = (@now.switched_off + marks).filter(it => it != mark)
+  } else {
+    @tab.click(css(".marks {row_of(marks, mark)} input"))
+    others = @now.switched_off.filter(it => it != mark)
+    @now.switched_off = if @now.switched_off.has(mark) { others } else { others + [mark] }
+  }
+
+  @look()
+}
+
+fn Run.change_lens(edit self) {
+  @now.is_temper = not @now.is_temper
+  @tab.click(if @now.is_temper { "Temper" } else { "Disease" })
+  @look()
+}
+
+// Makes in the model the edit that the page was just asked for. Returns false if it's refused.
+fn Run.follow_edit(edit self, removed: [Entry], added: [Entry]) -> Bool {
+  entries = @now.book.entries.filter(it => not removed.has(it)) + added
+  if entries == @now.book.entries or not plain.keeps_the_rules(entries) {
+    before = copy @shown
+    @look()
+    expect @shown == before
+    return false
+  }
+
+  @remember()
+  has_new_pallet = added.any(it => it.colony >= @now.book.colonies.size)
+  if has_new_pallet { @now.book = stored(@tab) }
+  @now.book.entries = entries
+  @now.switched_off.retain(it => entries.has(it))
+  if removed.is_empty() and added[0].event is :foulbrood(_) | :bad_temper {
+    @now.is_temper = added[0].event == :bad_temper
+  }
+
+  @look()
+  true
+}
+
+fn Run.remember(edit self) {
+  @done.push((@now, @shown))
+  @undone.clear()
+}
+
+// Reads the page, and checks it against the model and the plain traces.
+fn Run.look(edit self) {
+  expect stored(@tab) == @now.book
+  expect @tab.is_disabled("Undo") == @done.is_empty()
+  expect @tab.is_disabled("Redo") == @undone.is_empty()
+  expect @tab.texts(css(".marks li:not(.off) label"))
+    == @now.followed().map(it => words.dated_entry(@now.book, it))
+  @shown = picture(@tab, @now.book)
+  expect @shown.tones == @now.tones()
+  expect @tab.texts(css(".by-yard .hive-chip")).sorted()
+    == @now.listed().map(it => "{@number(it)}").sorted()
+}
+
+fn Run.number(self, colony: ColonyId) -> Int {
+  @now.book.tag(colony).to_int() else panic("the outfit's tags are numbers")
+}
+
+fn Expected.marks(self) -> List<Entry> {
+  @book.entries.filter(it => if @is_temper {
+    it.event == :bad_temper
+  } else {
+    it.event is :foulbrood(_)
+  })
+}
+
+fn Expected.followed(self) -> List<Entry> { @marks().filter(it => not @switched_off.has(it)) }
+
+fn Expected.listed(self) -> List<ColonyId> {
+  plain.foulbrood(@book.entries, @followed()).counts_from.keys()
+    + plain.family(@book.entries, @followed()).map((queen, _) => queen.colony)
+}
+
+fn Expected.tones(self) -> Map<Entry, Text> {
+  traced = plain.foulbrood(@book.entries, @followed())
+  var tones = Map.of(links_in(@book), it => (it, Text("unlit")))
+  for link in traced.cleared { tones[link] = "cleared" }
+  for link in traced.came_from { tones[link] = "source" }
+  for link in traced.went_to { tones[link] = "exposed" }
+  for link in plain.links_between_kin(@book.entries, @followed()) { tones[link] = "kin" }
+  tones
+}
+
+fn picture(tab: BrowserTab, book: Records) -> Picture {
+  expect tab.count(css(".chart .arc")) == links_in(book).size
+  expect tab.count(css(".lane")) == book.colonies.size
+  Picture {
+    tones: Map.of(links_in(book), it => (it, pages.tone_of(tab, words.dated_entry(book, it)))),
+    glows: book.colonies.flat_map(colony => glows_of(tab, colony.tag)),
+    rows: pages.listed(tab),
+    notes: tab.texts(css(".marks li, .tally, .cleared li, .yard .heading")),
+  }
+}
+
+// The tone and the extent of each light on a lane.
+fn glows_of(tab: BrowserTab, tag: Str) -> List<Text> {
+  lane = ".lane[data-hive='{tag}']"
+  List.filled_by(tab.count(css("{lane} .glow")), at => {
+    glow = css("{lane} > :nth-child({at + 1} of .glow)")
+    "{tag} {tab.attribute(glow, "class") else ""} {tab.attribute(glow, "d") else ""}"
+  })
+}
+
+// Two findings on one day can have the same words, so a row is found by its position.
+fn row_of(entries: [Entry], wanted: Entry) -> Text {
+  "li:nth-child({(entries.find(wanted) else panic("it's one of them")) + 1})"
+}
+
+fn links_in(book: Records) -> List<Entry> { book.entries.filter(it => it.event is :link(_, _)) }
+
+fn stored(tab: BrowserTab) -> Records { json.decode<Records>(tab.stored(:local, "season") else "") }
+
+fn typed(day: Day) -> Text { "1970-01-{(Int(day) + 1).zero_pad(2)}" }
