@@ -83,22 +83,6 @@ spec fn Outbreak.adds_nothing(self, season: Season, findings: [Finding]) -> Bool
   }
 }
 
-// A lemma knows nothing of a call unless it's told that the call returns.
-spec fn can_be_traced(season: Season, finding: Finding) -> Bool {
-  follow(season.records.entries, finding, :onward) returns _ and can_find_sources(season, finding)
-}
-
-spec fn can_find_sources(season: Season, finding: Finding) -> Bool {
-  follow(season.records.entries, finding, :back) returns _
-    and every link in follow(season.records.entries, finding, :back) {
-      if link.source() is some(source)
-          and holder(season.cards, source) is some(heir)
-          and heir != source {
-        last_merge_day(season, source) returns _
-      }
-    }
-}
-
 pub spec fn Outbreak.is_traced_from(self, season: Season, findings: [Finding]) -> Bool {
   (every finding in findings { can_be_traced(season, finding) })
     and @has_the_traces(season, findings)
@@ -121,13 +105,25 @@ fn calls_for(season: Season, findings: [Finding]) -> List<Call> {
   claim every finding in findings { can_be_traced(season, finding) }
   claim every call: Call { result.has(call) == is_called_for(season, findings, call) }
 
-  findings.map(finding => Call {
-    colony: finding.colony,
-    reason: :found(finding),
-    due: finding.day,
-  })
-    + findings.flat_map(finding => receivers(season, finding))
-    + findings.flat_map(finding => sources(season, finding))
+  marked = findings.map(it => Call { colony: it.colony, reason: :found(it), due: it.day })
+  exposed = findings.flat_map(finding => receivers(season, finding))
+  blamed = findings.flat_map(finding => sources(season, finding))
+  prove every call in marked { is_called_for(season, findings, call) }
+  prove every call in exposed { is_called_for(season, findings, call) }
+  prove every call in blamed { is_called_for(season, findings, call) }
+  prove every finding in findings {
+    every call: Call {
+      if is_cause(season, finding, call) {
+        match call.reason {
+          :found(_) => marked.has(call)
+          :received(_) => receivers(season, finding).has(call) and exposed.has(call)
+          else => sources(season, finding).has(call) and blamed.has(call)
+        }
+      }
+    }
+  }
+
+  marked + exposed + blamed
 }
 
 fn receivers(season: Season, finding: Finding) -> List<Call> {

@@ -99,7 +99,8 @@ pub fn links_between_kin(entries: [Entry], marks: [Entry]) -> List<Entry> {
   (kin, mother_of) = (family(entries, marks), mothers(entries))
   entries.filter(link => {
     queen = Queen { colony: link.colony, since: link.day }
-    is_given = entries.any(it => it.colony == link.colony and it.day == link.day and gives_a_queen(it))
+    is_given =
+      entries.any(it => it.colony == link.colony and it.day == link.day and gives_a_queen(it))
     (link.event is :link(:daughter, _) or (link.event is :link(:split, _) and not is_given))
       and kin.has(queen)
       and elders(mother_of, queen).first() is some(elder)

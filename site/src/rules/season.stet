@@ -186,9 +186,11 @@ fn check_repeats(dealt: [Card], entry: Entry) {
   // A merge ends the colony that it takes from.
   ended = entry.source() else colony
   if dealt[ended].entries.count(other => ends(other, ended)) > 1 { fail Refusal.ends_twice(ended) }
+
+  // Each of those counts leaves room for only one such entry.
+  proof only_one(dealt[ended].entries, other => ends(other, ended))
   proof only_one(own, other => starts(other, colony))
   proof only_one(own, other => other.day == entry.day and requeens(other, colony))
-  proof only_one(dealt[ended].entries, other => ends(other, ended))
 }
 
 fn check_lives(dealt: [Card], entry: Entry) {

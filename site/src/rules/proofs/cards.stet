@@ -42,8 +42,6 @@ proof fn goes_round(cards: [Card], colony: ColonyId, first: Int, again: Int, mer
     after_merges(cards, colony, done) == after_merges(cards, colony, merges)
   }
 
-  prove after_merges(cards, colony, 0) == colony
-
   if merges > 0 {
     goes_round(cards, colony, first, again, merges - 1)
     prove every done in 0..again {

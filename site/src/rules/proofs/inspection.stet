@@ -1,4 +1,4 @@
-// What a beekeeper relies on in an outbreak, said of its links and its list, without `follow`.
+// What a beekeeper relies on in an outbreak, and then the lemmas behind it.
 part of inspection
 
 // Comb is lit as exposed just if it left a marked colony that was suspect by then, or one that
@@ -124,7 +124,6 @@ pub proof fn nobody_is_left_off(traced: Outbreak, season: Season, findings: [Fin
       spec day = last_merge_day(season, source)
       spec call = Call { colony: heir, reason: :took_in(source, day), due: max(finding.day, day) }
       prove is_cause(season, finding, call)
-      prove traced.answers(call)
     }
   }
 
@@ -214,17 +213,12 @@ proof fn suspicion_follows_merges(
     if season.cards.get(gone)?.end() is some(end) and end.event != :died {
       exposure_respects_dates(traced, season, findings, end)
       prove season.records.entries.has(end) and end.event == :link(:merge, gone)
-      prove every it in findings {
-        if it.colony == gone { (it.since else end.day) <= end.day }
-      }
 
       prove every link in traced.went_to {
         if link.colony == gone { link.day <= end.day }
       } by {
         exposure_respects_dates(traced, season, findings, link)
       }
-
-      prove traced.went_to.has(end)
     }
   }
 }
@@ -269,6 +263,22 @@ proof fn suspicion_has_a_cause(
       due: finding.day,
     })
   }
+}
+
+// A lemma knows nothing of a call unless it's told that the call returns.
+spec fn can_be_traced(season: Season, finding: Finding) -> Bool {
+  follow(season.records.entries, finding, :onward) returns _ and can_find_sources(season, finding)
+}
+
+spec fn can_find_sources(season: Season, finding: Finding) -> Bool {
+  follow(season.records.entries, finding, :back) returns _
+    and every link in follow(season.records.entries, finding, :back) {
+      if link.source() is some(source)
+          and holder(season.cards, source) is some(heir)
+          and heir != source {
+        last_merge_day(season, source) returns _
+      }
+    }
 }
 
 proof fn links_are_called_for(season: Season, findings: [Finding]) {

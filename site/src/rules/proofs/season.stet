@@ -88,15 +88,12 @@ proof fn good_link_passes(season: Season, link: Entry, draft: Records) {
   require identical(draft, Records { ..season.records, entries: draft.entries })
   claim would_pass(draft)
 
-  prove has_sound_places(season.records)
-  prove has_sound_places(draft)
   prove every dealt: List<Card> {
     if dealt.size == draft.colonies.size and are_cards_of(dealt, draft.entries) {
       passes_checks(draft, dealt) and every queen: Queen { not is_own_ancestor(dealt, queen) }
     }
   } by {
     prove are_cards_after(season, link, dealt)
-    prove every entry in draft.entries { check_dates(draft, entry) succeeds }
     prove every entry in draft.entries { fits_the_lives(dealt, entry) } by {
       lives_are_kept(season, link, dealt, entry)
     }
@@ -123,7 +120,6 @@ proof fn lives_are_kept(season: Season, link: Entry, dealt: [Card], entry: Entry
   prove entry == link or fits_the_lives(season.cards, entry)
 
   life_is_kept(season, link, dealt, entry, entry.colony)
-  if entry.source() is some(from) { life_is_kept(season, link, dealt, entry, from) }
 }
 
 proof fn life_is_kept(season: Season, link: Entry, dealt: [Card], entry: Entry, at: ColonyId) {
@@ -153,7 +149,6 @@ proof fn nothing_is_repeated(season: Season, link: Entry, dealt: [Card], entry: 
 
   spec colony = entry.colony
   spec ended = entry.source() else colony
-  prove colony < dealt.size and ended < dealt.size
   comb_stands_somewhere(season, link, dealt, colony)
   card_has_no_repeats(season, colony, entry.day)
   card_has_no_repeats(season, ended, entry.day)
@@ -170,11 +165,7 @@ proof fn card_has_no_repeats(season: Season, at: ColonyId, day: Day) {
   require at < season.cards.size
 
   spec own = season.cards[at].entries
-  claim own.count(other => starts(other, at)) <= 1 by {
-    if own.first_where(other => starts(other, at)) is some(it) {
-      prove has_no_repeats(season.cards, it)
-    }
-  }
+  claim own.count(other => starts(other, at)) <= 1
 
   claim own.count(other => ends(other, at)) <= 1 by {
     if own.first_where(other => ends(other, at)) is some(it) {
@@ -182,11 +173,7 @@ proof fn card_has_no_repeats(season: Season, at: ColonyId, day: Day) {
     }
   }
 
-  claim own.count(other => other.day == day and requeens(other, at)) <= 1 by {
-    if own.first_where(other => other.day == day and requeens(other, at)) is some(it) {
-      prove has_no_repeats(season.cards, it)
-    }
-  }
+  claim own.count(other => other.day == day and requeens(other, at)) <= 1
 }
 
 proof fn comb_stands_somewhere(season: Season, link: Entry, dealt: [Card], colony: ColonyId) {
