@@ -28,6 +28,17 @@ Chromium.
 The season is saved in the browser. The **Season** menu downloads it, opens one or starts an empty
 one, and `?` lists the shortcuts. A pallet or a yard can't be deleted, except by Undo.
 
+## Questions for the owner
+
+- **Should a clean inspection count on the very day that suspect frames arrive?** Today it does,
+  though the hive may have been opened before they went in.
+- **Whose daughter is a queen who's taken on the day that her breeder is requeened?** Today she's the
+  new queen's, while a split's queen and a bad temper that day go to the old one. So that temper
+  isn't traced to her.
+- **Should "Left in time" allow for other doubts?** Today it only means that comb left before its hive
+  became suspect in the traces that are switched on. That hive may also be a possible source, or
+  have a finding that's switched off.
+
 ## Where the brief was silent
 
 - **How long has a marked colony been infected?** Nobody knows, so at first all of its own comb is
@@ -38,42 +49,89 @@ one, and `?` lists the shortcuts. A pallet or a yard can't be deleted, except by
 - **A source isn't taken to be infected.** It's listed for inspection, but what it gave to others is
   only traced once it's marked too. If it was merged away, the hive that has its comb is listed.
 - **A queen isn't her hive.** A colony may later be given its old queen's granddaughter. So a circle
-  can only be made by links that all fall on one day, and that's what is refused.
+  can only be made by entries that all fall on one day, and that's what is refused. A supersedure on
+  a colony's first day is one.
 - **Queens stay put.** The half of a split that keeps the old queen keeps the hive's number. The
   other half raises her daughter, unless it's given a queen that day. A merge keeps the receiver's.
 - **A temper belongs to the queen who was there that morning,** even if she's replaced the same day.
   It's traced to her mother, sisters and descendants, but not to nieces.
 - **A clean inspection counts** from the day of the finding, or of the last suspect frames to arrive
   if that's later. It ticks off one hive, and doesn't shorten the trace.
+- **A mark that's new or changed is switched on.** Switching one isn't a step of Undo, but Undo puts
+  the switches back as they were before the change that it undoes.
 
 ## The rules, and how they're kept
 
-Proved, in `site/src/rules`, for calls that return:
+Each proof covers the calls that return. None says that a call can't panic or run for ever.
 
-- No link takes from a colony that wasn't alive that day, and no queen is her own ancestor. Every
-  change, file and saved season is checked, and it's proved that none that breaks either rule gets
-  through. Working out who a queen's mother is, and that good links are accepted, are only tested.
+### Links
+
+Proved, in `season` and `linking`:
+
+- No link takes from a colony that wasn't alive that day, or gives to one. A colony begins and ends
+  at most once. No line of daughters and mothers in the entries comes back to where it began. Every
+  change, file and saved season is checked at run time, and it's proved that none that breaks these
+  rules gets through.
 - A refused change to the entries leaves the season as it was. An accepted one adds and removes just
   the entries that it was given.
-- Comb that left a colony before any suspect frames reached it is never implicated. For the marked
-  colony itself, that goes by the day from which it's suspect, if one is given.
-- Frames that reached a source after it gave its comb away, or that moved after the finding, are
-  never blamed as where the disease came from.
-- Every link in a foulbrood trace moved comb, and is joined to the marked colony by links in order of
-  date. No comb that could have carried the disease onward is missed. That every source is found is
-  tested against the onward trace.
-- Every colony that a foulbrood trace reaches is on the inspection list, once. Its yard, its reasons
-  and whether it's still due are only tested.
-- A queen counts as a marked queen's kin just if she's that queen, or her mother, sister or
-  descendant. Gathering those into a list, and naming each tie, are only tested.
+- An accepted drag or link form adds at least one link, and no other entry. Each has the kind and the
+  day that were asked for, and joins the hives or pallets that were pointed at, except that a split
+  goes to an empty stand.
+- From one living hive, on a day of the season, these are always made just as they're drawn: a split
+  onto an empty stand, a new loan of brood to another living hive, and a merge into another. That
+  covers a merge if the giver has no end or later entry, and the receiver isn't merged away itself.
 
-Also only tested: that Undo restores links and traces together (traces are never stored, but worked
-out from the entries), what a drag or a pallet's drag means, saving, and all that's drawn.
+Only tested: that every other good change is accepted, how pallets are paired, and which stand or new
+pallet is found for a split.
+
+### Foulbrood
+
+Proved of the outbreak that the page shows, in `comb`, `inspection`, `checklist` and `lighting`:
+
+- Comb is exposed just if it left a marked colony that was suspect by then, or one that suspect frames
+  had already reached. So comb that left earlier is never implicated by them.
+- Comb is a source just if it reached a marked colony between the day that it became suspect and the
+  finding, or reached a source by the day that it gave its own comb away. Every link in either trace
+  is joined to a marked colony by links in order of date.
+- Comb has "left in time" just if its hive became suspect, it left before every cause of that, and it
+  isn't a source. It's never exposed too.
+- Those links are given their three colors, exposed before source, and no other link is given one.
+- A hive is listed just if it's marked, got exposed comb, is a source or holds a source's comb. It's
+  listed once, with its own tag and yard, and the reasons behind it are just those of the traces.
+- A listed hive is due unless it has foulbrood, was merged away, or has been seen clean since both
+  the finding and the last suspect comb to arrive. If it was merged away, the hive that has its comb
+  is listed. Where a source was merged away, it's proved that no inspection of that hive counts too
+  soon, and only tested that one counts as soon as it should.
+
+### Queens
+
+Proved, in `queens` and `temper`:
+
+- A queen's mother is just the one that the entries give, by the rules above. A temper belongs to the
+  queen who was there that morning, or on a colony's first day to its first queen.
+- A temper's family has just the marked queens and their mothers, sisters and descendants, each with
+  her closest tie. That nobody is in it twice is only tested.
+
+### Where the proofs stop
+
+They begin at the findings, marked queens or gesture that a rule is given, and end at the values that
+it returns. The rest is only tested.
+
+- **On drawn seasons,** against a slow model that calls none of the rules (`rules/plain.tests`): which
+  changes and gestures are accepted, both traces, the inspection list's order, and the days for which
+  each lane is lit.
+- **Undo and Redo,** on the real page, through eight drawn runs of 30 steps with fixed seeds. They mix
+  drags, refusals, deletions, new dates, pallets, ticks and switched-off marks. After each step, what's
+  saved, the links' colors and the listed hives have to match the model. After Undo or Redo, the lists
+  and the lighting have to be just as they were.
+- **By examples alone:** the Ancestry tab, all wording, search, folding, the forms, files, printing,
+  two tabs at once and the drawing's geometry.
 
 ## The code
 
 In `site/src`, `rules` has the season and its traces, and `drawing` has the geometry. Neither has
 vars or views. `state` holds the page's vars and `views` draws them. The styles are in `site/styles`.
+The longer proofs are in `rules/proofs`.
 
 The page uses Stet's look, data table, panes, undo, icons, dialogs, toasts, tabs, menus, tooltips,
 shortcuts, uploads and combobox. It leaves out `zoomable`, which scales both ways, where here only
