@@ -93,8 +93,9 @@ pub spec fn Outbreak.is_traced_from(self, season: Season, findings: [Finding]) -
 pub fn outbreak(season: Season, findings: [Finding]) -> Outbreak {
   claim result.is_traced_from(season, findings)
 
-  traced = gather(calls_for(season, findings))
-  prove traced.has_the_traces(season, findings) by { links_are_called_for(season, findings) }
+  calls = calls_for(season, findings)
+  traced = gather(calls)
+  prove traced.has_the_traces(season, findings) by { calls_name_the_links(season, findings, calls) }
   prove traced.leaves_nobody_off(season, findings)
   prove traced.adds_nothing(season, findings)
   traced
@@ -145,21 +146,23 @@ fn sources(season: Season, finding: Finding) -> List<Call> {
       == (call.reason is :gave(_) | :took_in(_, _) and is_cause(season, finding, call))
   }
 
-  var calls = List<Call>()
-  for link in follow(season.records.entries, finding, :back) {
-    source = link.source() else continue
-    calls.push(Call { colony: source, reason: :gave(link), due: finding.day })
-    if holder(season.cards, source) is some(heir) and heir != source {
-      merged = last_merge_day(season, source)
-      calls.push(Call {
-        colony: heir,
-        reason: :took_in(source, merged),
-        due: max(finding.day, merged),
-      })
-    }
+  back = follow(season.records.entries, finding, :back)
+  calls = back.flat_map(link => source_and_heir(season, finding.day, link))
+  prove every link in back {
+    own = source_and_heir(season, finding.day, link)
+    calls.has(own[0]) and calls.has(own[own.size - 1])
   }
 
   calls
+}
+
+fn source_and_heir(season: Season, found_on: Day, link: Entry) -> List<Call> {
+  source = link.source() else return []
+  gave = Call { colony: source, reason: :gave(link), due: found_on }
+  heir = holder(season.cards, source) else source
+  if heir == source { return [gave] }
+  merged = last_merge_day(season, source)
+  [gave, Call { colony: heir, reason: :took_in(source, merged), due: max(found_on, merged) }]
 }
 
 spec fn is_merged_by(season: Season, colony: ColonyId, day: Day) -> Bool {

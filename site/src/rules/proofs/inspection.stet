@@ -300,6 +300,23 @@ proof fn links_are_called_for(season: Season, findings: [Finding]) {
   }
 }
 
+proof fn calls_name_the_links(season: Season, findings: [Finding], calls: [Call]) {
+  require every call: Call { calls.has(call) == is_called_for(season, findings, call) }
+
+  spec entries = season.records.entries
+  claim every link: Entry {
+    calls.any(call => call.reason == :received(link))
+      == any finding in findings { follow(entries, finding, :onward).has(link) }
+  }
+
+  claim every link: Entry {
+    calls.any(call => call.reason == :gave(link))
+      == any finding in findings { follow(entries, finding, :back).has(link) }
+  }
+
+  links_are_called_for(season, findings)
+}
+
 proof fn merges_go_on(season: Season, colony: ColonyId, merge: Entry) {
   require season.cards.get(colony)?.end() == merge
 
