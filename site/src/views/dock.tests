@@ -70,6 +70,22 @@ test "a hive is ticked off the list, and is due again if more suspect frames rea
   expect saved(tab).size == 2
 }
 
+test "a ticked hive is due again if infected comb goes into it the same day" {
+  tab = open_outfit([link(:brood, 0, 4, 20), entry(0, 50, :foulbrood(none))])
+  tab.click("104 is clean")
+  drag(tab, "Merge", 100, 104, 50)
+  expect listed(tab).last() == "104 P2 Got brood from 100, 21 Jan. Got all comb from 100, 20 Feb."
+  tab.click("104 is clean")
+  expect saved(tab).last() == entry(4, 51, :found_clean) and tab.is_checked("104 is clean")
+}
+
+test "a hive that gets suspect frames on the season's last day stays due" {
+  tab = open_outfit([link(:brood, 0, 4, 99), entry(0, 50, :foulbrood(none))])
+  tab.click("104 is clean")
+  expect not tab.is_checked("104 is clean") and tab.is_disabled("Undo")
+  expect tab.is_visible("Refused. This season ends before an inspection of 104 would count.")
+}
+
 test "Shift adds a hive to the selection, or takes it out" {
   tab = open_outfit()
   tab.click("P1")
