@@ -58,3 +58,17 @@ test "an outbreak agrees with playing the season forward and backward" (seed: u6
     expect visit.source_until() == gifts.map(it => it.day).max()
   }
 }
+
+test "a hive is clean only if it was opened after all of its doubtful comb had come" (seed: u64) {
+  var dice = random.new(seed)
+  season = drawn.any_season(edit dice)
+  entries = season.records.entries
+  traced = outbreak(season, entries.filter_map(comb.finding_of))
+  sources = traced.came_from.keys().filter_map(it => it.source())
+  taken_in = sources.flat_map(it => plain.merges_from(entries, it) else [])
+  for arrived in traced.went_to.keys() + taken_in {
+    if traced.visits.get(arrived.colony)?.status(season) is some(:clean(inspection)) {
+      expect arrived.day < inspection.day
+    }
+  }
+}

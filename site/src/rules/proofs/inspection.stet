@@ -130,6 +130,23 @@ pub proof fn nobody_is_left_off(traced: Outbreak, season: Season, findings: [Fin
   links_are_called_for(season, findings)
 }
 
+// No hive is called clean on an inspection that may have come before some of its suspect frames.
+pub proof fn clean_means_seen_afterward(
+  traced: Outbreak,
+  season: Season,
+  findings: [Finding],
+  arrived: Entry,
+) {
+  require traced.is_traced_from(season, findings) and traced.went_to.has(arrived)
+
+  claim if traced.visits.get(arrived.colony) is some(visit)
+      and visit.status(season) returns :clean(inspection) {
+    arrived.day < inspection.day
+  }
+
+  nobody_is_left_off(traced, season, findings)
+}
+
 // Comb is said to have left in time just if its colony became suspect, and it left before every
 // cause of that. Comb that may have brought the disease, or carried it on, never is.
 pub proof fn cleared_comb_left_in_time(
