@@ -30,8 +30,6 @@ one, and `?` lists the shortcuts. A pallet or a yard can't be deleted, except by
 
 ## Questions for the owner
 
-- **Should a clean inspection count on the very day that suspect frames arrive?** Today it does,
-  though the hive may have been opened before they went in.
 - **Whose daughter is a queen who's taken on the day that her breeder is requeened?** Today she's the
   new queen's, while a split's queen and a bad temper that day go to the old one. So that temper
   isn't traced to her.
@@ -55,8 +53,9 @@ one, and `?` lists the shortcuts. A pallet or a yard can't be deleted, except by
   other half raises her daughter, unless it's given a queen that day. A merge keeps the receiver's.
 - **A temper belongs to the queen who was there that morning,** even if she's replaced the same day.
   It's traced to her mother, sisters and descendants, but not to nieces.
-- **A clean inspection counts** from the day of the finding, or of the last suspect frames to arrive
-  if that's later. It ticks off one hive, and doesn't shorten the trace.
+- **A clean inspection counts** from the day of the finding, but only from the day after the last
+  suspect frames arrive, since the hive may have been opened before they went in. It ticks off one
+  hive, and doesn't shorten the trace.
 - **A mark that's new or changed is switched on.** Switching one isn't a step of Undo, but Undo puts
   the switches back as they were before the change that it undoes.
 
@@ -98,10 +97,10 @@ Proved of the outbreak that the page shows, in `comb`, `inspection`, `checklist`
 - Those links are given their three colors, exposed before source, and no other link is given one.
 - A hive is listed just if it's marked, got exposed comb, is a source or holds a source's comb. It's
   listed once, with its own tag and yard, and the reasons behind it are just those of the traces.
-- A listed hive is due unless it has foulbrood, was merged away, or has been seen clean since both
-  the finding and the last suspect comb to arrive. If it was merged away, the hive that has its comb
-  is listed. Where a source was merged away, it's proved that no inspection of that hive counts too
-  soon, and only tested that one counts as soon as it should.
+- A listed hive is due unless it has foulbrood, was merged away, or has been seen clean since the
+  finding, and on a later day than any suspect comb reached it. If it was merged away, the hive that
+  has its comb is listed. Where a source was merged away, it's proved that no inspection of that hive
+  counts too soon, and only tested that one counts as soon as it should.
 
 ### Queens
 

@@ -55,7 +55,7 @@ pub fn stops(season: Season, outbreak: Outbreak) -> List<Stop> {
 }
 
 // From the findings to the list: a hive that the comb went to or came from has to be opened, unless
-// it's been seen clean since both the finding and the day on which that comb moved.
+// it's been seen clean since the finding, and on a later day than it got that comb.
 pub proof fn no_suspect_hive_goes_unopened(
   season: Season,
   findings: [Finding],
@@ -68,16 +68,16 @@ pub proof fn no_suspect_hive_goes_unopened(
   require (follow(season.records.entries, finding, :onward).has(link) and link.colony == colony)
     or (follow(season.records.entries, finding, :back).has(link) and link.source() == colony)
   require is_worth_opening(season, colony)
-  require not was_clean_since(season, colony, max(finding.day, link.day))
 
-  claim if stops(season, traced) returns listed {
+  spec first = if link.colony == colony { max(finding.day, link.day + 1) } else { finding.day }
+  claim if not was_clean_since(season, colony, first) and stops(season, traced) returns listed {
     listed.map(stop => stop.colony).has(colony) and every stop in listed {
       if stop.colony == colony { stop.is_due }
     }
   }
 
   inspection.nobody_is_left_off(traced, season, findings)
-  prove traced.is_due_from(colony, max(finding.day, link.day))
+  prove traced.is_due_from(colony, first)
 }
 
 pub fn spreadsheet(listed: [Stop]) -> Text {

@@ -13,8 +13,9 @@ pub type Reason =
   | took_in(source: ColonyId, day: Day)  // A source of the comb was later merged into this colony.
 
 // `reasons` has the gravest first. An inspection only counts from `due`, by when the foulbrood had
-// been found and the last of the suspect frames had arrived.
-pub data Visit { colony: ColonyId, reasons: List<Reason>, due: Day }
+// been found and the last of the suspect frames had been in overnight. On the day that they came,
+// the hive may have been opened first. So `due` can be a day past the end of the calendar.
+pub data Visit { colony: ColonyId, reasons: List<Reason>, due: Int }
 
 pub data Outbreak {
   went_to: Set<Entry> = Set(),
@@ -23,7 +24,7 @@ pub data Outbreak {
 }
 
 // One reason to open a colony, and the day from which an inspection answers it.
-data Call { colony: ColonyId, reason: Reason, due: Day }
+data Call { colony: ColonyId, reason: Reason, due: Int }
 
 // Whether this finding is cause for the call.
 spec fn is_cause(season: Season, finding: Finding, call: Call) -> Bool {
@@ -32,13 +33,13 @@ spec fn is_cause(season: Season, finding: Finding, call: Call) -> Bool {
   match call.reason {
     :found(it) => it == finding and call.colony == finding.colony and call.due == finding.day
     :received(link) =>
-      onward.has(link) and call.colony == link.colony and call.due == max(finding.day, link.day)
+      onward.has(link) and call.colony == link.colony and call.due == max(finding.day, link.day + 1)
     :gave(link) => back.has(link) and link.source() == call.colony and call.due == finding.day
     :took_in(source, day) => back.any(link => link.source() == source)
       and holder(season.cards, source) == call.colony
       and call.colony != source
       and day == last_merge_day(season, source)
-      and call.due == max(finding.day, day)
+      and call.due == max(finding.day, day + 1)
   }
 }
 
@@ -76,7 +77,7 @@ spec fn Outbreak.adds_nothing(self, season: Season, findings: [Finding]) -> Bool
         is_called_for(season, findings, Call { colony, reason, due: visit.due })
       })
       and every reason in visit.reasons {
-        any due: Day {
+        any due: Int {
           is_called_for(season, findings, Call { colony, reason, due })
         }
       }
@@ -135,7 +136,7 @@ fn receivers(season: Season, finding: Finding) -> List<Call> {
   follow(season.records.entries, finding, :onward).map(link => Call {
     colony: link.colony,
     reason: :received(link),
-    due: max(finding.day, link.day),
+    due: max(finding.day, link.day + 1),
   })
 }
 
@@ -162,7 +163,7 @@ fn source_and_heir(season: Season, found_on: Day, link: Entry) -> List<Call> {
   heir = holder(season.cards, source) else source
   if heir == source { return [gave] }
   merged = last_merge_day(season, source)
-  [gave, Call { colony: heir, reason: :took_in(source, merged), due: max(found_on, merged) }]
+  [gave, Call { colony: heir, reason: :took_in(source, merged), due: max(found_on, merged + 1) }]
 }
 
 spec fn is_merged_by(season: Season, colony: ColonyId, day: Day) -> Bool {
@@ -272,7 +273,7 @@ pub spec fn is_worth_opening(season: Season, colony: ColonyId) -> Bool {
   not is_infected(season, colony) and not was_merged_away(season, colony)
 }
 
-pub spec fn was_clean_since(season: Season, colony: ColonyId, day: Day) -> Bool {
+pub spec fn was_clean_since(season: Season, colony: ColonyId, day: Int) -> Bool {
   any entry in season.records.entries {
     entry.colony == colony and entry.event == :found_clean and day <= entry.day
   }
@@ -282,6 +283,7 @@ pub fn Visit.status(self, season: Season) -> Status {
   spec was_clean = was_clean_since(season, @colony, @due)
   claim (result == :to_inspect) == (is_worth_opening(season, @colony) and not was_clean)
   claim (result is :clean(_)) == (is_worth_opening(season, @colony) and was_clean)
+  claim if result is :clean(inspection) { @due <= inspection.day }
   claim (result == :infected) == is_infected(season, @colony)
   claim if result is :merged_into(heir) { holder(season.cards, @colony) == heir }
 

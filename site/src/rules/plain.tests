@@ -144,7 +144,7 @@ pub data Trace {
   came_from: Set<Entry> = Set(),
   cleared: List<Entry> = [],
   suspect_from: Map<ColonyId, Day> = Map(),
-  counts_from: Map<ColonyId, Day> = Map(),  // Each listed hive's first day for an inspection.
+  counts_from: Map<ColonyId, Int> = Map(),  // Each listed hive's first day for an inspection.
 }
 
 // Plays the season forward and then backward for each of the marks that's foulbrood.
@@ -186,7 +186,7 @@ fn Trace.play_forward(edit self, comb: [Entry], mark: Entry, first: Day) {
     holding.add(link.colony)
     @went_to.add(link)
     @suspect(link.colony, link.day)
-    @list(link.colony, max(mark.day, link.day))
+    @list(link.colony, max(mark.day, link.day + 1))
   }
 }
 
@@ -199,12 +199,12 @@ fn Trace.play_backward(edit self, comb: [Entry], mark: Entry, first: Day) {
     @came_from.add(link)
     @list(giver(link), mark.day)
     if merges_from(comb, giver(link))?.last() is some(last) {
-      @list(last.colony, max(mark.day, last.day))
+      @list(last.colony, max(mark.day, last.day + 1))
     }
   }
 }
 
-fn Trace.list(edit self, colony: ColonyId, day: Day) {
+fn Trace.list(edit self, colony: ColonyId, day: Int) {
   @counts_from[colony] = max(day, @counts_from.get(colony) else day)
 }
 

@@ -12,9 +12,9 @@ import ./selecting
 import ./tracing
 import ./viewing
 
-fn refuse(refusal: Refusal) {
-  toasts.show("Refused. {refusals.explain(book.current, refusal)}", kind: :error)
-}
+fn say_no(why: Str) { toasts.show("Refused. {why}", kind: :error) }
+
+fn refuse(refusal: Refusal) { say_no(refusals.explain(book.current, refusal)) }
 
 pub fn link(gesture: Gesture) {
   linked = linking.apply(book.current, gesture) catch refusal { return refuse(refusal) }
@@ -79,7 +79,12 @@ pub fn remove(take entries: List<Entry>) {
 pub fn toggle_clean(colony: ColonyId) {
   visit = copy (tracing.outbreak.visits.get(colony) else return)
   if visit.status(book.current) is :clean(inspection) { return remove([inspection]) }
-  record([colony], :found_clean, selecting.day.clamp(visit.due, book.records.calendar.last))
+  last = book.records.calendar.last
+  if visit.due > last {
+    return say_no("This season ends before an inspection of {book.records.tag(colony)} would count.")
+  }
+
+  record([colony], :found_clean, selecting.day.clamp(visit.due, last))
 }
 
 pub fn add_pallets(yard: Str, pallets: Size, stands: Size, stocked_on: Day?) -> Bool {
@@ -104,10 +109,7 @@ pub fn rename(colony: ColonyId, tag: Str, yard: Str) -> Bool {
 
 pub fn set_calendar(calendar: Calendar) -> Bool {
   if book.records.entries.first_where(entry => not calendar.has(entry.day)) is some(entry) {
-    toasts.show(
-      "Refused. That would leave out: {words.dated_entry(book.records, entry)}.",
-      kind: :error,
-    )
+    say_no("That would leave out: {words.dated_entry(book.records, entry)}.")
     return false
   }
 

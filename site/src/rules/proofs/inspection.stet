@@ -81,11 +81,11 @@ pub proof fn list_follows_the_links(
 }
 
 // Whether the colony is listed, and no inspection before that day will count.
-pub spec fn Outbreak.is_due_from(self, colony: ColonyId, day: Day) -> Bool {
+pub spec fn Outbreak.is_due_from(self, colony: ColonyId, day: Int) -> Bool {
   @visits.get(colony) is some(visit) and day <= visit.due
 }
 
-// Everyone on a trace is listed, and is due no sooner than the finding or the comb's arrival.
+// Everyone on a trace is listed, and isn't due before the finding, or until its comb has come.
 pub proof fn nobody_is_left_off(traced: Outbreak, season: Season, findings: [Finding]) {
   require traced.is_traced_from(season, findings)
 
@@ -99,7 +99,7 @@ pub proof fn nobody_is_left_off(traced: Outbreak, season: Season, findings: [Fin
 
   claim every finding in findings {
     every link in follow(season.records.entries, finding, :onward) {
-      traced.is_due_from(link.colony, max(finding.day, link.day))
+      traced.is_due_from(link.colony, max(finding.day, link.day + 1))
     }
   }
 
@@ -114,7 +114,7 @@ pub proof fn nobody_is_left_off(traced: Outbreak, season: Season, findings: [Fin
       if link.source() is some(source)
           and holder(season.cards, source) is some(heir)
           and heir != source {
-        traced.is_due_from(heir, max(finding.day, last_merge_day(season, source)))
+        traced.is_due_from(heir, max(finding.day, last_merge_day(season, source) + 1))
       }
     }
   } by {
@@ -122,7 +122,12 @@ pub proof fn nobody_is_left_off(traced: Outbreak, season: Season, findings: [Fin
         and holder(season.cards, source) is some(heir)
         and heir != source {
       spec day = last_merge_day(season, source)
-      spec call = Call { colony: heir, reason: :took_in(source, day), due: max(finding.day, day) }
+      spec call = Call {
+        colony: heir,
+        reason: :took_in(source, day),
+        due: max(finding.day, day + 1),
+      }
+
       prove is_cause(season, finding, call)
     }
   }
@@ -304,7 +309,7 @@ proof fn links_are_called_for(season: Season, findings: [Finding]) {
       is_called_for(season, findings, Call {
         colony: link.colony,
         reason: :received(link),
-        due: max(finding.day, link.day),
+        due: max(finding.day, link.day + 1),
       })
     }
   }
