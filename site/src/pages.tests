@@ -59,6 +59,12 @@ pub fn point(tab: BrowserTab, hive: Int, day: Int) {
   tab.point_at(css(".plot"), 12.0 + F64(day) * day_width(tab), y)
 }
 
+pub fn click_lane(tab: BrowserTab, hive: Int, day: Int) {
+  point(tab, hive, day)
+  tab.pointer_down()
+  tab.pointer_up()
+}
+
 // Begins a drag, and leaves it in the air.
 pub fn lift(tab: BrowserTab, from: Int, to: Int, day: Int) {
   point(tab, from, day)

@@ -1,14 +1,12 @@
 import test_tabs { css }
-import ../pages { drag, listed, open_outfit, point, record, saved, select }
+import ../pages { click_lane, drag, listed, open_outfit, record, saved, select }
 import ../rules/helpers { entry, link }
 
 with test_tabs
 
 test "a click on a lane chooses its colony and the day, and marking it makes the list" {
   tab = open_outfit([link(:brood, 1, 5, 10)])
-  point(tab, 101, 40)
-  tab.pointer_down()
-  tab.pointer_up()
+  click_lane(tab, 101, 40)
   tab.click(css(".dock button", text: "Foulbrood"))
   expect saved(tab)[1..] == [entry(1, 40, :foulbrood(none))]
   expect listed(tab)[2..] == ["Ridge 1", "105 P2 Got brood from 101, 11 Jan."]
@@ -84,6 +82,15 @@ test "a hive that gets suspect frames on the season's last day stays due" {
   tab.click("104 is clean")
   expect not tab.is_checked("104 is clean") and tab.is_disabled("Undo")
   expect tab.is_visible("Refused. This season ends before an inspection of 104 would count.")
+}
+
+test "a tick doesn't take a day that was clicked on and then let go" {
+  tab = open_outfit([link(:brood, 0, 4, 20), entry(0, 50, :foulbrood(none))])
+  click_lane(tab, 106, 95)
+  tab.press("escape")
+  tab.click("104 is clean")
+  drag(tab, "Borrowed brood", 100, 104, 60)
+  expect not tab.is_checked("104 is clean")
 }
 
 test "Shift adds a hive to the selection, or takes it out" {
