@@ -93,6 +93,24 @@ test "a tick doesn't take a day that was clicked on and then let go" {
   expect not tab.is_checked("104 is clean")
 }
 
+test "a tick has the day that's flagged on the calendar, or else that of the latest entry" {
+  set_time_limit(120s)
+  tab = open_outfit([link(:brood, 0, 4, 20), entry(0, 50, :foulbrood(none)), entry(1, 60, :died)])
+  click_lane(tab, 106, 95)
+  match each(0..=5) {
+    0 => tab.click("Deselect")
+    1 => tab.type("Search", "10")
+    2 => tab.click("Edit Foulbrood in 100, 20 Feb")
+    3 => drag(tab, "Merge", 102, 103, 10)
+    4 => tab.type("Day to record", "1971-01-01")
+    else => select(tab, 105)
+  }
+
+  tab.click("104 is clean")
+  is_flagged = tab.texts(css(".flag.selected")) == ["6 Apr"]
+  expect saved(tab).last() == entry(4, if is_flagged { 95 } else { 60 }, :found_clean)
+}
+
 test "Shift adds a hive to the selection, or takes it out" {
   tab = open_outfit()
   tab.click("P1")
