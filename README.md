@@ -56,6 +56,8 @@ one, and `?` lists the shortcuts. A pallet or a yard can't be deleted, except by
 - **A clean inspection counts** from the day of the finding, but only from the day after the last
   suspect frames arrive, since the hive may have been opened before they went in. It ticks off one
   hive, and doesn't shorten the trace.
+- **A tick is dated** the day that's flagged on the calendar, or with no hive selected, the day of the
+  season's latest entry. If that's too soon to count, it's dated the first day that would.
 - **A mark that's new or changed is switched on.** Switching one isn't a step of Undo, but Undo puts
   the switches back as they were before the change that it undoes.
 

@@ -74,8 +74,8 @@ pub fn remove(take entries: List<Entry>) {
   _ = revise(entries, [], "Deletion of {words.batch(book.records, entries)}")
 }
 
-// Ticks a hive off the inspection list, or takes the tick back. An inspection is dated the day in
-// hand, or the first on which it would count if that's later.
+// Ticks a hive off the inspection list, or takes the tick back. An inspection takes the chosen day
+// only while that's in view, and is put off until it would count.
 pub fn toggle_clean(colony: ColonyId) {
   visit = copy (tracing.outbreak.visits.get(colony) else return)
   if visit.status(book.current) is :clean(inspection) { return remove([inspection]) }
@@ -84,7 +84,8 @@ pub fn toggle_clean(colony: ColonyId) {
     return say_no("This season ends before an inspection of {book.records.tag(colony)} would count.")
   }
 
-  record([colony], :found_clean, selecting.day.clamp(visit.due, last))
+  day = selecting.shown_day else selecting.last_recorded
+  record([colony], :found_clean, day.clamp(visit.due, last))
 }
 
 pub fn add_pallets(yard: Str, pallets: Size, stands: Size, stocked_on: Day?) -> Bool {

@@ -22,8 +22,9 @@ pub live entries: List<Entry> = match @chosen {
 pub live involved =
   @colonies + @entries.map(it => it.colony) + @entries.filter_map(it => it.source())
 
-live last_recorded = book.records.entries.map(entry => entry.day).max()
-pub live day = @chosen_day else @last_recorded else book.records.calendar.first
+pub live last_recorded: Day =
+  book.records.entries.map(entry => entry.day).max() else book.records.calendar.first
+pub live day = @chosen_day else @last_recorded
 
 pub live shown_day = if @colonies.is_empty() or not book.records.calendar.has(@day) {
   none
