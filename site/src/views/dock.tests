@@ -111,6 +111,16 @@ test "a tick has the day that's flagged on the calendar, or else that of the lat
   expect saved(tab).last() == entry(4, if is_flagged { 95 } else { 60 }, :found_clean)
 }
 
+test "a hive that was inspected twice is unticked by one click, which says what it deleted" {
+  kept = [link(:brood, 0, 4, 20), entry(4, 30, :found_clean), entry(0, 50, :foulbrood(none))]
+  tab = open_outfit(kept + [entry(4, 70, :found_clean), entry(4, 55, :found_clean)])
+  before = listed(tab)
+  tab.click("104 is clean")
+  expect not tab.is_checked("104 is clean") and saved(tab) == kept
+  expect tab.is_visible("Deleted: 104 inspected clean, 12 Mar, and 1 more")
+  expect before.last() == "104 P2 Got brood from 100, 21 Jan. Clean, 12 Mar"
+}
+
 test "Shift adds a hive to the selection, or takes it out" {
   tab = open_outfit()
   tab.click("P1")
