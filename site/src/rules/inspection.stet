@@ -283,7 +283,13 @@ pub fn Visit.status(self, season: Season) -> Status {
   spec was_clean = was_clean_since(season, @colony, @due)
   claim (result == :to_inspect) == (is_worth_opening(season, @colony) and not was_clean)
   claim (result is :clean(_)) == (is_worth_opening(season, @colony) and was_clean)
-  claim if result is :clean(inspection) { @due <= inspection.day }
+  claim if result is :clean(inspection) {
+    season.records.entries.has(inspection)
+      and inspection == Entry { colony: @colony, day: inspection.day, event: :found_clean }
+      and @due <= inspection.day
+      and not was_clean_since(season, @colony, inspection.day + 1)
+  }
+
   claim (result == :infected) == is_infected(season, @colony)
   claim if result is :merged_into(heir) { holder(season.cards, @colony) == heir }
 

@@ -1,6 +1,7 @@
 import test_tabs { css }
 import ../pages { click_lane, drag, listed, open_outfit, record, saved, select }
 import ../rules/helpers { entry, link }
+import ../rules/records { Day }
 
 with test_tabs
 
@@ -119,6 +120,18 @@ test "a hive that was inspected twice is unticked by one click, which says what 
   expect not tab.is_checked("104 is clean") and saved(tab) == kept
   expect tab.is_visible("Deleted: 104 inspected clean, 12 Mar, and 1 more")
   expect before.last() == "104 P2 Got brood from 100, 21 Jan. Clean, 12 Mar"
+}
+
+test "each click on a tick turns it over, however often the hive was inspected" {
+  set_time_limit(120s)
+  days: List<Day> = [49, 70, 50, 60]
+  inspections = days[..each(1..=4)].map(day => entry(4, day, :found_clean))
+  tab = open_outfit([link(:brood, 0, 4, 20), entry(0, 50, :foulbrood(none))] + inspections)
+  for _ in 0..2 {
+    was_ticked = tab.is_checked("104 is clean")
+    tab.click("104 is clean")
+    expect tab.is_checked("104 is clean") != was_ticked and saved(tab).has(inspections[0])
+  }
 }
 
 test "Shift adds a hive to the selection, or takes it out" {
