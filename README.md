@@ -57,7 +57,8 @@ one, and `?` lists the shortcuts. A pallet or a yard can't be deleted, except by
   suspect frames arrive, since the hive may have been opened before they went in. It ticks off one
   hive, and doesn't shorten the trace.
 - **A tick is dated** the day that's flagged on the calendar, or with no hive selected, the day of the
-  season's latest entry. If that's too soon to count, it's dated the first day that would.
+  season's latest entry. If that's too soon to count, it's dated the first day that would. Taking it
+  back deletes each of that hive's inspections that count.
 - **A mark that's new or changed is switched on.** Switching one isn't a step of Undo, but Undo puts
   the switches back as they were before the change that it undoes.
 
@@ -103,6 +104,7 @@ Proved of the outbreak that the page shows, in `comb`, `inspection`, `checklist`
   finding, and on a later day than any suspect comb reached it. If it was merged away, the hive that
   has its comb is listed. Where a source was merged away, it's proved that no inspection of that hive
   counts too soon, and only tested that one counts as soon as it should.
+- The inspection that a clean hive is given is its latest.
 
 ### Queens
 

@@ -279,6 +279,11 @@ pub spec fn was_clean_since(season: Season, colony: ColonyId, day: Int) -> Bool 
   }
 }
 
+// The clean inspections that count.
+pub fn Visit.inspections(self, season: Season) -> List<Entry> {
+  season.cards[@colony].entries.filter(entry => entry.event == :found_clean and entry.day >= @due)
+}
+
 pub fn Visit.status(self, season: Season) -> Status {
   spec was_clean = was_clean_since(season, @colony, @due)
   claim (result == :to_inspect) == (is_worth_opening(season, @colony) and not was_clean)
@@ -296,7 +301,7 @@ pub fn Visit.status(self, season: Season) -> Status {
   card = season.cards[@colony]
   if card.entries.any(entry => entry.event is :foulbrood(_)) { return :infected }
   if holder(season.cards, @colony) is some(heir) and heir != @colony { return :merged_into(heir) }
-  match card.entries.last_where(entry => entry.event == :found_clean and entry.day >= @due) {
+  match @inspections(season).max_by(entry => entry.day) {
     some(inspection) => :clean(inspection)
     none => :to_inspect
   }

@@ -78,7 +78,13 @@ pub fn remove(take entries: List<Entry>) {
 // only while that's in view, and is put off until it would count.
 pub fn toggle_clean(colony: ColonyId) {
   visit = copy (tracing.outbreak.visits.get(colony) else return)
-  if visit.status(book.current) is :clean(inspection) { return remove([inspection]) }
+  inspections = visit.inspections(book.current)
+  if not inspections.is_empty() {
+    remove(inspections)
+    toasts.show("Deleted: {words.batch(book.records, inspections)}", duration: 3s)
+    return
+  }
+
   last = book.records.calendar.last
   if visit.due > last {
     return say_no("This season ends before an inspection of {book.records.tag(colony)} would count.")
