@@ -74,6 +74,15 @@ test "a drag that's dropped off the diagram, or back where it began, makes nothi
   expect saved(tab).is_empty()
 }
 
+test "a drag that's dropped on a hive's name has no day, and makes nothing" {
+  tab = open_outfit()
+  tab.press("4")
+  lift(tab, 100, 105, 40)
+  tab.point_at(css(".tags .tag", text: "105"), 20.0, 7.0)
+  tab.pointer_up()
+  expect saved(tab) == []
+}
+
 test "a drag that's held at the edge scrolls to the other yards" {
   tab = open_tab("/")
   tab.point_at(css(".plot"), 50.0, 33.0)
