@@ -83,6 +83,23 @@ test "a drag that's dropped on a hive's name has no day, and makes nothing" {
   expect saved(tab) == []
 }
 
+test "a drag offers a link just where the chart shows under the pointer" {
+  set_time_limit(120s)
+  tab = open_outfit()
+  for _ in 0..each(0, 2) { tab.click("Zoom in") }
+  lift(tab, 100, 105, 10)
+  tab.scroll_by(css(".diagram"), 400.0, 0.0)
+  (frame, names) = (tab.bounding_box(css(".diagram")), tab.bounding_box(css(".names")))
+  top = tab.bounding_box(css(".calendar")).height
+  for x in [2.0, names.width - 2.0, names.width + 2.0, frame.width - 30.0, frame.width + 2.0] {
+    for y in [top - 2.0, top + 130.0, frame.height + 2.0] {
+      tab.point_at(css(".diagram"), x, y)
+      is_on_chart = names.width < x < frame.width and top < y < frame.height
+      expect tab.is_visible(css(".drag-caption")) == is_on_chart
+    }
+  }
+}
+
 test "a drag that's held at the edge scrolls to the other yards" {
   tab = open_tab("/")
   tab.point_at(css(".plot"), 50.0, 33.0)
