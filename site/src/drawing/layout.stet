@@ -5,6 +5,7 @@ import ../rules/records { Calendar, ColonyId, Day, PalletId, Records, YardId }
 
 pub const row_height = 14
 pub const band_height = 24
+pub const names_width = 84.0
 const pallet_gap = 4
 const side_margin = 12.0
 

@@ -1,5 +1,7 @@
 // The pointer on the chart, and the link that it's dragging.
+import browser
 import page
+import ../drawing/layout { names_width }
 import ../rules/linking { Gesture, Target }
 import ../rules/records { Entry, LinkKind }
 import ./book
@@ -73,8 +75,12 @@ pub fn begin(event: PointerEvent) {
 
 pub fn move(event: PointerEvent) {
   frame = page.rect("#diagram") else return
-  (top, bottom) = (frame.y + calendar_height, frame.y + frame.height)
-  is_inside = top <= event.client_y <= bottom and frame.x <= event.client_x <= frame.x + frame.width
+  diagram = document.get_element_by_id("diagram") else return
+
+  // The chart runs on under the calendar, the names and the scroll bars.
+  (top, bottom) = (frame.y + calendar_height, frame.y + F64(diagram.client_height))
+  (left, right) = (frame.x + names_width, frame.x + F64(diagram.client_width))
+  is_inside = top <= event.client_y <= bottom and left <= event.client_x <= right
   @point = if is_inside { some((event.x, event.y)) } else { none }
   @is_shift_held = event.shift
   now_on = copy @spot

@@ -2,7 +2,7 @@
 import browser
 import icons { Icon }
 import time
-import ../drawing/layout { Band, PalletRows, band_height, row_height }
+import ../drawing/layout { Band, PalletRows, band_height, names_width, row_height }
 import ../rules/records { Day }
 import ../rules/words
 import ../state/asking
@@ -13,8 +13,6 @@ import ../state/tracing
 import ../state/viewing
 import ./chart { Chart }
 import ./preview { Caption }
-
-const names_width = 84.0
 
 fn follow_width(element: HTMLElement) {
   ResizeObserver(_ => viewing.fit_to(F64(element.client_width) - names_width)).observe(element)
