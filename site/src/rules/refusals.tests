@@ -15,3 +15,19 @@ test "a refusal names the colony, the day and the cause" {
   expect answer(link(:brood, 9, 3, 6)) == "109 wasn't alive on 7 Jan: it's an empty stand."
   expect answer(entry(0, 5, :died)) == "100 has to be alive for this: 108 split from 100, 11 Jan."
 }
+
+test "a supersedure before a colony began is refused for that, and not as a circle" {
+  expect answer(entry(8, 9, :superseded)) == "108 wasn't alive on 10 Jan: it began on 11 Jan."
+}
+
+fn answer_to_deleting(entries: [Entry], deleted: Entry) -> Text {
+  var season = outfit(entries + [deleted])
+  season.revise(removed: [deleted]) catch refusal { return explain(season, refusal) }
+  "accepted"
+}
+
+test "a split that can't be deleted is refused for the entry that needs it" {
+  needing = each(entry(8, 40, :superseded), link(:daughter, 5, 8, 10))
+  expect answer_to_deleting([needing], link(:split, 0, 8, 10))
+    == "108 has to be alive for this: {words.dated_entry(outfit().records, needing)}."
+}

@@ -1,4 +1,4 @@
-import test_tabs { css, open_blank_tab }
+import test_tabs { BrowserTab, css, open_blank_tab }
 import ../pages { open_outfit, saved, tags }
 import ../rules/helpers { entry, link }
 
@@ -47,6 +47,23 @@ test "the dates can be changed, but not so as to leave an entry out" {
   tab.type("Last day", "1970-02-20")
   tab.click("Save dates")
   expect tab.texts(css(".month")) == ["Jan", "Feb"]
+}
+
+test "new dates that leave out the day from which a hive is suspect are refused for that" {
+  tab = open_outfit(outbreak)
+  change_first_day(tab, "1969-12-01")
+  tab.click("Edit Foulbrood in 100, 20 Feb")
+  tab.type("Suspect since", "1969-12-05")
+  tab.click("Save")
+  change_first_day(tab, "1970-01-01")
+  expect tab.has_text(css("body"), "Refused. That would leave out: Foulbrood in 100")
+}
+
+fn change_first_day(tab: BrowserTab, date: Str) {
+  tab.click("Season")
+  tab.click("Change its dates…")
+  tab.type("First day", date)
+  tab.click("Save dates")
 }
 
 test "a saved season that can't be read is reported" {

@@ -32,3 +32,12 @@ test "a pallet is split into a yard by name, and a form that was left starts afr
   tab.click("Add link")
   expect saved(tab) == [0, 1, 2, 3].map(from => link(:split, from, from + 8, 0))
 }
+
+test "a date in the wrong year is refused as outside the season" {
+  tab = open_outfit()
+  tab.click("Add a link")
+  tab.type("From hive", "100")
+  tab.type("To yard or stand", "108")
+  tab.type("On", "1969-02-10")
+  expect tab.texts(css(".verdict")) == ["This season runs from 1 Jan 1970 to 10 Apr 1970."]
+}
