@@ -71,6 +71,8 @@ pub fn apply(take season: Season, gesture: Gesture) -> Linked {
     }
   }
 
+  claim if not old season.records.calendar.has(gesture.day) { fails :outside_calendar }
+
   // A whole pallet is requeened from one breeder.
   givers =
     taking_part(season, gesture.from, gesture.day, gesture.by_pallet and gesture.kind != :daughter)

@@ -121,7 +121,7 @@ pub fn keeps_the_rules(entries: [Entry]) -> Bool {
     and mother_of.all((queen, _) => not elders(mother_of, queen).has(queen))
 }
 
-fn is_sound(entries: [Entry], entry: Entry) -> Bool {
+pub fn is_sound(entries: [Entry], entry: Entry) -> Bool {
   (colony, day) = (entry.colony, entry.day)
   that_day = entries.filter(it => it.colony == colony and it.day == day)
   if that_day.count(it => it == entry) > 1 or that_day.count(gives_a_queen) > 1 { return false }

@@ -1,4 +1,7 @@
+import random
+import ./drawn
 import ./helpers { entry, link, outfit }
+import ./plain
 import ./records { Entry }
 
 fn answer(added: Entry) -> Text {
@@ -30,4 +33,19 @@ test "a split that can't be deleted is refused for the entry that needs it" {
   needing = each(entry(8, 40, :superseded), link(:daughter, 5, 8, 10))
   expect answer_to_deleting([needing], link(:split, 0, 8, 10))
     == "108 has to be alive for this: {words.dated_entry(outfit().records, needing)}."
+}
+
+test "an entry that's said to need a hive alive is one that the change would strand" (seed: u64) {
+  var dice = random.new(seed)
+  var season = drawn.any_season(edit dice)
+  for _ in 0..12 {
+    chosen = dice.choice(season.records.entries) else return
+    moved = [Entry { ..chosen, day: drawn.day(edit dice) }][..dice.below(2)]
+    wanted = season.records.entries.filter(it => it != chosen) + moved
+    season.revise([chosen], moved) catch refusal {
+      (_, some(named)) = explain(season, refusal).cut_text("alive for this: ") else continue
+      stranded = wanted.filter(it => not plain.is_sound(wanted, it))
+      expect stranded.any(it => "{words.dated_entry(season.records, it)}." == named)
+    }
+  }
 }

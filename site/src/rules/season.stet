@@ -100,6 +100,14 @@ pub fn Season.new(take records: Records) -> Season {
   claim if succeeds { result.records == old records }
   claim if would_pass(old records) { succeeds }
 
+  // The reason that's given is true, and a circle is only blamed if its queens had colonies.
+  claim if fails :not_alive(colony, day) { not was_alive(old records.entries, colony, day) }
+  claim if fails :own_ancestor {
+    every entry in old records.entries {
+      if requeens(entry, entry.colony) { was_alive(old records.entries, entry.colony, entry.day) }
+    }
+  }
+
   if not knows_every_place(records) { fail Refusal.unknown_place }
   check_names(records.yards.map(yard => yard.name))
   check_names(records.colonies.map(colony => colony.tag))
