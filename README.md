@@ -76,6 +76,9 @@ Proved, in `season` and `linking`:
   rules gets through.
 - A refused change to the entries leaves the season as it was. An accepted one adds and removes just
   the entries that it was given.
+- If a season's checks say that a hive wouldn't be alive on some day, it wouldn't. They only blame a
+  circle if every new queen goes into a living hive. A drag or link form that's dated outside
+  the season is refused for that.
 - An accepted drag or link form adds at least one link, and no other entry. Each has the kind and the
   day that were asked for, and joins the hives or pallets that were pointed at, except that a split
   goes to an empty stand.

@@ -73,6 +73,8 @@ pub fn apply(take season: Season, gesture: Gesture) -> Linked {
 
   claim if not old season.records.calendar.has(gesture.day) { fails :outside_calendar }
 
+  if not season.records.calendar.has(gesture.day) { fail Refusal.outside_calendar }
+
   // A whole pallet is requeened from one breeder.
   givers =
     taking_part(season, gesture.from, gesture.day, gesture.by_pallet and gesture.kind != :daughter)
@@ -126,7 +128,7 @@ fn taking_part(season: Season, colony: ColonyId, day: Day, by_pallet: Bool) -> L
 
   asked: List<ColonyId> = if by_pallet { season.records.pallet_mates(colony) } else { [colony] }
   alive = asked.filter(it => season.cards[it].is_alive(day))
-  if alive.is_empty() { fail Refusal.not_alive(colony, day) }
+  if alive.is_empty() { fail Refusal.not_alive(colony, day, none) }
   alive
 }
 

@@ -40,7 +40,7 @@ test "a breeder keeps her place when her own pallet is requeened from her" {
 }
 
 expect pairs(outfit(), :daughter, 1, :colony(1), false) fails Refusal.own_ancestor
-expect pairs(outfit(), :split, 8, :yard(0), true) fails Refusal.not_alive(8, 20)
+expect pairs(outfit(), :split, 8, :yard(0), true) fails Refusal.not_alive(8, 20, _)
 expect pairs(outfit(), :brood, 0, :yard(1), false) fails Refusal.needs_a_colony
 
 test "a new pallet's tags pass over one that a file spells another way" {

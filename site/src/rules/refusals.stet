@@ -1,5 +1,5 @@
 // Says why a change was refused.
-import ./records { ColonyId, Day }
+import ./records { ColonyId, Day, Entry }
 import ./season { Refusal, Season }
 import ./words
 
@@ -7,7 +7,7 @@ import ./words
 pub fn explain(season: Season, refusal: Refusal) -> Text {
   book = season.records
   match refusal {
-    :not_alive(colony, day) => why_not_alive(season, colony, day)
+    :not_alive(colony, day, needed_for) => why_not_alive(season, colony, day, needed_for)
     :own_ancestor => "That would make a queen her own ancestor."
     :requeened_twice(colony, day) =>
       "{book.tag(colony)} already gets a new queen on {words.date(day)}."
@@ -24,15 +24,14 @@ pub fn explain(season: Season, refusal: Refusal) -> Text {
   }
 }
 
-fn why_not_alive(season: Season, colony: ColonyId, day: Day) -> Text {
+fn why_not_alive(season: Season, colony: ColonyId, day: Day, needed_for: Entry?) -> Text {
   card = season.cards[colony]
   tag = season.records.tag(colony)
   start = card.start() else return "{tag} wasn't alive on {words.date(day)}: it's an empty stand."
 
   // It's alive now, so the change would have cut its life short of something that's recorded.
-  if card.is_alive(day) {
-    needed = card.entries.last_where(entry => entry.day == day) else start
-    return "{tag} has to be alive for this: {words.dated_entry(season.records, needed)}."
+  if card.is_alive(day) and needed_for is some(entry) {
+    return "{tag} has to be alive for this: {words.dated_entry(season.records, entry)}."
   }
 
   cause = if day < start.day {

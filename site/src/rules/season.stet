@@ -11,7 +11,7 @@ import ./records { Colony, ColonyId, Day, Entry, Pallet, Records, YardId, name_k
 part proofs/season
 
 pub type Refusal =
-  | not_alive(colony: ColonyId, day: Day)
+  | not_alive(colony: ColonyId, day: Day, needed_for: Entry?)
   | own_ancestor
   | requeened_twice(colony: ColonyId, day: Day)
   | links_to_itself(colony: ColonyId)
@@ -101,7 +101,7 @@ pub fn Season.new(take records: Records) -> Season {
   claim if would_pass(old records) { succeeds }
 
   // The reason that's given is true, and a circle is only blamed if its queens had colonies.
-  claim if fails :not_alive(colony, day) { not was_alive(old records.entries, colony, day) }
+  claim if fails :not_alive(colony, day, _) { not was_alive(old records.entries, colony, day) }
   claim if fails :own_ancestor {
     every entry in old records.entries {
       if requeens(entry, entry.colony) { was_alive(old records.entries, entry.colony, entry.day) }
@@ -112,11 +112,26 @@ pub fn Season.new(take records: Records) -> Season {
   check_names(records.yards.map(yard => yard.name))
   check_names(records.colonies.map(colony => colony.tag))
   dealt = deal(records.entries, records.colonies.size)
-  if has_circle(dealt) { fail Refusal.own_ancestor }
+  if has_circle(dealt) {
+    // A supersedure in a hive that has no bees yet looks like a circle too.
+    for entry in records.entries {
+      check_dates(records, entry)
+      check_lives(dealt, entry)
+    }
+
+    fail Refusal.own_ancestor
+  }
+
   for entry in records.entries {
     check_dates(records, entry)
     check_lives(dealt, entry)
     check_repeats(dealt, entry)
+  }
+
+  prove every entry in records.entries {
+    every other in records.entries { entry == other or not are_rivals(entry, other) }
+  } by {
+    rivals_share_a_card(records.entries, dealt, entry, other)
   }
 
   Season { records, cards: dealt }
@@ -205,10 +220,10 @@ fn check_lives(dealt: [Card], entry: Entry) {
   claim succeeds == fits_the_lives(dealt, entry)
 
   if entry.source() is some(from) and not dealt[from].is_alive(entry.day) {
-    fail Refusal.not_alive(from, entry.day)
+    fail Refusal.not_alive(from, entry.day, entry)
   }
 
   if not dealt[entry.colony].admits(entry.event, entry.day) {
-    fail Refusal.not_alive(entry.colony, entry.day)
+    fail Refusal.not_alive(entry.colony, entry.day, entry)
   }
 }

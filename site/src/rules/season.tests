@@ -9,41 +9,41 @@ test "a link takes from a colony only from its first day to its last" {
   to = if kind == :split { 9 } else { 1 }
   before = outfit([link(:split, 0, 8, 10), entry(8, 20, :died)])
   var season = copy before
-  expect season.revise(added: [link(kind, 8, to, 9)]) fails Refusal.not_alive(8, 9)
-  expect season.revise(added: [link(kind, 8, to, 21)]) fails Refusal.not_alive(8, 21)
+  expect season.revise(added: [link(kind, 8, to, 9)]) fails Refusal.not_alive(8, 9, _)
+  expect season.revise(added: [link(kind, 8, to, 21)]) fails Refusal.not_alive(8, 21, _)
   expect season == before
   season.revise(added: [link(kind, 8, to, each(10, 20))])
 }
 
 test "a merge ends the colony that it takes from" {
   var season = outfit([link(:merge, 0, 1, 10)])
-  expect season.revise(added: [link(:brood, 0, 2, 11)]) fails Refusal.not_alive(0, 11)
-  expect season.revise(added: [link(:brood, 2, 0, 11)]) fails Refusal.not_alive(0, 11)
+  expect season.revise(added: [link(:brood, 0, 2, 11)]) fails Refusal.not_alive(0, 11, _)
+  expect season.revise(added: [link(:brood, 2, 0, 11)]) fails Refusal.not_alive(0, 11, _)
   expect season.revise(added: [link(:merge, 0, 2, 10)]) fails Refusal.ends_twice(0)
-  expect season.revise(added: [link(:merge, 8, 2, 10)]) fails Refusal.not_alive(8, 10)
+  expect season.revise(added: [link(:merge, 8, 2, 10)]) fails Refusal.not_alive(8, 10, _)
   season.revise(added: [link(:brood, 1, 2, 11)])
 }
 
 test "a change is refused if it would strand a link that's already there" {
   split = link(:split, 0, 8, 10)
   var season = outfit([split, link(:brood, 8, 1, 30)])
-  expect season.revise(removed: [split]) fails Refusal.not_alive(8, 30)
-  expect season.revise(added: [entry(8, 20, :died)]) fails Refusal.not_alive(8, 30)
-  expect season.revise(added: [link(:merge, 8, 2, 20)]) fails Refusal.not_alive(8, 30)
+  expect season.revise(removed: [split]) fails Refusal.not_alive(8, 30, _)
+  expect season.revise(added: [entry(8, 20, :died)]) fails Refusal.not_alive(8, 30, _)
+  expect season.revise(added: [link(:merge, 8, 2, 20)]) fails Refusal.not_alive(8, 30, _)
 }
 
 test "one bad link refuses all that came with it" {
   var season = outfit()
   added = [link(:brood, 0, 1, 5), link(:brood, 8, 1, 5)]
-  expect season.revise(added: added) fails Refusal.not_alive(8, 5)
+  expect season.revise(added: added) fails Refusal.not_alive(8, 5, _)
   expect season == outfit()
 }
 
 test "foulbrood can be found in a dead-out, but not on an empty stand" {
   var season = outfit([entry(0, 10, :died)])
   season.revise(added: [entry(0, 20, :foulbrood(none))])
-  expect season.revise(added: [entry(0, 20, :bad_temper)]) fails Refusal.not_alive(0, 20)
-  expect season.revise(added: [entry(8, 20, :foulbrood(none))]) fails Refusal.not_alive(8, 20)
+  expect season.revise(added: [entry(0, 20, :bad_temper)]) fails Refusal.not_alive(0, 20, _)
+  expect season.revise(added: [entry(8, 20, :foulbrood(none))]) fails Refusal.not_alive(8, 20, _)
 }
 
 expect outfit([link(:brood, 0, 0, 5)]) fails Refusal.links_to_itself(0)

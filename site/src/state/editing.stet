@@ -1,6 +1,7 @@
 // The changes that a person can make. Each is tried on a copy, so one that's refused leaves nothing
 // behind but its reason.
 import widgets/toasts
+import ../rules/comb
 import ../rules/linking { Gesture }
 import ../rules/outfit
 import ../rules/records { Calendar, ColonyId, Day, Entry, Event, PalletId, Records, YardId }
@@ -87,7 +88,9 @@ pub fn toggle_clean(colony: ColonyId) {
 
   last = book.records.calendar.last
   if visit.due > last {
-    return say_no("This season ends before an inspection of {book.records.tag(colony)} would count.")
+    return say_no(
+      "This season ends before an inspection of {book.records.tag(colony)} would count."
+    )
   }
 
   day = selecting.shown_day else selecting.last_recorded
@@ -115,7 +118,9 @@ pub fn rename(colony: ColonyId, tag: Str, yard: Str) -> Bool {
 }
 
 pub fn set_calendar(calendar: Calendar) -> Bool {
-  if book.records.entries.first_where(entry => not calendar.has(entry.day)) is some(entry) {
+  for entry in book.records.entries {
+    earliest = comb.finding_of(entry)?.since else entry.day
+    if calendar.has(earliest) and calendar.has(entry.day) { continue }
     say_no("That would leave out: {words.dated_entry(book.records, entry)}.")
     return false
   }

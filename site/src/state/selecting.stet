@@ -24,6 +24,7 @@ pub live involved =
 
 pub live last_recorded: Day =
   book.records.entries.map(entry => entry.day).max() else book.records.calendar.first
+
 pub live day = @chosen_day else @last_recorded
 
 pub live shown_day = if @colonies.is_empty() or not book.records.calendar.has(@day) {

@@ -25,6 +25,12 @@ proof fn only_one(entries: [Entry], is_wanted: fn(Entry) -> Bool) {
   claim is_unique(entries, is_wanted)
 }
 
+proof fn rivals_share_a_card(entries: [Entry], dealt: [Card], entry: Entry, other: Entry) {
+  require are_cards_of(dealt, entries) and entries.has(entry) and entries.has(other)
+  require has_no_rival(dealt, entry)
+  claim entry == other or not are_rivals(entry, other)
+}
+
 // These two say when `check_repeats` and `check_lives` pass, in a form that can't panic.
 spec fn has_no_repeats(dealt: [Card], entry: Entry) -> Bool {
   (colony, ended) = (entry.colony, entry.source() else entry.colony)
