@@ -1,6 +1,6 @@
 import test_tabs { BrowserTab, css, open_blank_tab }
 import ../pages { open_outfit, saved, tags }
-import ../rules/helpers { entry, link }
+import ../rules/helpers { entry, link, outfit }
 
 with test_tabs
 
@@ -64,6 +64,17 @@ fn change_first_day(tab: BrowserTab, date: Str) {
   tab.click("Change its dates…")
   tab.type("First day", date)
   tab.click("Save dates")
+}
+
+test "a season from the first builds' storage opens, and is saved where a crash can't take it" {
+  tab = open_blank_tab()
+  tab.store(:local, "season", json.encode(outfit(outbreak).records))
+  tab.visit("/")
+  tab.click("104 is clean")
+  ticked = outfit(outbreak + [entry(4, 50, :found_clean)])
+  expect tab.stored(:unsent, "season") == json.encode(ticked.records)
+  tab.reload()
+  expect tab.is_checked("104 is clean")
 }
 
 test "a saved season that can't be read is reported" {
