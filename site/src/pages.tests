@@ -78,10 +78,13 @@ pub fn drag(tab: BrowserTab, kind: Str, from: Int, to: Int, day: Int) {
   tab.pointer_up()
 }
 
-// The entries that are saved, apart from the eight that stock the outfit.
-pub fn saved(tab: BrowserTab) -> List<Entry> {
-  json.decode<Records>(tab.stored(:local, "season") else "").entries[8..]
+// What the next visit would open. Until there's a change, it's the season that the test put there.
+pub fn stored(tab: BrowserTab) -> Records {
+  json.decode<Records>(tab.stored(:unsent, "season") else tab.stored(:local, "season") else "")
 }
+
+// The entries that are saved, apart from the eight that stock the outfit.
+pub fn saved(tab: BrowserTab) -> List<Entry> { stored(tab).entries[8..] }
 
 pub fn select(tab: BrowserTab, hive: Int) { tab.click(css(".tags .tag", text: "{hive}")) }
 

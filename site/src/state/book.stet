@@ -14,10 +14,15 @@ pub data Focus { lens: Lens = :foulbrood, muted: List<Entry> = [] }
 // One step of Undo has both the entries and the focus, so links and traces come back together.
 data Version { season: Season, focus: Focus, last_change: Text }
 
+// The first builds saved here. It's only read, and only matters until `saved` has a season.
+live saved_earlier = storage.slot("season", sample.invented(), from_text: files.read_records)
+
+// This is the one area that outlasts a browser's crash.
 live saved = storage.slot(
   "season",
-  sample.invented(),
+  @saved_earlier.value,
   from_text: files.read_records,
+  area: :unsent,
   on.outside_change: take_saved(),
 )
 
@@ -29,7 +34,7 @@ var history = undo.History<Version>.new(max_steps: 200)
 tested claim @focus.muted.all(mark => @current.records.entries.has(mark))
 
 pub live records = @current.records
-pub live is_unreadable = @saved.is_unreadable
+pub live is_unreadable = @saved.is_unreadable or (@saved.found is none and @saved_earlier.is_unreadable)
 pub live can_undo = @history.can_undo()
 pub live can_redo = @history.can_redo()
 

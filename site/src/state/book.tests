@@ -1,8 +1,7 @@
 // Drawn runs of edits on the real page, beside a model of what Undo and Redo should bring back.
-import json
 import random { Rng }
 import test_tabs { BrowserTab, css, role }
-import ../pages
+import ../pages { stored }
 import ../rules/drawn
 import ../rules/helpers { entry, link }
 import ../rules/plain
@@ -283,7 +282,5 @@ fn row_of(entries: [Entry], wanted: Entry) -> Text {
 }
 
 fn links_in(book: Records) -> List<Entry> { book.entries.filter(it => it.event is :link(_, _)) }
-
-fn stored(tab: BrowserTab) -> Records { json.decode<Records>(tab.stored(:local, "season") else "") }
 
 fn typed(day: Day) -> Text { "1970-01-{(Int(day) + 1).zero_pad(2)}" }

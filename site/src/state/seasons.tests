@@ -1,4 +1,4 @@
-import test_tabs { BrowserTab, css, open_blank_tab }
+import test_tabs { BrowserTab, TabStorageArea, css, open_blank_tab, open_tab }
 import ../pages { open_outfit, saved, tags }
 import ../rules/helpers { entry, link, outfit }
 
@@ -78,9 +78,9 @@ test "a season from the first builds' storage opens, and is saved where a crash 
 }
 
 test "a saved season that can't be read is reported" {
-  tab = open_blank_tab()
-  tab.store(:local, "season", "scribble")
-  tab.visit("/")
+  tab = open_tab("/")
+  tab.store(each(TabStorageArea.unsent, TabStorageArea.local), "season", "scribble")
+  tab.reload()
   expect tab.has_text(css(".alert"), "couldn't be read") and tab.count(css(".yard")) == 8
 }
 

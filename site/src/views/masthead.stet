@@ -40,7 +40,7 @@ pub view Masthead() {
   </header>
   if book.is_unreadable {
     <p class="alert warning">
-      "The season saved in this browser couldn't be read, so this is the invented one."
+      "The season saved in this browser couldn't be read. A change will save this one in its place."
     </p>
   }
 }
