@@ -1,0 +1,13 @@
+import ./helpers { outfit }
+
+test "two findings on one day are told apart by when the comb became suspect" {
+  findings = [helpers.entry(0, 50, :foulbrood(none)), helpers.entry(0, 50, :foulbrood(20))]
+  expect findings.map(it => dated_entry(outfit().records, it))
+    == ["Foulbrood in 100, 20 Feb", "Foulbrood in 100 (suspect since 21 Jan), 20 Feb"]
+}
+
+test "a season of more than a year gives each date its year" {
+  book = Records { ..outfit().records, calendar: Calendar { first: 0, last: 500 } }
+  expect dated_entry(book, helpers.entry(0, 415, :found_clean))
+    == "100 inspected clean, 20 Feb 1971"
+}
