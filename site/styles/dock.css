@@ -25,6 +25,6 @@
 
 .history { columns: 240px; font-size: 12px }
 .history li { break-inside: avoid }
-.history small { display: inline-block; width: 40px; text-align: right; color: var(--muted-foreground) }
+.history small { display: inline-block; min-width: 40px; text-align: right; color: var(--muted-foreground) }
 .history .sign { margin-right: 4px }
 .history button:hover { text-decoration: underline }

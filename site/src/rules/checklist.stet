@@ -94,11 +94,11 @@ pub fn spreadsheet(listed: [Stop]) -> Text {
 
 fn explain(book: Records, reason: Reason) -> Text {
   match reason {
-    :found(finding) => "Found {words.date(finding.day)}."
+    :found(finding) => "Found {words.date(book, finding.day)}."
     :received(link) =>
-      "Got {comb_in(link)} from {book.tag(link.source() else link.colony)}, {words.date(link.day)}."
-    :gave(link) => "Gave {comb_in(link)} to {book.tag(link.colony)}, {words.date(link.day)}."
-    :took_in(source, day) => "Has held the comb of {book.tag(source)} since {words.date(day)}."
+      "Got {comb_in(link)} from {book.tag(link.source() else link.colony)}, {words.date(book, link.day)}."
+    :gave(link) => "Gave {comb_in(link)} to {book.tag(link.colony)}, {words.date(book, link.day)}."
+    :took_in(source, day) => "Has held the comb of {book.tag(source)} since {words.date(book, day)}."
   }
 }
 
@@ -113,7 +113,7 @@ fn comb_in(link: Entry) -> Text {
 fn describe(season: Season, colony: ColonyId, status: Status) -> Text {
   match status {
     :infected => "Has foulbrood"
-    :clean(entry) => "Clean, {words.date(entry.day)}"
+    :clean(entry) => "Clean, {words.date(season.records, entry.day)}"
     :merged_into(heir) => "Now part of {season.records.tag(heir)}"
     :to_inspect => if season.cards[colony].is_living() { "" } else { "Dead-out: check the comb" }
   }

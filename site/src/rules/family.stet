@@ -21,7 +21,7 @@ pub Member is fields.Fields
 pub fn members(season: Season, relatives: [Relative]) -> List<Member> {
   book = season.records
   relatives.sorted_by(it => book.walking_order(it.queen.colony)).map(relative => {
-    (colony, since) = (relative.queen.colony, words.date(relative.queen.since))
+    (colony, since) = (relative.queen.colony, words.date(book, relative.queen.since))
     gone = last_day(season, relative.queen)
     Member {
       id: "{colony} {relative.queen.since}",
@@ -31,7 +31,7 @@ pub fn members(season: Season, relatives: [Relative]) -> List<Member> {
       hive: book.tag(colony),
       tie: relative.kin.label
         + if relative.kin == :marked { "" } else { " of {book.tag(relative.of.colony)}" },
-      reign: if gone is some(day) { "{since} to {words.date(day)}" } else { "since {since}" },
+      reign: if gone is some(day) { "{since} to {words.date(book, day)}" } else { "since {since}" },
       is_laying: gone is none,
     }
   })

@@ -10,7 +10,7 @@ pub fn explain(season: Season, refusal: Refusal) -> Text {
     :not_alive(colony, day, needed_for) => why_not_alive(season, colony, day, needed_for)
     :own_ancestor => "That would make a queen her own ancestor."
     :requeened_twice(colony, day) =>
-      "{book.tag(colony)} already gets a new queen on {words.date(day)}."
+      "{book.tag(colony)} already gets a new queen on {words.date(book, day)}."
     :links_to_itself(colony) => "{book.tag(colony)} can't give comb to itself."
     :starts_twice(colony) => "{book.tag(colony)} already has a colony this season."
     :ends_twice(colony) => "{book.tag(colony)} already ends: {last_entry(season, colony)}."
@@ -26,8 +26,8 @@ pub fn explain(season: Season, refusal: Refusal) -> Text {
 
 fn why_not_alive(season: Season, colony: ColonyId, day: Day, needed_for: Entry?) -> Text {
   card = season.cards[colony]
-  tag = season.records.tag(colony)
-  start = card.start() else return "{tag} wasn't alive on {words.date(day)}: it's an empty stand."
+  (tag, date) = (season.records.tag(colony), words.date(season.records, day))
+  start = card.start() else return "{tag} wasn't alive on {date}: it's an empty stand."
 
   // It's alive now, so the change would have cut its life short of something that's recorded.
   if card.is_alive(day) and needed_for is some(entry) {
@@ -35,12 +35,12 @@ fn why_not_alive(season: Season, colony: ColonyId, day: Day, needed_for: Entry?)
   }
 
   cause = if day < start.day {
-    "it began on {words.date(start.day)}"
+    "it began on {words.date(season.records, start.day)}"
   } else {
     last_entry(season, colony)
   }
 
-  "{tag} wasn't alive on {words.date(day)}: {cause}."
+  "{tag} wasn't alive on {date}: {cause}."
 }
 
 fn last_entry(season: Season, colony: ColonyId) -> Text {
@@ -51,5 +51,5 @@ fn last_entry(season: Season, colony: ColonyId) -> Text {
     "was merged into {season.records.tag(end.colony)}"
   }
 
-  "it {how} on {words.date(end.day)}"
+  "it {how} on {words.date(season.records, end.day)}"
 }

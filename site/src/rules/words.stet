@@ -8,12 +8,19 @@ const months: List<Text> = [
 
 pub fn month(day: Day) -> Text { months[time.Date.from_day_number(day).month - 1] }
 
-pub fn date(day: Day) -> Text { "{time.Date.from_day_number(day).day} {month(day)}" }
+pub fn day_and_month(day: Day) -> Text { "{time.Date.from_day_number(day).day} {month(day)}" }
 
 pub fn year(day: Day) -> Int { time.Date.from_day_number(day).year }
 
+fn full_date(day: Day) -> Text { "{day_and_month(day)} {year(day)}" }
+
+// The year is only given in a season that's long enough to have the same date twice.
+pub fn date(book: Records, day: Day) -> Text {
+  if book.calendar.day_count() > 365 { full_date(day) } else { day_and_month(day) }
+}
+
 pub fn span(calendar: Calendar) -> Text {
-  "{date(calendar.first)} {year(calendar.first)} to {date(calendar.last)} {year(calendar.last)}"
+  "{full_date(calendar.first)} to {full_date(calendar.last)}"
 }
 
 pub fn pallet(id: PalletId) -> Text { "P{id + 1}" }
@@ -48,13 +55,14 @@ pub fn entry(book: Records, it: Entry) -> Text {
     :link(:merge, from) => "{book.tag(from)} merged into {to}"
     :link(:daughter, from) => "Daughter of {book.tag(from)} into {to}"
     :link(:brood, from) => "Brood from {book.tag(from)} into {to}"
-    :foulbrood(_) => "Foulbrood in {to}"
+    :foulbrood(none) => "Foulbrood in {to}"
+    :foulbrood(some(since)) => "Foulbrood in {to} (suspect since {date(book, since)})"
     :bad_temper => "Bad temper in {to}"
     :found_clean => "{to} inspected clean"
   }
 }
 
-pub fn dated_entry(book: Records, it: Entry) -> Text { "{entry(book, it)}, {date(it.day)}" }
+pub fn dated_entry(book: Records, it: Entry) -> Text { "{entry(book, it)}, {date(book, it.day)}" }
 
 // Entries that were made together, such as a pallet's splits.
 pub fn batch(book: Records, entries: [Entry]) -> Text {

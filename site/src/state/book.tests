@@ -276,7 +276,6 @@ fn glows_of(tab: BrowserTab, tag: Str) -> List<Text> {
   })
 }
 
-// Two findings on one day can have the same words, so a row is found by its position.
 fn row_of(entries: [Entry], wanted: Entry) -> Text {
   "li:nth-child({(entries.find(wanted) else panic("it's one of them")) + 1})"
 }

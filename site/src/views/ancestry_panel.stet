@@ -23,7 +23,7 @@ fn generation(back: Int) -> Text {
 }
 
 view Lines(of: Pedigree) {
-  <h2>"Hive {book.records.tag(of.colony)} on {words.date(of.day)}"</h2>
+  <h2>"Hive {book.records.tag(of.colony)} on {words.date(book.records, of.day)}"</h2>
   <h3>"Its queen"</h3>
   <ol class="lineage tone-queen">
     for back, queen in of.queens key queen {

@@ -62,7 +62,7 @@ view CalendarStrip() {
 view DayFlag(day: Day, ...g) {
   <g transform="translate({viewing.scale.x(day).clamp(22.0, viewing.scale.width - 22.0)} 24)" ...>
     <rect x="-22" y="-8" width="44" height="16" rx="4"/>
-    <text y="4">{words.date(day)}</text>
+    <text y="4">{words.day_and_month(day)}</text>
   </g>
 }
 

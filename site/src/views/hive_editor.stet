@@ -70,7 +70,7 @@ view HiveCard(colony: ColonyId) {
     for entry in entries key entry {
       <li>
         <button class="plain" on.click={selecting.pick_entries([entry])}>
-          <small>{words.date(entry.day)}</small> " "
+          <small>{words.date(book.records, entry.day)}</small> " "
           <Sign of={entry.event}/> {words.entry(book.records, entry)}
         </button>
       </li>
