@@ -29,6 +29,13 @@ test "an entry for a pallet passes over its dead stands" {
   expect tab.is_visible("Refused. 101 wasn't alive on 21 Jan: it died out on 6 Jan.")
 }
 
+test "a pallet can be marked after one of its hives has been" {
+  tab = open_outfit([entry(1, 50, :foulbrood(none))])
+  tab.click("P1")
+  record(tab, "Foulbrood", "1970-02-20")
+  expect saved(tab) == [1, 0, 2, 3].map(colony => entry(colony, 50, :foulbrood(none)))
+}
+
 test "a link can be moved or deleted, unless a later one depends on it" {
   tab = open_outfit([link(:split, 0, 8, 10), link(:brood, 8, 1, 30)])
   select(tab, 108)
