@@ -1,7 +1,7 @@
 import test_tabs { css }
 import ../pages { click_lane, drag, listed, open_outfit, record, saved, select }
 import ../rules/helpers { entry, link }
-import ../rules/records { Day }
+import ../rules/records { Day, Event }
 
 with test_tabs
 
@@ -34,6 +34,20 @@ test "a pallet can be marked after one of its hives has been" {
   tab.click("P1")
   record(tab, "Foulbrood", "1970-02-20")
   expect saved(tab) == [1, 0, 2, 3].map(colony => entry(colony, 50, :foulbrood(none)))
+}
+
+test "whatever is recorded for a pallet, each of its hives ends up with it just once" {
+  set_time_limit(120s)
+  tab = open_outfit()
+  for day, event in [Event.stocked] + happenings {
+    date = "1970-01-0{day + 1}"
+    select(tab, 108 + day % 4)
+    record(tab, words.event(event), date)
+    tab.click("P3")
+    record(tab, words.event(event), date)
+    expect saved(tab).filter(it => it.event == event).sorted_by(it => it.colony)
+      == [8, 9, 10, 11].map(colony => entry(colony, day, event))
+  }
 }
 
 test "a link can be moved or deleted, unless a later one depends on it" {
