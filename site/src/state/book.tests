@@ -117,7 +117,7 @@ fn Run.record(edit self) {
 
   pages.record(@tab, words.event(event), typed(day))
   added = mates.filter(it => by_pallet or it == colony).map(it => entry(it, day, event))
-  _ = @follow_edit([], added)
+  _ = @follow_edit([], added.filter(it => not @now.book.entries.has(it)))
 }
 
 fn Run.pick_an_entry(edit self) {

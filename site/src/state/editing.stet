@@ -43,12 +43,13 @@ fn revise(removed: [Entry], added: [Entry], description: Str) -> Bool {
   })
 }
 
-// A pallet often has a dead or empty stand, which is passed over. If that leaves nobody, the season
-// is asked anyway, so that it gives the reason.
+// A pallet often has a stand that's dead, empty or has this entry already, which is passed over. If
+// that leaves nobody, the season is asked anyway, so that it gives the reason.
 pub fn record(colonies: [ColonyId], event: Event, day: Day) {
   if colonies.is_empty() { return }
   fitting = colonies.filter(colony => {
     card = book.current.cards[colony]
+    if card.entries.has(Entry { colony, day, event }) { return false }
     if event == :stocked { card.start() is none } else { card.admits(event, day) }
   })
 
