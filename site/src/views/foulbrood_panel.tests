@@ -43,6 +43,11 @@ test "the diagram lights the comb's path, from the day that it arrived" {
   expect tags(tab) == "100 101 105 108 109"
 }
 
+test "a hive that's suspect from before it was split off is only lit from its first day" {
+  tab = open_outfit([link(:split, 0, 8, 40), entry(8, 50, :foulbrood(10))])
+  expect glow_of(tab, 108, "infected") == [40, 99]
+}
+
 test "a finding that's switched off lights nothing" {
   tab = open_outfit(outbreak)
   tab.click("Foulbrood in 100, 20 Feb")
