@@ -61,3 +61,25 @@ test "a temper lights the reigns of her family, and the links between them" (see
       == Set.of(reigns.filter(it => it.0 == colony).map(it => it.1))
   }
 }
+
+test "no trace lights a lane outside its colony's life" (seed: u64) {
+  var dice = random.new(seed)
+  season = drawn.any_season(edit dice)
+  entries = season.records.entries
+  hot = entries.filter_map(mark => temper.marked_queen(season, mark))
+  lines = pedigree.of(season, drawn.colony(edit dice), drawn.day(edit dice))
+  traces = [
+    of_outbreak(season, inspection.outbreak(season, entries.filter_map(comb.finding_of))),
+    of_family(season, temper.relatives(season, hot)),
+    lines.map(it => of_pedigree(season, it)) else Lighting {},
+  ]
+
+  for lit in traces {
+    for colony, glows in lit.lanes {
+      for glow in glows {
+        expect glow.from <= glow.to
+        expect [glow.from, glow.to].all(day => plain.is_alive(entries, colony, day))
+      }
+    }
+  }
+}
