@@ -40,7 +40,7 @@ fn Lighting.glow(edit self, season: Season, colony: ColonyId, from: Day?, to: Da
   start = card.start() else return
   last = to else card.end()?.day else season.records.calendar.last
   @lanes.get_or_insert(colony, [])
-    .push(Glow { from: min(from else start.day, last), to: last, tone })
+    .push(Glow { from: (from else start.day).clamp(start.day, last), to: last, tone })
 }
 
 // A link that's on both traces shows as exposed.

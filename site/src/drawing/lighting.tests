@@ -29,7 +29,7 @@ test "a lane is lit for just the days on which it held suspect comb or a source'
 
     if model.suspect_from.get(colony) is some(day) {
       tone: Tone = if findings.any(it => it.colony == colony) { :infected } else { :exposed }
-      glows.push(Glow { from: min(day, last), to: last, tone })
+      glows.push(Glow { from: min(max(day, first), last), to: last, tone })
     }
 
     expect Set.of(lit.lanes.get(colony) else []) == Set.of(glows)
