@@ -49,3 +49,18 @@ test "a hive can be renamed, but not to a tag that's in use" {
   tab.click("Save names")
   expect tags(tab).starts_with("Blue 7 101") and tab.texts(css(".heading"))[0] == "Orchard 4 alive"
 }
+
+test "a name that's pasted with a no-break space after it is the same name" {
+  tab = open_outfit()
+  tab.click("Add pallets")
+  tab.type("Yard, or the name of a new one", "Ridge\u{a0}")
+  tab.click("Add")
+  expect tab.texts(css(".heading")) == ["Home 4 alive", "Ridge 8 alive"]
+  tab.type("Search", "100\u{a0}")
+  expect tags(tab) == "100"
+  select(tab, 100)
+  tab.click("Rename")
+  tab.type("This hive's tag", "105\u{a0}")
+  tab.click("Save names")
+  expect tab.is_visible("Refused. The name 105 is already in use.")
+}
