@@ -1,4 +1,5 @@
 // Renames a hive and its yard.
+import unicode
 import ../../rules/records { ColonyId }
 import ../../state/asking
 import ../../state/book
@@ -12,7 +13,7 @@ pub view RenameForm(colony: ColonyId) {
   <Frame
     title="Rename"
     accept="Save names"
-    on.accept={if editing.rename(colony, @tag.trim(), @yard.trim()) { asking.close() }}
+    on.accept={if editing.rename(colony, unicode.trim(@tag), unicode.trim(@yard)) { asking.close() }}
   >
     <label>"This hive's tag" <input required value={edit @tag}/></label>
     <label>"Its yard's name" <input required value={edit @yard}/></label>
