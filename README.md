@@ -14,15 +14,17 @@ Chromium.
 ## Using it
 
 - **Link.** Choose Split, Merge, Daughter queen or Borrowed brood, and drag from one lane to another.
-  The link takes the day on which you drop it. A split finds an empty stand in the yard where it
-  lands, or gets a new pallet. With a keyboard or a finger, use **Add a link**.
+  The link takes the day on which you drop it, so a drop on the names makes none. A split finds an
+  empty stand in the yard where it lands, or gets a new pallet. With a keyboard or a finger, use
+  **Add a link**.
 - **Mark.** Click a lane on a day, and record foulbrood, a bad temper, a new queen or a death. Click
   a link or a mark to change its date or delete it.
 - **Trace.** *Disease* lights where the comb came from and went, and gives an inspection list by yard
   to tick off, print or download. *Temper* lists a marked queen's family. *Ancestry* shows both of a
   colony's lines. **Only traced** hides the rest.
 - **By the pallet,** a drag pairs the living hives of two pallets in order, or requeens a pallet from
-  one breeder. Click a pallet's name to mark or move all of it.
+  one breeder. Click a pallet's name to mark or move all of it. A mark passes over hives that can't
+  have it, or already do.
 - **Search** for hives, pallets or yards, with commas between them. Click a yard's name to fold it.
 
 The season is saved in the browser. The **Season** menu downloads it, opens one or starts an empty
@@ -30,12 +32,27 @@ one, and `?` lists the shortcuts. A pallet or a yard can't be deleted, except by
 
 ## Questions for the owner
 
+The first three can mislead him about a trace, so please settle them before a release.
+
 - **Whose daughter is a queen who's taken on the day that her breeder is requeened?** Today she's the
-  new queen's, while a split's queen and a bad temper that day go to the old one. So that temper
-  isn't traced to her.
+  new queen's, even one bought that day, so the old queen's bad temper isn't traced to her. She could
+  be the old queen's, as a split's is. But then two hives could swap daughters in a day, and a link
+  could only make a queen her own ancestor on a colony's first day.
 - **Should "Left in time" allow for other doubts?** Today it only means that comb left before its hive
-  became suspect in the traces that are switched on. That hive may also be a possible source, or
-  have a finding that's switched off.
+  became suspect in the traces that are switched on. So a split shows green even if its parent is a
+  possible source, or was already known to have foulbrood by a finding that's switched off. Such
+  comb could be left unlit.
+- **Should a tick ask for its date?** Today the page picks one, as below, which may be later than the
+  day that he opened the hive. Suspect frames that are then entered for a day in between don't make
+  it due again. **Inspected clean** records just the day that he gives.
+- **What should a drag between uneven pallets do?** Today four hives merged onto three make three
+  merges, each shifted past the dead stand, and the fourth is left out with no warning. It could pair
+  stand with stand, or be refused.
+- **Should a season that's replaced be kept?** Today the dialog tells him to download it first, and
+  Undo only brings it back until the page is closed or another tab saves. Nor does the page offer a
+  way to get back a saved season that it couldn't read.
+- **Should a dead-out's stand be used again?** Today each stand has one colony in a season, so a split
+  that's dropped on a dead-out goes to another stand, and the dead-out's comb isn't traced into it.
 
 ## Where the brief was silent
 
@@ -86,8 +103,9 @@ Proved, in `season` and `linking`:
   onto an empty stand, a new loan of brood to another living hive, and a merge into another. That
   covers a merge if the giver has no end or later entry, and the receiver isn't merged away itself.
 
-Only tested: that every other good change is accepted, how pallets are paired, and which stand or new
-pallet is found for a split.
+Only tested: that every other good change is accepted, that one leaves the names and places alone,
+which entry a refusal names, how pallets are paired, and which stand or new pallet is found for a
+split.
 
 ### Foulbrood
 
@@ -132,6 +150,7 @@ it returns. The rest is only tested.
   and the lighting have to be just as they were.
 - **By examples alone:** the Ancestry tab, all wording, search, folding, the forms, files, printing,
   two tabs at once and the drawing's geometry.
+- **By hand alone:** that the latest entries outlast a killed browser.
 
 ## The code
 
