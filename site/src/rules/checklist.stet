@@ -95,10 +95,13 @@ pub fn spreadsheet(listed: [Stop]) -> Text {
 fn explain(book: Records, reason: Reason) -> Text {
   match reason {
     :found(finding) => "Found {words.date(book, finding.day)}."
-    :received(link) =>
-      "Got {comb_in(link)} from {book.tag(link.source() else link.colony)}, {words.date(book, link.day)}."
+    :received(link) => {
+      giver = link.source() else panic("comb only moves along links")
+      "Got {comb_in(link)} from {book.tag(giver)}, {words.date(book, link.day)}."
+    }
     :gave(link) => "Gave {comb_in(link)} to {book.tag(link.colony)}, {words.date(book, link.day)}."
-    :took_in(source, day) => "Has held the comb of {book.tag(source)} since {words.date(book, day)}."
+    :took_in(source, day) =>
+      "Has held the comb of {book.tag(source)} since {words.date(book, day)}."
   }
 }
 

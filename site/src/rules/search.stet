@@ -6,7 +6,8 @@ import ./words
 // The colonies whose tag, pallet or yard matches any of the terms, which are separated by commas.
 // It's none if there are no terms.
 pub fn matches(book: Records, query: Str) -> Set<ColonyId>? {
-  terms = query.split(',').list().map(term => unicode.trim(term)).filter(term => not term.is_empty())
+  terms =
+    query.split(',').list().map(term => unicode.trim(term)).filter(term => not term.is_empty())
   if terms.is_empty() { return none }
   Set.of(book.colony_ids().filter(colony => terms.any(term => is_match(book, colony, term))))
 }

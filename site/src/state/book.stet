@@ -34,7 +34,10 @@ var history = undo.History<Version>.new(max_steps: 200)
 tested claim @focus.muted.all(mark => @current.records.entries.has(mark))
 
 pub live records = @current.records
-pub live is_unreadable = @saved.is_unreadable or (@saved.found is none and @saved_earlier.is_unreadable)
+
+pub live is_unreadable =
+  @saved.is_unreadable or (@saved.found is none and @saved_earlier.is_unreadable)
+
 pub live can_undo = @history.can_undo()
 pub live can_redo = @history.can_redo()
 

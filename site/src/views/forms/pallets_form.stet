@@ -20,7 +20,9 @@ pub view PalletsForm() {
   fn submit() {
     (some(pallet_count), some(stand_count)) = (@pallets, @stands) else return
     stocked_on = if @is_stocked { @date?.day_number() } else { none }
-    if editing.add_pallets(unicode.trim(@yard), pallet_count, stand_count, stocked_on) { asking.close() }
+    if editing.add_pallets(unicode.trim(@yard), pallet_count, stand_count, stocked_on) {
+      asking.close()
+    }
   }
 
   <Frame title="Add pallets" accept="Add" is_ready={not @yard.is_blank()} on.accept={submit()}>

@@ -13,7 +13,9 @@ pub view RenameForm(colony: ColonyId) {
   <Frame
     title="Rename"
     accept="Save names"
-    on.accept={if editing.rename(colony, unicode.trim(@tag), unicode.trim(@yard)) { asking.close() }}
+    on.accept={
+      if editing.rename(colony, unicode.trim(@tag), unicode.trim(@yard)) { asking.close() }
+    }
   >
     <label>"This hive's tag" <input required value={edit @tag}/></label>
     <label>"Its yard's name" <input required value={edit @yard}/></label>
