@@ -90,7 +90,11 @@ pub fn holder(cards: [Card], colony: ColonyId) -> ColonyId? {
   var at = colony
   for merges in 0..cards.size {
     invariant at == after_merges(cards, colony, merges)
+
+    // A colony that was never merged stays where it is.
     invariant if heir_of(cards, colony) == colony { at == colony }
+
+    // Each colony that has been passed was merged away.
     invariant keeps_moving(cards, colony, merges)
 
     end = cards[at].end() else return at

@@ -68,6 +68,8 @@ pub fn follow(entries: [Entry], finding: Finding, direction: Direction) -> List<
   while done < found.size {
     // All that has been found has a cause, and the links before `done` lead nowhere new.
     invariant is_unbroken(found, finding, direction)
+
+    // The links that begin the trace are never lost.
     invariant every next in links {
       if begins(finding, direction, next) { found.has(next) }
     }

@@ -110,6 +110,8 @@ fn calls_for(season: Season, findings: [Finding]) -> List<Call> {
   marked = findings.map(it => Call { colony: it.colony, reason: :found(it), due: it.day })
   exposed = findings.flat_map(finding => receivers(season, finding))
   blamed = findings.flat_map(finding => sources(season, finding))
+
+  // Each of the three lists has only calls with a cause, and together they have them all.
   prove every call in marked { is_called_for(season, findings, call) }
   prove every call in exposed { is_called_for(season, findings, call) }
   prove every call in blamed { is_called_for(season, findings, call) }

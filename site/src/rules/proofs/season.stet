@@ -99,7 +99,6 @@ proof fn good_link_passes(season: Season, link: Entry, draft: Records) {
       passes_checks(draft, dealt) and every queen: Queen { not is_own_ancestor(dealt, queen) }
     }
   } by {
-    prove are_cards_after(season, link, dealt)
     prove every entry in draft.entries { fits_the_lives(dealt, entry) } by {
       lives_are_kept(season, link, dealt, entry)
     }
