@@ -1,4 +1,6 @@
-import test_tabs { css }
+import random
+import test_tabs { css, open_tab }
+import time
 import ../pages { click_lane, drag, listed, open_outfit, saved }
 import ../rules/helpers { entry }
 
@@ -32,4 +34,56 @@ test "a tick that's too soon is refused, and names the first day that would coun
   tab.type("Inspected on", "1970-03-03")
   tab.click("101 is clean")
   expect listed(tab).last() == "101 P1 Got brood from 100, 2 Mar. Clean, 3 Mar"
+}
+
+fn typed(day: Day?) -> Text { day.map(it => "{time.Date.from_day_number(it)}") else "" }
+
+test "whatever came before it, a tick records the day on show or nothing" {
+  set_time_limit(5m)
+  var dice = random.new(each(1..=3))
+  tab = open_outfit([found, loan_to_101(60)])
+
+  // An inspection of 101 counts from day 61, and the season ends on day 99.
+  days: List<Day?> = [none, -1, 60, 61, 75, 99, 100]
+  var chosen: Text? = none
+  for _ in 0..24 {
+    match dice.below(8) {
+      0 => click_lane(tab, 104, dice.below(100))
+      1 => tab.press_in("Help", "escape")
+      2 => drag(tab, "Borrowed brood", 106, 107, dice.below(100))
+      3 => if tab.is_enabled("Undo") { tab.click("Undo") }
+      4 => for lens in ["Temper", "Disease"] { tab.click(lens) }
+      5 => {
+        tab.reload()
+        chosen = none
+      }
+      else => {
+        date = typed(days[dice.below(days.size)])
+        tab.type("Inspected on", date)
+        chosen = date
+      }
+    }
+
+    if tab.is_checked("101 is clean") { tab.press_in("101 is clean", "space") }
+    before = saved(tab)
+    shown = tab.value("Inspected on")
+    expect shown == (chosen else typed(before.map(it => it.day).max()))
+    tab.press_in("101 is clean", "space")
+    if time.Date.parse(shown)?.day_number() is some(day) and 61 <= day <= 99 {
+      expect saved(tab) == before + [entry(1, day, :found_clean)]
+    } else {
+      expect saved(tab) == before and not tab.is_checked("101 is clean")
+    }
+  }
+}
+
+test "the date is in view with every tick of a long list" {
+  set_time_limit(120s)
+  tab = open_tab("/")
+  tab.resize(each(1280, 390), 600)
+  for hive in ["526", "241", "141", "103", "311"] {
+    tab.focus("{hive} is clean")
+    (panel, date) = (tab.bounding_box(css(".panel")), tab.bounding_box("Inspected on"))
+    expect panel.y <= date.y and date.y + date.height <= tab.bounding_box("{hive} is clean").y
+  }
 }
