@@ -42,9 +42,6 @@ The first three can mislead him about a trace, so please settle them before a re
   became suspect in the traces that are switched on. So a split shows green even if its parent is a
   possible source, or was already known to have foulbrood by a finding that's switched off. Such
   comb could be left unlit.
-- **Should a tick ask for its date?** Today the page picks one, as below, which may be later than the
-  day that he opened the hive. Suspect frames that are then entered for a day in between don't make
-  it due again. **Inspected clean** records just the day that he gives.
 - **What should a drag between uneven pallets do?** Today four hives merged onto three make three
   merges, each shifted past the dead stand, and the fourth is left out with no warning. It could pair
   stand with stand, or be refused.
@@ -73,9 +70,11 @@ The first three can mislead him about a trace, so please settle them before a re
 - **A clean inspection counts** from the day of the finding, but only from the day after the last
   suspect frames arrive, since the hive may have been opened before they went in. It ticks off one
   hive, and doesn't shorten the trace.
-- **A tick is dated** the day that's flagged on the calendar, or with no hive selected, the day of the
-  season's latest entry. If that's too soon to count, it's dated the first day that would. Taking it
-  back deletes each of that hive's inspections that count.
+- **A tick is dated** by "Inspected on", which stays in view above the list. That's the day of the
+  season's latest entry until it's set. Then it stays until it's changed, the page is reloaded or the
+  season is replaced in that tab. A tick is refused if the date is blank, outside the season or too
+  soon to count, and then the page names the first day that would. Taking a tick back deletes each of
+  that hive's inspections that count.
 - **A mark that's new or changed is switched on.** Switching one isn't a step of Undo, but Undo puts
   the switches back as they were before the change that it undoes.
 
@@ -126,6 +125,9 @@ Proved of the outbreak that the page shows, in `comb`, `inspection`, `checklist`
   has its comb is listed. Where a source was merged away, it's proved that no inspection of that hive
   counts too soon, and only tested that one counts as soon as it should.
 - The inspection that a clean hive is given is its latest.
+- In `ticking`, a tick passes just if the date that it's given is in the season and counts for that
+  hive, and its inspection has exactly that day. That the page gives it the date on show, and saves
+  that inspection, is only tested.
 
 ### Queens
 

@@ -25,6 +25,24 @@
   background: color-mix(in srgb, var(--tone, var(--comb)) 12%, transparent);
 }
 
+/* The date stays in view above the ticks as the list scrolls. */
+.traces .panel:has(.inspected-on) { scroll-padding-top: 44px }
+
+.inspected-on {
+  position: sticky;
+  top: -10px;
+  z-index: 1;
+  display: flex;
+  align-items: center;
+  gap: 8px;
+  padding: 4px 0;
+  white-space: nowrap;
+  background: var(--panel);
+}
+
+.inspected-on input { width: auto }
+
+.by-yard { isolation: isolate }
 .by-yard table { font-size: 11.5px }
 .by-yard :is(td, th) { height: auto; padding: 3px 6px }
 .by-yard td.wrap { min-width: 0 }

@@ -12,7 +12,7 @@ pub fn day_and_month(day: Day) -> Text { "{time.Date.from_day_number(day).day} {
 
 pub fn year(day: Day) -> Int { time.Date.from_day_number(day).year }
 
-fn full_date(day: Day) -> Text { "{day_and_month(day)} {year(day)}" }
+pub fn full_date(day: Day) -> Text { "{day_and_month(day)} {year(day)}" }
 
 // The year is only given in a season that's long enough to have the same date twice.
 pub fn date(book: Records, day: Day) -> Text {

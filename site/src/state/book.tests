@@ -147,11 +147,18 @@ fn Run.tick(edit self) {
   open = traced.counts_from.keys().filter(it => traced.is_ticked(entries, it) == false)
   colony = @dice.choice(open) else return
   day = drawn.day(edit @dice)
-  pages.select(@tab, @number(colony))
-  @tab.type("Day to record", typed(day))
-  @tab.click("{@number(colony)} is clean")
-  _ = @follow_edit([], [entry(colony, max(day, traced.counts_from[colony]), :found_clean)])
-  expect @tab.is_checked("{@number(colony)} is clean")
+  first = traced.counts_from[colony]
+  box = "{@number(colony)} is clean"
+  @tab.type("Inspected on", typed(day))
+  if day < first {
+    @tab.click(box)
+    _ = @follow_edit([], [])
+    @tab.type("Inspected on", typed(first))
+  }
+
+  @tab.click(box)
+  _ = @follow_edit([], [entry(colony, max(day, first), :found_clean)])
+  expect @tab.is_checked(box)
 }
 
 fn Run.move_a_pallet(edit self) {

@@ -7,6 +7,7 @@ import ../rules/outfit
 import ../rules/records { Calendar, ColonyId, Day, Entry, Event, PalletId, Records, YardId }
 import ../rules/refusals
 import ../rules/season { Refusal, Season }
+import ../rules/ticking
 import ../rules/words
 import ./book
 import ./selecting
@@ -76,8 +77,7 @@ pub fn remove(take entries: List<Entry>) {
   _ = revise(entries, [], "Deletion of {words.batch(book.records, entries)}")
 }
 
-// Ticks a hive off the inspection list, or takes the tick back. An inspection takes the chosen day
-// only while that's in view, and is put off until it would count.
+// Ticks a hive off the inspection list on the day that the list shows, or takes the tick back.
 pub fn toggle_clean(colony: ColonyId) {
   visit = copy (tracing.outbreak.visits.get(colony) else return)
   inspections = visit.inspections(book.current)
@@ -87,15 +87,10 @@ pub fn toggle_clean(colony: ColonyId) {
     return
   }
 
-  last = book.records.calendar.last
-  if visit.due > last {
-    return say_no(
-      "This season ends before an inspection of {book.records.tag(colony)} would count."
-    )
+  match ticking.tick(book.records, visit, selecting.inspected_on) {
+    :recorded(it) => record([it.colony], it.event, it.day)
+    :refused(why) => say_no(why)
   }
-
-  day = selecting.shown_day else selecting.last_recorded
-  record([colony], :found_clean, day.clamp(visit.due, last))
 }
 
 pub fn add_pallets(yard: Str, pallets: Size, stands: Size, stocked_on: Day?) -> Bool {

@@ -87,3 +87,43 @@ test "the date is in view with every tick of a long list" {
     expect panel.y <= date.y and date.y + date.height <= tab.bounding_box("{hive} is clean").y
   }
 }
+
+test "a tick is refused if the date is blank, half typed or outside the season" {
+  tab = open_outfit([found, loan_to_101(20)])
+  tab.press_in("Inspected on", "backspace")
+  tab.click("101 is clean")
+  expect tab.is_visible("Refused. Give the day of the inspection in “Inspected on”.")
+  expect tab.value("Inspected on") == ""
+  tab.type("Inspected on", "1970-04-11")
+  tab.click("101 is clean")
+  expect tab.is_visible("Refused. This season runs from 1 Jan 1970 to 10 Apr 1970.")
+  expect not tab.is_checked("101 is clean") and tab.is_disabled("Undo")
+}
+
+test "the date can be typed a key at a time, and a year of five digits ticks nothing" {
+  tab = open_outfit([found, loan_to_101(20)])
+  tab.focus("Inspected on")
+  for digit in "03051970".chars { tab.press("{digit}") }
+  expect tab.value("Inspected on") == "1970-03-05"
+  tab.press("1")
+  tab.click("101 is clean")
+  expect tab.is_disabled("Undo")
+}
+
+test "a tick is taken back even while the date is blank" {
+  tab = open_outfit([found, loan_to_101(20), entry(1, 55, :found_clean)])
+  tab.type("Inspected on", "")
+  tab.click("101 is clean")
+  expect saved(tab) == [found, loan_to_101(20)]
+}
+
+test "a date that's set to the day that it showed stays, until the season is replaced" {
+  tab = open_outfit([found, loan_to_101(20)])
+  tab.type("Inspected on", "1970-02-20")
+  drag(tab, "Merge", 106, 107, 70)
+  expect tab.value("Inspected on") == "1970-02-20"
+  tab.click("Season")
+  tab.click("Load the invented season…")
+  tab.click("Load")
+  expect tab.value("Inspected on") == typed(pages.stored(tab).entries.map(it => it.day).max())
+}

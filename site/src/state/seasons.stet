@@ -20,7 +20,7 @@ pub const replacing_note =
 fn replace_with(other: Records, description: Str) {
   book.commit(book.checked(other), description)
   viewing.start_over()
-  selecting.set_day(none)
+  selecting.forget_days()
   asking.close()
   toasts.show("{description}. Undo brings back what was here before.")
 }

@@ -1,4 +1,5 @@
-// What's selected, and the day on which new entries are recorded.
+// What's selected, and the days on which new entries and ticks are recorded.
+import time
 import ../rules/records { ColonyId, Day, Entry }
 import ./book
 
@@ -6,6 +7,7 @@ type Selection = nothing | colonies(List<ColonyId>) | entries(List<Entry>)
 
 var chosen = Selection.nothing
 var chosen_day: Day? = none
+var typed_date: Text? = none
 
 // Undo can take away what was chosen, so these two have only what's still in the season.
 pub live colonies: List<ColonyId> = match @chosen {
@@ -33,7 +35,19 @@ pub live shown_day = if @colonies.is_empty() or not book.records.calendar.has(@d
   some(@day)
 }
 
+// What's in the field "Inspected on". It's kept as text, since a field that holds a Date doesn't
+// report one that's half typed, and a tick would then take the day that it had before.
+pub live inspection_date = @typed_date else "{time.Date.from_day_number(@last_recorded)}"
+pub live inspected_on = time.Date.parse(@inspection_date)?.day_number()
+
 pub fn set_day(picked: Day?) { @chosen_day = picked }
+
+pub fn set_inspection_date(typed: Str) { @typed_date = typed }
+
+pub fn forget_days() {
+  @chosen_day = none
+  @typed_date = none
+}
 
 pub fn clear() { @chosen = :nothing }
 

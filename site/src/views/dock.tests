@@ -95,6 +95,7 @@ test "a ticked hive is due again if infected comb goes into it the same day" {
   tab.click("104 is clean")
   drag(tab, "Merge", 100, 104, 50)
   expect listed(tab).last() == "104 P2 Got brood from 100, 21 Jan. Got all comb from 100, 20 Feb."
+  tab.type("Inspected on", "1970-02-21")
   tab.click("104 is clean")
   expect saved(tab).last() == entry(4, 51, :found_clean) and tab.is_checked("104 is clean")
 }
@@ -103,7 +104,9 @@ test "a hive that gets suspect frames on the season's last day stays due" {
   tab = open_outfit([link(:brood, 0, 4, 99), entry(0, 50, :foulbrood(none))])
   tab.click("104 is clean")
   expect not tab.is_checked("104 is clean") and tab.is_disabled("Undo")
-  expect tab.is_visible("Refused. This season ends before an inspection of 104 would count.")
+  expect tab.is_visible(
+    "Refused. This season ends before an inspection of 104 would count. That would be 11 Apr 1970."
+  )
 }
 
 test "a tick doesn't take a day that was clicked on and then let go" {
@@ -115,7 +118,7 @@ test "a tick doesn't take a day that was clicked on and then let go" {
   expect not tab.is_checked("104 is clean")
 }
 
-test "a tick has the day that's flagged on the calendar, or else that of the latest entry" {
+test "until its date is set, a tick has the day of the latest entry, whatever is selected" {
   set_time_limit(120s)
   tab = open_outfit([link(:brood, 0, 4, 20), entry(0, 50, :foulbrood(none)), entry(1, 60, :died)])
   click_lane(tab, 106, 95)
@@ -129,8 +132,7 @@ test "a tick has the day that's flagged on the calendar, or else that of the lat
   }
 
   tab.click("104 is clean")
-  is_flagged = tab.texts(css(".flag.selected")) == ["6 Apr"]
-  expect saved(tab).last() == entry(4, if is_flagged { 95 } else { 60 }, :found_clean)
+  expect saved(tab).last() == entry(4, 60, :found_clean)
 }
 
 test "a hive that was inspected twice is unticked by one click, which says what it deleted" {

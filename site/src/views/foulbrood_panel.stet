@@ -7,6 +7,7 @@ import ../rules/words
 import ../state/book
 import ../state/editing
 import ../state/seasons
+import ../state/selecting
 import ../state/tracing
 import ./marks { HiveChip, Marks, Swatch }
 
@@ -69,6 +70,14 @@ view InspectionList() {
       <Icon name={icons.download}/>
     </button>
   </header>
+  <label class="inspected-on">
+    "Inspected on"
+    <input
+      type="date"
+      value={selecting.inspection_date}
+      on.input={selecting.set_inspection_date(value)}
+    />
+  </label>
   <data_table.GroupedTable
     table={@table}
     label="Inspection list"
