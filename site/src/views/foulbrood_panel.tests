@@ -68,3 +68,31 @@ test "a folded yard keeps its part of the trace" {
   expect tab.count(css(".summary .glow")) == 2 and tab.count(css(".summary .mark")) == 1
   expect listed(tab) == before
 }
+
+test "comb from a possible source hasn't left in time" {
+  tab = open_outfit([
+    link(:brood, 1, 0, 10), link(:brood, 1, 2, 15), link(:brood, 0, 1, 30),
+    entry(0, 50, :foulbrood(none)),
+  ])
+  expect tab.texts(css(".by-yard .hive-chip")) == ["100", "101"]
+  expect tone_of(tab, "Brood from 101 into 102, 16 Jan") == "unlit"
+  expect tab.count(css(".cleared li")) == 0
+  pages.select(tab, 100)
+  tab.click(css(".history button", showing: "11 Jan"))
+  tab.click("Delete")
+  expect tone_of(tab, "Brood from 101 into 102, 16 Jan") == "cleared"
+  expect tab.texts(css(".cleared li")) == ["Brood from 101 into 102, 16 Jan 15 days before"]
+}
+
+test "switching a finding off doesn't clear the comb that it exposed" {
+  tab = open_outfit([
+    entry(1, 10, :foulbrood(none)), link(:split, 1, 8, 15), link(:brood, 0, 1, 30),
+    entry(0, 50, :foulbrood(none)),
+  ])
+  expect tone_of(tab, "108 split from 101, 16 Jan") == "exposed"
+  expect tab.texts(css(".by-yard .hive-chip")) == ["100", "101", "108"]
+  tab.click("Foulbrood in 101, 11 Jan")
+  expect tab.texts(css(".by-yard .hive-chip")) == ["100", "101"]
+  expect tone_of(tab, "108 split from 101, 16 Jan") == "unlit"
+  expect tab.count(css(".cleared li")) == 0
+}
