@@ -72,3 +72,11 @@ test "a hive is clean only if it was opened after all of its doubtful comb had c
     }
   }
 }
+
+test "comb isn't cleared if its hive ever holds a source's, even one that's merged away in turn" {
+  loan = link(:brood, 5, 7, 10)
+  entries = [entry(0, 50, :foulbrood(none)), link(:brood, 4, 0, 5), loan, link(:brood, 0, 5, 30)]
+  merges = [link(:merge, 4, 5, each(8, 60)), link(:merge, 5, 6, 70)][..each(0..=2)]
+  season = outfit(entries + merges)
+  expect outbreak(season, [found_in_0]).cleared(season).has(loan) == merges.is_empty()
+}

@@ -147,9 +147,29 @@ pub data Trace {
   counts_from: Map<ColonyId, Int> = Map(),  // Each listed hive's first day for an inspection.
 }
 
-// Plays the season forward and then backward for each of the marks that's foulbrood.
 pub fn foulbrood(entries: [Entry], marks: [Entry]) -> Trace {
-  comb = entries.filter(it => it.event is :link(:split | :merge | :brood, _))
+  var traced = play(entries, marks)
+  all_on = play(entries, entries)
+  sources = all_on.came_from.keys().map(giver)
+  holders = sources.flat_map(it => merges_from(entries, it) else []).map(merge => merge.colony)
+  traced.cleared = comb_in(entries).filter(it => {
+    traced.suspect_from.get(giver(it)) is some(day)
+      and it.day < day
+      and not traced.came_from.has(it)
+      and it.day < all_on.suspect_from[giver(it)]
+      and not (sources + holders).has(giver(it))
+  })
+
+  traced
+}
+
+fn comb_in(entries: [Entry]) -> List<Entry> {
+  entries.filter(it => it.event is :link(:split | :merge | :brood, _))
+}
+
+// Plays the season forward and then backward for each of the marks that's foulbrood.
+fn play(entries: [Entry], marks: [Entry]) -> Trace {
+  comb = comb_in(entries)
   var traced = Trace {}
   for mark in marks {
     :foulbrood(since) = mark.event else continue
@@ -159,12 +179,6 @@ pub fn foulbrood(entries: [Entry], marks: [Entry]) -> Trace {
     traced.play_forward(comb, mark, first)
     traced.play_backward(comb, mark, first)
   }
-
-  traced.cleared = comb.filter(it => {
-    traced.suspect_from.get(giver(it)) is some(day)
-      and it.day < day
-      and not traced.came_from.has(it)
-  })
 
   traced
 }

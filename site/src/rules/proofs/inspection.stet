@@ -189,6 +189,24 @@ pub proof fn cleared_comb_left_in_time(
   }
 }
 
+// Whichever findings are switched on, comb is never said to have left in time if one in the records
+// exposes it, or makes its hive a source or the holder of a source's comb.
+pub proof fn doubtful_comb_is_never_cleared(
+  traced: Outbreak,
+  season: Season,
+  finding: Finding,
+  left: Entry,
+) {
+  require are_recorded(season, [finding]) and traced.is_cleared(season, left)
+
+  claim not follow(season.records.entries, finding, :onward).has(left)
+  claim every gift in follow(season.records.entries, finding, :back) {
+    if gift.source() is some(source) {
+      left.source() != source and left.source() != holder(season.cards, source)
+    }
+  }
+}
+
 // A listed hive that was merged away needn't be opened, since the one that has its comb is listed.
 pub proof fn merged_comb_is_still_listed(
   traced: Outbreak,
