@@ -38,10 +38,6 @@ The first three can mislead him about a trace, so please settle them before a re
   new queen's, even one bought that day, so the old queen's bad temper isn't traced to her. She could
   be the old queen's, as a split's is. But then two hives could swap daughters in a day, and a link
   could only make a queen her own ancestor on a colony's first day.
-- **Should "Left in time" allow for other doubts?** Today it only means that comb left before its hive
-  became suspect in the traces that are switched on. So a split shows green even if its parent is a
-  possible source, or was already known to have foulbrood by a finding that's switched off. Such
-  comb could be left unlit.
 - **What should a drag between uneven pallets do?** Today four hives merged onto three make three
   merges, each shifted past the dead stand, and the fourth is left out with no warning. It could pair
   stand with stand, or be refused.
@@ -60,6 +56,10 @@ The first three can mislead him about a trace, so please settle them before a re
   is alive on its first day and its last.
 - **A source isn't taken to be infected.** It's listed for inspection, but what it gave to others is
   only traced once it's marked too. If it was merged away, the hive that has its comb is listed.
+- **"Left in time" means no need to look.** It's said of comb that left before its hive became suspect
+  in the traces that are switched on. It isn't said if any finding, on or off, makes that hive suspect
+  by that day, or makes it a possible source or the holder of a source's comb, whatever the dates. A
+  holder still counts once it's been merged away in turn. Such comb is unlit, and lists nobody.
 - **A queen isn't her hive.** A colony may later be given its old queen's granddaughter. So a circle
   can only be made by entries that all fall on one day, and that's what is refused. A supersedure on
   a colony's first day is one.
@@ -115,8 +115,9 @@ Proved of the outbreak that the page shows, in `comb`, `inspection`, `checklist`
 - Comb is a source just if it reached a marked colony between the day that it became suspect and the
   finding, or reached a source by the day that it gave its own comb away. Every link in either trace
   is joined to a marked colony by links in order of date.
-- Comb has "left in time" just if its hive became suspect, it left before every cause of that, and it
-  isn't a source. It's never exposed too.
+- Comb has "left in time" just if its hive became suspect, it left before every cause of that, it
+  isn't a source, and no finding in the records, on or off, exposes it or makes its hive a source or
+  one that a source's comb was merged into.
 - Those links are given their three colors, exposed before source, and no other link is given one.
 - A hive is listed just if it's marked, got exposed comb, is a source or holds a source's comb. It's
   listed once, with its own tag and yard, and the reasons behind it are just those of the traces.

@@ -19,6 +19,10 @@ pub fn Lighting.tone_of(self, colony: ColonyId) -> Tone {
   @lanes.get(colony)?.last()?.tone else :unlit
 }
 
+pub fn Lighting.links_in(self, tone: Tone) -> List<Entry> {
+  @links.keys().filter(link => @links[link] == tone)
+}
+
 pub fn Lighting.glows_in(self, book: Records, yard: YardId) -> List<Glow> {
   var glows = List<Glow>()
   for colony, lane in @lanes {

@@ -108,3 +108,32 @@ pub fn holder(cards: [Card], colony: ColonyId) -> ColonyId? {
 
   none
 }
+
+// Every colony that has had this one's comb: itself, and then each that it was merged into.
+pub fn holders(cards: [Card], colony: ColonyId) -> List<ColonyId> {
+  claim every other: ColonyId {
+    result.has(other)
+      == any merges in 0..cards.size { after_merges(cards, colony, merges) == other }
+  }
+
+  var found = List<ColonyId>(), at = colony
+  for merges in 0..cards.size {
+    invariant at == after_merges(cards, colony, merges)
+    invariant every other: ColonyId {
+      found.has(other) == any earlier in 0..merges { after_merges(cards, colony, earlier) == other }
+    }
+
+    found.push(at)
+    if cards[at].end() is some(end) and end.event != :died {
+      at = end.colony
+    } else {
+      prove every later in merges..cards.size { after_merges(cards, colony, later) == at } by {
+        stays_settled(cards, colony, merges, later)
+      }
+
+      break
+    }
+  }
+
+  found
+}

@@ -1,6 +1,6 @@
 // Turns the traces from some foulbrood findings into the colonies that have to be opened.
-import ./cards { Card, after_merges, heir_of, holder, starts }
-import ./comb { Finding, follow, moves_comb }
+import ./cards { Card, after_merges, heir_of, holder, holders, starts }
+import ./comb { Finding, finding_of, follow, moves_comb }
 import ./records { ColonyId, Day, Entry }
 import ./season { Season }
 
@@ -309,7 +309,8 @@ pub fn Visit.status(self, season: Season) -> Status {
   }
 }
 
-pub spec fn Outbreak.is_cleared(self, season: Season, left: Entry) -> Bool {
+// Whether these traces alone would clear the comb.
+spec fn Outbreak.is_early(self, season: Season, left: Entry) -> Bool {
   season.records.entries.has(left)
     and not @came_from.has(left)
     and left.event is :link(:split | :merge | :brood, from)
@@ -318,15 +319,92 @@ pub spec fn Outbreak.is_cleared(self, season: Season, left: Entry) -> Bool {
     and visit.is_suspect_by(season, Int.max_value())
 }
 
+// Whether the hive is the one that made the gift, or ever took in that one's comb.
+spec fn ever_holds(season: Season, hive: ColonyId, gift: Entry) -> Bool {
+  gift.source() is some(source)
+    and any merges in 0..season.cards.size { after_merges(season.cards, source, merges) == hive }
+}
+
+spec fn shares_comb(season: Season, gift: Entry, left: Entry) -> Bool {
+  left.source() is some(giver) and ever_holds(season, giver, gift)
+}
+
+spec fn casts_doubt(season: Season, finding: Finding, left: Entry) -> Bool {
+  follow(season.records.entries, finding, :onward).has(left)
+    or any gift in follow(season.records.entries, finding, :back) {
+      shares_comb(season, gift, left)
+    }
+}
+
+pub spec fn Outbreak.is_cleared(self, season: Season, left: Entry) -> Bool {
+  @is_cleared_despite(season, season.records.entries, left)
+}
+
+spec fn Outbreak.is_cleared_despite(self, season: Season, marks: [Entry], left: Entry) -> Bool {
+  @is_early(season, left)
+    and not (any gift in @came_from { shares_comb(season, gift, left) })
+    and every mark in marks {
+      if finding_of(mark) is some(finding) and not @follows(finding) {
+        not casts_doubt(season, finding, left)
+      }
+    }
+}
+
 // The comb that left a suspect colony too early to have been infected there.
 pub fn Outbreak.cleared(self, season: Season) -> List<Entry> {
   claim every left: Entry { result.has(left) == @is_cleared(season, left) }
 
-  season.records.entries.filter(entry => @clears(season, entry))
+  entries = season.records.entries
+  early = entries.filter(entry => @left_early(season, entry))
+  var links = without_sources(season, early, @came_from.keys())
+
+  // Switching a finding off doesn't make any comb safer.
+  for at, mark in entries {
+    invariant every left: Entry {
+      links.has(left) == @is_cleared_despite(season, entries[..at], left)
+    }
+
+    finding = finding_of(mark) else continue
+    if links.is_empty() or @follows(finding) { continue }
+    exposed = follow(entries, finding, :onward)
+    links = without_sources(season, links, follow(entries, finding, :back))
+    links.retain(left => not exposed.has(left))
+  }
+
+  links
 }
 
-fn Outbreak.clears(self, season: Season, entry: Entry) -> Bool {
-  claim if season.records.entries.has(entry) { result == @is_cleared(season, entry) }
+fn Outbreak.follows(self, finding: Finding) -> Bool {
+  @visits.get(finding.colony) is some(visit) and visit.reasons.has(:found(finding))
+}
+
+// Drops the links from hives that made one of these gifts, or took in the comb of one that did.
+fn without_sources(season: Season, links: [Entry], gifts: [Entry]) -> List<Entry> {
+  claim every left: Entry {
+    result.has(left)
+      == (links.has(left) and not any gift in gifts { shares_comb(season, gift, left) })
+  }
+
+  doubtful = holders_of_sources(season, gifts)
+  links.filter(left => not (left.source() is some(giver) and doubtful.has(giver)))
+}
+
+fn holders_of_sources(season: Season, gifts: [Entry]) -> Set<ColonyId> {
+  claim every hive: ColonyId {
+    result.has(hive) == any gift in gifts { ever_holds(season, hive, gift) }
+  }
+
+  Set.of(gifts.flat_map(gift => holders_of_source(season, gift)))
+}
+
+fn holders_of_source(season: Season, gift: Entry) -> List<ColonyId> {
+  claim every hive: ColonyId { result.has(hive) == ever_holds(season, hive, gift) }
+
+  holders(season.cards, gift.source() else return [])
+}
+
+fn Outbreak.left_early(self, season: Season, entry: Entry) -> Bool {
+  claim if season.records.entries.has(entry) { result == @is_early(season, entry) }
 
   visit = @visits.get(entry.source() else return false) else return false
   moves_comb(entry)

@@ -111,7 +111,7 @@ view Cell(stop: Stop, field: Str) {
 }
 
 view Cleared() {
-  live links = tracing.outbreak.cleared(book.current).sorted_by(link => link.day)
+  live links = tracing.lit.links_in(:cleared).sorted_by(link => link.day)
 
   if @links.is_empty() { return }
   <section class="cleared">

@@ -152,9 +152,9 @@ pub proof fn clean_means_seen_afterward(
   nobody_is_left_off(traced, season, findings)
 }
 
-// Comb is said to have left in time just if its colony became suspect, and it left before every
-// cause of that. Comb that may have brought the disease, or carried it on, never is.
-pub proof fn cleared_comb_left_in_time(
+// Comb left early just if its colony became suspect, and it left before every cause of that. Comb
+// that may have brought the disease, or carried it on, never did.
+pub proof fn early_comb_left_before_suspicion(
   traced: Outbreak,
   season: Season,
   findings: [Finding],
@@ -174,13 +174,13 @@ pub proof fn cleared_comb_left_in_time(
     if left.source() == arrived.colony { left.day < arrived.day }
   }
 
-  claim traced.is_cleared(season, left)
+  claim traced.is_early(season, left)
     == (is_comb
       and became_suspect
       and is_before_marks
       and is_before_frames
       and not traced.came_from.has(left))
-  claim if traced.is_cleared(season, left) { not traced.went_to.has(left) }
+  claim if traced.is_early(season, left) { not traced.went_to.has(left) }
 
   exposure_respects_dates(traced, season, findings, left)
   if left.source() is some(from) {
@@ -189,21 +189,65 @@ pub proof fn cleared_comb_left_in_time(
   }
 }
 
+// Comb is said to have left in time just if it left early, its hive never has a source's comb, and
+// no finding in the records casts doubt on it, whether that's switched on or off.
+pub proof fn cleared_comb_left_in_time(
+  traced: Outbreak,
+  season: Season,
+  findings: [Finding],
+  left: Entry,
+) {
+  require traced.is_traced_from(season, findings)
+
+  claim traced.is_cleared(season, left)
+    == (traced.is_early(season, left)
+      and not (any gift in traced.came_from { shares_comb(season, gift, left) })
+      and is_undoubted(season, left))
+  claim if traced.is_cleared(season, left) { not traced.went_to.has(left) }
+
+  prove if traced.is_early(season, left) { not traced.went_to.has(left) } by {
+    early_comb_left_before_suspicion(traced, season, findings, left)
+  }
+
+  prove every finding: Finding {
+    if traced.is_cleared(season, left) and traced.follows(finding) {
+      not casts_doubt(season, finding, left)
+    }
+  } by {
+    followed_finding_adds_no_doubt(traced, season, findings, finding, left)
+  }
+}
+
+spec fn is_undoubted(season: Season, left: Entry) -> Bool {
+  every mark in season.records.entries {
+    if finding_of(mark) is some(finding) { not casts_doubt(season, finding, left) }
+  }
+}
+
 // Whichever findings are switched on, comb is never said to have left in time if one in the records
 // exposes it, or makes its hive a source or the holder of a source's comb.
 pub proof fn doubtful_comb_is_never_cleared(
   traced: Outbreak,
   season: Season,
+  switched_on: [Finding],
   finding: Finding,
   left: Entry,
 ) {
+  require traced.is_traced_from(season, switched_on)
   require are_recorded(season, [finding]) and traced.is_cleared(season, left)
 
   claim not follow(season.records.entries, finding, :onward).has(left)
   claim every gift in follow(season.records.entries, finding, :back) {
     if gift.source() is some(source) {
-      left.source() != source and left.source() != holder(season.cards, source)
+      left.source() != source
+        and if holder(season.cards, source) returns heir { left.source() != heir }
     }
+  } by {
+    if gift.source() is some(source) { prove after_merges(season.cards, source, 0) == source }
+  }
+
+  prove not casts_doubt(season, finding, left) by {
+    cleared_comb_left_in_time(traced, season, switched_on, left)
   }
 }
 
@@ -271,6 +315,21 @@ spec fn are_recorded(season: Season, findings: [Finding]) -> Bool {
       event: :foulbrood(it.since),
     })
   }
+}
+
+proof fn followed_finding_adds_no_doubt(
+  traced: Outbreak,
+  season: Season,
+  findings: [Finding],
+  finding: Finding,
+  left: Entry,
+) {
+  require traced.is_traced_from(season, findings) and traced.follows(finding)
+  require not traced.went_to.has(left)
+  require not any gift in traced.came_from { shares_comb(season, gift, left) }
+  claim not casts_doubt(season, finding, left)
+
+  prove findings.has(finding)
 }
 
 proof fn suspicion_has_a_cause(
