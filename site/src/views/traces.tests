@@ -48,3 +48,24 @@ test "a colony's two ancestries are shown as they stood on the chosen day" {
   tab.press("enter")
   expect tab.texts(css(".lineage.tone-comb .hive-chip")) == ["101"]
 }
+
+test "a daughter who's taken on the day that her mother is replaced has her temper" {
+  tab = open_outfit([
+    entry(0, 20, :bad_temper), link(:daughter, 0, 1, 20), entry(0, 20, :bought_queen),
+    link(:daughter, 0, 2, 21),
+  ])
+  tab.click("Temper")
+  expect listed(tab)
+    == ["Home 2", "100 P1 Bad-tempered 1 Jan to 21 Jan", "101 P1 Daughter of 100 since 21 Jan"]
+}
+
+test "two established hives swap daughters in a day" {
+  tab = open_outfit([link(:daughter, 0, 1, 30)])
+  pages.drag(tab, "Daughter queen", 101, 100, 30)
+  tab.click("Ancestry")
+  for (hive, other) in [(100, 101), (101, 100)] {
+    select(tab, hive)
+    expect tab.texts(css(".lineage.tone-queen small"))
+      == ["Daughter of {other} into {hive}, 31 Jan", "{other} stocked, 1 Jan"]
+  }
+}
