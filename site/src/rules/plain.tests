@@ -50,8 +50,7 @@ pub fn mothers(entries: [Entry]) -> Map<Queen, Queen?> {
     for it in arrivals { heading[it.colony] = Queen { colony: it.colony, since: day } }
     for it in arrivals {
       known[Queen { colony: it.colony, since: day }] = match it.event {
-        :link(:daughter, from) => heading.get(from)
-        :link(:split, from) => that_morning.get(from) else heading.get(from)
+        :link(:daughter | :split, from) => that_morning.get(from) else heading.get(from)
         :superseded => that_morning.get(it.colony) else heading.get(it.colony)
         else => none
       }

@@ -7,6 +7,15 @@ pub proof fn mothers_are_as_recorded(season: Season, elder: Queen, queen: Queen)
   card_has_her_reign(season, elder, queen.since)
 }
 
+// A queen who came that day can't have laid yet, so she's only a mother if her colony had no other.
+pub proof fn no_newcomer_is_a_mother(season: Season, elder: Queen, queen: Queen, other: Queen) {
+  require mother(season.cards, queen) == elder
+  require is_queen(season.records.entries, other) and other.colony == elder.colony
+  claim if other.since < elder.since { elder.since < queen.since }
+
+  mothers_are_as_recorded(season, elder, queen)
+}
+
 // No line of daughters and mothers in the entries comes back to where it began.
 pub proof fn no_line_comes_round(season: Season, line: [Queen]) {
   require line.size > 1 and is_line(season.records.entries, line)
