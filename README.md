@@ -32,12 +32,6 @@ one, and `?` lists the shortcuts. A pallet or a yard can't be deleted, except by
 
 ## Questions for the owner
 
-The first three can mislead him about a trace, so please settle them before a release.
-
-- **Whose daughter is a queen who's taken on the day that her breeder is requeened?** Today she's the
-  new queen's, even one bought that day, so the old queen's bad temper isn't traced to her. She could
-  be the old queen's, as a split's is. But then two hives could swap daughters in a day, and a link
-  could only make a queen her own ancestor on a colony's first day.
 - **What should a drag between uneven pallets do?** Today four hives merged onto three make three
   merges, each shifted past the dead stand, and the fourth is left out with no warning. It could pair
   stand with stand, or be refused.
@@ -60,9 +54,12 @@ The first three can mislead him about a trace, so please settle them before a re
   in the traces that are switched on. It isn't said if any finding, on or off, makes that hive suspect
   by that day, or makes it a possible source or the holder of a source's comb, whatever the dates. A
   holder still counts once it's been merged away in turn. Such comb is unlit, and lists nobody.
-- **A queen isn't her hive.** A colony may later be given its old queen's granddaughter. So a circle
-  can only be made by entries that all fall on one day, and that's what is refused. A supersedure on
-  a colony's first day is one.
+- **A daughter belongs to the queen who was in the breeder's hive that morning,** as a split's does,
+  or on a colony's first day to its first queen. A hive's own daughter is recorded as *Superseded*,
+  and not by a link to itself.
+- **A queen isn't her hive.** A colony may later be given its old queen's granddaughter, and two
+  established hives may swap daughters in a day. So a circle can only be made on the first day of
+  each colony in it, and that's what is refused. A supersedure on a colony's first day is one.
 - **Queens stay put.** The half of a split that keeps the old queen keeps the hive's number. The
   other half raises her daughter, unless it's given a queen that day. A merge keeps the receiver's.
 - **A temper belongs to the queen who was there that morning,** even if she's replaced the same day.
@@ -135,7 +132,8 @@ Proved of the outbreak that the page shows, in `comb`, `inspection`, `checklist`
 Proved, in `queens` and `temper`:
 
 - A queen's mother is just the one that the entries give, by the rules above. A temper belongs to the
-  queen who was there that morning, or on a colony's first day to its first queen.
+  queen who was there that morning, or on a colony's first day to its first queen. A queen who
+  replaces another is nobody's mother that day.
 - A temper's family has just the marked queens and their mothers, sisters and descendants, each with
   her closest tie. That nobody is in it twice is only tested.
 
@@ -146,7 +144,7 @@ it returns. The rest is only tested.
 
 - **On drawn seasons,** against a slow model that calls none of the rules (`rules/plain.tests`): which
   changes and gestures are accepted, both traces, the inspection list's order, and the days for which
-  each lane is lit.
+  each lane is lit. Also that a season which an earlier build accepted still opens.
 - **Undo and Redo,** on the real page, through eight drawn runs of 30 steps with fixed seeds. They mix
   drags, refusals, deletions, new dates, pallets, ticks and switched-off marks. After each step, what's
   saved, the links' colors and the listed hives have to match the model. After Undo or Redo, the lists

@@ -39,7 +39,7 @@ test "a breeder keeps her place when her own pallet is requeened from her" {
   expect pairs(outfit(), :daughter, 1, :colony(3), true) == [(1, 0), (1, 2), (1, 3)]
 }
 
-expect pairs(outfit(), :daughter, 1, :colony(1), false) fails Refusal.own_ancestor
+expect pairs(outfit(), :daughter, 1, :colony(1), false) fails Refusal.requeens_itself(1)
 expect pairs(outfit(), :split, 8, :yard(0), true) fails Refusal.not_alive(8, 20, _)
 expect pairs(outfit(), :brood, 0, :yard(1), false) fails Refusal.needs_a_colony
 

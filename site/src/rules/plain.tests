@@ -37,8 +37,9 @@ fn gives_a_queen(entry: Entry) -> Bool {
   entry.event is :bought_queen | :superseded | :link(:daughter, _)
 }
 
-// Every queen and her mother, found by playing the season a day at a time.
-pub fn mothers(entries: [Entry]) -> Map<Queen, Queen?> {
+// Every queen and her mother, found by playing the season a day at a time. The first builds gave a
+// daughter to her breeder's queen of that evening.
+pub fn mothers(entries: [Entry], as_first_built: Bool = false) -> Map<Queen, Queen?> {
   var known = Map<Queen, Queen?>(), heading = Map<ColonyId, Queen>()
   for day in Set.of(entries.map(it => it.day)).keys().sorted() {
     today = entries.filter(it => it.day == day)
@@ -50,6 +51,7 @@ pub fn mothers(entries: [Entry]) -> Map<Queen, Queen?> {
     for it in arrivals { heading[it.colony] = Queen { colony: it.colony, since: day } }
     for it in arrivals {
       known[Queen { colony: it.colony, since: day }] = match it.event {
+        :link(:daughter, from) if as_first_built => heading.get(from)
         :link(:daughter | :split, from) => that_morning.get(from) else heading.get(from)
         :superseded => that_morning.get(it.colony) else heading.get(it.colony)
         else => none
@@ -114,8 +116,8 @@ pub fn end_of_reign(entries: [Entry], queen: Queen) -> Day? {
 }
 
 // Whether a season could have these entries, given that their days and hives are its own.
-pub fn keeps_the_rules(entries: [Entry]) -> Bool {
-  mother_of = mothers(entries)
+pub fn keeps_the_rules(entries: [Entry], as_first_built: Bool = false) -> Bool {
+  mother_of = mothers(entries, as_first_built)
   entries.all(it => is_sound(entries, it))
     and mother_of.all((queen, _) => not elders(mother_of, queen).has(queen))
 }

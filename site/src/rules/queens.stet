@@ -110,8 +110,7 @@ pub spec fn is_mother(entries: [Entry], elder: Queen, queen: Queen) -> Bool {
       and it.event is :bought_queen | :superseded | :link(:daughter, _)
   }
 
-  if is_grafted { return reigns(entries, elder, day) }
-  (is_successor or (is_split and not is_given)) and was_found(entries, elder, day)
+  (is_grafted or is_successor or (is_split and not is_given)) and was_found(entries, elder, day)
 }
 
 // This is none for a queen who came from outside the records.
@@ -123,8 +122,7 @@ pub fn mother(hive_cards: [Card], queen: Queen) -> Queen? {
 
   card = try hive_cards.get(queen.colony)
   match (try origin(card, queen)).event {
-    :link(:daughter, from) => queen_on(try hive_cards.get(from), queen.since)
-    :link(:split, from) => queen_found_on(try hive_cards.get(from), queen.since)
+    :link(:daughter | :split, from) => queen_found_on(try hive_cards.get(from), queen.since)
     :superseded => queen_found_on(card, queen.since)
     else => none
   }

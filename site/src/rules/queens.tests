@@ -1,5 +1,7 @@
+import json
 import random
 import ./drawn
+import ./files
 import ./helpers { entry, link, outfit }
 import ./plain
 import ./season { Refusal }
@@ -30,16 +32,16 @@ test "a split raises a daughter of the old queen, though its parent is requeened
 }
 
 test "a link that would make a queen her own ancestor is refused, and changes nothing" {
-  before = outfit([link(:daughter, 0, 1, 10), link(:daughter, 1, 2, 10)])
+  before = outfit([link(:daughter, 0, 1, 0), link(:daughter, 1, 2, 0)])
   var season = copy before
-  expect season.revise(added: [link(:daughter, each(0, 1, 2), 0, 10)]) fails Refusal.own_ancestor
+  expect season.revise(added: [link(:daughter, each(0, 1, 2), 0, 0)]) fails Refusal.own_ancestor
   expect season == before
 }
 
 test "moving a link's date can't close a circle either" {
   back = link(:daughter, 1, 0, 20)
-  var season = outfit([link(:daughter, 0, 1, 10), back])
-  expect season.revise([back], [Entry { ..back, day: 10 }]) fails Refusal.own_ancestor
+  var season = outfit([link(:daughter, 0, 1, 0), back])
+  expect season.revise([back], [Entry { ..back, day: 0 }]) fails Refusal.own_ancestor
 }
 
 test "a colony may be requeened later with its old queen's granddaughter" {
@@ -56,14 +58,15 @@ expect outfit([link(:daughter, 0, 1, 5), entry(1, 5, :bought_queen)]) fails Refu
 
 type Few = Int where 0 <= it <= 3
 
-// A mother is never younger than her daughter, so a circle has to be made within one day.
-test "a daughter is refused only for a circle, or as a colony's second that day" (
+// A mother is older than her daughter, except on her colony's first day, so a circle needs that
+// day.
+test "a daughter is refused only for a circle, her own hive, or as a colony's second that day" (
   drawn: List<(Few, Few, Few)>,
 ) {
   var season = outfit(), breeder_of = Map<(Int, Int), Int>()
   for (from, to, day) in drawn {
     var at: Int = from
-    while at != to { at = breeder_of.get((at, day)) else break }
+    while day == 0 and at != to { at = breeder_of.get((at, day)) else break }
     var is_accepted = true
     season.revise(added: [link(:daughter, from, to, day)]) catch _ { is_accepted = false }
     expect is_accepted == (at != to and not breeder_of.has((to, day)))
@@ -79,4 +82,14 @@ test "each queen's mother and line agree with playing the season through" (seed:
   for it, _ in model {
     expect (line_of(season.cards, it) else []) == [it] + plain.elders(model, it)
   }
+}
+
+test "every season that the first builds accepted still opens" (seed: u64) {
+  var dice = random.new(seed), book = outfit().records
+  for _ in 0..60 {
+    entries = book.entries + [Entry { ..drawn.any_entry(edit dice), day: dice.below(3) }]
+    if plain.keeps_the_rules(entries, as_first_built: true) { book.entries = entries }
+  }
+
+  expect files.read_records(json.encode(book)) == book
 }

@@ -12,6 +12,8 @@ pub fn explain(season: Season, refusal: Refusal) -> Text {
     :requeened_twice(colony, day) =>
       "{book.tag(colony)} already gets a new queen on {words.date(book, day)}."
     :links_to_itself(colony) => "{book.tag(colony)} can't give comb to itself."
+    :requeens_itself(colony) =>
+      "{book.tag(colony)} can't give a daughter to itself. Record that as Superseded."
     :starts_twice(colony) => "{book.tag(colony)} already has a colony this season."
     :ends_twice(colony) => "{book.tag(colony)} already ends: {last_entry(season, colony)}."
     :entered_twice(entry) => "That's already recorded: {words.dated_entry(book, entry)}."

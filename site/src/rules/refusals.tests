@@ -23,6 +23,11 @@ test "a supersedure before a colony began is refused for that, and not as a circ
   expect answer(entry(8, 9, :superseded)) == "108 wasn't alive on 10 Jan: it began on 11 Jan."
 }
 
+test "a daughter into her own hive is refused for that, since it's no circle" {
+  expect answer(link(:daughter, 3, 3, 9))
+    == "103 can't give a daughter to itself. Record that as Superseded."
+}
+
 fn answer_to_deleting(entries: [Entry], deleted: Entry) -> Text {
   var season = outfit(entries + [deleted])
   season.revise(removed: [deleted]) catch refusal { return explain(season, refusal) }

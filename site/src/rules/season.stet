@@ -15,6 +15,7 @@ pub type Refusal =
   | own_ancestor
   | requeened_twice(colony: ColonyId, day: Day)
   | links_to_itself(colony: ColonyId)
+  | requeens_itself(colony: ColonyId)
   | starts_twice(colony: ColonyId)
   | ends_twice(colony: ColonyId)
   | entered_twice(entry: Entry)
@@ -196,6 +197,7 @@ fn check_repeats(dealt: [Card], entry: Entry) {
 
   colony = entry.colony
   own = dealt[colony].entries
+  if entry.event == :link(:daughter, colony) { fail Refusal.requeens_itself(colony) }
   if entry.source() == colony or holder(dealt, colony) is none {
     fail Refusal.links_to_itself(colony)
   }

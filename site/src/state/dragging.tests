@@ -31,11 +31,11 @@ test "a drag says what it would do, and takes the day on which it's dropped" {
 }
 
 test "a refused link says why, and changes nothing" {
-  before = [entry(0, 10, :died), link(:daughter, 1, 2, 30)]
+  before = [entry(0, 10, :died), link(:daughter, 0, 1, 0)]
   tab = open_outfit(before)
   drag(tab, "Borrowed brood", 100, 104, 11)
   expect tab.is_visible("Refused. 100 wasn't alive on 12 Jan: it died out on 11 Jan.")
-  drag(tab, "Daughter queen", 102, 101, 30)
+  drag(tab, "Daughter queen", 101, 100, 0)
   expect tab.is_visible("Refused. That would make a queen her own ancestor.")
   expect saved(tab) == before and tab.is_disabled("Undo")
 }

@@ -274,8 +274,6 @@ proof fn mother_is_kept(season: Season, link: Entry, dealt: [Card], elder: Queen
     }
   }
 
-  prove reigns(dealt[elder.colony].entries, elder, queen.since)
-    == reigns(season.cards[elder.colony].entries, elder, queen.since)
   prove was_found(dealt[elder.colony].entries, elder, queen.since)
     == was_found(season.cards[elder.colony].entries, elder, queen.since)
   prove if is_queen(season.records.entries, queen) {
