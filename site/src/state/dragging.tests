@@ -50,6 +50,26 @@ test "a whole pallet is split by one drag, and comes back with one Undo" {
   expect saved(tab) == [entry(1, 5, :died)]
 }
 
+test "a drag between uneven pallets names the hive that's left out, on either side" {
+  tab = open_outfit([entry(5, 5, :died)])
+  tab.click("By the pallet")
+  tab.click("Merge")
+  lift(tab, 100, 104, 20)
+  merged = "100 merged into 104, 21 Jan, and 2 more. 103 is left out."
+  expect tab.texts(css(".drag-caption")) == [merged]
+  tab.pointer_up()
+  expect tab.is_visible(merged) and tab.count(css(".drag-caption")) == 0
+  expect saved(tab)[1..] == [link(:merge, 0, 4, 20), link(:merge, 1, 6, 20), link(:merge, 2, 7, 20)]
+  tab.click("Undo")
+  tab.click("Borrowed brood")
+  lift(tab, 104, 100, 20)
+  lent = "Brood from 104 into 100, 21 Jan, and 2 more. 103 is left out."
+  expect tab.texts(css(".drag-caption")) == [lent]
+  tab.pointer_up()
+  expect tab.is_visible(lent)
+  expect saved(tab)[1..] == [link(:brood, 4, 0, 20), link(:brood, 6, 1, 20), link(:brood, 7, 2, 20)]
+}
+
 test "Undo and Redo restore a link and its trace together" {
   tab = open_outfit([entry(0, 50, :foulbrood(none)), link(:split, 4, 8, 30)])
   before = listed(tab)

@@ -41,3 +41,17 @@ test "a date in the wrong year is refused as outside the season" {
   tab.type("On", "1969-02-10")
   expect tab.texts(css(".verdict")) == ["This season runs from 1 Jan 1970 to 10 Apr 1970."]
 }
+
+test "the form names the hives that uneven pallets leave out, before it's sent and after" {
+  tab = open_outfit([entry(5, 5, :died), entry(6, 5, :died)])
+  tab.click("Add a link")
+  tab.type("Kind", "Merge")
+  tab.type("From hive", "100")
+  tab.type("To hive", "104")
+  tab.type("On", "1970-01-21")
+  tab.click("Whole pallets")
+  said = "100 merged into 104, 21 Jan, and 1 more. 102 and 103 are left out."
+  expect tab.texts(css(".verdict")) == [said]
+  tab.click("Add link")
+  expect tab.is_visible(said) and tab.count(css(".verdict")) == 0
+}
