@@ -78,3 +78,36 @@ test "a gesture makes the links that it means, unless they'd break a rule" (seed
     }
   }
 }
+
+type Stands = Int where 1 <= it <= 8
+
+test "each living hive of two pallets is either linked or named as left out" (
+  home: Stands,
+  ridge: Stands,
+  seed: u64,
+) {
+  var dice = random.new(seed), season = outfit()
+  for (yard, stands) in [(0, home), (1, ridge)] {
+    var book = copy season.records
+    for hive in book.add_pallet(yard, stands) {
+      book.entries.push(entry(hive, if dice.below(8) == 0 { 3 } else { 0 }, :stocked))
+      if dice.below(8) == 0 { book.entries.push(entry(hive, 3, :died)) }
+    }
+
+    season = Season(book)
+  }
+
+  (kind, day) = (drawn.one_of(edit dice, LinkKind.all), drawn.day(edit dice))
+  gesture = Gesture { kind, from: 12, to: :colony(12 + home), day, by_pallet: dice.below(4) > 0 }
+  shown = preview(season, gesture)
+  is_paired = gesture.by_pallet and kind is :merge | :brood and not shown.is_refused()
+  missed = season.records.colony_ids()[12..].filter(hive => {
+    is_paired
+      and plain.is_alive(season.records.entries, hive, day)
+      and not shown.links.any(it => it.mentions(hive))
+  })
+
+  remark = shown.caption.cut_text(". ").1 else ""
+  named = remark.replace(",", "").words().list().filter_map(it => season.records.colony_tagged(it))
+  expect named == missed and remark.ends_with(" left out.") != missed.is_empty()
+}
