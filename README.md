@@ -23,8 +23,9 @@ Chromium.
   to tick off, print or download. *Temper* lists a marked queen's family. *Ancestry* shows both of a
   colony's lines. **Only traced** hides the rest.
 - **By the pallet,** a drag pairs the living hives of two pallets in order, or requeens a pallet from
-  one breeder. Click a pallet's name to mark or move all of it. A mark passes over hives that can't
-  have it, or already do.
+  one breeder. A merge or a loan of brood names each living hive on either pallet that it leaves out,
+  both before and after it's made. Click a pallet's name to mark or move all of it. A mark passes over
+  hives that can't have it, or already do.
 - **Search** for hives, pallets or yards, with commas between them. Click a yard's name to fold it.
 
 The season is saved in the browser. The **Season** menu downloads it, opens one or starts an empty
@@ -32,9 +33,6 @@ one, and `?` lists the shortcuts. A pallet or a yard can't be deleted, except by
 
 ## Questions for the owner
 
-- **What should a drag between uneven pallets do?** Today four hives merged onto three make three
-  merges, each shifted past the dead stand, and the fourth is left out with no warning. It could pair
-  stand with stand, or be refused.
 - **Should a season that's replaced be kept?** Today the dialog tells him to download it first, and
   Undo only brings it back until the page is closed or another tab saves. Nor does the page offer a
   way to get back a saved season that it couldn't read.
@@ -98,6 +96,8 @@ Proved, in `season` and `linking`:
 - From one living hive, on a day of the season, these are always made just as they're drawn: a split
   onto an empty stand, a new loan of brood to another living hive, and a merge into another. That
   covers a merge if the giver has no end or later entry, and the receiver isn't merged away itself.
+- The hives that a merge or a loan by the pallet is found to leave out are just those on the two
+  pallets that are alive that day and in none of its links. That the page names them is only tested.
 
 Only tested: that every other good change is accepted, that one leaves the names and places alone,
 which entry a refusal names, how pallets are paired, and which stand or new pallet is found for a

@@ -98,6 +98,36 @@ pub fn apply(take season: Season, gesture: Gesture) -> Linked {
   Linked { season, links }
 }
 
+// The living hives on either pallet that a merge or a loan of brood finds no partner for.
+pub fn left_out(season: Season, gesture: Gesture, links: [Entry]) -> List<ColonyId> {
+  claim every hive: ColonyId {
+    result.has(hive)
+      == (gesture.kind is :merge | :brood
+        and gesture.by_pallet
+        and gesture.to is :colony(other)
+        and (is_meant(season, hive, gesture.from, gesture.day, true)
+          or is_meant(season, hive, other, gesture.day, true))
+        and not any link in links { link.colony == hive or link.source() == hive })
+  }
+
+  if not gesture.by_pallet or gesture.kind is :split | :daughter { return [] }
+  :colony(to) = gesture.to else return []
+  living = living_mates(season, gesture.from, gesture.day) + living_mates(season, to, gesture.day)
+  living.filter(hive => not links.any(link => link.mentions(hive)))
+}
+
+fn living_mates(season: Season, colony: ColonyId, day: Day) -> List<ColonyId> {
+  claim every hive: ColonyId {
+    result.has(hive) == is_meant(season, hive, colony, day, true)
+  }
+
+  prove every hive in 0..season.cards.size {
+    season.cards[hive].is_alive(day) == was_alive(season.records.entries, hive, day)
+  }
+
+  season.records.pallet_mates(colony).filter(it => season.cards[it].is_alive(day))
+}
+
 // The links that a gesture would make, or else none and the reason.
 pub data Preview { links: List<Entry>, caption: Text }
 
@@ -110,7 +140,8 @@ pub fn preview(season: Season, gesture: Gesture) -> Preview {
 
   book = linked.season.records
   note = if book.pallets.size > season.records.pallets.size { ", on a new pallet" } else { "" }
-  Preview { caption: words.batch(book, linked.links) + note, links: linked.links }
+  remark = words.left_out(book, left_out(season, gesture, linked.links))
+  Preview { caption: words.batch(book, linked.links) + note + remark, links: linked.links }
 }
 
 // The colony, or those on its pallet that are alive that day. It's never empty.

@@ -79,6 +79,10 @@ pub fn Records.walking_order(self, colony: ColonyId) -> (YardId, PalletId, Colon
 pub fn Records.colony_ids(self) -> List<ColonyId> { List.filled_by(@colonies.size, id => id) }
 
 pub fn Records.stands_on(self, pallet: PalletId) -> List<ColonyId> {
+  claim every stand: ColonyId {
+    result.has(stand) == (@colonies.get(stand)?.pallet == pallet)
+  }
+
   @colony_ids().filter(colony => @colonies[colony].pallet == pallet)
 }
 

@@ -69,3 +69,14 @@ pub fn batch(book: Records, entries: [Entry]) -> Text {
   first = entries.first() else return "Nothing"
   dated_entry(book, first) + if entries.size > 1 { ", and {entries.size - 1} more" } else { "" }
 }
+
+// A sentence to follow a batch. It names every hive, however many there are.
+pub fn left_out(book: Records, colonies: [ColonyId]) -> Text {
+  var tags = colonies.map(colony => "{book.tag(colony)}")
+  last = tags.pop() else return ""
+  if tags.is_empty() {
+    ". {last} is left out."
+  } else {
+    ". {tags.join(", ")} and {last} are left out."
+  }
+}

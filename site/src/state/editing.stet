@@ -20,7 +20,13 @@ fn refuse(refusal: Refusal) { say_no(refusals.explain(book.current, refusal)) }
 
 pub fn link(gesture: Gesture) {
   linked = linking.apply(book.current, gesture) catch refusal { return refuse(refusal) }
-  book.commit(linked.season, words.batch(linked.season.records, linked.links))
+  description = words.batch(linked.season.records, linked.links)
+  remark = words.left_out(book.records, linking.left_out(book.current, gesture, linked.links))
+  book.commit(linked.season, description)
+  if not remark.is_empty() {
+    toasts.show(description + remark, kind: :warning, duration: 10s)
+  }
+
   selecting.pick_entries(linked.links)
   for made in linked.links { viewing.scroll_to(made.colony) }
 }
