@@ -84,6 +84,30 @@ test "a saved season that can't be read is reported" {
   expect tab.has_text(css(".alert"), "couldn't be read") and tab.count(css(".yard")) == 8
 }
 
+fn record_a_death(tab: BrowserTab, hive: Int) {
+  pages.select(tab, hive)
+  tab.click(css(".dock button", text: "Died out"))
+}
+
+test "a saved season that can't be read can be downloaded until it's discarded" {
+  set_time_limit(120s)
+  tab = open_tab("/")
+  tab.store(each(TabStorageArea.unsent, TabStorageArea.local), "season", "scribble")
+  tab.reload()
+  record_a_death(tab, 101)
+  edited = pages.stored(tab)
+  expect edited.entries.last() is some(death) and death.colony == 0 and death.event == :died
+  tab.reload()
+  expect tab.count(css(".alert")) == 1
+  tab.click("Download its text")
+  expect tab.downloads().map(it => it.text()) == ["scribble"]
+  tab.click("Discard it…")
+  tab.click("Discard")
+  tab.reload()
+  expect tab.count(css(".alert")) == 0 and pages.stored(tab) == edited
+  expect tab.count(css(".lane[data-hive='101'] .died")) == 1
+}
+
 test "the inspection list is downloaded and printed" {
   tab = open_outfit(outbreak)
   tab.click("Download the list")
