@@ -1,3 +1,4 @@
+import random
 import test_tabs { BrowserTab, TabStorageArea, css, open_blank_tab, open_tab }
 import ../pages { open_outfit, saved, tags }
 import ../rules/helpers { entry, link, outfit }
@@ -106,6 +107,55 @@ test "a saved season that can't be read can be downloaded until it's discarded" 
   tab.reload()
   expect tab.count(css(".alert")) == 0 and pages.stored(tab) == edited
   expect tab.count(css(".lane[data-hive='101'] .died")) == 1
+}
+
+// What each warning's download holds.
+fn rescued(tab: BrowserTab) -> List<List<u8>> {
+  List.filled_by(tab.count(css(".alert")), at => {
+    tab.click(in_warning(at, "Download its text"))
+    (tab.downloads().last() else panic("nothing was downloaded")).body
+  })
+}
+
+fn in_warning(at: Int, button: Str) -> Text {
+  css(":nth-child({at + 1} of .alert) button", text: button)
+}
+
+test "every unreadable text is offered exactly, in both tabs, until it alone is discarded" {
+  set_time_limit(5m)
+  var dice = random.new(each(1..=3)), kept = Set<List<u8>>()
+  tabs = [open_outfit(outbreak), open_tab("/")]
+  whole = json.encode(outfit().records)
+  damaged: List<Text> = [
+    "",
+    "\u{feff} bé\r\n\"🐝\"\t",
+    whole.first_bytes(200),
+    whole.replace("\"101\"", "\"100\""),
+  ]
+
+  for _ in 0..20 {
+    tab = tabs[dice.below(2)]
+    match dice.below(8) {
+      0..=1 => {
+        // Only the page's own writes are under test, so no text is put over one that's unread.
+        if damaged.has(tab.stored(:unsent, "season") else whole) { continue }
+        text = damaged[dice.below(damaged.size)]
+        tab.store(:unsent, "season", text)
+        kept.add(text.bytes)
+      }
+      2..=3 => record_a_death(tab, 101 + dice.below(7))
+      4 => if tab.is_enabled("Undo") { tab.click("Undo") }
+      5 => tab.reload()
+      else => if rescued(tab).first() is some(text) {
+        is_confirmed = dice.below(3) > 0
+        tab.click(in_warning(0, "Discard it…"))
+        tab.click(if is_confirmed { "Discard" } else { "Cancel" })
+        if is_confirmed { kept.swap_remove(text) }
+      }
+    }
+
+    for either in tabs { expect rescued(either).sorted() == kept.keys().sorted() }
+  }
 }
 
 test "the inspection list is downloaded and printed" {
