@@ -29,15 +29,12 @@ Chromium.
 - **Search** for hives, pallets or yards, with commas between them. Click a yard's name to fold it.
 
 The season is saved in the browser. The **Season** menu downloads it, opens one or starts an empty
-one, and `?` lists the shortcuts. A pallet or a yard can't be deleted, except by Undo.
+one, and `?` lists the shortcuts. A pallet or a yard can't be deleted, except by Undo. Undo also
+brings back a season that was replaced, but only until the page is closed or another tab saves.
 
-## Questions for the owner
-
-- **Should a season that's replaced be kept?** Today the dialog tells him to download it first, and
-  Undo only brings it back until the page is closed or another tab saves. Nor does the page offer a
-  way to get back a saved season that it couldn't read.
-- **Should a dead-out's stand be used again?** Today each stand has one colony in a season, so a split
-  that's dropped on a dead-out goes to another stand, and the dead-out's comb isn't traced into it.
+If a saved season can't be read, a warning offers to download its text exactly as it was saved. The
+warning lasts through edits and reloads, until the text is discarded and that's confirmed. Each such
+text has its own warning. If there's no room to keep one, the page says that it can't save changes.
 
 ## Where the brief was silent
 
@@ -46,6 +43,8 @@ one, and `?` lists the shortcuts. A pallet or a yard can't be deleted, except by
   what came or went before then is dropped.
 - **A day has no order.** Comb that left on the day that suspect frames arrived is followed. A colony
   is alive on its first day and its last.
+- **A stand has one colony in a season.** A split that's dropped on a dead-out goes to another stand,
+  and the dead-out's comb isn't traced into it.
 - **A source isn't taken to be infected.** It's listed for inspection, but what it gave to others is
   only traced once it's marked too. If it was merged away, the hive that has its comb is listed.
 - **"Left in time" means no need to look.** It's said of comb that left before its hive became suspect
@@ -136,6 +135,11 @@ Proved, in `queens` and `temper`:
   replaces another is nobody's mother that day.
 - A temper's family has just the marked queens and their mothers, sisters and descendants, each with
   her closest tie. That nobody is in it twice is only tested.
+
+### Unreadable saves
+
+It's proved, in `app`, that the page only calls its discard after a yes in a dialog. That nothing else
+loses the text, and that its download is exact, is only tested, on drawn runs in two tabs.
 
 ### Where the proofs stop
 

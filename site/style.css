@@ -44,6 +44,8 @@ h1 span { color: var(--comb); font-style: italic }
 
 .search { flex: 0 1 300px; min-width: 0 }
 
+.unreadable { display: flex; flex-wrap: wrap; align-items: center; gap: 4px 8px; margin: 0; padding: 6px 12px; border-radius: 0 }
+
 .desk { display: flex; flex-direction: column; height: 100% }
 
 .toolbar {

@@ -3,6 +3,7 @@ import widgets/dialog
 import widgets/toasts
 import widgets/tooltips
 import ./state/keys
+import ./state/rescuing
 import ./views/diagram { Diagram }
 import ./views/dock { Dock }
 import ./views/forms/forms { OpenForm }
@@ -10,6 +11,9 @@ import ./views/masthead { Masthead }
 import ./views/printout { Printout }
 import ./views/toolbar { Toolbar }
 import ./views/traces { Traces }
+
+// A saved season that can't be read is only discarded once that's been confirmed.
+claim before rescuing.discard(_) { dialog.confirm returned true }
 
 const side_by_side = [
   Pane { label: "Diagram", least: 400 },

@@ -35,9 +35,6 @@ tested claim @focus.muted.all(mark => @current.records.entries.has(mark))
 
 pub live records = @current.records
 
-pub live is_unreadable =
-  @saved.is_unreadable or (@saved.found is none and @saved_earlier.is_unreadable)
-
 pub live can_undo = @history.can_undo()
 pub live can_redo = @history.can_redo()
 
@@ -64,6 +61,10 @@ fn version() -> Version {
 fn restore(take version: Version) {
   @saved.set(version.season.records)
   (@current, @focus, @last_change) = (version.season, version.focus, version.last_change)
+}
+
+pub fn retry_save() {
+  if @saved.has_failed { @saved.set(@current.records) }
 }
 
 pub fn commit(take season: Season, description: Str) {

@@ -1,5 +1,5 @@
 import random
-import test_tabs { BrowserTab, TabStorageArea, css, open_blank_tab, open_tab }
+import test_tabs { BrowserTab, TabStorageArea, css, open_blank_tab, open_tab, wait }
 import ../pages { open_outfit, saved, tags }
 import ../rules/helpers { entry, link, outfit }
 
@@ -112,8 +112,11 @@ test "a saved season that can't be read can be downloaded until it's discarded" 
 // What each warning's download holds.
 fn rescued(tab: BrowserTab) -> List<List<u8>> {
   List.filled_by(tab.count(css(".alert")), at => {
+    earlier = tab.downloads().size
     tab.click(in_warning(at, "Download its text"))
-    (tab.downloads().last() else panic("nothing was downloaded")).body
+    wait(2s)  // After ten downloads in a row, the next has to wait its turn.
+    expect tab.downloads().size == earlier + 1
+    tab.downloads()[earlier].body
   })
 }
 
@@ -156,6 +159,20 @@ test "every unreadable text is offered exactly, in both tabs, until it alone is 
 
     for either in tabs { expect rescued(either).sorted() == kept.keys().sorted() }
   }
+}
+
+test "a discard leaves the latest edit and its Undo, even one that there was no room to save" {
+  tab = open_outfit(outbreak)
+  tab.store(:unsent, "season", "scribble")
+  tab.set_storage_full(each(false, true))
+  record_a_death(tab, 101)
+  expect rescued(tab) == ["scribble".bytes]
+  tab.set_storage_full(false)
+  tab.click("Discard it…")
+  tab.click("Discard")
+  expect tab.count(css(".lane .died")) == 1 and tab.is_enabled("Undo")
+  expect saved(tab) == outbreak[..] + [entry(1, 50, :died)]
+    and tab.stored_keys(:unsent) == ["season"]
 }
 
 test "the inspection list is downloaded and printed" {

@@ -4,6 +4,7 @@ import widgets/menus { Menu, MenuItem }
 import ../state/asking
 import ../state/book
 import ../state/editing
+import ../state/rescuing
 import ../state/seasons
 import ../state/viewing
 
@@ -38,11 +39,15 @@ pub view Masthead() {
       </button>
     </div>
   </header>
-  if book.is_unreadable {
-    <p class="alert warning">
-      "The season saved in this browser couldn't be read. A change will save this one in its place."
-    </p>
-  }
+  for text in rescuing.texts { <UnreadableSeason text={text}/> }
+}
+
+view UnreadableSeason(text: Str) {
+  <div class="alert warning unreadable">
+    <span>"A season saved in this browser couldn't be read. It's kept until you discard it."</span>
+    <button class="small" on.click={rescuing.download(text)}>"Download its text"</button>
+    <button class="small" on.click={rescuing.ask_to_discard(text)}>"Discard it…"</button>
+  </div>
 }
 
 view SeasonMenu() {
