@@ -127,9 +127,8 @@ pub fn holders(cards: [Card], colony: ColonyId) -> List<ColonyId> {
     if cards[at].end() is some(end) and end.event != :died {
       at = end.colony
     } else {
-      prove every later in merges..cards.size { after_merges(cards, colony, later) == at } by {
-        stays_settled(cards, colony, merges, later)
-      }
+      // The comb has settled, so there are no more.
+      prove every later in merges..cards.size { after_merges(cards, colony, later) == at }
 
       break
     }

@@ -215,6 +215,8 @@ fn check_repeats(dealt: [Card], entry: Entry) {
   // Each of those counts leaves room for only one such entry.
   proof only_one(dealt[ended].entries, other => ends(other, ended))
   proof only_one(own, other => starts(other, colony))
+
+  // For new queens, that's one in a day.
   proof only_one(own, other => other.day == entry.day and requeens(other, colony))
 }
 

@@ -51,10 +51,3 @@ proof fn goes_round(cards: [Card], colony: ColonyId, first: Int, again: Int, mer
     }
   }
 }
-
-proof fn stays_settled(cards: [Card], colony: ColonyId, merges: Int, later: Int) {
-  require 0 <= merges <= later and is_settled(cards, after_merges(cards, colony, merges))
-  claim after_merges(cards, colony, later) == after_merges(cards, colony, merges)
-
-  if later > merges { stays_settled(cards, colony, merges, later - 1) }
-}
