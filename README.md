@@ -50,7 +50,8 @@ text has its own warning. If there's no room to keep one, the page says that it 
 - **"Left in time" means no need to look.** It's said of comb that left before its hive became suspect
   in the traces that are switched on. It isn't said if any finding, on or off, makes that hive suspect
   by that day, or makes it a possible source or the holder of a source's comb, whatever the dates. A
-  holder still counts once it's been merged away in turn. Such comb is unlit, and lists nobody.
+  holder still counts once it's been merged away in turn. Comb that's only denied its green is unlit,
+  and puts nobody on the list.
 - **A daughter belongs to the queen who was in the breeder's hive that morning,** as a split's does,
   or on a colony's first day to its first queen. A hive's own daughter is recorded as *Superseded*,
   and not by a link to itself.
@@ -67,8 +68,8 @@ text has its own warning. If there's no room to keep one, the page says that it 
 - **A tick is dated** by "Inspected on", which stays in view above the list. That's the day of the
   season's latest entry until it's set. Then it stays until it's changed, the page is reloaded or the
   season is replaced in that tab. A tick is refused if the date is blank, outside the season or too
-  soon to count, and then the page names the first day that would. Taking a tick back deletes each of
-  that hive's inspections that count.
+  soon to count. If it's too soon, the page names the first day that would count. Taking a tick back
+  deletes each of that hive's inspections that count.
 - **A mark that's new or changed is switched on.** Switching one isn't a step of Undo, but Undo puts
   the switches back as they were before the change that it undoes.
 
@@ -131,8 +132,8 @@ Proved of the outbreak that the page shows, in `comb`, `inspection`, `checklist`
 Proved, in `queens` and `temper`:
 
 - A queen's mother is just the one that the entries give, by the rules above. A temper belongs to the
-  queen who was there that morning, or on a colony's first day to its first queen. A queen who
-  replaces another is nobody's mother that day.
+  queen who was there that morning, or on a colony's first day to its first queen. After that
+  day, a queen who replaces another is nobody's mother on the day that she comes.
 - A temper's family has just the marked queens and their mothers, sisters and descendants, each with
   her closest tie. That nobody is in it twice is only tested.
 
@@ -154,7 +155,7 @@ it returns. The rest is only tested.
   saved, the links' colors and the listed hives have to match the model. After Undo or Redo, the lists
   and the lighting have to be just as they were.
 - **By examples alone:** the Ancestry tab, all wording, search, folding, the forms, files, printing,
-  two tabs at once and the drawing's geometry.
+  two tabs' edits at once and the drawing's geometry.
 - **By hand alone:** that the latest entries outlast a killed browser.
 
 ## The code
