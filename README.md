@@ -17,8 +17,9 @@ Chromium.
   The link takes the day on which you drop it, so a drop on the names makes none. A split finds an
   empty stand in the yard where it lands, or gets a new pallet. With a keyboard or a finger, use
   **Add a link**.
-- **Mark.** Click a lane on a day, and record foulbrood, a bad temper, a new queen or a death. Click
-  a link or a mark to change its date or delete it.
+- **Mark.** Click a lane on a day, and record foulbrood, a bad temper, a new queen, a death or
+  destroyed comb. Click a link or a mark to change its date or delete it.
+- **Restock.** Drop a split on a stand whose colony has gone, or record it as *Stocked*.
 - **Trace.** *Disease* lights where the comb came from and went, and gives an inspection list by yard
   to tick off, print or download. *Temper* lists a marked queen's family. *Ancestry* shows both of a
   colony's lines. **Only traced** hides the rest.
@@ -36,6 +37,27 @@ If a saved season can't be read, a warning offers to download its text exactly a
 warning lasts through edits and reloads, until the text is discarded and that's confirmed. Each such
 text has its own warning. If there's no room to keep one, the page says that it can't save changes.
 
+## Restocking
+
+- **A stand takes a new colony** from the day after its last one died or was merged away, any number
+  of times, and keeps its number and lane. An entry belongs to the colony that's alive there that day,
+  or else to the last one before it.
+- **A split that's dropped on such a stand** goes there, or is refused. By the pallet, the stands that
+  can be restocked on the pallet that it's dropped on count as empty. Otherwise only stands that were
+  never used are found. Stocking a pallet restocks all that it can.
+- **The next colony takes over a dead-out's comb,** which is traced as a merge on its first day. The
+  page names each such dead-out, and says if foulbrood was found in it. A colony that was merged away
+  leaves no comb.
+- **"Comb destroyed"** leaves nothing to take over. Only a dead-out can have it, once, from the day it
+  died until the day before any restocking, and it can have no mark on a later day.
+- **Each traced colony has its own row.** Every list tells a stand's earlier colonies apart by the day
+  each ended. One whose comb was taken over or destroyed isn't due, and says so even if it had
+  foulbrood. A finding or a clean inspection is one colony's, and never excuses another.
+- **Sharing a stand makes no queens kin.** Ancestry shows the colony whose day was clicked, or the
+  latest if its number was. Its comb's line includes any that it took over.
+- **A change is refused** if it would put two colonies on a stand on one day, or pass some other entry
+  from one colony to another. No link can be dated in the gap between two.
+
 ## Where the brief was silent
 
 - **How long has a marked colony been infected?** Nobody knows, so at first all of its own comb is
@@ -43,8 +65,6 @@ text has its own warning. If there's no room to keep one, the page says that it 
   what came or went before then is dropped.
 - **A day has no order.** Comb that left on the day that suspect frames arrived is followed. A colony
   is alive on its first day and its last.
-- **A stand has one colony in a season.** A split that's dropped on a dead-out goes to another stand,
-  and the dead-out's comb isn't traced into it.
 - **A source isn't taken to be infected.** It's listed for inspection, but what it gave to others is
   only traced once it's marked too. If it was merged away, the hive that has its comb is listed.
 - **"Left in time" means no need to look.** It's said of comb that left before its hive became suspect
