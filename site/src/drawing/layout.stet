@@ -1,7 +1,7 @@
-// Where things are in the diagram, in pixels: days across, and yards, pallets and colonies down.
+// Where things are in the diagram, in pixels: days across, and yards, pallets and stands down.
 import time
 import ../rules/linking { Target }
-import ../rules/records { Calendar, ColonyId, Day, PalletId, Records, YardId }
+import ../rules/records { Calendar, ColonyId, Day, PalletId, Records, StandId, YardId }
 
 pub const row_height = 14
 pub const band_height = 24
@@ -37,7 +37,7 @@ fn Scale.days(self) -> List<Day> {
   List.filled_by(@calendar.day_count(), n => Day(@calendar.first + n))
 }
 
-pub data Row { key colony: ColonyId, middle: Int }
+pub data Row { key stand: StandId, middle: Int }
 pub data PalletRows { key pallet: PalletId, top: Int, rows: List<Row> }
 
 // A yard's heading, and the rows below it.
@@ -69,27 +69,27 @@ pub fn arrange(book: Records, folded: Set<YardId>, only: Set<ColonyId>?) -> Layo
   layout
 }
 
-fn Layout.add_band(edit self, yard: YardId, stands: [(PalletId, List<ColonyId>)], is_folded: Bool) {
+fn Layout.add_band(edit self, yard: YardId, shown: [(PalletId, List<StandId>)], is_folded: Bool) {
   top = @height
   @height += band_height
   var pallets = List<PalletRows>()
-  for (pallet, colonies) in stands {
+  for (pallet, stands) in shown {
     if is_folded {
-      for colony in colonies { @anchors[colony] = top + band_height / 2 }
+      for stand in stands { @anchors[stand] = top + band_height / 2 }
     } else {
-      pallets.push(@add_pallet(pallet, colonies))
+      pallets.push(@add_pallet(pallet, stands))
     }
   }
 
   @bands.push(Band { yard, top, bottom: @height, is_folded, pallets })
 }
 
-fn Layout.add_pallet(edit self, pallet: PalletId, colonies: [ColonyId]) -> PalletRows {
+fn Layout.add_pallet(edit self, pallet: PalletId, stands: [StandId]) -> PalletRows {
   var block = PalletRows { pallet, top: @height, rows: [] }
-  for place, colony in colonies {
+  for place, stand in stands {
     middle = block.top + (pallet_gap + row_height) / 2 + place * row_height
-    block.rows.push(Row { colony, middle })
-    @anchors[colony] = middle
+    block.rows.push(Row { stand, middle })
+    @anchors[stand] = middle
   }
 
   @height += block.height()
@@ -98,10 +98,10 @@ fn Layout.add_pallet(edit self, pallet: PalletId, colonies: [ColonyId]) -> Palle
 
 pub fn PalletRows.height(self) -> Int { @rows.size * row_height + pallet_gap }
 
-// The colony or the yard's heading that's this far down. A gap belongs to the nearest row.
+// The stand or the yard's heading that's this far down. A gap belongs to the nearest row.
 pub fn Layout.spot_at(self, y: F64) -> Target? {
   band = try @bands.first_where(it => F64(it.top) <= y < F64(it.bottom))
   block = band.pallets.last_where(it => F64(it.top) <= y) else return :yard(band.yard)
   down = y.to_int_clamped(0, @height)
-  :colony((try block.rows.min_by(row => (row.middle - down).abs())).colony)
+  :stand((try block.rows.min_by(row => (row.middle - down).abs())).stand)
 }

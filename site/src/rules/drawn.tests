@@ -51,7 +51,7 @@ pub fn any_gesture(edit dice: Rng, book: Records) -> Gesture {
   Gesture {
     kind: one_of(edit dice, LinkKind.all),
     from: dice.below(count),
-    to: if dice.below(8) == 0 { :yard(dice.below(2)) } else { :colony(dice.below(count)) },
+    to: if dice.below(8) == 0 { :yard(dice.below(2)) } else { :stand(dice.below(count)) },
     day: day(edit dice),
     by_pallet: dice.below(3) == 0,
   }

@@ -1,13 +1,13 @@
 // Turns one gesture, from a hive or a whole pallet, into the links that it means.
 import ./cards { starts }
-import ./records { ColonyId, Day, Entry, LinkKind, YardId }
+import ./records { ColonyId, Day, Entry, LinkKind, StandId, YardId }
 import ./refusals
 import ./season { Refusal, Season, is_good_link, was_alive }
 import ./words
 
-pub type Target = colony(ColonyId) | yard(YardId)
+pub type Target = stand(StandId) | yard(YardId)
 
-pub data Gesture { kind: LinkKind, from: ColonyId, to: Target, day: Day, by_pallet: Bool = false }
+pub data Gesture { kind: LinkKind, from: StandId, to: Target, day: Day, by_pallet: Bool = false }
 
 pub data Linked { season: Season, links: List<Entry> }
 
@@ -34,7 +34,7 @@ spec fn Gesture.asks_for(self, season: Season, link: Entry) -> Bool {
   is_taker = if kind == :split {
     is_empty_stand(season, link.colony)
   } else {
-    @to is :colony(to) and is_meant(season, link.colony, to, @day, @by_pallet)
+    @to is :stand(to) and is_meant(season, link.colony, to, @day, @by_pallet)
   }
 
   kind == @kind
@@ -45,7 +45,7 @@ spec fn Gesture.asks_for(self, season: Season, link: Entry) -> Bool {
 
 spec fn Gesture.draws(self, link: Entry) -> Bool {
   not @by_pallet
-    and @to == :colony(link.colony)
+    and @to == :stand(link.colony)
     and link.day == @day
     and link.event == :link(@kind, @from)
 }
@@ -80,7 +80,7 @@ pub fn apply(take season: Season, gesture: Gesture) -> Linked {
     taking_part(season, gesture.from, gesture.day, gesture.by_pallet and gesture.kind != :daughter)
   var takers = match (gesture.kind, gesture.to) {
     (:split, _) => make_room(edit season, gesture, givers.size)
-    (_, :colony(to)) => taking_part(season, to, gesture.day, gesture.by_pallet)
+    (_, :stand(to)) => taking_part(season, to, gesture.day, gesture.by_pallet)
     (_, :yard(_)) => fail Refusal.needs_a_colony
   }
 
@@ -104,14 +104,14 @@ pub fn left_out(season: Season, gesture: Gesture, links: [Entry]) -> List<Colony
     result.has(hive)
       == (gesture.kind is :merge | :brood
         and gesture.by_pallet
-        and gesture.to is :colony(other)
+        and gesture.to is :stand(other)
         and (is_meant(season, hive, gesture.from, gesture.day, true)
           or is_meant(season, hive, other, gesture.day, true))
         and not any link in links { link.colony == hive or link.source() == hive })
   }
 
   if not gesture.by_pallet or gesture.kind is :split | :daughter { return [] }
-  :colony(to) = gesture.to else return []
+  :stand(to) = gesture.to else return []
   living = living_mates(season, gesture.from, gesture.day) + living_mates(season, to, gesture.day)
   living.filter(hive => not links.any(link => link.mentions(hive)))
 }
@@ -174,12 +174,12 @@ fn make_room(edit season: Season, gesture: Gesture, count: Size) -> List<ColonyI
     every stand in result { is_empty_stand(season, stand) }
   }
 
-  claim if count == 1 and gesture.to is :colony(to) and is_empty_stand(old season, to) {
+  claim if count == 1 and gesture.to is :stand(to) and is_empty_stand(old season, to) {
     succeeds and result == [to] and identical(season, old season)
   }
 
   (yard, nearest) = match gesture.to {
-    :colony(to) =>
+    :stand(to) =>
       (season.records.yard_of(to), [to] + season.records.pallet_mates(to).filter(it => it != to))
     :yard(to) => (to, List<ColonyId>())
   }

@@ -15,8 +15,8 @@ fn pairs(
 }
 
 test "a split goes to the stand that it's dropped on, or else to an empty one in that yard" {
-  expect pairs(outfit(), :split, 0, :colony(10), false) == [(0, 10)]
-  expect pairs(outfit(), :split, 0, each(Target.colony(5), Target.yard(1)), false) == [(0, 8)]
+  expect pairs(outfit(), :split, 0, :stand(10), false) == [(0, 10)]
+  expect pairs(outfit(), :split, 0, each(Target.stand(5), Target.yard(1)), false) == [(0, 8)]
 }
 
 test "a yard with no room gets a new pallet, with tags that aren't in use" {
@@ -29,17 +29,17 @@ test "a yard with no room gets a new pallet, with tags that aren't in use" {
 
 test "by the pallet, the living colonies are paired in order" {
   season = outfit([entry(1, 5, :died)])
-  expect pairs(season, :split, 1, :colony(8), true) == [(0, 8), (2, 9), (3, 10)]
-  expect pairs(season, each(LinkKind.brood, LinkKind.merge), 6, :colony(3), true)
+  expect pairs(season, :split, 1, :stand(8), true) == [(0, 8), (2, 9), (3, 10)]
+  expect pairs(season, each(LinkKind.brood, LinkKind.merge), 6, :stand(3), true)
     == [(4, 0), (5, 2), (6, 3)]
-  expect pairs(season, :daughter, 6, :colony(3), true) == [(6, 0), (6, 2), (6, 3)]
+  expect pairs(season, :daughter, 6, :stand(3), true) == [(6, 0), (6, 2), (6, 3)]
 }
 
 test "a breeder keeps her place when her own pallet is requeened from her" {
-  expect pairs(outfit(), :daughter, 1, :colony(3), true) == [(1, 0), (1, 2), (1, 3)]
+  expect pairs(outfit(), :daughter, 1, :stand(3), true) == [(1, 0), (1, 2), (1, 3)]
 }
 
-expect pairs(outfit(), :daughter, 1, :colony(1), false) fails Refusal.requeens_itself(1)
+expect pairs(outfit(), :daughter, 1, :stand(1), false) fails Refusal.requeens_itself(1)
 expect pairs(outfit(), :split, 8, :yard(0), true) fails Refusal.not_alive(8, 20, _)
 expect pairs(outfit(), :brood, 0, :yard(1), false) fails Refusal.needs_a_colony
 
@@ -98,7 +98,7 @@ test "each living hive of two pallets is either linked or named as left out" (
   }
 
   (kind, day) = (drawn.one_of(edit dice, LinkKind.all), drawn.day(edit dice))
-  gesture = Gesture { kind, from: 12, to: :colony(12 + home), day, by_pallet: dice.below(4) > 0 }
+  gesture = Gesture { kind, from: 12, to: :stand(12 + home), day, by_pallet: dice.below(4) > 0 }
   shown = preview(season, gesture)
   is_paired = gesture.by_pallet and kind is :merge | :brood and not shown.is_refused()
   missed = season.records.colony_ids()[12..].filter(hive => {

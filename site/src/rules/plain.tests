@@ -243,7 +243,7 @@ pub fn links_meant(book: Records, gesture: Gesture) -> List<Entry> {
   givers = living_with(book, from, gesture)
   takers = match gesture.to {
     _ if kind == :split => stands_for(book, gesture, givers.size)
-    :colony(to) => living_with(book, to, gesture)
+    :stand(to) => living_with(book, to, gesture)
     :yard(_) => []
   }
 
@@ -273,7 +273,7 @@ fn living_with(book: Records, colony: ColonyId, gesture: Gesture) -> List<Colony
 
 pub fn yard_meant(book: Records, gesture: Gesture) -> YardId {
   match gesture.to {
-    :colony(to) => book.pallets[book.colonies[to].pallet].yard
+    :stand(to) => book.pallets[book.colonies[to].pallet].yard
     :yard(to) => to
   }
 }
@@ -283,10 +283,10 @@ fn stands_for(book: Records, gesture: Gesture, count: Size) -> List<ColonyId> {
   var pallets = List<List<ColonyId>>()
   for id, pallet in book.pallets {
     if pallet.yard != yard_meant(book, gesture) { continue }
-    pallets.push(stands(book, id).sorted_by(it => gesture.to != :colony(it)))
+    pallets.push(stands(book, id).sorted_by(it => gesture.to != :stand(it)))
   }
 
-  for pallet in pallets.sorted_by(it => gesture.to != :colony(it[0])) {
+  for pallet in pallets.sorted_by(it => gesture.to != :stand(it[0])) {
     empty = pallet.filter(it => first_days(book.entries, it).is_empty())
     if empty.size >= count { return empty[..count].sorted() }
   }

@@ -9,6 +9,9 @@ pub type YardId = Size
 pub type PalletId = Size
 pub type ColonyId = Size
 
+// A stand has the id of its first colony.
+pub type StandId = Size
+
 // A day, counted from January 1, 1970.
 pub type Day = time.DayNumber
 
@@ -78,8 +81,8 @@ pub fn Records.walking_order(self, colony: ColonyId) -> (YardId, PalletId, Colon
 
 pub fn Records.colony_ids(self) -> List<ColonyId> { List.filled_by(@colonies.size, id => id) }
 
-pub fn Records.stands_on(self, pallet: PalletId) -> List<ColonyId> {
-  claim every stand: ColonyId {
+pub fn Records.stands_on(self, pallet: PalletId) -> List<StandId> {
+  claim every stand: StandId {
     result.has(stand) == (@colonies.get(stand)?.pallet == pallet)
   }
 
@@ -91,12 +94,12 @@ pub fn Records.pallets_in(self, yard: YardId) -> List<PalletId> {
 }
 
 // All the stands on this one's pallet, including itself.
-pub fn Records.pallet_mates(self, colony: ColonyId) -> List<ColonyId> {
+pub fn Records.pallet_mates(self, colony: ColonyId) -> List<StandId> {
   @stands_on(@colonies[colony].pallet)
 }
 
 // Adds a pallet of empty stands, and returns those.
-pub fn Records.add_pallet(edit self, yard: YardId, stand_count: Size) -> List<ColonyId> {
+pub fn Records.add_pallet(edit self, yard: YardId, stand_count: Size) -> List<StandId> {
   claim if every colony in old @colonies { colony.pallet < old @pallets.size } {
     every stand in result { stand >= old @colonies.size }
   }

@@ -93,7 +93,7 @@ fn Run.redo(edit self) {
 
 fn Run.drag(edit self) {
   gesture = drawn.any_gesture(edit @dice, @now.book)
-  :colony(to) = gesture.to else return
+  :stand(to) = gesture.to else return
   if to == gesture.from { return }
   if @tab.is_checked("By the pallet") != gesture.by_pallet { @tab.click("By the pallet") }
   pages.drag(@tab, gesture.kind.label, @number(gesture.from), @number(to), gesture.day)

@@ -44,7 +44,7 @@ pub live preview = @gesture.map(it => linking.preview(book.current, it))
 
 fn gesture_now() -> Gesture? {
   held = try @press
-  some(:colony(from)) = held.spot else return none
+  some(:stand(from)) = held.spot else return none
 
   // Undo or another tab may have taken the colony away since it was pressed.
   if not held.is_drag or from >= book.records.colonies.size { return none }
@@ -103,8 +103,8 @@ pub fn finish(event: PointerEvent) {
 fn click(held: Press, adds: Bool) {
   if held.entry is some(entry) { return selecting.pick_entries([entry]) }
   match held.spot {
-    some(:colony(colony)) => {
-      viewing.go_to(if @by_pallet { book.records.pallet_mates(colony) } else { [colony] }, adds)
+    some(:stand(stand)) => {
+      viewing.go_to(if @by_pallet { book.records.pallet_mates(stand) } else { [stand] }, adds)
       selecting.set_day(@day)
     }
     some(:yard(yard)) => viewing.toggle_fold(yard)

@@ -1,17 +1,17 @@
 // What's selected, and the days on which new entries and ticks are recorded.
 import time
-import ../rules/records { ColonyId, Day, Entry }
+import ../rules/records { Day, Entry, StandId }
 import ./book
 
-type Selection = nothing | colonies(List<ColonyId>) | entries(List<Entry>)
+type Selection = nothing | stands(List<StandId>) | entries(List<Entry>)
 
 var chosen = Selection.nothing
 var chosen_day: Day? = none
 var typed_date: Text? = none
 
 // Undo can take away what was chosen, so these two have only what's still in the season.
-pub live colonies: List<ColonyId> = match @chosen {
-  :colonies(ids) => ids.filter(id => id < book.records.colonies.size)
+pub live stands: List<StandId> = match @chosen {
+  :stands(ids) => ids.filter(id => id < book.records.colonies.size)
   else => []
 }
 
@@ -20,16 +20,16 @@ pub live entries: List<Entry> = match @chosen {
   else => []
 }
 
-// The selected colonies, or those that the selected entries are about.
+// The selected stands, or the colonies that the selected entries are about.
 pub live involved =
-  @colonies + @entries.map(it => it.colony) + @entries.filter_map(it => it.source())
+  @stands + @entries.map(it => it.colony) + @entries.filter_map(it => it.source())
 
 pub live last_recorded: Day =
   book.records.entries.map(entry => entry.day).max() else book.records.calendar.first
 
 pub live day = @chosen_day else @last_recorded
 
-pub live shown_day = if @colonies.is_empty() or not book.records.calendar.has(@day) {
+pub live shown_day = if @stands.is_empty() or not book.records.calendar.has(@day) {
   none
 } else {
   some(@day)
@@ -53,9 +53,9 @@ pub fn clear() { @chosen = :nothing }
 
 pub fn pick_entries(picked: [Entry]) { @chosen = :entries(picked) }
 
-// With `adds`, the colonies join the selection, or leave it if they're all in it already.
-pub fn pick_colonies(picked: [ColonyId], adds: Bool = false) {
-  kept = @colonies.filter(id => adds and not picked.has(id))
-  is_leaving = adds and picked.all(id => @colonies.has(id))
-  @chosen = :colonies(if is_leaving { kept } else { kept + picked })
+// With `adds`, the stands join the selection, or leave it if they're all in it already.
+pub fn pick_stands(picked: [StandId], adds: Bool = false) {
+  kept = @stands.filter(id => adds and not picked.has(id))
+  is_leaving = adds and picked.all(id => @stands.has(id))
+  @chosen = :stands(if is_leaving { kept } else { kept + picked })
 }

@@ -1,6 +1,6 @@
 // What part of the season is on show. None of this is saved or undone.
 import ../drawing/layout { Scale }
-import ../rules/records { ColonyId, YardId }
+import ../rules/records { ColonyId, StandId, YardId }
 import ../rules/search
 import ./book
 import ./selecting
@@ -58,11 +58,11 @@ pub fn fold_all() {
 
 pub fn scroll_to(colony: ColonyId) { Window.scroll_into_view("hive-{colony}") }
 
-// Selects the colonies and brings them into view, even from under the editor that this opens.
-pub fn go_to(colonies: [ColonyId], adds: Bool = false) {
-  last = colonies.last() else return
+// Selects the stands and brings them into view, even from under the editor that this opens.
+pub fn go_to(stands: [StandId], adds: Bool = false) {
+  last = stands.last() else return
   @folded.swap_remove(book.records.yard_of(last))
-  selecting.pick_colonies(colonies, adds)
+  selecting.pick_stands(stands, adds)
   scroll_to(last)
 }
 

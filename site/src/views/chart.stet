@@ -1,4 +1,4 @@
-// The chart: a lane for each colony, and an arc for each link.
+// The chart: a lane for each stand, and an arc for each link.
 import ../drawing/layout { Band, Row, band_height, row_height }
 import ../drawing/lighting { Glow, Tone }
 import ../drawing/shapes { Arc }
@@ -57,8 +57,8 @@ view Backdrop(band: Band) {
 }
 
 view Selected() {
-  for colony in selecting.colonies {
-    middle = viewing.placed.anchors.get(colony) else continue
+  for stand in selecting.stands {
+    middle = viewing.placed.anchors.get(stand) else continue
     <rect class="selected-row" y={middle - row_height / 2} width="100%" height={row_height}/>
   }
   if selecting.shown_day is some(day) {
@@ -67,7 +67,7 @@ view Selected() {
 }
 
 view Crosshair() {
-  if dragging.spot is some(:colony(colony)) and viewing.placed.anchors.get(colony) is some(middle) {
+  if dragging.spot is some(:stand(stand)) and viewing.placed.anchors.get(stand) is some(middle) {
     <rect class="hovered" y={middle - row_height / 2} width="100%" height={row_height}/>
   }
   if dragging.day is some(day) {
@@ -76,13 +76,13 @@ view Crosshair() {
 }
 
 view Lane(row: Row) {
-  card = book.current.cards.get(row.colony) else return
+  card = book.current.cards.get(row.stand) else return
 
-  <g class="lane" data-hive={book.records.tag(row.colony)} transform="translate(0 {row.middle})">
+  <g class="lane" data-hive={book.records.tag(row.stand)} transform="translate(0 {row.middle})">
     if shapes.life(card, viewing.scale) is some(life) {
       <path class="comb" d="M{life.left} 0H{life.right}"/>
       <path class="queen" d="M{life.left} 0H{life.right}"/>
-      for at, glow in tracing.lit.lanes.get(row.colony) else [] key at { <Light glow={glow}/> }
+      for at, glow in tracing.lit.lanes.get(row.stand) else [] key at { <Light glow={glow}/> }
     } else {
       <text class="vacant" x="12" y="3">"empty stand"</text>
     }

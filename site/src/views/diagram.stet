@@ -96,13 +96,13 @@ view PalletNames(block: PalletRows) {
     <div class="tags">
       for row in block.rows {
         <button
-          id="hive-{row.colony}"
-          class="plain tag tone-{tracing.lit.tone_of(row.colony).name}"
+          id="hive-{row.stand}"
+          class="plain tag tone-{tracing.lit.tone_of(row.stand).name}"
           style.height="{row_height}px"
-          aria-pressed={selecting.colonies.has(row.colony)}
-          on.click={viewing.go_to([row.colony], event.shift)}
+          aria-pressed={selecting.stands.has(row.stand)}
+          on.click={viewing.go_to([row.stand], event.shift)}
         >
-          {book.records.tag(row.colony)}
+          {book.records.tag(row.stand)}
         </button>
       }
     </div>

@@ -11,10 +11,10 @@ pub view Dock() {
     if selecting.involved.is_empty() {
       <Key/>
     } else {
-      if selecting.colonies.is_empty() {
+      if selecting.stands.is_empty() {
         <EntryEditor key={selecting.entries} entries={selecting.entries}/>
       } else {
-        <HiveEditor colonies={selecting.colonies}/>
+        <HiveEditor stands={selecting.stands}/>
       }
       <button class="ghost icon close" aria-label="Deselect" on.click={selecting.clear()}>
         <Icon name={icons.x}/>

@@ -1,7 +1,7 @@
 // Records what happened to the selected hives, and shows one hive's card.
 import time
 import widgets/menus
-import ../rules/records { ColonyId, Event, PalletId }
+import ../rules/records { ColonyId, Event, PalletId, StandId }
 import ../rules/words
 import ../state/asking
 import ../state/book
@@ -13,15 +13,15 @@ pub const happenings: List<Event> = [
   :foulbrood(none), :bad_temper, :found_clean, :bought_queen, :superseded, :died,
 ]
 
-pub view HiveEditor(colonies: [ColonyId]) {
-  first = colonies.first() else return
+pub view HiveEditor(stands: [StandId]) {
+  first = stands.first() else return
   pallet = book.records.colonies[first].pallet
-  is_one_pallet = colonies.all(it => book.records.colonies[it].pallet == pallet)
+  is_one_pallet = stands.all(it => book.records.colonies[it].pallet == pallet)
 
   <header>
-    <h2>{words.hives(book.records, colonies)}</h2>
+    <h2>{words.hives(book.records, stands)}</h2>
     if is_one_pallet { <MoveMenu pallet={pallet}/> }
-    if colonies.size == 1 {
+    if stands.size == 1 {
       <button class="small ghost" on.click={asking.open(:rename(first))}>"Rename"</button>
     }
   </header>
@@ -32,12 +32,12 @@ pub view HiveEditor(colonies: [ColonyId]) {
       value={time.Date.from_day_number(selecting.day)}
       on.change={selecting.set_day(value.day_number())}
     />
-    if colonies.any(it => book.current.cards[it].start() is none) { <Record happening={:stocked}/> }
-    if colonies.any(it => book.current.cards[it].start() is not none) {
+    if stands.any(it => book.current.cards[it].start() is none) { <Record happening={:stocked}/> }
+    if stands.any(it => book.current.cards[it].start() is not none) {
       for happening in happenings key happening { <Record happening={happening}/> }
     }
   </div>
-  if colonies.size == 1 { <HiveCard colony={first}/> }
+  if stands.size == 1 { <HiveCard colony={first}/> }
 }
 
 view MoveMenu(pallet: PalletId) {
@@ -55,7 +55,7 @@ view MoveMenu(pallet: PalletId) {
 }
 
 view Record(happening: Event) {
-  <button class="small" on.click={editing.record(selecting.colonies, happening, selecting.day)}>
+  <button class="small" on.click={editing.record(selecting.stands, happening, selecting.day)}>
     <Sign of={happening}/> {words.event(happening)}
   </button>
 }

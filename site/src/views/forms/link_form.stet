@@ -10,13 +10,13 @@ import ../../state/selecting
 import ./frame { Frame, NameField }
 
 fn target_named(name: Str) -> Target? {
-  if book.records.colony_tagged(name) is some(colony) { return :colony(colony) }
+  if book.records.colony_tagged(name) is some(colony) { return :stand(colony) }
   :yard(try book.records.yard_named(name))
 }
 
 pub view LinkForm() {
   var kind = dragging.kind
-  var from = selecting.colonies.first().map(colony => "{book.records.tag(colony)}") else ""
+  var from = selecting.stands.first().map(colony => "{book.records.tag(colony)}") else ""
   var to = ""
   var date: time.Date? = time.Date.from_day_number(selecting.day)
   var by_pallet = dragging.by_pallet
