@@ -9,6 +9,7 @@ path.queen { stroke: var(--queen); stroke-opacity: 0.45 }
 .vacant { font-size: 9px; font-style: italic; fill: var(--muted-foreground) }
 
 .died { stroke: var(--foreground); stroke-width: 1.8; stroke-linecap: round }
+.destroyed { fill: var(--paper); stroke: var(--foreground); stroke-width: 1.3; stroke-linecap: round }
 .bought { fill: var(--paper); stroke: var(--queen); stroke-width: 1.5 }
 .superseded { fill: var(--queen) }
 .foulbrood { fill: var(--disease); stroke: var(--paper); stroke-width: 1.5 }

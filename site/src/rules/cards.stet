@@ -43,6 +43,14 @@ pub fn Card.end(self) -> Entry? { @entries.first_where(entry => ends(entry, @col
 
 pub fn Card.is_living(self) -> Bool { @start() is not none and @end() is none }
 
+pub fn Card.died_on(self) -> Day? {
+  if @end() is some(end) and end.event == :died { end.day } else { none }
+}
+
+pub fn Card.destroyed_on(self) -> Day? {
+  @entries.first_where(entry => entry.event == :comb_destroyed)?.day
+}
+
 // A colony is alive on its first day and on its last, which is when a merge takes from it.
 pub fn Card.is_alive(self, day: Day) -> Bool {
   @entries.any(entry => starts(entry, @colony) and entry.day <= day)
@@ -53,7 +61,15 @@ pub fn Card.is_alive(self, day: Day) -> Bool {
 // found by looking into a dead-out.
 pub fn Card.admits(self, event: Event, day: Day) -> Bool {
   is_dead_out = @end() is some(last) and last.event == :died and last.day < day
-  @is_alive(day) or (is_dead_out and event is :foulbrood(_) | :found_clean)
+  @is_alive(day) or (is_dead_out and event is :foulbrood(_) | :found_clean | :comb_destroyed)
+}
+
+// Whether a mark for its whole pallet is one that this colony can have, and doesn't yet.
+pub fn Card.can_add(self, event: Event, day: Day) -> Bool {
+  if @entries.has(Entry { colony: @colony, day, event }) { return false }
+  if @destroyed_on() is some(destroyed) and destroyed < day { return false }
+  if event != :comb_destroyed { return @admits(event, day) }
+  @died_on() is not none and @entries.all(entry => entry.day <= day)
 }
 
 // The colony that this one was merged into, or else itself.

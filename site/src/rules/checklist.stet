@@ -118,6 +118,7 @@ fn describe(season: Season, colony: ColonyId, status: Status) -> Text {
     :infected => "Has foulbrood"
     :clean(entry) => "Clean, {words.date(season.records, entry.day)}"
     :merged_into(heir) => "Now part of {season.records.tag(heir)}"
+    :destroyed(day) => "Comb destroyed, {words.date(season.records, day)}"
     :to_inspect => if season.cards[colony].is_living() { "" } else { "Dead-out: check the comb" }
   }
 }

@@ -16,7 +16,7 @@ pub fn one_of<T: Copy>(edit dice: Rng, items: [T]) -> T { items[dice.below(items
 
 // A season may well refuse it.
 pub fn any_entry(edit dice: Rng) -> Entry {
-  event: Event = match dice.below(24) {
+  event: Event = match dice.below(27) {
     0..=5 => :link(:brood, colony(edit dice))
     6..=9 => :link(:split, colony(edit dice))
     10..=12 => :link(:daughter, colony(edit dice))
@@ -25,6 +25,8 @@ pub fn any_entry(edit dice: Rng) -> Entry {
     17 => :foulbrood(day(edit dice))
     18..=20 => :found_clean
     21 => :bad_temper
+    22 => :died
+    23..=24 => :comb_destroyed
     else => one_of(edit dice, [Event.stocked, :died, :bought_queen, :superseded])
   }
 

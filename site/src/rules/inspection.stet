@@ -260,7 +260,7 @@ pub fn Visit.source_until(self) -> Day? {
   @reasons.filter_map(reason => if reason is :gave(link) { some(link.day) } else { none }).max()
 }
 
-pub type Status = infected | to_inspect | clean(Entry) | merged_into(ColonyId)
+pub type Status = infected | to_inspect | clean(Entry) | merged_into(ColonyId) | destroyed(Day)
 
 spec fn is_infected(season: Season, colony: ColonyId) -> Bool {
   any entry in season.records.entries { entry.colony == colony and entry.event is :foulbrood(_) }
@@ -270,9 +270,15 @@ spec fn was_merged_away(season: Season, colony: ColonyId) -> Bool {
   any entry in season.records.entries { entry.event == :link(:merge, colony) }
 }
 
-// Whether there's comb on this stand that might be infected or clean. A dead-out has some.
+spec fn was_destroyed(season: Season, colony: ColonyId) -> Bool {
+  any entry in season.records.entries { entry.colony == colony and entry.event == :comb_destroyed }
+}
+
+// Whether the colony has comb that might be infected or clean. A dead-out may still have some.
 pub spec fn is_worth_opening(season: Season, colony: ColonyId) -> Bool {
-  not is_infected(season, colony) and not was_merged_away(season, colony)
+  not is_infected(season, colony)
+    and not was_merged_away(season, colony)
+    and not was_destroyed(season, colony)
 }
 
 pub spec fn was_clean_since(season: Season, colony: ColonyId, day: Int) -> Bool {
@@ -297,10 +303,13 @@ pub fn Visit.status(self, season: Season) -> Status {
       and not was_clean_since(season, @colony, inspection.day + 1)
   }
 
-  claim (result == :infected) == is_infected(season, @colony)
+  claim (result == :infected)
+    == (is_infected(season, @colony) and not was_destroyed(season, @colony))
+  claim (result is :destroyed(_)) == was_destroyed(season, @colony)
   claim if result is :merged_into(heir) { holder(season.cards, @colony) == heir }
 
   card = season.cards[@colony]
+  if card.destroyed_on() is some(day) { return :destroyed(day) }
   if card.entries.any(entry => entry.event is :foulbrood(_)) { return :infected }
   if holder(season.cards, @colony) is some(heir) and heir != @colony { return :merged_into(heir) }
   match @inspections(season).max_by(entry => entry.day) {

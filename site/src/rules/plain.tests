@@ -129,13 +129,16 @@ pub fn is_sound(entries: [Entry], entry: Entry) -> Bool {
   if first_days(entries, colony).size > 1 or last_days(entries, colony).size > 1 { return false }
   if merges_from(entries, colony) is none { return false }
 
+  own = entries.filter(it => it.colony == colony)
+  if own.any(it => it.event == :comb_destroyed and it.day < day) { return false }
+
   has_bees = is_alive(entries, colony, day)
-  has_comb =
-    has_bees or entries.any(it => it.colony == colony and it.event == :died and it.day < day)
+  has_comb = has_bees or own.any(it => it.event == :died and it.day < day)
   match entry.event {
     :link(_, from) => has_bees and from != colony and is_alive(entries, from, day)
     :foulbrood(since) => has_comb and (since else day) <= day
     :found_clean => has_comb
+    :comb_destroyed => has_comb and own.any(it => it.event == :died and it.day <= day)
     else => has_bees
   }
 }
@@ -228,11 +231,11 @@ fn Trace.suspect(edit self, colony: ColonyId, day: Day) {
 }
 
 // Whether the hive is ticked off. It's none if there's nothing to tick: it isn't listed, it's known
-// to be infected, or its comb has gone to another.
+// to be infected, or its comb has gone.
 pub fn Trace.is_ticked(self, entries: [Entry], colony: ColonyId) -> Bool? {
   first = try @counts_from.get(colony)
   own = entries.filter(it => it.colony == colony)
-  if own.any(it => it.event is :foulbrood(_)) { return none }
+  if own.any(it => it.event is :foulbrood(_) | :comb_destroyed) { return none }
   if entries.any(it => it.event == :link(:merge, colony)) { return none }
   own.any(it => it.event == :found_clean and it.day >= first)
 }

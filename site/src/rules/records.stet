@@ -50,6 +50,7 @@ pub type Event =
   | foulbrood(since: Day?)  // Its comb is suspect from that day, or else for all of its life.
   | bad_temper
   | found_clean
+  | comb_destroyed
 
 // A link is entered under the colony that receives the comb or the queen.
 pub data Entry { colony: ColonyId, day: Day, event: Event }

@@ -17,6 +17,10 @@ pub fn explain(season: Season, refusal: Refusal) -> Text {
     :starts_twice(colony) => "{book.tag(colony)} already has a colony this season."
     :ends_twice(colony) => "{book.tag(colony)} already ends: {last_entry(season, colony)}."
     :entered_twice(entry) => "That's already recorded: {words.dated_entry(book, entry)}."
+    :not_a_dead_out(colony, day) => "Only a dead-out's comb can be destroyed, and {book.tag(colony)} wouldn't be one on {words.date(book, day)}."
+    :comb_is_gone(_, later) if later.event == :comb_destroyed =>
+      "The comb of {book.tag(later.colony)} can only be destroyed once."
+    :comb_is_gone(day, later) => "This would come after the comb was destroyed on {words.date(book, day)}: {words.dated_entry(book, later)}."
     :suspect_after_found => "Comb can't become suspect after the foulbrood was found."
     :outside_calendar => "This season runs from {words.span(book.calendar)}."
     :needs_a_colony => "Only a split can go to a yard. Drop this on a colony."

@@ -19,6 +19,8 @@ pub type Refusal =
   | starts_twice(colony: ColonyId)
   | ends_twice(colony: ColonyId)
   | entered_twice(entry: Entry)
+  | not_a_dead_out(colony: ColonyId, day: Day)
+  | comb_is_gone(destroyed_on: Day, later: Entry)
   | suspect_after_found
   | outside_calendar
   | needs_a_colony
@@ -127,6 +129,7 @@ pub fn Season.new(take records: Records) -> Season {
     check_dates(records, entry)
     check_lives(dealt, entry)
     check_repeats(dealt, entry)
+    check_destruction(dealt[entry.colony], entry)
   }
 
   prove every entry in records.entries {
@@ -229,5 +232,16 @@ fn check_lives(dealt: [Card], entry: Entry) {
 
   if not dealt[entry.colony].admits(entry.event, entry.day) {
     fail Refusal.not_alive(entry.colony, entry.day, entry)
+  }
+}
+
+fn check_destruction(card: Card, entry: Entry) {
+  if entry.event != :comb_destroyed { return }
+  if not (card.died_on() is some(died) and died <= entry.day) {
+    fail Refusal.not_a_dead_out(entry.colony, entry.day)
+  }
+
+  if card.entries.first_where(other => other.day > entry.day) is some(later) {
+    fail Refusal.comb_is_gone(entry.day, later)
   }
 }

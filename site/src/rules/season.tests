@@ -2,7 +2,7 @@ import random
 import ./drawn
 import ./helpers { entry, link, outfit }
 import ./plain
-import ./records { LinkKind }
+import ./records { Event, LinkKind }
 
 test "a link takes from a colony only from its first day to its last" {
   kind = each(LinkKind.split, LinkKind.daughter, LinkKind.brood)
@@ -44,6 +44,23 @@ test "foulbrood can be found in a dead-out, but not on an empty stand" {
   season.revise(added: [entry(0, 20, :foulbrood(none))])
   expect season.revise(added: [entry(0, 20, :bad_temper)]) fails Refusal.not_alive(0, 20, _)
   expect season.revise(added: [entry(8, 20, :foulbrood(none))]) fails Refusal.not_alive(8, 20, _)
+}
+
+test "only a dead-out's comb is destroyed, once, and it has no mark on a later day" {
+  (death, destruction) = (entry(0, 10, :died), entry(0, each(10, 20), :comb_destroyed))
+  var season = outfit([death, link(:merge, 1, 2, 10)])
+  for (colony, day) in [(0, 9), (1, 10), (2, 10)] {
+    expect season.revise(added: [entry(colony, day, :comb_destroyed)]) fails Refusal.not_a_dead_out(
+      _, _,
+    )
+  }
+
+  season.revise(added: [destruction, entry(0, destruction.day, :foulbrood(none))])
+  for event in [Event.foulbrood(none), :found_clean, :comb_destroyed] {
+    expect season.revise(added: [entry(0, 21, event)]) fails Refusal.comb_is_gone(_, _)
+  }
+
+  expect season.revise(removed: [death]) fails Refusal.not_a_dead_out(0, _)
 }
 
 expect outfit([link(:brood, 0, 0, 5)]) fails Refusal.links_to_itself(0)

@@ -41,6 +41,7 @@ pub fn event(it: Event) -> Text {
     :foulbrood(_) => "Foulbrood"
     :bad_temper => "Bad temper"
     :found_clean => "Inspected clean"
+    :comb_destroyed => "Comb destroyed"
   }
 }
 
@@ -59,6 +60,7 @@ pub fn entry(book: Records, it: Entry) -> Text {
     :foulbrood(some(since)) => "Foulbrood in {to} (suspect since {date(book, since)})"
     :bad_temper => "Bad temper in {to}"
     :found_clean => "{to} inspected clean"
+    :comb_destroyed => "Comb of {to} destroyed"
   }
 }
 

@@ -56,8 +56,7 @@ pub fn record(colonies: [ColonyId], event: Event, day: Day) {
   if colonies.is_empty() { return }
   fitting = colonies.filter(colony => {
     card = book.current.cards[colony]
-    if card.entries.has(Entry { colony, day, event }) { return false }
-    if event == :stocked { card.start() is none } else { card.admits(event, day) }
+    if event == :stocked { card.start() is none } else { card.can_add(event, day) }
   })
 
   added = (if fitting.is_empty() { colonies } else { fitting[..] }).map(colony => Entry {

@@ -21,8 +21,7 @@ pub live entries: List<Entry> = match @chosen {
 }
 
 // The selected stands, or the colonies that the selected entries are about.
-pub live involved =
-  @stands + @entries.map(it => it.colony) + @entries.filter_map(it => it.source())
+pub live involved = @stands + @entries.map(it => it.colony) + @entries.filter_map(it => it.source())
 
 pub live last_recorded: Day =
   book.records.entries.map(entry => entry.day).max() else book.records.calendar.first

@@ -10,7 +10,7 @@ import ../state/selecting
 import ./symbols { Sign }
 
 pub const happenings: List<Event> = [
-  :foulbrood(none), :bad_temper, :found_clean, :bought_queen, :superseded, :died,
+  :foulbrood(none), :bad_temper, :found_clean, :bought_queen, :superseded, :died, :comb_destroyed,
 ]
 
 pub view HiveEditor(stands: [StandId]) {

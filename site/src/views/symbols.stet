@@ -23,6 +23,7 @@ pub view Symbol(of: Event) {
       <circle class="clean" r="6"/>
       <path class="inlay" d="M-2.5 0l2 2l3 -4"/>
     }
+    :comb_destroyed => <path class="destroyed" d="M-6 0l3 -5h6l3 5l-3 5h-6zM-5 5l10 -10"/>
     :link(kind, _) => {
       <g class="arc kind-{kind.name}">
         <path class="line" d="M-10 0H5"/>
