@@ -1,23 +1,38 @@
 // A hive card has every entry that mentions one colony, so that a question about that colony
 // doesn't have to read the whole season.
-import ./records { ColonyId, Day, Entry, Event }
+import ./records { ColonyId, Day, Entry, Event, Records }
 
 part proofs/cards
 
-pub data Card { colony: ColonyId, entries: List<Entry> }
+// `restocked` is the entry that began the next colony on its stand.
+pub data Card { colony: ColonyId, entries: List<Entry>, restocked: Entry? }
 
-pub spec fn are_cards_of(cards: [Card], entries: [Entry]) -> Bool {
+pub spec fn are_cards_of(cards: [Card], book: Records) -> Bool {
   every colony in 0..cards.size {
     cards[colony].colony == colony
-      and cards[colony].entries == entries.filter(entry => entry.mentions(colony))
+      and cards[colony].entries == book.entries.filter(entry => entry.mentions(colony))
+      and is_next_start(book, colony, cards[colony].restocked)
   }
 }
 
-pub fn deal(entries: [Entry], colony_count: Size) -> List<Card> {
-  claim result.size == colony_count and are_cards_of(result, entries)
+pub spec fn is_next_start(book: Records, colony: ColonyId, start: Entry?) -> Bool {
+  (if start is some(it) { book.entries.has(it) and restocks(book, it, colony) })
+    and every other in book.entries {
+      if restocks(book, other, colony) { start is some(it) and it.day <= other.day }
+    }
+}
 
-  var cards = List.filled_by(colony_count, colony => Card { colony, entries: [] })
-  for entry in entries {
+pub fn deal(book: Records) -> List<Card> {
+  claim result.size == book.colonies.size and are_cards_of(result, book)
+
+  restockings = book.entries.filter(it => starts(it, it.colony) and not book.is_stand(it.colony))
+  var cards = List.filled_by(book.colonies.size, colony => Card {
+    colony,
+    entries: [],
+    restocked: restockings.filter(it => restocks(book, it, colony)).min_by(it => it.day),
+  })
+
+  for entry in book.entries {
     cards[entry.colony].entries.push(entry)
     if entry.source() is some(from) and from != entry.colony { cards[from].entries.push(entry) }
   }
@@ -35,6 +50,14 @@ pub fn ends(entry: Entry, colony: ColonyId) -> Bool {
     :link(:merge, from) => from == colony
     else => false
   }
+}
+
+// Whether the entry begins a later colony on this one's stand.
+pub fn restocks(book: Records, entry: Entry, colony: ColonyId) -> Bool {
+  colony < entry.colony
+    and book.colonies.get(entry.colony) is some(later)
+    and later.stand == book.stand_of(colony)
+    and starts(entry, entry.colony)
 }
 
 pub fn Card.start(self) -> Entry? { @entries.first_where(entry => starts(entry, @colony)) }

@@ -8,3 +8,15 @@ test "a season reads back, but not one that breaks a rule" {
 }
 
 expect read_records("not a season") is none
+
+test "a restocked stand reads back, but not with a colony that doesn't fit it" {
+  var book = outfit([entry(0, 10, :died), entry(12, 30, :stocked)], restocked: [0, 0]).records
+  expect read_records(json.encode(book)) == book
+  match each(0..3) {
+    0 => book.colonies[12].tag = "200"
+    1 => book.colonies[12].pallet = 1
+    else => book.colonies[12].stand = each(1, 12, 13, 99)
+  }
+
+  expect read_records(json.encode(book)) is none
+}

@@ -28,7 +28,10 @@ pub fn move_pallet(take book: Records, pallet: PalletId, yard: YardId) -> Season
 
 pub fn rename(take book: Records, colony: ColonyId, tag: Str, yard_name: Str) -> Season {
   yard = book.yard_of(colony)
-  book.colonies[colony].tag = tag
+  for id in book.colony_ids() {
+    if book.stand_of(id) == book.stand_of(colony) { book.colonies[id].tag = tag }
+  }
+
   book.yards[yard].name = yard_name
   Season(book)
 }

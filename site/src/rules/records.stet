@@ -31,8 +31,9 @@ pub fn Calendar.has(self, day: Int) -> Bool { @first <= day <= @last }
 pub data Yard { name: Text }
 pub data Pallet { yard: YardId }
 
-// A numbered stand on a pallet. It's empty until it's stocked or a split is put on it.
-pub data Colony { tag: Text, pallet: PalletId }
+// The bees on a numbered stand. A colony is only a place in the records until it's stocked or made
+// as a split. One that restocks a stand names that in `stand`, and has the same tag and pallet.
+pub data Colony { tag: Text, pallet: PalletId, stand: StandId? = none }
 
 pub table LinkKind | label: Str       | moves_comb: Bool {
   split            | "Split"          | true
@@ -76,18 +77,30 @@ pub fn Records.tag(self, colony: ColonyId) -> Str { @colonies[colony].tag }
 
 pub fn Records.yard_of(self, colony: ColonyId) -> YardId { @pallets[@colonies[colony].pallet].yard }
 
-pub fn Records.walking_order(self, colony: ColonyId) -> (YardId, PalletId, ColonyId) {
-  (@yard_of(colony), @colonies[colony].pallet, colony)
+pub fn Records.stand_of(self, colony: ColonyId) -> StandId {
+  if @colonies.get(colony) is some(it) and it.stand is some(stand) { stand } else { colony }
+}
+
+pub fn Records.is_stand(self, id: ColonyId) -> Bool {
+  @colonies.get(id) is some(it) and it.stand is none
+}
+
+pub fn Records.stand_tags(self) -> List<Text> {
+  @colonies.filter(colony => colony.stand is none).map(colony => colony.tag)
+}
+
+pub fn Records.walking_order(self, colony: ColonyId) -> (YardId, PalletId, StandId, ColonyId) {
+  (@yard_of(colony), @colonies[colony].pallet, @stand_of(colony), colony)
 }
 
 pub fn Records.colony_ids(self) -> List<ColonyId> { List.filled_by(@colonies.size, id => id) }
 
 pub fn Records.stands_on(self, pallet: PalletId) -> List<StandId> {
   claim every stand: StandId {
-    result.has(stand) == (@colonies.get(stand)?.pallet == pallet)
+    result.has(stand) == (@colonies.get(stand)?.pallet == pallet and @is_stand(stand))
   }
 
-  @colony_ids().filter(colony => @colonies[colony].pallet == pallet)
+  @colony_ids().filter(id => @colonies[id].pallet == pallet and @is_stand(id))
 }
 
 pub fn Records.pallets_in(self, yard: YardId) -> List<PalletId> {

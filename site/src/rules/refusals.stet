@@ -8,13 +8,17 @@ pub fn explain(season: Season, refusal: Refusal) -> Text {
   book = season.records
   match refusal {
     :not_alive(colony, day, needed_for) => why_not_alive(season, colony, day, needed_for)
+    :two_colonies(colony, day) =>
+      "That would put two colonies on {book.tag(colony)} on {words.date(book, day)}."
+    :changes_hands(colony, entry) =>
+      "This would pass to another colony on {book.tag(colony)}: {words.dated_entry(book, entry)}."
     :own_ancestor => "That would make a queen her own ancestor."
     :requeened_twice(colony, day) =>
       "{book.tag(colony)} already gets a new queen on {words.date(book, day)}."
     :links_to_itself(colony) => "{book.tag(colony)} can't give comb to itself."
     :requeens_itself(colony) =>
       "{book.tag(colony)} can't give a daughter to itself. Record that as Superseded."
-    :starts_twice(colony) => "{book.tag(colony)} already has a colony this season."
+    :starts_twice(colony) => "The colony on {book.tag(colony)} has already begun."
     :ends_twice(colony) => "{book.tag(colony)} already ends: {last_entry(season, colony)}."
     :entered_twice(entry) => "That's already recorded: {words.dated_entry(book, entry)}."
     :not_a_dead_out(colony, day) => "Only a dead-out's comb can be destroyed, and {book.tag(colony)} wouldn't be one on {words.date(book, day)}."

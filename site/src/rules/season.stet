@@ -1,17 +1,20 @@
 // A Season is a set of records that keeps the rules. Only this file can make or change one.
 import ./cards {
-  Card, after_merges, are_cards_of, deal, ends, heir_of, holder, is_settled, settles_within, starts,
+  Card, after_merges, are_cards_of, deal, ends, heir_of, holder, is_settled, restocks,
+  settles_within, starts,
 }
 import ./queens {
   Queen, ancestor, has_circle, is_own_ancestor, is_queen, mother, origin, reigns, requeens,
   was_found,
 }
-import ./records { Colony, ColonyId, Day, Entry, Pallet, Records, YardId, name_key }
+import ./records { Colony, ColonyId, Day, Entry, Pallet, Records, StandId, YardId, name_key }
 
 part proofs/season
 
 pub type Refusal =
   | not_alive(colony: ColonyId, day: Day, needed_for: Entry?)
+  | two_colonies(colony: ColonyId, day: Day)
+  | changes_hands(colony: ColonyId, entry: Entry)
   | own_ancestor
   | requeened_twice(colony: ColonyId, day: Day)
   | links_to_itself(colony: ColonyId)
@@ -68,7 +71,7 @@ pub spec fn is_good_link(records: Records, link: Entry) -> Bool {
 }
 
 pub type Season { pub readonly records: Records, pub readonly cards: List<Card> }
-  claim @cards.size == @records.colonies.size and are_cards_of(@cards, @records.entries)
+  claim @cards.size == @records.colonies.size and are_cards_of(@cards, @records)
   // No link takes from a colony that wasn't alive that day.
   claim every entry in @records.entries {
     if entry.event is :link(_, from) { was_alive(@records.entries, from, entry.day) }
@@ -113,21 +116,19 @@ pub fn Season.new(take records: Records) -> Season {
 
   if not knows_every_place(records) { fail Refusal.unknown_place }
   check_names(records.yards.map(yard => yard.name))
-  check_names(records.colonies.map(colony => colony.tag))
-  dealt = deal(records.entries, records.colonies.size)
+  check_names(records.stand_tags())
+  for entry in records.entries { check_dates(records, entry) }
+  dealt = deal(records)
+  for card in dealt { check_turn(card) }
   if has_circle(dealt) {
     // A supersedure in a hive that has no bees yet looks like a circle too.
-    for entry in records.entries {
-      check_dates(records, entry)
-      check_lives(dealt, entry)
-    }
+    for entry in records.entries { check_lives(records, dealt, entry) }
 
     fail Refusal.own_ancestor
   }
 
   for entry in records.entries {
-    check_dates(records, entry)
-    check_lives(dealt, entry)
+    check_lives(records, dealt, entry)
     check_repeats(dealt, entry)
     check_destruction(dealt[entry.colony], entry)
   }
@@ -135,7 +136,7 @@ pub fn Season.new(take records: Records) -> Season {
   prove every entry in records.entries {
     every other in records.entries { entry == other or not are_rivals(entry, other) }
   } by {
-    rivals_share_a_card(records.entries, dealt, entry, other)
+    rivals_share_a_card(records, dealt, entry, other)
   }
 
   Season { records, cards: dealt }
@@ -166,6 +167,34 @@ pub fn Season.revise(edit self, removed: [Entry] = [], added: [Entry] = []) {
   self = revised
 }
 
+// The colonies that would come next on these stands. Each is added to the records, unless its stand
+// has one that never began, as an empty stand does.
+pub fn Season.newcomers(edit self, stands: [StandId]) -> List<ColonyId> {
+  var book = copy @records, found = List<ColonyId>()
+  for stand in stands {
+    unborn = @cards.find_where(it => @records.stand_of(it.colony) == stand and it.start() is none)
+    found.push(unborn else book.colonies.size)
+    if unborn is none {
+      book.colonies.push(Colony { ..@records.colonies[stand], stand })
+    }
+  }
+
+  if book.colonies.size > @cards.size { self = Season(book) }
+  found
+}
+
+// The colony that's alive on the stand that day, or else the last one before it. If there's
+// neither, this is the stand's first.
+pub fn Season.colony_on(self, stand: StandId, day: Day) -> ColonyId {
+  var colony = @records.stand_of(stand)
+  while @cards[colony].restocked is some(next) and next.day <= day { colony = next.colony }
+  colony
+}
+
+pub fn Season.latest_on(self, stand: StandId) -> ColonyId {
+  @colony_on(stand, @records.calendar.last)
+}
+
 // How many of a yard's colonies are alive as the records end.
 pub fn Season.living_in(self, yard: YardId) -> Int {
   @cards.count(card => @records.yard_of(card.colony) == yard and card.is_living())
@@ -175,7 +204,17 @@ fn knows_every_place(records: Records) -> Bool {
   count = records.colonies.size
   records.pallets.all(pallet => pallet.yard < records.yards.size)
     and records.colonies.all(colony => colony.pallet < records.pallets.size)
+    and records.colonies.all(colony => fits_its_stand(records, colony))
+    and records.colony_ids().all(colony => records.stand_of(colony) <= colony)
     and records.entries.all(entry => max(entry.colony, entry.source() else 0) < count)
+}
+
+fn fits_its_stand(records: Records, colony: Colony) -> Bool {
+  stand = colony.stand else return true
+  records.colonies.get(stand) is some(first)
+    and first.stand is none
+    and first.tag == colony.tag
+    and first.pallet == colony.pallet
 }
 
 fn check_names(names: [Text]) {
@@ -190,6 +229,18 @@ fn check_dates(records: Records, entry: Entry) {
   :foulbrood(some(since)) = entry.event else return
   if not records.calendar.has(since) { fail Refusal.outside_calendar }
   if since > entry.day { fail Refusal.suspect_after_found }
+}
+
+// A colony and all of its entries come before the first day of the next on its stand.
+fn check_turn(card: Card) {
+  next = card.restocked else return
+  if not (card.end() is some(end) and end.day < next.day) {
+    fail Refusal.two_colonies(card.colony, max(card.start()?.day else next.day, next.day))
+  }
+
+  if card.entries.first_where(entry => entry.day >= next.day) is some(late) {
+    fail Refusal.changes_hands(card.colony, late)
+  }
 }
 
 fn check_repeats(dealt: [Card], entry: Entry) {
@@ -223,15 +274,25 @@ fn check_repeats(dealt: [Card], entry: Entry) {
   proof only_one(own, other => other.day == entry.day and requeens(other, colony))
 }
 
-fn check_lives(dealt: [Card], entry: Entry) {
+fn check_lives(records: Records, dealt: [Card], entry: Entry) {
   claim succeeds == fits_the_lives(dealt, entry)
 
   if entry.source() is some(from) and not dealt[from].is_alive(entry.day) {
-    fail Refusal.not_alive(from, entry.day, entry)
+    fail absence(records, dealt[from], entry)
   }
 
   if not dealt[entry.colony].admits(entry.event, entry.day) {
-    fail Refusal.not_alive(entry.colony, entry.day, entry)
+    fail absence(records, dealt[entry.colony], entry)
+  }
+}
+
+// An entry from before a restocking would belong to the colony that had the stand then.
+fn absence(records: Records, card: Card, entry: Entry) -> Refusal {
+  has_begun = card.start() is some(start) and start.day <= entry.day
+  if has_begun or records.is_stand(card.colony) {
+    :not_alive(card.colony, entry.day, entry)
+  } else {
+    :changes_hands(card.colony, entry)
   }
 }
 

@@ -63,6 +63,34 @@ test "only a dead-out's comb is destroyed, once, and it has no mark on a later d
   expect season.revise(removed: [death]) fails Refusal.not_a_dead_out(0, _)
 }
 
+test "a stand takes a new colony from the day after its last one ended, any number of times" {
+  var season = outfit()
+  for day in 10..15 {
+    last = season.latest_on(0)
+    season.revise(added: [
+      if day % 2 == 0 { entry(last, day, :died) } else { link(:merge, last, 1, day) },
+    ])
+    next = season.newcomers([0])[0]
+    expect season.revise(added: [entry(next, day, :stocked)]) fails Refusal.two_colonies(_, _)
+    expect season.newcomers([0, 8]) == [next, 8]
+    season.revise(added: [entry(next, day + 1, :stocked)])
+  }
+
+  expect [0, 10, 11, 14, 99].map(day => season.colony_on(0, day)) == [0, 0, 12, 15, 16]
+}
+
+test "no change puts two colonies on a stand, or passes an entry between them" {
+  (death, stocking) = (entry(0, 10, :died), entry(12, 30, :stocked))
+  marks = [entry(0, 20, :foulbrood(none)), entry(12, 40, :found_clean)]
+  var season = outfit([death, stocking] + marks, restocked: [0])
+  expect season.revise([death]) fails Refusal.two_colonies(0, 30)
+  expect season.revise([death], [entry(0, 30, :died)]) fails Refusal.two_colonies(0, 30)
+  expect season.revise([stocking]) fails Refusal.changes_hands(12, _)
+  expect season.revise([stocking], [entry(12, 20, :stocked)]) fails Refusal.changes_hands(0, _)
+  expect season.revise([stocking], [entry(12, 41, :stocked)]) fails Refusal.changes_hands(12, _)
+  season.revise([stocking], [entry(12, each(21, 40), :stocked)])
+}
+
 expect outfit([link(:brood, 0, 0, 5)]) fails Refusal.links_to_itself(0)
 expect outfit([link(:split, 0, 1, 5)]) fails Refusal.starts_twice(1)
 expect outfit([link(:brood, 0, 1, 5), link(:brood, 0, 1, 5)]) fails Refusal.entered_twice(_)

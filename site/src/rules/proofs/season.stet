@@ -25,8 +25,8 @@ proof fn only_one(entries: [Entry], is_wanted: fn(Entry) -> Bool) {
   claim is_unique(entries, is_wanted)
 }
 
-proof fn rivals_share_a_card(entries: [Entry], dealt: [Card], entry: Entry, other: Entry) {
-  require are_cards_of(dealt, entries) and entries.has(entry) and entries.has(other)
+proof fn rivals_share_a_card(records: Records, dealt: [Card], entry: Entry, other: Entry) {
+  require are_cards_of(dealt, records) and records.entries.has(entry) and records.entries.has(other)
   require has_no_rival(dealt, entry)
   claim entry == other or not are_rivals(entry, other)
 }
@@ -53,7 +53,7 @@ spec fn fits_the_lives(dealt: [Card], entry: Entry) -> Bool {
 spec fn has_sound_places(records: Records) -> Bool {
   knows_every_place(records)
     and check_names(records.yards.map(yard => yard.name)) succeeds
-    and check_names(records.colonies.map(colony => colony.tag)) succeeds
+    and check_names(records.stand_tags()) succeeds
 }
 
 spec fn passes_checks(records: Records, dealt: [Card]) -> Bool {
@@ -68,7 +68,7 @@ spec fn passes_checks(records: Records, dealt: [Card]) -> Bool {
 spec fn would_pass(records: Records) -> Bool {
   opaque
   has_sound_places(records) and every dealt: List<Card> {
-    if dealt.size == records.colonies.size and are_cards_of(dealt, records.entries) {
+    if dealt.size == records.colonies.size and are_cards_of(dealt, records) {
       passes_checks(records, dealt) and every queen: Queen { not is_own_ancestor(dealt, queen) }
     }
   }
@@ -95,7 +95,7 @@ proof fn good_link_passes(season: Season, link: Entry, draft: Records) {
   claim would_pass(draft)
 
   prove every dealt: List<Card> {
-    if dealt.size == draft.colonies.size and are_cards_of(dealt, draft.entries) {
+    if dealt.size == draft.colonies.size and are_cards_of(dealt, draft) {
       passes_checks(draft, dealt) and every queen: Queen { not is_own_ancestor(dealt, queen) }
     }
   } by {
