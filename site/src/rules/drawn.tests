@@ -3,6 +3,7 @@
 import random { Rng }
 import ./helpers { entry, outfit }
 import ./linking { Gesture }
+import ./plain
 import ./records { ColonyId, Day, Entry, Event, LinkKind, Records }
 import ./season { Season }
 
@@ -14,7 +15,7 @@ pub fn colony(edit dice: Rng) -> ColonyId { dice.below(12) }
 
 pub fn one_of<T: Copy>(edit dice: Rng, items: [T]) -> T { items[dice.below(items.size)] }
 
-// A season may well refuse it.
+// It names stands, and a season may well refuse it.
 pub fn any_entry(edit dice: Rng) -> Entry {
   event: Event = match dice.below(27) {
     0..=5 => :link(:brood, colony(edit dice))
@@ -33,14 +34,24 @@ pub fn any_entry(edit dice: Rng) -> Entry {
   entry(colony(edit dice), day(edit dice), event)
 }
 
-// The outfit, with those of up to 80 drawn entries that it accepts.
+// The outfit, with those of up to 8 restockings and 80 other drawn entries that it accepts.
 pub fn any_season(edit dice: Rng) -> Season {
   var season = outfit()
-  for _ in 0..dice.below(81) {
-    season.revise(added: [any_entry(edit dice)]) catch _ { continue }
-  }
-
+  for _ in 0..dice.below(9) { restock(edit dice, edit season) }
+  for _ in 0..dice.below(81) { offer(edit season, any_entry(edit dice)) }
   season
+}
+
+pub fn offer(edit season: Season, added: Entry) {
+  season = Season(plain.changed(season.records, [], [added])) catch _ { return }
+}
+
+pub fn restock(edit dice: Rng, edit season: Season) {
+  (stand, other, last): (ColonyId, ColonyId, Day) = (dice.below(8), dice.below(8), dice.below(4))
+  death = entry(stand, last, :died)
+  offer(edit season, one_of(edit dice, [death, death, entry(other, last, :link(:merge, stand))]))
+  start = one_of(edit dice, [Event.stocked, :link(:split, other)])
+  offer(edit season, entry(stand, last + 1 + dice.below(2), start))
 }
 
 // The season's marks, with about one in four switched off.
@@ -49,11 +60,11 @@ pub fn followed_marks(edit dice: Rng, season: Season) -> List<Entry> {
 }
 
 pub fn any_gesture(edit dice: Rng, book: Records) -> Gesture {
-  count = book.colonies.size
+  stands = book.colony_ids().filter(id => book.is_stand(id))
   Gesture {
     kind: one_of(edit dice, LinkKind.all),
-    from: dice.below(count),
-    to: if dice.below(8) == 0 { :yard(dice.below(2)) } else { :stand(dice.below(count)) },
+    from: one_of(edit dice, stands),
+    to: if dice.below(8) == 0 { :yard(dice.below(2)) } else { :stand(one_of(edit dice, stands)) },
     day: day(edit dice),
     by_pallet: dice.below(3) == 0,
   }

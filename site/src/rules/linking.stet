@@ -11,17 +11,18 @@ pub data Gesture { kind: LinkKind, from: StandId, to: Target, day: Day, by_palle
 
 pub data Linked { season: Season, links: List<Entry> }
 
-// Whether a gesture that points at one colony means this one.
+// Whether a gesture that points at one stand means this colony.
 spec fn is_meant(
   season: Season,
   colony: ColonyId,
-  pointed_at: ColonyId,
+  pointed_at: StandId,
   day: Day,
   by_pallet: Bool,
 ) -> Bool {
   hives = season.records.colonies
   is_mate = hives.get(colony) is some(hive) and hives.get(pointed_at)?.pallet == hive.pallet
-  (colony == pointed_at or (by_pallet and is_mate))
+  (season.records.stand_of(colony) == season.records.stand_of(pointed_at)
+      or (by_pallet and is_mate))
     and was_alive(season.records.entries, colony, day)
 }
 
@@ -79,13 +80,16 @@ pub fn apply(take season: Season, gesture: Gesture) -> Linked {
   givers =
     taking_part(season, gesture.from, gesture.day, gesture.by_pallet and gesture.kind != :daughter)
   var takers = match (gesture.kind, gesture.to) {
-    (:split, _) => make_room(edit season, gesture, givers.size)
+    (:split, _) => {
+      stands = make_room(edit season, gesture, givers.size)
+      season.newcomers(stands)
+    }
     (_, :stand(to)) => taking_part(season, to, gesture.day, gesture.by_pallet)
     (_, :yard(_)) => fail Refusal.needs_a_colony
   }
 
   // The breeder keeps her place, if hers is the pallet that's requeened.
-  if gesture.kind == :daughter and takers.size > 1 { takers.retain(it => it != gesture.from) }
+  if gesture.kind == :daughter and takers.size > 1 { takers.retain(it => it != givers[0]) }
 
   count = if gesture.kind == :daughter { takers.size } else { min(givers.size, takers.size) }
   links = List.filled_by(count, at => Entry {
@@ -116,19 +120,20 @@ pub fn left_out(season: Season, gesture: Gesture, links: [Entry]) -> List<Colony
   living.filter(hive => not links.any(link => link.mentions(hive)))
 }
 
-fn living_mates(season: Season, colony: ColonyId, day: Day) -> List<ColonyId> {
-  claim every hive: ColonyId {
-    result.has(hive) == is_meant(season, hive, colony, day, true)
-  }
+fn living_mates(season: Season, stand: StandId, day: Day) -> List<ColonyId> {
+  claim every hive: ColonyId { result.has(hive) == is_meant(season, hive, stand, day, true) }
 
   prove every hive in 0..season.cards.size {
     season.cards[hive].is_alive(day) == was_alive(season.records.entries, hive, day)
   }
 
-  season.records.pallet_mates(colony).filter(it => season.cards[it].is_alive(day))
+  season.records.pallet_mates(stand)
+    .map(it => season.colony_on(it, day))
+    .filter(it => season.cards[it].is_alive(day))
 }
 
-// The links that a gesture would make, or else none and the reason.
+// The links that a gesture would make, or else none and the reason. Each goes to its stand, since
+// the season may not have its colony yet.
 pub data Preview { links: List<Entry>, caption: Text }
 
 pub fn Preview.is_refused(self) -> Bool { @links.is_empty() }
@@ -141,31 +146,40 @@ pub fn preview(season: Season, gesture: Gesture) -> Preview {
   book = linked.season.records
   note = if book.pallets.size > season.records.pallets.size { ", on a new pallet" } else { "" }
   remark = words.left_out(book, left_out(season, gesture, linked.links))
-  Preview { caption: words.batch(book, linked.links) + note + remark, links: linked.links }
+  links = linked.links.map(link => Entry { ..link, colony: book.stand_of(link.colony) })
+  Preview { caption: words.batch(book, linked.links) + note + remark, links }
 }
 
-// The colony, or those on its pallet that are alive that day. It's never empty.
-fn taking_part(season: Season, colony: ColonyId, day: Day, by_pallet: Bool) -> List<ColonyId> {
+// The colonies that are alive that day on the stand, or on its pallet. It's never empty.
+fn taking_part(season: Season, stand: StandId, day: Day, by_pallet: Bool) -> List<ColonyId> {
   claim if succeeds {
-    every it in result { is_meant(season, it, colony, day, by_pallet) }
+    every it in result { is_meant(season, it, stand, day, by_pallet) }
   }
 
   claim if succeeds {
-    if by_pallet { result.size > 0 } else { result == [colony] }
+    if by_pallet { result.size > 0 } else { result.size == 1 }
   }
 
-  claim if succeeds and result.size > 1 { result[0] < result[1] }
-  claim if was_alive(season.records.entries, colony, day) and not by_pallet { succeeds }
+  claim if succeeds and result.size > 1 { result[0] != result[1] }
+  claim every colony: ColonyId {
+    if is_meant(season, colony, stand, day, false) and not by_pallet {
+      succeeds and result == [colony]
+    }
+  }
 
-  asked: List<ColonyId> = if by_pallet { season.records.pallet_mates(colony) } else { [colony] }
-  alive = asked.filter(it => season.cards[it].is_alive(day))
-  if alive.is_empty() { fail Refusal.not_alive(colony, day, none) }
+  asked: List<StandId> = if by_pallet { season.records.pallet_mates(stand) } else { [stand] }
+  alive = asked.map(it => season.colony_on(it, day)).filter(it => season.cards[it].is_alive(day))
+  if alive.is_empty() {
+    fail Refusal.not_alive(season.colony_on(stand, day), day, none)
+  }
+
   alive
 }
 
 // Finds empty stands for some splits, as near as it can to where they were dropped. They stay
-// together on one pallet, which is a new one if the yard has no room.
-fn make_room(edit season: Season, gesture: Gesture, count: Size) -> List<ColonyId> {
+// together on one pallet, which is a new one if the yard has no room. Only a stand or a pallet that
+// was pointed at is restocked.
+fn make_room(edit season: Season, gesture: Gesture, count: Size) -> List<StandId> {
   claim if succeeds {
     result.size == count and season.records.entries == old season.records.entries
   }
@@ -181,7 +195,14 @@ fn make_room(edit season: Season, gesture: Gesture, count: Size) -> List<ColonyI
   (yard, nearest) = match gesture.to {
     :stand(to) =>
       (season.records.yard_of(to), [to] + season.records.pallet_mates(to).filter(it => it != to))
-    :yard(to) => (to, List<ColonyId>())
+    :yard(to) => (to, List<StandId>())
+  }
+
+  if gesture.by_pallet {
+    free = nearest.filter(stand => season.has_room(stand, gesture.day))
+    if free.size >= count { return free[..count].sorted() }
+  } else if gesture.to is :stand(to) and season.is_vacated(to, gesture.day) {
+    return [to]
   }
 
   for stands in [nearest]

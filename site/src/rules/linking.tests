@@ -35,6 +35,26 @@ test "by the pallet, the living colonies are paired in order" {
   expect pairs(season, :daughter, 6, :stand(3), true) == [(6, 0), (6, 2), (6, 3)]
 }
 
+test "a split that's dropped where a colony has ended goes there, or is refused" {
+  end = each(entry(0, 19, :died), link(:merge, 0, 1, 19))
+  split = apply(outfit([end]), Gesture { kind: :split, from: 4, to: :stand(0), day: 20 })
+  expect split.season == outfit([end, link(:split, 4, 12, 20)], restocked: [0])
+  later = each(entry(0, 20, :found_clean), entry(12, 30, :stocked))
+  expect pairs(
+    outfit([entry(0, 10, :died), later], restocked: [0]),
+    :split,
+    4,
+    :stand(0),
+    false,
+  ) fails _
+}
+
+test "a restocked hive keeps its stand's place when pallets are paired" {
+  season = outfit([entry(0, 5, :died), entry(12, 9, :stocked)], restocked: [0])
+  expect pairs(season, :brood, 4, :stand(3), true) == [(4, 12), (5, 1), (6, 2), (7, 3)]
+  expect pairs(season, :daughter, 0, :stand(3), true) == [(12, 1), (12, 2), (12, 3)]
+}
+
 test "a breeder keeps her place when her own pallet is requeened from her" {
   expect pairs(outfit(), :daughter, 1, :stand(3), true) == [(1, 0), (1, 2), (1, 3)]
 }
@@ -58,18 +78,23 @@ test "a gesture makes the links that it means, unless they'd break a rule" (seed
     gesture = drawn.any_gesture(edit dice, before)
     meant = plain.links_meant(before, gesture)
     shown = preview(season, gesture)
-    if meant.is_empty() or not plain.keeps_the_rules(before.entries + meant) {
+    wanted = plain.changed(plain.with_room(before, gesture, meant), [], meant)
+    if meant.is_empty() or not plain.is_a_season(wanted) {
       expect apply(season, gesture) fails _
       expect shown.is_refused()
       continue
     }
 
     linked = apply(season, gesture)
-    expect linked.links == meant and shown.links == meant
+    expect linked.links == wanted.entries[before.entries.size..]
+    expect shown.links.map(it => it.colony) == meant.map(it => it.colony)
+    expect shown.links.map(it => plain.by_stand(wanted, it)) == meant
     season = linked.season
-    expect season.records.entries == before.entries + meant
+    expect season.records.entries == wanted.entries
+    expect season.records.colonies.map(it => it.stand) == wanted.colonies.map(it => it.stand)
     expect season.records.colonies[..before.colonies.size] == before.colonies
-    new_stands = season.records.colony_ids()[before.colonies.size..]
+    new_stands =
+      season.records.colony_ids()[before.colonies.size..].filter(id => wanted.is_stand(id))
     if meant[0].colony < before.colonies.size {
       expect new_stands.is_empty() and season.records.pallets == before.pallets
     } else {

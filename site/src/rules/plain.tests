@@ -2,7 +2,7 @@
 // these, so they must call none of it.
 import ./linking { Gesture }
 import ./queens { Queen }
-import ./records { ColonyId, Day, Entry, PalletId, Records, YardId }
+import ./records { Colony, ColonyId, Day, Entry, Pallet, PalletId, Records, StandId, YardId }
 import ./temper { Kin }
 
 pub fn first_days(entries: [Entry], colony: ColonyId) -> List<Day> {
@@ -20,6 +20,69 @@ pub fn last_days(entries: [Entry], colony: ColonyId) -> List<Day> {
 pub fn is_alive(entries: [Entry], colony: ColonyId, day: Day) -> Bool {
   first_days(entries, colony).any(first => first <= day)
     and last_days(entries, colony).all(last => day <= last)
+}
+
+pub fn stand_of(book: Records, colony: ColonyId) -> StandId {
+  book.colonies[colony].stand else colony
+}
+
+fn colonies_on(book: Records, stand: StandId) -> List<ColonyId> {
+  List.filled_by(book.colonies.size, id => ColonyId(id)).filter(id => stand_of(book, id) == stand)
+}
+
+// The colony that's alive on the stand that day, or else the last one before it, or else its first.
+pub fn owner(book: Records, stand: StandId, day: Day) -> ColonyId {
+  own = colonies_on(book, stand)
+  for earlier in reverse book.calendar.first..=day {
+    if own.first_where(it => is_alive(book.entries, it, earlier)) is some(colony) { return colony }
+  }
+
+  stand
+}
+
+// The records after a change, whether or not a season could have them. `added` names stands, and
+// each of those entries is given to its colonies. A start that's only moved keeps its colony.
+pub fn changed(book: Records, removed: [Entry], added: [Entry]) -> Records {
+  var draft = Records { ..book, entries: book.entries.filter(it => not removed.has(it)) }
+  for at, asked in added {
+    var entry = copy asked
+    if asked.event is :link(kind, from) { entry.event = :link(kind, owner(book, from, asked.day)) }
+    entry.colony = match (asked.event, removed.get(at)) {
+      (:stocked | :link(:split, _), some(start)) => start.colony
+      (:stocked | :link(:split, _), none) => new_colony(edit draft, asked.colony)
+      else => owner(book, asked.colony, asked.day)
+    }
+
+    draft.entries.push(entry)
+  }
+
+  draft
+}
+
+fn new_colony(edit book: Records, stand: StandId) -> ColonyId {
+  unused = colonies_on(book, stand).first_where(it => first_days(book.entries, it).is_empty())
+  if unused is some(colony) { return colony }
+  book.colonies.push(Colony { ..book.colonies[stand], stand })
+  book.colonies.size - 1
+}
+
+// The entry as a beekeeper would give it, by its stands.
+pub fn by_stand(book: Records, entry: Entry) -> Entry {
+  var asked = Entry { ..entry, colony: stand_of(book, entry.colony) }
+  if entry.event is :link(kind, from) { asked.event = :link(kind, stand_of(book, from)) }
+  asked
+}
+
+// Whether the entries keep the rules, no stand has two colonies on a day, and the dates give each
+// entry to the colonies that it names.
+pub fn is_a_season(book: Records) -> Bool {
+  keeps_the_rules(book.entries) and book.entries.all(entry => {
+    [entry.colony, entry.source() else entry.colony].all(colony => {
+      stand = stand_of(book, colony)
+      colonies_on(book, stand).count(it => is_alive(book.entries, it, entry.day)) <= 1
+        and owner(book, stand, entry.day) == colony
+    })
+  })
 }
 
 // The merges that took a colony's comb to where it stands now, or none if they go in a circle.
@@ -240,7 +303,7 @@ pub fn Trace.is_ticked(self, entries: [Entry], colony: ColonyId) -> Bool? {
   own.any(it => it.event == :found_clean and it.day >= first)
 }
 
-// The links that a gesture asks for, whether or not a season could have them.
+// The links between stands that a gesture asks for, whether or not a season could have them.
 pub fn links_meant(book: Records, gesture: Gesture) -> List<Entry> {
   Gesture { kind, from, day, .. } = gesture
   givers = living_with(book, from, gesture)
@@ -260,10 +323,21 @@ pub fn links_meant(book: Records, gesture: Gesture) -> List<Entry> {
   links
 }
 
+// The records with the new pallet that some splits need, if they do. Its tags are left blank.
+pub fn with_room(take book: Records, gesture: Gesture, links: [Entry]) -> Records {
+  if links.all(it => it.colony < book.colonies.size) { return book }
+  for _ in stands(book, book.colonies[gesture.from].pallet) {
+    book.colonies.push(Colony { tag: "", pallet: book.pallets.size })
+  }
+
+  book.pallets.push(Pallet { yard: yard_meant(book, gesture) })
+  book
+}
+
 fn stands(book: Records, pallet: PalletId) -> List<ColonyId> {
   var found = List<ColonyId>()
   for id, colony in book.colonies {
-    if colony.pallet == pallet { found.push(id) }
+    if colony.pallet == pallet and colony.stand is none { found.push(id) }
   }
 
   found
@@ -271,7 +345,15 @@ fn stands(book: Records, pallet: PalletId) -> List<ColonyId> {
 
 fn living_with(book: Records, colony: ColonyId, gesture: Gesture) -> List<ColonyId> {
   stands(book, book.colonies[colony].pallet)
-    .filter(it => (gesture.by_pallet or it == colony) and is_alive(book.entries, it, gesture.day))
+    .filter(it => (gesture.by_pallet or it == colony) and has_bees_on(book, it, gesture.day))
+}
+
+fn has_bees_on(book: Records, stand: StandId, day: Day) -> Bool {
+  colonies_on(book, stand).any(it => is_alive(book.entries, it, day))
+}
+
+fn can_be_stocked(book: Records, stand: StandId, day: Day) -> Bool {
+  is_a_season(changed(book, [], [Entry { colony: stand, day, event: :stocked }]))
 }
 
 pub fn yard_meant(book: Records, gesture: Gesture) -> YardId {
@@ -283,6 +365,10 @@ pub fn yard_meant(book: Records, gesture: Gesture) -> YardId {
 
 // The pallet that it's dropped on is tried first, then the yard's others, and then a new one.
 fn stands_for(book: Records, gesture: Gesture, count: Size) -> List<ColonyId> {
+  if gesture.to is :stand(to) and not gesture.by_pallet and not has_bees_on(book, to, gesture.day) {
+    if last_days(book.entries, to).any(last => last < gesture.day) { return [to] }
+  }
+
   var pallets = List<List<ColonyId>>()
   for id, pallet in book.pallets {
     if pallet.yard != yard_meant(book, gesture) { continue }
@@ -290,7 +376,11 @@ fn stands_for(book: Records, gesture: Gesture, count: Size) -> List<ColonyId> {
   }
 
   for pallet in pallets.sorted_by(it => gesture.to != :stand(it[0])) {
-    empty = pallet.filter(it => first_days(book.entries, it).is_empty())
+    may_restock = gesture.by_pallet and gesture.to == :stand(pallet[0])
+    empty = pallet.filter(
+      it => first_days(book.entries, it).is_empty()
+        or (may_restock and can_be_stocked(book, it, gesture.day))
+    )
     if empty.size >= count { return empty[..count].sorted() }
   }
 

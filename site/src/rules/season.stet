@@ -195,6 +195,17 @@ pub fn Season.latest_on(self, stand: StandId) -> ColonyId {
   @colony_on(stand, @records.calendar.last)
 }
 
+// Whether the stand's colony ended before that day, and no other has come yet.
+pub fn Season.is_vacated(self, stand: StandId, day: Day) -> Bool {
+  @cards[@colony_on(stand, day)].end() is some(end) and end.day < day
+}
+
+// Whether the stand was never used, or can be restocked that day.
+pub fn Season.has_room(self, stand: StandId, day: Day) -> Bool {
+  latest = @cards[@latest_on(stand)]
+  not latest.is_living() and latest.entries.all(entry => entry.day < day)
+}
+
 // How many of a yard's colonies are alive as the records end.
 pub fn Season.living_in(self, yard: YardId) -> Int {
   @cards.count(card => @records.yard_of(card.colony) == yard and card.is_living())

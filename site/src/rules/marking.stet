@@ -1,0 +1,41 @@
+// Gives each mark that's recorded on a stand, and each entry that gets a new date, to its colony.
+import ./cards { ends, starts }
+import ./records { ColonyId, Day, Entry, Event, StandId }
+import ./season { Season }
+
+pub data Marked { season: Season, marks: List<Entry> }
+
+// A pallet often has a stand that's dead, empty or has this entry already, which is passed over. If
+// that leaves nobody, the season is asked anyway, so that it gives the reason.
+pub fn record(take season: Season, stands: [StandId], event: Event, day: Day) -> Marked {
+  fitting = stands.filter(stand => {
+    if event == :stocked { return season.has_room(stand, day) }
+    season.cards[season.colony_on(stand, day)].can_add(event, day)
+  })
+
+  asked = if fitting.is_empty() { stands } else { fitting[..] }
+  colonies = if event == :stocked {
+    season.newcomers(asked)
+  } else {
+    asked.map(stand => season.colony_on(stand, day))
+  }
+
+  marks = colonies.map(colony => Entry { colony, day, event })
+  season.revise(added: marks)
+  Marked { season, marks }
+}
+
+// The entry on another day, when its stands may have other colonies.
+pub fn moved(season: Season, entry: Entry, day: Day) -> Entry {
+  event = match entry.event {
+    :link(kind, from) => Event.link(kind, owner(season, entry, from, day))
+    else => entry.event
+  }
+
+  Entry { colony: owner(season, entry, entry.colony, day), day, event }
+}
+
+// An entry that begins or ends a colony stays with it, and so changes its life.
+fn owner(season: Season, entry: Entry, colony: ColonyId, day: Day) -> ColonyId {
+  if starts(entry, colony) or ends(entry, colony) { colony } else { season.colony_on(colony, day) }
+}

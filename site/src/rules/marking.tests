@@ -1,0 +1,51 @@
+import random
+import ./drawn
+import ./helpers { entry, link, outfit }
+import ./plain
+
+test "stocking a pallet restocks all that it can" {
+  ends = [entry(0, 10, :died), link(:merge, 1, 4, 19), entry(2, 20, :died), entry(3, 10, :died)]
+  stocked = record(outfit(ends + [entry(3, 20, :found_clean)]), [0, 1, 2, 3, 4, 8], :stocked, 20)
+  expect stocked.marks.map(it => stocked.season.records.stand_of(it.colony)) == [0, 1, 8]
+}
+
+test "a mark goes to the colony of its day, and is accepted just if it keeps the rules" (
+  seed: u64,
+) {
+  var dice = random.new(seed)
+  var season = drawn.any_season(edit dice)
+  for _ in 0..30 {
+    mark = drawn.any_entry(edit dice)
+    if mark.event is :link(_, _) { continue }
+    wanted = plain.changed(season.records, [], [mark])
+    if plain.is_a_season(wanted) {
+      season = record(season, [mark.colony], mark.event, mark.day).season
+      expect season.records == wanted
+    } else {
+      expect record(season, [mark.colony], mark.event, mark.day) fails _
+    }
+  }
+}
+
+test "no new date or deletion crowds a stand, or passes another entry to a new colony" (seed: u64) {
+  var dice = random.new(seed)
+  var season = drawn.any_season(edit dice)
+  for _ in 0..20 {
+    before = copy season.records
+    chosen = dice.choice(before.entries) else return
+    days = [drawn.day(edit dice)][..min(dice.below(4), 1)]
+    added = days.map(day => moved(season, chosen, day))
+    wanted = plain.changed(before, [chosen], days.map(day => Entry {
+      ..plain.by_stand(before, chosen),
+      day,
+    }))
+
+    if plain.is_a_season(wanted) {
+      season.revise([chosen], added)
+      expect season.records == wanted
+    } else {
+      expect season.revise([chosen], added) fails _
+      expect season.records == before
+    }
+  }
+}
