@@ -38,11 +38,15 @@ pub fn Lighting.colonies(self) -> Set<ColonyId> {
   Set.of(@lanes.keys() + links.map(link => link.colony) + links.filter_map(link => link.source()))
 }
 
-// Lights a lane between two days. Where a day is none, the light runs to that end of the lane.
+// Lights a lane between two days. Where a day is none, the light runs to that end of the colony's
+// life.
 fn Lighting.glow(edit self, season: Season, colony: ColonyId, from: Day?, to: Day?, tone: Tone) {
   card = season.cards[colony]
   start = card.start() else return
-  last = to else card.end()?.day else season.records.calendar.last
+  end = card.end()?.day else season.records.calendar.last
+
+  // A dead-out's comb is taken over after its life has ended.
+  last = min(to else end, end)
   @lanes.get_or_insert(colony, [])
     .push(Glow { from: (from else start.day).clamp(start.day, last), to: last, tone })
 }

@@ -6,18 +6,18 @@ import ../rules/plain
 test "a lane is lit for just the days on which it held suspect comb or a source's" (seed: u64) {
   var dice = random.new(seed)
   season = drawn.any_season(edit dice)
-  (entries, marks) = (season.records.entries, drawn.followed_marks(edit dice, season))
+  (entries, marks) = (plain.with_takeovers(season.records), drawn.followed_marks(edit dice, season))
   findings = marks.filter_map(comb.finding_of)
   lit = of_outbreak(season, inspection.outbreak(season, findings))
   model = plain.foulbrood(entries, marks)
   sources = model.came_from.keys().filter_map(it => it.source())
   for colony in season.records.colony_ids() {
     first = plain.first_days(entries, colony).first() else continue
-    last = plain.last_days(entries, colony).first() else 99
+    last = plain.last_days(entries, colony).min() else 99
     var glows = List<Glow>()
     gifts = model.came_from.keys().filter(it => it.source() == colony)
     if gifts.map(it => it.day).max() is some(to) {
-      glows.push(Glow { from: first, to, tone: :source })
+      glows.push(Glow { from: first, to: min(to, last), tone: :source })
     }
 
     for source in sources {

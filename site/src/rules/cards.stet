@@ -74,6 +74,19 @@ pub fn Card.destroyed_on(self) -> Day? {
   @entries.first_where(entry => entry.event == :comb_destroyed)?.day
 }
 
+// A dead-out's comb stays on its stand unless it's destroyed, and the next colony takes it over.
+// That's never recorded, and is traced as this merge.
+pub fn Card.takeover(self) -> Entry? {
+  next = try @restocked
+  if @died_on() is none or @destroyed_on() is not none { return none }
+  Entry { colony: next.colony, day: next.day, event: :link(:merge, @colony) }
+}
+
+// The merge or the takeover by which all of its comb went to another colony.
+pub fn Card.handover(self) -> Entry? {
+  if @end() is some(end) and end.event != :died { end } else { @takeover() }
+}
+
 // A colony is alive on its first day and on its last, which is when a merge takes from it.
 pub fn Card.is_alive(self, day: Day) -> Bool {
   @entries.any(entry => starts(entry, @colony) and entry.day <= day)
@@ -95,14 +108,15 @@ pub fn Card.can_add(self, event: Event, day: Day) -> Bool {
   @died_on() is not none and @entries.all(entry => entry.day <= day)
 }
 
-// The colony that this one was merged into, or else itself.
+// The colony that this one was merged into, or else itself. From here on, a takeover is a merge
+// too.
 pub spec fn heir_of(cards: [Card], colony: ColonyId) -> ColonyId {
-  if cards.get(colony)?.end() is some(end) and end.event != :died { end.colony } else { colony }
+  if cards.get(colony)?.handover() is some(merge) { merge.colony } else { colony }
 }
 
 // Whether the colony still has its comb.
 pub spec fn is_settled(cards: [Card], colony: ColonyId) -> Bool {
-  colony < cards.size and (cards[colony].end()?.event else :died) == :died
+  colony < cards.size and cards[colony].handover() is none
 }
 
 pub spec fn after_merges(cards: [Card], colony: ColonyId, merges: Int) -> ColonyId {
@@ -136,9 +150,8 @@ pub fn holder(cards: [Card], colony: ColonyId) -> ColonyId? {
     // Each colony that has been passed was merged away.
     invariant keeps_moving(cards, colony, merges)
 
-    end = cards[at].end() else return at
-    if end.event == :died { return at }
-    at = end.colony
+    merge = cards[at].handover() else return at
+    at = merge.colony
   }
 
   prove every merges: Int { not is_settled(cards, after_merges(cards, colony, merges)) } by {
@@ -163,8 +176,8 @@ pub fn holders(cards: [Card], colony: ColonyId) -> List<ColonyId> {
     }
 
     found.push(at)
-    if cards[at].end() is some(end) and end.event != :died {
-      at = end.colony
+    if cards[at].handover() is some(merge) {
+      at = merge.colony
     } else {
       // The comb has settled, so there are no more.
       prove every later in merges..cards.size { after_merges(cards, colony, later) == at }

@@ -65,8 +65,8 @@ pub proof fn no_suspect_hive_goes_unopened(
   traced: Outbreak,
 ) {
   require traced.is_traced_from(season, findings) and findings.has(finding)
-  require (follow(season.records.entries, finding, :onward).has(link) and link.colony == colony)
-    or (follow(season.records.entries, finding, :back).has(link) and link.source() == colony)
+  require (follow(season.history, finding, :onward).has(link) and link.colony == colony)
+    or (follow(season.history, finding, :back).has(link) and link.source() == colony)
   require is_worth_opening(season, colony)
 
   spec first = if link.colony == colony { max(finding.day, link.day + 1) } else { finding.day }
@@ -118,6 +118,7 @@ fn describe(season: Season, colony: ColonyId, status: Status) -> Text {
     :infected => "Has foulbrood"
     :clean(entry) => "Clean, {words.date(season.records, entry.day)}"
     :merged_into(heir) => "Now part of {season.records.tag(heir)}"
+    :restocked(day) => "Restocked, {words.date(season.records, day)}"
     :destroyed(day) => "Comb destroyed, {words.date(season.records, day)}"
     :to_inspect => if season.cards[colony].is_living() { "" } else { "Dead-out: check the comb" }
   }

@@ -28,8 +28,8 @@ data Call { colony: ColonyId, reason: Reason, due: Int }
 
 // Whether this finding is cause for the call.
 spec fn is_cause(season: Season, finding: Finding, call: Call) -> Bool {
-  onward = follow(season.records.entries, finding, :onward)
-  back = follow(season.records.entries, finding, :back)
+  onward = follow(season.history, finding, :onward)
+  back = follow(season.history, finding, :back)
   match call.reason {
     :found(it) => it == finding and call.colony == finding.colony and call.due == finding.day
     :received(link) =>
@@ -55,7 +55,7 @@ spec fn Outbreak.answers(self, call: Call) -> Bool {
 
 // Whether it has the links of these findings' traces, and no others.
 spec fn Outbreak.has_the_traces(self, season: Season, findings: [Finding]) -> Bool {
-  entries = season.records.entries
+  entries = season.history
   every link: Entry {
     @went_to.has(link) == (any finding in findings { follow(entries, finding, :onward).has(link) })
       and @came_from.has(link)
@@ -135,7 +135,7 @@ fn receivers(season: Season, finding: Finding) -> List<Call> {
     result.has(call) == (call.reason is :received(_) and is_cause(season, finding, call))
   }
 
-  follow(season.records.entries, finding, :onward).map(link => Call {
+  follow(season.history, finding, :onward).map(link => Call {
     colony: link.colony,
     reason: :received(link),
     due: max(finding.day, link.day + 1),
@@ -149,7 +149,7 @@ fn sources(season: Season, finding: Finding) -> List<Call> {
       == (call.reason is :gave(_) | :took_in(_, _) and is_cause(season, finding, call))
   }
 
-  back = follow(season.records.entries, finding, :back)
+  back = follow(season.history, finding, :back)
   calls = back.flat_map(link => source_and_heir(season, finding.day, link))
   prove every link in back {
     own = source_and_heir(season, finding.day, link)
@@ -169,7 +169,7 @@ fn source_and_heir(season: Season, found_on: Day, link: Entry) -> List<Call> {
 }
 
 spec fn is_merged_by(season: Season, colony: ColonyId, day: Day) -> Bool {
-  every entry in season.records.entries {
+  every entry in season.history {
     if entry.event == :link(:merge, colony) { entry.day <= day }
   }
 }
@@ -181,7 +181,7 @@ fn last_merge_day(season: Season, colony: ColonyId) -> Day {
     is_merged_by(season, after_merges(season.cards, colony, merges), result)
   }
 
-  merge = season.cards[colony].end() else panic("the colony was merged away")
+  merge = season.cards[colony].handover() else panic("the colony was merged away")
   proof merges_go_on(season, colony, merge)
   if holder(season.cards, merge.colony) == merge.colony { return merge.day }
   last_merge_day(season, merge.colony)
@@ -260,14 +260,25 @@ pub fn Visit.source_until(self) -> Day? {
   @reasons.filter_map(reason => if reason is :gave(link) { some(link.day) } else { none }).max()
 }
 
-pub type Status = infected | to_inspect | clean(Entry) | merged_into(ColonyId) | destroyed(Day)
+pub type Status =
+  | infected
+  | to_inspect
+  | clean(Entry)
+  | merged_into(ColonyId)
+  | restocked(Day)
+  | destroyed(Day)
 
 spec fn is_infected(season: Season, colony: ColonyId) -> Bool {
   any entry in season.records.entries { entry.colony == colony and entry.event is :foulbrood(_) }
 }
 
+// A dead-out whose comb was taken over counts too.
 spec fn was_merged_away(season: Season, colony: ColonyId) -> Bool {
-  any entry in season.records.entries { entry.event == :link(:merge, colony) }
+  any entry in season.history { entry.event == :link(:merge, colony) }
+}
+
+spec fn was_taken_over(season: Season, colony: ColonyId) -> Bool {
+  season.cards.get(colony)?.takeover() is not none
 }
 
 spec fn was_destroyed(season: Season, colony: ColonyId) -> Bool {
@@ -304,12 +315,16 @@ pub fn Visit.status(self, season: Season) -> Status {
   }
 
   claim (result == :infected)
-    == (is_infected(season, @colony) and not was_destroyed(season, @colony))
+    == (is_infected(season, @colony)
+      and not was_destroyed(season, @colony)
+      and not was_taken_over(season, @colony))
+  claim (result is :restocked(_)) == was_taken_over(season, @colony)
   claim (result is :destroyed(_)) == was_destroyed(season, @colony)
   claim if result is :merged_into(heir) { holder(season.cards, @colony) == heir }
 
   card = season.cards[@colony]
   if card.destroyed_on() is some(day) { return :destroyed(day) }
+  if card.takeover() is some(takeover) { return :restocked(takeover.day) }
   if card.entries.any(entry => entry.event is :foulbrood(_)) { return :infected }
   if holder(season.cards, @colony) is some(heir) and heir != @colony { return :merged_into(heir) }
   match @inspections(season).max_by(entry => entry.day) {
@@ -320,7 +335,7 @@ pub fn Visit.status(self, season: Season) -> Status {
 
 // Whether these traces alone would clear the comb.
 spec fn Outbreak.is_early(self, season: Season, left: Entry) -> Bool {
-  season.records.entries.has(left)
+  season.history.has(left)
     and not @came_from.has(left)
     and left.event is :link(:split | :merge | :brood, from)
     and @visits.get(from) is some(visit)
@@ -339,10 +354,8 @@ spec fn shares_comb(season: Season, gift: Entry, left: Entry) -> Bool {
 }
 
 spec fn casts_doubt(season: Season, finding: Finding, left: Entry) -> Bool {
-  follow(season.records.entries, finding, :onward).has(left)
-    or any gift in follow(season.records.entries, finding, :back) {
-      shares_comb(season, gift, left)
-    }
+  follow(season.history, finding, :onward).has(left)
+    or any gift in follow(season.history, finding, :back) { shares_comb(season, gift, left) }
 }
 
 pub spec fn Outbreak.is_cleared(self, season: Season, left: Entry) -> Bool {
@@ -363,7 +376,7 @@ spec fn Outbreak.is_cleared_despite(self, season: Season, marks: [Entry], left: 
 pub fn Outbreak.cleared(self, season: Season) -> List<Entry> {
   claim every left: Entry { result.has(left) == @is_cleared(season, left) }
 
-  entries = season.records.entries
+  entries = season.history
   early = entries.filter(entry => @left_early(season, entry))
   var links = without_sources(season, early, @came_from.keys())
 

@@ -47,7 +47,7 @@ test "an outbreak agrees with playing the season forward and backward" (seed: u6
   season = drawn.any_season(edit dice)
   marks = drawn.followed_marks(edit dice, season)
   traced = outbreak(season, marks.filter_map(comb.finding_of))
-  model = plain.foulbrood(season.records.entries, marks)
+  model = plain.foulbrood(plain.with_takeovers(season.records), marks)
   expect traced.went_to == model.went_to
   expect traced.came_from == model.came_from
   expect traced.cleared(season) == model.cleared
@@ -62,7 +62,7 @@ test "an outbreak agrees with playing the season forward and backward" (seed: u6
 test "a hive is clean only if it was opened after all of its doubtful comb had come" (seed: u64) {
   var dice = random.new(seed)
   season = drawn.any_season(edit dice)
-  entries = season.records.entries
+  entries = plain.with_takeovers(season.records)
   traced = outbreak(season, entries.filter_map(comb.finding_of))
   sources = traced.came_from.keys().filter_map(it => it.source())
   taken_in = sources.flat_map(it => plain.merges_from(entries, it) else [])
@@ -79,4 +79,24 @@ test "comb isn't cleared if its hive ever holds a source's, even one that's merg
   merges = [link(:merge, 4, 5, each(8, 60)), link(:merge, 5, 6, 70)][..each(0..=2)]
   season = outfit(entries + merges)
   expect outbreak(season, [found_in_0]).cleared(season).has(loan) == merges.is_empty()
+}
+
+test "comb is handed down a stand until it's destroyed, and an inspection stays with its colony" {
+  (exposure, gift) = (link(:brood, 0, 1, 5), link(:brood, 1, 0, 5))
+  expect on_one_stand([exposure]) == [:restocked(60), :restocked(61), :to_inspect]
+
+  // As with merges, only the last holder of a source's comb is listed.
+  expect on_one_stand([gift]) == [:restocked(60), none, :to_inspect]
+  expect on_one_stand([each(exposure, gift), entry(12, 60, :comb_destroyed)])
+    == [:restocked(60), :destroyed(60), none]
+}
+
+fn on_one_stand(entries: [Entry]) -> List<Status?> {
+  lives = [
+    entry(1, 52, :died), entry(1, 55, :found_clean), entry(12, 60, :stocked), entry(12, 60, :died),
+    entry(13, 61, :stocked),
+  ]
+  season = outfit(entries + lives, restocked: [1, 1])
+  visits = outbreak(season, [found_in_0]).visits
+  [1, 12, 13].map(colony => visits.get(colony)?.status(season))
 }

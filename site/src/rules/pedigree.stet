@@ -12,7 +12,7 @@ pub data Pedigree { colony: ColonyId, day: Day, queens: List<Queen>, comb: List<
 pub fn of(season: Season, colony: ColonyId, asked: Day) -> Pedigree? {
   card = season.cards[colony]
   day = asked.clamp((try card.start()).day, card.end()?.day else season.records.calendar.last)
-  arrivals = follow(season.records.entries, Finding { colony, day }, :back)
+  arrivals = follow(season.history, Finding { colony, day }, :back)
   Pedigree {
     colony,
     day,

@@ -85,6 +85,20 @@ pub fn is_a_season(book: Records) -> Bool {
   })
 }
 
+// The entries, and a merge for each colony that began on comb that a dead-out had left.
+pub fn with_takeovers(book: Records) -> List<Entry> {
+  var merges = List<Entry>()
+  for start in book.entries.filter(it => it.event is :stocked | :link(:split, _)) {
+    last = owner(book, stand_of(book, start.colony), start.day - 1)
+    fate = book.entries.filter(it => it.colony == last and it.day < start.day).map(it => it.event)
+    if fate.has(:died) and not fate.has(:comb_destroyed) {
+      merges.push(Entry { ..start, event: :link(:merge, last) })
+    }
+  }
+
+  book.entries + merges.sorted_by(giver)
+}
+
 // The merges that took a colony's comb to where it stands now, or none if they go in a circle.
 pub fn merges_from(entries: [Entry], colony: ColonyId) -> List<Entry>? {
   var merges = List<Entry>(), at = colony

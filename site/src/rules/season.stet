@@ -70,7 +70,12 @@ pub spec fn is_good_link(records: Records, link: Entry) -> Bool {
   }
 }
 
-pub type Season { pub readonly records: Records, pub readonly cards: List<Card> }
+// `history` has the entries and then the takeovers, and is what comb is traced along.
+pub type Season {
+  pub readonly records: Records,
+  pub readonly cards: List<Card>,
+  pub readonly history: List<Entry>,
+}
   claim @cards.size == @records.colonies.size and are_cards_of(@cards, @records)
   // No link takes from a colony that wasn't alive that day.
   claim every entry in @records.entries {
@@ -139,7 +144,8 @@ pub fn Season.new(take records: Records) -> Season {
     rivals_share_a_card(records, dealt, entry, other)
   }
 
-  Season { records, cards: dealt }
+  history = records.entries + dealt.filter_map(card => card.takeover())
+  Season { records, cards: dealt, history }
 }
 
 // Takes some entries out and puts others in, all at once or not at all.

@@ -11,8 +11,7 @@ pub proof fn exposure_respects_dates(
 ) {
   require traced.is_traced_from(season, findings)
 
-  spec is_comb =
-    season.records.entries.has(left) and left.event is :link(:split | :merge | :brood, _)
+  spec is_comb = season.history.has(left) and left.event is :link(:split | :merge | :brood, _)
   spec left_a_mark = any finding in findings {
     left.source() == finding.colony and (finding.since else left.day) <= left.day
   }
@@ -34,8 +33,7 @@ pub proof fn blame_respects_dates(
 ) {
   require traced.is_traced_from(season, findings)
 
-  spec is_comb =
-    season.records.entries.has(arrived) and arrived.event is :link(:split | :merge | :brood, _)
+  spec is_comb = season.history.has(arrived) and arrived.event is :link(:split | :merge | :brood, _)
   spec reached_a_mark = any finding in findings {
     arrived.colony == finding.colony
       and (finding.since else arrived.day) <= arrived.day <= finding.day
@@ -98,19 +96,19 @@ pub proof fn nobody_is_left_off(traced: Outbreak, season: Season, findings: [Fin
   }
 
   claim every finding in findings {
-    every link in follow(season.records.entries, finding, :onward) {
+    every link in follow(season.history, finding, :onward) {
       traced.is_due_from(link.colony, max(finding.day, link.day + 1))
     }
   }
 
   claim every finding in findings {
-    every link in follow(season.records.entries, finding, :back) {
+    every link in follow(season.history, finding, :back) {
       link.source() is some(source) and traced.is_due_from(source, finding.day)
     }
   }
 
   claim every finding in findings {
-    every link in follow(season.records.entries, finding, :back) {
+    every link in follow(season.history, finding, :back) {
       if link.source() is some(source)
           and holder(season.cards, source) is some(heir)
           and heir != source {
@@ -162,8 +160,7 @@ pub proof fn early_comb_left_before_suspicion(
 ) {
   require traced.is_traced_from(season, findings)
 
-  spec is_comb =
-    season.records.entries.has(left) and left.event is :link(:split | :merge | :brood, _)
+  spec is_comb = season.history.has(left) and left.event is :link(:split | :merge | :brood, _)
   spec became_suspect = (any finding in findings { left.source() == finding.colony })
     or any arrived in traced.went_to { left.source() == arrived.colony }
   spec is_before_marks = every finding in findings {
@@ -236,8 +233,8 @@ pub proof fn doubtful_comb_is_never_cleared(
   require traced.is_traced_from(season, switched_on)
   require are_recorded(season, [finding]) and traced.is_cleared(season, left)
 
-  claim not follow(season.records.entries, finding, :onward).has(left)
-  claim every gift in follow(season.records.entries, finding, :back) {
+  claim not follow(season.history, finding, :onward).has(left)
+  claim every gift in follow(season.history, finding, :back) {
     if gift.source() is some(source) {
       left.source() != source
         and if holder(season.cards, source) returns heir { left.source() != heir }
@@ -294,9 +291,9 @@ proof fn suspicion_follows_merges(
   if merges > 0 {
     suspicion_follows_merges(traced, season, findings, colony, merges - 1)
     spec gone = after_merges(season.cards, colony, merges - 1)
-    if season.cards.get(gone)?.end() is some(end) and end.event != :died {
+    if season.cards.get(gone)?.handover() is some(end) {
       exposure_respects_dates(traced, season, findings, end)
-      prove season.records.entries.has(end) and end.event == :link(:merge, gone)
+      prove season.history.has(end) and end.event == :link(:merge, gone)
 
       prove every link in traced.went_to {
         if link.colony == gone { link.day <= end.day }
@@ -366,12 +363,12 @@ proof fn suspicion_has_a_cause(
 
 // A lemma knows nothing of a call unless it's told that the call returns.
 spec fn can_be_traced(season: Season, finding: Finding) -> Bool {
-  follow(season.records.entries, finding, :onward) returns _ and can_find_sources(season, finding)
+  follow(season.history, finding, :onward) returns _ and can_find_sources(season, finding)
 }
 
 spec fn can_find_sources(season: Season, finding: Finding) -> Bool {
-  follow(season.records.entries, finding, :back) returns _
-    and every link in follow(season.records.entries, finding, :back) {
+  follow(season.history, finding, :back) returns _
+    and every link in follow(season.history, finding, :back) {
       if link.source() is some(source)
           and holder(season.cards, source) is some(heir)
           and heir != source {
@@ -382,7 +379,7 @@ spec fn can_find_sources(season: Season, finding: Finding) -> Bool {
 
 proof fn links_are_called_for(season: Season, findings: [Finding]) {
   claim every finding in findings {
-    every link in follow(season.records.entries, finding, :onward) {
+    every link in follow(season.history, finding, :onward) {
       is_called_for(season, findings, Call {
         colony: link.colony,
         reason: :received(link),
@@ -392,7 +389,7 @@ proof fn links_are_called_for(season: Season, findings: [Finding]) {
   }
 
   claim every finding in findings {
-    every link in follow(season.records.entries, finding, :back) {
+    every link in follow(season.history, finding, :back) {
       link.source() is some(colony)
         and is_called_for(season, findings, Call { colony, reason: :gave(link), due: finding.day })
     }
@@ -402,7 +399,7 @@ proof fn links_are_called_for(season: Season, findings: [Finding]) {
 proof fn calls_name_the_links(season: Season, findings: [Finding], calls: [Call]) {
   require every call: Call { calls.has(call) == is_called_for(season, findings, call) }
 
-  spec entries = season.records.entries
+  spec entries = season.history
   claim every link: Entry {
     calls.any(call => call.reason == :received(link))
       == any finding in findings { follow(entries, finding, :onward).has(link) }
@@ -417,11 +414,11 @@ proof fn calls_name_the_links(season: Season, findings: [Finding], calls: [Call]
 }
 
 proof fn merges_go_on(season: Season, colony: ColonyId, merge: Entry) {
-  require season.cards.get(colony)?.end() == merge
+  require season.cards.get(colony)?.handover() == merge
 
   spec heir = merge.colony
   claim is_merged_by(season, colony, merge.day) and after_merges(season.cards, heir, 0) == heir
-  claim every next in season.records.entries {
+  claim every next in season.history {
     if next.event == :link(:merge, heir) { merge.day <= next.day }
   }
 
