@@ -2,12 +2,12 @@
 import json
 import test_tabs { BrowserTab, css, open_blank_tab }
 import ./rules/helpers { outfit }
-import ./rules/records { Entry, Records }
+import ./rules/records { Entry, Records, StandId }
 
 // Opens the page on the small outfit, whose day 0 is 1 Jan and whose tags are 100 to 111.
-pub fn open_outfit(entries: [Entry] = []) -> BrowserTab {
+pub fn open_outfit(entries: [Entry] = [], restocked: [StandId] = []) -> BrowserTab {
   tab = open_blank_tab()
-  tab.store(:local, "season", json.encode(outfit(entries).records))
+  tab.store(:local, "season", json.encode(outfit(entries, restocked).records))
   tab.visit("/")
   tab
 }

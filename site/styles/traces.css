@@ -25,6 +25,8 @@
   background: color-mix(in srgb, var(--tone, var(--comb)) 12%, transparent);
 }
 
+.hive-chip .ending { font-size: 10px; font-weight: 400; white-space: normal }
+
 /* The date stays in view above the ticks as the list scrolls. */
 .traces .panel:has(.inspected-on) { scroll-padding-top: 44px }
 

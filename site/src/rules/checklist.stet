@@ -3,7 +3,7 @@ import csv
 import fields
 import ./comb { Finding, follow }
 import ./inspection { Outbreak, Reason, Status, is_worth_opening, was_clean_since }
-import ./records { ColonyId, Entry, Records }
+import ./records { ColonyId, Entry }
 import ./season { Season }
 import ./words
 
@@ -12,6 +12,7 @@ pub data Stop {
   yard: Text,
   pallet: Text,
   hive: Text,
+  name: Text,  // The tag, with the day that the colony ended if its stand has been restocked.
   why: Text,
   state: Text,
   is_due: Bool,
@@ -44,7 +45,8 @@ pub fn stops(season: Season, outbreak: Outbreak) -> List<Stop> {
     yard: book.yards[book.yard_of(colony)].name,
     pallet: words.pallet(book.colonies[colony].pallet),
     hive: book.tag(colony),
-    why: visit.reasons.map(reason => explain(book, reason)).join(" "),
+    name: words.name(season, colony),
+    why: visit.reasons.map(reason => explain(season, reason)).join(" "),
     state: describe(season, colony, visit.status(season)),
     is_due: visit.status(season) == :to_inspect,
     is_clean: visit.status(season) is :clean(_),
@@ -85,23 +87,25 @@ pub fn spreadsheet(listed: [Stop]) -> Text {
   sheet.write_row(["Yard", "Pallet", "Hive", "Why", "To inspect", "Note"])
   for stop in listed {
     due = if stop.is_due { "yes" } else { "no" }
-    sheet.write_row([stop.yard, stop.pallet, stop.hive, stop.why, due, stop.state])
+    sheet.write_row([stop.yard, stop.pallet, stop.name, stop.why, due, stop.state])
   }
 
   // Excel needs the byte-order mark to read the file as UTF-8.
   "\u{feff}{sheet.take_text()}"
 }
 
-fn explain(book: Records, reason: Reason) -> Text {
+fn explain(season: Season, reason: Reason) -> Text {
+  book = season.records
   match reason {
     :found(finding) => "Found {words.date(book, finding.day)}."
     :received(link) => {
       giver = link.source() else panic("comb only moves along links")
-      "Got {comb_in(link)} from {book.tag(giver)}, {words.date(book, link.day)}."
+      "Got {comb_in(link)} from {words.name(season, giver)}, {words.date(book, link.day)}."
     }
-    :gave(link) => "Gave {comb_in(link)} to {book.tag(link.colony)}, {words.date(book, link.day)}."
+    :gave(link) =>
+      "Gave {comb_in(link)} to {words.name(season, link.colony)}, {words.date(book, link.day)}."
     :took_in(source, day) =>
-      "Has held the comb of {book.tag(source)} since {words.date(book, day)}."
+      "Has held the comb of {words.name(season, source)} since {words.date(book, day)}."
   }
 }
 
@@ -117,7 +121,7 @@ fn describe(season: Season, colony: ColonyId, status: Status) -> Text {
   match status {
     :infected => "Has foulbrood"
     :clean(entry) => "Clean, {words.date(season.records, entry.day)}"
-    :merged_into(heir) => "Now part of {season.records.tag(heir)}"
+    :merged_into(heir) => "Now part of {words.name(season, heir)}"
     :restocked(day) => "Restocked, {words.date(season.records, day)}"
     :destroyed(day) => "Comb destroyed, {words.date(season.records, day)}"
     :to_inspect => if season.cards[colony].is_living() { "" } else { "Dead-out: check the comb" }

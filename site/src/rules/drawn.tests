@@ -50,6 +50,7 @@ pub fn restock(edit dice: Rng, edit season: Season) {
   (stand, other, last): (ColonyId, ColonyId, Day) = (dice.below(8), dice.below(8), dice.below(4))
   death = entry(stand, last, :died)
   offer(edit season, one_of(edit dice, [death, death, entry(other, last, :link(:merge, stand))]))
+  if dice.below(3) == 0 { offer(edit season, entry(stand, last, :comb_destroyed)) }
   start = one_of(edit dice, [Event.stocked, :link(:split, other)])
   offer(edit season, entry(stand, last + 1 + dice.below(2), start))
 }

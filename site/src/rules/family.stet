@@ -30,7 +30,7 @@ pub fn members(season: Season, relatives: [Relative]) -> List<Member> {
       pallet: words.pallet(book.colonies[colony].pallet),
       hive: book.tag(colony),
       tie: relative.kin.label
-        + if relative.kin == :marked { "" } else { " of {book.tag(relative.of.colony)}" },
+        + if relative.kin == :marked { "" } else { " of {words.name(season, relative.of.colony)}" },
       reign: if gone is some(day) { "{since} to {words.date(book, day)}" } else { "since {since}" },
       is_laying: gone is none,
     }

@@ -147,7 +147,7 @@ pub fn preview(season: Season, gesture: Gesture) -> Preview {
   note = if book.pallets.size > season.records.pallets.size { ", on a new pallet" } else { "" }
   remark = words.left_out(book, left_out(season, gesture, linked.links))
   links = linked.links.map(link => Entry { ..link, colony: book.stand_of(link.colony) })
-  Preview { caption: words.batch(book, linked.links) + note + remark, links }
+  Preview { caption: words.batch(linked.season, linked.links) + note + remark, links }
 }
 
 // The colonies that are alive that day on the stand, or on its pallet. It's never empty.

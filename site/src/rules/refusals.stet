@@ -11,7 +11,7 @@ pub fn explain(season: Season, refusal: Refusal) -> Text {
     :two_colonies(colony, day) =>
       "That would put two colonies on {book.tag(colony)} on {words.date(book, day)}."
     :changes_hands(colony, entry) =>
-      "This would pass to another colony on {book.tag(colony)}: {words.dated_entry(book, entry)}."
+      "This would pass to another colony on {book.tag(colony)}: {words.dated_entry(season, entry)}."
     :own_ancestor => "That would make a queen her own ancestor."
     :requeened_twice(colony, day) =>
       "{book.tag(colony)} already gets a new queen on {words.date(book, day)}."
@@ -20,11 +20,11 @@ pub fn explain(season: Season, refusal: Refusal) -> Text {
       "{book.tag(colony)} can't give a daughter to itself. Record that as Superseded."
     :starts_twice(colony) => "The colony on {book.tag(colony)} has already begun."
     :ends_twice(colony) => "{book.tag(colony)} already ends: {last_entry(season, colony)}."
-    :entered_twice(entry) => "That's already recorded: {words.dated_entry(book, entry)}."
+    :entered_twice(entry) => "That's already recorded: {words.dated_entry(season, entry)}."
     :not_a_dead_out(colony, day) => "Only a dead-out's comb can be destroyed, and {book.tag(colony)} wouldn't be one on {words.date(book, day)}."
     :comb_is_gone(_, later) if later.event == :comb_destroyed =>
       "The comb of {book.tag(later.colony)} can only be destroyed once."
-    :comb_is_gone(day, later) => "This would come after the comb was destroyed on {words.date(book, day)}: {words.dated_entry(book, later)}."
+    :comb_is_gone(day, later) => "This would come after the comb was destroyed on {words.date(book, day)}: {words.dated_entry(season, later)}."
     :suspect_after_found => "Comb can't become suspect after the foulbrood was found."
     :outside_calendar => "This season runs from {words.span(book.calendar)}."
     :needs_a_colony => "Only a split can go to a yard. Drop this on a colony."
@@ -41,7 +41,7 @@ fn why_not_alive(season: Season, colony: ColonyId, day: Day, needed_for: Entry?)
 
   // It's alive now, so the change would have cut its life short of something that's recorded.
   if card.is_alive(day) and needed_for is some(entry) {
-    return "{tag} has to be alive for this: {words.dated_entry(season.records, entry)}."
+    return "{tag} has to be alive for this: {words.dated_entry(season, entry)}."
   }
 
   cause = if day < start.day {

@@ -37,7 +37,7 @@ fn answer_to_deleting(entries: [Entry], deleted: Entry) -> Text {
 test "a split that can't be deleted is refused for the entry that needs it" {
   needing = each(entry(8, 40, :superseded), link(:daughter, 5, 8, 10))
   expect answer_to_deleting([needing], link(:split, 0, 8, 10))
-    == "108 has to be alive for this: {words.dated_entry(outfit().records, needing)}."
+    == "108 has to be alive for this: {words.dated_entry(outfit(), needing)}."
 }
 
 test "an entry that's said to need a hive alive is one that the change would strand" (seed: u64) {
@@ -50,7 +50,7 @@ test "an entry that's said to need a hive alive is one that the change would str
     season.revise([chosen], moved) catch refusal {
       (_, some(named)) = explain(season, refusal).cut_text("alive for this: ") else continue
       stranded = wanted.filter(it => not plain.is_sound(wanted, it))
-      expect stranded.any(it => "{words.dated_entry(season.records, it)}." == named)
+      expect stranded.any(it => "{words.dated_entry(season, it)}." == named)
     }
   }
 }

@@ -1,6 +1,8 @@
 // How the page speaks of dates, places and entries.
 import time
+import ./cards { ends }
 import ./records { Calendar, ColonyId, Day, Entry, Event, PalletId, Records }
+import ./season { Season }
 
 const months: List<Text> = [
   "Jan", "Feb", "Mar", "Apr", "May", "Jun", "Jul", "Aug", "Sep", "Oct", "Nov", "Dec",
@@ -45,31 +47,54 @@ pub fn event(it: Event) -> Text {
   }
 }
 
-pub fn entry(book: Records, it: Entry) -> Text {
-  to = book.tag(it.colony)
+// What tells a colony from those that came after it on its stand. The latest needs nothing.
+pub fn ending(season: Season, colony: ColonyId) -> Text {
+  card = season.cards[colony]
+  if card.restocked is not none and card.end() is some(end) {
+    " (ended {date(season.records, end.day)})"
+  } else {
+    ""
+  }
+}
+
+pub fn name(season: Season, colony: ColonyId) -> Text {
+  "{season.records.tag(colony)}{ending(season, colony)}"
+}
+
+// The entry that ends a colony has that day already.
+fn name_in(season: Season, it: Entry, colony: ColonyId) -> Text {
+  if ends(it, colony) { season.records.tag(colony) } else { name(season, colony) }
+}
+
+pub fn entry(season: Season, it: Entry) -> Text {
+  to = name_in(season, it, it.colony)
   match it.event {
     :stocked => "{to} stocked"
     :died => "{to} died out"
     :bought_queen => "Bought queen into {to}"
     :superseded => "{to} superseded its queen"
-    :link(:split, from) => "{to} split from {book.tag(from)}"
-    :link(:merge, from) => "{book.tag(from)} merged into {to}"
-    :link(:daughter, from) => "Daughter of {book.tag(from)} into {to}"
-    :link(:brood, from) => "Brood from {book.tag(from)} into {to}"
+    :link(:split, from) => "{to} split from {name_in(season, it, from)}"
+    :link(:merge, from) if season.cards[from].takeover() == it =>
+      "{to} took over the comb of {name(season, from)}"
+    :link(:merge, from) => "{name_in(season, it, from)} merged into {to}"
+    :link(:daughter, from) => "Daughter of {name_in(season, it, from)} into {to}"
+    :link(:brood, from) => "Brood from {name_in(season, it, from)} into {to}"
     :foulbrood(none) => "Foulbrood in {to}"
-    :foulbrood(some(since)) => "Foulbrood in {to} (suspect since {date(book, since)})"
+    :foulbrood(some(since)) => "Foulbrood in {to} (suspect since {date(season.records, since)})"
     :bad_temper => "Bad temper in {to}"
     :found_clean => "{to} inspected clean"
     :comb_destroyed => "Comb of {to} destroyed"
   }
 }
 
-pub fn dated_entry(book: Records, it: Entry) -> Text { "{entry(book, it)}, {date(book, it.day)}" }
+pub fn dated_entry(season: Season, it: Entry) -> Text {
+  "{entry(season, it)}, {date(season.records, it.day)}"
+}
 
 // Entries that were made together, such as a pallet's splits.
-pub fn batch(book: Records, entries: [Entry]) -> Text {
+pub fn batch(season: Season, entries: [Entry]) -> Text {
   first = entries.first() else return "Nothing"
-  dated_entry(book, first) + if entries.size > 1 { ", and {entries.size - 1} more" } else { "" }
+  dated_entry(season, first) + if entries.size > 1 { ", and {entries.size - 1} more" } else { "" }
 }
 
 // A sentence to follow a batch. It names every hive, however many there are.

@@ -227,7 +227,7 @@ fn Run.look(edit self) {
   expect @tab.is_disabled("Undo") == @done.is_empty()
   expect @tab.is_disabled("Redo") == @undone.is_empty()
   expect @tab.texts(css(".marks li:not(.off) label"))
-    == @now.followed().map(it => words.dated_entry(@now.book, it))
+    == @now.followed().map(it => words.dated_entry(checked(@now.book), it))
   @shown = picture(@tab, @now.book)
   expect @shown.tones == @now.tones()
   expect @tab.texts(css(".by-yard .hive-chip")).sorted()
@@ -266,8 +266,9 @@ fn Expected.tones(self) -> Map<Entry, Text> {
 fn picture(tab: BrowserTab, book: Records) -> Picture {
   expect tab.count(css(".chart .arc")) == links_in(book).size
   expect tab.count(css(".lane")) == book.colonies.size
+  season = checked(book)
   Picture {
-    tones: Map.of(links_in(book), it => (it, pages.tone_of(tab, words.dated_entry(book, it)))),
+    tones: Map.of(links_in(book), it => (it, pages.tone_of(tab, words.dated_entry(season, it)))),
     glows: book.colonies.flat_map(colony => glows_of(tab, colony.tag)),
     rows: pages.listed(tab),
     notes: tab.texts(css(".marks li, .tally, .cleared li, .yard .heading")),

@@ -20,7 +20,7 @@ fn refuse(refusal: Refusal) { say_no(refusals.explain(book.current, refusal)) }
 
 pub fn link(gesture: Gesture) {
   linked = linking.apply(book.current, gesture) catch refusal { return refuse(refusal) }
-  description = words.batch(linked.season.records, linked.links)
+  description = words.batch(linked.season, linked.links)
   remark = words.left_out(book.records, linking.left_out(book.current, gesture, linked.links))
   book.commit(linked.season, description)
   if not remark.is_empty() {
@@ -65,7 +65,7 @@ pub fn record(colonies: [ColonyId], event: Event, day: Day) {
     event,
   })
 
-  description = words.batch(book.records, added)
+  description = words.batch(book.current, added)
   if not revise([], added, description) { return }
   book.show_traces_of(added)
   toasts.show(description, kind: :success, duration: 3s)
@@ -73,13 +73,13 @@ pub fn record(colonies: [ColonyId], event: Event, day: Day) {
 
 pub fn amend(take before: List<Entry>, take after: List<Entry>) {
   if before == after { return }
-  if revise(before, after, "Change to {words.batch(book.records, after)}") {
+  if revise(before, after, "Change to {words.batch(book.current, after)}") {
     selecting.pick_entries(after)
   }
 }
 
 pub fn remove(take entries: List<Entry>) {
-  _ = revise(entries, [], "Deletion of {words.batch(book.records, entries)}")
+  _ = revise(entries, [], "Deletion of {words.batch(book.current, entries)}")
 }
 
 // Ticks a hive off the inspection list on the day that the list shows, or takes the tick back.
@@ -88,7 +88,7 @@ pub fn toggle_clean(colony: ColonyId) {
   inspections = visit.inspections(book.current)
   if not inspections.is_empty() {
     remove(inspections)
-    toasts.show("Deleted: {words.batch(book.records, inspections)}", duration: 3s)
+    toasts.show("Deleted: {words.batch(book.current, inspections)}", duration: 3s)
     return
   }
 
@@ -122,7 +122,7 @@ pub fn set_calendar(calendar: Calendar) -> Bool {
   for entry in book.records.entries {
     earliest = comb.finding_of(entry)?.since else entry.day
     if calendar.has(earliest) and calendar.has(entry.day) { continue }
-    say_no("That would leave out: {words.dated_entry(book.records, entry)}.")
+    say_no("That would leave out: {words.dated_entry(book.current, entry)}.")
     return false
   }
 

@@ -196,3 +196,16 @@ test "the invented season is loaded only once that's confirmed" {
     expect tab.count(css(".yard")) == yards
   }
 }
+
+test "the list tells a stand's colonies apart on screen, in its download and in print" {
+  tab = open_outfit(outbreak[..] + [entry(4, 30, :died), entry(12, 40, :stocked)], restocked: [4])
+  expect tab.texts(css(".by-yard .hive-chip")) == ["100", "104 (ended 31 Jan)", "104"]
+  tab.click("Download the list")
+  expect tab.downloads()[0].text().replace("\"", "").lines()[2..] == [
+    "Ridge,P2,104 (ended 31 Jan),Got brood from 100, 20 Jan.,no,Restocked, 10 Feb",
+    "Ridge,P2,104,Got all comb from 104 (ended 31 Jan), 10 Feb.,yes,",
+  ]
+  tab.set_printing(true)
+  expect tab.texts(css(".printout strong")) == ["100", "104 (ended 31 Jan)", "104"]
+  expect tab.texts(css(".printout .due strong")) == ["104"]
+}

@@ -23,7 +23,7 @@ fn generation(back: Int) -> Text {
 }
 
 view Lines(of: Pedigree) {
-  <h2>"Hive {book.records.tag(of.colony)} on {words.date(book.records, of.day)}"</h2>
+  <h2>"Hive {words.name(book.current, of.colony)} on {words.date(book.records, of.day)}"</h2>
   <h3>"Its queen"</h3>
   <ol class="lineage tone-queen">
     for back, queen in of.queens key queen {
@@ -45,7 +45,7 @@ view Lines(of: Pedigree) {
   </ol>
 }
 
-view Detail(entry: Entry) { <small>{words.dated_entry(book.records, entry)}</small> }
+view Detail(entry: Entry) { <small>{words.dated_entry(book.current, entry)}</small> }
 
 view Overview() {
   <p class="empty">"Select one colony to see where its queen and its comb came from."</p>

@@ -112,7 +112,7 @@ view Mark(entry: Entry) {
     class="mark"
     on.pointerdown={dragging.touch(entry)}
     transform="translate({viewing.scale.x(entry.day)} 0)"
-    data-tip={words.dated_entry(book.records, entry)}
+    data-tip={words.dated_entry(book.current, entry)}
   >
     <circle class="grip" class.selected={selecting.entries.has(entry)} r="9"/>
     <Symbol of={entry.event}/>
@@ -123,7 +123,7 @@ view Link(arc: Arc, tone: Tone) {
   <g
     class="arc kind-{arc.kind.name} reach-{arc.reach.name} tone-{tone.name}"
     on.pointerdown={dragging.touch(arc.entry)}
-    data-tip={words.dated_entry(book.records, arc.entry)}
+    data-tip={words.dated_entry(book.current, arc.entry)}
   >
     <path class="grip" class.selected={selecting.entries.has(arc.entry)} d={arc.path()}/>
     <path class="line" d={arc.path()}/>

@@ -25,7 +25,7 @@ pub view EntryEditor(entries: [Entry]) {
   first = entries.first() else return
   is_finding = first.event is :foulbrood(_)
 
-  <header><Sign of={first.event}/><h2>{words.batch(book.records, entries)}</h2></header>
+  <header><Sign of={first.event}/><h2>{words.batch(book.current, entries)}</h2></header>
   <form class="actions" on.submit={save()}>
     <label>"Date" <input type="date" required value={edit @date}/></label>
     if is_finding {
@@ -48,7 +48,7 @@ view Blame(finding: Entry) {
     <Suspicion finding={finding} since={none}>"All its comb"</Suspicion>
     for link in arrivals key link {
       <Suspicion finding={finding} since={link.day}>
-        {words.dated_entry(book.records, link)}
+        {words.dated_entry(book.current, link)}
       </Suspicion>
     }
   </div>

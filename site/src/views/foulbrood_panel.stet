@@ -118,7 +118,7 @@ view Cleared() {
     <h3>"Left before the suspect frames arrived"</h3>
     <ul>
       for link in @links key link {
-        <li>{words.dated_entry(book.records, link)} <small>" {alibi(link)}"</small></li>
+        <li>{words.dated_entry(book.current, link)} <small>" {alibi(link)}"</small></li>
       }
     </ul>
   </section>

@@ -71,7 +71,7 @@ view HiveCard(colony: ColonyId) {
       <li>
         <button class="plain" on.click={selecting.pick_entries([entry])}>
           <small>{words.date(book.records, entry.day)}</small> " "
-          <Sign of={entry.event}/> {words.entry(book.records, entry)}
+          <Sign of={entry.event}/> {words.entry(book.current, entry)}
         </button>
       </li>
     }

@@ -15,12 +15,12 @@ pub view Marks() {
       <li class.off={not is_followed}>
         <label>
           <input type="checkbox" checked={is_followed} on.change={book.toggle_trace(mark)}/>
-          {words.dated_entry(book.records, mark)}
+          {words.dated_entry(book.current, mark)}
         </label>
         if tracing.marks.size > 1 {
           <button
             class="link"
-            aria-label="Only {words.dated_entry(book.records, mark)}"
+            aria-label="Only {words.dated_entry(book.current, mark)}"
             on.click={book.mute_all_but(mark)}
           >
             "Only"
@@ -28,7 +28,7 @@ pub view Marks() {
         }
         <button
           class="link"
-          aria-label="Edit {words.dated_entry(book.records, mark)}"
+          aria-label="Edit {words.dated_entry(book.current, mark)}"
           on.click={selecting.pick_entries([mark])}
         >
           "Edit"
@@ -42,11 +42,13 @@ pub view Swatch(tone: Tone, children: view()) {
   <li class="tone-{tone.name}"><i></i> children()</li>
 }
 
-// A colony's tag, in the color that the trace gives it. A click finds it in the diagram.
+// A colony's name, in the color that the trace gives it. A click finds it in the diagram.
 pub view HiveChip(colony: ColonyId) {
   tone = tracing.lit.tone_of(colony)
+  ending = words.ending(book.current, colony)
 
   <button class="plain hive-chip tone-{tone.name}" on.click={viewing.go_to([colony])}>
     {book.records.tag(colony)}
+    if not ending.is_empty() { <span class="ending">{ending}</span> }
   </button>
 }
