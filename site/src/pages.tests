@@ -34,6 +34,11 @@ pub fn life_of(tab: BrowserTab, hive: Int) -> List<Int> {
   days_of(tab, ".lane[data-hive='{hive}'] .comb")
 }
 
+// The life of a stand's second colony.
+pub fn next_life_of(tab: BrowserTab, hive: Int) -> List<Int> {
+  days_of(tab, ".lane[data-hive='{hive}'] > :nth-child(2 of .comb)")
+}
+
 fn days_of(tab: BrowserTab, line: Str) -> List<Int> {
   path = tab.attribute(css(line), "d") else ""
   path.replace("M", "").split_text(" 0H").list().map(x => day_at(tab, x.to_float() else 0.0))

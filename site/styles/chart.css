@@ -6,6 +6,7 @@
 
 path.comb { stroke: var(--wax); stroke-width: 8; stroke-linecap: round }
 path.queen { stroke: var(--queen); stroke-opacity: 0.45 }
+.parting { fill: var(--foreground); stroke: var(--paper); stroke-width: 2 }
 .vacant { font-size: 9px; font-style: italic; fill: var(--muted-foreground) }
 
 .died { stroke: var(--foreground); stroke-width: 1.8; stroke-linecap: round }
@@ -20,6 +21,8 @@ path.queen { stroke: var(--queen); stroke-opacity: 0.45 }
 .arc { --weight: 1.2px; color: var(--comb); fill: currentColor }
 .arc .line { fill: none; stroke: currentColor; stroke-width: var(--weight) }
 .arc.kind-merge { --weight: 2.8px }
+.arc.takeover { --weight: 2px }
+.arc.takeover .line { stroke-dasharray: 2 1.5 }
 .arc.kind-brood .line { stroke-dasharray: 4 2.5 }
 .arc.kind-daughter { color: var(--queen) }
 .arc.reach-far .line { stroke-opacity: 0.3 }

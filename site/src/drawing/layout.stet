@@ -52,18 +52,23 @@ pub data Band {
 // `anchors` says how far down each colony's links attach. In a folded yard that's the heading.
 pub data Layout { bands: List<Band> = [], anchors: Map<ColonyId, Int> = Map(), height: Int = 0 }
 
-// With `only`, the other colonies are left out, and so is any yard that has none of those.
+// With `only`, the other colonies' stands are left out, and so is any yard that has none of those.
 pub fn arrange(book: Records, folded: Set<YardId>, only: Set<ColonyId>?) -> Layout {
   var layout = Layout {}
+  kept = only.map(colonies => Set.of(colonies.keys().map(colony => book.stand_of(colony))))
   for yard in 0..book.yards.size {
     var pallets = book.pallets_in(yard).map(pallet => (pallet, book.stands_on(pallet)))
-    if only is some(wanted) {
-      for edit pallet in pallets { pallet.1.retain(colony => wanted.has(colony)) }
+    if kept is some(wanted) {
+      for edit pallet in pallets { pallet.1.retain(stand => wanted.has(stand)) }
       pallets.retain(pallet => not pallet.1.is_empty())
       if pallets.is_empty() { continue }
     }
 
     layout.add_band(yard, pallets, folded.has(yard))
+  }
+
+  for colony in book.colony_ids() {
+    if layout.anchors.get(book.stand_of(colony)) is some(y) { layout.anchors[colony] = y }
   }
 
   layout

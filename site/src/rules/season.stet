@@ -197,6 +197,13 @@ pub fn Season.colony_on(self, stand: StandId, day: Day) -> ColonyId {
   colony
 }
 
+// The stand's colonies in the order in which they came. An empty stand has one that never began.
+pub fn Season.colonies_on(self, stand: StandId) -> List<ColonyId> {
+  var found: List<ColonyId> = [stand]
+  while @cards[found[found.size - 1]].restocked is some(next) { found.push(next.colony) }
+  found
+}
+
 pub fn Season.latest_on(self, stand: StandId) -> ColonyId {
   @colony_on(stand, @records.calendar.last)
 }

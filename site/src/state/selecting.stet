@@ -1,6 +1,6 @@
 // What's selected, and the days on which new entries and ticks are recorded.
 import time
-import ../rules/records { Day, Entry, StandId }
+import ../rules/records { ColonyId, Day, Entry, StandId }
 import ./book
 
 type Selection = nothing | stands(List<StandId>) | entries(List<Entry>)
@@ -9,15 +9,24 @@ var chosen = Selection.nothing
 var chosen_day: Day? = none
 var typed_date: Text? = none
 
+// The day that says which of a stand's colonies is meant. Without one, it's the latest.
+var colony_day: Day? = none
+
 // Undo can take away what was chosen, so these two have only what's still in the season.
 pub live stands: List<StandId> = match @chosen {
-  :stands(ids) => ids.filter(id => id < book.records.colonies.size)
+  :stands(ids) => ids.filter(id => book.records.is_stand(id))
   else => []
 }
 
 pub live entries: List<Entry> = match @chosen {
   :entries(picked) => picked.filter(entry => book.records.entries.has(entry))
   else => []
+}
+
+pub live colony: ColonyId? = if @stands is [stand] {
+  book.current.colony_on(stand, @colony_day else book.records.calendar.last)
+} else {
+  none
 }
 
 // The selected stands, or the colonies that the selected entries are about.
@@ -39,7 +48,10 @@ pub live shown_day = if @stands.is_empty() or not book.records.calendar.has(@day
 pub live inspection_date = @typed_date else "{time.Date.from_day_number(@last_recorded)}"
 pub live inspected_on = time.Date.parse(@inspection_date)?.day_number()
 
-pub fn set_day(picked: Day?) { @chosen_day = picked }
+pub fn set_day(picked: Day?) {
+  @chosen_day = picked
+  @colony_day = picked
+}
 
 pub fn set_inspection_date(typed: Str) { @typed_date = typed }
 
@@ -53,7 +65,8 @@ pub fn clear() { @chosen = :nothing }
 pub fn pick_entries(picked: [Entry]) { @chosen = :entries(picked) }
 
 // With `adds`, the stands join the selection, or leave it if they're all in it already.
-pub fn pick_stands(picked: [StandId], adds: Bool = false) {
+pub fn pick_stands(picked: [StandId], adds: Bool = false, as_of: Day? = none) {
+  @colony_day = as_of
   kept = @stands.filter(id => adds and not picked.has(id))
   is_leaving = adds and picked.all(id => @stands.has(id))
   @chosen = :stands(if is_leaving { kept } else { kept + picked })

@@ -19,7 +19,7 @@ live hot_queens = @followed.filter_map(mark => temper.marked_queen(book.current,
 live relatives = temper.relatives(book.current, @hot_queens)
 pub live members = family.members(book.current, @relatives)
 
-pub live ancestry = if selecting.stands is [colony] {
+pub live ancestry = if selecting.colony is some(colony) {
   pedigree.of(book.current, colony, selecting.day)
 } else {
   none

@@ -1,6 +1,6 @@
 // What part of the season is on show. None of this is saved or undone.
 import ../drawing/layout { Scale }
-import ../rules/records { ColonyId, StandId, YardId }
+import ../rules/records { ColonyId, Day, StandId, YardId }
 import ../rules/search
 import ./book
 import ./selecting
@@ -56,13 +56,13 @@ pub fn fold_all() {
   @folded = if @is_all_folded { Set() } else { Set.of(@placed.bands.map(band => band.yard)) }
 }
 
-pub fn scroll_to(colony: ColonyId) { Window.scroll_into_view("hive-{colony}") }
+pub fn scroll_to(colony: ColonyId) { Window.scroll_into_view("hive-{book.records.stand_of(colony)}") }
 
 // Selects the stands and brings them into view, even from under the editor that this opens.
-pub fn go_to(stands: [StandId], adds: Bool = false) {
+pub fn go_to(stands: [StandId], adds: Bool = false, as_of: Day? = none) {
   last = stands.last() else return
   @folded.swap_remove(book.records.yard_of(last))
-  selecting.pick_stands(stands, adds)
+  selecting.pick_stands(stands, adds, as_of)
   scroll_to(last)
 }
 

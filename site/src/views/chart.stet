@@ -2,6 +2,7 @@
 import ../drawing/layout { Band, Row, band_height, row_height }
 import ../drawing/lighting { Glow, Tone }
 import ../drawing/shapes { Arc }
+import ../rules/cards { Card }
 import ../rules/records { Entry }
 import ../rules/words
 import ../state/book
@@ -76,20 +77,40 @@ view Crosshair() {
 }
 
 view Lane(row: Row) {
-  card = book.current.cards.get(row.stand) else return
+  if not book.records.is_stand(row.stand) { return }
+  cards = book.current.colonies_on(row.stand).map(colony => book.current.cards[colony])
 
   <g class="lane" data-hive={book.records.tag(row.stand)} transform="translate(0 {row.middle})">
-    if shapes.life(card, viewing.scale) is some(life) {
-      <path class="comb" d="M{life.left} 0H{life.right}"/>
-      <path class="queen" d="M{life.left} 0H{life.right}"/>
-      for at, glow in tracing.lit.lanes.get(row.stand) else [] key at { <Light glow={glow}/> }
-    } else {
-      <text class="vacant" x="12" y="3">"empty stand"</text>
-    }
-    for entry in card.entries key entry {
-      if entry.event is not :stocked | :link(_, _) { <Mark entry={entry}/> }
+    for card in cards key card.colony { <Life card={card}/> }
+    for card in cards key card.colony {
+      if card.restocked is some(next) { <Restocking card={card} x={viewing.scale.x(next.day)}/> }
+      for entry in card.entries key entry {
+        if entry.event is not :stocked | :link(_, _) { <Mark entry={entry}/> }
+      }
     }
   </g>
+}
+
+view Life(card: Card) {
+  if shapes.life(card, viewing.scale) is some(life) {
+    <path class="comb" d="M{life.left} 0H{life.right}"/>
+    <path class="queen" d="M{life.left} 0H{life.right}"/>
+    for at, glow in tracing.lit.lanes.get(card.colony) else [] key at { <Light glow={glow}/> }
+  } else {
+    <text class="vacant" x="12" y="3">"empty stand"</text>
+  }
+}
+
+// A bar parts this colony from the next, which begins at `x`, even if that's only a day later.
+view Restocking(card: Card, x: F64) {
+  <rect class="parting" x={x - 2.0} y="-7" width="4" height="14"/>
+  if card.takeover() is some(takeover) and card.died_on() is some(died) {
+    tone = tracing.lit.links.get(takeover) else Tone.unlit
+    <g class="arc takeover tone-{tone.name}" data-tip={words.dated_entry(book.current, takeover)}>
+      <path class="line" d="M{viewing.scale.x(died)} 0H{x - 2.0}"/>
+      <path d="M{x - 1.0} 0l-6.5 -3.5v7z"/>
+    </g>
+  }
 }
 
 // A folded yard keeps its traces and its warnings, laid over one another on its heading.

@@ -97,7 +97,7 @@ view PalletNames(block: PalletRows) {
       for row in block.rows {
         <button
           id="hive-{row.stand}"
-          class="plain tag tone-{tracing.lit.tone_of(row.stand).name}"
+          class="plain tag tone-{tracing.lit.tone_of(book.current.latest_on(row.stand)).name}"
           style.height="{row_height}px"
           aria-pressed={selecting.stands.has(row.stand)}
           on.click={viewing.go_to([row.stand], event.shift)}

@@ -44,3 +44,23 @@ test "lanes, links and marks are drawn on their own hives and days" {
   expect place_of(tab, ".chart .kind-merge path:last-of-type") == ("102", 70)
   expect place_of(tab, ".chart .died") == ("105", 33)
 }
+
+test "a stand's colonies share its lane and its number, through a search and a new name" {
+  tab = open_outfit(
+    [entry(1, 10, :died), link(:split, 4, 12, 30), link(:merge, 2, 3, 10), entry(13, 11, :stocked)],
+    restocked: [1, 2],
+  )
+  expect tab.count(css(".lane")) == 12 and tab.texts(css(".heading"))[0] == "Home 4 alive"
+  expect [101, 102].map(hive => pages.next_life_of(tab, hive)) == [[30, 99], [11, 99]]
+  expect place_of(tab, ".lane[data-hive='102'] .parting") == ("102", 11)
+  expect place_of(tab, ".chart .takeover .line") == ("101", 20)
+  expect place_of(tab, ".chart .kind-split path:last-of-type") == ("101", 30)
+  pages.select(tab, 101)
+  expect tab.texts(css(".history li"))
+    == ["1 Jan 101 (ended 11 Jan) stocked", "11 Jan 101 died out", "31 Jan 101 split from 104"]
+  tab.click("Rename")
+  tab.type("This hive's tag", "Blue")
+  tab.click("Save names")
+  tab.type("Search", "blue")
+  expect tags(tab) == "Blue" and tab.count(css(".lane .comb")) == 2
+}

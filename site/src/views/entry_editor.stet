@@ -39,7 +39,7 @@ pub view EntryEditor(entries: [Entry]) {
 
 // Offers each arrival of frames as the day from which the colony is suspect.
 view Blame(finding: Entry) {
-  arrivals = book.current.cards[finding.colony].entries.filter(link => {
+  arrivals = book.current.history.filter(link => {
     moves_comb(link) and link.colony == finding.colony and link.day <= finding.day
   })
 

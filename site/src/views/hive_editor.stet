@@ -1,7 +1,7 @@
 // Records what happened to the selected hives, and shows one hive's card.
 import time
 import widgets/menus
-import ../rules/records { ColonyId, Event, PalletId, StandId }
+import ../rules/records { Event, PalletId, StandId }
 import ../rules/words
 import ../state/asking
 import ../state/book
@@ -37,7 +37,7 @@ pub view HiveEditor(stands: [StandId]) {
       for happening in happenings key happening { <Record happening={happening}/> }
     }
   </div>
-  if stands.size == 1 { <HiveCard colony={first}/> }
+  if stands.size == 1 { <HiveCard stand={first}/> }
 }
 
 view MoveMenu(pallet: PalletId) {
@@ -60,8 +60,8 @@ view Record(happening: Event) {
   </button>
 }
 
-view HiveCard(colony: ColonyId) {
-  entries = book.current.cards[colony].entries.sorted_by(entry => entry.day)
+view HiveCard(stand: StandId) {
+  entries = book.current.colonies_on(stand).flat_map(colony => book.current.cards[colony].entries).sorted_by(entry => entry.day)
 
   if entries.is_empty() {
     <p class="muted">"This stand is empty. Stock it, or drag a split onto it."</p>

@@ -42,12 +42,16 @@ pub view Swatch(tone: Tone, children: view()) {
   <li class="tone-{tone.name}"><i></i> children()</li>
 }
 
+fn show(colony: ColonyId) {
+  viewing.go_to([book.records.stand_of(colony)], as_of: book.current.cards[colony].start()?.day)
+}
+
 // A colony's name, in the color that the trace gives it. A click finds it in the diagram.
 pub view HiveChip(colony: ColonyId) {
   tone = tracing.lit.tone_of(colony)
   ending = words.ending(book.current, colony)
 
-  <button class="plain hive-chip tone-{tone.name}" on.click={viewing.go_to([colony])}>
+  <button class="plain hive-chip tone-{tone.name}" on.click={show(colony)}>
     {book.records.tag(colony)}
     if not ending.is_empty() { <span class="ending">{ending}</span> }
   </button>

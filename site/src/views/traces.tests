@@ -69,3 +69,17 @@ test "two established hives swap daughters in a day" {
       == ["Daughter of {other} into {hive}, 31 Jan", "{other} stocked, 1 Jan"]
   }
 }
+
+test "Ancestry shows the colony whose day or name was clicked, or the latest for its number" {
+  tab = open_outfit([entry(0, 10, :died), entry(12, 30, :stocked)], restocked: [0])
+  tab.click("Ancestry")
+  pages.click_lane(tab, 100, 20)
+  expect tab.texts(css(".panel h2")) == ["Hive 100 (ended 11 Jan) on 11 Jan"]
+  select(tab, 100)
+  expect tab.texts(css(".panel h2")) == ["Hive 100 on 31 Jan"]
+  expect tab.texts(css(".lineage.tone-queen .hive-chip")) == ["100"]
+  expect tone_of(tab, "100 took over the comb of 100 (ended 11 Jan), 31 Jan") == "comb"
+  pages.click_lane(tab, 100, 40)
+  tab.click(css(".lineage.tone-comb .hive-chip"))
+  expect tab.texts(css(".panel h2")) == ["Hive 100 (ended 11 Jan) on 11 Jan"]
+}

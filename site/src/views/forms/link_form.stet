@@ -31,7 +31,7 @@ pub view LinkForm() {
     }
   }
 
-  live tags = book.records.colonies.map(colony => colony.tag)
+  live tags = book.records.stand_tags()
   live yards = book.records.yards.map(yard => yard.name).filter(name => not @tags.has(name))
   live gesture = described()
   live preview = @gesture.map(it => linking.preview(book.current, it))
