@@ -145,9 +145,14 @@ pub fn preview(season: Season, gesture: Gesture) -> Preview {
 
   book = linked.season.records
   note = if book.pallets.size > season.records.pallets.size { ", on a new pallet" } else { "" }
-  remark = words.left_out(book, left_out(season, gesture, linked.links))
   links = linked.links.map(link => Entry { ..link, colony: book.stand_of(link.colony) })
-  Preview { caption: words.batch(linked.season, linked.links) + note + remark, links }
+  Preview { caption: words.batch(linked.season, linked.links) + note + remark(season, gesture, linked), links }
+}
+
+// What has to be said of a gesture, both before and after it's made.
+pub fn remark(before: Season, gesture: Gesture, linked: Linked) -> Text {
+  words.left_out(before.records, left_out(before, gesture, linked.links))
+    + words.taken_over(before, linked.season)
 }
 
 // The colonies that are alive that day on the stand, or on its pallet. It's never empty.

@@ -107,3 +107,18 @@ pub fn left_out(book: Records, colonies: [ColonyId]) -> Text {
     ". {tags.join(", ")} and {last} are left out."
   }
 }
+
+// Sentences to follow a batch, about each dead-out whose comb the change gives to a new colony.
+pub fn taken_over(before: Season, after: Season) -> Text {
+  var said = ""
+  for card in after.cards {
+    if card.takeover() is none or before.cards.get(card.colony)?.takeover() is not none { continue }
+    tag = after.records.tag(card.colony)
+    said.add(" {tag} takes over the comb of the dead-out {name(after, card.colony)}.")
+    if card.entries.any(it => it.event is :foulbrood(_)) {
+      said.add(" Foulbrood was found in that comb.")
+    }
+  }
+
+  if said.is_empty() { "" } else { ".{said}" }
+}

@@ -3,8 +3,11 @@
 import widgets/toasts
 import ../rules/comb
 import ../rules/linking { Gesture }
+import ../rules/marking
 import ../rules/outfit
-import ../rules/records { Calendar, ColonyId, Day, Entry, Event, PalletId, Records, YardId }
+import ../rules/records {
+  Calendar, ColonyId, Day, Entry, Event, PalletId, Records, StandId, YardId,
+}
 import ../rules/refusals
 import ../rules/season { Refusal, Season }
 import ../rules/ticking
@@ -18,15 +21,17 @@ fn say_no(why: Str) { toasts.show("Refused. {why}", kind: :error) }
 
 fn refuse(refusal: Refusal) { say_no(refusals.explain(book.current, refusal)) }
 
-pub fn link(gesture: Gesture) {
-  linked = linking.apply(book.current, gesture) catch refusal { return refuse(refusal) }
-  description = words.batch(linked.season, linked.links)
-  remark = words.left_out(book.records, linking.left_out(book.current, gesture, linked.links))
-  book.commit(linked.season, description)
+fn commit(take season: Season, description: Str, remark: Str) {
+  book.commit(season, description)
   if not remark.is_empty() {
     toasts.show(description + remark, kind: :warning, duration: 10s)
   }
+}
 
+pub fn link(gesture: Gesture) {
+  linked = linking.apply(book.current, gesture) catch refusal { return refuse(refusal) }
+  remark = linking.remark(book.current, gesture, linked)
+  commit(linked.season, words.batch(linked.season, linked.links), remark)
   selecting.pick_entries(linked.links)
   for made in linked.links { viewing.scroll_to(made.colony) }
 }
@@ -38,7 +43,7 @@ fn attempt(description: Str, changed: fn() -> Season fails Refusal) -> Bool {
     return false
   }
 
-  book.commit(draft, description)
+  commit(draft, description, words.taken_over(book.current, draft))
   true
 }
 
@@ -50,25 +55,14 @@ fn revise(removed: [Entry], added: [Entry], description: Str) -> Bool {
   })
 }
 
-// A pallet often has a stand that's dead, empty or has this entry already, which is passed over. If
-// that leaves nobody, the season is asked anyway, so that it gives the reason.
-pub fn record(colonies: [ColonyId], event: Event, day: Day) {
-  if colonies.is_empty() { return }
-  fitting = colonies.filter(colony => {
-    card = book.current.cards[colony]
-    if event == :stocked { card.start() is none } else { card.can_add(event, day) }
-  })
-
-  added = (if fitting.is_empty() { colonies } else { fitting[..] }).map(colony => Entry {
-    colony,
-    day,
-    event,
-  })
-
-  description = words.batch(book.current, added)
-  if not revise([], added, description) { return }
-  book.show_traces_of(added)
-  toasts.show(description, kind: :success, duration: 3s)
+pub fn record(stands: [StandId], event: Event, day: Day) {
+  if stands.is_empty() { return }
+  marked = marking.record(book.current, stands, event, day) catch refusal { return refuse(refusal) }
+  description = words.batch(marked.season, marked.marks)
+  remark = words.taken_over(book.current, marked.season)
+  commit(marked.season, description, remark)
+  book.show_traces_of(marked.marks)
+  if remark.is_empty() { toasts.show(description, kind: :success, duration: 3s) }
 }
 
 pub fn amend(take before: List<Entry>, take after: List<Entry>) {
@@ -93,7 +87,7 @@ pub fn toggle_clean(colony: ColonyId) {
   }
 
   match ticking.tick(book.records, visit, selecting.inspected_on) {
-    :recorded(it) => record([it.colony], it.event, it.day)
+    :recorded(it) => record([book.records.stand_of(it.colony)], it.event, it.day)
     :refused(why) => say_no(why)
   }
 }

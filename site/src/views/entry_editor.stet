@@ -1,6 +1,7 @@
 // Changes the dates of the selected entries, or deletes them.
 import time
 import ../rules/comb { moves_comb }
+import ../rules/marking
 import ../rules/records { Day, Entry }
 import ../rules/words
 import ../state/book
@@ -15,10 +16,9 @@ pub view EntryEditor(entries: [Entry]) {
   fn save() {
     day = @date?.day_number() else return
     suspect_from = @since?.day_number()
-    editing.amend(entries, entries.map(entry => Entry {
-      ..entry,
-      day,
-      event: if entry.event is :foulbrood(_) { :foulbrood(suspect_from) } else { entry.event },
+    editing.amend(entries, entries.map(entry => {
+      moved = marking.moved(book.current, entry, day)
+      if entry.event is :foulbrood(_) { Entry { ..moved, event: :foulbrood(suspect_from) } } else { moved }
     }))
   }
 

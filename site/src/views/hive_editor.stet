@@ -32,7 +32,7 @@ pub view HiveEditor(stands: [StandId]) {
       value={time.Date.from_day_number(selecting.day)}
       on.change={selecting.set_day(value.day_number())}
     />
-    if stands.any(it => book.current.cards[it].start() is none) { <Record happening={:stocked}/> }
+    if stands.any(it => not book.current.cards[it].is_living()) { <Record happening={:stocked}/> }
     if stands.any(it => book.current.cards[it].start() is not none) {
       for happening in happenings key happening { <Record happening={happening}/> }
     }
