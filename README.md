@@ -2,7 +2,7 @@
 
 An editable diagram of a beekeeper's season. Each colony is a lane along a calendar, banded by yard.
 Brown arcs move comb, and violet arcs pass on a queen's line. It traces foulbrood along the comb and
-bad temper along the queens, and opens on an invented season of 324 colonies in eight yards.
+bad temper along the queens, and opens on an invented season of 326 colonies in eight yards.
 
 It's a page with no server, written in Stet, whose pages are experimental. It has only been tried in
 Chromium.

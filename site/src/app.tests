@@ -5,8 +5,8 @@ import ./rules/helpers { entry, link }
 test "the first visit draws the invented season" with test_tabs {
   tab = open_tab("/")
   expect tab.count(css(".yard")) == 8 and tab.count(css(".lane")) == 352
-  expect tab.count(css(".lane .comb")) == 324
-  expect tab.count(css(".chart .kind-split")) == 100
+  expect tab.count(css(".lane .comb")) == 326
+  expect tab.count(css(".chart .kind-split")) == 101
 }
 
 test "the page fits a phone" with test_tabs {
@@ -25,6 +25,7 @@ test "random use never breaks the page" with test_tabs {
 test "the invented outbreak reaches the hives that its story says" with test_tabs {
   tab = open_tab("/")
   expect tab.texts(css(".by-yard .hive-chip")).join(" ")
-    == "302 311 103 112 113 117 125 141 214 235 241 526"
-  expect tab.texts(css(".tally")) == ["9 hives to open in 4 yards"]
+    == "302 311 103 (ended 6 Jul) 103 112 113 117 125 (ended 18 Jul) 141 214 235 241 526"
+  expect tab.texts(css(".tally")) == ["8 hives to open in 4 yards"]
+  expect tab.is_visible("Restocked, 20 Jul") and tab.is_visible("Comb destroyed, 27 Jul")
 }

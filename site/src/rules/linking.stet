@@ -146,7 +146,10 @@ pub fn preview(season: Season, gesture: Gesture) -> Preview {
   book = linked.season.records
   note = if book.pallets.size > season.records.pallets.size { ", on a new pallet" } else { "" }
   links = linked.links.map(link => Entry { ..link, colony: book.stand_of(link.colony) })
-  Preview { caption: words.batch(linked.season, linked.links) + note + remark(season, gesture, linked), links }
+  Preview {
+    caption: words.batch(linked.season, linked.links) + note + remark(season, gesture, linked),
+    links,
+  }
 }
 
 // What has to be said of a gesture, both before and after it's made.

@@ -2,7 +2,7 @@
 // its foulbrood and its hot queen is written out by hand.
 import random
 import time
-import ./records { Calendar, Colony, ColonyId, Day, Entry, Event, Pallet, Records, Yard }
+import ./records { Calendar, Colony, ColonyId, Day, Entry, Event, Pallet, Records, StandId, Yard }
 
 const yard_names: List<Text> = [
   "Home Yard", "Miller's Orchard", "Canal Road", "Sage Ridge",
@@ -27,13 +27,16 @@ pub fn invented() -> Records {
   }
 
   diary.spread_foulbrood()
+  diary.restock_dead_outs()
   diary.breed_a_temper()
   stands = yard_names.size * hives_per_yard
+  first_colonies = List.filled_by(stands, id => Colony { tag: "{tag_of(id)}", pallet: id / 4 })
   Records {
     calendar: Calendar { first: on(3, 1), last: on(8, 31) },
     yards: yard_names.map(name => Yard { name }),
     pallets: List.filled_by(stands / 4, pallet => Pallet { yard: pallet * 4 / hives_per_yard }),
-    colonies: List.filled_by(stands, id => Colony { tag: "{tag_of(id)}", pallet: id / 4 }),
+    colonies: first_colonies
+      + diary.restocked.map(stand => Colony { ..first_colonies[stand], stand }),
     entries: diary.entries.sorted_by(entry => entry.day),
   }
 }
@@ -46,10 +49,15 @@ fn tag_of(id: ColonyId) -> Int { (id / hives_per_yard + 1) * 100 + id % hives_pe
 
 fn hive(tag: Int) -> ColonyId { (tag / 100 - 1) * hives_per_yard + tag % 100 - 1 }
 
-type Diary { rng: random.Rng, entries: List<Entry> = [] }
+type Diary { rng: random.Rng, entries: List<Entry> = [], restocked: List<StandId> = [] }
 
 fn Diary.note(edit self, tag: Int, day: Day, event: Event) {
   @entries.push(Entry { colony: hive(tag), day, event })
+}
+
+fn Diary.restock(edit self, tag: Int, day: Day, event: Event) {
+  @entries.push(Entry { colony: yard_names.size * hives_per_yard + @restocked.size, day, event })
+  @restocked.push(hive(tag))
 }
 
 fn Diary.overwinter(edit self, yard: Int) {
@@ -110,6 +118,16 @@ fn Diary.spread_foulbrood(edit self) {
   @note(526, on(7, 10), :link(:brood, hive(214)))
   @note(117, on(7, 24), :foulbrood(none))
   @note(112, on(7, 28), :found_clean)
+}
+
+// Two of the exposed colonies die. A split is put on one's comb, and the other's is destroyed
+// first.
+fn Diary.restock_dead_outs(edit self) {
+  @note(103, on(7, 6), :died)
+  @restock(103, on(7, 20), :link(:split, hive(102)))
+  @note(125, on(7, 18), :died)
+  @note(125, on(7, 27), :comb_destroyed)
+  @restock(125, on(8, 3), :stocked)
 }
 
 fn Diary.breed_a_temper(edit self) {
