@@ -50,7 +50,7 @@ test "destroying the comb stops the trace, and Undo brings it back" {
     "101 P1 Found 20 Feb. Has foulbrood",
   ]
   expect tab.is_visible("Nothing left to inspect")
-  expect tab.count(css(".takeover")) == 0 and tab.count(css(".glow")) == 2
+  expect tab.count(css(".chart .takeover")) == 0 and tab.count(css(".glow")) == 2
   tab.click("Undo")
   expect listed(tab) == before
   expect tone_of(tab, takeover) == "exposed" and tab.count(css(".glow")) == 4
@@ -100,7 +100,7 @@ test "a colony that was merged away leaves no comb" {
   tab = open_outfit([entry(0, 5, :foulbrood(none)), link(:merge, 0, 1, 10)])
   drag(tab, "Split", 104, 100, 30)
   drag(tab, "Borrowed brood", 100, 105, 40)
-  expect names(tab) == [old_100, "101"] and tab.count(css(".takeover")) == 0
+  expect names(tab) == [old_100, "101"] and tab.count(css(".chart .takeover")) == 0
   drag(tab, "Merge", 101, 100, 50)
   expect names(tab) == [old_100, "100", "101"] and due(tab) == ["100"]
   expect tab.texts(css(".cleared li")) == ["Brood from 100 into 105, 10 Feb 10 days before"]
@@ -133,8 +133,7 @@ test "a pallet's splits restock the dead-outs on the pallet that they're dropped
   tab.click("By the pallet")
   pages.lift(tab, 104, 100, 30)
   said = tab.texts(css(".drag-caption"))[0]
-  expect said.contains("dead-out 101 (ended 11 Jan)")
-    and said.contains("dead-out 103 (ended 11 Jan)")
+  expect said.ends_with("the dead-outs 101 (ended 11 Jan) and 103 (ended 11 Jan).")
   expect tab.count(css(".ghosts .line")) == 2
   tab.pointer_up()
   expect tab.is_visible(said)
@@ -154,7 +153,7 @@ test "a split on a living hive gets a new pallet, and so do a pallet's that don'
   if by_pallet { tab.click("By the pallet") }
   drag(tab, "Split", 104, 100, 30)
   expect pages.tags(tab).starts_with("100 101 102 103 112 113 114 115 104")
-  expect tab.count(css(".parting")) == 0
+  expect tab.count(css(".chart .parting")) == 0
 }
 
 test "a change that would crowd a stand or pass on an entry is refused" {

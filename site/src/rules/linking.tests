@@ -132,7 +132,11 @@ test "each living hive of two pallets is either linked or named as left out" (
       and not shown.links.any(it => it.mentions(hive))
   })
 
-  remark = shown.caption.cut_text(". ").1 else ""
+  // A split may also name the dead-outs that it restocks.
+  remark = shown.caption.split_text(". ")
+    .list()[1..]
+    .filter(it => not (kind == :split and it.contains("over the comb of the dead-out")))
+    .join(". ")
   named = remark.replace(",", "").words().list().filter_map(it => season.records.colony_tagged(it))
   expect named == missed and remark.ends_with(" left out.") != missed.is_empty()
 }

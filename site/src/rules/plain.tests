@@ -362,7 +362,7 @@ fn living_with(book: Records, colony: ColonyId, gesture: Gesture) -> List<Colony
     .filter(it => (gesture.by_pallet or it == colony) and has_bees_on(book, it, gesture.day))
 }
 
-fn has_bees_on(book: Records, stand: StandId, day: Day) -> Bool {
+pub fn has_bees_on(book: Records, stand: StandId, day: Day) -> Bool {
   colonies_on(book, stand).any(it => is_alive(book.entries, it, day))
 }
 

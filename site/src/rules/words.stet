@@ -97,28 +97,34 @@ pub fn batch(season: Season, entries: [Entry]) -> Text {
   dated_entry(season, first) + if entries.size > 1 { ", and {entries.size - 1} more" } else { "" }
 }
 
-// A sentence to follow a batch. It names every hive, however many there are.
-pub fn left_out(book: Records, colonies: [ColonyId]) -> Text {
-  var tags = colonies.map(colony => "{book.tag(colony)}")
-  last = tags.pop() else return ""
-  if tags.is_empty() {
-    ". {last} is left out."
-  } else {
-    ". {tags.join(", ")} and {last} are left out."
-  }
+fn in_a_row(take names: List<Text>) -> Text {
+  last = names.pop() else return ""
+  if names.is_empty() { last } else { "{names.join(", ")} and {last}" }
 }
 
-// Sentences to follow a batch, about each dead-out whose comb the change gives to a new colony.
+// A sentence to follow a batch. It names every hive, however many there are.
+pub fn left_out(book: Records, colonies: [ColonyId]) -> Text {
+  if colonies.is_empty() { return "" }
+  tags = in_a_row(colonies.map(colony => "{book.tag(colony)}"))
+  if colonies.size == 1 { ". {tags} is left out." } else { ". {tags} are left out." }
+}
+
+// What follows a batch that gives dead-outs' comb to new colonies. It names every one.
 pub fn taken_over(before: Season, after: Season) -> Text {
-  var said = ""
-  for card in after.cards {
-    if card.takeover() is none or before.cards.get(card.colony)?.takeover() is not none { continue }
-    tag = after.records.tag(card.colony)
-    said.add(" {tag} takes over the comb of the dead-out {name(after, card.colony)}.")
-    if card.entries.any(it => it.event is :foulbrood(_)) {
-      said.add(" Foulbrood was found in that comb.")
-    }
+  dead_outs = after.cards.filter(card => {
+    card.takeover() is not none and before.cards.get(card.colony)?.takeover() is none
+  })
+
+  if dead_outs.is_empty() { return "" }
+  names = in_a_row(dead_outs.map(card => name(after, card.colony)))
+  infected = dead_outs
+    .filter(card => card.entries.any(it => it.event is :foulbrood(_)))
+    .map(card => "{after.records.tag(card.colony)}")
+  (taken, comb) = if dead_outs.size == 1 {
+    (". It takes over the comb of the dead-out {names}.", Text("that comb"))
+  } else {
+    (". They take over the comb of the dead-outs {names}.", "the comb of {in_a_row(infected)}")
   }
 
-  if said.is_empty() { "" } else { ".{said}" }
+  if infected.is_empty() { taken } else { "{taken} Foulbrood was found in {comb}." }
 }

@@ -128,7 +128,7 @@ test "a date that's set to the day that it showed stays, until the season is rep
   expect tab.value("Inspected on") == typed(pages.stored(tab).entries.map(it => it.day).max())
 }
 
-const takes_over = "100 takes over the comb of the dead-out 100 (ended 11 Jan)."
+const takes_over = "It takes over the comb of the dead-out 100 (ended 11 Jan)."
 
 test "a split that's dropped on a dead-out lands there, and the page says so before and after" {
   tab = open_outfit([entry(0, 10, :died)])

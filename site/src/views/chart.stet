@@ -11,7 +11,7 @@ import ../state/selecting
 import ../state/tracing
 import ../state/viewing
 import ./preview { Ghosts }
-import ./symbols { Symbol }
+import ./symbols { Parting, Symbol, Takeover }
 
 pub view Chart() {
   live arcs = shapes.arcs(book.records, book.records.entries, viewing.placed, viewing.scale)
@@ -101,14 +101,13 @@ view Life(card: Card) {
   }
 }
 
-// A bar parts this colony from the next, which begins at `x`, even if that's only a day later.
+// What lies between this colony and the next, which begins at `x`.
 view Restocking(card: Card, x: F64) {
-  <rect class="parting" x={x - 2.0} y="-7" width="4" height="14"/>
+  <Parting x={x}/>
   if card.takeover() is some(takeover) and card.died_on() is some(died) {
     tone = tracing.lit.links.get(takeover) else Tone.unlit
     <g class="arc takeover tone-{tone.name}" data-tip={words.dated_entry(book.current, takeover)}>
-      <path class="line" d="M{viewing.scale.x(died)} 0H{x - 2.0}"/>
-      <path d="M{x - 1.0} 0l-6.5 -3.5v7z"/>
+      <Takeover from={viewing.scale.x(died)} to={x}/>
     </g>
   }
 }

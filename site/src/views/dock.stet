@@ -4,7 +4,7 @@ import ../rules/words
 import ../state/selecting
 import ./entry_editor { EntryEditor }
 import ./hive_editor { HiveEditor, happenings }
-import ./symbols { Sign }
+import ./symbols { RestockingSign, Sign }
 
 pub view Dock() {
   <section class="dock" aria-label="Selection" tabindex="-1">
@@ -33,5 +33,6 @@ view Key() {
   <ul class="key">
     <li><Sign of={:stocked}/> "Comb, with its queen's line"</li>
     for sign in happenings key sign { <li><Sign of={sign}/> {words.event(sign)}</li> }
+    <li><RestockingSign/> "Restocked, on the old comb"</li>
   </ul>
 }

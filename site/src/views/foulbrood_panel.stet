@@ -32,7 +32,7 @@ pub view FoulbroodPanel() {
 
 const columns = [
   data_table.column("yard", "Yard", hidden: true),
-  data_table.column("hive", "Hive", sortable: false, width: 78),
+  data_table.column("hive", "Hive", sortable: false, width: 78, cell_class: "wrap"),
   data_table.column("why", "Why", sortable: false, cell_class: "wrap"),
   data_table.column("is_clean", "Clean", sortable: false, width: 48),
 ]

@@ -37,3 +37,19 @@ pub view Symbol(of: Event) {
 pub view Sign(of: Event) {
   <svg class="sign" viewBox="-11 -8 22 16" aria-hidden="true"><Symbol of={of}/></svg>
 }
+
+// The bar that parts a stand's colony from the next, which begins at `x`.
+pub view Parting(x: F64) { <rect class="parting" x={x - 2.0} y="-7" width="4" height="14"/> }
+
+// The arrow that runs along a lane from a dead-out to the colony that takes over its comb.
+pub view Takeover(from: F64, to: F64) {
+  <path class="line" d="M{from} 0H{to - 2.0}"/>
+  <path d="M{to - 1.0} 0l-6.5 -3.5v7z"/>
+}
+
+pub view RestockingSign() {
+  <svg class="sign" viewBox="-11 -8 22 16" aria-hidden="true">
+    <Parting x={7.0}/>
+    <g class="arc takeover"><Takeover from={-10.0} to={7.0}/></g>
+  </svg>
+}

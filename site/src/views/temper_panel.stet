@@ -21,7 +21,7 @@ pub view TemperPanel() {
 
 const columns = [
   data_table.column("yard", "Yard", hidden: true),
-  data_table.column("hive", "Hive", sortable: false, width: 78),
+  data_table.column("hive", "Hive", sortable: false, width: 78, cell_class: "wrap"),
   data_table.column("tie", "Queen", sortable: false, cell_class: "wrap"),
   data_table.column("reign", "Laying", sortable: false, width: 108, cell_class: "wrap"),
 ]
