@@ -50,11 +50,10 @@ test "a mark that's changed is switched on, and stays on when it's changed back"
 fn begin(seed: Int) -> Run {
   var dice = random.new(seed)
   var season = helpers.outfit([entry(0, 3, :foulbrood(none)), entry(4, 0, :bad_temper)])
-  for _ in 0..25 {
-    season.revise(added: [drawn.any_entry(edit dice)]) catch _ { continue }
-  }
-
-  tab = pages.open_outfit(season.records.entries[8..])
+  for _ in 0..3 { drawn.restock(edit dice, edit season) }
+  for _ in 0..25 { drawn.offer(edit season, drawn.any_entry(edit dice)) }
+  restocked = season.records.colonies.filter_map(it => it.stand)
+  tab = pages.open_outfit(season.records.entries[8..], restocked)
   tab.resize(1400, 1800)
   Run { tab, dice, now: Expected { book: season.records }, shown: picture(tab, season.records) }
 }
@@ -100,30 +99,48 @@ fn Run.drag(edit self) {
   links = plain.links_meant(@now.book, gesture)
 
   // The new links are left selected, so a pallet's can be changed all at once.
-  if @follow_edit([], links) and @dice.below(2) == 0 { @change_selected(links) }
+  if @follow(plain.changed(plain.with_room(@now.book, gesture, links), [], links))
+      and @dice.below(2) == 0 {
+    made: List<Entry> = @now.book.entries[@now.book.entries.size - links.size..]
+    @change_selected(made)
+  }
 }
 
 fn Run.record(edit self) {
-  colony = drawn.one_of(edit @dice, @now.book.entries).colony
-  event = drawn.one_of(edit @dice, [Event.foulbrood(none), :bad_temper, :superseded, :died])
+  stand = plain.stand_of(@now.book, drawn.one_of(edit @dice, @now.book.entries).colony)
+  event = drawn.one_of(edit @dice, [
+    Event.foulbrood(none), :bad_temper, :superseded, :died, :stocked, :comb_destroyed,
+  ])
+
+  // A hive whose colony has never ended isn't offered for stocking.
+  if event == :stocked and plain.last_days(@now.book.entries, stand).is_empty() { return }
   day = drawn.day(edit @dice)
-  mates = @now.book.pallet_mates(colony)
-  by_pallet = @dice.below(3) == 0 and mates.all(it => plain.is_alive(@now.book.entries, it, day))
+  mates = @now.book.pallet_mates(stand)
+  by_pallet = @dice.below(3) == 0 and mates.all(it => plain.has_bees_on(@now.book, it, day))
   if by_pallet {
-    @tab.click(words.pallet(@now.book.colonies[colony].pallet))
+    @tab.click(words.pallet(@now.book.colonies[stand].pallet))
   } else {
-    pages.select(@tab, @number(colony))
+    pages.select(@tab, @number(stand))
   }
 
   pages.record(@tab, words.event(event), typed(day))
-  added = mates.filter(it => by_pallet or it == colony).map(it => entry(it, day, event))
-  _ = @follow_edit([], added.filter(it => not @now.book.entries.has(it)))
+  added = mates.filter(it => by_pallet or it == stand).map(it => entry(it, day, event))
+  recorded = @now.book.entries.map(it => plain.by_stand(@now.book, it))
+  fitting = added.filter(it => {
+    if event is not :stocked | :comb_destroyed { return not recorded.has(it) }
+    plain.is_a_season(plain.changed(@now.book, [], [it]))
+  })
+
+  _ = @follow_edit([], fitting)
 }
 
 fn Run.pick_an_entry(edit self) {
   picked = drawn.one_of(edit @dice, @now.book.entries)
   pages.select(@tab, @number(picked.colony))
-  card = @now.book.entries.filter(it => it.mentions(picked.colony)).sorted_by(it => it.day)
+  stand = plain.stand_of(@now.book, picked.colony)
+  card = @now.book.entries
+    .filter(it => plain.by_stand(@now.book, it).mentions(stand))
+    .sorted_by(it => it.day)
   @tab.click(css(".history {row_of(card, picked)} button"))
   @change_selected([picked])
 }
@@ -138,11 +155,11 @@ fn Run.change_selected(edit self, selected: [Entry]) {
   day: Day = (selected[0].day + 1 + @dice.below(drawn.day_count - 1)) % drawn.day_count
   @tab.type("Date", typed(day))
   @tab.click("Save")
-  _ = @follow_edit(selected, selected.map(it => Entry { ..it, day }))
+  _ = @follow_edit(selected, selected.map(it => Entry { ..plain.by_stand(@now.book, it), day }))
 }
 
 fn Run.tick(edit self) {
-  entries = copy @now.book.entries
+  entries = plain.with_takeovers(@now.book)
   traced = plain.foulbrood(entries, @now.followed())
   open = traced.counts_from.keys().filter(it => traced.is_ticked(entries, it) == false)
   colony = @dice.choice(open) else return
@@ -195,8 +212,12 @@ fn Run.change_lens(edit self) {
 
 // Makes in the model the edit that the page was just asked for. Returns false if it's refused.
 fn Run.follow_edit(edit self, removed: [Entry], added: [Entry]) -> Bool {
-  entries = @now.book.entries.filter(it => not removed.has(it)) + added
-  if entries == @now.book.entries or not plain.keeps_the_rules(entries) {
+  mark = if removed.is_empty() { added.first()?.event } else { none }
+  @follow(plain.changed(@now.book, removed, added), mark)
+}
+
+fn Run.follow(edit self, wanted: Records, mark: Event? = none) -> Bool {
+  if wanted == @now.book or not plain.is_a_season(wanted) {
     before = copy @shown
     @look()
     expect @shown == before
@@ -204,14 +225,15 @@ fn Run.follow_edit(edit self, removed: [Entry], added: [Entry]) -> Bool {
   }
 
   @remember()
-  has_new_pallet = added.any(it => it.colony >= @now.book.colonies.size)
-  if has_new_pallet { @now.book = stored(@tab) }
-  @now.book.entries = entries
-  @now.switched_off.retain(it => entries.has(it))
-  if removed.is_empty() and added[0].event is :foulbrood(_) | :bad_temper {
-    @now.is_temper = added[0].event == :bad_temper
+  has_new_pallet = wanted.pallets.size > @now.book.pallets.size
+  @now.book = if has_new_pallet {
+    Records { ..stored(@tab), entries: wanted.entries }
+  } else {
+    wanted
   }
 
+  @now.switched_off.retain(it => wanted.entries.has(it))
+  if mark is some(:foulbrood(_) | :bad_temper) { @now.is_temper = mark == :bad_temper }
   @look()
   true
 }
@@ -231,11 +253,17 @@ fn Run.look(edit self) {
   @shown = picture(@tab, @now.book)
   expect @shown.tones == @now.tones()
   expect @tab.texts(css(".by-yard .hive-chip")).sorted()
-    == @now.listed().map(it => "{@number(it)}").sorted()
+    == @now.listed().map(it => @name(it)).sorted()
 }
 
 fn Run.number(self, colony: ColonyId) -> Int {
   @now.book.tag(colony).to_int() else panic("the outfit's tags are numbers")
+}
+
+fn Run.name(self, colony: ColonyId) -> Text {
+  (book, tag) = (@now.book, @now.book.tag(colony))
+  if plain.owner(book, plain.stand_of(book, colony), book.calendar.last) == colony { return tag }
+  "{tag} (ended {plain.last_days(book.entries, colony)[0] + 1} Jan)"
 }
 
 fn Expected.marks(self) -> List<Entry> {
@@ -249,12 +277,12 @@ fn Expected.marks(self) -> List<Entry> {
 fn Expected.followed(self) -> List<Entry> { @marks().filter(it => not @switched_off.has(it)) }
 
 fn Expected.listed(self) -> List<ColonyId> {
-  plain.foulbrood(@book.entries, @followed()).counts_from.keys()
+  plain.foulbrood(plain.with_takeovers(@book), @followed()).counts_from.keys()
     + plain.family(@book.entries, @followed()).map((queen, _) => queen.colony)
 }
 
 fn Expected.tones(self) -> Map<Entry, Text> {
-  traced = plain.foulbrood(@book.entries, @followed())
+  traced = plain.foulbrood(plain.with_takeovers(@book), @followed())
   var tones = Map.of(links_in(@book), it => (it, Text("unlit")))
   for link in traced.cleared { tones[link] = "cleared" }
   for link in traced.came_from { tones[link] = "source" }
@@ -265,11 +293,11 @@ fn Expected.tones(self) -> Map<Entry, Text> {
 
 fn picture(tab: BrowserTab, book: Records) -> Picture {
   expect tab.count(css(".chart .arc")) == links_in(book).size
-  expect tab.count(css(".lane")) == book.colonies.size
+  expect tab.count(css(".lane")) == book.stand_tags().size
   season = checked(book)
   Picture {
     tones: Map.of(links_in(book), it => (it, pages.tone_of(tab, words.dated_entry(season, it)))),
-    glows: book.colonies.flat_map(colony => glows_of(tab, colony.tag)),
+    glows: book.stand_tags().flat_map(tag => glows_of(tab, tag)),
     rows: pages.listed(tab),
     notes: tab.texts(css(".marks li, .tally, .cleared li, .yard .heading")),
   }
@@ -288,6 +316,8 @@ fn row_of(entries: [Entry], wanted: Entry) -> Text {
   "li:nth-child({(entries.find(wanted) else panic("it's one of them")) + 1})"
 }
 
-fn links_in(book: Records) -> List<Entry> { book.entries.filter(it => it.event is :link(_, _)) }
+fn links_in(book: Records) -> List<Entry> {
+  plain.with_takeovers(book).filter(it => it.event is :link(_, _))
+}
 
 fn typed(day: Day) -> Text { "1970-01-{(Int(day) + 1).zero_pad(2)}" }
