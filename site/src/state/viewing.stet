@@ -56,7 +56,9 @@ pub fn fold_all() {
   @folded = if @is_all_folded { Set() } else { Set.of(@placed.bands.map(band => band.yard)) }
 }
 
-pub fn scroll_to(colony: ColonyId) { Window.scroll_into_view("hive-{book.records.stand_of(colony)}") }
+pub fn scroll_to(colony: ColonyId) {
+  Window.scroll_into_view("hive-{book.records.stand_of(colony)}")
+}
 
 // Selects the stands and brings them into view, even from under the editor that this opens.
 pub fn go_to(stands: [StandId], adds: Bool = false, as_of: Day? = none) {

@@ -78,6 +78,7 @@ view Crosshair() {
 
 view Lane(row: Row) {
   if not book.records.is_stand(row.stand) { return }
+
   cards = book.current.colonies_on(row.stand).map(colony => book.current.cards[colony])
 
   <g class="lane" data-hive={book.records.tag(row.stand)} transform="translate(0 {row.middle})">

@@ -18,7 +18,11 @@ pub view EntryEditor(entries: [Entry]) {
     suspect_from = @since?.day_number()
     editing.amend(entries, entries.map(entry => {
       moved = marking.moved(book.current, entry, day)
-      if entry.event is :foulbrood(_) { Entry { ..moved, event: :foulbrood(suspect_from) } } else { moved }
+      if entry.event is :foulbrood(_) {
+        Entry { ..moved, event: :foulbrood(suspect_from) }
+      } else {
+        moved
+      }
     }))
   }
 

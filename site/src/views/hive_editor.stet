@@ -61,7 +61,9 @@ view Record(happening: Event) {
 }
 
 view HiveCard(stand: StandId) {
-  entries = book.current.colonies_on(stand).flat_map(colony => book.current.cards[colony].entries).sorted_by(entry => entry.day)
+  entries = book.current.colonies_on(stand)
+    .flat_map(colony => book.current.cards[colony].entries)
+    .sorted_by(entry => entry.day)
 
   if entries.is_empty() {
     <p class="muted">"This stand is empty. Stock it, or drag a split onto it."</p>

@@ -39,7 +39,9 @@ pub view Sign(of: Event) {
 }
 
 // The bar that parts a stand's colony from the next, which begins at `x`.
-pub view Parting(x: F64) { <rect class="parting" x={x - 2.0} y="-7" width="4" height="14"/> }
+pub view Parting(x: F64) {
+  <rect class="parting" x={x - 2.0} y="-7" width="4" height="14"/>
+}
 
 // The arrow that runs along a lane from a dead-out to the colony that takes over its comb.
 pub view Takeover(from: F64, to: F64) {

@@ -18,7 +18,9 @@ pub view Help() {
     for kind in LinkKind.all {
       <p><Sign of={:link(kind, 0)}/> <strong>" {kind.label} "</strong> {meaning(kind)}</p>
     }
-    <p>"A colony that restocks a dead-out takes over its comb, unless that's marked as destroyed."</p>
+    <p>
+      "A colony that restocks a dead-out takes over its comb, unless that's marked as destroyed."
+    </p>
     <p>
       "Hold Shift to drag a whole pallet, or to select several hives. To link two that are far apart, search for both, as in “117, 526”."
     </p>
