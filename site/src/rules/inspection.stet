@@ -183,7 +183,7 @@ fn last_merge_day(season: Season, colony: ColonyId) -> Day {
 
   merge = season.cards[colony].handover() else panic("the colony was merged away")
   proof merges_go_on(season, colony, merge)
-  if holder(season.cards, merge.colony) == merge.colony { return merge.day }
+  if season.cards[merge.colony].handover() is none { return merge.day }
   last_merge_day(season, merge.colony)
 }
 
