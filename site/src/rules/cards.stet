@@ -16,6 +16,7 @@ pub spec fn are_cards_of(cards: [Card], book: Records) -> Bool {
 }
 
 pub spec fn is_next_start(book: Records, colony: ColonyId, start: Entry?) -> Bool {
+  opaque
   (if start is some(it) { book.entries.has(it) and restocks(book, it, colony) })
     and every other in book.entries {
       if restocks(book, other, colony) { start is some(it) and it.day <= other.day }

@@ -28,6 +28,7 @@ spec fn Stop.is_true_to(self, season: Season, outbreak: Outbreak) -> Bool {
   pallet = season.records.pallets.get(hive.pallet) else return false
   was_clean = was_clean_since(season, @colony, visit.due)
   @hive == hive.tag
+    and @name.starts_with(hive.tag)
     and season.records.yards.get(pallet.yard)?.name == @yard
     and @is_due == (is_worth_opening(season, @colony) and not was_clean)
     and @is_clean == (is_worth_opening(season, @colony) and was_clean)

@@ -2,7 +2,10 @@
 import ./cards { Card, after_merges, heir_of, holder, holders, starts }
 import ./comb { Finding, finding_of, follow, moves_comb }
 import ./records { ColonyId, Day, Entry }
-import ./season { Season }
+import ./season {
+  Season, handover_is_the_last_merge, history_follows_the_start, history_has_just_the_takeovers,
+  takeover_parts_the_history, takes_over,
+}
 
 part proofs/inspection
 
@@ -381,9 +384,9 @@ pub fn Outbreak.cleared(self, season: Season) -> List<Entry> {
   var links = without_sources(season, early, @came_from.keys())
 
   // Switching a finding off doesn't make any comb safer.
-  for at, mark in entries {
+  for at, mark in season.records.entries {
     invariant every left: Entry {
-      links.has(left) == @is_cleared_despite(season, entries[..at], left)
+      links.has(left) == @is_cleared_despite(season, season.records.entries[..at], left)
     }
 
     finding = finding_of(mark) else continue
@@ -426,7 +429,7 @@ fn holders_of_source(season: Season, gift: Entry) -> List<ColonyId> {
 }
 
 fn Outbreak.left_early(self, season: Season, entry: Entry) -> Bool {
-  claim if season.records.entries.has(entry) { result == @is_early(season, entry) }
+  claim if season.history.has(entry) { result == @is_early(season, entry) }
 
   visit = @visits.get(entry.source() else return false) else return false
   moves_comb(entry)

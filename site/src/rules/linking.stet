@@ -26,14 +26,22 @@ spec fn is_meant(
     and was_alive(season.records.entries, colony, day)
 }
 
-spec fn is_empty_stand(season: Season, stand: ColonyId) -> Bool {
-  not any entry in season.records.entries { starts(entry, stand) }
+spec fn is_unborn(season: Season, colony: ColonyId) -> Bool {
+  not any entry in season.records.entries { starts(entry, colony) }
+}
+
+// Whether the stand was never used, or else is the one or on the pallet that was pointed at.
+spec fn Gesture.may_fill(self, season: Season, stand: StandId) -> Bool {
+  hives = season.records.colonies
+  is_unborn(season, stand)
+    or (@to is :stand(to)
+      and (stand == to or (@by_pallet and hives.get(stand)?.pallet == hives.get(to)?.pallet)))
 }
 
 spec fn Gesture.asks_for(self, season: Season, link: Entry) -> Bool {
   :link(kind, from) = link.event else return false
   is_taker = if kind == :split {
-    is_empty_stand(season, link.colony)
+    is_unborn(season, link.colony)
   } else {
     @to is :stand(to) and is_meant(season, link.colony, to, @day, @by_pallet)
   }
@@ -44,11 +52,13 @@ spec fn Gesture.asks_for(self, season: Season, link: Entry) -> Bool {
     and is_meant(season, from, @from, @day, @by_pallet and kind != :daughter)
 }
 
-spec fn Gesture.draws(self, link: Entry) -> Bool {
+spec fn Gesture.draws(self, season: Season, link: Entry) -> Bool {
   not @by_pallet
-    and @to == :stand(link.colony)
+    and @to == :stand(season.records.stand_of(link.colony))
     and link.day == @day
-    and link.event == :link(@kind, @from)
+    and link.event is :link(kind, from)
+    and kind == @kind
+    and season.records.stand_of(from) == @from
 }
 
 // Returns the season as it would be after the gesture, or fails with the reason that it's refused.
@@ -65,9 +75,15 @@ pub fn apply(take season: Season, gesture: Gesture) -> Linked {
     every link in result.links { gesture.asks_for(old season, link) }
   }
 
+  claim if succeeds and gesture.kind == :split {
+    every link in result.links {
+      gesture.may_fill(old season, result.season.records.stand_of(link.colony))
+    }
+  }
+
   // A good split, merge or loan of brood between two hives is always made, just as it was drawn.
   claim every link: Entry {
-    if gesture.draws(link) and is_good_link(old season.records, link) {
+    if gesture.draws(old season, link) and is_good_link(old season.records, link) {
       succeeds and result.links == [link]
     }
   }
@@ -122,14 +138,28 @@ pub fn left_out(season: Season, gesture: Gesture, links: [Entry]) -> List<Colony
 
 fn living_mates(season: Season, stand: StandId, day: Day) -> List<ColonyId> {
   claim every hive: ColonyId { result.has(hive) == is_meant(season, hive, stand, day, true) }
+  claim if result.size > 1 { result[0] != result[1] }
+
+  mates = season.records.pallet_mates(stand)
+  present = mates.map(it => season.colony_on(it, day))
+  prove every hive: ColonyId {
+    if is_meant(season, hive, stand, day, true) { mates.has(season.records.stand_of(hive)) }
+  }
 
   prove every hive in 0..season.cards.size {
     season.cards[hive].is_alive(day) == was_alive(season.records.entries, hive, day)
   }
 
-  season.records.pallet_mates(stand)
-    .map(it => season.colony_on(it, day))
-    .filter(it => season.cards[it].is_alive(day))
+  prove every at in 0..mates.size { season.records.stand_of(present[at]) == mates[at] }
+  prove every later in 0..present.size {
+    every earlier in 0..later { present[earlier] != present[later] }
+  }
+
+  prove every hive: ColonyId {
+    if is_meant(season, hive, stand, day, true) { present.has(hive) }
+  }
+
+  present.filter(it => season.cards[it].is_alive(day))
 }
 
 // The links that a gesture would make, or else none and the reason. Each goes to its stand, since
@@ -175,12 +205,14 @@ fn taking_part(season: Season, stand: StandId, day: Day, by_pallet: Bool) -> Lis
     }
   }
 
-  asked: List<StandId> = if by_pallet { season.records.pallet_mates(stand) } else { [stand] }
-  alive = asked.map(it => season.colony_on(it, day)).filter(it => season.cards[it].is_alive(day))
-  if alive.is_empty() {
-    fail Refusal.not_alive(season.colony_on(stand, day), day, none)
+  colony = season.colony_on(stand, day)
+  alive = if by_pallet {
+    living_mates(season, stand, day)
+  } else {
+    [colony].filter(it => season.cards[it].is_alive(day))
   }
 
+  if alive.is_empty() { fail Refusal.not_alive(colony, day, none) }
   alive
 }
 
@@ -188,15 +220,21 @@ fn taking_part(season: Season, stand: StandId, day: Day, by_pallet: Bool) -> Lis
 // together on one pallet, which is a new one if the yard has no room. Only a stand or a pallet that
 // was pointed at is restocked.
 fn make_room(edit season: Season, gesture: Gesture, count: Size) -> List<StandId> {
+  require gesture.by_pallet or count == 1
+
   claim if succeeds {
     result.size == count and season.records.entries == old season.records.entries
   }
 
   claim if succeeds {
-    every stand in result { is_empty_stand(season, stand) }
+    every stand in result { gesture.may_fill(old season, stand) }
   }
 
-  claim if count == 1 and gesture.to is :stand(to) and is_empty_stand(old season, to) {
+  claim if count == 1
+      and not gesture.by_pallet
+      and gesture.to is :stand(to)
+      and (old season).records.is_stand(to)
+      and is_unborn(old season, to) {
     succeeds and result == [to] and identical(season, old season)
   }
 
@@ -204,6 +242,10 @@ fn make_room(edit season: Season, gesture: Gesture, count: Size) -> List<StandId
     :stand(to) =>
       (season.records.yard_of(to), [to] + season.records.pallet_mates(to).filter(it => it != to))
     :yard(to) => (to, List<StandId>())
+  }
+
+  prove if gesture.to is :stand(to) and is_unborn(season, to) {
+    nearest.filter(stand => season.cards[stand].start() is none).first() == to
   }
 
   if gesture.by_pallet {

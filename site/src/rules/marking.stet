@@ -8,6 +8,10 @@ pub data Marked { season: Season, marks: List<Entry> }
 // A pallet often has a stand that's dead, empty or has this entry already, which is passed over. If
 // that leaves nobody, the season is asked anyway, so that it gives the reason.
 pub fn record(take season: Season, stands: [StandId], event: Event, day: Day) -> Marked {
+  claim if succeeds {
+    result.season.records.entries == (old season.records.entries) + result.marks
+  }
+
   fitting = stands.filter(stand => {
     if event == :stocked { return season.has_room(stand, day) }
     season.cards[season.colony_on(stand, day)].can_add(event, day)

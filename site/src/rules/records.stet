@@ -100,6 +100,10 @@ pub fn Records.stands_on(self, pallet: PalletId) -> List<StandId> {
     result.has(stand) == (@colonies.get(stand)?.pallet == pallet and @is_stand(stand))
   }
 
+  claim every later in 0..result.size {
+    every earlier in 0..later { result[earlier] < result[later] }
+  }
+
   @colony_ids().filter(id => @colonies[id].pallet == pallet and @is_stand(id))
 }
 

@@ -1,7 +1,7 @@
 // A Season is a set of records that keeps the rules. Only this file can make or change one.
 import ./cards {
-  Card, after_merges, are_cards_of, deal, ends, heir_of, holder, is_settled, restocks,
-  settles_within, starts,
+  Card, after_merges, are_cards_of, deal, ends, heir_of, holder, is_next_start, is_settled,
+  restocks, settles_within, starts,
 }
 import ./queens {
   Queen, ancestor, has_circle, is_own_ancestor, is_queen, mother, origin, reigns, requeens,
@@ -10,6 +10,7 @@ import ./queens {
 import ./records { Colony, ColonyId, Day, Entry, Pallet, Records, StandId, YardId, name_key }
 
 part proofs/season
+part proofs/stands
 
 pub type Refusal =
   | not_alive(colony: ColonyId, day: Day, needed_for: Entry?)
@@ -53,16 +54,18 @@ spec fn are_rivals(entry: Entry, other: Entry) -> Bool {
     or (requeens(entry, entry.colony) and requeens(other, entry.colony) and entry.day == other.day)
 }
 
-// Whether it's a split onto an empty stand, a new loan of brood, or a merge of a colony that has no
-// later history into one that isn't merged away itself. Both have to be alive, but for that stand.
+// Whether it's a split onto an unused stand, a new loan of brood, or a merge of a colony that has
+// no later history into one that isn't merged away itself or followed by another. Both have to be
+// alive, but for that stand.
 pub spec fn is_good_link(records: Records, link: Entry) -> Bool {
   :link(kind, from) = link.event else return false
   (entries, to, day) = (records.entries, link.colony, link.day)
   records.calendar.has(day) and from != to and was_alive(entries, from, day) and match kind {
-    :split => to < records.colonies.size and not any entry in entries { starts(entry, to) }
+    :split => records.is_stand(to) and not any entry in entries { starts(entry, to) }
     :brood => was_alive(entries, to, day) and not entries.has(link)
     :merge => was_alive(entries, to, day) and every entry in entries {
       entry.event != :link(:merge, to)
+        and not restocks(records, entry, to)
         and not ends(entry, from)
         and (entry.day <= day or not entry.mentions(from))
     }
@@ -101,6 +104,12 @@ pub type Season {
     }
   }
   claim every colony in @records.colonies { colony.pallet < @records.pallets.size }
+  claim has_sound_stands(@records) and take_turns(@records)
+  claim every it: Entry {
+    @history.has(it)
+      == (@records.entries.has(it)
+        or (it.source() is some(from) and @cards.get(from)?.takeover() == it))
+  }
   // Merges never go round in a circle, so all comb stands somewhere.
   claim every entry in @records.entries { settles_within(@cards, entry.colony, @cards.size) }
   // No queen is her own ancestor.
@@ -120,10 +129,17 @@ pub fn Season.new(take records: Records) -> Season {
   }
 
   if not knows_every_place(records) { fail Refusal.unknown_place }
+  check_stands(records.colonies)
   check_names(records.yards.map(yard => yard.name))
   check_names(records.stand_tags())
-  for entry in records.entries { check_dates(records, entry) }
   dealt = deal(records)
+  prove every colony in 0..dealt.size {
+    every day: Day {
+      dealt[colony].is_alive(day) == was_alive(records.entries, colony, day)
+    }
+  }
+
+  for entry in records.entries { check_dates(records, entry) }
   for card in dealt { check_turn(card) }
   if has_circle(dealt) {
     // A supersedure in a hive that has no bees yet looks like a circle too.
@@ -144,6 +160,15 @@ pub fn Season.new(take records: Records) -> Season {
     rivals_share_a_card(records, dealt, entry, other)
   }
 
+  prove every entry in records.entries { joins_the_living(records.entries, entry) } by {
+    link_joins_the_living(records, dealt, entry)
+  }
+
+  prove every entry in records.entries { is_found_in_time(records.entries, entry) } by {
+    finding_is_in_time(records, dealt, entry)
+  }
+
+  proof cards_take_turns(records, dealt)
   history = records.entries + dealt.filter_map(card => card.takeover())
   Season { records, cards: dealt, history }
 }
@@ -154,6 +179,8 @@ pub fn Season.revise(edit self, removed: [Entry] = [], added: [Entry] = []) {
   claim if succeeds {
     @records.entries == (old @records.entries).filter(entry => not removed.has(entry)) + added
   }
+
+  claim @records.colonies == old @records.colonies
 
   // A good split, merge or loan of brood is never refused.
   claim if removed.is_empty() and added is [link] and is_good_link(old @records, link) { succeeds }
@@ -176,8 +203,35 @@ pub fn Season.revise(edit self, removed: [Entry] = [], added: [Entry] = []) {
 // The colonies that would come next on these stands. Each is added to the records, unless its stand
 // has one that never began, as an empty stand does.
 pub fn Season.newcomers(edit self, stands: [StandId]) -> List<ColonyId> {
+  claim if succeeds {
+    @records.entries == old @records.entries and result.size == stands.size
+  }
+
+  claim if succeeds {
+    every colony in result {
+      not any entry in @records.entries { starts(entry, colony) }
+    }
+  }
+
+  claim if succeeds {
+    every at in 0..stands.size { @records.stand_of(result[at]) == stands[at] }
+  }
+
+  claim if stands is [stand]
+      and (old @records).is_stand(stand)
+      and not (any entry in old @records.entries { starts(entry, stand) }) {
+    succeeds and result == [stand] and identical(self, old self)
+  }
+
   var book = copy @records, found = List<ColonyId>()
-  for stand in stands {
+  for done, stand in stands {
+    invariant found.size == done and every at in 0..done {
+      found[at] < book.colonies.size and book.stand_of(found[at]) == stands[at]
+    }
+
+    invariant book.colonies.size >= @cards.size
+      and every id in 0..@cards.size { book.colonies[id] == @records.colonies[id] }
+
     unborn = @cards.find_where(it => @records.stand_of(it.colony) == stand and it.start() is none)
     found.push(unborn else book.colonies.size)
     if unborn is none {
@@ -192,8 +246,41 @@ pub fn Season.newcomers(edit self, stands: [StandId]) -> List<ColonyId> {
 // The colony that's alive on the stand that day, or else the last one before it. If there's
 // neither, this is the stand's first.
 pub fn Season.colony_on(self, stand: StandId, day: Day) -> ColonyId {
+  claim result < @cards.size and @records.stand_of(result) == @records.stand_of(stand)
+  claim every other: ColonyId {
+    if @records.stand_of(other) == @records.stand_of(stand)
+        and was_alive(@records.entries, other, day) {
+      result == other
+    }
+  } by {
+    living_colony_has_the_stand(self, other, day)
+  }
+
+  claim every other: ColonyId {
+    if @records.stand_of(other) == @records.stand_of(stand)
+        and has_the_stand(@records, other, day) {
+      result == other
+    }
+  }
+
   var colony = @records.stand_of(stand)
-  while @cards[colony].restocked is some(next) and next.day <= day { colony = next.colony }
+  while @cards[colony].restocked is some(next) and next.day <= day {
+    invariant @records.stand_of(colony) == @records.stand_of(stand)
+    invariant colony == @records.stand_of(stand)
+      or any start in @records.entries { starts(start, colony) and start.day <= day }
+
+    colony = next.colony
+  }
+
+  prove every other: ColonyId {
+    if @records.stand_of(other) == @records.stand_of(stand)
+        and has_the_stand(@records, other, day) {
+      other == colony
+    }
+  } by {
+    last_to_begin_has_the_stand(self, colony, other, day)
+  }
+
   colony
 }
 
@@ -210,6 +297,14 @@ pub fn Season.latest_on(self, stand: StandId) -> ColonyId {
 
 // Whether the stand's colony ended before that day, and no other has come yet.
 pub fn Season.is_vacated(self, stand: StandId, day: Day) -> Bool {
+  claim if result {
+    any entry in @records.entries { starts(entry, @records.stand_of(stand)) }
+  } by {
+    if @cards[@colony_on(stand, day)].end() is some(end) {
+      stand_was_used(self, end, @colony_on(stand, day))
+    }
+  }
+
   @cards[@colony_on(stand, day)].end() is some(end) and end.day < day
 }
 
@@ -228,17 +323,19 @@ fn knows_every_place(records: Records) -> Bool {
   count = records.colonies.size
   records.pallets.all(pallet => pallet.yard < records.yards.size)
     and records.colonies.all(colony => colony.pallet < records.pallets.size)
-    and records.colonies.all(colony => fits_its_stand(records, colony))
-    and records.colony_ids().all(colony => records.stand_of(colony) <= colony)
     and records.entries.all(entry => max(entry.colony, entry.source() else 0) < count)
 }
 
-fn fits_its_stand(records: Records, colony: Colony) -> Bool {
-  stand = colony.stand else return true
-  records.colonies.get(stand) is some(first)
-    and first.stand is none
-    and first.tag == colony.tag
-    and first.pallet == colony.pallet
+fn check_stands(colonies: [Colony]) {
+  claim succeeds == fit_their_stands(colonies)
+  claim succeeds or fails :unknown_place
+
+  for id, colony in colonies {
+    stand = colony.stand else continue
+    if stand >= id or colonies[stand] != (Colony { ..colony, stand: none }) {
+      fail Refusal.unknown_place
+    }
+  }
 }
 
 fn check_names(names: [Text]) {
@@ -249,6 +346,9 @@ fn check_names(names: [Text]) {
 }
 
 fn check_dates(records: Records, entry: Entry) {
+  claim succeeds == has_sound_dates(records, entry)
+  claim succeeds or fails :outside_calendar or fails :suspect_after_found
+
   if not records.calendar.has(entry.day) { fail Refusal.outside_calendar }
   :foulbrood(some(since)) = entry.event else return
   if not records.calendar.has(since) { fail Refusal.outside_calendar }
@@ -257,6 +357,8 @@ fn check_dates(records: Records, entry: Entry) {
 
 // A colony and all of its entries come before the first day of the next on its stand.
 fn check_turn(card: Card) {
+  claim succeeds == ends_in_time(card)
+
   next = card.restocked else return
   if not (card.end() is some(end) and end.day < next.day) {
     fail Refusal.two_colonies(card.colony, max(card.start()?.day else next.day, next.day))
@@ -300,27 +402,34 @@ fn check_repeats(dealt: [Card], entry: Entry) {
 
 fn check_lives(records: Records, dealt: [Card], entry: Entry) {
   claim succeeds == fits_the_lives(dealt, entry)
+  claim if fails :not_alive(colony, day, _) {
+    colony < dealt.size and not dealt[colony].is_alive(day)
+  }
+
+  claim never fails :own_ancestor
 
   if entry.source() is some(from) and not dealt[from].is_alive(entry.day) {
-    fail absence(records, dealt[from], entry)
+    fail absence(records, dealt, from, entry)
   }
 
   if not dealt[entry.colony].admits(entry.event, entry.day) {
-    fail absence(records, dealt[entry.colony], entry)
+    fail absence(records, dealt, entry.colony, entry)
   }
 }
 
 // An entry from before a restocking would belong to the colony that had the stand then.
-fn absence(records: Records, card: Card, entry: Entry) -> Refusal {
-  has_begun = card.start() is some(start) and start.day <= entry.day
-  if has_begun or records.is_stand(card.colony) {
-    :not_alive(card.colony, entry.day, entry)
+fn absence(records: Records, dealt: [Card], colony: ColonyId, entry: Entry) -> Refusal {
+  has_begun = dealt[colony].start() is some(start) and start.day <= entry.day
+  if has_begun or records.is_stand(colony) {
+    :not_alive(colony, entry.day, entry)
   } else {
-    :changes_hands(card.colony, entry)
+    :changes_hands(colony, entry)
   }
 }
 
 fn check_destruction(card: Card, entry: Entry) {
+  claim succeeds == fits_the_comb(card, entry)
+
   if entry.event != :comb_destroyed { return }
   if not (card.died_on() is some(died) and died <= entry.day) {
     fail Refusal.not_a_dead_out(entry.colony, entry.day)

@@ -46,6 +46,51 @@ pub proof fn blame_respects_dates(
   claim traced.came_from.has(arrived) == (is_comb and (reached_a_mark or was_passed_on))
 }
 
+// Either trace goes only along recorded links and comb that was taken over.
+pub proof fn traces_take_only_links_and_takeovers(
+  traced: Outbreak,
+  season: Season,
+  findings: [Finding],
+  step: Entry,
+) {
+  require traced.is_traced_from(season, findings)
+  require traced.went_to.has(step) or traced.came_from.has(step)
+  claim step.source() is some(from)
+    and (season.records.entries.has(step)
+      or takes_over(season.records, from, step.colony, step.day))
+
+  exposure_respects_dates(traced, season, findings, step)
+  blame_respects_dates(traced, season, findings, step)
+  history_has_just_the_takeovers(season, step)
+}
+
+// Neither trace misses comb that was taken over. It exposes the new colony if the dead-out was
+// marked or exposed, and is a source if the new colony's comb is in doubt from its first day.
+pub proof fn taken_over_comb_is_never_missed(
+  traced: Outbreak,
+  season: Season,
+  findings: [Finding],
+  dead_out: ColonyId,
+  heir: ColonyId,
+  day: Day,
+) {
+  require traced.is_traced_from(season, findings) and are_recorded(season, findings)
+  require takes_over(season.records, dead_out, heir, day)
+
+  spec merge = Entry { colony: heir, day, event: :link(:merge, dead_out) }
+  spec is_in_doubt = (any it in findings { it.colony == heir and (it.since else day) <= day })
+    or any gift in traced.came_from { gift.source() == heir }
+  claim if traced.has_suspect_comb(findings, dead_out) { traced.went_to.has(merge) }
+  claim if is_in_doubt { traced.came_from.has(merge) }
+
+  history_has_just_the_takeovers(season, merge)
+  takeover_parts_the_history(season, dead_out, heir, day)
+  prove every link in traced.went_to { season.history.has(link) }
+  prove every link in traced.came_from { season.history.has(link) }
+  exposure_respects_dates(traced, season, findings, merge)
+  blame_respects_dates(traced, season, findings, merge)
+}
+
 // A hive is listed just if it's marked, got exposed comb, is a source or holds a source's comb.
 pub proof fn list_follows_the_links(
   traced: Outbreak,
@@ -181,6 +226,7 @@ pub proof fn early_comb_left_before_suspicion(
 
   exposure_respects_dates(traced, season, findings, left)
   if left.source() is some(from) {
+    if season.history.has(left) { history_follows_the_start(season, left, from) }
     suspicion_has_a_cause(traced, season, findings, from, left.day)
     suspicion_has_a_cause(traced, season, findings, from, Int.max_value())
   }
@@ -436,8 +482,18 @@ proof fn merges_go_on(season: Season, colony: ColonyId, merge: Entry) {
     merges_stop(season.cards, heir, merges)
   }
 
-  claim if holder(season.cards, heir) returns last {
-    (last == heir) == not was_merged_away(season, heir)
+  claim (season.cards.get(heir)?.handover() is none) == not was_merged_away(season, heir) by {
+    if season.cards.get(heir)?.handover() is some(next) {
+      handover_is_the_last_merge(season, heir, next)
+    }
+  }
+
+  handover_is_the_last_merge(season, colony, merge)
+  handover_is_the_last_merge(season, heir, merge)
+  prove every it in season.history {
+    if it.event is :link(:merge, from) { season.cards.get(from)?.handover() == it }
+  } by {
+    if it.source() is some(giver) { handover_is_the_last_merge(season, giver, it) }
   }
 }
 

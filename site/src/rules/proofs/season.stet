@@ -31,7 +31,48 @@ proof fn rivals_share_a_card(records: Records, dealt: [Card], entry: Entry, othe
   claim entry == other or not are_rivals(entry, other)
 }
 
-// These two say when `check_repeats` and `check_lives` pass, in a form that can't panic.
+spec fn joins_the_living(entries: [Entry], entry: Entry) -> Bool {
+  if entry.event is :link(_, from) {
+    was_alive(entries, from, entry.day) and was_alive(entries, entry.colony, entry.day)
+  }
+}
+
+proof fn link_joins_the_living(records: Records, dealt: [Card], entry: Entry) {
+  require are_cards_of(dealt, records) and fits_the_lives(dealt, entry)
+  claim joins_the_living(records.entries, entry)
+}
+
+spec fn is_found_in_time(entries: [Entry], found: Entry) -> Bool {
+  if found.event is :foulbrood(since) {
+    (since else found.day) <= found.day and every merge in entries {
+      if merge.event == :link(:merge, found.colony) { found.day <= merge.day }
+    }
+  }
+}
+
+proof fn finding_is_in_time(records: Records, dealt: [Card], found: Entry) {
+  require are_cards_of(dealt, records) and has_sound_dates(records, found)
+  require fits_the_lives(dealt, found) and has_no_rival(dealt, found)
+  claim is_found_in_time(records.entries, found)
+}
+
+proof fn cards_take_turns(records: Records, dealt: [Card]) {
+  require dealt.size == records.colonies.size and are_cards_of(dealt, records)
+  require every card in dealt { ends_in_time(card) }
+  claim take_turns(records)
+
+  prove every start in records.entries {
+    every earlier: ColonyId {
+      if restocks(records, start, earlier) {
+        dealt[earlier].restocked is some(next)
+          and next.day <= start.day
+          and ends_in_time(dealt[earlier])
+      }
+    }
+  }
+}
+
+// These six say when the checks pass, in a form that can't panic.
 spec fn has_no_repeats(dealt: [Card], entry: Entry) -> Bool {
   (colony, ended) = (entry.colony, entry.source() else entry.colony)
   if max(colony, ended) >= dealt.size { return false }
@@ -50,19 +91,50 @@ spec fn fits_the_lives(dealt: [Card], entry: Entry) -> Bool {
     and if entry.source() is some(from) { from < dealt.size and dealt[from].is_alive(entry.day) }
 }
 
+spec fn has_sound_dates(records: Records, entry: Entry) -> Bool {
+  records.calendar.has(entry.day)
+    and if entry.event is :foulbrood(some(since)) {
+      records.calendar.has(since) and since <= entry.day
+    }
+}
+
+spec fn fits_the_comb(card: Card, entry: Entry) -> Bool {
+  if entry.event == :comb_destroyed {
+    card.died_on() is not none and every other in card.entries { other.day <= entry.day }
+  }
+}
+
+spec fn ends_in_time(card: Card) -> Bool {
+  if card.restocked is some(next) {
+    card.end() is not none and every entry in card.entries { entry.day < next.day }
+  }
+}
+
+spec fn fit_their_stands(colonies: [Colony]) -> Bool {
+  every id in 0..colonies.size {
+    if colonies[id].stand is some(stand) {
+      stand < id and colonies[stand] == (Colony { ..colonies[id], stand: none })
+    }
+  }
+}
+
 spec fn has_sound_places(records: Records) -> Bool {
   knows_every_place(records)
+    and fit_their_stands(records.colonies)
     and check_names(records.yards.map(yard => yard.name)) succeeds
     and check_names(records.stand_tags()) succeeds
 }
 
 spec fn passes_checks(records: Records, dealt: [Card]) -> Bool {
   opaque
-  has_sound_places(records) and every entry in records.entries {
-    check_dates(records, entry) succeeds
-      and fits_the_lives(dealt, entry)
-      and has_no_repeats(dealt, entry)
-  }
+  has_sound_places(records)
+    and (every card in dealt { ends_in_time(card) })
+    and every entry in records.entries {
+      has_sound_dates(records, entry)
+        and fits_the_lives(dealt, entry)
+        and has_no_repeats(dealt, entry)
+        and fits_the_comb(dealt[entry.colony], entry)
+    }
 }
 
 spec fn would_pass(records: Records) -> Bool {
@@ -81,6 +153,7 @@ spec fn are_cards_after(season: Season, link: Entry, dealt: [Card]) -> Bool {
     and every at in 0..dealt.size {
       own = season.cards[at].entries
       dealt[at].colony == at
+        and dealt[at].restocked == season.cards[at].restocked
         and if link.mentions(at) {
           dealt[at].entries == own + [link]
         } else {
@@ -99,6 +172,22 @@ proof fn good_link_passes(season: Season, link: Entry, draft: Records) {
       passes_checks(draft, dealt) and every queen: Queen { not is_own_ancestor(dealt, queen) }
     }
   } by {
+    prove every at in 0..dealt.size { dealt[at].restocked == season.cards[at].restocked } by {
+      prove is_next_start(season.records, at, dealt[at].restocked)
+      next_start_is_unique(season, at, dealt[at].restocked)
+    }
+
+    prove are_cards_after(season, link, dealt)
+    prove every at in 0..dealt.size { ends_in_time(dealt[at]) } by {
+      turn_is_kept(season, link, dealt, at)
+    }
+
+    prove every entry in draft.entries {
+      entry.colony < dealt.size and fits_the_comb(dealt[entry.colony], entry)
+    } by {
+      destruction_is_kept(season, link, dealt, entry)
+    }
+
     prove every entry in draft.entries { fits_the_lives(dealt, entry) } by {
       lives_are_kept(season, link, dealt, entry)
     }
@@ -115,6 +204,39 @@ proof fn good_link_passes(season: Season, link: Entry, draft: Records) {
       ancestors_are_kept(season, link, dealt, queen, back)
     }
   }
+}
+
+proof fn next_start_is_unique(season: Season, at: ColonyId, start: Entry?) {
+  require at < season.cards.size and is_next_start(season.records, at, start)
+  claim start == season.cards[at].restocked
+
+  if start is some(one) and season.cards[at].restocked is some(other) {
+    prove one.day == other.day
+    prove not restocks(season.records, one, other.colony)
+    prove not restocks(season.records, other, one.colony)
+  }
+}
+
+proof fn turn_is_kept(season: Season, link: Entry, dealt: [Card], at: ColonyId) {
+  require are_cards_after(season, link, dealt) and at < dealt.size
+  claim ends_in_time(dealt[at])
+
+  prove ends_in_time(season.cards[at])
+
+  if starts(link, at) { stand_is_unmentioned(season, at) }
+  end_is_kept(season, link, dealt, at)
+}
+
+proof fn destruction_is_kept(season: Season, link: Entry, dealt: [Card], entry: Entry) {
+  require are_cards_after(season, link, dealt)
+  require entry == link or season.records.entries.has(entry)
+  claim entry.colony < dealt.size and fits_the_comb(dealt[entry.colony], entry)
+
+  prove entry.colony < dealt.size
+  prove fits_the_comb(season.cards[entry.colony], entry)
+
+  end_is_kept(season, link, dealt, entry.colony)
+  if starts(link, entry.colony) { stand_is_unmentioned(season, entry.colony) }
 }
 
 proof fn lives_are_kept(season: Season, link: Entry, dealt: [Card], entry: Entry) {
@@ -163,7 +285,10 @@ proof fn nothing_is_repeated(season: Season, link: Entry, dealt: [Card], entry: 
   prove dealt[colony].entries.count(other => starts(other, colony)) <= 1
   prove dealt[colony].entries.count(other => other.day == entry.day and requeens(other, colony))
     <= 1
-  prove dealt[ended].entries.count(other => ends(other, ended)) <= 1
+  prove dealt[ended].entries.count(other => ends(other, ended)) <= 1 by {
+    end_is_kept(season, link, dealt, ended)
+    cases ends(link, ended)
+  }
 }
 
 proof fn card_has_no_repeats(season: Season, at: ColonyId, day: Day) {
