@@ -345,6 +345,13 @@ proof fn suspicion_follows_merges(
         if link.colony == gone { link.day <= end.day }
       } by {
         exposure_respects_dates(traced, season, findings, link)
+        handover_is_the_last_merge(season, gone, link)
+      }
+
+      prove every mark in season.records.entries {
+        if mark.colony == gone { mark.day <= end.day }
+      } by {
+        handover_is_the_last_merge(season, gone, mark)
       }
     }
   }
