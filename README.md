@@ -1,6 +1,6 @@
 # Queen and Comb Lines
 
-An editable diagram of a beekeeper's season. Each colony is a lane along a calendar, banded by yard.
+An editable diagram of a beekeeper's season. Each stand is a lane along a calendar, banded by yard.
 Brown arcs move comb, and violet arcs pass on a queen's line. It traces foulbrood along the comb and
 bad temper along the queens, and opens on an invented season of 326 colonies in eight yards.
 
@@ -58,6 +58,17 @@ text has its own warning. If there's no room to keep one, the page says that it 
 - **A change is refused** if it would put two colonies on a stand on one day, or pass some other entry
   from one colony to another. No link can be dated in the gap between two.
 
+The ticket was silent on these:
+
+- **A mark goes by its date,** whichever of a stand's colonies was clicked. An entry that's given a new
+  date goes to the colony of that day, except that a start or an end stays with its own.
+- **A stand's number has the color of its latest colony.** On the lane, a bar begins each later colony,
+  and a dotted arrow is comb that was taken over.
+- **A pallet passes over a stand** that has any entry on or after the day of the restocking.
+- **Any change that makes a takeover says so,** such as deleting "Comb destroyed". It speaks of
+  foulbrood only if that was found in the dead-out itself.
+- **A source's comb that's handed down twice** lists the source and its last holder, as merges do.
+
 ## Where the brief was silent
 
 - **How long has a marked colony been infected?** Nobody knows, so at first all of its own comb is
@@ -112,21 +123,36 @@ Proved, in `season` and `linking`:
   the season is refused for that.
 - An accepted drag or link form adds at least one link, and no other entry. Each has the kind and the
   day that were asked for, and joins the hives or pallets that were pointed at, except that a split
-  goes to an empty stand.
+  begins a new colony. Its stand was never used, or else is the one or on the pallet pointed at.
 - From one living hive, on a day of the season, these are always made just as they're drawn: a split
-  onto an empty stand, a new loan of brood to another living hive, and a merge into another. That
-  covers a merge if the giver has no end or later entry, and the receiver isn't merged away itself.
+  onto an unused stand, a new loan of brood to another living hive, and a merge into another. That
+  covers a merge if the giver has no end or later entry, and the receiver isn't merged away itself
+  or followed by another colony.
 - The hives that a merge or a loan by the pallet is found to leave out are just those on the two
   pallets that are alive that day and in none of its links. That the page names them is only tested.
 
-Only tested: that every other good change is accepted, that one leaves the names and places alone,
-which entry a refusal names, how pallets are paired, and which stand or new pallet is found for a
-split.
+Only tested: that every other good change is accepted, including any restocking, that one leaves the
+names and places alone, which entry a refusal names, how pallets are paired, and which stand or new
+pallet is found for a split.
+
+### Stands
+
+Proved of every season that passes those checks, in `season`:
+
+- A stand never has two colonies on one day.
+- Each entry names its colonies, and they're just those that its date gives on their stands. A change
+  keeps the other entries as they are, so it can't pass one to a different colony.
+
+Only tested: which stands a pallet's mark reaches, which colony gets an entry whose own date is
+changed, when "Comb destroyed" is refused, and that the page names the dead-outs.
 
 ### Foulbrood
 
-Proved of the outbreak that the page shows, in `comb`, `inspection`, `checklist` and `lighting`:
+Proved of the outbreak that the page shows, in `comb`, `inspection`, `checklist` and `lighting`. Here a
+hive is one colony, and a takeover counts as a merge.
 
+- Both traces go only along recorded links and comb that was taken over. That's just where a colony
+  begins on a stand whose last one died, and didn't have its comb destroyed. Neither trace misses it.
 - Comb is exposed just if it left a marked colony that was suspect by then, or one that suspect frames
   had already reached. So comb that left earlier is never implicated by them.
 - Comb is a source just if it reached a marked colony between the day that it became suspect and the
@@ -138,10 +164,10 @@ Proved of the outbreak that the page shows, in `comb`, `inspection`, `checklist`
 - Those links are given their three colors, exposed before source, and no other link is given one.
 - A hive is listed just if it's marked, got exposed comb, is a source or holds a source's comb. It's
   listed once, with its own tag and yard, and the reasons behind it are just those of the traces.
-- A listed hive is due unless it has foulbrood, was merged away, or has been seen clean since the
-  finding, and on a later day than any suspect comb reached it. If it was merged away, the hive that
-  has its comb is listed. Where a source was merged away, it's proved that no inspection of that hive
-  counts too soon, and only tested that one counts as soon as it should.
+- A listed hive is due unless it has foulbrood, was merged away, had its comb destroyed, or has been
+  seen clean since the finding, and on a later day than any suspect comb reached it. If it was merged
+  away, the hive that has its comb is listed. Where a source was merged away, it's proved that no
+  inspection of that hive counts too soon, and only tested that one counts as soon as it should.
 - The inspection that a clean hive is given is its latest.
 - In `ticking`, a tick passes just if the date that it's given is in the season and counts for that
   hive, and its inspection has exactly that day. That the page gives it the date on show, and saves
@@ -171,11 +197,11 @@ it returns. The rest is only tested.
   changes and gestures are accepted, both traces, the inspection list's order, and the days for which
   each lane is lit. Also that a season which an earlier build accepted still opens.
 - **Undo and Redo,** on the real page, through eight drawn runs of 30 steps with fixed seeds. They mix
-  drags, refusals, deletions, new dates, pallets, ticks and switched-off marks. After each step, what's
-  saved, the links' colors and the listed hives have to match the model. After Undo or Redo, the lists
-  and the lighting have to be just as they were.
-- **By examples alone:** the Ancestry tab, all wording, search, folding, the forms, files, printing,
-  two tabs' edits at once and the drawing's geometry.
+  drags, refusals, deletions, new dates, pallets, ticks and switched-off marks, on seasons with
+  restocked stands. After each step, what's saved, the links' colors and the listed hives have to
+  match the model. After Undo or Redo, the lists and the lighting have to be just as they were.
+- **By examples alone:** the Ancestry tab, all wording and the days in it, search, folding, the forms,
+  files, printing, two tabs' edits at once and the drawing's geometry.
 - **By hand alone:** that the latest entries outlast a killed browser.
 
 ## The code
@@ -183,6 +209,9 @@ it returns. The rest is only tested.
 In `site/src`, `rules` has the season and its traces, and `drawing` has the geometry. Neither has
 vars or views. `state` holds the page's vars and `views` draws them. The styles are in `site/styles`.
 The longer proofs are in `rules/proofs`.
+
+Each colony has its own id, and a stand has that of its first. Takeovers are never saved. A season
+works them out, and adds them to the `history` that comb is traced along.
 
 The page uses Stet's look, data table, panes, undo, icons, dialogs, toasts, tabs, menus, tooltips,
 shortcuts, uploads and combobox. It leaves out `zoomable`, which scales both ways, where here only
