@@ -59,8 +59,6 @@ pub proof fn traces_take_only_links_and_takeovers(
     and (season.records.entries.has(step)
       or takes_over(season.records, from, step.colony, step.day))
 
-  exposure_respects_dates(traced, season, findings, step)
-  blame_respects_dates(traced, season, findings, step)
   history_has_just_the_takeovers(season, step)
 }
 
@@ -339,12 +337,10 @@ proof fn suspicion_follows_merges(
     spec gone = after_merges(season.cards, colony, merges - 1)
     if season.cards.get(gone)?.handover() is some(end) {
       exposure_respects_dates(traced, season, findings, end)
-      prove season.history.has(end) and end.event == :link(:merge, gone)
 
       prove every link in traced.went_to {
         if link.colony == gone { link.day <= end.day }
       } by {
-        exposure_respects_dates(traced, season, findings, link)
         handover_is_the_last_merge(season, gone, link)
       }
 
@@ -489,13 +485,8 @@ proof fn merges_go_on(season: Season, colony: ColonyId, merge: Entry) {
     merges_stop(season.cards, heir, merges)
   }
 
-  claim (season.cards.get(heir)?.handover() is none) == not was_merged_away(season, heir) by {
-    if season.cards.get(heir)?.handover() is some(next) {
-      handover_is_the_last_merge(season, heir, next)
-    }
-  }
+  claim (season.cards.get(heir)?.handover() is none) == not was_merged_away(season, heir)
 
-  handover_is_the_last_merge(season, colony, merge)
   handover_is_the_last_merge(season, heir, merge)
   prove every it in season.history {
     if it.event is :link(:merge, from) { season.cards.get(from)?.handover() == it }

@@ -60,16 +60,6 @@ proof fn cards_take_turns(records: Records, dealt: [Card]) {
   require dealt.size == records.colonies.size and are_cards_of(dealt, records)
   require every card in dealt { ends_in_time(card) }
   claim take_turns(records)
-
-  prove every start in records.entries {
-    every earlier: ColonyId {
-      if restocks(records, start, earlier) {
-        dealt[earlier].restocked is some(next)
-          and next.day <= start.day
-          and ends_in_time(dealt[earlier])
-      }
-    }
-  }
 }
 
 // These six say when the checks pass, in a form that can't panic.
@@ -177,7 +167,6 @@ proof fn good_link_passes(season: Season, link: Entry, draft: Records) {
       next_start_is_unique(season, at, dealt[at].restocked)
     }
 
-    prove are_cards_after(season, link, dealt)
     prove every at in 0..dealt.size { ends_in_time(dealt[at]) } by {
       turn_is_kept(season, link, dealt, at)
     }

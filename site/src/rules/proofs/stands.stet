@@ -66,7 +66,6 @@ pub proof fn entries_stay_with_their_colonies(
   claim has_the_stand(season.records, colony, entry.day) == (colony == named)
 
   entry_follows_the_start(season, entry, named)
-  prove has_the_stand(season.records, named, entry.day)
 }
 
 // Whether the heir began that day on a stand whose last colony had died, and still had its comb.
@@ -121,7 +120,6 @@ proof fn entry_follows_the_start(season: Season, entry: Entry, colony: ColonyId)
 
   if season.cards[colony].end() is some(end) {
     prove season.records.entries.has(end) and ends(end, colony)
-    prove fits_the_lives(season.cards, end)
     prove season.cards[colony].is_alive(end.day)
   }
 }
@@ -142,13 +140,9 @@ proof fn takeover_is_as_recorded(season: Season, from: ColonyId, it: Entry) {
   claim it.event == :link(:merge, from) and takes_over(season.records, from, it.colony, it.day)
 
   if season.cards[from].end() is some(end) and season.cards[from].restocked is some(next) {
-    prove is_next_start(season.records, from, next)
     prove season.records.entries.has(next) and restocks(season.records, next, from)
     prove season.records.entries.has(end) and ends(end, from) and end.day < next.day
     entry_follows_the_start(season, end, from)
-    prove every other in season.records.entries {
-      if restocks(season.records, other, from) { next.day <= other.day }
-    }
 
     prove has_the_stand(season.records, from, Int(it.day) - 1)
   }
@@ -159,22 +153,15 @@ proof fn takeover_is_found(season: Season, dead_out: ColonyId, heir: ColonyId, d
   claim season.cards.get(dead_out)?.takeover()
     == Entry { colony: heir, day, event: :link(:merge, dead_out) }
 
-  prove dead_out < season.cards.size
-
   spec card = season.cards[dead_out]
   prove card.died_on() is not none
   prove card.destroyed_on() is none
   if season.records.entries.first_where(it => starts(it, heir) and it.day == day) is some(start) {
-    prove every it in season.records.entries {
-      if restocks(season.records, it, heir) { day < it.day }
-    }
-
     prove restocks(season.records, start, dead_out)
     prove is_next_start(season.records, dead_out, card.restocked)
     if card.restocked is some(next) {
       prove season.records.entries.has(next) and restocks(season.records, next, dead_out)
       prove next.day == day
-      next_start_is_unique(season, dead_out, start)
     }
   }
 }
@@ -189,15 +176,11 @@ proof fn last_to_begin_has_the_stand(season: Season, colony: ColonyId, other: Co
   claim other == colony
 
   prove is_next_start(season.records, colony, season.cards[colony].restocked)
-  prove every it in season.records.entries {
-    if restocks(season.records, it, colony) { day < it.day }
-  }
 
+  // Neither has been followed by that day, so neither can be the later one.
   prove every it in season.records.entries {
     if restocks(season.records, it, other) { day < it.day }
   }
-
-  prove other <= colony
 }
 
 // A colony's handover is the one merge that takes from it, and nothing reaches the colony later.
