@@ -60,10 +60,10 @@ text has its own warning. If there's no room to keep one, the page says that it 
 
 The ticket was silent on these:
 
-- **A mark goes by its date,** whichever of a stand's colonies was clicked. An entry that's given a new
-  date goes to the colony of that day, except that a start or an end stays with its own.
-- **A stand's number has the color of its latest colony.** On the lane, a bar begins each later colony,
-  and a dotted arrow is comb that was taken over.
+- **A mark goes by its date,** whichever of a stand's colonies was clicked. An entry that's given a
+  new date goes to the colony of that day, except that a start or an end stays with its own.
+- **A stand's number has the color of its latest colony.** On the lane, a bar begins each later
+  colony, and a dotted arrow is comb that was taken over.
 - **A pallet passes over a stand** that has any entry on or after the day of the restocking.
 - **Any change that makes a takeover says so,** such as deleting "Comb destroyed". It speaks of
   foulbrood only if that was found in the dead-out itself.
@@ -148,8 +148,8 @@ changed, when "Comb destroyed" is refused, and that the page names the dead-outs
 
 ### Foulbrood
 
-Proved of the outbreak that the page shows, in `comb`, `inspection`, `checklist` and `lighting`. Here a
-hive is one colony, and a takeover counts as a merge.
+Proved of the outbreak that the page shows, in `comb`, `inspection`, `checklist` and `lighting`.
+Here a hive is one colony, and a takeover counts as a merge.
 
 - Both traces go only along recorded links and comb that was taken over. That's just where a colony
   begins on a stand whose last one died, and didn't have its comb destroyed. Neither trace misses it.
