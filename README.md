@@ -42,6 +42,11 @@ text has its own warning. If there's no room to keep one, the page says that it 
 - **A stand takes a new colony** from the day after its last one died or was merged away, any number
   of times, and keeps its number and lane. An entry belongs to the colony that's alive there that day,
   or else to the last one before it.
+- **Restocking on the day of a death** moves the death to the day before, along with "Comb destroyed"
+  if that's on the same day. No other date changes, and a merge never moves. The page names each such
+  hive and its new date, during a drag and afterwards, and one Undo takes it all back. By the pallet,
+  a death only moves if its stand does get a new colony. Giving a restocking a new date, or deleting
+  it, moves no death.
 - **A split that's dropped on such a stand** goes there, or is refused. By the pallet, the stands that
   can be restocked on the pallet that it's dropped on count as empty. Otherwise only stands that were
   never used are found. Stocking a pallet restocks all that it can.
@@ -58,13 +63,20 @@ text has its own warning. If there's no room to keep one, the page says that it 
 - **A change is refused** if it would put two colonies on a stand on one day, or pass some other entry
   from one colony to another. No link can be dated in the gap between two.
 
-The ticket was silent on these:
+The tickets were silent on these:
 
 - **A mark goes by its date,** whichever of a stand's colonies was clicked. An entry that's given a
   new date goes to the colony of that day, except that a start or an end stays with its own.
 - **A stand's number has the color of its latest colony.** On the lane, a bar begins each later
   colony, and a dotted arrow is comb that was taken over.
-- **A pallet passes over a stand** that has any entry on or after the day of the restocking.
+- **A pallet passes over a stand** that has any entry on or after the day of the restocking, other than
+  a death and destroyed comb that would move back.
+- **A dead-out with any other entry on the day it died,** such as foulbrood, a link or its own start,
+  can't be restocked that day, since that entry would pass to the new colony. Stocking it alone or
+  dropping one split on it is refused, and its death stays.
+- **A hive that gives a split isn't restocked by it,** or by the rest of its pallet's, even if it died
+  that day. They find other stands.
+- **Undo and Redo name the moved deaths too,** as part of the change that they take back or repeat.
 - **Any change that makes a takeover says so,** such as deleting "Comb destroyed". It speaks of
   foulbrood only if that was found in the dead-out itself.
 - **A source's comb that's handed down twice** lists the source and its last holder, as merges do.
