@@ -75,6 +75,16 @@ pub fn Card.destroyed_on(self) -> Day? {
   @entries.first_where(entry => entry.event == :comb_destroyed)?.day
 }
 
+// Whether this entry of the card's goes back a day if its stand is restocked on `day`. A colony that
+// only began that day has no earlier one to die on.
+pub fn Card.makes_way(self, entry: Entry, day: Day) -> Bool {
+  entry.day == day
+    and entry.event is :died | :comb_destroyed
+    and @died_on() == day
+    and @start() is some(start)
+    and start.day < day
+}
+
 // A dead-out's comb stays on its stand unless it's destroyed, and the next colony takes it over.
 // That's never recorded, and is traced as this merge.
 pub fn Card.takeover(self) -> Entry? {

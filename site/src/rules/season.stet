@@ -200,6 +200,18 @@ pub fn Season.revise(edit self, removed: [Entry] = [], added: [Entry] = []) {
   self = revised
 }
 
+// Adds new entries. Where one restocks a stand on the day that its colony died, the death moves to
+// the day before, and so does comb that was destroyed that day.
+pub fn Season.enter(edit self, added: [Entry]) {
+  moving = @records.entries.filter(entry => added.any(start => {
+    starts(start, start.colony)
+      and @records.stand_of(start.colony) == @records.stand_of(entry.colony)
+      and @cards[entry.colony].makes_way(entry, start.day)
+  }))
+
+  @revise(moving, moving.map(entry => Entry { ..entry, day: entry.day - 1 }) + added)
+}
+
 // The colonies that would come next on these stands. Each is added to the records, unless its stand
 // has one that never began, as an empty stand does.
 pub fn Season.newcomers(edit self, stands: [StandId]) -> List<ColonyId> {

@@ -91,6 +91,40 @@ test "no change puts two colonies on a stand, or passes an entry between them" {
   season.revise([stocking], [entry(12, each(21, 40), :stocked)])
 }
 
+test "a restocking moves just that day's death and destroyed comb on its own stand" {
+  start = each(entry(12, 30, :stocked), link(:split, 4, 12, 30))
+  others = [entry(0, 29, :foulbrood(none)), entry(1, 30, :died), entry(1, 30, :comb_destroyed)]
+  ending = [Event.died, :comb_destroyed][..each(1, 2)]
+  var season = outfit(ending.map(it => entry(0, 30, it)) + others, restocked: [0])
+  season.enter([start])
+  expect season.records.entries[8..] == others + ending.map(it => entry(0, 29, it)) + [start]
+}
+
+test "a restocking is refused, and moves nothing, if more than a death is in its way" {
+  death = entry(0, 30, :died)
+  in_the_way: List<List<Entry>> = [
+    [link(:merge, 0, 1, 30)],
+    [entry(0, 20, :died), entry(0, 30, :comb_destroyed)],
+    [death, entry(0, 31, :comb_destroyed)],
+    [death, entry(0, 30, :foulbrood(none))],
+    [death, link(:brood, 0, 1, 30)],
+    [death, link(:merge, 1, 0, 30)],
+    [death, entry(12, 35, :stocked)],
+  ]
+
+  var season = outfit(in_the_way[each(0..7)], restocked: [0])
+  next = season.newcomers([0])[0]
+  before = copy season
+  expect season.enter([entry(next, 30, :stocked)]) fails _
+  expect season == before
+}
+
+test "a colony that died on its first day isn't followed that day" {
+  day: Day = each(0, 30)
+  var season = outfit([entry(8, day, :stocked), entry(8, day, :died)], restocked: [8])
+  expect season.enter([entry(12, day, :stocked)]) fails Refusal.two_colonies(8, _)
+}
+
 expect outfit([link(:brood, 0, 0, 5)]) fails Refusal.links_to_itself(0)
 expect outfit([link(:split, 0, 1, 5)]) fails Refusal.starts_twice(1)
 expect outfit([link(:brood, 0, 1, 5), link(:brood, 0, 1, 5)]) fails Refusal.entered_twice(_)
