@@ -78,7 +78,8 @@ test "foulbrood is traced back into a dead-out's comb, unless that was destroyed
 test "a colony that's stocked on infected comb is due from the next day" {
   tab = open_outfit([entry(0, 5, :foulbrood(none)), entry(0, 10, :died)])
   mark(tab, 100, "Stocked", "01-11")
-  expect tab.is_visible("Refused. That would put two colonies on 100 on 11 Jan.")
+  expect saved(tab)[1..] == [entry(0, 9, :died), entry(12, 10, :stocked)]
+  tab.click("Undo")
   mark(tab, 100, "Stocked", "01-31")
   expect tab.has_text(css("body"), "the dead-out {old_100}. Foulbrood was found in that comb.")
   expect due(tab) == ["100"]

@@ -63,7 +63,7 @@ spec fn Gesture.draws(self, season: Season, link: Entry) -> Bool {
 
 // Returns the season as it would be after the gesture, or fails with the reason that it's refused.
 pub fn apply(take season: Season, gesture: Gesture) -> Linked {
-  claim if succeeds {
+  claim if succeeds and gesture.kind != :split {
     result.season.records.entries == (old season.records.entries) + result.links
   }
 
@@ -97,7 +97,7 @@ pub fn apply(take season: Season, gesture: Gesture) -> Linked {
     taking_part(season, gesture.from, gesture.day, gesture.by_pallet and gesture.kind != :daughter)
   var takers = match (gesture.kind, gesture.to) {
     (:split, _) => {
-      stands = make_room(edit season, gesture, givers.size)
+      stands = make_room(edit season, gesture, givers)
       season.newcomers(stands)
     }
     (_, :stand(to)) => taking_part(season, to, gesture.day, gesture.by_pallet)
@@ -114,7 +114,7 @@ pub fn apply(take season: Season, gesture: Gesture) -> Linked {
     event: :link(gesture.kind, givers[at % givers.size]),
   })
 
-  season.revise(added: links)
+  season.enter(links)
   Linked { season, links }
 }
 
@@ -176,10 +176,8 @@ pub fn preview(season: Season, gesture: Gesture) -> Preview {
   book = linked.season.records
   note = if book.pallets.size > season.records.pallets.size { ", on a new pallet" } else { "" }
   links = linked.links.map(link => Entry { ..link, colony: book.stand_of(link.colony) })
-  Preview {
-    caption: words.batch(linked.season, linked.links) + note + remark(season, gesture, linked),
-    links,
-  }
+  made = words.batch(linked.season, linked.links) + note + words.deaths_moved(season, linked.season)
+  Preview { caption: made + remark(season, gesture, linked), links }
 }
 
 // What has to be said of a gesture, both before and after it's made.
@@ -218,19 +216,19 @@ fn taking_part(season: Season, stand: StandId, day: Day, by_pallet: Bool) -> Lis
 
 // Finds empty stands for some splits, as near as it can to where they were dropped. They stay
 // together on one pallet, which is a new one if the yard has no room. Only a stand or a pallet that
-// was pointed at is restocked.
-fn make_room(edit season: Season, gesture: Gesture, count: Size) -> List<StandId> {
-  require gesture.by_pallet or count == 1
+// was pointed at is restocked, and never a giver's own stand, though the giver died that day.
+fn make_room(edit season: Season, gesture: Gesture, givers: [ColonyId]) -> List<StandId> {
+  require gesture.by_pallet or givers.size == 1
 
   claim if succeeds {
-    result.size == count and season.records.entries == old season.records.entries
+    result.size == givers.size and season.records.entries == old season.records.entries
   }
 
   claim if succeeds {
     every stand in result { gesture.may_fill(old season, stand) }
   }
 
-  claim if count == 1
+  claim if givers.size == 1
       and not gesture.by_pallet
       and gesture.to is :stand(to)
       and (old season).records.is_stand(to)
@@ -248,10 +246,12 @@ fn make_room(edit season: Season, gesture: Gesture, count: Size) -> List<StandId
     nearest.filter(stand => season.cards[stand].start() is none).first() == to
   }
 
+  count = givers.size
+  giving = givers.map(giver => season.records.stand_of(giver))
   if gesture.by_pallet {
-    free = nearest.filter(stand => season.has_room(stand, gesture.day))
+    free = nearest.filter(stand => season.has_room(stand, gesture.day) and not giving.has(stand))
     if free.size >= count { return free[..count].sorted() }
-  } else if gesture.to is :stand(to) and season.is_vacated(to, gesture.day) {
+  } else if gesture.to is :stand(to) and season.is_vacated(to, gesture.day) and not giving.has(to) {
     return [to]
   }
 

@@ -49,6 +49,24 @@ test "a split that's dropped where a colony has ended goes there, or is refused"
   ) fails _
 }
 
+test "a split is refused on a dead-out that has another entry on the day it died" {
+  season = outfit([entry(0, 20, :died), entry(0, 20, :foulbrood(none))])
+  expect preview(season, Gesture { kind: :split, from: 4, to: :stand(0), day: 20 }).caption
+    == "This would pass to another colony on 100: Foulbrood in 100, 21 Jan."
+}
+
+test "a split goes elsewhere if it's dropped on a hive that was merged away that day" {
+  expect pairs(outfit([link(:merge, 4, 5, 20)]), :split, 0, :stand(4), false) == [(0, 8)]
+}
+
+test "a hive that gives a split on the day it died isn't restocked by it" {
+  expect pairs(outfit([entry(4, 20, :died)]), :split, 4, :stand(4), false) == [(4, 8)]
+  deaths = [entry(1, 20, :died), entry(2, 10, :died), entry(3, 10, :died)]
+  gesture = Gesture { kind: :split, from: 0, to: :stand(1), day: 20, by_pallet: true }
+  expect apply(outfit(deaths), gesture).season
+    == outfit(deaths + [link(:split, 0, 12, 20), link(:split, 1, 13, 20)], restocked: [2, 3])
+}
+
 test "a restocked hive keeps its stand's place when pallets are paired" {
   season = outfit([entry(0, 5, :died), entry(12, 9, :stocked)], restocked: [0])
   expect pairs(season, :brood, 4, :stand(3), true) == [(4, 12), (5, 1), (6, 2), (7, 3)]

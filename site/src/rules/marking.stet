@@ -8,7 +8,7 @@ pub data Marked { season: Season, marks: List<Entry> }
 // A pallet often has a stand that's dead, empty or has this entry already, which is passed over. If
 // that leaves nobody, the season is asked anyway, so that it gives the reason.
 pub fn record(take season: Season, stands: [StandId], event: Event, day: Day) -> Marked {
-  claim if succeeds {
+  claim if succeeds and event != :stocked {
     result.season.records.entries == (old season.records.entries) + result.marks
   }
 
@@ -25,7 +25,7 @@ pub fn record(take season: Season, stands: [StandId], event: Event, day: Day) ->
   }
 
   marks = colonies.map(colony => Entry { colony, day, event })
-  season.revise(added: marks)
+  season.enter(marks)
   Marked { season, marks }
 }
 

@@ -6,7 +6,15 @@ import ./plain
 test "stocking a pallet restocks all that it can" {
   ends = [entry(0, 10, :died), link(:merge, 1, 4, 19), entry(2, 20, :died), entry(3, 10, :died)]
   stocked = record(outfit(ends + [entry(3, 20, :found_clean)]), [0, 1, 2, 3, 4, 8], :stocked, 20)
-  expect stocked.marks.map(it => stocked.season.records.stand_of(it.colony)) == [0, 1, 8]
+  expect stocked.marks.map(it => stocked.season.records.stand_of(it.colony)) == [0, 1, 2, 8]
+}
+
+test "stocking a pallet passes over a dead-out that has another entry on the day it died" {
+  deaths = [0, 1].map(colony => entry(colony, 20, :died))
+  found = entry(0, 20, :foulbrood(none))
+  stocked = record(outfit(deaths + [found]), [0, 1, 2, 3], :stocked, 20)
+  expect stocked.season
+    == outfit([deaths[0], found, entry(1, 19, :died), entry(12, 20, :stocked)], restocked: [1])
 }
 
 test "a mark goes to the colony of its day, and is accepted just if it keeps the rules" (

@@ -43,7 +43,9 @@ pub fn owner(book: Records, stand: StandId, day: Day) -> ColonyId {
 // The records after a change, whether or not a season could have them. `added` names stands, and
 // each of those entries is given to its colonies. A start that's only moved keeps its colony.
 pub fn changed(book: Records, removed: [Entry], added: [Entry]) -> Records {
-  var draft = Records { ..book, entries: book.entries.filter(it => not removed.has(it)) }
+  early = if removed.is_empty() { dead_on_arrival(book, added) } else { [] }
+  var draft = Records { ..book, entries: book.entries.filter(it => not (removed + early).has(it)) }
+  for it in early { draft.entries.push(Entry { ..it, day: it.day - 1 }) }
   for at, asked in added {
     var entry = copy asked
     if asked.event is :link(kind, from) { entry.event = :link(kind, owner(book, from, asked.day)) }
@@ -57,6 +59,20 @@ pub fn changed(book: Records, removed: [Entry], added: [Entry]) -> Records {
   }
 
   draft
+}
+
+// Each death that's recorded on the very day that its stand is restocked, and any comb of that
+// colony's that's recorded as destroyed on that day too.
+fn dead_on_arrival(book: Records, added: [Entry]) -> List<Entry> {
+  restockings =
+    added.filter(it => it.event is :stocked | :link(:split, _)).map(it => (it.colony, it.day))
+  deaths = book.entries.filter(
+    it => it.event == :died and restockings.has((stand_of(book, it.colony), it.day))
+  )
+
+  book.entries.filter(it => {
+    deaths.has(it) or (it.event == :comb_destroyed and deaths.has(Entry { ..it, event: :died }))
+  })
 }
 
 fn new_colony(edit book: Records, stand: StandId) -> ColonyId {
@@ -322,7 +338,7 @@ pub fn links_meant(book: Records, gesture: Gesture) -> List<Entry> {
   Gesture { kind, from, day, .. } = gesture
   givers = living_with(book, from, gesture)
   takers = match gesture.to {
-    _ if kind == :split => stands_for(book, gesture, givers.size)
+    _ if kind == :split => stands_for(book, gesture, givers)
     :stand(to) => living_with(book, to, gesture)
     :yard(_) => []
   }
@@ -378,9 +394,12 @@ pub fn yard_meant(book: Records, gesture: Gesture) -> YardId {
 }
 
 // The pallet that it's dropped on is tried first, then the yard's others, and then a new one.
-fn stands_for(book: Records, gesture: Gesture, count: Size) -> List<ColonyId> {
-  if gesture.to is :stand(to) and not gesture.by_pallet and not has_bees_on(book, to, gesture.day) {
-    if last_days(book.entries, to).any(last => last < gesture.day) { return [to] }
+fn stands_for(book: Records, gesture: Gesture, givers: [StandId]) -> List<ColonyId> {
+  (count, day) = (givers.size, gesture.day)
+  if gesture.to is :stand(to) and not gesture.by_pallet and not givers.has(to) {
+    has_ended = last_days(book.entries, to).any(last => last < day)
+    if has_ended and not has_bees_on(book, to, day) { return [to] }
+    if book.entries.has(Entry { colony: owner(book, to, day), day, event: :died }) { return [to] }
   }
 
   var pallets = List<List<ColonyId>>()
@@ -393,7 +412,7 @@ fn stands_for(book: Records, gesture: Gesture, count: Size) -> List<ColonyId> {
     may_restock = gesture.by_pallet and gesture.to == :stand(pallet[0])
     empty = pallet.filter(
       it => first_days(book.entries, it).is_empty()
-        or (may_restock and can_be_stocked(book, it, gesture.day))
+        or (may_restock and not givers.has(it) and can_be_stocked(book, it, day))
     )
     if empty.size >= count { return empty[..count].sorted() }
   }

@@ -307,7 +307,8 @@ pub fn Season.latest_on(self, stand: StandId) -> ColonyId {
   @colony_on(stand, @records.calendar.last)
 }
 
-// Whether the stand's colony ended before that day, and no other has come yet.
+// Whether the stand's colony died by that day or was merged away before it, and no other has come
+// yet.
 pub fn Season.is_vacated(self, stand: StandId, day: Day) -> Bool {
   claim if result {
     any entry in @records.entries { starts(entry, @records.stand_of(stand)) }
@@ -317,13 +318,15 @@ pub fn Season.is_vacated(self, stand: StandId, day: Day) -> Bool {
     }
   }
 
-  @cards[@colony_on(stand, day)].end() is some(end) and end.day < day
+  card = @cards[@colony_on(stand, day)]
+  (card.end() is some(end) and end.day < day) or card.died_on() == day
 }
 
 // Whether the stand was never used, or can be restocked that day.
 pub fn Season.has_room(self, stand: StandId, day: Day) -> Bool {
   latest = @cards[@latest_on(stand)]
-  not latest.is_living() and latest.entries.all(entry => entry.day < day)
+  not latest.is_living()
+    and latest.entries.all(entry => entry.day < day or latest.makes_way(entry, day))
 }
 
 // How many of a yard's colonies are alive as the records end.

@@ -109,6 +109,18 @@ pub fn left_out(book: Records, colonies: [ColonyId]) -> Text {
   if colonies.size == 1 { ". {tags} is left out." } else { ". {tags} are left out." }
 }
 
+// The clause that ends a batch which moved some deaths, all to one day. It names every hive.
+pub fn deaths_moved(before: Season, after: Season) -> Text {
+  moved = after.cards.filter(card => {
+    before.cards.get(card.colony)?.died_on() is some(day) and card.died_on() != day
+  })
+
+  day = moved.first()?.died_on() else return ""
+  tags = in_a_row(moved.map(card => "{after.records.tag(card.colony)}"))
+  deaths = if moved.size == 1 { "{tags}'s death" } else { "the deaths of {tags}" }
+  ", moving {deaths} to {date(after.records, day)}"
+}
+
 // What follows a batch that gives dead-outs' comb to new colonies. It names every one.
 pub fn taken_over(before: Season, after: Season) -> Text {
   dead_outs = after.cards.filter(card => {

@@ -50,6 +50,14 @@ test "a stand's earlier colonies are told apart by the day each ended" {
   ]
 }
 
+test "a restocking names each hive whose death it moves, and no other" {
+  deaths = [0, 1, 2, 4].map(colony => helpers.entry(colony, 20, :died))
+  before = outfit(deaths + [helpers.entry(3, 19, :died)])
+  stocked: List<List<ColonyId>> = [[3], [1, 3], [0, 1, 2, 3]]
+  expect stocked.map(it => deaths_moved(before, marking.record(before, it, :stocked, 20).season))
+    == ["", ", moving 101's death to 20 Jan", ", moving the deaths of 100, 101 and 102 to 20 Jan"]
+}
+
 test "a restocking names each dead-out whose comb it takes over, and those that had foulbrood" {
   findings = [0, 2, 3].map(colony => helpers.entry(colony, 5, :foulbrood(none)))
   deaths = [0, 1, 2, 3].map(colony => helpers.entry(colony, 10 + colony, :died))

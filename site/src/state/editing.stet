@@ -21,17 +21,19 @@ fn say_no(why: Str) { toasts.show("Refused. {why}", kind: :error) }
 
 fn refuse(refusal: Refusal) { say_no(refusals.explain(book.current, refusal)) }
 
-fn commit(take season: Season, description: Str, remark: Str) {
-  book.commit(season, description)
-  if not remark.is_empty() {
-    toasts.show(description + remark, kind: :warning, duration: 10s)
+// `moves` names the deaths that the change moved, which Undo and Redo then speak of too.
+fn commit(take season: Season, description: Str, remark: Str, moves: Str = "") {
+  book.commit(season, description + moves)
+  if not moves.is_empty() or not remark.is_empty() {
+    toasts.show(description + moves + remark, kind: :warning, duration: 10s)
   }
 }
 
 pub fn link(gesture: Gesture) {
   linked = linking.apply(book.current, gesture) catch refusal { return refuse(refusal) }
   remark = linking.remark(book.current, gesture, linked)
-  commit(linked.season, words.batch(linked.season, linked.links), remark)
+  moves = words.deaths_moved(book.current, linked.season)
+  commit(linked.season, words.batch(linked.season, linked.links), remark, moves)
   selecting.pick_entries(linked.links)
   for made in linked.links { viewing.scroll_to(made.colony) }
 }
@@ -60,9 +62,10 @@ pub fn record(stands: [StandId], event: Event, day: Day) {
   marked = marking.record(book.current, stands, event, day) catch refusal { return refuse(refusal) }
   description = words.batch(marked.season, marked.marks)
   remark = words.taken_over(book.current, marked.season)
-  commit(marked.season, description, remark)
+  moves = words.deaths_moved(book.current, marked.season)
+  commit(marked.season, description, remark, moves)
   book.show_traces_of(marked.marks)
-  if remark.is_empty() { toasts.show(description, kind: :success, duration: 3s) }
+  if moves.is_empty() and remark.is_empty() { toasts.show(description, kind: :success, duration: 3s) }
 }
 
 pub fn amend(take before: List<Entry>, take after: List<Entry>) {
