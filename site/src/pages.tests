@@ -97,3 +97,19 @@ pub fn record(tab: BrowserTab, what: Str, date: Str) {
   tab.type("Day to record", date)
   tab.click(css(".dock button", text: what))
 }
+
+pub fn mark(tab: BrowserTab, hive: Int, what: Str, date: Str) {
+  select(tab, hive)
+  record(tab, what, "1970-{date}")
+}
+
+pub fn names(tab: BrowserTab) -> List<Text> { tab.texts(css(".by-yard .hive-chip")) }
+
+pub fn due(tab: BrowserTab) -> List<Text> {
+  tab.texts(css(".by-yard tr:has(input:not(:checked)) .hive-chip"))
+}
+
+pub fn pick(tab: BrowserTab, hive: Int, said: Str) {
+  select(tab, hive)
+  tab.click(css(".history button", showing: said))
+}

@@ -1,23 +1,12 @@
 // The owner's cases for restocking, on the real page.
 import test_tabs { BrowserTab, css }
-import ./pages { drag, listed, open_outfit, saved, select, tone_of }
+import ./pages { drag, due, listed, mark, names, open_outfit, pick, saved, tone_of }
 import ./rules/helpers { entry, link }
 
 with test_tabs
 
 const old_100 = "100 (ended 11 Jan)"
 const takeover = "100 took over the comb of 100 (ended 11 Jan), 31 Jan"
-
-fn mark(tab: BrowserTab, hive: Int, what: Str, date: Str) {
-  select(tab, hive)
-  pages.record(tab, what, "1970-{date}")
-}
-
-fn names(tab: BrowserTab) -> List<Text> { tab.texts(css(".by-yard .hive-chip")) }
-
-fn due(tab: BrowserTab) -> List<Text> {
-  tab.texts(css(".by-yard tr:has(input:not(:checked)) .hive-chip"))
-}
 
 fn restocked_with_foulbrood_in(hive: Int) -> BrowserTab {
   tab = open_outfit([link(:brood, 1, 0, 5), entry(0, 10, :died)])
@@ -160,10 +149,10 @@ test "a split on a living hive gets a new pallet, and so do a pallet's that don'
 test "a change that would crowd a stand or pass on an entry is refused" {
   marks = [entry(0, 20, :foulbrood(none)), entry(12, 40, :found_clean)]
   tab = open_outfit([entry(0, 10, :died), entry(12, 30, :stocked)] + marks, restocked: [0])
-  pick(tab, "100 died out")
+  pick(tab, 100, "100 died out")
   tab.click("Delete")
   expect tab.is_visible("Refused. That would put two colonies on 100 on 31 Jan.")
-  pick(tab, "100 stocked")
+  pick(tab, 100, "100 stocked")
   tab.type("Date", "1970-01-16")
   tab.click("Save")
   refused = "Refused. This would pass to another colony on 100:"
@@ -175,9 +164,4 @@ test "a change that would crowd a stand or pass on an entry is refused" {
   expect listed(tab)[1] == "{old_100} P1 Found 21 Jan. Restocked, 26 Jan"
   tab.reload()
   expect listed(tab)[1] == "{old_100} P1 Found 21 Jan. Restocked, 26 Jan"
-}
-
-fn pick(tab: BrowserTab, said: Str) {
-  select(tab, 100)
-  tab.click(css(".history button", showing: said))
 }
