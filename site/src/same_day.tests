@@ -1,8 +1,10 @@
 // The owner's cases for restocking a dead-out on the day that it's found, on the real page.
-import test_tabs { BrowserTab, css }
+import json
+import test_tabs { css, open_blank_tab }
 import ./pages { drag, due, listed, mark, names, open_outfit, pick, saved, stored }
 import ./rules/helpers { entry, link }
-import ./rules/records { Event }
+import ./rules/outfit
+import ./rules/records { Calendar, Event, Records }
 
 with test_tabs
 
@@ -122,4 +124,18 @@ test "deleting a restocking leaves the death where it was moved to" {
   drag(tab, "Split", 104, 100, 30)
   tab.click("Delete")
   expect saved(tab) == [entry(0, 29, :died)]
+}
+
+test "a long caption on the top lane keeps its first lines, which name the deaths, in view" {
+  blank = Records { calendar: Calendar { first: 0, last: 99 } }
+  var book = outfit.add_pallets(blank, "Home", 2, 8, 0).records
+  for colony in 0..8 { book.entries.push(entry(colony, 30, :died)) }
+  tab = open_blank_tab()
+  tab.store(:local, "season", json.encode(book))
+  tab.visit("/")
+  tab.click("By the pallet")
+  pages.lift(tab, 109, 101, 30)
+  caption = css(".drag-caption")
+  expect tab.has_text(caption, "deaths of 101, 102, 103, 104, 105, 106, 107 and 108 to 30 Jan.")
+  expect tab.bounding_box(caption).y >= tab.bounding_box(css(".diagram")).y
 }

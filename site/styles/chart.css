@@ -60,7 +60,9 @@ path.queen { stroke: var(--queen); stroke-opacity: 0.45 }
 .ghosts .line { fill: none; stroke: currentColor; stroke-width: 2 }
 .ghosts.refused { color: var(--disease); stroke-dasharray: 2 3 }
 
+/* A long caption only rises so far, or the top of the diagram would cut off its first lines. */
 .drag-caption {
+  --rise: max(-50%, -56px);
   position: absolute;
   z-index: 3;
   width: max-content;
@@ -70,11 +72,11 @@ path.queen { stroke: var(--queen); stroke-opacity: 0.45 }
   font-weight: 600;
   color: var(--paper);
   background: var(--foreground);
-  translate: 24px -50%;
+  translate: 24px var(--rise);
   pointer-events: none;
 }
 
-.drag-caption.flipped { translate: calc(-100% - 24px) -50% }
+.drag-caption.flipped { translate: calc(-100% - 24px) var(--rise) }
 .drag-caption.refused { background: var(--disease) }
 
 /* The selection. A grip is the unseen margin that makes a thin line easy to click. */

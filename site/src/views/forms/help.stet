@@ -19,7 +19,7 @@ pub view Help() {
       <p><Sign of={:link(kind, 0)}/> <strong>" {kind.label} "</strong> {meaning(kind)}</p>
     }
     <p>
-      "A colony that restocks a dead-out takes over its comb, unless that's marked as destroyed."
+      "A colony that restocks a dead-out takes over its comb, unless that's marked as destroyed. Restock it on the day it died, and the death moves to the day before."
     </p>
     <p>
       "Hold Shift to drag a whole pallet, or to select several hives. To link two that are far apart, search for both, as in “117, 526”."
