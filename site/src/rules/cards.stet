@@ -75,8 +75,8 @@ pub fn Card.destroyed_on(self) -> Day? {
   @entries.first_where(entry => entry.event == :comb_destroyed)?.day
 }
 
-// Whether this entry of the card's goes back a day if its stand is restocked on `day`. A colony that
-// only began that day has no earlier one to die on.
+// Whether this entry of the card's goes back a day if its stand is restocked on `day`. A colony
+// that only began that day has no earlier one to die on.
 pub fn Card.makes_way(self, entry: Entry, day: Day) -> Bool {
   entry.day == day
     and entry.event is :died | :comb_destroyed

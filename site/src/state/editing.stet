@@ -65,7 +65,9 @@ pub fn record(stands: [StandId], event: Event, day: Day) {
   moves = words.deaths_moved(book.current, marked.season)
   commit(marked.season, description, remark, moves)
   book.show_traces_of(marked.marks)
-  if moves.is_empty() and remark.is_empty() { toasts.show(description, kind: :success, duration: 3s) }
+  if moves.is_empty() and remark.is_empty() {
+    toasts.show(description, kind: :success, duration: 3s)
+  }
 }
 
 pub fn amend(take before: List<Entry>, take after: List<Entry>) {
