@@ -55,6 +55,15 @@ pub fn restock(edit dice: Rng, edit season: Season) {
   offer(edit season, entry(stand, last + 1 + dice.below(2), start))
 }
 
+// Offers the deaths of a few hives on one day, some with their comb destroyed.
+pub fn lose_hives(edit dice: Rng, edit season: Season, day: Day) {
+  for _ in 0..=dice.below(8) {
+    stand = colony(edit dice)
+    offer(edit season, entry(stand, day, :died))
+    if dice.below(3) == 0 { offer(edit season, entry(stand, day, :comb_destroyed)) }
+  }
+}
+
 // The season's marks, with about one in four switched off.
 pub fn followed_marks(edit dice: Rng, season: Season) -> List<Entry> {
   season.records.entries.filter(it => it.event is :foulbrood(_) | :bad_temper and dice.below(4) > 0)

@@ -105,6 +105,7 @@ test "a gesture makes the links that it means, unless they'd break a rule" (seed
 
     linked = apply(season, gesture)
     expect linked.links == wanted.entries[before.entries.size..]
+    expect plain.deaths_named(shown.caption) == plain.deaths_moved(before, wanted)
     expect shown.links.map(it => it.colony) == meant.map(it => it.colony)
     expect shown.links.map(it => plain.by_stand(wanted, it)) == meant
     season = linked.season
@@ -119,6 +120,25 @@ test "a gesture makes the links that it means, unless they'd break a rule" (seed
       yard = plain.yard_meant(before, gesture)
       expect new_stands.map(it => season.records.yard_of(it)) == [yard, yard, yard, yard]
     }
+  }
+}
+
+test "splits onto a day's dead-outs move just the deaths that they name" (seed: u64) {
+  var dice = random.new(seed), season = outfit()
+  for _ in 0..dice.below(4) { drawn.restock(edit dice, edit season) }
+  for _ in 0..dice.below(12) { drawn.offer(edit season, drawn.any_entry(edit dice)) }
+  day = drawn.day(edit dice)
+  drawn.lose_hives(edit dice, edit season, day)
+  before = season.records
+  for _ in 0..8 {
+    gesture = Gesture { ..drawn.any_gesture(edit dice, before), kind: :split, day }
+    meant = plain.links_meant(before, gesture)
+    wanted = plain.changed(plain.with_room(before, gesture, meant), [], meant)
+    shown = preview(season, gesture)
+    expect shown.is_refused() == (meant.is_empty() or not plain.is_a_season(wanted))
+    if shown.is_refused() { continue }
+    expect apply(season, gesture).season.records.entries == wanted.entries
+    expect plain.deaths_named(shown.caption) == plain.deaths_moved(before, wanted)
   }
 }
 

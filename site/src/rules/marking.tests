@@ -2,6 +2,7 @@ import random
 import ./drawn
 import ./helpers { entry, link, outfit }
 import ./plain
+import ./words
 
 test "stocking a pallet restocks all that it can" {
   ends = [entry(0, 10, :died), link(:merge, 1, 4, 19), entry(2, 20, :died), entry(3, 10, :died)]
@@ -33,6 +34,27 @@ test "a mark goes to the colony of its day, and is accepted just if it keeps the
       expect record(season, [mark.colony], mark.event, mark.day) fails _
     }
   }
+}
+
+test "stocking a pallet on a day of deaths moves just those that it names" (seed: u64) {
+  var dice = random.new(seed), season = outfit()
+  for _ in 0..dice.below(4) { drawn.restock(edit dice, edit season) }
+  for _ in 0..dice.below(12) { drawn.offer(edit season, drawn.any_entry(edit dice)) }
+  day = drawn.day(edit dice)
+  drawn.lose_hives(edit dice, edit season, day)
+  (before, stands) = (season.records, season.records.stands_on(dice.below(3)))
+  fitting = stands
+    .map(stand => entry(stand, day, :stocked))
+    .filter(it => plain.is_a_season(plain.changed(before, [], [it])))
+  if fitting.is_empty() {
+    expect record(season, stands, :stocked, day) fails _
+    return
+  }
+
+  after = record(season, stands, :stocked, day).season
+  expect after.records == plain.changed(before, [], fitting)
+  expect plain.deaths_named(words.deaths_moved(season, after))
+    == plain.deaths_moved(before, after.records)
 }
 
 test "no new date or deletion crowds a stand, or passes another entry to a new colony" (seed: u64) {

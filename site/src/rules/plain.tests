@@ -75,6 +75,22 @@ fn dead_on_arrival(book: Records, added: [Entry]) -> List<Entry> {
   })
 }
 
+// The hives whose deaths have new days, as in "100 to 5 Jan". Drawn days are all in January.
+pub fn deaths_moved(before: Records, after: Records) -> List<Text> {
+  after.entries
+    .filter(it => it.event == :died and not before.entries.has(it))
+    .map(it => "{after.tag(it.colony)} to {it.day + 1} Jan")
+    .sorted()
+}
+
+// The same, as it's read from what the page says.
+pub fn deaths_named(said: Str) -> List<Text> {
+  (_, some(clause)) = said.cut_text(", moving ") else return []
+  (hives, date) = clause.cut('.').0.cut_text(" to ")
+  tags = hives.replace(",", "").replace("'s", "").words().list().filter_map(it => it.to_int())
+  tags.map(tag => "{tag} to {date else ""}").sorted()
+}
+
 fn new_colony(edit book: Records, stand: StandId) -> ColonyId {
   unused = colonies_on(book, stand).first_where(it => first_days(book.entries, it).is_empty())
   if unused is some(colony) { return colony }

@@ -4,6 +4,7 @@ import test_tabs { BrowserTab, css, role }
 import ../pages { stored }
 import ../rules/drawn
 import ../rules/helpers { entry, link }
+import ../rules/linking { Gesture }
 import ../rules/plain
 import ../rules/records { ColonyId, Day, Event }
 import ../rules/words
@@ -59,8 +60,11 @@ fn begin(seed: Int) -> Run {
 }
 
 fn Run.take_a_step(edit self) {
-  match @dice.below(16) {
-    0..=3 => @drag()
+  match @dice.below(18) {
+    0..=3 => {
+      gesture = drawn.any_gesture(edit @dice, @now.book)
+      @drag(gesture)
+    }
     4..=5 => @record()
     6..=7 => @pick_an_entry()
     8 => @tick()
@@ -68,7 +72,8 @@ fn Run.take_a_step(edit self) {
     10..=11 => @switch_a_mark()
     12 => @change_lens()
     13..=14 => @undo()
-    else => @redo()
+    15 => @redo()
+    else => @restock_a_dead_out()
   }
 }
 
@@ -90,8 +95,7 @@ fn Run.redo(edit self) {
   expect @shown == seen
 }
 
-fn Run.drag(edit self) {
-  gesture = drawn.any_gesture(edit @dice, @now.book)
+fn Run.drag(edit self, gesture: Gesture) {
   :stand(to) = gesture.to else return
   if to == gesture.from { return }
   if @tab.is_checked("By the pallet") != gesture.by_pallet { @tab.click("By the pallet") }
@@ -132,6 +136,23 @@ fn Run.record(edit self) {
   })
 
   _ = @follow_edit([], fitting)
+}
+
+// Records a death, and then new bees on that stand on the same day.
+fn Run.restock_a_dead_out(edit self) {
+  day = drawn.day(edit @dice)
+  mortal = @now.book.colony_ids()[..12]
+    .filter(it => plain.is_a_season(plain.changed(@now.book, [], [entry(it, day, :died)])))
+  stand = @dice.choice(mortal) else return
+  pages.mark(@tab, @number(stand), "Died out", typed(day)[5..])
+  _ = @follow_edit([], [entry(stand, day, :died)])
+  if @dice.below(2) == 0 {
+    gesture = drawn.any_gesture(edit @dice, @now.book)
+    return @drag(Gesture { ..gesture, kind: :split, to: :stand(stand), day })
+  }
+
+  pages.record(@tab, "Stocked", typed(day))
+  _ = @follow_edit([], [entry(stand, day, :stocked)])
 }
 
 fn Run.pick_an_entry(edit self) {
@@ -222,6 +243,12 @@ fn Run.follow(edit self, wanted: Records, mark: Event? = none) -> Bool {
     @look()
     expect @shown == before
     return false
+  }
+
+  // A death that's new or was given a new date by hand is the last entry.
+  moved = plain.deaths_moved(@now.book, wanted)
+  if not moved.is_empty() and wanted.entries.last()?.event != :died {
+    expect @tab.texts(css("[data-kind='warning']")).any(it => plain.deaths_named(it) == moved)
   }
 
   @remember()
