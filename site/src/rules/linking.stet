@@ -2,7 +2,7 @@
 import ./cards { starts }
 import ./records { ColonyId, Day, Entry, LinkKind, StandId, YardId }
 import ./refusals
-import ./season { Refusal, Season, is_good_link, was_alive }
+import ./season { Refusal, Season, are_entered, is_good_link, was_alive }
 import ./words
 
 pub type Target = stand(StandId) | yard(YardId)
@@ -63,6 +63,10 @@ spec fn Gesture.draws(self, season: Season, link: Entry) -> Bool {
 
 // Returns the season as it would be after the gesture, or fails with the reason that it's refused.
 pub fn apply(take season: Season, gesture: Gesture) -> Linked {
+  claim if succeeds {
+    are_entered(old season.records.entries, result.links, result.season.records)
+  }
+
   claim if succeeds and gesture.kind != :split {
     result.season.records.entries == (old season.records.entries) + result.links
   }

@@ -1,14 +1,18 @@
 // Gives each mark that's recorded on a stand, and each entry that gets a new date, to its colony.
 import ./cards { ends, starts }
 import ./records { ColonyId, Day, Entry, Event, StandId }
-import ./season { Season }
+import ./season { Season, are_entered }
 
 pub data Marked { season: Season, marks: List<Entry> }
 
 // A pallet often has a stand that's dead, empty or has this entry already, which is passed over. If
 // that leaves nobody, the season is asked anyway, so that it gives the reason.
 pub fn record(take season: Season, stands: [StandId], event: Event, day: Day) -> Marked {
-  claim if succeeds and event != :stocked {
+  claim if succeeds {
+    are_entered(old season.records.entries, result.marks, result.season.records)
+  }
+
+  claim if succeeds and event is not :stocked | :link(:split, _) {
     result.season.records.entries == (old season.records.entries) + result.marks
   }
 

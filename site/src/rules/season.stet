@@ -9,6 +9,7 @@ import ./queens {
 }
 import ./records { Colony, ColonyId, Day, Entry, Pallet, Records, StandId, YardId, name_key }
 
+part proofs/deaths
 part proofs/season
 part proofs/stands
 
@@ -203,13 +204,45 @@ pub fn Season.revise(edit self, removed: [Entry] = [], added: [Entry] = []) {
 // Adds new entries. Where one restocks a stand on the day that its colony died, the death moves to
 // the day before, and so does comb that was destroyed that day.
 pub fn Season.enter(edit self, added: [Entry]) {
+  claim if fails { identical(self, old self) }
+  claim if succeeds { are_entered(old @records.entries, added, @records) }
+  claim if succeeds and not (any it in added { starts(it, it.colony) }) {
+    @records.entries == old @records.entries + added
+  }
+
+  claim @records.colonies == old @records.colonies
+  claim if added is [link] and is_good_link(old @records, link) { succeeds }
+
   moving = @records.entries.filter(entry => added.any(start => {
     starts(start, start.colony)
       and @records.stand_of(start.colony) == @records.stand_of(entry.colony)
       and @cards[entry.colony].makes_way(entry, start.day)
   }))
 
-  @revise(moving, moving.map(entry => Entry { ..entry, day: entry.day - 1 }) + added)
+  spec before = @records
+  prove every entry in before.entries {
+    moving.has(entry) == has_to_move(before.entries, added, before, entry)
+  } by {
+    just_a_death_makes_way(self, entry)
+  }
+
+  prove every entry in before.entries {
+    if added is [link] and is_good_link(before, link) { not is_restocked(before, added, entry) }
+  } by {
+    if added is [link] and is_good_link(before, link) {
+      good_link_restocks_nothing(self, link, entry)
+    }
+  }
+
+  prove if added is [link] and is_good_link(before, link) { moving.is_empty() }
+  prove if not (any it in added { starts(it, it.colony) }) { moving.is_empty() }
+  prove @records.entries.filter(it => not moving.has(it)).size + moving.size
+    == @records.entries.size
+
+  moved = moving.map(entry => Entry { ..entry, day: entry.day - 1 })
+  spec earlier = moved
+  @revise(moving, moved + added)
+  proof moves_are_entered(before, added, moving, earlier, @records)
 }
 
 // The colonies that would come next on these stands. Each is added to the records, unless its stand
