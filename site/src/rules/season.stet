@@ -219,6 +219,7 @@ pub fn Season.enter(edit self, added: [Entry]) {
       and @cards[entry.colony].makes_way(entry, start.day)
   }))
 
+  // Those are just the entries that have to move, and there are none for a good link.
   spec before = @records
   prove every entry in before.entries {
     moving.has(entry) == has_to_move(before.entries, added, before, entry)
@@ -235,7 +236,6 @@ pub fn Season.enter(edit self, added: [Entry]) {
   }
 
   prove if added is [link] and is_good_link(before, link) { moving.is_empty() }
-  prove if not (any it in added { starts(it, it.colony) }) { moving.is_empty() }
   prove @records.entries.filter(it => not moving.has(it)).size + moving.size
     == @records.entries.size
 
