@@ -19,7 +19,8 @@ Chromium.
   **Add a link**.
 - **Mark.** Click a lane on a day, and record foulbrood, a bad temper, a new queen, a death or
   destroyed comb. Click a link or a mark to change its date or delete it.
-- **Restock.** Drop a split on a stand whose colony has gone, or record it as *Stocked*.
+- **Restock.** Drop a split on a stand whose colony has gone or died that day, or record it as
+  *Stocked*.
 - **Trace.** *Disease* lights where the comb came from and went, and gives an inspection list by yard
   to tick off, print or download. *Temper* lists a marked queen's family. *Ancestry* shows both of a
   colony's lines. **Only traced** hides the rest.
@@ -47,9 +48,9 @@ text has its own warning. If there's no room to keep one, the page says that it 
   hive and its new date, during a drag and afterwards, and one Undo takes it all back. By the pallet,
   a death only moves if its stand does get a new colony. Giving a restocking a new date, or deleting
   it, moves no death.
-- **A split that's dropped on such a stand** goes there, or is refused. By the pallet, the stands that
-  can be restocked on the pallet that it's dropped on count as empty. Otherwise only stands that were
-  never used are found. Stocking a pallet restocks all that it can.
+- **A split that's dropped on a stand of either kind** goes there, or is refused. By the pallet, the
+  stands that can be restocked on the pallet that it's dropped on count as empty. Otherwise only
+  stands that were never used are found. Stocking a pallet restocks all that it can.
 - **The next colony takes over a dead-out's comb,** which is traced as a merge on its first day. The
   page names each such dead-out, and says if foulbrood was found in it. A colony that was merged away
   leaves no comb.
@@ -129,13 +130,13 @@ Proved, in `season` and `linking`:
   change, file and saved season is checked at run time, and it's proved that none that breaks these
   rules gets through.
 - A refused change to the entries leaves the season as it was. An accepted one adds and removes just
-  the entries that it was given.
+  the entries that it was given, apart from the moves under *Stands*.
 - If a season's checks say that a hive wouldn't be alive on some day, it wouldn't. They only blame a
   circle if every new queen goes into a living hive. A drag or link form that's dated outside
   the season is refused for that.
-- An accepted drag or link form adds at least one link, and no other entry. Each has the kind and the
-  day that were asked for, and joins the hives or pallets that were pointed at, except that a split
-  begins a new colony. Its stand was never used, or else is the one or on the pallet pointed at.
+- An accepted drag or link form adds at least one link, and no other new entry. Each has the kind and
+  the day that were asked for, and joins the hives or pallets that were pointed at, except that a
+  split begins a new colony. Its stand was never used, or else is the one or on the pallet pointed at.
 - From one living hive, on a day of the season, these are always made just as they're drawn: a split
   onto an unused stand, a new loan of brood to another living hive, and a merge into another. That
   covers a merge if the giver has no end or later entry, and the receiver isn't merged away itself
@@ -153,10 +154,18 @@ Proved of every season that passes those checks, in `season`:
 
 - A stand never has two colonies on one day.
 - Each entry names its colonies, and they're just those that its date gives on their stands. A change
-  keeps the other entries as they are, so it can't pass one to a different colony.
+  keeps the other entries with their colonies, so it can't pass one to a different colony.
+
+Proved of every accepted drag, link form and mark, in `season`, `linking` and `marking`:
+
+- A death moves just if it's after its colony's first day, and that same change begins a colony on
+  its stand on its very day. It moves back by one day, and so does that colony's "Comb destroyed" if
+  it's on that day. No other entry changes, and none is lost.
 
 Only tested: which stands a pallet's mark reaches, which colony gets an entry whose own date is
-changed, when "Comb destroyed" is refused, and that the page names the dead-outs.
+changed, when "Comb destroyed" is refused, and that the page names the dead-outs. So is that it names
+each death that it moves, that one Undo takes it all back, and that the page moves no death when a
+restocking is given a new date or deleted.
 
 ### Foulbrood
 
@@ -206,12 +215,14 @@ They begin at the findings, marked queens or gesture that a rule is given, and e
 it returns. The rest is only tested.
 
 - **On drawn seasons,** against a slow model that calls none of the rules (`rules/plain.tests`): which
-  changes and gestures are accepted, both traces, the inspection list's order, and the days for which
-  each lane is lit. Also that a season which an earlier build accepted still opens.
+  changes and gestures are accepted, the moved deaths that are named, both traces, the inspection
+  list's order, and the days for which each lane is lit. Also that a season which an earlier build
+  accepted still opens.
 - **Undo and Redo,** on the real page, through eight drawn runs of 30 steps with fixed seeds. They mix
-  drags, refusals, deletions, new dates, pallets, ticks and switched-off marks, on seasons with
-  restocked stands. After each step, what's saved, the links' colors and the listed hives have to
-  match the model. After Undo or Redo, the lists and the lighting have to be just as they were.
+  drags, refusals, deletions, new dates, pallets, ticks, switched-off marks and restockings on the
+  day of a death, on seasons with restocked stands. After each step, what's saved, the links' colors
+  and the listed hives have to match the model, and a moved death has to be named. After Undo or
+  Redo, the lists and the lighting have to be just as they were.
 - **By examples alone:** the Ancestry tab, all wording and the days in it, search, folding, the forms,
   files, printing, two tabs' edits at once and the drawing's geometry.
 - **By hand alone:** that the latest entries outlast a killed browser.

@@ -54,7 +54,7 @@ pub proof fn living_colony_has_the_stand(season: Season, colony: ColonyId, day: 
 }
 
 // The dates give each entry to the colonies that it names, and to no other on their stands. A
-// change keeps the other entries as they are, so it can't pass one to a different colony.
+// change keeps the other entries with their colonies, so it can't pass one to a different colony.
 pub proof fn entries_stay_with_their_colonies(
   season: Season,
   entry: Entry,
