@@ -70,8 +70,8 @@ The tickets were silent on these:
   new date goes to the colony of that day, except that a start or an end stays with its own.
 - **A stand's number has the color of its latest colony.** On the lane, a bar begins each later
   colony, and a dotted arrow is comb that was taken over.
-- **A pallet passes over a stand** that has any entry on or after the day of the restocking, other than
-  a death and destroyed comb that would move back.
+- **A pallet passes over a stand** that has any entry on or after the day of the restocking, other
+  than a death and destroyed comb that would move back.
 - **A dead-out with any other entry on the day it died,** such as foulbrood, a link or its own start,
   can't be restocked that day, since that entry would pass to the new colony. Stocking it alone or
   dropping one split on it is refused, and its death stays.
