@@ -32,7 +32,8 @@ Chromium.
 
 The season is saved in the browser. The **Season** menu downloads it, opens one or starts an empty
 one, and `?` lists the shortcuts. A pallet or a yard can't be deleted, except by Undo. Undo also
-brings back a season that was replaced, but only until the page is closed or another tab saves.
+brings back a season that was replaced. It goes back at most 200 changes, and only until the page is
+closed or another tab saves.
 
 If a saved season can't be read, a warning offers to download its text exactly as it was saved. The
 warning lasts through edits and reloads, until the text is discarded and that's confirmed. Each such
@@ -119,110 +120,128 @@ The tickets were silent on these:
 
 ## The rules, and how they're kept
 
-Each proof covers the calls that return. None says that a call can't panic or run for ever.
+The proofs are about the rules, which take a season and a change or some marks, and give an answer.
+What the page hands to them, and how it shows and saves their answers, is only tested. No proof says
+that the page can't crash or hang. [REVIEWS.md](REVIEWS.md) has the known bugs.
 
 ### Links
 
-Proved, in `season` and `linking`:
+Every change, file and saved season is checked when it's made or opened. It's proved, in `season`,
+that none gets through unless:
 
-- No link takes from a colony that wasn't alive that day, or gives to one. A colony begins and ends
-  at most once. No line of daughters and mothers in the entries comes back to where it began. Every
-  change, file and saved season is checked at run time, and it's proved that none that breaks these
-  rules gets through.
+- Both colonies of every link were alive on its day.
+- Each colony begins at most once, and ends at most once.
+- No queen is her own ancestor.
+
+Also proved, in `season` and `linking`:
+
 - A refused change to the entries leaves the season as it was. An accepted one adds and removes just
-  the entries that it was given, apart from the moves under *Stands*.
-- If a season's checks say that a hive wouldn't be alive on some day, it wouldn't. They only blame a
-  circle if every new queen goes into a living hive. A drag or link form that's dated outside
-  the season is refused for that.
-- An accepted drag or link form adds at least one link, and no other new entry. Each has the kind and
-  the day that were asked for, and joins the hives or pallets that were pointed at, except that a
-  split begins a new colony. Its stand was never used, or else is the one or on the pallet pointed at.
-- From one living hive, on a day of the season, these are always made just as they're drawn: a split
-  onto an unused stand, a new loan of brood to another living hive, and a merge into another. That
-  covers a merge if the giver has no end or later entry, and the receiver isn't merged away itself
-  or followed by another colony.
-- The hives that a merge or a loan by the pallet is found to leave out are just those on the two
-  pallets that are alive that day and in none of its links. That the page names them is only tested.
+  the entries that it was given, apart from the deaths that move under *Stands*.
+- An accepted drag or link form adds one or more links, and no other entry. Each has the kind and the
+  day that were asked for, and joins the hives or pallets that were pointed at. A split instead
+  begins a new colony, on the stand or pallet that was pointed at, or on a stand that was never used.
+- Three links from one living hive, on a day of the season, are always made just as they're drawn:
+  - a split onto a stand that was never used;
+  - a new loan of brood to another living hive;
+  - a merge into another living hive, if the giver has no end and no later entry, and the receiver is
+    never merged away and its stand isn't restocked later.
+- A drag or link form that's dated outside the season is refused for that reason.
+- A merge or a loan by the pallet finds every hive that it leaves out: each one on either pallet
+  that's alive that day and in none of its links. It finds no others.
 
-Only tested: that every other good change is accepted, including any restocking, that one leaves the
-names and places alone, which entry a refusal names, how pallets are paired, and which stand or new
-pallet is found for a split.
+Only tested:
+
+- That any other good change is accepted. That includes every restocking and every mark.
+- That a mark, or an entry with a new date, has the kind, the day and the hives that were asked for.
+- How pallets are paired, and which stand or new pallet a split gets.
+- That a change to the entries leaves names and places alone, and that a change to names, pallets or
+  the season's dates keeps the entries.
+- That a refusal gives the right reason. Two parts are proved of the check above: a hive that it calls
+  not alive wouldn't be, and it never blames a circle of queens while a new queen has no living hive.
 
 ### Stands
 
-Proved of every season that passes those checks, in `season`:
+Proved of every season, in `season`:
 
 - A stand never has two colonies on one day.
-- Each entry names its colonies, and they're just those that its date gives on their stands. A change
-  keeps the other entries with their colonies, so it can't pass one to a different colony.
+- An entry always belongs to the colony that had its stand on its day, or else the last one before.
+  No change passes some other entry to a different colony.
 
 Proved of every accepted drag, link form and mark, in `season`, `linking` and `marking`:
 
-- A death moves just if it's after its colony's first day, and that same change begins a colony on
-  its stand on its very day. It moves back by one day, and so does that colony's "Comb destroyed" if
-  it's on that day. No other entry changes, and none is lost.
+- Restocking a stand on the day that its colony died moves the death back by one day, along with
+  "Comb destroyed" if it's on that day. A death on a colony's first day never moves.
+- No other entry changes, and none is lost.
 
-Only tested: which stands a pallet's mark reaches, which colony gets an entry whose own date is
-changed, when "Comb destroyed" is refused, and that the page names the dead-outs. So is that it names
-each death that it moves, that one Undo takes it all back, and that the page moves no death when a
-restocking is given a new date or deleted.
+Only tested: that the page names each moved death and each dead-out whose comb is taken over, that
+one Undo takes it all back, that a new date for a restocking or its deletion moves no death, and when
+"Comb destroyed" is refused.
 
 ### Foulbrood
 
-Proved of the outbreak that the page shows, in `comb`, `inspection`, `checklist` and `lighting`.
-Here a hive is one colony, and a takeover counts as a merge.
+Proved in `comb`, `inspection`, `checklist`, `lighting` and `ticking`. Here a hive means one colony,
+and taking over a dead-out's comb counts as a merge. Blaming a lot of frames only gives the finding
+their date, so nothing proves that the trace goes on following those frames.
 
-- Both traces go only along recorded links and comb that was taken over. That's just where a colony
-  begins on a stand whose last one died, and didn't have its comb destroyed. Neither trace misses it.
-- Comb is exposed just if it left a marked colony that was suspect by then, or one that suspect frames
-  had already reached. So comb that left earlier is never implicated by them.
-- Comb is a source just if it reached a marked colony between the day that it became suspect and the
-  finding, or reached a source by the day that it gave its own comb away. Every link in either trace
-  is joined to a marked colony by links in order of date.
-- Comb has "left in time" just if its hive became suspect, it left before every cause of that, it
-  isn't a source, and no finding in the records, on or off, exposes it or makes its hive a source or
+The traces:
+
+- They go only along recorded links and takeovers, and never miss a takeover. There's one wherever a
+  colony begins on a stand whose last colony died and didn't have its comb destroyed.
+- Comb is *exposed* ("Went to") just if it left a marked hive that was suspect by then, or a hive that
+  exposed comb had reached by then. So comb that left before suspect frames came is never implicated
+  by them.
+- Comb is *traced back* ("Came from") just if it reached a marked hive while that was suspect, up to
+  the day of the finding, or reached a hive by the day that it gave traced-back comb away. The hive
+  that such comb came from is a *source*.
+- Every link in either trace leads to or from a marked hive, by links in order of date.
+- Comb has "Left in time" just if its hive became suspect only after it left, and no finding, on or
+  off, casts doubt on it. A finding does that if it exposes the comb, or makes its hive a source or
   one that a source's comb was merged into.
-- Those links are given their three colors, exposed before source, and no other link is given one.
-- A hive is listed just if it's marked, got exposed comb, is a source or holds a source's comb. It's
-  listed once, with its own tag and yard, and the reasons behind it are just those of the traces.
-- A listed hive is due unless it has foulbrood, was merged away, had its comb destroyed, or has been
-  seen clean since the finding, and on a later day than any suspect comb reached it. If it was merged
-  away, the hive that has its comb is listed. Where a source was merged away, it's proved that no
-  inspection of that hive counts too soon, and only tested that one counts as soon as it should.
-- The inspection that a clean hive is given is its latest.
-- In `ticking`, a tick passes just if the date that it's given is in the season and counts for that
-  hive, and its inspection has exactly that day. That the page gives it the date on show, and saves
-  that inspection, is only tested.
+- Just those three kinds of link are given a color. One that's on both traces shows as exposed.
+
+The inspection list:
+
+- A hive is listed just if it's marked, got exposed comb, is a source, or holds the comb of a source
+  that was merged away. It's listed once, with its own tag and yard, and for just the reasons that
+  the traces give.
+- A listed hive is due unless it has foulbrood, was merged away, had its comb destroyed, or has a
+  clean inspection that counts. If it was merged away, the hive that has its comb is listed.
+- An inspection counts from the day of the finding, but only from the day after the hive last got
+  exposed comb or a merged source's. For a merged source's, it's proved that none counts too soon,
+  and only tested that one counts as soon as it should.
+- A clean hive's date is that of its latest inspection.
+- A tick is allowed just if its date is in the season and counts for that hive, and it makes an
+  inspection on exactly that day. That this is the date on show, and is saved, is only tested.
 
 ### Queens
 
 Proved, in `queens` and `temper`:
 
-- A queen's mother is just the one that the entries give, by the rules above. A temper belongs to the
-  queen who was there that morning, or on a colony's first day to its first queen. After that
-  day, a queen who replaces another is nobody's mother on the day that she comes.
-- A temper's family has just the marked queens and their mothers, sisters and descendants, each with
-  her closest tie. That nobody is in it twice is only tested.
+- A queen's mother is just the one that the entries give, by the rules under *Where the brief was
+  silent*. A queen is nobody's mother on the day that she comes, unless she's her colony's first.
+- A temper belongs to the queen who was there that morning, or on a colony's first day to its first
+  queen.
+- A temper's family is just the marked queens and their mothers, sisters and descendants, each with
+  her closest tie.
+
+Only tested: that the Temper list has each of them once, with the right hive, yard and days.
 
 ### Unreadable saves
 
-It's proved, in `app`, that the page only calls its discard after a yes in a dialog. That nothing else
-loses the text, and that its download is exact, is only tested, on drawn runs in two tabs.
+It's proved, in `app`, that the page only discards one after a yes in a dialog. That nothing else
+loses its text, and that its download is exact, is only tested, on random runs in two tabs.
 
-### Where the proofs stop
+### How the rest is tested
 
-They begin at the findings, marked queens or gesture that a rule is given, and end at the values that
-it returns. The rest is only tested.
-
-- **On drawn seasons,** against a slow model that calls none of the rules (`rules/plain.tests`): which
-  changes and gestures are accepted, the moved deaths that are named, both traces, the inspection
-  list's order, and the days for which each lane is lit. Also that a season which an earlier build
-  accepted still opens.
-- **Undo and Redo,** on the real page, through eight drawn runs of 30 steps with fixed seeds. They mix
-  drags, refusals, deletions, new dates, pallets, ticks, switched-off marks and restockings on the
-  day of a death, on seasons with restocked stands. After each step, what's saved, the links' colors
-  and the listed hives have to match the model, and a moved death has to be named. After Undo or
-  Redo, the lists and the lighting have to be just as they were.
+- **On random seasons,** against a slow model that calls none of the rules (`rules/plain.tests`):
+  which changes and gestures are accepted, the moved deaths that are named, both traces, the
+  inspection list's order, and the days for which each lane is lit. Also that a season which an
+  earlier build accepted still opens.
+- **Undo and Redo,** on the real page, through eight random runs of 30 steps with fixed seeds. They
+  mix drags, refusals, deletions, new dates, pallets, ticks, switched-off marks and restockings on
+  the day of a death, on seasons with restocked stands. After each step, what's saved, the links'
+  colors and the listed hives have to match the model, and a moved death has to be named. After Undo
+  or Redo, the lists and the lighting have to be just as they were.
 - **By examples alone:** the Ancestry tab, all wording and the days in it, search, folding, the forms,
   files, printing, two tabs' edits at once and the drawing's geometry.
 - **By hand alone:** that the latest entries outlast a killed browser.
