@@ -73,3 +73,71 @@ The first three follow README.md's rules, but can leave records that don't match
    that makes a takeover says so.
 5. **Are 200 steps of Undo enough?** After 200 more changes, a season that was replaced can't be
    brought back, though the page said that it could.
+
+## 8 Jan 2027, at 72c6814
+
+This second review looked where the first didn't. I drove the built page in Chromium, and found three
+more bugs. No proved rule failed. The code hasn't changed, so the first three still stand.
+
+These were right:
+
+- Ancestry, and the Temper list's hives, ties and days, against a model of my own in 30 seasons. Each
+  was made on the page by 110 random steps, with new dates, deletions, Undo and replaced seasons.
+  Nothing crashed.
+- Full storage and blocked storage, which both say that they can't save. A save that was cut short
+  stayed on offer through an edit and a reload, until it was discarded.
+- A killed browser, ten times. Once it lost an Undo from the instant before the kill, and nothing else.
+- A tab that was frozen, or came back by Back, after another had saved.
+- A list of three pages, printed to PDF in light and dark mode.
+- Dates and counts that were typed badly in the entry editor, "Add a link" and "Add pallets", letters
+  typed in menus, and a drag while zoomed and scrolled.
+- A Temper list of 1,197 queens, which showed them all. With that tab open, a change took about 1 s
+  with 600 hives and 60 bad tempers, but 11 s with 1,000 hives and 150.
+
+Touch was emulated. I didn't try a real phone, a screen reader or another browser.
+
+Each case starts afresh, from the same season as in the first review.
+
+### Bugs, worst first
+
+1. **A tap that slips a little records a split or a merge.**
+   - *Input:* on a touch screen 390 pixels wide, tap the middle of 100's lane on 31 Jan, and let the
+     finger slip down 8 to 15 pixels before it lifts. Chromium still counts that as a click.
+   - *Right:* 100 is selected, or nothing happens. README.md says that a click on a lane is for
+     marking it, and that a finger makes links by "Add a link".
+   - *Seen:* "112 split from 100, 31 Jan" is saved, on a new pallet. With Merge chosen, 100 is merged
+     into 101, and so ends. There's no notice, though the strip below shows the new link. A swipe of
+     17 pixels or more makes nothing.
+2. **A finding whose frames were blamed is recorded a second time, which overrides the blame.**
+   - *Input:* 108 is split from 100 on 18 Jan, 101 lends brood to 100 on 21 Jan, and foulbrood is
+     found in 100 on 20 Feb. Blame "Brood from 101 into 100, 21 Jan". Then click P1, and record
+     "Foulbrood" on 20 Feb.
+   - *Right:* 100 is passed over, as it is if nothing was blamed. README.md says "A mark passes over
+     hives that can't have it, or already do." 108 left before the suspect frames came, and stays off
+     the list.
+   - *Seen:* 100 has two findings that day, and its row says "Found 20 Feb. Found 20 Feb." The second
+     makes all of its comb suspect, so 108 goes from "Left in time" to due. Marking 100 alone does the
+     same, where without the blame it's refused as already recorded.
+3. **After opening a file that matches the open season, Undo takes back the last real entry.**
+   - *Input:* mark 100 with foulbrood on 20 Feb, download the season, and open that file. The page
+     says "Opened a file. Undo brings back what was here before." Click Undo.
+   - *Right:* the season is as it was before the file was opened, with the finding, or else the page
+     doesn't promise that.
+   - *Seen:* the finding is removed, and that's saved. The page does say what it undid, and Redo
+     brings it back.
+
+### For the owner to decide
+
+The first two follow README.md's rules.
+
+1. **Should restocking warn that the dead-out's comb is under suspicion?** 101 lends brood to 100 on
+   6 Jan, 100 dies on 21 Jan, and foulbrood is found in 101 on 26 Jan. The list says "Dead-out: check
+   the comb". A split from 104 onto 100 on 31 Jan only says that it takes over the comb, just as it
+   does for clean comb. The new colony is then listed, but by then the bees are in.
+2. **Should a split of a merged source's comb be listed?** 101 lends brood to 100 on 6 Jan, and is
+   merged into 104 on 11 Jan. 108 is split from 104 on 16 Jan, and 104 is merged into 105 on 21 Jan.
+   Foulbrood is found in 100 on 20 Feb. Only 105 is due for 101's comb, though some may be in 108. A
+   source's gifts are traced once it's marked, but a clean 105 gives no cause to mark it.
+3. **Do any of your tags run to eight characters?** With "2026-100" to "2026-111", every lane in the
+   diagram is named "2026…". Pointing at a name doesn't show the rest, and zooming only stretches the
+   calendar.
