@@ -1,7 +1,7 @@
 // What the page tests share.
 import json
 import test_tabs { BrowserTab, css, open_blank_tab }
-import ./rules/helpers { outfit }
+import ./rules/helpers { entry, link, outfit }
 import ./rules/records { Entry, Records, StandId }
 
 // Opens the page on the small outfit, whose day 0 is 1 Jan and whose tags are 100 to 111.
@@ -112,4 +112,22 @@ pub fn due(tab: BrowserTab) -> List<Text> {
 pub fn pick(tab: BrowserTab, hive: Int, said: Str) {
   select(tab, hive)
   tab.click(css(".history button", showing: said))
+}
+
+pub fn left_in_time(tab: BrowserTab) -> List<Text> { tab.texts(css(".cleared li")) }
+
+// Gives the selected entries a new date.
+pub fn redate(tab: BrowserTab, date: Str) {
+  tab.type("Date", "1970-{date}")
+  tab.click("Save")
+}
+
+// 108 is split from 100 on 18 Jan, 101 lends it brood on 21 Jan, and that loan is blamed for the
+// foulbrood that's found on 20 Feb.
+pub fn open_outbreak(others: [Entry] = []) -> BrowserTab {
+  story = [link(:split, 0, 8, 17), link(:brood, 1, 0, 20), entry(0, 50, :foulbrood(none))]
+  tab = open_outfit(others + story)
+  tab.click("Edit Foulbrood in 100, 20 Feb")
+  tab.click(css(".dock button", text: "Brood from 101 into 100, 21 Jan"))
+  tab
 }
