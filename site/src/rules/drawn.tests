@@ -1,6 +1,7 @@
 // Draws entries and seasons for the small outfit. They fall on a few days, so that ties are common,
 // and come in no order of date.
 import random { Rng }
+import ./cards
 import ./helpers { entry, outfit }
 import ./linking { Gesture }
 import ./plain
@@ -62,6 +63,22 @@ pub fn lose_hives(edit dice: Rng, edit season: Season, day: Day) {
     offer(edit season, entry(stand, day, :died))
     if dice.below(3) == 0 { offer(edit season, entry(stand, day, :comb_destroyed)) }
   }
+}
+
+// Offers a finding that blames one of the season's lots of frames.
+pub fn blame_a_lot(edit dice: Rng, edit season: Season) {
+  lots =
+    plain.with_takeovers(season.records).filter(it => it.event is :link(:split | :merge | :brood, _))
+  lot = plain.by_stand(season.records, dice.choice(lots) else return)
+  offer(edit season, entry(lot.colony, max(lot.day, day(edit dice)), :foulbrood(lot.day)))
+}
+
+// The entries that make the blamed lots. For a takeover, that's the start of its colony.
+pub fn blamed_entries(book: Records) -> List<Entry> {
+  findings = book.entries.filter(it => it.event is :foulbrood(some(_)))
+  findings.flat_map(it => plain.blamed_lots(book, it)).flat_map(lot => book.entries.filter(it => {
+    it == lot or (not book.entries.has(lot) and cards.starts(it, lot.colony))
+  }))
 }
 
 // The season's marks, with about one in four switched off.

@@ -61,6 +61,50 @@ pub fn changed(book: Records, removed: [Entry], added: [Entry]) -> Records {
   draft
 }
 
+// The lots of frames that came into a finding's colony on its "Suspect since" day.
+pub fn blamed_lots(book: Records, finding: Entry) -> List<Entry> {
+  comb_in(with_takeovers(book))
+    .filter(it => it.colony == finding.colony and finding.event == :foulbrood(it.day))
+}
+
+// The records after a change, once each finding has followed the lots that it blamed. `after` is
+// from `changed`, and so ends with the entries that were added.
+pub fn reblamed(before: Records, after: Records, removed: [Entry], added_count: Int) -> Records {
+  added = after.entries[after.entries.size - added_count..]
+  var book = copy after, followers = List<Entry>()
+  for finding in after.entries[..after.entries.size - added_count] {
+    lots = blamed_lots(before, finding)
+    now = lots.filter_map(lot => {
+      if removed.find(lot) is some(at) { return added.get(at) }
+      if before.entries.has(lot) { return lot }
+      with_takeovers(after).first_where(it => it.event == lot.event)
+    })
+
+    if now == lots { continue }
+    reaching = now.filter(lot => reaches(after, lot, finding))
+    since = if reaching.all(it => it.colony == finding.colony) {
+      reaching.map(it => it.day).min()
+    } else {
+      none
+    }
+
+    if finding.event == :foulbrood(since) { continue }
+    book.entries.retain(it => it != finding)
+    followers.push(Entry { ..finding, event: :foulbrood(since) })
+  }
+
+  for it in followers {
+    if not book.entries.has(it) { book.entries.push(it) }
+  }
+
+  book
+}
+
+// Whether those frames could have been in the finding's colony by its day.
+pub fn reaches(book: Records, lot: Entry, finding: Entry) -> Bool {
+  play(with_takeovers(book), [Entry { ..finding, event: :foulbrood(none) }]).came_from.has(lot)
+}
+
 // Each death that's recorded on the very day that its stand is restocked, and any comb of that
 // colony's that's recorded as destroyed on that day too.
 fn dead_on_arrival(book: Records, added: [Entry]) -> List<Entry> {

@@ -34,6 +34,14 @@ test "Undo and Redo bring back the links, the lists and the lighting together" {
   while not run.undone.is_empty() { run.redo() }
 }
 
+test "findings follow the frames that they blame, in the same step of Undo" {
+  set_time_limit(10m)
+  var run = begin(each(1..=3), blames: 6)
+  for _ in 0..12 { run.correct_blamed_frames() }
+  while not run.done.is_empty() { run.undo() }
+  while not run.undone.is_empty() { run.redo() }
+}
+
 test "a mark that's changed is switched on, and stays on when it's changed back" {
   tab = pages.open_outfit([link(:brood, 4, 0, 20), entry(0, 50, :foulbrood(none))])
   whole_list = pages.listed(tab)
@@ -48,11 +56,12 @@ test "a mark that's changed is switched on, and stays on when it's changed back"
   expect tab.is_visible("Tick a finding to trace it.")
 }
 
-fn begin(seed: Int) -> Run {
+fn begin(seed: Int, blames: Int = 0) -> Run {
   var dice = random.new(seed)
   var season = helpers.outfit([entry(0, 3, :foulbrood(none)), entry(4, 0, :bad_temper)])
   for _ in 0..3 { drawn.restock(edit dice, edit season) }
   for _ in 0..25 { drawn.offer(edit season, drawn.any_entry(edit dice)) }
+  for _ in 0..blames { drawn.blame_a_lot(edit dice, edit season) }
   restocked = season.records.colonies.filter_map(it => it.stand)
   tab = pages.open_outfit(season.records.entries[8..], restocked)
   tab.resize(1400, 1800)
@@ -157,6 +166,15 @@ fn Run.restock_a_dead_out(edit self) {
 
 fn Run.pick_an_entry(edit self) {
   picked = drawn.one_of(edit @dice, @now.book.entries)
+  @change(picked)
+}
+
+fn Run.correct_blamed_frames(edit self) {
+  picked = @dice.choice(drawn.blamed_entries(@now.book)) else return
+  @change(picked)
+}
+
+fn Run.change(edit self, picked: Entry) {
   pages.select(@tab, @number(picked.colony))
   stand = plain.stand_of(@now.book, picked.colony)
   card = @now.book.entries
@@ -234,7 +252,9 @@ fn Run.change_lens(edit self) {
 // Makes in the model the edit that the page was just asked for. Returns false if it's refused.
 fn Run.follow_edit(edit self, removed: [Entry], added: [Entry]) -> Bool {
   mark = if removed.is_empty() { added.first()?.event } else { none }
-  @follow(plain.changed(@now.book, removed, added), mark)
+  wanted = plain.changed(@now.book, removed, added)
+  if not plain.is_a_season(wanted) { return @follow(wanted) }
+  @follow(plain.reblamed(@now.book, wanted, removed, added.size), mark)
 }
 
 fn Run.follow(edit self, wanted: Records, mark: Event? = none) -> Bool {
