@@ -39,6 +39,23 @@ If a saved season can't be read, a warning offers to download its text exactly a
 warning lasts through edits and reloads, until the text is discarded and that's confirmed. Each such
 text has its own warning. If there's no room to keep one, the page says that it can't save changes.
 
+## Blaming frames
+
+- **A finding blames every lot of frames** that came into its colony on its "Suspect since" day,
+  whether that day was clicked or typed.
+- **When a blamed lot gets a new date or is deleted,** the finding becomes suspect from the earliest
+  of those lots that still reach its colony by the day of the finding. If none does, all its comb is
+  suspect again. The page says how each finding changed, and one Undo takes it all back. A finding's
+  own date never moves.
+
+The ticket was silent on these:
+
+- **A takeover is a lot too.** It gets a new date with its restocking, and "Comb destroyed" deletes it.
+- **A new date can put blamed frames in an earlier colony on the stand.** If that colony's comb came
+  on to the marked one, all its comb is suspect again, so that they stay in the trace.
+- **A finding that follows its frames is switched on.** If it then says just what another finding of
+  that colony and day says, the two become one.
+
 ## Restocking
 
 - **A stand takes a new colony** from the day after its last one died or was merged away, any number

@@ -14,7 +14,9 @@ fn suspect_since(date: Str) -> Text {
   "For the finding of 20 Feb, 100 is now suspect since {date}."
 }
 
-fn warnings(tab: BrowserTab) -> List<Text> { tab.texts(css("[data-kind='warning']")) }
+fn warnings(tab: BrowserTab) -> List<Text> {
+  tab.texts(css("[data-kind='warning']")).map(it => Text(it.trim_suffix(" ×")))
+}
 
 fn findings(tab: BrowserTab) -> List<Text> { tab.texts(css(".marks label")) }
 
@@ -106,5 +108,5 @@ test "destroying the comb of a blamed takeover deletes that lot" {
   mark(tab, 100, "Comb destroyed", "01-21")
   expect findings(tab) == ["Foulbrood in 100, 20 Feb"]
   expect tab.texts(css("[data-kind]", showing: "destroyed"))
-    == ["Comb of 100 (ended 11 Jan) destroyed, 21 Jan. {all_suspect}"]
+    == ["Comb of 100 (ended 11 Jan) destroyed, 21 Jan. {all_suspect} ×"]
 }

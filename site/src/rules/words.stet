@@ -140,3 +140,15 @@ pub fn taken_over(before: Season, after: Season) -> Text {
 
   if infected.is_empty() { taken } else { "{taken} Foulbrood was found in {comb}." }
 }
+
+// A sentence for a finding that has followed the frames that it blames.
+pub fn reblamed(season: Season, finding: Entry) -> Text {
+  hive = name(season, finding.colony)
+  outcome = if finding.event is :foulbrood(some(since)) {
+    "{hive} is now suspect since {date(season.records, since)}"
+  } else {
+    "all of {hive}'s comb is suspect again"
+  }
+
+  "For the finding of {date(season.records, finding.day)}, {outcome}."
+}

@@ -116,5 +116,7 @@ pub fn lens_for(mark: Entry) -> Lens? {
 // A new mark is lit along with the others, so that no hive drops off a list that's being worked.
 pub fn show_traces_of(marks: [Entry]) {
   @focus.lens = marks.filter_map(lens_for).first() else return
-  @focus.muted.retain(it => not marks.has(it))
+  switch_on(marks)
 }
+
+pub fn switch_on(marks: [Entry]) { @focus.muted.retain(it => not marks.has(it)) }

@@ -1,6 +1,7 @@
 // The changes that a person can make. Each is tried on a copy, so one that's refused leaves nothing
 // behind but its reason.
 import widgets/toasts
+import ../rules/blame { Change }
 import ../rules/comb
 import ../rules/linking { Gesture }
 import ../rules/marking
@@ -21,19 +22,25 @@ fn say_no(why: Str) { toasts.show("Refused. {why}", kind: :error) }
 
 fn refuse(refusal: Refusal) { say_no(refusals.explain(book.current, refusal)) }
 
-// `moves` names the deaths that the change moved, which Undo and Redo then speak of too.
-fn commit(take season: Season, description: Str, remark: Str, moves: Str = "") {
-  book.commit(season, description + moves)
-  if not moves.is_empty() or not remark.is_empty() {
-    toasts.show(description + moves + remark, kind: :warning, duration: 10s)
-  }
+// Every edit is saved here, in one step with the findings that follow it. `moves` names the deaths
+// that it moved, which Undo and Redo then speak of too. Returns whether there was a warning.
+fn commit(change: Change, description: Str, remark: Str, moves: Str = "") -> Bool {
+  followed = blame.follow(change)
+  var said = description + moves + remark
+  if remark.is_empty() and not followed.findings.is_empty() { said.add(".") }
+  for finding in followed.findings { said.add(" {words.reblamed(followed.season, finding)}") }
+  book.commit(followed.season, description + moves)
+  book.switch_on(followed.findings)
+  if said != description { toasts.show(said, kind: :warning, duration: 10s) }
+  said != description
 }
 
 pub fn link(gesture: Gesture) {
   linked = linking.apply(book.current, gesture) catch refusal { return refuse(refusal) }
   remark = linking.remark(book.current, gesture, linked)
   moves = words.deaths_moved(book.current, linked.season)
-  commit(linked.season, words.batch(linked.season, linked.links), remark, moves)
+  change = Change { before: book.current, after: linked.season }
+  _ = commit(change, words.batch(linked.season, linked.links), remark, moves)
   selecting.pick_entries(linked.links)
   for made in linked.links { viewing.scroll_to(made.colony) }
 }
@@ -45,16 +52,21 @@ fn attempt(description: Str, changed: fn() -> Season fails Refusal) -> Bool {
     return false
   }
 
-  commit(draft, description, words.taken_over(book.current, draft))
+  change = Change { before: book.current, after: draft }
+  _ = commit(change, description, words.taken_over(book.current, draft))
   true
 }
 
 fn revise(removed: [Entry], added: [Entry], description: Str) -> Bool {
-  attempt(description, () => {
-    var draft = copy book.current
-    draft.revise(removed, added)
-    draft
-  })
+  var draft = copy book.current
+  draft.revise(removed, added) catch refusal {
+    refuse(refusal)
+    return false
+  }
+
+  change = Change { before: book.current, after: draft, removed, added }
+  _ = commit(change, description, words.taken_over(book.current, draft))
+  true
 }
 
 pub fn record(stands: [StandId], event: Event, day: Day) {
@@ -63,11 +75,10 @@ pub fn record(stands: [StandId], event: Event, day: Day) {
   description = words.batch(marked.season, marked.marks)
   remark = words.taken_over(book.current, marked.season)
   moves = words.deaths_moved(book.current, marked.season)
-  commit(marked.season, description, remark, moves)
+  change = Change { before: book.current, after: marked.season }
+  has_warned = commit(change, description, remark, moves)
   book.show_traces_of(marked.marks)
-  if moves.is_empty() and remark.is_empty() {
-    toasts.show(description, kind: :success, duration: 3s)
-  }
+  if not has_warned { toasts.show(description, kind: :success, duration: 3s) }
 }
 
 pub fn amend(take before: List<Entry>, take after: List<Entry>) {
