@@ -57,11 +57,16 @@ pub fn place_of(tab: BrowserTab, shape: Str) -> (Text, Int) {
 
 fn day_width(tab: BrowserTab) -> F64 { (tab.bounding_box(css(".chart")).width - 24.0) / 99.0 }
 
-// Moves the pointer to a day on a hive's lane, which is level with its tag.
-pub fn point(tab: BrowserTab, hive: Int, day: Int) {
+// Where a day is in the chart on a hive's lane, which is level with its tag.
+pub fn spot(tab: BrowserTab, hive: Int, day: Int) -> (F64, F64) {
   tag = tab.bounding_box(css(".tags .tag", text: "{hive}"))
   y = tag.y + tag.height / 2.0 - tab.bounding_box(css(".chart")).y
-  tab.point_at(css(".plot"), 12.0 + F64(day) * day_width(tab), y)
+  (12.0 + F64(day) * day_width(tab), y)
+}
+
+pub fn point(tab: BrowserTab, hive: Int, day: Int) {
+  (x, y) = spot(tab, hive, day)
+  tab.point_at(css(".plot"), x, y)
 }
 
 pub fn click_lane(tab: BrowserTab, hive: Int, day: Int) {

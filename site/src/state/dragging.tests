@@ -1,6 +1,7 @@
-import test_tabs { css, open_tab, wait }
+import json
+import test_tabs { BrowserTab, css, open_blank_tab, open_tab, wait }
 import ../pages { drag, lift, listed, open_outfit, saved, tags, tone_of }
-import ../rules/helpers { entry, link }
+import ../rules/helpers { entry, link, outfit }
 
 with test_tabs
 
@@ -154,4 +155,30 @@ test "a touch that's interrupted leaves no drag behind" {
   tab.cancel_touch()
   pages.point(tab, 108, 30)
   expect tab.count(css(".ghosts")) == 0
+}
+
+fn open_phone(entries: [Entry] = []) -> BrowserTab {
+  tab = open_blank_tab()
+  tab.add_touch_screen()
+  tab.resize(390, 800)
+  tab.store(:local, "season", json.encode(outfit(entries).records))
+  tab.visit("/")
+  tab
+}
+
+test "a tap selects its hive and its day, and makes no link even if it slips" {
+  set_time_limit(120s)
+  tab = open_phone()
+  (x, y) = pages.spot(tab, 100, 30)
+  for kind in LinkKind.all {
+    tab.tap(css(".toolbar button", text: kind.label))
+    for slip in [10.0, 0.0] {
+      tab.finger_down(css(".plot"), x, y)
+      tab.finger_move(css(".plot"), x, y + slip)
+      tab.finger_up()
+      expect pages.stored(tab) == outfit().records and tab.is_disabled("Undo")
+      expect tab.is_visible("Hive 100") and tab.value("Day to record") == "1970-01-31"
+      tab.tap("Deselect")
+    }
+  }
 }
