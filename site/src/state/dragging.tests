@@ -1,6 +1,8 @@
 import json
+import random { Rng }
 import test_tabs { BrowserTab, css, open_blank_tab, open_tab, wait }
 import ../pages { drag, lift, listed, open_outfit, saved, tags, tone_of }
+import ../rules/drawn
 import ../rules/helpers { entry, link, outfit }
 
 with test_tabs
@@ -181,4 +183,35 @@ test "a tap selects its hive and its day, and makes no link even if it slips" {
       tab.tap("Deselect")
     }
   }
+}
+
+test "wherever a finger lands and slides, and whatever a mouse does meanwhile, nothing is saved" {
+  set_time_limit(5m)
+  var dice = random.new(each(1..=2))
+  tab = open_phone([link(:brood, 1, 5, 20), entry(2, 40, :foulbrood(none))])
+  (before, plot) = (pages.stored(tab), css(".plot"))
+  for _ in 0..16 {
+    tab.press("{1 + dice.below(4)}")
+    if dice.below(4) == 0 { tab.press("p") }
+    (x, y) = on_a_lane(tab, edit dice)
+    (mouse_x, mouse_y) = on_a_lane(tab, edit dice)
+    slip = drawn.one_of(edit dice, [0.0, 8.0, 12.0, -8.0, -12.0])
+    (end_x, end_y) = if dice.below(4) == 0 { on_a_lane(tab, edit dice) } else { (x, y + slip) }
+    tab.finger_down(plot, x, y)
+
+    // The mouse keeps still while its own button is down.
+    is_mouse_down = dice.below(4) == 0
+    if is_mouse_down or dice.below(3) == 0 { tab.point_at(plot, mouse_x, mouse_y) }
+    if is_mouse_down { tab.pointer_down() }
+    tab.finger_move(plot, end_x, end_y)
+    if is_mouse_down { tab.pointer_up() }
+    tab.finger_up()
+    expect pages.stored(tab) == before and tab.is_disabled("Undo")
+    tab.press("escape")
+  }
+}
+
+// The days are those that a phone shows without scrolling.
+fn on_a_lane(tab: BrowserTab, edit dice: Rng) -> (F64, F64) {
+  pages.spot(tab, 100 + dice.below(12), 20 + dice.below(50))
 }
