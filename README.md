@@ -16,7 +16,7 @@ Chromium.
 - **Link.** Choose Split, Merge, Daughter queen or Borrowed brood, and drag from one lane to another.
   The link takes the day on which you drop it, so a drop on the names makes none. A split finds an
   empty stand in the yard where it lands, or gets a new pallet. With a keyboard or a finger, use
-  **Add a link**.
+  **Add a link**. A finger on the diagram never makes one: it selects, scrolls or does nothing.
 - **Mark.** Click a lane on a day, and record foulbrood, a bad temper, a new queen, a death or
   destroyed comb. Click a link or a mark to change its date or delete it.
 - **Restock.** Drop a split on a stand whose colony has gone or died that day, or record it as

@@ -74,6 +74,9 @@ pub fn begin(event: PointerEvent) {
 }
 
 pub fn move(event: PointerEvent) {
+  // A finger only taps or scrolls, and a press is only dragged by the pointer that made it.
+  if event.touch or (@press is some(held) and held.pointer != event.id) { return }
+
   frame = page.rect("#diagram") else return
   diagram = document.get_element_by_id("diagram") else return
 
