@@ -215,3 +215,18 @@ test "wherever a finger lands and slides, and whatever a mouse does meanwhile, n
 fn on_a_lane(tab: BrowserTab, edit dice: Rng) -> (F64, F64) {
   pages.spot(tab, 100 + dice.below(12), 20 + dice.below(50))
 }
+
+test "a tap doesn't go on to press a button of the editor that opens under the finger" {
+  set_time_limit(120s)
+  tab = open_phone()
+  tab.resize(390, 700)
+  bottom = tab.bounding_box(css(".diagram")).height
+  for above in 6..=66 by 15 {
+    for x in [330.0, 230.0, 130.0] {
+      tab.finger_down(css(".diagram"), x, bottom - F64(above))
+      tab.finger_up()
+      expect saved(tab) == [] and tab.count(css("[data-kind], dialog, .dock :focus")) == 0
+      tab.press("escape")
+    }
+  }
+}
