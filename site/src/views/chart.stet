@@ -29,6 +29,8 @@ pub view Chart() {
     on.pointerup={dragging.finish(event)}
     on.pointercancel={dragging.cancel()}
     on.pointerleave={dragging.leave()}
+    // A tap's click would land on whichever button of the editor has just opened under the finger.
+    on.touchend={event.prevent_default()}
   >
     for band in viewing.placed.bands { <Backdrop band={band}/> }
     <Selected/>
