@@ -1,7 +1,7 @@
 import test_tabs { css }
 import ../pages { click_lane, drag, listed, open_outfit, record, saved, select }
 import ../rules/helpers { entry, link }
-import ../rules/records { Day, Event }
+import ../rules/records { ColonyId, Day, Event }
 
 with test_tabs
 
@@ -189,4 +189,27 @@ test "a pallet's comb is destroyed in the dead-outs that can have it, which are 
     record(tab, "Comb destroyed", "1970-01-22")
     expect tab.is_visible("Refused. {why}")
   }
+}
+
+test "a mark is refused while its day is impossible, half typed or blank, until that's put right" {
+  set_time_limit(120s)
+  tab = open_outfit()
+  click_lane(tab, 100, 20)
+  hives: List<ColonyId> = if each(false, true) { [0, 1, 2, 3] } else { [0] }
+  if hives.size > 1 { tab.click("P1") }
+  tab.focus("Day to record")
+  match each(0..3) {
+    0 => for digit in "0231".chars { tab.press("{digit}") }
+    1 => tab.press("backspace")
+    else => tab.type("Day to record", "")
+  }
+
+  for what in ["Foulbrood", "Inspected clean"] {
+    tab.click(css(".dock button", text: what))
+    expect saved(tab) == [] and tab.is_disabled("Undo")
+    expect tab.is_visible("Refused. The day to record is blank, half typed or impossible.")
+  }
+
+  record(tab, "Foulbrood", "1970-02-20")
+  expect saved(tab) == hives.map(colony => entry(colony, 50, :foulbrood(none)))
 }
