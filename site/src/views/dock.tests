@@ -1,5 +1,8 @@
+import random
 import test_tabs { css }
+import time
 import ../pages { click_lane, drag, listed, open_outfit, record, saved, select }
+import ../rules/drawn
 import ../rules/helpers { entry, link }
 import ../rules/records { ColonyId, Day, Event }
 
@@ -212,4 +215,46 @@ test "a mark is refused while its day is impossible, half typed or blank, until 
 
   record(tab, "Foulbrood", "1970-02-20")
   expect saved(tab) == hives.map(colony => entry(colony, 50, :foulbrood(none)))
+}
+
+test "whatever was typed or clicked before it, a mark is saved on the day on show or not at all" {
+  set_time_limit(5m)
+  var dice = random.new(each(1..=3))
+  tab = open_outfit()
+  for _ in 0..20 {
+    match dice.below(8) {
+      0 => tab.reload()
+      1 => click_lane(tab, 104, dice.below(100))
+      2 => tab.press_in("Help", "escape")
+      else => {}
+    }
+
+    by_pallet = dice.below(3) == 0
+    if by_pallet { tab.click("P1") } else { select(tab, 100) }
+    if dice.below(3) == 0 {
+      tab.type("Day to record", "1970-0{1 + dice.below(4)}-{drawn.one_of(edit dice, [10, 28])}")
+    }
+
+    tab.focus("Day to record")
+    for _ in 0..dice.below(5) {
+      tab.press(drawn.one_of(edit dice, ["0", "1", "2", "3", "backspace", "up", "down", "right"]))
+    }
+
+    shown = tab.value("Day to record")
+    if dice.below(2) == 0 {
+      tab.press_in("Help", "t")
+    } else {
+      tab.click(css(".dock button", text: "Bad temper"))
+    }
+
+    expect tab.value("Day to record") == shown
+    if time.Date.parse(shown)?.day_number() is some(day) and 0 <= day <= 99 {
+      expect saved(tab) == [0, 1, 2, 3][..if by_pallet { 4 } else { 1 }].map(
+        colony => entry(colony, day, :bad_temper)
+      )
+      tab.click("Undo")
+    }
+
+    expect saved(tab) == []
+  }
 }
