@@ -18,7 +18,8 @@ Chromium.
   empty stand in the yard where it lands, or gets a new pallet. With a keyboard or a finger, use
   **Add a link**. A finger on the diagram never makes one: it selects, scrolls or does nothing.
 - **Mark.** Click a lane on a day, and record foulbrood, a bad temper, a new queen, a death or
-  destroyed comb. Click a link or a mark to change its date or delete it.
+  destroyed comb. A mark is saved on the day that "Day to record" shows, and is refused while that's
+  impossible, half typed or blank. Click a link or a mark to change its date or delete it.
 - **Restock.** Drop a split on a stand whose colony has gone or died that day, or record it as
   *Stocked*.
 - **Trace.** *Disease* lights where the comb came from and went, and gives an inspection list by yard

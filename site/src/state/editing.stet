@@ -69,8 +69,15 @@ fn revise(removed: [Entry], added: [Entry], description: Str) -> Bool {
   true
 }
 
-pub fn record(stands: [StandId], event: Event, day: Day) {
-  if stands.is_empty() { return }
+// Marks the selected hives on the day that's on show.
+pub fn mark(event: Event) {
+  if selecting.stands.is_empty() { return }
+  day = selecting.day_to_record
+    else return say_no("The day to record is blank, half typed or impossible.")
+  record(selecting.stands, event, day)
+}
+
+fn record(stands: [StandId], event: Event, day: Day) {
   marked = marking.record(book.current, stands, event, day) catch refusal { return refuse(refusal) }
   description = words.batch(marked.season, marked.marks)
   remark = words.taken_over(book.current, marked.season)

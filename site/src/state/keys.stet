@@ -53,7 +53,7 @@ pub fn press(event: KeyEvent) {
     :choose(kind) => dragging.choose_kind(kind)
     :toggle_pallets => dragging.set_by_pallet(not dragging.by_pallet)
     :add_link => asking.open(:link)
-    :mark(sign) => editing.record(selecting.stands, sign, selecting.day)
+    :mark(sign) => editing.mark(sign)
     :delete => editing.remove(selecting.entries)
     :undo => editing.undo()
     :redo => editing.redo()

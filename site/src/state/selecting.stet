@@ -7,7 +7,11 @@ type Selection = nothing | stands(List<StandId>) | entries(List<Entry>)
 
 var chosen = Selection.nothing
 var chosen_day: Day? = none
-var typed_date: Text? = none
+
+// What's been typed in "Day to record" and "Inspected on". Each is kept as text, since a field that
+// holds a Date doesn't report one that's half typed, and a mark would then take the day it had.
+var typed_record_date: Text? = none
+var typed_inspection_date: Text? = none
 
 // The day that says which of a stand's colonies is meant. Without one, it's the latest.
 var colony_day: Day? = none
@@ -35,29 +39,41 @@ pub live involved = @stands + @entries.map(it => it.colony) + @entries.filter_ma
 pub live last_recorded: Day =
   book.records.entries.map(entry => entry.day).max() else book.records.calendar.first
 
+// The last whole day that was chosen. A mark goes by `day_to_record`, which is the one on show.
 pub live day = @chosen_day else @last_recorded
 
-pub live shown_day = if @stands.is_empty() or not book.records.calendar.has(@day) {
-  none
+pub live record_date = @typed_record_date else "{time.Date.from_day_number(@day)}"
+pub live day_to_record = time.Date.parse(@record_date)?.day_number()
+
+pub live shown_day = if @day_to_record is some(it)
+    and not @stands.is_empty()
+    and book.records.calendar.has(it) {
+  some(it)
 } else {
-  some(@day)
+  none
 }
 
-// What's in the field "Inspected on". It's kept as text, since a field that holds a Date doesn't
-// report one that's half typed, and a tick would then take the day that it had before.
-pub live inspection_date = @typed_date else "{time.Date.from_day_number(@last_recorded)}"
+pub live inspection_date =
+  @typed_inspection_date else "{time.Date.from_day_number(@last_recorded)}"
 pub live inspected_on = time.Date.parse(@inspection_date)?.day_number()
 
 pub fn set_day(picked: Day?) {
   @chosen_day = picked
   @colony_day = picked
+  @typed_record_date = none
 }
 
-pub fn set_inspection_date(typed: Str) { @typed_date = typed }
+pub fn set_record_date(typed: Str) {
+  if time.Date.parse(typed) is some(date) { set_day(date.day_number()) }
+  @typed_record_date = typed
+}
+
+pub fn set_inspection_date(typed: Str) { @typed_inspection_date = typed }
 
 pub fn forget_days() {
   @chosen_day = none
-  @typed_date = none
+  @typed_record_date = none
+  @typed_inspection_date = none
 }
 
 pub fn clear() { @chosen = :nothing }

@@ -1,5 +1,5 @@
 import random
-import test_tabs { css }
+import test_tabs { css, role }
 import time
 import ../pages { click_lane, drag, listed, open_outfit, record, saved, select }
 import ../rules/drawn
@@ -201,9 +201,10 @@ test "a mark is refused while its day is impossible, half typed or blank, until 
   hives: List<ColonyId> = if each(false, true) { [0, 1, 2, 3] } else { [0] }
   if hives.size > 1 { tab.click("P1") }
   tab.focus("Day to record")
-  match each(0..3) {
+  match each(0..4) {
     0 => for digit in "0231".chars { tab.press("{digit}") }
     1 => tab.press("backspace")
+    2 => tab.press("0")
     else => tab.type("Day to record", "")
   }
 
@@ -225,7 +226,7 @@ test "whatever was typed or clicked before it, a mark is saved on the day on sho
     match dice.below(8) {
       0 => tab.reload()
       1 => click_lane(tab, 104, dice.below(100))
-      2 => tab.press_in("Help", "escape")
+      2 => tab.press_in(role(:button, "Help"), "escape")
       else => {}
     }
 
@@ -240,13 +241,11 @@ test "whatever was typed or clicked before it, a mark is saved on the day on sho
       tab.press(drawn.one_of(edit dice, ["0", "1", "2", "3", "backspace", "up", "down", "right"]))
     }
 
+    // A shortcut only works once the focus has left the field.
+    is_shortcut = dice.below(2) == 0
+    if is_shortcut { tab.focus(role(:button, "Help")) }
     shown = tab.value("Day to record")
-    if dice.below(2) == 0 {
-      tab.press_in("Help", "t")
-    } else {
-      tab.click(css(".dock button", text: "Bad temper"))
-    }
-
+    if is_shortcut { tab.press("t") } else { tab.click(css(".dock button", text: "Bad temper")) }
     expect tab.value("Day to record") == shown
     if time.Date.parse(shown)?.day_number() is some(day) and 0 <= day <= 99 {
       expect saved(tab) == [0, 1, 2, 3][..if by_pallet { 4 } else { 1 }].map(

@@ -1,5 +1,4 @@
 // Records what happened to the selected hives, and shows one hive's card.
-import time
 import widgets/menus
 import ../rules/records { Event, PalletId, StandId }
 import ../rules/words
@@ -29,8 +28,8 @@ pub view HiveEditor(stands: [StandId]) {
     <input
       type="date"
       aria-label="Day to record"
-      value={time.Date.from_day_number(selecting.day)}
-      on.change={selecting.set_day(value.day_number())}
+      value={selecting.record_date}
+      on.input={selecting.set_record_date(value)}
     />
     if stands.any(it => not book.current.cards[it].is_living()) { <Record happening={:stocked}/> }
     if stands.any(it => book.current.cards[it].start() is not none) {
@@ -55,7 +54,12 @@ view MoveMenu(pallet: PalletId) {
 }
 
 view Record(happening: Event) {
-  <button class="small" on.click={editing.record(selecting.stands, happening, selecting.day)}>
+  <button
+    class="small"
+    // Taking the focus would have the browser finish a half-typed date, making a 0 into 01.
+    on.mousedown={if selecting.day_to_record is none { event.prevent_default() }}
+    on.click={editing.mark(happening)}
+  >
     <Sign of={happening}/> {words.event(happening)}
   </button>
 }
