@@ -164,3 +164,27 @@ test "an entry that's given a new date goes to the colony of that day" {
   tab.click("Save")
   expect saved(tab)[2..] == [helpers.link(:brood, 0, 12, 30)]
 }
+
+test "no other click that dates a mark finishes a date that's half typed" {
+  set_time_limit(120s)
+  before = [
+    loan_to_101(0), entry(0, 31, :foulbrood(none)), entry(4, 50, :foulbrood(40)),
+    entry(6, 50, :foulbrood(none)),
+  ]
+  tab = open_outfit(before)
+  (opener, field, button) = each(
+    ("Disease", "Inspected on", "101 is clean"),
+    ("Edit Foulbrood in 104 (suspect since 10 Feb), 20 Feb", "Suspect since", "Save"),
+    ("Edit Foulbrood in 106, 20 Feb", "Date", "Save"),
+    ("Add pallets", "Since", "Add"),
+  )
+
+  tab.click(opener)
+  if field == "Since" { tab.type("Yard, or the name of a new one", "Marsh") }
+
+  // This goes over the day of the month.
+  tab.press_in(field, "right")
+  tab.press("0")
+  tab.click(button)
+  expect saved(tab) == before and tab.is_disabled("Undo")
+}
