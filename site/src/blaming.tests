@@ -28,7 +28,7 @@ test "a finding follows its blamed loan to an earlier date, and Undo and Redo mo
   after = [split, link(:brood, 1, 0, 14), entry(0, 50, :foulbrood(14))]
   expect due(tab) == ["101", "108"] and left_in_time(tab) == [] and saved(tab) == after
   expect warnings(tab) == ["Change to Brood from 101 into 100, 15 Jan. {suspect_since("15 Jan")}"]
-  tab.click("Undo")
+  tab.press("ctrl+z")
   expect stored(tab) == before and due(tab) == ["101"]
   tab.click("Redo")
   tab.reload()

@@ -35,7 +35,8 @@ pub view EntryEditor(entries: [Entry]) {
     if is_finding {
       <label>"Suspect since" <input type="date" value={edit @since}/></label>
     }
-    <button class="small primary">"Save"</button>
+    // Taking the focus would have the browser finish a half-typed date.
+    <button class="small primary" on.mousedown={event.prevent_default()}>"Save"</button>
     <button class="small" type="button" on.click={editing.remove(entries)}>"Delete"</button>
   </form>
   if is_finding and entries.size == 1 { <Blame finding={first}/> }

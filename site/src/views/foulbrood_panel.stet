@@ -100,6 +100,8 @@ view Cell(stop: Stop, field: Str) {
         type="checkbox"
         aria-label="{stop.hive} is clean"
         checked={stop.is_clean}
+        // Taking the focus would have the browser finish a half-typed date.
+        on.mousedown={if selecting.inspected_on is none { event.prevent_default() }}
         on.change={editing.toggle_clean(stop.colony)}
       />
     }

@@ -11,7 +11,10 @@ pub view Frame(title: Str, accept: Str, is_ready: Bool = true, on.accept, childr
       children()
       <footer>
         <button type="button" on.click={asking.close()}>"Cancel"</button>
-        <button class="primary" disabled={not is_ready}>{accept}</button>
+        // Taking the focus would have the browser finish a half-typed date.
+        <button class="primary" disabled={not is_ready} on.mousedown={event.prevent_default()}>
+          {accept}
+        </button>
       </footer>
     </form>
   </dialog.Dialog>
