@@ -257,3 +257,49 @@ test "whatever was typed or clicked before it, a mark is saved on the day on sho
     expect saved(tab) == []
   }
 }
+
+test "a pallet's mark passes over the one hive that couldn't have it alone" {
+  set_time_limit(120s)
+  (earlier, event) = each(
+    (link(:daughter, 4, 1, 20), Event.bought_queen),
+    (link(:merge, 1, 4, 20), Event.died),
+    (entry(1, 30, :died), Event.died),
+    (entry(1, 30, :bad_temper), Event.died),
+  )
+
+  tab = open_outfit([earlier])
+  tab.click("P1")
+  record(tab, words.event(event), "1970-01-21")
+  expect saved(tab) == [earlier] + [0, 2, 3].map(colony => entry(colony, 20, event))
+}
+
+const already_found =
+  "Refused. That's already recorded: Foulbrood in 100 (suspect since 21 Jan), 20 Feb."
+
+test "a finding is already recorded on its day, whatever it blames" {
+  tab = pages.open_outbreak()
+  before = saved(tab)
+  pages.mark(tab, 100, "Foulbrood", "02-20")
+  expect saved(tab) == before and tab.is_visible(already_found)
+  tab.click("P1")
+  record(tab, "Foulbrood", "1970-02-20")
+  expect saved(tab) == before + [1, 2, 3].map(colony => entry(colony, 50, :foulbrood(none)))
+  expect pages.left_in_time(tab) == ["108 split from 100, 18 Jan 3 days before"]
+}
+
+test "a finding can't be given the date of another of its colony's" {
+  tab = open_outfit([entry(0, 50, :foulbrood(20)), entry(0, 60, :foulbrood(none))])
+  tab.click("Edit Foulbrood in 100, 2 Mar")
+  pages.redate(tab, "02-20")
+  expect tab.is_disabled("Undo") and tab.is_visible(already_found)
+}
+
+test "a season that already has two findings on one day opens, and either can be edited" {
+  twins = [entry(0, 50, :foulbrood(20)), entry(0, 50, :foulbrood(none))]
+  tab = open_outfit(twins)
+  tab.click("Edit Foulbrood in 100, 20 Feb")
+  tab.type("Suspect since", "1970-01-11")
+  tab.click("Save")
+  pages.mark(tab, 101, "Bad temper", "02-20")
+  expect saved(tab) == [twins[0], entry(0, 50, :foulbrood(10)), entry(1, 50, :bad_temper)]
+}
