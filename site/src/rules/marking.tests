@@ -4,6 +4,11 @@ import ./helpers { entry, link, outfit }
 import ./plain
 import ./words
 
+const marks: List<Event> = [
+  :stocked, :foulbrood(none), :bad_temper, :found_clean, :bought_queen, :superseded, :died,
+  :comb_destroyed,
+]
+
 test "stocking a pallet restocks all that it can" {
   ends = [entry(0, 10, :died), link(:merge, 1, 4, 19), entry(2, 20, :died), entry(3, 10, :died)]
   stocked = record(outfit(ends + [entry(3, 20, :found_clean)]), [0, 1, 2, 3, 4, 8], :stocked, 20)
@@ -27,11 +32,31 @@ test "a mark goes to the colony of its day, and is accepted just if it keeps the
     mark = drawn.any_entry(edit dice)
     if mark.event is :link(_, _) { continue }
     wanted = plain.changed(season.records, [], [mark])
-    if plain.is_a_season(wanted) {
+    if plain.is_allowed(season.records, wanted) {
       season = record(season, [mark.colony], mark.event, mark.day).season
       expect season.records == wanted
     } else {
       expect record(season, [mark.colony], mark.event, mark.day) fails _
+    }
+  }
+}
+
+test "a pallet's mark goes on just the hives that could each have it alone" (seed: u64) {
+  var dice = random.new(seed)
+  var season = drawn.any_season(edit dice)
+  for _ in 0..4 { drawn.blame_a_lot(edit dice, edit season) }
+  for _ in 0..12 {
+    (event, day) = (drawn.one_of(edit dice, marks), drawn.day(edit dice))
+    before = copy season.records
+    stands = before.stands_on(dice.below(3))
+    fitting = stands
+      .map(stand => entry(stand, day, event))
+      .filter(it => plain.is_allowed(before, plain.changed(before, [], [it])))
+    if fitting.is_empty() {
+      expect record(season, stands, event, day) fails _
+    } else {
+      season = record(season, stands, event, day).season
+      expect season.records == plain.changed(before, [], fitting)
     }
   }
 }
@@ -70,7 +95,7 @@ test "no new date or deletion crowds a stand, or passes another entry to a new c
       day,
     }))
 
-    if plain.is_a_season(wanted) {
+    if plain.is_allowed(before, wanted) {
       season.revise([chosen], added)
       expect season.records == wanted
     } else {

@@ -161,6 +161,20 @@ pub fn is_a_season(book: Records) -> Bool {
   })
 }
 
+// Whether a change may turn one season's records into the others.
+pub fn is_allowed(before: Records, after: Records) -> Bool {
+  is_a_season(after) and not adds_a_second_finding(before.entries, after.entries)
+}
+
+pub fn adds_a_second_finding(before: [Entry], after: [Entry]) -> Bool {
+  (earlier, later) = (days_found(before), days_found(after))
+  later.any(found => later.count(it => it == found) > max(1, earlier.count(it => it == found)))
+}
+
+fn days_found(entries: [Entry]) -> List<(ColonyId, Day)> {
+  entries.filter(it => it.event is :foulbrood(_)).map(it => (it.colony, it.day))
+}
+
 // The entries, and a merge for each colony that began on comb that a dead-out had left.
 pub fn with_takeovers(book: Records) -> List<Entry> {
   var merges = List<Entry>()

@@ -74,6 +74,10 @@ pub spec fn is_good_link(records: Records, link: Entry) -> Bool {
   }
 }
 
+spec fn findings_on(entries: [Entry], colony: ColonyId, day: Day) -> Int {
+  entries.count(it => it.colony == colony and it.day == day and it.event is :foulbrood(_))
+}
+
 // `history` has the entries and then the takeovers, and is what comb is traced along.
 pub type Season {
   pub readonly records: Records,
@@ -182,6 +186,14 @@ pub fn Season.revise(edit self, removed: [Entry] = [], added: [Entry] = []) {
   }
 
   claim @records.colonies == old @records.colonies
+
+  // No colony gets a second finding on one day, whatever the first one blames.
+  claim every colony: ColonyId {
+    every day: Day {
+      findings_on(@records.entries, colony, day)
+        <= max(1, findings_on(old @records.entries, colony, day))
+    }
+  }
 
   // A good split, merge or loan of brood is never refused.
   claim if removed.is_empty() and added is [link] and is_good_link(old @records, link) { succeeds }

@@ -145,7 +145,8 @@ test "an addition, a deletion or a new date is accepted just if it keeps the rul
     }
 
     wanted = before.records.entries.filter(it => not removed.has(it)) + added
-    if plain.keeps_the_rules(wanted) {
+    if plain.keeps_the_rules(wanted)
+        and not plain.adds_a_second_finding(before.records.entries, wanted) {
       season.revise(removed, added)
       expect season.records == Records { ..before.records, entries: wanted }
     } else {

@@ -138,12 +138,7 @@ fn Run.record(edit self) {
 
   pages.record(@tab, words.event(event), typed(day))
   added = mates.filter(it => by_pallet or it == stand).map(it => entry(it, day, event))
-  recorded = @now.book.entries.map(it => plain.by_stand(@now.book, it))
-  fitting = added.filter(it => {
-    if event is not :stocked | :comb_destroyed { return not recorded.has(it) }
-    plain.is_a_season(plain.changed(@now.book, [], [it]))
-  })
-
+  fitting = added.filter(it => plain.is_allowed(@now.book, plain.changed(@now.book, [], [it])))
   _ = @follow_edit([], fitting)
 }
 
@@ -258,7 +253,7 @@ fn Run.follow_edit(edit self, removed: [Entry], added: [Entry]) -> Bool {
 }
 
 fn Run.follow(edit self, wanted: Records, mark: Event? = none) -> Bool {
-  if wanted == @now.book or not plain.is_a_season(wanted) {
+  if wanted == @now.book or not plain.is_allowed(@now.book, wanted) {
     before = copy @shown
     @look()
     expect @shown == before
