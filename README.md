@@ -27,8 +27,8 @@ Chromium.
   colony's lines. **Only traced** hides the rest.
 - **By the pallet,** a drag pairs the living hives of two pallets in order, or requeens a pallet from
   one breeder. A merge or a loan of brood names each living hive on either pallet that it leaves out,
-  both before and after it's made. Click a pallet's name to mark or move all of it. A mark passes over
-  hives that can't have it, or already do.
+  both before and after it's made. Click a pallet's name to mark or move all of it. Its mark goes on
+  just those hives that could each have it alone, and is refused with a reason only if there are none.
 - **Search** for hives, pallets or yards, with commas between them. Click a yard's name to fold it.
 
 The season is saved in the browser. The **Season** menu downloads it, opens one or starts an empty
@@ -48,6 +48,8 @@ text has its own warning. If there's no room to keep one, the page says that it 
   of those lots that still reach its colony by the day of the finding. If none does, all its comb is
   suspect again. The page says how each finding changed, and one Undo takes it all back. A finding's
   own date never moves.
+- **A finding counts as already recorded on its day,** whatever it blames. So its colony can't be
+  marked again that day, or have another finding moved there. A season that has two still opens.
 
 The ticket was silent on these:
 

@@ -111,14 +111,6 @@ pub fn Card.admits(self, event: Event, day: Day) -> Bool {
   @is_alive(day) or (is_dead_out and event is :foulbrood(_) | :found_clean | :comb_destroyed)
 }
 
-// Whether a mark for its whole pallet is one that this colony can have, and doesn't yet.
-pub fn Card.can_add(self, event: Event, day: Day) -> Bool {
-  if @entries.has(Entry { colony: @colony, day, event }) { return false }
-  if @destroyed_on() is some(destroyed) and destroyed < day { return false }
-  if event != :comb_destroyed { return @admits(event, day) }
-  @died_on() is not none and @entries.all(entry => entry.day <= day)
-}
-
 // The colony that this one was merged into, or else itself. From here on, a takeover is a merge
 // too.
 pub spec fn heir_of(cards: [Card], colony: ColonyId) -> ColonyId {

@@ -67,8 +67,8 @@ pub fn lose_hives(edit dice: Rng, edit season: Season, day: Day) {
 
 // Offers a finding that blames one of the season's lots of frames.
 pub fn blame_a_lot(edit dice: Rng, edit season: Season) {
-  lots =
-    plain.with_takeovers(season.records).filter(it => it.event is :link(:split | :merge | :brood, _))
+  lots = plain.with_takeovers(season.records)
+    .filter(it => it.event is :link(:split | :merge | :brood, _))
   lot = plain.by_stand(season.records, dice.choice(lots) else return)
   offer(edit season, entry(lot.colony, max(lot.day, day(edit dice)), :foulbrood(lot.day)))
 }

@@ -5,27 +5,31 @@ import ./season { Season, are_entered }
 
 pub data Marked { season: Season, marks: List<Entry> }
 
-// A pallet often has a stand that's dead, empty or has this entry already, which is passed over. If
-// that leaves nobody, the season is asked anyway, so that it gives the reason.
-pub fn record(take season: Season, stands: [StandId], event: Event, day: Day) -> Marked {
+// A stand that couldn't have the mark alone is passed over. If that leaves nobody, the season is
+// asked anyway, so that it gives the reason.
+pub fn record(season: Season, stands: [StandId], event: Event, day: Day) -> Marked {
   claim if succeeds {
-    are_entered(old season.records.entries, result.marks, result.season.records)
+    are_entered(season.records.entries, result.marks, result.season.records)
   }
 
   claim if succeeds and event is not :stocked | :link(:split, _) {
-    result.season.records.entries == (old season.records.entries) + result.marks
+    result.season.records.entries == season.records.entries + result.marks
   }
 
-  fitting = stands.filter(stand => {
-    if event == :stocked { return season.has_room(stand, day) }
-    season.cards[season.colony_on(stand, day)].can_add(event, day)
-  })
+  fitting = stands.filter(stand => could_have(season, stand, event, day))
+  mark_all(season, if fitting.is_empty() { stands } else { fitting[..] }, event, day)
+}
 
-  asked = if fitting.is_empty() { stands } else { fitting[..] }
+fn could_have(season: Season, stand: StandId, event: Event, day: Day) -> Bool {
+  _ = mark_all(season, [stand], event, day) catch _ { return false }
+  true
+}
+
+fn mark_all(take season: Season, stands: [StandId], event: Event, day: Day) -> Marked {
   colonies = if event == :stocked {
-    season.newcomers(asked)
+    season.newcomers(stands)
   } else {
-    asked.map(stand => season.colony_on(stand, day))
+    stands.map(stand => season.colony_on(stand, day))
   }
 
   marks = colonies.map(colony => Entry { colony, day, event })

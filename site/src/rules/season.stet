@@ -210,6 +210,10 @@ pub fn Season.revise(edit self, removed: [Entry] = [], added: [Entry] = []) {
   }
 
   revised = Season(draft)
+  for entry in added {
+    check_new_finding(@records.entries, revised.records.entries, entry)
+  }
+
   self = revised
 }
 
@@ -458,6 +462,20 @@ fn check_repeats(dealt: [Card], entry: Entry) {
 
   // For new queens, that's one in a day.
   proof only_one(own, other => other.day == entry.day and requeens(other, colony))
+}
+
+// A finding is already recorded on its day, whatever it blames. Only a change is checked for this,
+// since an older season may have two.
+fn check_new_finding(before: [Entry], after: [Entry], added: Entry) {
+  if added.event is not :foulbrood(_) { return }
+  found = after.filter(it => is_same_finding(it, added))
+  if found.size > max(1, before.count(it => is_same_finding(it, added))) {
+    fail Refusal.entered_twice(found[0])
+  }
+}
+
+fn is_same_finding(entry: Entry, other: Entry) -> Bool {
+  entry.event is :foulbrood(_) and entry.colony == other.colony and entry.day == other.day
 }
 
 fn check_lives(records: Records, dealt: [Card], entry: Entry) {
