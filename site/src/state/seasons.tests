@@ -209,3 +209,22 @@ test "the list tells a stand's colonies apart on screen, in its download and in 
   expect tab.texts(css(".printout strong")) == ["100", "104 (ended 31 Jan)", "104"]
   expect tab.texts(css(".printout .due strong")) == ["104"]
 }
+
+test "a file or a save with names that differ only by a no-break space isn't opened" {
+  set_time_limit(120s)
+  tab = open_outfit(outbreak)
+  tab.click("Season")
+  tab.click("Download this season")
+  (name, twin) = each(("102", "101"), ("Ridge", "Home"))
+  text = tab.downloads()[0].text().replace("\"{name}\"", "\"{twin}\u{a0}\"")
+  tab.add_file("twins.json", "application/json", text.bytes)
+  tab.click("Season")
+  tab.click("Open a season…")
+  tab.drop_files(css(".drop-zone"), ["twins.json"])
+  tab.click("Open")
+  expect pages.stored(tab) == outfit(outbreak).records
+  expect tab.is_visible("That file isn't a season, or it breaks one of the rules.")
+  tab.store(:unsent, "season", text)
+  tab.reload()
+  expect tab.has_text(css(".alert"), "couldn't be read") and rescued(tab) == [text.bytes]
+}
