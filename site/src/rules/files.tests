@@ -1,4 +1,5 @@
 import ./helpers { entry, link, outfit }
+import ./records { Yard }
 
 test "a season reads back, but not one that breaks a rule" {
   var book = outfit([link(:split, 0, 8, 10), entry(8, 30, :foulbrood(20))]).records
@@ -19,4 +20,21 @@ test "a restocked stand reads back, but not with a colony that doesn't fit it" {
   }
 
   expect read_records(json.encode(book)) is none
+}
+
+test "names are the same whatever spaces are around them, but not those within them" {
+  chars = List.filled_by(0x10000, code => code).filter_map(code => Char.of(code))
+  spaces = chars.map(it => "{it}").filter(it => it.is_blank())
+  expect spaces.has("\u{a0}") and spaces.has("\u{200b}")
+  for space in spaces {
+    for (name, is_new) in [
+      ("{space}A", false), ("A{space}", false), (" {space}A{space} {space}", false), (space, false),
+      ("B{space}", true), ("A{space}A", true),
+    ] {
+      var hives = outfit().records, yards = outfit().records
+      (hives.colonies[0].tag, hives.colonies[1].tag, hives.colonies[2].tag) = ("A", "AA", name)
+      yards.yards = ["A", "AA", name].map(it => Yard { name: it })
+      for book in [hives, yards] { expect (read_records(json.encode(book)) == book) == is_new }
+    }
+  }
 }
