@@ -36,6 +36,10 @@ one, and `?` lists the shortcuts. A pallet or a yard can't be deleted, except by
 brings back a season that was replaced. It goes back at most 200 changes, and only until the page is
 closed or another tab saves.
 
+No two stands have the same tag, and no two yards the same name. Names that differ only by case,
+accents or spaces of any kind around them are the same name. A file with two such names is refused,
+and a saved season with them can't be read.
+
 If a saved season can't be read, a warning offers to download its text exactly as it was saved. The
 warning lasts through edits and reloads, until the text is discarded and that's confirmed. Each such
 text has its own warning. If there's no room to keep one, the page says that it can't save changes.

@@ -150,5 +150,12 @@ pub fn Records.yard_named(self, name: Str) -> YardId? {
   @yards.find_where(yard => name_key(yard.name) == name_key(name))
 }
 
-// Names that differ only in case, accents or the space around them are the same name.
-pub fn name_key(name: Str) -> Text { text_search.fold(name.trim()) }
+// Names that differ only in case, accents or the spaces around them are the same name. That takes
+// in spaces with no width, which `unicode.trim` leaves.
+pub fn name_key(name: Str) -> Text {
+  var letters = List<Text>()
+  for char in name.chars { letters.push("{char}") }
+  first = letters.find_where(it => not it.is_blank()) else return ""
+  last = letters.find_last_where(it => not it.is_blank()) else first
+  text_search.fold(letters[first..=last].join(""))
+}
