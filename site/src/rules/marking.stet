@@ -16,6 +16,19 @@ pub fn record(season: Season, stands: [StandId], event: Event, day: Day) -> Mark
     result.season.records.entries == season.records.entries + result.marks
   }
 
+  // Each mark has the kind and the day that were asked for.
+  claim if succeeds {
+    every mark in result.marks { mark.event == event and mark.day == day }
+  }
+
+  // If any of the stands could have it alone, just those get it, once each.
+  spec able = stands.filter(stand => could_have(season, stand, event, day))
+  claim if succeeds and not able.is_empty() {
+    result.marks.size == able.size and every at in 0..able.size {
+      result.season.records.stand_of(result.marks[at].colony) == season.records.stand_of(able[at])
+    }
+  }
+
   fitting = stands.filter(stand => could_have(season, stand, event, day))
   mark_all(season, if fitting.is_empty() { stands } else { fitting[..] }, event, day)
 }

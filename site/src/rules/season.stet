@@ -214,6 +214,17 @@ pub fn Season.revise(edit self, removed: [Entry] = [], added: [Entry] = []) {
     check_new_finding(@records.entries, revised.records.entries, entry)
   }
 
+  prove every colony: ColonyId {
+    every day: Day {
+      findings_on(revised.records.entries, colony, day)
+        <= max(1, findings_on(@records.entries, colony, day))
+    }
+  } by {
+    only_added_findings_count(
+      @records.entries, removed, added, revised.records.entries, colony, day,
+    )
+  }
+
   self = revised
 }
 
@@ -467,6 +478,8 @@ fn check_repeats(dealt: [Card], entry: Entry) {
 // A finding is already recorded on its day, whatever it blames. Only a change is checked for this,
 // since an older season may have two.
 fn check_new_finding(before: [Entry], after: [Entry], added: Entry) {
+  claim succeeds == is_no_second_finding(before, after, added)
+
   if added.event is not :foulbrood(_) { return }
   found = after.filter(it => is_same_finding(it, added))
   if found.size > max(1, before.count(it => is_same_finding(it, added))) {

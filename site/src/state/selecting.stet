@@ -53,8 +53,7 @@ pub live shown_day = if @day_to_record is some(it)
   none
 }
 
-pub live inspection_date =
-  @typed_inspection_date else "{time.Date.from_day_number(@last_recorded)}"
+pub live inspection_date = @typed_inspection_date else "{time.Date.from_day_number(@last_recorded)}"
 pub live inspected_on = time.Date.parse(@inspection_date)?.day_number()
 
 pub fn set_day(picked: Day?) {

@@ -56,6 +56,31 @@ proof fn finding_is_in_time(records: Records, dealt: [Card], found: Entry) {
   claim is_found_in_time(records.entries, found)
 }
 
+spec fn is_no_second_finding(before: [Entry], after: [Entry], added: Entry) -> Bool {
+  if added.event is :foulbrood(_) {
+    findings_on(after, added.colony, added.day)
+      <= max(1, findings_on(before, added.colony, added.day))
+  }
+}
+
+proof fn only_added_findings_count(
+  before: [Entry],
+  removed: [Entry],
+  added: [Entry],
+  after: [Entry],
+  colony: ColonyId,
+  day: Day,
+) {
+  require after == before.filter(entry => not removed.has(entry)) + added
+  require every it in added { is_no_second_finding(before, after, it) }
+  claim findings_on(after, colony, day) <= max(1, findings_on(before, colony, day))
+
+  spec kept = before.filter(entry => not removed.has(entry))
+  prove findings_on(kept, colony, day) <= findings_on(before, colony, day)
+  prove findings_on(after, colony, day)
+    == findings_on(kept, colony, day) + findings_on(added, colony, day)
+}
+
 proof fn cards_take_turns(records: Records, dealt: [Card]) {
   require dealt.size == records.colonies.size and are_cards_of(dealt, records)
   require every card in dealt { ends_in_time(card) }
