@@ -2,7 +2,9 @@
 // that day is saved, so it has to follow those frames when they're corrected.
 import ./comb { Finding, finding_of, moves_comb }
 import ./records { Day, Entry }
-import ./season { Season }
+import ./season { Season, history_has_just_the_takeovers }
+
+part proofs/blame
 
 // Each of `removed` became the entry at its position in `added`, or else was deleted.
 pub data Change { before: Season, after: Season, removed: [Entry] = [], added: [Entry] = [] }
@@ -12,21 +14,64 @@ pub data Followed { season: Season, findings: List<Entry> }
 
 // The season after the change, once its findings have followed the frames that they blame.
 pub fn follow(change: Change) -> Followed {
-  stale = change.after.records.entries.filter(entry => change.reblamed(entry) != entry)
-  findings = Set.of(stale.map(entry => change.reblamed(entry))).keys()
+  // Only what a finding blames can change. No entry is lost, added or given another day.
+  claim differ_only_in_blame(change.after.records.entries, result.season.records.entries)
+  claim result.season.records.colonies == change.after.records.colonies
+
+  // A finding still takes in each lot that it blamed, if that reaches its colony in time, even
+  // through other colonies. By `frames_stay_traced`, the lot is then in its trace.
+  claim every found in change.after.records.entries {
+    every lot in change.before.history {
+      if blames(found, lot)
+          and change.became(lot) is some(now)
+          and comb.follow(change.after.history, unblamed(found), :back).has(now) {
+        any kept in result.season.records.entries { is_alike(found, kept) and takes_in(kept, now) }
+      }
+    }
+  }
+
+  entries = change.after.records.entries
+  pairs = entries.map(entry => (entry, change.reblamed(entry)))
+  changed = pairs.filter(((was, now)) => was != now)
+  (stale, findings) = (changed.map(it => it.0), Set.of(changed.map(it => it.1)).keys())
   var season = copy change.after
   if not stale.is_empty() {
     // An older season may have two findings on one day. If they now say the same, one is enough.
-    fresh = findings.filter(it => stale.has(it) or not season.records.entries.has(it))
+    fresh = findings.filter(it => stale.has(it) or not entries.has(it))
     season.revise(stale, fresh) catch _ {
       panic("a finding keeps the rules whichever of its frames it blames")
     }
   }
 
+  prove every pair in pairs { is_alike(pair.0, pair.1) }
+  prove every pair in pairs {
+    if pair.0 != pair.1 { findings.has(pair.1) }
+  }
+
+  prove every pair in pairs {
+    if pair.0 == pair.1 { not stale.has(pair.1) }
+  }
+
+  prove every pair in pairs { season.records.entries.has(pair.1) }
+  prove every it in findings {
+    any pair in pairs { pair.1 == it }
+  }
+
+  prove differ_only_in_blame(entries, season.records.entries)
+
   Followed { season, findings }
 }
 
 fn Change.reblamed(self, entry: Entry) -> Entry {
+  claim is_alike(entry, result)
+  claim every lot in @before.history {
+    if blames(entry, lot)
+        and @became(lot) is some(now)
+        and comb.follow(@after.history, unblamed(entry), :back).has(now) {
+      takes_in(result, now)
+    }
+  }
+
   finding = finding_of(entry) else return entry
   Entry { ..entry, event: :foulbrood(@suspect_since(finding)) }
 }
@@ -51,7 +96,7 @@ fn Change.suspect_since(self, finding: Finding) -> Day? {
 fn Change.became(self, lot: Entry) -> Entry? {
   if @removed.find(lot) is some(at) { return @added.get(at) }
   if @before.records.entries.has(lot) { return lot }
-  @after.cards[try lot.source()].takeover()
+  @after.cards.get(try lot.source())?.takeover()
 }
 
 fn Change.can_reach(self, lot: Entry, finding: Finding) -> Bool {

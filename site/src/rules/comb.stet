@@ -127,3 +127,15 @@ pub proof fn suspect_comb_is_followed(entries: [Entry], finding: Finding, left: 
     if left.source() == arrived.colony and arrived.day <= left.day { onward.has(left) }
   }
 }
+
+// A trace goes by the links alone, so it's the same after a change to any other entries.
+pub proof fn trace_is_kept(entries: [Entry], others: [Entry], finding: Finding, at: Int) {
+  require every it in entries {
+    if moves_comb(it) { others.has(it) }
+  }
+
+  spec back = follow(entries, finding, :back)
+  claim every earlier in 0..min(at, back.size) { follow(others, finding, :back).has(back[earlier]) }
+
+  if at > 0 { trace_is_kept(entries, others, finding, at - 1) }
+}
