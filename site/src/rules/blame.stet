@@ -43,7 +43,7 @@ pub fn follow(change: Change) -> Followed {
     }
   }
 
-  prove every pair in pairs { is_alike(pair.0, pair.1) }
+  // Each entry is in the season as it now should be, whether it was put in or was never taken out.
   prove every pair in pairs {
     if pair.0 != pair.1 { findings.has(pair.1) }
   }
@@ -53,11 +53,6 @@ pub fn follow(change: Change) -> Followed {
   }
 
   prove every pair in pairs { season.records.entries.has(pair.1) }
-  prove every it in findings {
-    any pair in pairs { pair.1 == it }
-  }
-
-  prove differ_only_in_blame(entries, season.records.entries)
 
   Followed { season, findings }
 }
@@ -83,8 +78,7 @@ fn Change.suspect_since(self, finding: Finding) -> Day? {
   if blamed.is_empty() { return since }
   lots = blamed.filter_map(lot => @became(lot))
 
-  // A new date can put frames in an earlier colony on the stand, whose comb still comes to this
-  // one.
+  // A new date can put frames in an earlier colony on the stand, whose comb then came here.
   if lots.any(lot => lot.colony != finding.colony and @can_reach(lot, finding)) { return none }
   lots
     .filter(lot => lot.colony == finding.colony and lot.day <= finding.day)

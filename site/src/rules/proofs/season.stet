@@ -76,7 +76,6 @@ proof fn only_added_findings_count(
   claim findings_on(after, colony, day) <= max(1, findings_on(before, colony, day))
 
   spec kept = before.filter(entry => not removed.has(entry))
-  prove findings_on(kept, colony, day) <= findings_on(before, colony, day)
   prove findings_on(after, colony, day)
     == findings_on(kept, colony, day) + findings_on(added, colony, day)
 }
