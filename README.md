@@ -19,7 +19,8 @@ Chromium.
   **Add a link**. A finger on the diagram never makes one: it selects, scrolls or does nothing.
 - **Mark.** Click a lane on a day, and record foulbrood, a bad temper, a new queen, a death or
   destroyed comb. A mark is saved on the day that "Day to record" shows, and is refused while that's
-  impossible, half typed or blank. Click a link or a mark to change its date or delete it.
+  impossible, half typed or blank. The field then stays empty until a date is typed or a lane is
+  clicked. Click a link or a mark to change its date or delete it.
 - **Restock.** Drop a split on a stand whose colony has gone or died that day, or record it as
   *Stocked*.
 - **Trace.** *Disease* lights where the comb came from and went, and gives an inspection list by yard
@@ -57,7 +58,10 @@ text has its own warning. If there's no room to keep one, the page says that it 
 
 The ticket was silent on these:
 
-- **A takeover is a lot too.** It gets a new date with its restocking, and "Comb destroyed" deletes it.
+- **A takeover is a lot too.** It gets a new date with its restocking, and "Comb destroyed" deletes
+  it.
+- **Only the day is remembered.** If one of two blamed lots is dated later, the finding stays with the
+  other and no longer blames the first, though it's still traced.
 - **A new date can put blamed frames in an earlier colony on the stand.** If that colony's comb came
   on to the marked one, all its comb is suspect again, so that they stay in the trace.
 - **A finding that follows its frames is switched on.** If it then says just what another finding of
@@ -89,7 +93,7 @@ The ticket was silent on these:
 - **A change is refused** if it would put two colonies on a stand on one day, or pass some other entry
   from one colony to another. No link can be dated in the gap between two.
 
-The tickets were silent on these:
+The tickets were silent on these, and the owner has accepted them:
 
 - **A mark goes by its date,** whichever of a stand's colonies was clicked. An entry that's given a
   new date goes to the colony of that day, except that a start or an end stays with its own.
@@ -103,7 +107,7 @@ The tickets were silent on these:
 - **A hive that gives a split isn't restocked by it,** or by the rest of its pallet's, even if it died
   that day. They find other stands.
 - **Undo and Redo name the moved deaths too,** as part of the change that they take back or repeat.
-- **Any change that makes a takeover says so,** such as deleting "Comb destroyed". It speaks of
+- **Any edit that makes a takeover says so,** such as deleting "Comb destroyed". It speaks of
   foulbrood only if that was found in the dead-out itself.
 - **A source's comb that's handed down twice** lists the source and its last holder, as merges do.
 
@@ -142,11 +146,19 @@ The tickets were silent on these:
 - **A mark that's new or changed is switched on.** Switching one isn't a step of Undo, but Undo puts
   the switches back as they were before the change that it undoes.
 
+## Known limits
+
+- By the pallet, a hive that died that day still takes part in splits and merges.
+- A takeover isn't announced by Undo or Redo, and doesn't warn of comb that's only exposed.
+- A split of a merged source's comb isn't listed.
+- Long tags are cut short on the lanes.
+- Opening a file that matches the open season is no step of Undo.
+
 ## The rules, and how they're kept
 
 The proofs are about the rules, which take a season and a change or some marks, and give an answer.
 What the page hands to them, and how it shows and saves their answers, is only tested. No proof says
-that the page can't crash or hang. [REVIEWS.md](REVIEWS.md) has the known bugs.
+that the page can't crash or hang. [REVIEWS.md](REVIEWS.md) has what reviews have found.
 
 ### Links
 
@@ -160,7 +172,8 @@ that none gets through unless:
 Also proved, in `season` and `linking`:
 
 - A refused change to the entries leaves the season as it was. An accepted one adds and removes just
-  the entries that it was given, apart from the deaths that move under *Stands*.
+  the entries that it was given, apart from the deaths that move under *Stands*, and the findings
+  that follow their frames under *Foulbrood*.
 - An accepted drag or link form adds one or more links, and no other entry. Each has the kind and the
   day that were asked for, and joins the hives or pallets that were pointed at. A split instead
   begins a new colony, on the stand or pallet that was pointed at, or on a stand that was never used.
@@ -176,12 +189,25 @@ Also proved, in `season` and `linking`:
 Only tested:
 
 - That any other good change is accepted. That includes every restocking and every mark.
-- That a mark, or an entry with a new date, has the kind, the day and the hives that were asked for.
+- That an entry with a new date has the kind, the day and the hives that were asked for.
+- That a finger never makes a link, and which names count as the same.
 - How pallets are paired, and which stand or new pallet a split gets.
 - That a change to the entries leaves names and places alone, and that a change to names, pallets or
   the season's dates keeps the entries.
 - That a refusal gives the right reason. Two parts are proved of the check above: a hive that it calls
   not alive wouldn't be, and it never blames a circle of queens while a new queen has no living hive.
+
+### Marks
+
+Proved, in `marking` and `season`:
+
+- An accepted mark has the kind and the day that were asked for.
+- If any of the chosen stands could have it alone, an accepted mark goes on just those, once each.
+  That's found by trying it on each of them.
+- No change to the entries gives a colony a second finding on one day, whatever the first blames.
+
+Only tested: that the day asked for is the one on show, that a mark goes to the stand's colony of
+that day, and that a pallet's is refused just if none of its hives could have it.
 
 ### Stands
 
@@ -195,7 +221,8 @@ Proved of every accepted drag, link form and mark, in `season`, `linking` and `m
 
 - Restocking a stand on the day that its colony died moves the death back by one day, along with
   "Comb destroyed" if it's on that day. A death on a colony's first day never moves.
-- No other entry changes, and none is lost.
+- No other entry changes, and none is lost. A finding may then follow its frames, as under
+  *Foulbrood*.
 
 Only tested: that the page names each moved death and each dead-out whose comb is taken over, that
 one Undo takes it all back, that a new date for a restocking or its deletion moves no death, and when
@@ -203,9 +230,17 @@ one Undo takes it all back, that a new date for a restocking or its deletion mov
 
 ### Foulbrood
 
-Proved in `comb`, `inspection`, `checklist`, `lighting` and `ticking`. Here a hive means one colony,
-and taking over a dead-out's comb counts as a merge. Blaming a lot of frames only gives the finding
-their date, so nothing proves that the trace goes on following those frames.
+Proved in `comb`, `blame`, `inspection`, `checklist`, `lighting` and `ticking`. Here a hive means one
+colony, and taking over a dead-out's comb counts as a merge.
+
+Blamed frames:
+
+- After a change, each lot that a finding blamed is still traced back from it, if that lot still
+  reaches its colony by the day of the finding, directly or through other hives.
+- Following them changes only what findings blame. No finding's day moves, and no other entry
+  changes.
+- Only tested: finding what became of each lot, which day the finding is then suspect from, that the
+  others stay as they were, and that the page says so and makes it one step of Undo.
 
 The traces:
 
@@ -258,14 +293,18 @@ loses its text, and that its download is exact, is only tested, on random runs i
 ### How the rest is tested
 
 - **On random seasons,** against a slow model that calls none of the rules (`rules/plain.tests`):
-  which changes and gestures are accepted, the moved deaths that are named, both traces, the
-  inspection list's order, and the days for which each lane is lit. Also that a season which an
-  earlier build accepted still opens.
+  which changes and gestures are accepted, the hives that a pallet's mark goes on, the moved deaths
+  that are named, how findings follow their frames, both traces, the inspection list's order, and the
+  days for which each lane is lit. Also that a season which an earlier build accepted still opens,
+  unless two of its names are now the same.
 - **Undo and Redo,** on the real page, through eight random runs of 30 steps with fixed seeds. They
   mix drags, refusals, deletions, new dates, pallets, ticks, switched-off marks and restockings on
   the day of a death, on seasons with restocked stands. After each step, what's saved, the links'
   colors and the listed hives have to match the model, and a moved death has to be named. After Undo
-  or Redo, the lists and the lighting have to be just as they were.
+  or Redo, the lists and the lighting have to be just as they were. Three more runs only correct
+  blamed frames.
+- **Touches and typed dates,** on the real page, through random runs with fixed seeds. Touch is
+  emulated, and hasn't been tried on a real phone.
 - **By examples alone:** the Ancestry tab, all wording and the days in it, search, folding, the forms,
   files, printing, two tabs' edits at once and the drawing's geometry.
 - **By hand alone:** that the latest entries outlast a killed browser.

@@ -1,5 +1,9 @@
 # Reviews
 
+Each review describes the page as it was then. Five of their six bugs have since been fixed. The
+owner accepted the sixth, about Undo after opening a matching file, and README.md gives it under
+*Known limits*, along with most of the questions here.
+
 ## 8 Jan 2027, at 7a7f3d9
 
 I drove the built page in Chromium, and found three bugs. No proved rule failed.
