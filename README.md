@@ -60,8 +60,8 @@ The ticket was silent on these:
 
 - **A takeover is a lot too.** It gets a new date with its restocking, and "Comb destroyed" deletes
   it.
-- **Only the day is remembered.** If one of two blamed lots is dated later, the finding stays with the
-  other and no longer blames the first, though it's still traced.
+- **Only the day is remembered.** If one of two blamed lots is dated later, the finding stays with
+  the other, and no longer follows the first.
 - **A new date can put blamed frames in an earlier colony on the stand.** If that colony's comb came
   on to the marked one, all its comb is suspect again, so that they stay in the trace.
 - **A finding that follows its frames is switched on.** If it then says just what another finding of

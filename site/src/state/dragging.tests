@@ -180,7 +180,8 @@ test "a tap selects its hive and its day, and makes no link even if it slips" {
       tab.finger_up()
       expect pages.stored(tab) == outfit().records and tab.is_disabled("Undo")
       expect tab.is_visible("Hive 100") and tab.value("Day to record") == "1970-01-31"
-      tab.tap("Deselect")
+      tab.press("escape")
+      expect not tab.is_visible("Hive 100")
     }
   }
 }
