@@ -153,6 +153,9 @@ The tickets were silent on these, and the owner has accepted them:
 - A split of a merged source's comb isn't listed.
 - Long tags are cut short on the lanes.
 - Opening a file that matches the open season is no step of Undo.
+- In "Add a link", a lone 0 typed over the day is taken as the 1st once the field is left, even by
+  the click that adds the link.
+- A pen drags a link as a mouse does.
 
 ## The rules, and how they're kept
 
