@@ -1,7 +1,8 @@
 // The owner's cases for correcting the frames that a finding blames, on the real page.
 import test_tabs { BrowserTab, css }
 import ./pages {
-  due, left_in_time, listed, mark, names, open_outbreak, open_outfit, pick, redate, saved, stored,
+  due, left_in_time, listed, mark, names, open_blamed_loan, open_outfit, pick, redate, saved,
+  stored,
 }
 import ./rules/helpers { entry, link }
 
@@ -21,10 +22,10 @@ fn warnings(tab: BrowserTab) -> List<Text> {
 fn findings(tab: BrowserTab) -> List<Text> { tab.texts(css(".marks label")) }
 
 test "a finding follows its blamed loan to an earlier date, and Undo and Redo move both" {
-  tab = open_outbreak()
+  tab = open_blamed_loan()
   before = stored(tab)
   pick(tab, 101, "Brood")
-  redate(tab, "01-15")
+  redate(tab, "1970-01-15")
   after = [split, link(:brood, 1, 0, 14), entry(0, 50, :foulbrood(14))]
   expect due(tab) == ["101", "108"] and left_in_time(tab) == [] and saved(tab) == after
   expect warnings(tab) == ["Change to Brood from 101 into 100, 15 Jan. {suspect_since("15 Jan")}"]
@@ -36,39 +37,39 @@ test "a finding follows its blamed loan to an earlier date, and Undo and Redo mo
 }
 
 test "a finding follows its blamed loan to a later date" {
-  tab = open_outbreak()
+  tab = open_blamed_loan()
   pick(tab, 101, "Brood")
-  redate(tab, "01-25")
+  redate(tab, "1970-01-25")
   expect findings(tab) == ["Foulbrood in 100 (suspect since 25 Jan), 20 Feb"]
   expect due(tab) == ["101"] and left_in_time(tab) == ["108 split from 100, 18 Jan 7 days before"]
   expect warnings(tab) == ["Change to Brood from 101 into 100, 25 Jan. {suspect_since("25 Jan")}"]
 }
 
 test "all the comb is suspect again if the blamed loan is deleted, or comes after the finding" {
-  tab = open_outbreak()
+  tab = open_blamed_loan()
   pick(tab, 101, "Brood")
-  if each(true, false) { tab.click("Delete") } else { redate(tab, "02-25") }
+  if each(true, false) { tab.click("Delete") } else { redate(tab, "1970-02-25") }
   expect findings(tab) == ["Foulbrood in 100, 20 Feb"] and due(tab) == ["108"]
   expect warnings(tab) is [said] and said.ends_with(". {all_suspect}")
 }
 
 test "a finding stays as it is when frames that it doesn't blame get a new date" {
-  tab = open_outbreak()
+  tab = open_blamed_loan()
   pick(tab, 108, "split")
-  redate(tab, "01-10")
+  redate(tab, "1970-01-10")
   expect findings(tab) == ["Foulbrood in 100 (suspect since 21 Jan), 20 Feb"]
   expect saved(tab).last() == link(:split, 0, 8, 9) and warnings(tab) == []
 }
 
 test "a finding is suspect from the earliest of the lots that came on its day" {
-  tab = open_outbreak([link(:brood, 2, 0, 20)])
+  tab = open_blamed_loan([link(:brood, 2, 0, 20)])
   pick(tab, 101, "Brood")
-  redate(tab, "01-25")
+  redate(tab, "1970-01-25")
   expect findings(tab) == ["Foulbrood in 100 (suspect since 21 Jan), 20 Feb"]
   expect due(tab) == ["101", "102"] and warnings(tab) == []
   tab.click("Undo")
   pick(tab, 101, "Brood")
-  redate(tab, "01-15")
+  redate(tab, "1970-01-15")
   expect findings(tab) == ["Foulbrood in 100 (suspect since 15 Jan), 20 Feb"]
   expect due(tab) == ["101", "102", "108"]
 }
@@ -80,14 +81,14 @@ test "a day that was typed blames its frames too, and a finding that follows the
   tab.click("Save")
   tab.click(css(".marks input"))
   pick(tab, 101, "Brood")
-  redate(tab, "01-15")
+  redate(tab, "1970-01-15")
   expect due(tab) == ["101", "108"]
 }
 
 fn blame_a_takeover() -> BrowserTab {
   tab = open_outfit([link(:brood, 1, 0, 5), entry(0, 10, :died)])
-  mark(tab, 100, "Stocked", "01-31")
-  mark(tab, 100, "Foulbrood", "02-20")
+  mark(tab, 100, "Stocked", "1970-01-31")
+  mark(tab, 100, "Foulbrood", "1970-02-20")
   tab.click("Edit Foulbrood in 100, 20 Feb")
   tab.click(css(".dock button", showing: "took over"))
   tab
@@ -96,7 +97,7 @@ fn blame_a_takeover() -> BrowserTab {
 test "a finding follows its blamed takeover when the restocking gets a new date" {
   tab = blame_a_takeover()
   pick(tab, 100, "100 stocked")
-  redate(tab, "01-21")
+  redate(tab, "1970-01-21")
   expect names(tab) == ["100 (ended 11 Jan)", "100", "101"] and due(tab) == ["101"]
   expect listed(tab)[1].ends_with("Restocked, 21 Jan")
   expect findings(tab) == ["Foulbrood in 100 (suspect since 21 Jan), 20 Feb"]
@@ -105,7 +106,7 @@ test "a finding follows its blamed takeover when the restocking gets a new date"
 
 test "destroying the comb of a blamed takeover deletes that lot" {
   tab = blame_a_takeover()
-  mark(tab, 100, "Comb destroyed", "01-21")
+  mark(tab, 100, "Comb destroyed", "1970-01-21")
   expect findings(tab) == ["Foulbrood in 100, 20 Feb"]
   expect tab.texts(css("[data-kind]", showing: "destroyed"))
     == ["Comb of 100 (ended 11 Jan) destroyed, 21 Jan. {all_suspect} ×"]

@@ -1,16 +1,42 @@
-// What the page tests share.
+// What the page tests share. A date is given as a field takes it, such as "1970-02-20".
 import json
 import test_tabs { BrowserTab, css, open_blank_tab }
+import time
 import ./rules/helpers { entry, link, outfit }
-import ./rules/records { Entry, Records, StandId }
+import ./rules/records { Day, Entry, Records, StandId }
 
-// Opens the page on the small outfit, whose day 0 is 1 Jan and whose tags are 100 to 111.
-pub fn open_outfit(entries: [Entry] = [], restocked: [StandId] = []) -> BrowserTab {
+// Opens the page on a season that's stored where the first builds saved theirs.
+pub fn open_season(season: Records, is_phone: Bool = false) -> BrowserTab {
   tab = open_blank_tab()
-  tab.store(:local, "season", json.encode(outfit(entries, restocked).records))
+  if is_phone {
+    tab.add_touch_screen()
+    tab.resize(390, 800)
+  }
+
+  tab.store(:local, "season", json.encode(season))
   tab.visit("/")
   tab
 }
+
+// Opens the page on the small outfit, whose day 0 is 1 Jan and whose tags are 100 to 111.
+pub fn open_outfit(
+  entries: [Entry] = [],
+  restocked: [StandId] = [],
+  is_phone: Bool = false,
+) -> BrowserTab {
+  open_season(outfit(entries, restocked).records, is_phone)
+}
+
+// Offers a file to "Open a season".
+pub fn open_file(tab: BrowserTab, body: [u8]) {
+  tab.add_file("season.json", "application/json", body)
+  tab.click("Season")
+  tab.click("Open a season…")
+  tab.drop_files(css(".drop-zone"), ["season.json"])
+  tab.click("Open")
+}
+
+pub fn date_of(day: Day) -> Text { "{time.Date.from_day_number(day)}" }
 
 pub fn tags(tab: BrowserTab) -> Text { tab.texts(css(".tags .tag")).join(" ") }
 
@@ -105,7 +131,7 @@ pub fn record(tab: BrowserTab, what: Str, date: Str) {
 
 pub fn mark(tab: BrowserTab, hive: Int, what: Str, date: Str) {
   select(tab, hive)
-  record(tab, what, "1970-{date}")
+  record(tab, what, date)
 }
 
 pub fn names(tab: BrowserTab) -> List<Text> { tab.texts(css(".by-yard .hive-chip")) }
@@ -123,13 +149,13 @@ pub fn left_in_time(tab: BrowserTab) -> List<Text> { tab.texts(css(".cleared li"
 
 // Gives the selected entries a new date.
 pub fn redate(tab: BrowserTab, date: Str) {
-  tab.type("Date", "1970-{date}")
+  tab.type("Date", date)
   tab.click("Save")
 }
 
 // 108 is split from 100 on 18 Jan, 101 lends it brood on 21 Jan, and that loan is blamed for the
 // foulbrood that's found on 20 Feb.
-pub fn open_outbreak(others: [Entry] = []) -> BrowserTab {
+pub fn open_blamed_loan(others: [Entry] = []) -> BrowserTab {
   story = [link(:split, 0, 8, 17), link(:brood, 1, 0, 20), entry(0, 50, :foulbrood(none))]
   tab = open_outfit(others + story)
   tab.click("Edit Foulbrood in 100, 20 Feb")

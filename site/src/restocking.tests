@@ -12,7 +12,7 @@ fn restocked_with_foulbrood_in(hive: Int) -> BrowserTab {
   tab = open_outfit([link(:brood, 1, 0, 5), entry(0, 10, :died)])
   drag(tab, "Split", 104, 100, 30)
   drag(tab, "Borrowed brood", 100, 105, 40)
-  mark(tab, hive, "Foulbrood", "02-20")
+  mark(tab, hive, "Foulbrood", "1970-02-20")
   tab
 }
 
@@ -33,7 +33,7 @@ test "foulbrood goes on through a dead-out's comb" {
 test "destroying the comb stops the trace, and Undo brings it back" {
   tab = restocked_with_foulbrood_in(101)
   before = listed(tab)
-  mark(tab, 100, "Comb destroyed", "01-21")
+  mark(tab, 100, "Comb destroyed", "1970-01-21")
   expect listed(tab)[1..] == [
     "{old_100} P1 Got brood from 101, 6 Jan. Comb destroyed, 21 Jan",
     "101 P1 Found 20 Feb. Has foulbrood",
@@ -44,7 +44,7 @@ test "destroying the comb stops the trace, and Undo brings it back" {
   expect listed(tab) == before
   expect tone_of(tab, takeover) == "exposed" and tab.count(css(".glow")) == 4
   for day in [31, 10] {
-    mark(tab, 100, "Comb destroyed", "01-{day}")
+    mark(tab, 100, "Comb destroyed", "1970-01-{day}")
     expect tab.has_text(css("body"), "100 wouldn't be one on {day} Jan.") and listed(tab) == before
   }
 }
@@ -56,7 +56,7 @@ test "foulbrood is traced back into a dead-out's comb, unless that was destroyed
   expect tab.texts(css(".by-yard .hive-chip.tone-source")) == [old_100, "101", "104"]
   tab.click("Edit Foulbrood in 100, 20 Feb")
   expect tab.is_visible(css(".dock button", text: takeover))
-  mark(tab, 100, "Comb destroyed", "01-21")
+  mark(tab, 100, "Comb destroyed", "1970-01-21")
   expect names(tab) == ["100", "104", "105"]
   tab.click("Edit Foulbrood in 100, 20 Feb")
   tab.type("Suspect since", "1970-01-01")
@@ -66,10 +66,10 @@ test "foulbrood is traced back into a dead-out's comb, unless that was destroyed
 
 test "a colony that's stocked on infected comb is due from the next day" {
   tab = open_outfit([entry(0, 5, :foulbrood(none)), entry(0, 10, :died)])
-  mark(tab, 100, "Stocked", "01-11")
+  mark(tab, 100, "Stocked", "1970-01-11")
   expect saved(tab)[1..] == [entry(0, 9, :died), entry(12, 10, :stocked)]
   tab.click("Undo")
-  mark(tab, 100, "Stocked", "01-31")
+  mark(tab, 100, "Stocked", "1970-01-31")
   expect tab.has_text(css("body"), "the dead-out {old_100}. Foulbrood was found in that comb.")
   expect due(tab) == ["100"]
     and listed(tab)[1..] == [
@@ -153,14 +153,12 @@ test "a change that would crowd a stand or pass on an entry is refused" {
   tab.click("Delete")
   expect tab.is_visible("Refused. That would put two colonies on 100 on 31 Jan.")
   pick(tab, 100, "100 stocked")
-  tab.type("Date", "1970-01-16")
-  tab.click("Save")
+  pages.redate(tab, "1970-01-16")
   refused = "Refused. This would pass to another colony on 100:"
   expect tab.is_visible("{refused} Foulbrood in {old_100}, 21 Jan.")
   tab.click("Delete")
   expect tab.is_visible("{refused} 100 inspected clean, 10 Feb.") and tab.is_disabled("Undo")
-  tab.type("Date", "1970-01-26")
-  tab.click("Save")
+  pages.redate(tab, "1970-01-26")
   expect listed(tab)[1] == "{old_100} P1 Found 21 Jan. Restocked, 26 Jan"
   tab.reload()
   expect listed(tab)[1] == "{old_100} P1 Found 21 Jan. Restocked, 26 Jan"

@@ -1,6 +1,5 @@
 // The owner's cases for restocking a dead-out on the day that it's found, on the real page.
-import json
-import test_tabs { css, open_blank_tab }
+import test_tabs { css }
 import ./pages { drag, due, listed, mark, names, open_outfit, pick, saved, stored }
 import ./rules/helpers { entry, link }
 import ./rules/outfit
@@ -46,22 +45,22 @@ test "Add a link moves the death too, and says so even if there's no comb to tak
 
 test "foulbrood goes on through comb that's restocked on the day of the death" {
   tab = open_outfit([link(:brood, 1, 0, 5)])
-  mark(tab, 100, "Died out", "01-31")
-  mark(tab, 100, "Stocked", "01-31")
+  mark(tab, 100, "Died out", "1970-01-31")
+  mark(tab, 100, "Stocked", "1970-01-31")
   expect tab.is_visible("100 stocked, 31 Jan, moving 100's death to 30 Jan{takeover}")
-  mark(tab, 101, "Foulbrood", "02-20")
+  mark(tab, 101, "Foulbrood", "1970-02-20")
   expect names(tab) == [old_100, "100", "101"] and due(tab) == ["100"]
   expect listed(tab)[1] == "{old_100} P1 Got brood from 101, 6 Jan. Restocked, 31 Jan"
 }
 
 test "comb that was destroyed that day moves back with the death, and stops the trace" {
   tab = open_outfit([link(:brood, 1, 0, 5), entry(0, 30, :died), entry(0, 30, :comb_destroyed)])
-  mark(tab, 100, "Stocked", "01-31")
+  mark(tab, 100, "Stocked", "1970-01-31")
   expect tab.count(css("[data-kind]", showing: "100 stocked")) == 1
   expect tab.is_visible("100 stocked, 31 Jan, moving 100's death to 30 Jan")
   expect saved(tab)[1..]
     == [entry(0, 29, :died), entry(0, 29, :comb_destroyed), entry(12, 30, :stocked)]
-  mark(tab, 101, "Foulbrood", "02-20")
+  mark(tab, 101, "Foulbrood", "1970-02-20")
   expect names(tab) == [old_100, "101"] and tab.is_visible("Nothing left to inspect")
   expect listed(tab)[1] == "{old_100} P1 Got brood from 101, 6 Jan. Comb destroyed, 30 Jan"
 }
@@ -102,7 +101,7 @@ test "stocking a pallet moves each of that day's deaths, but not a merge" {
   stockings = [12, 13].map(colony => entry(colony, 30, :stocked))
   after = [merge, entry(0, 29, :died), entry(1, 29, :died)] + stockings
   expect saved(tab) == after and stored(tab).colonies[12..].map(it => it.tag) == ["100", "101"]
-  mark(tab, 102, "Stocked", "01-31")
+  mark(tab, 102, "Stocked", "1970-01-31")
   expect tab.is_visible("Refused. That would put two colonies on 102 on 31 Jan.")
   expect saved(tab) == after
   tab.click("Undo")
@@ -111,10 +110,9 @@ test "stocking a pallet moves each of that day's deaths, but not a merge" {
 
 test "giving a restocking a new date moves no death" {
   tab = open_outfit([entry(0, 30, :died)])
-  mark(tab, 100, "Stocked", "02-05")
+  mark(tab, 100, "Stocked", "1970-02-05")
   pick(tab, 100, "100 stocked")
-  tab.type("Date", "1970-01-31")
-  tab.click("Save")
+  pages.redate(tab, "1970-01-31")
   expect tab.is_visible("Refused. That would put two colonies on 100 on 31 Jan.")
   expect saved(tab) == [entry(0, 30, :died), entry(12, 35, :stocked)]
 }
@@ -130,9 +128,7 @@ test "a long caption on the top lane keeps its first lines, which name the death
   blank = Records { calendar: Calendar { first: 0, last: 99 } }
   var book = outfit.add_pallets(blank, "Home", 2, 8, 0).records
   for colony in 0..8 { book.entries.push(entry(colony, 30, :died)) }
-  tab = open_blank_tab()
-  tab.store(:local, "season", json.encode(book))
-  tab.visit("/")
+  tab = pages.open_season(book)
   tab.click("By the pallet")
   pages.lift(tab, 109, 101, 30)
   caption = css(".drag-caption")

@@ -1,7 +1,7 @@
 // Drawn runs of edits on the real page, beside a model of what Undo and Redo should bring back.
 import random { Rng }
 import test_tabs { BrowserTab, css, role }
-import ../pages { stored }
+import ../pages { date_of, stored }
 import ../rules/drawn
 import ../rules/helpers { entry, link }
 import ../rules/linking { Gesture }
@@ -136,7 +136,7 @@ fn Run.record(edit self) {
     pages.select(@tab, @number(stand))
   }
 
-  pages.record(@tab, words.event(event), typed(day))
+  pages.record(@tab, words.event(event), date_of(day))
   added = mates.filter(it => by_pallet or it == stand).map(it => entry(it, day, event))
   fitting = added.filter(it => plain.is_allowed(@now.book, plain.changed(@now.book, [], [it])))
   _ = @follow_edit([], fitting)
@@ -148,14 +148,14 @@ fn Run.restock_a_dead_out(edit self) {
   mortal = @now.book.colony_ids()[..12]
     .filter(it => plain.is_a_season(plain.changed(@now.book, [], [entry(it, day, :died)])))
   stand = @dice.choice(mortal) else return
-  pages.mark(@tab, @number(stand), "Died out", typed(day)[5..])
+  pages.mark(@tab, @number(stand), "Died out", date_of(day))
   _ = @follow_edit([], [entry(stand, day, :died)])
   if @dice.below(2) == 0 {
     gesture = drawn.any_gesture(edit @dice, @now.book)
     return @drag(Gesture { ..gesture, kind: :split, to: :stand(stand), day })
   }
 
-  pages.record(@tab, "Stocked", typed(day))
+  pages.record(@tab, "Stocked", date_of(day))
   _ = @follow_edit([], [entry(stand, day, :stocked)])
 }
 
@@ -187,8 +187,7 @@ fn Run.change_selected(edit self, selected: [Entry]) {
   }
 
   day: Day = (selected[0].day + 1 + @dice.below(drawn.day_count - 1)) % drawn.day_count
-  @tab.type("Date", typed(day))
-  @tab.click("Save")
+  pages.redate(@tab, date_of(day))
   _ = @follow_edit(selected, selected.map(it => Entry { ..plain.by_stand(@now.book, it), day }))
 }
 
@@ -200,11 +199,11 @@ fn Run.tick(edit self) {
   day = drawn.day(edit @dice)
   first = traced.counts_from[colony]
   box = "{@number(colony)} is clean"
-  @tab.type("Inspected on", typed(day))
+  @tab.type("Inspected on", date_of(day))
   if day < first {
     @tab.click(box)
     _ = @follow_edit([], [])
-    @tab.type("Inspected on", typed(first))
+    @tab.type("Inspected on", date_of(first))
   }
 
   @tab.click(box)
@@ -361,5 +360,3 @@ fn row_of(entries: [Entry], wanted: Entry) -> Text {
 fn links_in(book: Records) -> List<Entry> {
   plain.with_takeovers(book).filter(it => it.event is :link(_, _))
 }
-
-fn typed(day: Day) -> Text { "1970-01-{(Int(day) + 1).zero_pad(2)}" }

@@ -1,6 +1,5 @@
-import json
 import random { Rng }
-import test_tabs { BrowserTab, css, open_blank_tab, open_tab, wait }
+import test_tabs { BrowserTab, css, open_tab, wait }
 import ../pages { drag, lift, listed, open_outfit, saved, tags, tone_of }
 import ../rules/drawn
 import ../rules/helpers { entry, link, outfit }
@@ -159,18 +158,9 @@ test "a touch that's interrupted leaves no drag behind" {
   expect tab.count(css(".ghosts")) == 0
 }
 
-fn open_phone(entries: [Entry] = []) -> BrowserTab {
-  tab = open_blank_tab()
-  tab.add_touch_screen()
-  tab.resize(390, 800)
-  tab.store(:local, "season", json.encode(outfit(entries).records))
-  tab.visit("/")
-  tab
-}
-
 test "a tap selects its hive and its day, and makes no link even if it slips" {
   set_time_limit(120s)
-  tab = open_phone()
+  tab = open_outfit(is_phone: true)
   (x, y) = pages.spot(tab, 100, 30)
   for kind in LinkKind.all {
     tab.tap(css(".toolbar button", text: kind.label))
@@ -189,7 +179,7 @@ test "a tap selects its hive and its day, and makes no link even if it slips" {
 test "wherever a finger lands and slides, and whatever a mouse does meanwhile, nothing is saved" {
   set_time_limit(5m)
   var dice = random.new(each(1..=2))
-  tab = open_phone([link(:brood, 1, 5, 20), entry(2, 40, :foulbrood(none))])
+  tab = open_outfit([link(:brood, 1, 5, 20), entry(2, 40, :foulbrood(none))], is_phone: true)
   (before, plot) = (pages.stored(tab), css(".plot"))
   for _ in 0..16 {
     tab.press("{1 + dice.below(4)}")
@@ -219,7 +209,7 @@ fn on_a_lane(tab: BrowserTab, edit dice: Rng) -> (F64, F64) {
 
 test "a tap doesn't go on to press a button of the editor that opens under the finger" {
   set_time_limit(120s)
-  tab = open_phone()
+  tab = open_outfit(is_phone: true)
   tab.resize(390, 700)
   bottom = tab.bounding_box(css(".diagram")).height
   for above in 6..=66 by 15 {

@@ -1,7 +1,7 @@
 import random
 import test_tabs { css, open_tab }
 import time
-import ../pages { click_lane, drag, listed, open_outfit, saved }
+import ../pages { click_lane, date_of, drag, listed, open_outfit, saved }
 import ../rules/helpers { entry }
 
 with test_tabs
@@ -36,7 +36,9 @@ test "a tick that's too soon is refused, and names the first day that would coun
   expect listed(tab).last() == "101 P1 Got brood from 100, 2 Mar. Clean, 3 Mar"
 }
 
-fn typed(day: Day?) -> Text { day.map(it => "{time.Date.from_day_number(it)}") else "" }
+fn latest_date(entries: [Entry]) -> Text {
+  date_of(entries.map(it => it.day).max() else panic("there are some entries"))
+}
 
 test "whatever came before it, a tick records the day on show or nothing" {
   set_time_limit(5m)
@@ -58,7 +60,7 @@ test "whatever came before it, a tick records the day on show or nothing" {
         chosen = none
       }
       else => {
-        date = typed(days[dice.below(days.size)])
+        date = days[dice.below(days.size)].map(date_of) else ""
         tab.type("Inspected on", date)
         chosen = date
       }
@@ -67,7 +69,7 @@ test "whatever came before it, a tick records the day on show or nothing" {
     if tab.is_checked("101 is clean") { tab.press_in("101 is clean", "space") }
     before = saved(tab)
     shown = tab.value("Inspected on")
-    expect shown == (chosen else typed(before.map(it => it.day).max()))
+    expect shown == (chosen else latest_date(before))
     tab.press_in("101 is clean", "space")
     if time.Date.parse(shown)?.day_number() is some(day) and 61 <= day <= 99 {
       expect saved(tab) == before + [entry(1, day, :found_clean)]
@@ -125,7 +127,7 @@ test "a date that's set to the day that it showed stays, until the season is rep
   tab.click("Season")
   tab.click("Load the invented season…")
   tab.click("Load")
-  expect tab.value("Inspected on") == typed(pages.stored(tab).entries.map(it => it.day).max())
+  expect tab.value("Inspected on") == latest_date(pages.stored(tab).entries)
 }
 
 const takes_over = "It takes over the comb of the dead-out 100 (ended 11 Jan)."
@@ -157,11 +159,9 @@ test "an entry that's given a new date goes to the colony of that day" {
   tab = open_outfit(lives[..] + [loan_to_101(5)], restocked: [1])
   pages.select(tab, 101)
   tab.click(css(".history button", showing: "Brood"))
-  tab.type("Date", "1970-01-21")
-  tab.click("Save")
+  pages.redate(tab, "1970-01-21")
   expect tab.is_visible("Refused. 101 wasn't alive on 21 Jan: it died out on 11 Jan.")
-  tab.type("Date", "1970-01-31")
-  tab.click("Save")
+  pages.redate(tab, "1970-01-31")
   expect saved(tab)[2..] == [helpers.link(:brood, 0, 12, 30)]
 }
 

@@ -1,43 +1,35 @@
 import random
-import test_tabs { BrowserTab, TabStorageArea, css, open_blank_tab, open_tab, wait }
-import ../pages { open_outfit, saved, tags }
+import test_tabs { BrowserTab, TabStorageArea, css, open_tab, wait }
+import ../pages { open_file, open_outfit, saved, tags }
 import ../rules/helpers { entry, link, outfit }
 
 with test_tabs
 
-const outbreak = [link(:brood, 0, 4, 19), entry(0, 50, :foulbrood(none))]
+const exposing_104 = [link(:brood, 0, 4, 19), entry(0, 50, :foulbrood(none))]
 
 test "a season is downloaded, replaced by an empty one and opened again" {
-  tab = open_outfit(outbreak)
+  tab = open_outfit(exposing_104)
   tab.click("Season")
   tab.click("Download this season")
-  tab.add_file("mine.json", "application/json", tab.downloads()[0].body)
   tab.click("Season")
   tab.click("Start an empty season…")
   tab.click("Start")
   expect tab.is_visible("This season has no hives yet.")
-  tab.click("Season")
-  tab.click("Open a season…")
-  tab.drop_files(css(".drop-zone"), ["mine.json"])
-  tab.click("Open")
-  expect saved(tab) == outbreak
+  open_file(tab, tab.downloads()[0].body)
+  expect saved(tab) == exposing_104
   tab.click("Undo")
   expect tags(tab) == ""
 }
 
 test "a file that isn't a season changes nothing" {
-  tab = open_outfit(outbreak)
-  tab.add_file("recipes.json", "application/json", "[]".bytes)
-  tab.click("Season")
-  tab.click("Open a season…")
-  tab.drop_files(css(".drop-zone"), ["recipes.json"])
-  tab.click("Open")
+  tab = open_outfit(exposing_104)
+  open_file(tab, "[]".bytes)
   expect tab.is_visible("That file isn't a season, or it breaks one of the rules.")
-  expect saved(tab) == outbreak
+  expect saved(tab) == exposing_104
 }
 
 test "the dates can be changed, but not so as to leave an entry out" {
-  tab = open_outfit(outbreak)
+  tab = open_outfit(exposing_104)
   tab.click("Season")
   tab.click("Change its dates…")
   tab.type("Last day", "1969-12-01")
@@ -51,7 +43,7 @@ test "the dates can be changed, but not so as to leave an entry out" {
 }
 
 test "new dates that leave out the day from which a hive is suspect are refused for that" {
-  tab = open_outfit(outbreak)
+  tab = open_outfit(exposing_104)
   change_first_day(tab, "1969-12-01")
   tab.click("Edit Foulbrood in 100, 20 Feb")
   tab.type("Suspect since", "1969-12-05")
@@ -68,11 +60,10 @@ fn change_first_day(tab: BrowserTab, date: Str) {
 }
 
 test "a season from the first builds' storage opens, and is saved where a crash can't take it" {
-  tab = open_blank_tab()
-  tab.store(:local, "season", json.encode(outfit(outbreak).records))
-  tab.visit("/")
+  tab = open_outfit(exposing_104)
+  expect tab.stored(:local, "season") is not none and tab.stored(:unsent, "season") is none
   tab.click("104 is clean")
-  ticked = outfit(outbreak + [entry(4, 50, :found_clean)])
+  ticked = outfit(exposing_104 + [entry(4, 50, :found_clean)])
   expect tab.stored(:unsent, "season") == json.encode(ticked.records)
   tab.reload()
   expect tab.is_checked("104 is clean")
@@ -127,7 +118,7 @@ fn in_warning(at: Int, button: Str) -> Text {
 test "every unreadable text is offered exactly, in both tabs, until it alone is discarded" {
   set_time_limit(5m)
   var dice = random.new(each(1..=3)), kept = Set<List<u8>>()
-  tabs = [open_outfit(outbreak), open_tab("/")]
+  tabs = [open_outfit(exposing_104), open_tab("/")]
   whole = json.encode(outfit().records)
   damaged: List<Text> = [
     "",
@@ -162,7 +153,7 @@ test "every unreadable text is offered exactly, in both tabs, until it alone is 
 }
 
 test "a discard leaves the latest edit and its Undo, even one that there was no room to save" {
-  tab = open_outfit(outbreak)
+  tab = open_outfit(exposing_104)
   tab.store(:unsent, "season", "scribble")
   tab.set_storage_full(each(false, true))
   record_a_death(tab, 101)
@@ -171,12 +162,12 @@ test "a discard leaves the latest edit and its Undo, even one that there was no 
   tab.click("Discard it…")
   tab.click("Discard")
   expect tab.count(css(".lane .died")) == 1 and tab.is_enabled("Undo")
-  expect saved(tab) == outbreak[..] + [entry(1, 50, :died)]
+  expect saved(tab) == exposing_104[..] + [entry(1, 50, :died)]
     and tab.stored_keys(:unsent) == ["season"]
 }
 
 test "the inspection list is downloaded and printed" {
-  tab = open_outfit(outbreak)
+  tab = open_outfit(exposing_104)
   tab.click("Download the list")
   expect tab.downloads()[0].text().replace("\"", "").lines()[1..] == [
     "Home,P1,100,Found 20 Feb.,no,Has foulbrood",
@@ -188,7 +179,7 @@ test "the inspection list is downloaded and printed" {
 }
 
 test "the invented season is loaded only once that's confirmed" {
-  tab = open_outfit(outbreak)
+  tab = open_outfit(exposing_104)
   for (answer, yards) in [("Cancel", 2), ("Load", 8)] {
     tab.click("Season")
     tab.click("Load the invented season…")
@@ -198,7 +189,9 @@ test "the invented season is loaded only once that's confirmed" {
 }
 
 test "the list tells a stand's colonies apart on screen, in its download and in print" {
-  tab = open_outfit(outbreak[..] + [entry(4, 30, :died), entry(12, 40, :stocked)], restocked: [4])
+  tab = open_outfit(exposing_104[..] + [entry(4, 30, :died), entry(12, 40, :stocked)], restocked: [
+    4,
+  ])
   expect tab.texts(css(".by-yard .hive-chip")) == ["100", "104 (ended 31 Jan)", "104"]
   tab.click("Download the list")
   expect tab.downloads()[0].text().replace("\"", "").lines()[2..] == [
@@ -212,17 +205,13 @@ test "the list tells a stand's colonies apart on screen, in its download and in 
 
 test "a file or a save with names that differ only by a no-break space isn't opened" {
   set_time_limit(120s)
-  tab = open_outfit(outbreak)
+  tab = open_outfit(exposing_104)
   tab.click("Season")
   tab.click("Download this season")
   (name, twin) = each(("102", "101"), ("Ridge", "Home"))
   text = tab.downloads()[0].text().replace("\"{name}\"", "\"{twin}\u{a0}\"")
-  tab.add_file("twins.json", "application/json", text.bytes)
-  tab.click("Season")
-  tab.click("Open a season…")
-  tab.drop_files(css(".drop-zone"), ["twins.json"])
-  tab.click("Open")
-  expect pages.stored(tab) == outfit(outbreak).records
+  open_file(tab, text.bytes)
+  expect pages.stored(tab) == outfit(exposing_104).records
   expect tab.is_visible("That file isn't a season, or it breaks one of the rules.")
   tab.store(:unsent, "season", text)
   tab.reload()

@@ -59,11 +59,9 @@ test "a link can be moved or deleted, unless a later one depends on it" {
   tab.click(css(".history button", showing: "split"))
   tab.click("Delete")
   expect tab.is_visible("Refused. 108 has to be alive for this: Brood from 108 into 101, 31 Jan.")
-  tab.type("Date", "1970-02-01")
-  tab.click("Save")
+  pages.redate(tab, "1970-02-01")
   expect tab.is_disabled("Undo")
-  tab.type("Date", "1970-01-31")
-  tab.click("Save")
+  pages.redate(tab, "1970-01-31")
   expect saved(tab) == [link(:brood, 8, 1, 30), link(:split, 0, 8, 30)]
   drag(tab, "Merge", 102, 103, 60)
   tab.click("Delete")
@@ -277,9 +275,9 @@ const already_found =
   "Refused. That's already recorded: Foulbrood in 100 (suspect since 21 Jan), 20 Feb."
 
 test "a finding is already recorded on its day, whatever it blames" {
-  tab = pages.open_outbreak()
+  tab = pages.open_blamed_loan()
   before = saved(tab)
-  pages.mark(tab, 100, "Foulbrood", "02-20")
+  pages.mark(tab, 100, "Foulbrood", "1970-02-20")
   expect saved(tab) == before and tab.is_visible(already_found)
   tab.click("P1")
   record(tab, "Foulbrood", "1970-02-20")
@@ -290,7 +288,7 @@ test "a finding is already recorded on its day, whatever it blames" {
 test "a finding can't be given the date of another of its colony's" {
   tab = open_outfit([entry(0, 50, :foulbrood(20)), entry(0, 60, :foulbrood(none))])
   tab.click("Edit Foulbrood in 100, 2 Mar")
-  pages.redate(tab, "02-20")
+  pages.redate(tab, "1970-02-20")
   expect tab.is_disabled("Undo") and tab.is_visible(already_found)
 }
 
@@ -300,6 +298,6 @@ test "a season that already has two findings on one day opens, and either can be
   tab.click("Edit Foulbrood in 100, 20 Feb")
   tab.type("Suspect since", "1970-01-11")
   tab.click("Save")
-  pages.mark(tab, 101, "Bad temper", "02-20")
+  pages.mark(tab, 101, "Bad temper", "1970-02-20")
   expect saved(tab) == [twins[0], entry(0, 50, :foulbrood(10)), entry(1, 50, :bad_temper)]
 }

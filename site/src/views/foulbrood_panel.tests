@@ -4,7 +4,7 @@ import ../rules/helpers { entry, link }
 
 with test_tabs
 
-const outbreak = [
+const spread_over_two_yards = [
   link(:brood, 5, 0, 4),
   link(:brood, 6, 5, 9),
   link(:split, 1, 8, 17),
@@ -16,7 +16,7 @@ const outbreak = [
 ]
 
 test "the inspection list goes by yard, and says why each hive is on it" {
-  tab = open_outfit(outbreak)
+  tab = open_outfit(spread_over_two_yards)
   expect listed(tab) == [
     "Home 2",
     "100 P1 Found 20 Feb. Has foulbrood",
@@ -30,7 +30,7 @@ test "the inspection list goes by yard, and says why each hive is on it" {
 }
 
 test "the diagram lights the comb's path, from the day that it arrived" {
-  tab = open_outfit(outbreak)
+  tab = open_outfit(spread_over_two_yards)
   expect tone_of(tab, "Brood from 105 into 100, 5 Jan") == "source"
   expect tone_of(tab, "Brood from 106 into 105, 10 Jan") == "unlit"
   expect tone_of(tab, "108 split from 101, 18 Jan") == "cleared"
@@ -49,20 +49,20 @@ test "a hive that's suspect from before it was split off is only lit from its fi
 }
 
 test "a finding that's switched off lights nothing" {
-  tab = open_outfit(outbreak)
+  tab = open_outfit(spread_over_two_yards)
   tab.click("Foulbrood in 100, 20 Feb")
   expect tab.count(css(".glow")) == 0 and tab.is_visible("Tick a finding to trace it.")
 }
 
 test "several findings make one list, and each can be traced alone" {
-  tab = open_outfit(outbreak + [entry(6, 60, :foulbrood(none))])
+  tab = open_outfit(spread_over_two_yards + [entry(6, 60, :foulbrood(none))])
   expect listed(tab).has("105 P2 Got brood from 106, 10 Jan. Gave brood to 100, 5 Jan.")
   tab.click("Only Foulbrood in 106, 2 Mar")
   expect tab.texts(css(".by-yard .hive-chip")) == ["105", "106"]
 }
 
 test "a folded yard keeps its part of the trace" {
-  tab = open_outfit(outbreak)
+  tab = open_outfit(spread_over_two_yards)
   before = listed(tab)
   tab.click(css(".heading", showing: "Home"))
   expect tab.count(css(".summary .glow")) == 2 and tab.count(css(".summary .mark")) == 1
