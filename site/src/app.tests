@@ -1,5 +1,5 @@
 import test_tabs { css, open_tab }
-import ./pages
+import ./tests/pages
 import ./rules/helpers { entry, link }
 
 test "the first visit draws the invented season" with test_tabs {

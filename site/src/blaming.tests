@@ -1,6 +1,6 @@
 // The owner's cases for correcting the frames that a finding blames, on the real page.
 import test_tabs { BrowserTab, css }
-import ./pages {
+import ./tests/pages {
   due, left_in_time, listed, mark, names, open_blamed_loan, open_outfit, pick, redate, saved,
   stored,
 }

@@ -1,7 +1,7 @@
 // Drawn runs of edits on the real page, beside a model of what Undo and Redo should bring back.
 import random { Rng }
 import test_tabs { BrowserTab, css, role }
-import ../pages { date_of, stored }
+import ../tests/pages { date_of, stored }
 import ../rules/drawn
 import ../rules/helpers { entry, link }
 import ../rules/linking { Gesture }

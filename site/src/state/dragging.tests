@@ -1,6 +1,6 @@
 import random { Rng }
 import test_tabs { BrowserTab, css, open_tab, wait }
-import ../pages { drag, lift, listed, open_outfit, saved, tags, tone_of }
+import ../tests/pages { drag, lift, listed, open_outfit, saved, tags, tone_of }
 import ../rules/drawn
 import ../rules/helpers { entry, link, outfit }
 

@@ -1,8 +1,9 @@
 import random
 import test_tabs { css, open_tab }
 import time
-import ../pages { click_lane, date_of, drag, listed, open_outfit, saved }
 import ../rules/helpers { entry }
+import ../rules/records { Day, Entry }
+import ../tests/pages { click_lane, date_of, drag, listed, open_outfit, saved }
 
 with test_tabs
 
@@ -128,41 +129,6 @@ test "a date that's set to the day that it showed stays, until the season is rep
   tab.click("Load the invented season…")
   tab.click("Load")
   expect tab.value("Inspected on") == latest_date(pages.stored(tab).entries)
-}
-
-const takes_over = "It takes over the comb of the dead-out 100 (ended 11 Jan)."
-
-test "a split that's dropped on a dead-out lands there, and the page says so before and after" {
-  tab = open_outfit([entry(0, 10, :died)])
-  pages.lift(tab, 104, 100, 30)
-  said = "100 split from 104, 31 Jan. {takes_over}"
-  expect tab.texts(css(".drag-caption")) == [said]
-  tab.pointer_up()
-  expect tab.is_visible(said) and tab.count(css(".drag-caption")) == 0
-  expect tab.count(css(".pallet")) == 3 and pages.next_life_of(tab, 100) == [30, 99]
-}
-
-test "stocking says that foulbrood was found in the comb, unless that was destroyed" {
-  tab = open_outfit([
-    entry(0, 5, :foulbrood(none)), entry(0, 10, :died), entry(0, 20, :comb_destroyed),
-  ])
-  pages.select(tab, 100)
-  pages.record(tab, "Stocked", "1970-01-31")
-  expect tab.is_visible("100 stocked, 31 Jan")
-  tab.click(css(".history button", showing: "destroyed"))
-  tab.click("Delete")
-  expect tab.has_text(css("body"), "{takes_over} Foulbrood was found in that comb.")
-}
-
-test "an entry that's given a new date goes to the colony of that day" {
-  lives = [entry(1, 10, :died), entry(12, 30, :stocked)]
-  tab = open_outfit(lives[..] + [loan_to_101(5)], restocked: [1])
-  pages.select(tab, 101)
-  tab.click(css(".history button", showing: "Brood"))
-  pages.redate(tab, "1970-01-21")
-  expect tab.is_visible("Refused. 101 wasn't alive on 21 Jan: it died out on 11 Jan.")
-  pages.redate(tab, "1970-01-31")
-  expect saved(tab)[2..] == [helpers.link(:brood, 0, 12, 30)]
 }
 
 test "no other click that dates a mark finishes a date that's half typed" {

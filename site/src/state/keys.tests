@@ -1,5 +1,5 @@
 import test_tabs { css }
-import ../pages { lift, open_outfit, saved, select }
+import ../tests/pages { lift, open_outfit, saved, select }
 import ../rules/helpers { entry, link }
 
 with test_tabs

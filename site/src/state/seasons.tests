@@ -1,6 +1,6 @@
 import random
 import test_tabs { BrowserTab, TabStorageArea, css, open_tab, wait }
-import ../pages { open_file, open_outfit, saved, tags }
+import ../tests/pages { open_file, open_outfit, saved, tags }
 import ../rules/helpers { entry, link, outfit }
 
 with test_tabs

@@ -1,5 +1,5 @@
 import test_tabs { css }
-import ../pages { life_of, open_outfit, place_of, tags }
+import ../tests/pages { life_of, open_outfit, place_of, tags }
 import ../rules/helpers { entry, link }
 
 with test_tabs

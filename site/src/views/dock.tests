@@ -1,10 +1,12 @@
 import random
 import test_tabs { css, role }
 import time
-import ../pages { click_lane, drag, listed, open_outfit, record, saved, select }
 import ../rules/drawn
 import ../rules/helpers { entry, link }
 import ../rules/records { ColonyId, Day, Event }
+import ../rules/words
+import ../views/hive_editor { happenings }
+import ../tests/pages { click_lane, drag, listed, open_outfit, record, saved, select }
 
 with test_tabs
 
@@ -165,31 +167,6 @@ test "Shift adds a hive to the selection, or takes it out" {
   select(tab, 106)
   select(tab, 101)
   expect tab.is_visible("Hives 100, 102, 103, 106")
-}
-
-test "a pallet's comb is destroyed in the dead-outs that can have it, which are no longer due" {
-  before = [
-    link(:brood, 0, 1, 5), entry(0, 5, :foulbrood(none)), entry(0, 10, :died), entry(1, 10, :died),
-    entry(2, 10, :died), entry(2, 30, :found_clean),
-  ]
-  tab = open_outfit(before)
-  tab.click("P1")
-  record(tab, "Comb destroyed", "1970-01-21")
-  expect saved(tab)[before.size..] == [0, 1].map(colony => entry(colony, 20, :comb_destroyed))
-  expect listed(tab)[1..] == [
-    "100 P1 Found 6 Jan. Comb destroyed, 21 Jan",
-    "101 P1 Got brood from 100, 6 Jan. Comb destroyed, 21 Jan",
-  ]
-  expect tab.is_visible("Nothing left to inspect")
-  for (hive, why) in [
-    (101, "The comb of 101 can only be destroyed once."),
-    (102, "This would come after the comb was destroyed on 22 Jan: 102 inspected clean, 31 Jan."),
-    (103, "Only a dead-out's comb can be destroyed, and 103 wouldn't be one on 22 Jan."),
-  ] {
-    select(tab, hive)
-    record(tab, "Comb destroyed", "1970-01-22")
-    expect tab.is_visible("Refused. {why}")
-  }
 }
 
 test "a mark is refused while its day is impossible, half typed or blank, until that's put right" {

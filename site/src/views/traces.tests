@@ -1,5 +1,5 @@
 import test_tabs { css }
-import ../pages { glow_of, listed, open_outfit, record, select, tone_of }
+import ../tests/pages { glow_of, listed, open_outfit, record, select, tone_of }
 import ../rules/helpers { entry, link }
 
 with test_tabs

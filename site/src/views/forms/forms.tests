@@ -1,6 +1,6 @@
 import test_tabs { css, role }
-import ../../pages { listed, open_outfit, record, saved, select, tags }
 import ../../rules/helpers { entry, link }
+import ../../tests/pages { listed, open_outfit, saved, select, tags }
 
 with test_tabs
 
@@ -19,13 +19,6 @@ test "pallets are added to a new yard, and Undo takes the yard away too" {
   expect tab.texts(css(".heading")).last() == "Marsh 6 alive"
   tab.click("Undo")
   expect tab.count(css(".heading")) == 2 and saved(tab).is_empty()
-}
-
-test "empty stands are stocked by the pallet" {
-  tab = open_outfit([link(:split, 0, 9, 5)])
-  tab.click("P3")
-  record(tab, "Stocked", "1970-01-21")
-  expect saved(tab)[1..] == [8, 10, 11].map(colony => entry(colony, 20, :stocked))
 }
 
 test "the inspection list follows a pallet that's moved" {

@@ -1,9 +1,12 @@
-// The owner's cases for restocking a dead-out on the day that it's found, on the real page.
+// Restocking a stand on the day that its colony died.
 import test_tabs { css }
-import ./pages { drag, due, listed, mark, names, open_outfit, pick, saved, stored }
-import ./rules/helpers { entry, link }
-import ./rules/outfit
-import ./rules/records { Calendar, Event, Records }
+import ../rules/helpers { entry, link }
+import ../rules/outfit
+import ../rules/records { Calendar, Event, Records }
+import ./pages {
+  drag, due, lift, listed, mark, names, open_outfit, open_season, pick, record, redate, saved,
+  select, stored,
+}
 
 with test_tabs
 
@@ -14,7 +17,7 @@ const takeover = ". It takes over the comb of the dead-out {old_100}."
 test "a split lands on the hive that died that day, and Undo and Redo move the death with it" {
   tab = open_outfit([entry(0, 30, :died)])
   before = stored(tab)
-  pages.lift(tab, 104, 100, 30)
+  lift(tab, 104, 100, 30)
   expect tab.texts(css(".drag-caption")) == [split + takeover] and stored(tab) == before
   tab.pointer_up()
   after = [entry(0, 29, :died), link(:split, 4, 12, 30)]
@@ -25,7 +28,7 @@ test "a split lands on the hive that died that day, and Undo and Redo move the d
   tab.click("Redo")
   expect saved(tab) == after and tab.is_visible("Redone: {split}")
   tab.reload()
-  pages.select(tab, 100)
+  select(tab, 100)
   expect tab.texts(css(".history li"))[1..] == ["30 Jan 100 died out", "31 Jan 100 split from 104"]
 }
 
@@ -69,7 +72,7 @@ test "a pallet's splits move a death only where they land" {
   earlier = [1, 6, 7].map(colony => entry(colony, 10, :died))
   tab = open_outfit(earlier + [entry(3, 30, :died)])
   tab.click("By the pallet")
-  pages.lift(tab, 104, 100, 30)
+  lift(tab, 104, 100, 30)
   said = "101 split from 104, 31 Jan, and 1 more, moving 103's death to 30 Jan. "
     + "They take over the comb of the dead-outs 101 (ended 11 Jan) and 103 (ended 30 Jan)."
   expect tab.texts(css(".drag-caption")) == [said]
@@ -83,7 +86,7 @@ test "a pallet's splits that don't fit get a new pallet, and move no death" {
   deaths = [entry(1, 10, :died), entry(7, 10, :died), entry(3, 30, :died)]
   tab = open_outfit(deaths)
   tab.click("By the pallet")
-  pages.lift(tab, 104, 100, 30)
+  lift(tab, 104, 100, 30)
   expect tab.texts(css(".drag-caption"))
     == ["112 split from 104, 31 Jan, and 2 more, on a new pallet"]
   tab.pointer_up()
@@ -96,7 +99,7 @@ test "stocking a pallet moves each of that day's deaths, but not a merge" {
   tab = open_outfit([entry(0, 30, :died), entry(1, 30, :died), merge])
   before = stored(tab)
   tab.click("P1")
-  pages.record(tab, "Stocked", "1970-01-31")
+  record(tab, "Stocked", "1970-01-31")
   expect tab.has_text(css("body"), "and 1 more, moving the deaths of 100 and 101 to 30 Jan.")
   stockings = [12, 13].map(colony => entry(colony, 30, :stocked))
   after = [merge, entry(0, 29, :died), entry(1, 29, :died)] + stockings
@@ -112,7 +115,7 @@ test "giving a restocking a new date moves no death" {
   tab = open_outfit([entry(0, 30, :died)])
   mark(tab, 100, "Stocked", "1970-02-05")
   pick(tab, 100, "100 stocked")
-  pages.redate(tab, "1970-01-31")
+  redate(tab, "1970-01-31")
   expect tab.is_visible("Refused. That would put two colonies on 100 on 31 Jan.")
   expect saved(tab) == [entry(0, 30, :died), entry(12, 35, :stocked)]
 }
@@ -128,9 +131,9 @@ test "a long caption on the top lane keeps its first lines, which name the death
   blank = Records { calendar: Calendar { first: 0, last: 99 } }
   var book = outfit.add_pallets(blank, "Home", 2, 8, 0).records
   for colony in 0..8 { book.entries.push(entry(colony, 30, :died)) }
-  tab = pages.open_season(book)
+  tab = open_season(book)
   tab.click("By the pallet")
-  pages.lift(tab, 109, 101, 30)
+  lift(tab, 109, 101, 30)
   caption = css(".drag-caption")
   expect tab.has_text(caption, "deaths of 101, 102, 103, 104, 105, 106, 107 and 108 to 30 Jan.")
   expect tab.bounding_box(caption).y >= tab.bounding_box(css(".diagram")).y

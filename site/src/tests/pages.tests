@@ -2,8 +2,8 @@
 import json
 import test_tabs { BrowserTab, css, open_blank_tab }
 import time
-import ./rules/helpers { entry, link, outfit }
-import ./rules/records { Day, Entry, Records, StandId }
+import ../rules/helpers { entry, link, outfit }
+import ../rules/records { Day, Entry, Records, StandId }
 
 // Opens the page on a season that's stored where the first builds saved theirs.
 pub fn open_season(season: Records, is_phone: Bool = false) -> BrowserTab {

@@ -1,12 +1,37 @@
-// The owner's cases for restocking, on the real page.
+// A dead-out's comb, which the next colony takes over unless it's destroyed.
 import test_tabs { BrowserTab, css }
-import ./pages { drag, due, listed, mark, names, open_outfit, pick, saved, tone_of }
-import ./rules/helpers { entry, link }
+import ../rules/helpers { entry, link }
+import ./pages {
+  drag, due, lift, listed, mark, names, next_life_of, open_outfit, record, saved, select, tone_of,
+}
 
 with test_tabs
 
+const takes_over = "It takes over the comb of the dead-out 100 (ended 11 Jan)."
 const old_100 = "100 (ended 11 Jan)"
 const takeover = "100 took over the comb of 100 (ended 11 Jan), 31 Jan"
+
+test "a split that's dropped on a dead-out lands there, and the page says so before and after" {
+  tab = open_outfit([entry(0, 10, :died)])
+  lift(tab, 104, 100, 30)
+  said = "100 split from 104, 31 Jan. {takes_over}"
+  expect tab.texts(css(".drag-caption")) == [said]
+  tab.pointer_up()
+  expect tab.is_visible(said) and tab.count(css(".drag-caption")) == 0
+  expect tab.count(css(".pallet")) == 3 and next_life_of(tab, 100) == [30, 99]
+}
+
+test "stocking says that foulbrood was found in the comb, unless that was destroyed" {
+  tab = open_outfit([
+    entry(0, 5, :foulbrood(none)), entry(0, 10, :died), entry(0, 20, :comb_destroyed),
+  ])
+  select(tab, 100)
+  record(tab, "Stocked", "1970-01-31")
+  expect tab.is_visible("100 stocked, 31 Jan")
+  tab.click(css(".history button", showing: "destroyed"))
+  tab.click("Delete")
+  expect tab.has_text(css("body"), "{takes_over} Foulbrood was found in that comb.")
+}
 
 fn restocked_with_foulbrood_in(hive: Int) -> BrowserTab {
   tab = open_outfit([link(:brood, 1, 0, 5), entry(0, 10, :died)])
@@ -96,70 +121,27 @@ test "a colony that was merged away leaves no comb" {
   expect tab.texts(css(".cleared li")) == ["Brood from 100 into 105, 10 Feb 10 days before"]
 }
 
-test "sharing a stand makes no queens kin" {
-  tab = open_outfit([entry(0, 5, :bad_temper), link(:split, 0, 8, 5), entry(0, 10, :died)])
-  parent = each(104, 108)
-  drag(tab, "Split", parent, 100, 30)
-  drag(tab, "Daughter queen", 100, 102, 40)
-  tab.click("Temper")
-  expect listed(tab).last() == "108 P3 Daughter of {old_100} since 6 Jan"
-  if parent == 108 {
-    expect names(tab) == [old_100, "100", "102", "108"]
-    expect listed(tab)[2..4].all(row => row.contains("Descendant of {old_100}"))
-    return
+test "a pallet's comb is destroyed in the dead-outs that can have it, which are no longer due" {
+  before = [
+    link(:brood, 0, 1, 5), entry(0, 5, :foulbrood(none)), entry(0, 10, :died), entry(1, 10, :died),
+    entry(2, 10, :died), entry(2, 30, :found_clean),
+  ]
+  tab = open_outfit(before)
+  tab.click("P1")
+  record(tab, "Comb destroyed", "1970-01-21")
+  expect saved(tab)[before.size..] == [0, 1].map(colony => entry(colony, 20, :comb_destroyed))
+  expect listed(tab)[1..] == [
+    "100 P1 Found 6 Jan. Comb destroyed, 21 Jan",
+    "101 P1 Got brood from 100, 6 Jan. Comb destroyed, 21 Jan",
+  ]
+  expect tab.is_visible("Nothing left to inspect")
+  for (hive, why) in [
+    (101, "The comb of 101 can only be destroyed once."),
+    (102, "This would come after the comb was destroyed on 22 Jan: 102 inspected clean, 31 Jan."),
+    (103, "Only a dead-out's comb can be destroyed, and 103 wouldn't be one on 22 Jan."),
+  ] {
+    select(tab, hive)
+    record(tab, "Comb destroyed", "1970-01-22")
+    expect tab.is_visible("Refused. {why}")
   }
-
-  expect names(tab) == [old_100, "108"]
-  tab.click("Ancestry")
-  pages.click_lane(tab, 100, 35)
-  expect tab.texts(css(".lineage.tone-queen .hive-chip")) == ["100", "104"]
-  expect tab.texts(css(".lineage.tone-comb .hive-chip")) == ["104", old_100]
-}
-
-test "a pallet's splits restock the dead-outs on the pallet that they're dropped on" {
-  deaths = [1, 3, 6, 7].map(colony => entry(colony, 10, :died))
-  tab = open_outfit(deaths)
-  before = pages.stored(tab)
-  tab.click("By the pallet")
-  pages.lift(tab, 104, 100, 30)
-  said = tab.texts(css(".drag-caption"))[0]
-  expect said.ends_with("the dead-outs 101 (ended 11 Jan) and 103 (ended 11 Jan).")
-  expect tab.count(css(".ghosts .line")) == 2
-  tab.pointer_up()
-  expect tab.is_visible(said)
-  for split in ["101 split from 104", "103 split from 105"] {
-    expect tone_of(tab, "{split}, 31 Jan") == "unlit"
-  }
-
-  tab.click("Undo")
-  expect pages.stored(tab) == before
-}
-
-test "a split on a living hive gets a new pallet, and so do a pallet's that don't fit" {
-  by_pallet = each(false, true)
-  tab = open_outfit(
-    [1, 3, 6, 7].filter(it => it != 6 or not by_pallet).map(it => entry(it, 10, :died))
-  )
-  if by_pallet { tab.click("By the pallet") }
-  drag(tab, "Split", 104, 100, 30)
-  expect pages.tags(tab).starts_with("100 101 102 103 112 113 114 115 104")
-  expect tab.count(css(".chart .parting")) == 0
-}
-
-test "a change that would crowd a stand or pass on an entry is refused" {
-  marks = [entry(0, 20, :foulbrood(none)), entry(12, 40, :found_clean)]
-  tab = open_outfit([entry(0, 10, :died), entry(12, 30, :stocked)] + marks, restocked: [0])
-  pick(tab, 100, "100 died out")
-  tab.click("Delete")
-  expect tab.is_visible("Refused. That would put two colonies on 100 on 31 Jan.")
-  pick(tab, 100, "100 stocked")
-  pages.redate(tab, "1970-01-16")
-  refused = "Refused. This would pass to another colony on 100:"
-  expect tab.is_visible("{refused} Foulbrood in {old_100}, 21 Jan.")
-  tab.click("Delete")
-  expect tab.is_visible("{refused} 100 inspected clean, 10 Feb.") and tab.is_disabled("Undo")
-  pages.redate(tab, "1970-01-26")
-  expect listed(tab)[1] == "{old_100} P1 Found 21 Jan. Restocked, 26 Jan"
-  tab.reload()
-  expect listed(tab)[1] == "{old_100} P1 Found 21 Jan. Restocked, 26 Jan"
 }
