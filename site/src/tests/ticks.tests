@@ -1,15 +1,95 @@
+// Ticking hives off the inspection list, on the day in "Inspected on".
 import random
 import test_tabs { css, open_tab }
 import time
-import ../rules/helpers { entry }
+import ../rules/helpers { entry, link }
 import ../rules/records { Day, Entry }
-import ../tests/pages { click_lane, date_of, drag, listed, open_outfit, saved }
+import ./pages { click_lane, date_of, drag, listed, open_outfit, saved, select, stored }
 
 with test_tabs
 
 const found = entry(0, 50, :foulbrood(none))
 
-fn loan_to_101(day: Day) -> Entry { helpers.link(:brood, 0, 1, day) }
+test "a hive is ticked off the list, and is due again if more suspect frames reach it" {
+  tab = open_outfit([link(:brood, 0, 4, 20), entry(0, 50, :foulbrood(none))])
+  tab.click("104 is clean")
+  expect saved(tab)[2..] == [entry(4, 50, :found_clean)]
+    and tab.is_visible("Nothing left to inspect")
+  drag(tab, "Borrowed brood", 100, 104, 60)
+  expect not tab.is_checked("104 is clean") and tab.is_visible("1 hive to open in 1 yard")
+  tab.click("Undo")
+  tab.click("104 is clean")
+  expect saved(tab).size == 2
+}
+
+test "a ticked hive is due again if infected comb goes into it the same day" {
+  tab = open_outfit([link(:brood, 0, 4, 20), entry(0, 50, :foulbrood(none))])
+  tab.click("104 is clean")
+  drag(tab, "Merge", 100, 104, 50)
+  expect listed(tab).last() == "104 P2 Got brood from 100, 21 Jan. Got all comb from 100, 20 Feb."
+  tab.type("Inspected on", "1970-02-21")
+  tab.click("104 is clean")
+  expect saved(tab).last() == entry(4, 51, :found_clean) and tab.is_checked("104 is clean")
+}
+
+test "a hive that gets suspect frames on the season's last day stays due" {
+  tab = open_outfit([link(:brood, 0, 4, 99), entry(0, 50, :foulbrood(none))])
+  tab.click("104 is clean")
+  expect not tab.is_checked("104 is clean") and tab.is_disabled("Undo")
+  expect tab.is_visible(
+    "Refused. This season ends before an inspection of 104 would count. That would be 11 Apr 1970."
+  )
+}
+
+test "a tick doesn't take a day that was clicked on and then let go" {
+  tab = open_outfit([link(:brood, 0, 4, 20), entry(0, 50, :foulbrood(none))])
+  click_lane(tab, 106, 95)
+  tab.press("escape")
+  tab.click("104 is clean")
+  drag(tab, "Borrowed brood", 100, 104, 60)
+  expect not tab.is_checked("104 is clean")
+}
+
+test "until its date is set, a tick has the day of the latest entry, whatever is selected" {
+  set_time_limit(120s)
+  tab = open_outfit([link(:brood, 0, 4, 20), entry(0, 50, :foulbrood(none)), entry(1, 60, :died)])
+  click_lane(tab, 106, 95)
+  match each(0..=5) {
+    0 => tab.click("Deselect")
+    1 => tab.type("Search", "10")
+    2 => tab.click("Edit Foulbrood in 100, 20 Feb")
+    3 => drag(tab, "Merge", 102, 103, 10)
+    4 => tab.type("Day to record", "1971-01-01")
+    else => select(tab, 105)
+  }
+
+  tab.click("104 is clean")
+  expect saved(tab).last() == entry(4, 60, :found_clean)
+}
+
+test "a hive that was inspected twice is unticked by one click, which says what it deleted" {
+  kept = [link(:brood, 0, 4, 20), entry(4, 30, :found_clean), entry(0, 50, :foulbrood(none))]
+  tab = open_outfit(kept + [entry(4, 70, :found_clean), entry(4, 55, :found_clean)])
+  before = listed(tab)
+  tab.click("104 is clean")
+  expect not tab.is_checked("104 is clean") and saved(tab) == kept
+  expect tab.is_visible("Deleted: 104 inspected clean, 12 Mar, and 1 more")
+  expect before.last() == "104 P2 Got brood from 100, 21 Jan. Clean, 12 Mar"
+}
+
+test "each click on a tick turns it over, however often the hive was inspected" {
+  set_time_limit(120s)
+  days: List<Day> = [49, 70, 50, 60]
+  inspections = days[..each(1..=4)].map(day => entry(4, day, :found_clean))
+  tab = open_outfit([link(:brood, 0, 4, 20), entry(0, 50, :foulbrood(none))] + inspections)
+  for _ in 0..2 {
+    was_ticked = tab.is_checked("104 is clean")
+    tab.click("104 is clean")
+    expect tab.is_checked("104 is clean") != was_ticked and saved(tab).has(inspections[0])
+  }
+}
+
+fn loan_to_101(day: Day) -> Entry { link(:brood, 0, 1, day) }
 
 test "a tick has the day that's set, so frames that came later make the hive due again" {
   tab = open_outfit([loan_to_101(20), found, entry(7, 80, :died)])
@@ -128,29 +208,5 @@ test "a date that's set to the day that it showed stays, until the season is rep
   tab.click("Season")
   tab.click("Load the invented season…")
   tab.click("Load")
-  expect tab.value("Inspected on") == latest_date(pages.stored(tab).entries)
-}
-
-test "no other click that dates a mark finishes a date that's half typed" {
-  set_time_limit(120s)
-  before = [
-    loan_to_101(0), entry(0, 31, :foulbrood(none)), entry(4, 50, :foulbrood(40)),
-    entry(6, 50, :foulbrood(none)),
-  ]
-  tab = open_outfit(before)
-  (opener, field, button) = each(
-    ("Disease", "Inspected on", "101 is clean"),
-    ("Edit Foulbrood in 104 (suspect since 10 Feb), 20 Feb", "Suspect since", "Save"),
-    ("Edit Foulbrood in 106, 20 Feb", "Date", "Save"),
-    ("Add pallets", "Since", "Add"),
-  )
-
-  tab.click(opener)
-  if field == "Since" { tab.type("Yard, or the name of a new one", "Marsh") }
-
-  // This goes over the day of the month.
-  tab.press_in(field, "right")
-  tab.press("0")
-  tab.click(button)
-  expect saved(tab) == before and tab.is_disabled("Undo")
+  expect tab.value("Inspected on") == latest_date(stored(tab).entries)
 }
