@@ -1,11 +1,10 @@
+import json
 import random
 import test_tabs { BrowserTab, TabStorageArea, css, open_tab, wait }
-import ../tests/pages { open_file, open_outfit, saved, tags }
-import ../rules/helpers { entry, link, outfit }
+import ../rules/helpers { entry, outfit }
+import ../tests/pages { exposing_104, open_file, open_outfit, saved, tags }
 
 with test_tabs
-
-const exposing_104 = [link(:brood, 0, 4, 19), entry(0, 50, :foulbrood(none))]
 
 test "a season is downloaded, replaced by an empty one and opened again" {
   tab = open_outfit(exposing_104)
@@ -166,18 +165,6 @@ test "a discard leaves the latest edit and its Undo, even one that there was no 
     and tab.stored_keys(:unsent) == ["season"]
 }
 
-test "the inspection list is downloaded and printed" {
-  tab = open_outfit(exposing_104)
-  tab.click("Download the list")
-  expect tab.downloads()[0].text().replace("\"", "").lines()[1..] == [
-    "Home,P1,100,Found 20 Feb.,no,Has foulbrood",
-    "Ridge,P2,104,Got brood from 100, 20 Jan.,yes,",
-  ]
-  tab.set_printing(true)
-  expect tab.texts(css("h2")) == ["Home", "Ridge"]
-  expect tab.texts(css(".printout .due")) == ["104 on P2. Got brood from 100, 20 Jan."]
-}
-
 test "the invented season is loaded only once that's confirmed" {
   tab = open_outfit(exposing_104)
   for (answer, yards) in [("Cancel", 2), ("Load", 8)] {
@@ -186,21 +173,6 @@ test "the invented season is loaded only once that's confirmed" {
     tab.click(answer)
     expect tab.count(css(".yard")) == yards
   }
-}
-
-test "the list tells a stand's colonies apart on screen, in its download and in print" {
-  tab = open_outfit(exposing_104[..] + [entry(4, 30, :died), entry(12, 40, :stocked)], restocked: [
-    4,
-  ])
-  expect tab.texts(css(".by-yard .hive-chip")) == ["100", "104 (ended 31 Jan)", "104"]
-  tab.click("Download the list")
-  expect tab.downloads()[0].text().replace("\"", "").lines()[2..] == [
-    "Ridge,P2,104 (ended 31 Jan),Got brood from 100, 20 Jan.,no,Restocked, 10 Feb",
-    "Ridge,P2,104,Got all comb from 104 (ended 31 Jan), 10 Feb.,yes,",
-  ]
-  tab.set_printing(true)
-  expect tab.texts(css(".printout strong")) == ["100", "104 (ended 31 Jan)", "104"]
-  expect tab.texts(css(".printout .due strong")) == ["104"]
 }
 
 test "a file or a save with names that differ only by a no-break space isn't opened" {

@@ -153,6 +153,9 @@ pub fn redate(tab: BrowserTab, date: Str) {
   tab.click("Save")
 }
 
+// 100 lends brood to 104 on 20 Jan, and foulbrood is found in it on 20 Feb.
+pub const exposing_104 = [link(:brood, 0, 4, 19), entry(0, 50, :foulbrood(none))]
+
 // 108 is split from 100 on 18 Jan, 101 lends it brood on 21 Jan, and that loan is blamed for the
 // foulbrood that's found on 20 Feb.
 pub fn open_blamed_loan(others: [Entry] = []) -> BrowserTab {

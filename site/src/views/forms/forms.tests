@@ -1,6 +1,5 @@
-import test_tabs { css, role }
-import ../../rules/helpers { entry, link }
-import ../../tests/pages { listed, open_outfit, saved, select, tags }
+import test_tabs { css }
+import ../../tests/pages { open_outfit, saved, select, tags }
 
 with test_tabs
 
@@ -19,15 +18,6 @@ test "pallets are added to a new yard, and Undo takes the yard away too" {
   expect tab.texts(css(".heading")).last() == "Marsh 6 alive"
   tab.click("Undo")
   expect tab.count(css(".heading")) == 2 and saved(tab).is_empty()
-}
-
-test "the inspection list follows a pallet that's moved" {
-  tab = open_outfit([link(:brood, 0, 4, 19), entry(0, 50, :foulbrood(none))])
-  tab.click("P2")
-  tab.click("Move pallet")
-  tab.click(role(:menuitemradio, "Home"))
-  expect listed(tab)
-    == ["Home 2", "100 P1 Found 20 Feb. Has foulbrood", "104 P2 Got brood from 100, 20 Jan."]
 }
 
 test "a hive can be renamed, but not to a tag that's in use" {

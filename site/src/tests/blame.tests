@@ -1,15 +1,26 @@
-// The owner's cases for correcting the frames that a finding blames, on the real page.
+// Blaming the frames that came on one day, and correcting them afterward.
 import test_tabs { BrowserTab, css }
-import ./tests/pages {
+import ../rules/helpers { entry, link }
+import ./pages {
   due, left_in_time, listed, mark, names, open_blamed_loan, open_outfit, pick, redate, saved,
   stored,
 }
-import ./rules/helpers { entry, link }
 
 with test_tabs
 
 const split = link(:split, 0, 8, 17)
 const all_suspect = "For the finding of 20 Feb, all of 100's comb is suspect again."
+
+test "blaming one lot of frames clears the comb that left before they came" {
+  tab = open_outfit([
+    link(:split, 0, 8, 10), link(:brood, 4, 0, 20), entry(0, 50, :foulbrood(none)),
+  ])
+  expect tab.texts(css(".by-yard .hive-chip")) == ["100", "104", "108"]
+  tab.click(css(".chart .mark"))
+  tab.click(css(".dock button", text: "Brood from 104 into 100, 21 Jan"))
+  expect tab.texts(css(".by-yard .hive-chip")) == ["100", "104"]
+  expect tab.value("Suspect since") == "1970-01-21"
+}
 
 fn suspect_since(date: Str) -> Text {
   "For the finding of 20 Feb, 100 is now suspect since {date}."

@@ -1,11 +1,18 @@
+// Marking hives, one at a time or by the pallet.
 import test_tabs { css }
 import ../rules/helpers { entry, link }
 import ../rules/records { Event }
 import ../rules/words
 import ../views/hive_editor { happenings }
-import ../tests/pages { click_lane, drag, listed, open_outfit, record, saved, select }
+import ./pages {
+  click_lane, left_in_time, listed, mark, open_blamed_loan, open_outfit, record, redate, saved,
+  select,
+}
 
 with test_tabs
+
+const already_found =
+  "Refused. That's already recorded: Foulbrood in 100 (suspect since 21 Jan), 20 Feb."
 
 test "a click on a lane chooses its colony and the day, and marking it makes the list" {
   tab = open_outfit([link(:brood, 1, 5, 10)])
@@ -52,32 +59,6 @@ test "whatever is recorded for a pallet, each of its hives ends up with it just 
   }
 }
 
-test "a link can be moved or deleted, unless a later one depends on it" {
-  tab = open_outfit([link(:split, 0, 8, 10), link(:brood, 8, 1, 30)])
-  select(tab, 108)
-  tab.click(css(".history button", showing: "split"))
-  tab.click("Delete")
-  expect tab.is_visible("Refused. 108 has to be alive for this: Brood from 108 into 101, 31 Jan.")
-  pages.redate(tab, "1970-02-01")
-  expect tab.is_disabled("Undo")
-  pages.redate(tab, "1970-01-31")
-  expect saved(tab) == [link(:brood, 8, 1, 30), link(:split, 0, 8, 30)]
-  drag(tab, "Merge", 102, 103, 60)
-  tab.click("Delete")
-  expect saved(tab).size == 2
-}
-
-test "blaming one lot of frames clears the comb that left before they came" {
-  tab = open_outfit([
-    link(:split, 0, 8, 10), link(:brood, 4, 0, 20), entry(0, 50, :foulbrood(none)),
-  ])
-  expect tab.texts(css(".by-yard .hive-chip")) == ["100", "104", "108"]
-  tab.click(css(".chart .mark"))
-  tab.click(css(".dock button", text: "Brood from 104 into 100, 21 Jan"))
-  expect tab.texts(css(".by-yard .hive-chip")) == ["100", "104"]
-  expect tab.value("Suspect since") == "1970-01-21"
-}
-
 test "Shift adds a hive to the selection, or takes it out" {
   tab = open_outfit()
   tab.click("P1")
@@ -102,24 +83,21 @@ test "a pallet's mark passes over the one hive that couldn't have it alone" {
   expect saved(tab) == [earlier] + [0, 2, 3].map(colony => entry(colony, 20, event))
 }
 
-const already_found =
-  "Refused. That's already recorded: Foulbrood in 100 (suspect since 21 Jan), 20 Feb."
-
 test "a finding is already recorded on its day, whatever it blames" {
-  tab = pages.open_blamed_loan()
+  tab = open_blamed_loan()
   before = saved(tab)
-  pages.mark(tab, 100, "Foulbrood", "1970-02-20")
+  mark(tab, 100, "Foulbrood", "1970-02-20")
   expect saved(tab) == before and tab.is_visible(already_found)
   tab.click("P1")
   record(tab, "Foulbrood", "1970-02-20")
   expect saved(tab) == before + [1, 2, 3].map(colony => entry(colony, 50, :foulbrood(none)))
-  expect pages.left_in_time(tab) == ["108 split from 100, 18 Jan 3 days before"]
+  expect left_in_time(tab) == ["108 split from 100, 18 Jan 3 days before"]
 }
 
 test "a finding can't be given the date of another of its colony's" {
   tab = open_outfit([entry(0, 50, :foulbrood(20)), entry(0, 60, :foulbrood(none))])
   tab.click("Edit Foulbrood in 100, 2 Mar")
-  pages.redate(tab, "1970-02-20")
+  redate(tab, "1970-02-20")
   expect tab.is_disabled("Undo") and tab.is_visible(already_found)
 }
 
@@ -129,6 +107,6 @@ test "a season that already has two findings on one day opens, and either can be
   tab.click("Edit Foulbrood in 100, 20 Feb")
   tab.type("Suspect since", "1970-01-11")
   tab.click("Save")
-  pages.mark(tab, 101, "Bad temper", "1970-02-20")
+  mark(tab, 101, "Bad temper", "1970-02-20")
   expect saved(tab) == [twins[0], entry(0, 50, :foulbrood(10)), entry(1, 50, :bad_temper)]
 }

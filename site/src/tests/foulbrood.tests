@@ -1,6 +1,7 @@
-import test_tabs { css }
-import ../tests/pages { glow_of, listed, open_outfit, tags, tone_of }
+// The traces of foulbrood, and the inspection list on screen, in its download and in print.
+import test_tabs { css, role }
 import ../rules/helpers { entry, link }
+import ./pages { exposing_104, glow_of, listed, open_outfit, select, tags, tone_of }
 
 with test_tabs
 
@@ -77,7 +78,7 @@ test "comb from a possible source hasn't left in time" {
   expect tab.texts(css(".by-yard .hive-chip")) == ["100", "101"]
   expect tone_of(tab, "Brood from 101 into 102, 16 Jan") == "unlit"
   expect tab.count(css(".cleared li")) == 0
-  pages.select(tab, 100)
+  select(tab, 100)
   tab.click(css(".history button", showing: "11 Jan"))
   tab.click("Delete")
   expect tone_of(tab, "Brood from 101 into 102, 16 Jan") == "cleared"
@@ -95,4 +96,40 @@ test "switching a finding off doesn't clear the comb that it exposed" {
   expect tab.texts(css(".by-yard .hive-chip")) == ["100", "101"]
   expect tone_of(tab, "108 split from 101, 16 Jan") == "unlit"
   expect tab.count(css(".cleared li")) == 0
+}
+
+test "the inspection list follows a pallet that's moved" {
+  tab = open_outfit([link(:brood, 0, 4, 19), entry(0, 50, :foulbrood(none))])
+  tab.click("P2")
+  tab.click("Move pallet")
+  tab.click(role(:menuitemradio, "Home"))
+  expect listed(tab)
+    == ["Home 2", "100 P1 Found 20 Feb. Has foulbrood", "104 P2 Got brood from 100, 20 Jan."]
+}
+
+test "the inspection list is downloaded and printed" {
+  tab = open_outfit(exposing_104)
+  tab.click("Download the list")
+  expect tab.downloads()[0].text().replace("\"", "").lines()[1..] == [
+    "Home,P1,100,Found 20 Feb.,no,Has foulbrood",
+    "Ridge,P2,104,Got brood from 100, 20 Jan.,yes,",
+  ]
+  tab.set_printing(true)
+  expect tab.texts(css("h2")) == ["Home", "Ridge"]
+  expect tab.texts(css(".printout .due")) == ["104 on P2. Got brood from 100, 20 Jan."]
+}
+
+test "the list tells a stand's colonies apart on screen, in its download and in print" {
+  tab = open_outfit(exposing_104[..] + [entry(4, 30, :died), entry(12, 40, :stocked)], restocked: [
+    4,
+  ])
+  expect tab.texts(css(".by-yard .hive-chip")) == ["100", "104 (ended 31 Jan)", "104"]
+  tab.click("Download the list")
+  expect tab.downloads()[0].text().replace("\"", "").lines()[2..] == [
+    "Ridge,P2,104 (ended 31 Jan),Got brood from 100, 20 Jan.,no,Restocked, 10 Feb",
+    "Ridge,P2,104,Got all comb from 104 (ended 31 Jan), 10 Feb.,yes,",
+  ]
+  tab.set_printing(true)
+  expect tab.texts(css(".printout strong")) == ["100", "104 (ended 31 Jan)", "104"]
+  expect tab.texts(css(".printout .due strong")) == ["104"]
 }
