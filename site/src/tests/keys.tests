@@ -1,6 +1,7 @@
+// The keyboard shortcuts.
 import test_tabs { css }
-import ../tests/pages { lift, open_outfit, saved, select }
 import ../rules/helpers { entry, link }
+import ./pages { lift, open_outfit, saved, select }
 
 with test_tabs
 

@@ -1,6 +1,8 @@
+// Temper, which goes along the queens' lines, and Ancestry.
 import test_tabs { css }
-import ../tests/pages { glow_of, listed, open_outfit, record, select, tone_of }
 import ../rules/helpers { entry, link }
+import ../rules/records { Day }
+import ./pages { click_lane, drag, glow_of, listed, open_outfit, record, select, tone_of }
 
 with test_tabs
 
@@ -61,7 +63,7 @@ test "a daughter who's taken on the day that her mother is replaced has her temp
 
 test "two established hives swap daughters in a day" {
   tab = open_outfit([link(:daughter, 0, 1, 30)])
-  pages.drag(tab, "Daughter queen", 101, 100, 30)
+  drag(tab, "Daughter queen", 101, 100, 30)
   tab.click("Ancestry")
   for (hive, other) in [(100, 101), (101, 100)] {
     select(tab, hive)
@@ -73,13 +75,13 @@ test "two established hives swap daughters in a day" {
 test "Ancestry shows the colony whose day or name was clicked, or the latest for its number" {
   tab = open_outfit([entry(0, 10, :died), entry(12, 30, :stocked)], restocked: [0])
   tab.click("Ancestry")
-  pages.click_lane(tab, 100, 20)
+  click_lane(tab, 100, 20)
   expect tab.texts(css(".panel h2")) == ["Hive 100 (ended 11 Jan) on 11 Jan"]
   select(tab, 100)
   expect tab.texts(css(".panel h2")) == ["Hive 100 on 31 Jan"]
   expect tab.texts(css(".lineage.tone-queen .hive-chip")) == ["100"]
   expect tone_of(tab, "100 took over the comb of 100 (ended 11 Jan), 31 Jan") == "comb"
-  pages.click_lane(tab, 100, 40)
+  click_lane(tab, 100, 40)
   tab.click(css(".lineage.tone-comb .hive-chip"))
   expect tab.texts(css(".panel h2")) == ["Hive 100 (ended 11 Jan) on 11 Jan"]
 }

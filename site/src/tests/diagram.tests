@@ -1,6 +1,7 @@
+// The lanes and the calendar, with search and folding.
 import test_tabs { css }
-import ../tests/pages { life_of, open_outfit, place_of, tags }
 import ../rules/helpers { entry, link }
+import ./pages { drag, life_of, next_life_of, open_outfit, place_of, select, tags }
 
 with test_tabs
 
@@ -51,11 +52,11 @@ test "a stand's colonies share its lane and its number, through a search and a n
     restocked: [1, 2],
   )
   expect tab.count(css(".lane")) == 12 and tab.texts(css(".heading"))[0] == "Home 4 alive"
-  expect [101, 102].map(hive => pages.next_life_of(tab, hive)) == [[30, 99], [11, 99]]
+  expect [101, 102].map(hive => next_life_of(tab, hive)) == [[30, 99], [11, 99]]
   expect place_of(tab, ".lane[data-hive='102'] .parting") == ("102", 11)
   expect place_of(tab, ".chart .takeover .line") == ("101", 20)
   expect place_of(tab, ".chart .kind-split path:last-of-type") == ("101", 30)
-  pages.select(tab, 101)
+  select(tab, 101)
   expect tab.texts(css(".history li"))
     == ["1 Jan 101 (ended 11 Jan) stocked", "11 Jan 101 died out", "31 Jan 101 split from 104"]
   tab.click("Rename")
@@ -63,4 +64,11 @@ test "a stand's colonies share its lane and its number, through a search and a n
   tab.click("Save names")
   tab.type("Search", "blue")
   expect tags(tab) == "Blue" and tab.count(css(".lane .comb")) == 2
+}
+
+test "a split that's made during a search stays in view" {
+  tab = open_outfit()
+  tab.type("Search", "100, 104")
+  drag(tab, "Split", 100, 104, 10)
+  expect tags(tab) == "100 104 108"
 }

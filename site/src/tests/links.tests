@@ -1,6 +1,7 @@
+// Making links, by a drag or by "Add a link", and changing them.
 import test_tabs { css, open_tab, wait }
 import ../rules/helpers { entry, link }
-import ../tests/pages { drag, lift, listed, open_outfit, saved, select, tags, tone_of }
+import ./pages { drag, lift, open_outfit, point, redate, saved, select, tags }
 
 with test_tabs
 
@@ -21,7 +22,7 @@ test "each kind of link is dragged, and is still there after a reload" {
 test "a drag says what it would do, and takes the day on which it's dropped" {
   tab = open_outfit()
   lift(tab, 100, 102, 10)
-  pages.point(tab, 102, 12)
+  point(tab, 102, 12)
   expect tab.texts(css(".drag-caption")) == ["112 split from 100, 13 Jan, on a new pallet"]
   tab.pointer_up()
   expect tags(tab).starts_with("100 101 102 103 112 113 114 115 104")
@@ -70,26 +71,13 @@ test "a drag between uneven pallets names the hive that's left out, on either si
   expect saved(tab)[1..] == [link(:brood, 4, 0, 20), link(:brood, 6, 1, 20), link(:brood, 7, 2, 20)]
 }
 
-test "Undo and Redo restore a link and its trace together" {
-  tab = open_outfit([entry(0, 50, :foulbrood(none)), link(:split, 4, 8, 30)])
-  before = listed(tab)
-  drag(tab, "Borrowed brood", 100, 104, 20)
-  after = listed(tab)
-  expect after.has("108 P3 Got a split from 104, 31 Jan.")
-  tab.click("Undo")
-  expect listed(tab) == before and tone_of(tab, "108 split from 104, 31 Jan") == "unlit"
-  expect tab.count(css(".chart .arc")) == 1
-  tab.click("Redo")
-  expect listed(tab) == after and tone_of(tab, "108 split from 104, 31 Jan") == "exposed"
-}
-
 test "a drag that's dropped off the diagram, or back where it began, makes nothing" {
   tab = open_outfit()
   lift(tab, 100, 108, 10)
   tab.point_at(css(".traces"), 100.0, 150.0)
   tab.pointer_up()
   lift(tab, 100, 108, 10)
-  pages.point(tab, 100, 30)
+  point(tab, 100, 30)
   tab.pointer_up()
   expect saved(tab).is_empty()
 }
@@ -130,35 +118,69 @@ test "a drag that's held at the edge scrolls to the other yards" {
   expect tab.bounding_box(css(".chart")).y < top - 300.0
 }
 
-test "two tabs share one season, and neither can undo the other's work" {
-  first = open_outfit()
-  second = open_tab("/")
-  drag(first, "Merge", 100, 101, 10)
-  lift(first, 102, 108, 30)
-  drag(second, "Merge", 102, 103, 20)
-  first.pointer_up()
-  expect saved(first) == [link(:merge, 0, 1, 10), link(:merge, 2, 3, 20)]
-  expect first.count(css(".chart .arc")) == 2 and first.is_disabled("Undo")
-}
-
-test "a split that's made during a search stays in view" {
-  tab = open_outfit()
-  tab.type("Search", "100, 104")
-  drag(tab, "Split", 100, 104, 10)
-  expect tags(tab) == "100 104 108"
-}
-
 test "a link can be moved or deleted, unless a later one depends on it" {
   tab = open_outfit([link(:split, 0, 8, 10), link(:brood, 8, 1, 30)])
   select(tab, 108)
   tab.click(css(".history button", showing: "split"))
   tab.click("Delete")
   expect tab.is_visible("Refused. 108 has to be alive for this: Brood from 108 into 101, 31 Jan.")
-  pages.redate(tab, "1970-02-01")
+  redate(tab, "1970-02-01")
   expect tab.is_disabled("Undo")
-  pages.redate(tab, "1970-01-31")
+  redate(tab, "1970-01-31")
   expect saved(tab) == [link(:brood, 8, 1, 30), link(:split, 0, 8, 30)]
   drag(tab, "Merge", 102, 103, 60)
   tab.click("Delete")
   expect saved(tab).size == 2
+}
+
+test "the form says what a link would do, and won't send one that's refused" {
+  tab = open_outfit([entry(0, 10, :died)])
+  select(tab, 100)
+  tab.click("Add a link")
+  expect tab.value("From hive") == "100" and tab.is_disabled("Add link")
+  tab.type("Kind", "Borrowed brood")
+  tab.type("To hive", "105")
+  tab.type("On", "1970-01-12")
+  expect tab.texts(css(".verdict")) == ["100 wasn't alive on 12 Jan: it died out on 11 Jan."]
+  expect tab.is_disabled("Add link")
+  tab.type("On", "1970-01-11")
+  tab.click("Add link")
+  expect saved(tab)[1..] == [link(:brood, 0, 5, 10)]
+}
+
+test "a pallet is split into a yard by name, and a form that was left starts afresh" {
+  tab = open_outfit()
+  tab.click("Add a link")
+  tab.type("From hive", "103")
+  tab.click("Cancel")
+  tab.click("Add a link")
+  expect tab.value("From hive") == ""
+  tab.type("From hive", "101")
+  tab.type("To yard or stand", "Ridge")
+  tab.click("Whole pallets")
+  tab.click("Add link")
+  expect saved(tab) == [0, 1, 2, 3].map(from => link(:split, from, from + 8, 0))
+}
+
+test "a date in the wrong year is refused as outside the season" {
+  tab = open_outfit()
+  tab.click("Add a link")
+  tab.type("From hive", "100")
+  tab.type("To yard or stand", "108")
+  tab.type("On", "1969-02-10")
+  expect tab.texts(css(".verdict")) == ["This season runs from 1 Jan 1970 to 10 Apr 1970."]
+}
+
+test "the form names the hives that uneven pallets leave out, before it's sent and after" {
+  tab = open_outfit([entry(5, 5, :died), entry(6, 5, :died)])
+  tab.click("Add a link")
+  tab.type("Kind", "Merge")
+  tab.type("From hive", "100")
+  tab.type("To hive", "104")
+  tab.type("On", "1970-01-21")
+  tab.click("Whole pallets")
+  said = "100 merged into 104, 21 Jan, and 1 more. 102 and 103 are left out."
+  expect tab.texts(css(".verdict")) == [said]
+  tab.click("Add link")
+  expect tab.is_visible(said) and tab.count(css(".verdict")) == 0
 }

@@ -1,5 +1,6 @@
+// Adding pallets, and naming hives and yards.
 import test_tabs { css }
-import ../../tests/pages { open_outfit, saved, select, tags }
+import ./pages { open_outfit, saved, select, tags }
 
 with test_tabs
 

@@ -1,10 +1,22 @@
+// Whole seasons: their dates, their files, and their saved copies in the browser.
 import json
 import random
 import test_tabs { BrowserTab, TabStorageArea, css, open_tab, wait }
-import ../rules/helpers { entry, outfit }
-import ../tests/pages { exposing_104, open_file, open_outfit, saved, tags }
+import ../rules/helpers { entry, link, outfit }
+import ./pages { drag, exposing_104, lift, open_file, open_outfit, saved, select, stored, tags }
 
 with test_tabs
+
+test "two tabs share one season, and neither can undo the other's work" {
+  first = open_outfit()
+  second = open_tab("/")
+  drag(first, "Merge", 100, 101, 10)
+  lift(first, 102, 108, 30)
+  drag(second, "Merge", 102, 103, 20)
+  first.pointer_up()
+  expect saved(first) == [link(:merge, 0, 1, 10), link(:merge, 2, 3, 20)]
+  expect first.count(css(".chart .arc")) == 2 and first.is_disabled("Undo")
+}
 
 test "a season is downloaded, replaced by an empty one and opened again" {
   tab = open_outfit(exposing_104)
@@ -76,7 +88,7 @@ test "a saved season that can't be read is reported" {
 }
 
 fn record_a_death(tab: BrowserTab, hive: Int) {
-  pages.select(tab, hive)
+  select(tab, hive)
   tab.click(css(".dock button", text: "Died out"))
 }
 
@@ -86,7 +98,7 @@ test "a saved season that can't be read can be downloaded until it's discarded" 
   tab.store(each(TabStorageArea.unsent, TabStorageArea.local), "season", "scribble")
   tab.reload()
   record_a_death(tab, 101)
-  edited = pages.stored(tab)
+  edited = stored(tab)
   expect edited.entries.last() is some(death) and death.colony == 0 and death.event == :died
   tab.reload()
   expect tab.count(css(".alert")) == 1
@@ -95,7 +107,7 @@ test "a saved season that can't be read can be downloaded until it's discarded" 
   tab.click("Discard it…")
   tab.click("Discard")
   tab.reload()
-  expect tab.count(css(".alert")) == 0 and pages.stored(tab) == edited
+  expect tab.count(css(".alert")) == 0 and stored(tab) == edited
   expect tab.count(css(".lane[data-hive='101'] .died")) == 1
 }
 
@@ -183,7 +195,7 @@ test "a file or a save with names that differ only by a no-break space isn't ope
   (name, twin) = each(("102", "101"), ("Ridge", "Home"))
   text = tab.downloads()[0].text().replace("\"{name}\"", "\"{twin}\u{a0}\"")
   open_file(tab, text.bytes)
-  expect pages.stored(tab) == outfit(exposing_104).records
+  expect stored(tab) == outfit(exposing_104).records
   expect tab.is_visible("That file isn't a season, or it breaks one of the rules.")
   tab.store(:unsent, "season", text)
   tab.reload()

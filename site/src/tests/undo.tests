@@ -1,13 +1,14 @@
-// Drawn runs of edits on the real page, beside a model of what Undo and Redo should bring back.
+// Undo and Redo. Most of this makes drawn runs of edits, beside a model of what they bring back.
 import random { Rng }
 import test_tabs { BrowserTab, css, role }
-import ../tests/pages { date_of, stored }
 import ../rules/drawn
 import ../rules/helpers { entry, link }
 import ../rules/linking { Gesture }
 import ../rules/plain
-import ../rules/records { ColonyId, Day, Event }
+import ../rules/records { ColonyId, Day, Entry, Event, Records }
 import ../rules/words
+import ../state/book { checked }
+import ./pages { date_of, drag, listed, mark, open_outfit, record, redate, select, stored, tone_of }
 
 with test_tabs
 
@@ -43,17 +44,30 @@ test "findings follow the frames that they blame, in the same step of Undo" {
 }
 
 test "a mark that's changed is switched on, and stays on when it's changed back" {
-  tab = pages.open_outfit([link(:brood, 4, 0, 20), entry(0, 50, :foulbrood(none))])
-  whole_list = pages.listed(tab)
+  tab = open_outfit([link(:brood, 4, 0, 20), entry(0, 50, :foulbrood(none))])
+  whole_list = listed(tab)
   tab.click("Foulbrood in 100, 20 Feb")
   tab.click("Edit Foulbrood in 100, 20 Feb")
   tab.click(css(".dock button", text: "Brood from 104 into 100, 21 Jan"))
-  expect pages.listed(tab) == whole_list
+  expect listed(tab) == whole_list
   tab.click("All its comb")
-  expect pages.listed(tab) == whole_list
+  expect listed(tab) == whole_list
   tab.click("Undo")
   tab.click("Undo")
   expect tab.is_visible("Tick a finding to trace it.")
+}
+
+test "Undo and Redo restore a link and its trace together" {
+  tab = open_outfit([entry(0, 50, :foulbrood(none)), link(:split, 4, 8, 30)])
+  before = listed(tab)
+  drag(tab, "Borrowed brood", 100, 104, 20)
+  after = listed(tab)
+  expect after.has("108 P3 Got a split from 104, 31 Jan.")
+  tab.click("Undo")
+  expect listed(tab) == before and tone_of(tab, "108 split from 104, 31 Jan") == "unlit"
+  expect tab.count(css(".chart .arc")) == 1
+  tab.click("Redo")
+  expect listed(tab) == after and tone_of(tab, "108 split from 104, 31 Jan") == "exposed"
 }
 
 fn begin(seed: Int, blames: Int = 0) -> Run {
@@ -63,7 +77,7 @@ fn begin(seed: Int, blames: Int = 0) -> Run {
   for _ in 0..25 { drawn.offer(edit season, drawn.any_entry(edit dice)) }
   for _ in 0..blames { drawn.blame_a_lot(edit dice, edit season) }
   restocked = season.records.colonies.filter_map(it => it.stand)
-  tab = pages.open_outfit(season.records.entries[8..], restocked)
+  tab = open_outfit(season.records.entries[8..], restocked)
   tab.resize(1400, 1800)
   Run { tab, dice, now: Expected { book: season.records }, shown: picture(tab, season.records) }
 }
@@ -108,7 +122,7 @@ fn Run.drag(edit self, gesture: Gesture) {
   :stand(to) = gesture.to else return
   if to == gesture.from { return }
   if @tab.is_checked("By the pallet") != gesture.by_pallet { @tab.click("By the pallet") }
-  pages.drag(@tab, gesture.kind.label, @number(gesture.from), @number(to), gesture.day)
+  drag(@tab, gesture.kind.label, @number(gesture.from), @number(to), gesture.day)
   links = plain.links_meant(@now.book, gesture)
 
   // The new links are left selected, so a pallet's can be changed all at once.
@@ -133,10 +147,10 @@ fn Run.record(edit self) {
   if by_pallet {
     @tab.click(words.pallet(@now.book.colonies[stand].pallet))
   } else {
-    pages.select(@tab, @number(stand))
+    select(@tab, @number(stand))
   }
 
-  pages.record(@tab, words.event(event), date_of(day))
+  record(@tab, words.event(event), date_of(day))
   added = mates.filter(it => by_pallet or it == stand).map(it => entry(it, day, event))
   fitting = added.filter(it => plain.is_allowed(@now.book, plain.changed(@now.book, [], [it])))
   _ = @follow_edit([], fitting)
@@ -148,14 +162,14 @@ fn Run.restock_a_dead_out(edit self) {
   mortal = @now.book.colony_ids()[..12]
     .filter(it => plain.is_a_season(plain.changed(@now.book, [], [entry(it, day, :died)])))
   stand = @dice.choice(mortal) else return
-  pages.mark(@tab, @number(stand), "Died out", date_of(day))
+  mark(@tab, @number(stand), "Died out", date_of(day))
   _ = @follow_edit([], [entry(stand, day, :died)])
   if @dice.below(2) == 0 {
     gesture = drawn.any_gesture(edit @dice, @now.book)
     return @drag(Gesture { ..gesture, kind: :split, to: :stand(stand), day })
   }
 
-  pages.record(@tab, "Stocked", date_of(day))
+  record(@tab, "Stocked", date_of(day))
   _ = @follow_edit([], [entry(stand, day, :stocked)])
 }
 
@@ -170,7 +184,7 @@ fn Run.correct_blamed_frames(edit self) {
 }
 
 fn Run.change(edit self, picked: Entry) {
-  pages.select(@tab, @number(picked.colony))
+  select(@tab, @number(picked.colony))
   stand = plain.stand_of(@now.book, picked.colony)
   card = @now.book.entries
     .filter(it => plain.by_stand(@now.book, it).mentions(stand))
@@ -187,7 +201,7 @@ fn Run.change_selected(edit self, selected: [Entry]) {
   }
 
   day: Day = (selected[0].day + 1 + @dice.below(drawn.day_count - 1)) % drawn.day_count
-  pages.redate(@tab, date_of(day))
+  redate(@tab, date_of(day))
   _ = @follow_edit(selected, selected.map(it => Entry { ..plain.by_stand(@now.book, it), day }))
 }
 
@@ -337,9 +351,9 @@ fn picture(tab: BrowserTab, book: Records) -> Picture {
   expect tab.count(css(".lane")) == book.stand_tags().size
   season = checked(book)
   Picture {
-    tones: Map.of(links_in(book), it => (it, pages.tone_of(tab, words.dated_entry(season, it)))),
+    tones: Map.of(links_in(book), it => (it, tone_of(tab, words.dated_entry(season, it)))),
     glows: book.stand_tags().flat_map(tag => glows_of(tab, tag)),
-    rows: pages.listed(tab),
+    rows: listed(tab),
     notes: tab.texts(css(".marks li, .tally, .cleared li, .yard .heading")),
   }
 }
