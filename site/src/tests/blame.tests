@@ -2,8 +2,8 @@
 import test_tabs { BrowserTab, css }
 import ../rules/helpers { entry, link }
 import ./pages {
-  due, left_in_time, listed, mark, names, open_blamed_loan, open_outfit, pick, redate, saved,
-  stored,
+  due, left_in_time, listed, mark, names, notices, open_blamed_loan, open_outfit, pick, redate,
+  saved, stored, warnings,
 }
 
 with test_tabs
@@ -24,10 +24,6 @@ test "blaming one lot of frames clears the comb that left before they came" {
 
 fn suspect_since(date: Str) -> Text {
   "For the finding of 20 Feb, 100 is now suspect since {date}."
-}
-
-fn warnings(tab: BrowserTab) -> List<Text> {
-  tab.texts(css("[data-kind='warning']")).map(it => Text(it.trim_suffix(" ×")))
 }
 
 fn findings(tab: BrowserTab) -> List<Text> { tab.texts(css(".marks label")) }
@@ -62,6 +58,20 @@ test "all the comb is suspect again if the blamed loan is deleted, or comes afte
   if each(true, false) { tab.click("Delete") } else { redate(tab, "1970-02-25") }
   expect findings(tab) == ["Foulbrood in 100, 20 Feb"] and due(tab) == ["108"]
   expect warnings(tab) is [said] and said.ends_with(". {all_suspect}")
+}
+
+test "one notice says what became of each finding, and one Undo puts them all back" {
+  found = [50, 60].map(day => entry(0, day, :foulbrood(20)))
+  tab = open_outfit([split, link(:brood, 1, 0, 20)] + found)
+  before = stored(tab)
+  pick(tab, 101, "Brood")
+  redate(tab, "1970-02-25")
+  change = "Change to Brood from 101 into 100, 25 Feb"
+  expect notices(tab)
+    == ["{change}. {all_suspect} For the finding of 2 Mar, 100 is now suspect since 25 Feb."]
+  expect due(tab) == ["101", "108"]
+  tab.click("Undo")
+  expect tab.is_visible("Undone: {change}") and stored(tab) == before and due(tab) == ["101"]
 }
 
 test "a finding stays as it is when frames that it doesn't blame get a new date" {

@@ -1,11 +1,11 @@
 // The day that a mark is saved on, and dates that are half typed.
 import random
-import test_tabs { css, role }
+import test_tabs { BrowserTab, css, role }
 import time
 import ../rules/drawn
 import ../rules/helpers { entry, link }
 import ../rules/records { ColonyId, Day }
-import ./pages { click_lane, open_outfit, record, saved, select }
+import ./pages { click_lane, drag, open_outfit, record, saved, select }
 
 with test_tabs
 
@@ -70,6 +70,45 @@ test "whatever was typed or clicked before it, a mark is saved on the day on sho
     }
 
     expect saved(tab) == []
+  }
+}
+
+fn ancestry(tab: BrowserTab) -> List<Text> {
+  tab.texts(css(".panel h2, .lineage.tone-comb .hive-chip"))
+}
+
+test "a half-typed day loses its flag, while Ancestry and a new link keep the last whole one" {
+  tab = open_outfit([link(:brood, 1, 0, 20), link(:brood, 2, 0, 40)])
+  flag = css(".flag.selected")
+  tab.click("Ancestry")
+  click_lane(tab, 100, 30)
+  expect ancestry(tab) == ["Hive 100 on 31 Jan", "101"] and tab.texts(flag) == ["31 Jan"]
+  tab.press_in("Day to record", "backspace")
+  expect ancestry(tab) == ["Hive 100 on 31 Jan", "101"] and tab.count(flag) == 0
+  tab.click("Add a link")
+  expect tab.value("On") == "1970-01-31"
+  tab.click("Cancel")
+  click_lane(tab, 100, 45)
+  expect tab.value("Day to record") == "1970-02-15"
+  expect ancestry(tab) == ["Hive 100 on 15 Feb", "102", "101"]
+}
+
+test "until a day is chosen, a new link has that of the latest entry, even if the field is blank" {
+  tab = open_outfit([link(:brood, 1, 0, 20)])
+  select(tab, 100)
+  tab.type("Day to record", "")
+  drag(tab, "Borrowed brood", 102, 103, 40)
+  tab.click("Add a link")
+  expect tab.value("On") == "1970-02-10"
+}
+
+test "a day that's typed says which of a stand's colonies Ancestry shows" {
+  tab = open_outfit([entry(0, 10, :died), entry(12, 30, :stocked)], restocked: [0])
+  tab.click("Ancestry")
+  select(tab, 100)
+  for date in ["1970-01-06", ""] {
+    tab.type("Day to record", date)
+    expect ancestry(tab) == ["Hive 100 (ended 11 Jan) on 6 Jan"]
   }
 }
 

@@ -5,8 +5,8 @@ import ../rules/records { Event }
 import ../rules/words
 import ../views/hive_editor { happenings }
 import ./pages {
-  click_lane, left_in_time, listed, mark, open_blamed_loan, open_outfit, record, redate, saved,
-  select,
+  click_lane, left_in_time, listed, mark, notices, open_blamed_loan, open_outfit, record, redate,
+  saved, select, stored,
 }
 
 with test_tabs
@@ -109,4 +109,43 @@ test "a season that already has two findings on one day opens, and either can be
   tab.click("Save")
   mark(tab, 101, "Bad temper", "1970-02-20")
   expect saved(tab) == [twins[0], entry(0, 50, :foulbrood(10)), entry(1, 50, :bad_temper)]
+}
+
+const restocked_100 = [entry(0, 10, :died), entry(5, 10, :died), entry(12, 30, :stocked)]
+
+test "a stand is offered stocking if it has ever been empty, and the rest if it has had bees" {
+  tab = open_outfit(restocked_100, restocked: [0])
+  others =
+    "Foulbrood, Bad temper, Inspected clean, Bought queen, Superseded, Died out, Comb destroyed"
+  for (hive, offered) in [(108, Text("Stocked")), (101, others), (100, "Stocked, {others}")] {
+    select(tab, hive)
+    expect tab.texts(css(".dock .actions button")).join(", ") == offered
+  }
+
+  record(tab, "Stocked", "1970-02-10")
+  expect notices(tab) == ["Refused. That would put two colonies on 100 on 10 Feb."]
+}
+
+test "a mark for stands on several pallets goes to just the colonies that are alive" {
+  tab = open_outfit(restocked_100, restocked: [0])
+  tab.key_down("shift")
+  for hive in [100, 105, 106, 108] { select(tab, hive) }
+  tab.key_up("shift")
+  record(tab, "Bought queen", "1970-02-10")
+  expect saved(tab)[3..] == [12, 6].map(colony => entry(colony, 40, :bought_queen))
+  expect notices(tab) == ["Bought queen into 100, 10 Feb, and 1 more"]
+}
+
+test "a mark that none of a pallet's hives can have is refused with a reason" {
+  tab = open_outfit([link(:split, 0, 8, 17)])
+  before = stored(tab)
+  tab.click("P3")
+  record(tab, "Bad temper", "1970-01-11")
+  expect tab.is_visible("Refused. 108 wasn't alive on 11 Jan: it began on 18 Jan.")
+  tab.click("P1")
+  record(tab, "Comb destroyed", "1970-01-11")
+  expect tab.is_visible(
+    "Refused. Only a dead-out's comb can be destroyed, and 100 wouldn't be one on 11 Jan."
+  )
+  expect stored(tab) == before and tab.is_disabled("Undo")
 }

@@ -145,6 +145,15 @@ pub fn pick(tab: BrowserTab, hive: Int, said: Str) {
   tab.click(css(".history button", showing: said))
 }
 
+// What the page has lately said, in notices of any kind.
+pub fn notices(tab: BrowserTab) -> List<Text> { said_in(tab, "[data-kind]") }
+
+pub fn warnings(tab: BrowserTab) -> List<Text> { said_in(tab, "[data-kind='warning']") }
+
+fn said_in(tab: BrowserTab, toasts: Str) -> List<Text> {
+  tab.texts(css(toasts)).map(it => Text(it.trim_suffix(" ×")))
+}
+
 pub fn left_in_time(tab: BrowserTab) -> List<Text> { tab.texts(css(".cleared li")) }
 
 // Gives the selected entries a new date.

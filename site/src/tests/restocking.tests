@@ -2,8 +2,8 @@
 import test_tabs { css }
 import ../rules/helpers { entry, link }
 import ./pages {
-  click_lane, drag, lift, listed, names, open_outfit, pick, record, redate, saved, select, stored,
-  tags, tone_of,
+  click_lane, drag, lift, listed, names, notices, open_outfit, pick, record, redate, saved, select,
+  stored, tags, tone_of, warnings,
 }
 
 with test_tabs
@@ -45,6 +45,18 @@ test "a split on a living hive gets a new pallet, and so do a pallet's that don'
   drag(tab, "Split", 104, 100, 30)
   expect tags(tab).starts_with("100 101 102 103 112 113 114 115 104")
   expect tab.count(css(".chart .parting")) == 0
+}
+
+test "a dead-out with a later entry refuses one split, and is passed over by a pallet's" {
+  deaths = [5, 6, 7].map(it => entry(it, 5, :died)) + [0, 1].map(it => entry(it, 10, :died))
+  tab = open_outfit(deaths + [entry(0, 40, :found_clean)])
+  drag(tab, "Split", 104, 100, 30)
+  expect notices(tab)
+    == ["Refused. This would pass to another colony on 100: 100 inspected clean, 10 Feb."]
+  tab.click("By the pallet")
+  drag(tab, "Split", 104, 100, 30)
+  expect warnings(tab)
+    == ["101 split from 104, 31 Jan. It takes over the comb of the dead-out 101 (ended 11 Jan)."]
 }
 
 test "a change that would crowd a stand or pass on an entry is refused" {

@@ -8,7 +8,10 @@ import ../rules/plain
 import ../rules/records { ColonyId, Day, Entry, Event, Records }
 import ../rules/words
 import ../state/book { checked }
-import ./pages { date_of, drag, listed, mark, open_outfit, record, redate, select, stored, tone_of }
+import ./pages {
+  date_of, drag, listed, mark, notices, open_outfit, pick, record, redate, saved, select, stored,
+  tone_of,
+}
 
 with test_tabs
 
@@ -68,6 +71,26 @@ test "Undo and Redo restore a link and its trace together" {
   expect tab.count(css(".chart .arc")) == 1
   tab.click("Redo")
   expect listed(tab) == after and tone_of(tab, "108 split from 104, 31 Jan") == "exposed"
+}
+
+test "a plain edit has no notice until it's undone, and one that changes nothing is no step" {
+  tab = open_outfit([link(:brood, 1, 0, 20)])
+  pick(tab, 101, "Brood")
+  tab.click("Save")
+  expect notices(tab) == [] and tab.is_disabled("Undo")
+  tab.click("Delete")
+  tab.press("delete")
+  expect notices(tab) == [] and saved(tab) == []
+  tab.click("Undo")
+  expect notices(tab) == ["Undone: Deletion of Brood from 101 into 100, 21 Jan"]
+  expect tab.is_disabled("Undo")
+  tab.click(css("[data-kind] button"))
+  tab.click("P1")
+  tab.click("Move pallet")
+  tab.click(role(:menuitemradio, "Ridge"))
+  expect notices(tab) == []
+  tab.click("Undo")
+  expect notices(tab) == ["Undone: P1 moved to Ridge"]
 }
 
 fn begin(seed: Int, blames: Int = 0) -> Run {
