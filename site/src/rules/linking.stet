@@ -1,9 +1,7 @@
 // Turns one gesture, from a hive or a whole pallet, into the links that it means.
 import ./cards { starts }
 import ./records { ColonyId, Day, Entry, LinkKind, StandId, YardId }
-import ./refusals
 import ./season { Refusal, Season, are_entered, is_good_link, was_alive }
-import ./words
 
 pub type Target = stand(StandId) | yard(YardId)
 
@@ -164,30 +162,6 @@ fn living_mates(season: Season, stand: StandId, day: Day) -> List<ColonyId> {
   }
 
   present.filter(it => season.cards[it].is_alive(day))
-}
-
-// The links that a gesture would make, or else none and the reason. Each goes to its stand, since
-// the season may not have its colony yet.
-pub data Preview { links: List<Entry>, caption: Text }
-
-pub fn Preview.is_refused(self) -> Bool { @links.is_empty() }
-
-pub fn preview(season: Season, gesture: Gesture) -> Preview {
-  linked = apply(season, gesture) catch refusal {
-    return Preview { links: [], caption: refusals.explain(season, refusal) }
-  }
-
-  book = linked.season.records
-  note = if book.pallets.size > season.records.pallets.size { ", on a new pallet" } else { "" }
-  links = linked.links.map(link => Entry { ..link, colony: book.stand_of(link.colony) })
-  made = words.batch(linked.season, linked.links) + note + words.deaths_moved(season, linked.season)
-  Preview { caption: made + remark(season, gesture, linked), links }
-}
-
-// What has to be said of a gesture, both before and after it's made.
-pub fn remark(before: Season, gesture: Gesture, linked: Linked) -> Text {
-  words.left_out(before.records, left_out(before, gesture, linked.links))
-    + words.taken_over(before, linked.season)
 }
 
 // The colonies that are alive that day on the stand, or on its pallet. It's never empty.

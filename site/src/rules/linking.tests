@@ -1,6 +1,7 @@
 import random
 import ./drawn
 import ./helpers { entry, link, outfit }
+import ./notices { preview }
 import ./plain
 
 fn pairs(

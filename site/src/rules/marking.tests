@@ -1,8 +1,9 @@
 import random
+import ./drafts
 import ./drawn
 import ./helpers { entry, link, outfit }
+import ./notices
 import ./plain
-import ./words
 
 const marks: List<Event> = [
   :stocked, :foulbrood(none), :bad_temper, :found_clean, :bought_queen, :superseded, :died,
@@ -76,10 +77,10 @@ test "stocking a pallet on a day of deaths moves just those that it names" (seed
     return
   }
 
-  after = record(season, stands, :stocked, day).season
-  expect after.records == plain.changed(before, [], fitting)
-  expect plain.deaths_named(words.deaths_moved(season, after))
-    == plain.deaths_moved(before, after.records)
+  draft = drafts.of_marks(season, stands, :stocked, day)
+  expect draft.season.records == plain.changed(before, [], fitting)
+  expect plain.deaths_named(notices.of(season, draft).text())
+    == plain.deaths_moved(before, draft.season.records)
 }
 
 test "no new date or deletion crowds a stand, or passes another entry to a new colony" (seed: u64) {

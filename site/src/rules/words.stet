@@ -96,59 +96,3 @@ pub fn batch(season: Season, entries: [Entry]) -> Text {
   first = entries.first() else return "Nothing"
   dated_entry(season, first) + if entries.size > 1 { ", and {entries.size - 1} more" } else { "" }
 }
-
-fn in_a_row(take names: List<Text>) -> Text {
-  last = names.pop() else return ""
-  if names.is_empty() { last } else { "{names.join(", ")} and {last}" }
-}
-
-// A sentence to follow a batch. It names every hive, however many there are.
-pub fn left_out(book: Records, colonies: [ColonyId]) -> Text {
-  if colonies.is_empty() { return "" }
-  tags = in_a_row(colonies.map(colony => "{book.tag(colony)}"))
-  if colonies.size == 1 { ". {tags} is left out." } else { ". {tags} are left out." }
-}
-
-// The clause that ends a batch which moved some deaths, all to one day. It names every hive.
-pub fn deaths_moved(before: Season, after: Season) -> Text {
-  moved = after.cards.filter(card => {
-    before.cards.get(card.colony)?.died_on() is some(day) and card.died_on() != day
-  })
-
-  day = moved.first()?.died_on() else return ""
-  tags = in_a_row(moved.map(card => "{after.records.tag(card.colony)}"))
-  deaths = if moved.size == 1 { "{tags}'s death" } else { "the deaths of {tags}" }
-  ", moving {deaths} to {date(after.records, day)}"
-}
-
-// What follows a batch that gives dead-outs' comb to new colonies. It names every one.
-pub fn taken_over(before: Season, after: Season) -> Text {
-  dead_outs = after.cards.filter(card => {
-    card.takeover() is not none and before.cards.get(card.colony)?.takeover() is none
-  })
-
-  if dead_outs.is_empty() { return "" }
-  names = in_a_row(dead_outs.map(card => name(after, card.colony)))
-  infected = dead_outs
-    .filter(card => card.entries.any(it => it.event is :foulbrood(_)))
-    .map(card => "{after.records.tag(card.colony)}")
-  (taken, comb) = if dead_outs.size == 1 {
-    (". It takes over the comb of the dead-out {names}.", Text("that comb"))
-  } else {
-    (". They take over the comb of the dead-outs {names}.", "the comb of {in_a_row(infected)}")
-  }
-
-  if infected.is_empty() { taken } else { "{taken} Foulbrood was found in {comb}." }
-}
-
-// A sentence for a finding that has followed the frames that it blames.
-pub fn reblamed(season: Season, finding: Entry) -> Text {
-  hive = name(season, finding.colony)
-  outcome = if finding.event is :foulbrood(some(since)) {
-    "{hive} is now suspect since {date(season.records, since)}"
-  } else {
-    "all of {hive}'s comb is suspect again"
-  }
-
-  "For the finding of {date(season.records, finding.day)}, {outcome}."
-}

@@ -1,7 +1,6 @@
 import random
 import ./drawn
 import ./helpers { outfit }
-import ./marking
 
 test "two findings on one day are told apart by when the comb became suspect" {
   findings = [helpers.entry(0, 50, :foulbrood(none)), helpers.entry(0, 50, :foulbrood(20))]
@@ -48,24 +47,4 @@ test "a stand's earlier colonies are told apart by the day each ended" {
     "100 died out",
     "100 (ended 31 Jan) took over the comb of 100 (ended 11 Jan)",
   ]
-}
-
-test "a restocking names each hive whose death it moves, and no other" {
-  deaths = [0, 1, 2, 4].map(colony => helpers.entry(colony, 20, :died))
-  before = outfit(deaths + [helpers.entry(3, 19, :died)])
-  stocked: List<List<ColonyId>> = [[3], [1, 3], [0, 1, 2, 3]]
-  expect stocked.map(it => deaths_moved(before, marking.record(before, it, :stocked, 20).season))
-    == ["", ", moving 101's death to 20 Jan", ", moving the deaths of 100, 101 and 102 to 20 Jan"]
-}
-
-test "a restocking names each dead-out whose comb it takes over, and those that had foulbrood" {
-  findings = [0, 2, 3].map(colony => helpers.entry(colony, 5, :foulbrood(none)))
-  deaths = [0, 1, 2, 3].map(colony => helpers.entry(colony, 10 + colony, :died))
-  before = outfit(findings + deaths + [helpers.entry(3, 15, :comb_destroyed)])
-  after = marking.record(before, [0, 1, 2, 3], :stocked, 20).season
-  expect taken_over(before, after).split_text(". ").list()[1..] == [
-    "They take over the comb of the dead-outs 100 (ended 11 Jan), 101 (ended 12 Jan) and 102 (ended 13 Jan)",
-    "Foulbrood was found in the comb of 100 and 102.",
-  ]
-  expect taken_over(after, after) == ""
 }

@@ -3,6 +3,7 @@ import browser
 import page
 import ../drawing/layout { names_width }
 import ../rules/linking { Gesture, Target }
+import ../rules/notices
 import ../rules/records { Entry, LinkKind }
 import ./book
 import ./editing
@@ -40,7 +41,7 @@ pub live day = @point.map(at => viewing.scale.day_at(at.0))
 pub live spot = if @point is some(at) { viewing.placed.spot_at(at.1) } else { none }
 
 pub live gesture = gesture_now()
-pub live preview = @gesture.map(it => linking.preview(book.current, it))
+pub live preview = @gesture.map(it => notices.preview(book.current, it))
 
 fn gesture_now() -> Gesture? {
   held = try @press

@@ -1,10 +1,10 @@
-// The changes that a person can make. Each is tried on a copy, so one that's refused leaves nothing
-// behind but its reason.
+// The edits that a person can make.
 import widgets/toasts
 import ../rules/blame { Change }
 import ../rules/comb
+import ../rules/drafts { Draft }
 import ../rules/linking { Gesture }
-import ../rules/marking
+import ../rules/notices
 import ../rules/outfit
 import ../rules/records {
   Calendar, ColonyId, Day, Entry, Event, PalletId, Records, StandId, YardId,
@@ -20,53 +20,38 @@ import ./viewing
 
 fn say_no(why: Str) { toasts.show("Refused. {why}", kind: :error) }
 
-fn refuse(refusal: Refusal) { say_no(refusals.explain(book.current, refusal)) }
+// Every edit is saved here, in one step of Undo with the findings that follow it. One that has no
+// warning passes without a word, unless it `is_confirmed`. Returns the entries that were added, or
+// none if it was refused.
+fn save(drafted: fn() -> Draft fails Refusal, is_confirmed: Bool = false) -> List<Entry>? {
+  draft = drafted() catch refusal {
+    say_no(refusals.explain(book.current, refusal))
+    return none
+  }
 
-// Every edit is saved here, in one step with the findings that follow it. `moves` names the deaths
-// that it moved, which Undo and Redo then speak of too. Returns whether there was a warning.
-fn commit(change: Change, description: Str, remark: Str, moves: Str = "") -> Bool {
-  followed = blame.follow(change)
-  var said = description + moves + remark
-  if remark.is_empty() and not followed.findings.is_empty() { said.add(".") }
-  for finding in followed.findings { said.add(" {words.reblamed(followed.season, finding)}") }
-  book.commit(followed.season, description + moves)
+  followed = blame.follow(Change {
+    before: book.current,
+    after: draft.season,
+    removed: draft.removed,
+    added: draft.added,
+  })
+
+  notice = notices.of(book.current, draft, followed.findings)
+  book.commit(followed.season, notice.headline)
   book.switch_on(followed.findings)
-  if said != description { toasts.show(said, kind: :warning, duration: 10s) }
-  said != description
+  if notice.is_warning {
+    toasts.show(notice.text(), kind: :warning, duration: 10s)
+  } else if is_confirmed {
+    toasts.show(notice.text(), kind: :success, duration: 3s)
+  }
+
+  draft.added
 }
 
 pub fn link(gesture: Gesture) {
-  linked = linking.apply(book.current, gesture) catch refusal { return refuse(refusal) }
-  remark = linking.remark(book.current, gesture, linked)
-  moves = words.deaths_moved(book.current, linked.season)
-  change = Change { before: book.current, after: linked.season }
-  _ = commit(change, words.batch(linked.season, linked.links), remark, moves)
-  selecting.pick_entries(linked.links)
-  for made in linked.links { viewing.scroll_to(made.colony) }
-}
-
-// Returns false if the change was refused.
-fn attempt(description: Str, changed: fn() -> Season fails Refusal) -> Bool {
-  draft = changed() catch refusal {
-    refuse(refusal)
-    return false
-  }
-
-  change = Change { before: book.current, after: draft }
-  _ = commit(change, description, words.taken_over(book.current, draft))
-  true
-}
-
-fn revise(removed: [Entry], added: [Entry], description: Str) -> Bool {
-  var draft = copy book.current
-  draft.revise(removed, added) catch refusal {
-    refuse(refusal)
-    return false
-  }
-
-  change = Change { before: book.current, after: draft, removed, added }
-  _ = commit(change, description, words.taken_over(book.current, draft))
-  true
+  links = save(() => drafts.of_gesture(book.current, gesture)) else return
+  selecting.pick_entries(links)
+  for made in links { viewing.scroll_to(made.colony) }
 }
 
 // Marks the selected hives on the day that's on show.
@@ -78,26 +63,18 @@ pub fn mark(event: Event) {
 }
 
 fn record(stands: [StandId], event: Event, day: Day) {
-  marked = marking.record(book.current, stands, event, day) catch refusal { return refuse(refusal) }
-  description = words.batch(marked.season, marked.marks)
-  remark = words.taken_over(book.current, marked.season)
-  moves = words.deaths_moved(book.current, marked.season)
-  change = Change { before: book.current, after: marked.season }
-  has_warned = commit(change, description, remark, moves)
-  book.show_traces_of(marked.marks)
-  if not has_warned { toasts.show(description, kind: :success, duration: 3s) }
+  marks =
+    save(() => drafts.of_marks(book.current, stands, event, day), is_confirmed: true) else return
+  book.show_traces_of(marks)
 }
 
-pub fn amend(take before: List<Entry>, take after: List<Entry>) {
+pub fn amend(before: [Entry], after: [Entry]) {
   if before == after { return }
-  if revise(before, after, "Change to {words.batch(book.current, after)}") {
-    selecting.pick_entries(after)
-  }
+  amended = save(() => drafts.of_amendment(book.current, before, after)) else return
+  selecting.pick_entries(amended)
 }
 
-pub fn remove(take entries: List<Entry>) {
-  _ = revise(entries, [], "Deletion of {words.batch(book.current, entries)}")
-}
+pub fn remove(entries: [Entry]) { _ = save(() => drafts.of_deletion(book.current, entries)) }
 
 // Ticks a hive off the inspection list on the day that the list shows, or takes the tick back.
 pub fn toggle_clean(colony: ColonyId) {
@@ -115,24 +92,29 @@ pub fn toggle_clean(colony: ColonyId) {
   }
 }
 
+// Saves an edit to the places, the names or the calendar. Returns false if it was refused.
+fn rearrange(summary: Str, changed: fn() -> Season fails Refusal) -> Bool {
+  save(() => Draft { season: changed(), summary }) is not none
+}
+
 pub fn add_pallets(yard: Str, pallets: Size, stands: Size, stocked_on: Day?) -> Bool {
   first_new = book.records.colonies.size
-  description = "{pallets.with_noun("pallet", "pallets")} added to {yard}"
+  summary = "{pallets.with_noun("pallet", "pallets")} added to {yard}"
   is_added =
-    attempt(description, () => outfit.add_pallets(book.records, yard, pallets, stands, stocked_on))
+    rearrange(summary, () => outfit.add_pallets(book.records, yard, pallets, stands, stocked_on))
   if is_added { viewing.go_to(book.records.colony_ids()[first_new..]) }
   is_added
 }
 
 pub fn move_pallet(pallet: PalletId, yard: YardId) {
-  description = "{words.pallet(pallet)} moved to {book.records.yards[yard].name}"
-  if attempt(description, () => outfit.move_pallet(book.records, pallet, yard)) {
+  summary = "{words.pallet(pallet)} moved to {book.records.yards[yard].name}"
+  if rearrange(summary, () => outfit.move_pallet(book.records, pallet, yard)) {
     viewing.go_to(book.records.stands_on(pallet))
   }
 }
 
 pub fn rename(colony: ColonyId, tag: Str, yard: Str) -> Bool {
-  attempt("Renaming {tag} in {yard}", () => outfit.rename(book.records, colony, tag, yard))
+  rearrange("Renaming {tag} in {yard}", () => outfit.rename(book.records, colony, tag, yard))
 }
 
 pub fn set_calendar(calendar: Calendar) -> Bool {
@@ -143,7 +125,7 @@ pub fn set_calendar(calendar: Calendar) -> Bool {
     return false
   }
 
-  attempt("New dates for the season", () => Season(Records { ..book.records, calendar }))
+  rearrange("New dates for the season", () => Season(Records { ..book.records, calendar }))
 }
 
 pub fn undo() {

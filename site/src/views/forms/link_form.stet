@@ -1,6 +1,7 @@
 // Makes a link without dragging, for a keyboard, a phone or two hives that are far apart.
 import time
 import ../../rules/linking { Gesture, Target }
+import ../../rules/notices
 import ../../rules/records { LinkKind }
 import ../../state/asking
 import ../../state/book
@@ -34,7 +35,7 @@ pub view LinkForm() {
   live tags = book.records.stand_tags()
   live yards = book.records.yards.map(yard => yard.name).filter(name => not @tags.has(name))
   live gesture = described()
-  live preview = @gesture.map(it => linking.preview(book.current, it))
+  live preview = @gesture.map(it => notices.preview(book.current, it))
 
   fn submit() {
     editing.link(@gesture else return)
