@@ -6,6 +6,7 @@ import ../rules/linking { Gesture, Target }
 import ../rules/notices
 import ../rules/records { Entry, LinkKind }
 import ./book
+import ./days
 import ./editing
 import ./selecting
 import ./viewing
@@ -108,8 +109,10 @@ fn click(held: Press, adds: Bool) {
   if held.entry is some(entry) { return selecting.pick_entries([entry]) }
   match held.spot {
     some(:stand(stand)) => {
-      viewing.go_to(if @by_pallet { book.records.pallet_mates(stand) } else { [stand] }, adds)
-      selecting.set_day(@day)
+      clicked_day = copy @day
+      stands = if @by_pallet { book.records.pallet_mates(stand) } else { [stand] }
+      viewing.go_to(stands, adds, as_of: clicked_day)
+      days.set_to_record(clicked_day)
     }
     some(:yard(yard)) => viewing.toggle_fold(yard)
     none => selecting.clear()

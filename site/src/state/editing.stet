@@ -14,6 +14,7 @@ import ../rules/season { Refusal, Season }
 import ../rules/ticking
 import ../rules/words
 import ./book
+import ./days
 import ./selecting
 import ./tracing
 import ./viewing
@@ -54,10 +55,10 @@ pub fn link(gesture: Gesture) {
   for made in links { viewing.scroll_to(made.colony) }
 }
 
-// Marks the selected hives on the day that's on show.
+// Marks the selected hives on the day to record.
 pub fn mark(event: Event) {
   if selecting.stands.is_empty() { return }
-  day = selecting.day_to_record
+  day = days.to_record.day
     else return say_no("The day to record is blank, half typed or impossible.")
   record(selecting.stands, event, day)
 }
@@ -86,7 +87,7 @@ pub fn toggle_clean(colony: ColonyId) {
     return
   }
 
-  match ticking.tick(book.records, visit, selecting.inspected_on) {
+  match ticking.tick(book.records, visit, days.inspected_on.day) {
     :recorded(it) => record([book.records.stand_of(it.colony)], it.event, it.day)
     :refused(why) => say_no(why)
   }

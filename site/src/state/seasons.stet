@@ -10,7 +10,7 @@ import ../rules/sample
 import ../rules/words
 import ./asking
 import ./book
-import ./selecting
+import ./days
 import ./tracing
 import ./viewing
 
@@ -20,7 +20,7 @@ pub const replacing_note =
 fn replace_with(other: Records, description: Str) {
   book.commit(book.checked(other), description)
   viewing.start_over()
-  selecting.forget_days()
+  days.forget()
   asking.close()
   toasts.show("{description}. Undo brings back what was here before.")
 }

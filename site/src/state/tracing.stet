@@ -7,6 +7,7 @@ import ../rules/inspection
 import ../rules/pedigree
 import ../rules/temper
 import ./book
+import ./days
 import ./selecting
 
 pub live marks = book.records.entries.filter(entry => book.lens_for(entry) == book.focus.lens)
@@ -20,7 +21,7 @@ live relatives = temper.relatives(book.current, @hot_queens)
 pub live members = family.members(book.current, @relatives)
 
 pub live ancestry = if selecting.colony is some(colony) {
-  pedigree.of(book.current, colony, selecting.day)
+  pedigree.of(book.current, colony, days.last_whole)
 } else {
   none
 }

@@ -112,6 +112,15 @@ test "a day that's typed says which of a stand's colonies Ancestry shows" {
   }
 }
 
+test "a mark's button takes the focus from a whole date, but not from one that's half typed" {
+  tab = open_outfit()
+  click_lane(tab, 100, 20)
+  is_whole = each(false, true)
+  tab.press_in("Day to record", if is_whole { "up" } else { "backspace" })
+  tab.click(css(".dock button", text: "Bad temper"))
+  expect tab.is_focused("Day to record") != is_whole
+}
+
 test "no other click that dates a mark finishes a date that's half typed" {
   set_time_limit(120s)
   before = [

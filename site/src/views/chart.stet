@@ -6,6 +6,7 @@ import ../rules/cards { Card }
 import ../rules/records { Entry }
 import ../rules/words
 import ../state/book
+import ../state/days
 import ../state/dragging
 import ../state/selecting
 import ../state/tracing
@@ -64,7 +65,7 @@ view Selected() {
     middle = viewing.placed.anchors.get(stand) else continue
     <rect class="selected-row" y={middle - row_height / 2} width="100%" height={row_height}/>
   }
-  if selecting.shown_day is some(day) {
+  if days.flagged is some(day) {
     <path class="selected-day" d="M{viewing.scale.x(day)} 0V{viewing.placed.height}"/>
   }
 }

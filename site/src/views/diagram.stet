@@ -7,6 +7,7 @@ import ../rules/records { Day }
 import ../rules/words
 import ../state/asking
 import ../state/book
+import ../state/days
 import ../state/dragging
 import ../state/selecting
 import ../state/tracing
@@ -53,7 +54,7 @@ view CalendarStrip() {
       for day in scale.mondays() {
         <text class="monday" x={scale.x(day)} y="27">"{time.Date.from_day_number(day).day}"</text>
       }
-      if selecting.shown_day is some(day) { <DayFlag day={day} class="flag selected"/> }
+      if days.flagged is some(day) { <DayFlag day={day} class="flag selected"/> }
       if dragging.day is some(day) { <DayFlag day={day} class="flag"/> }
     </svg>
   </div>

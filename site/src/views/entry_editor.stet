@@ -6,6 +6,7 @@ import ../rules/records { Day, Entry }
 import ../rules/words
 import ../state/book
 import ../state/editing
+import ./dates { SubmitButton }
 import ./symbols { Sign }
 
 pub view EntryEditor(entries: [Entry]) {
@@ -35,8 +36,7 @@ pub view EntryEditor(entries: [Entry]) {
     if is_finding {
       <label>"Suspect since" <input type="date" value={edit @since}/></label>
     }
-    // Taking the focus would have the browser finish a half-typed date.
-    <button class="small primary" on.mousedown={event.prevent_default()}>"Save"</button>
+    <SubmitButton class="small primary">"Save"</SubmitButton>
     <button class="small" type="button" on.click={editing.remove(entries)}>"Delete"</button>
   </form>
   if is_finding and entries.size == 1 { <Blame finding={first}/> }

@@ -5,10 +5,11 @@ import ../rules/checklist { Stop }
 import ../rules/records { Entry }
 import ../rules/words
 import ../state/book
+import ../state/days
 import ../state/editing
 import ../state/seasons
-import ../state/selecting
 import ../state/tracing
+import ./dates
 import ./marks { HiveChip, Marks, Swatch }
 
 pub view FoulbroodPanel() {
@@ -72,11 +73,7 @@ view InspectionList() {
   </header>
   <label class="inspected-on">
     "Inspected on"
-    <input
-      type="date"
-      value={selecting.inspection_date}
-      on.input={selecting.set_inspection_date(value)}
-    />
+    <input type="date" value={days.inspected_on.text} on.input={days.type_inspected_on(value)}/>
   </label>
   <data_table.GroupedTable
     table={@table}
@@ -100,8 +97,7 @@ view Cell(stop: Stop, field: Str) {
         type="checkbox"
         aria-label="{stop.hive} is clean"
         checked={stop.is_clean}
-        // Taking the focus would have the browser finish a half-typed date.
-        on.mousedown={if selecting.inspected_on is none { event.prevent_default() }}
+        on.mousedown={dates.leave_unfinished(event, days.inspected_on.day)}
         on.change={editing.toggle_clean(stop.colony)}
       />
     }

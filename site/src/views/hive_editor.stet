@@ -4,8 +4,10 @@ import ../rules/records { Event, PalletId, StandId }
 import ../rules/words
 import ../state/asking
 import ../state/book
+import ../state/days
 import ../state/editing
 import ../state/selecting
+import ./dates
 import ./symbols { Sign }
 
 pub const happenings: List<Event> = [
@@ -28,8 +30,8 @@ pub view HiveEditor(stands: [StandId]) {
     <input
       type="date"
       aria-label="Day to record"
-      value={selecting.record_date}
-      on.input={selecting.set_record_date(value)}
+      value={days.to_record.text}
+      on.input={days.type_to_record(value)}
     />
     if stands.any(it => not book.current.cards[it].is_living()) { <Record happening={:stocked}/> }
     if stands.any(it => book.current.cards[it].start() is not none) {
@@ -56,8 +58,7 @@ view MoveMenu(pallet: PalletId) {
 view Record(happening: Event) {
   <button
     class="small"
-    // Taking the focus would have the browser finish a half-typed date, making a 0 into 01.
-    on.mousedown={if selecting.day_to_record is none { event.prevent_default() }}
+    on.mousedown={dates.leave_unfinished(event, days.to_record.day)}
     on.click={editing.mark(happening)}
   >
     <Sign of={happening}/> {words.event(happening)}

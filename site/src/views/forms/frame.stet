@@ -3,6 +3,7 @@ import text_search
 import widgets/combobox
 import widgets/dialog
 import ../../state/asking
+import ../dates { SubmitButton }
 
 pub view Frame(title: Str, accept: Str, is_ready: Bool = true, on.accept, children: view()) {
   <dialog.Dialog aria-label={title} on.close={asking.close()}>
@@ -11,10 +12,7 @@ pub view Frame(title: Str, accept: Str, is_ready: Bool = true, on.accept, childr
       children()
       <footer>
         <button type="button" on.click={asking.close()}>"Cancel"</button>
-        // Taking the focus would have the browser finish a half-typed date.
-        <button class="primary" disabled={not is_ready} on.mousedown={event.prevent_default()}>
-          {accept}
-        </button>
+        <SubmitButton class="primary" disabled={not is_ready}>{accept}</SubmitButton>
       </footer>
     </form>
   </dialog.Dialog>

@@ -5,6 +5,7 @@ import ../../rules/notices
 import ../../rules/records { LinkKind }
 import ../../state/asking
 import ../../state/book
+import ../../state/days
 import ../../state/dragging
 import ../../state/editing
 import ../../state/selecting
@@ -19,7 +20,7 @@ pub view LinkForm() {
   var kind = dragging.kind
   var from = selecting.stands.first().map(colony => "{book.records.tag(colony)}") else ""
   var to = ""
-  var date: time.Date? = time.Date.from_day_number(selecting.day)
+  var date: time.Date? = time.Date.from_day_number(days.last_whole)
   var by_pallet = dragging.by_pallet
 
   fn described() -> Gesture? {
