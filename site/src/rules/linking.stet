@@ -193,8 +193,7 @@ fn taking_part(season: Season, stand: StandId, day: Day, by_pallet: Bool) -> Lis
 }
 
 // Finds empty stands for some splits, as near as it can to where they were dropped. They stay
-// together on one pallet, which is a new one if the yard has no room. Only a stand or a pallet that
-// was pointed at is restocked, and never a giver's own stand, though the giver died that day.
+// together on one pallet, which is a new one if the yard has no room.
 fn make_room(edit season: Season, gesture: Gesture, givers: [ColonyId]) -> List<StandId> {
   require gesture.by_pallet or givers.size == 1
 
@@ -220,22 +219,11 @@ fn make_room(edit season: Season, gesture: Gesture, givers: [ColonyId]) -> List<
     :yard(to) => (to, List<StandId>())
   }
 
-  prove if gesture.to is :stand(to) and is_unborn(season, to) {
-    nearest.filter(stand => season.cards[stand].start() is none).first() == to
-  }
-
   count = givers.size
   giving = givers.map(giver => season.records.stand_of(giver))
-  if gesture.by_pallet {
-    free = nearest.filter(stand => season.has_room(stand, gesture.day) and not giving.has(stand))
-    if free.size >= count { return free[..count].sorted() }
-  } else if gesture.to is :stand(to) and season.is_vacated(to, gesture.day) and not giving.has(to) {
-    return [to]
-  }
-
   for stands in [nearest]
       + season.records.pallets_in(yard).map(it => season.records.stands_on(it)) {
-    empty = stands.filter(stand => season.cards[stand].start() is none)
+    empty = stands.filter(stand => gesture.can_land_on(season, stand, giving))
     if empty.size >= count { return empty[..count].sorted() }
   }
 
@@ -243,4 +231,20 @@ fn make_room(edit season: Season, gesture: Gesture, givers: [ColonyId]) -> List<
   added = book.add_pallet(yard, book.pallet_mates(gesture.from).size)
   season = Season(book)
   added[..count]
+}
+
+// Only the stand or the pallet that a split is dropped on is restocked, and never a giver's own
+// stand, though the giver died that day.
+fn Gesture.can_land_on(self, season: Season, stand: StandId, giving: [StandId]) -> Bool {
+  hives = season.records.colonies
+  is_dropped_on =
+    @to is :stand(to) and (stand == to or (@by_pallet and hives[stand].pallet == hives[to].pallet))
+  if not is_dropped_on or giving.has(stand) { return not season.was_used(stand) }
+  match season.vacancy(stand, @day) {
+    :never_used | :free => true
+    // One split was meant for this very stand, so it's refused there, with the reason. A pallet's
+    // splits have other stands to go to.
+    :obstructed => not @by_pallet
+    :taken => false
+  }
 }

@@ -367,26 +367,36 @@ pub fn Season.latest_on(self, stand: StandId) -> ColonyId {
   @colony_on(stand, @records.calendar.last)
 }
 
-// Whether the stand's colony died by that day or was merged away before it, and no other has come
-// yet.
-pub fn Season.is_vacated(self, stand: StandId, day: Day) -> Bool {
-  claim if result {
-    any entry in @records.entries { starts(entry, @records.stand_of(stand)) }
-  } by {
-    if @cards[@colony_on(stand, day)].end() is some(end) {
-      stand_was_used(self, end, @colony_on(stand, day))
-    }
-  }
-
-  card = @cards[@colony_on(stand, day)]
-  (card.end() is some(end) and end.day < day) or card.died_on() == day
+// Whether the stand has ever had a colony.
+pub fn Season.was_used(self, stand: StandId) -> Bool {
+  @cards[@records.stand_of(stand)].start() is not none
 }
 
-// Whether the stand was never used, or can be restocked that day.
-pub fn Season.has_room(self, stand: StandId, day: Day) -> Bool {
-  latest = @cards[@latest_on(stand)]
-  not latest.is_living()
-    and latest.entries.all(entry => entry.day < day or latest.makes_way(entry, day))
+// Whether one colony came to the stand and never ended. Later ones only come after an end, so the
+// first tells.
+pub fn Season.has_its_first_colony(self, stand: StandId) -> Bool { @cards[stand].is_living() }
+
+// What a new colony would find on a stand, on a given day.
+pub type Vacancy =
+  | never_used
+  | free        // Its last colony died by that day, or was merged away before it.
+  | obstructed  // That one has gone, but an entry that can't move back is on that day or later.
+  | taken       // It has bees that day, or its first are still to come.
+
+pub fn Season.vacancy(self, stand: StandId, day: Day) -> Vacancy {
+  claim (result == :never_used)
+    == not any entry in @records.entries { starts(entry, @records.stand_of(stand)) }
+
+  if not @was_used(stand) { return :never_used }
+  card = @cards[@colony_on(stand, day)]
+  has_gone = (card.end() is some(end) and end.day < day) or card.died_on() == day
+  if not has_gone { return :taken }
+  is_last = card.restocked is none
+  if is_last and card.entries.all(entry => entry.day < day or card.makes_way(entry, day)) {
+    :free
+  } else {
+    :obstructed
+  }
 }
 
 // How many of a yard's colonies are alive as the records end.

@@ -155,3 +155,27 @@ test "an addition, a deletion or a new date is accepted just if it keeps the rul
     }
   }
 }
+
+test "a stand's vacancy depends on the day, and on what's recorded after it" {
+  season = outfit(
+    [
+      entry(0, 20, :died), link(:merge, 1, 7, 20), entry(2, 10, :died), entry(2, 20, :found_clean),
+      entry(3, 10, :died), entry(12, 21, :stocked), entry(9, 30, :stocked),
+    ],
+    restocked: [3],
+  )
+  expect [0, 1, 2, 3, 8, 9].map(stand => season.vacancy(stand, 20))
+    == [:free, :taken, :obstructed, :obstructed, :never_used, :taken]
+  expect [0, 1, 2, 3, 8, 9].map(stand => season.vacancy(stand, 21))
+    == [:free, :free, :free, :taken, :never_used, :taken]
+}
+
+test "a stand is free or never used just if it can be stocked that day" (seed: u64) {
+  var dice = random.new(seed)
+  season = drawn.any_season(edit dice)
+  for stand in 0..12 {
+    day = drawn.day(edit dice)
+    stocked = plain.changed(season.records, [], [entry(stand, day, :stocked)])
+    expect (season.vacancy(stand, day) is :free | :never_used) == plain.is_a_season(stocked)
+  }
+}

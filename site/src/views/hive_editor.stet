@@ -33,8 +33,12 @@ pub view HiveEditor(stands: [StandId]) {
       value={days.to_record.text}
       on.input={days.type_to_record(value)}
     />
-    if stands.any(it => not book.current.cards[it].is_living()) { <Record happening={:stocked}/> }
-    if stands.any(it => book.current.cards[it].start() is not none) {
+    // A mark may be for any day, so a button is offered if the stand was ever empty, or ever had
+    // bees. One that's wrong for the day to record is refused, with the reason.
+    if stands.any(it => not book.current.has_its_first_colony(it)) {
+      <Record happening={:stocked}/>
+    }
+    if stands.any(it => book.current.was_used(it)) {
       for happening in happenings key happening { <Record happening={happening}/> }
     }
   </div>
