@@ -2,13 +2,13 @@ import ../rules/helpers { outfit }
 
 test "rows run down their yard, and a folded yard's links attach to its heading" {
   open = arrange(outfit().records, Set(), none)
-  expect [0, 3, 4, 8].map(colony => open.anchors.get(colony) else -1) == [33, 75, 117, 177]
+  expect [0, 3, 4, 8].map(stand => open.anchors.get(stand) else -1) == [33, 75, 117, 177]
   folded = arrange(outfit().records, Set.of([0]), none)
-  expect [0, 3, 4].map(colony => folded.anchors.get(colony) else -1) == [12, 12, 57]
+  expect [0, 3, 4].map(stand => folded.anchors.get(stand) else -1) == [12, 12, 57]
   expect (open.height, folded.height) == (228, 168)
 }
 
-test "a narrowed diagram leaves out the other colonies and yards" {
+test "a narrowed diagram leaves out the other stands and yards" {
   narrowed = arrange(outfit().records, Set(), Set.of([5]))
   expect narrowed.bands.map(band => band.yard) == [1] and narrowed.anchors.keys() == [5]
 }

@@ -67,7 +67,7 @@ test "no trace lights a lane outside its colony's life" (seed: u64) {
   season = drawn.any_season(edit dice)
   entries = season.records.entries
   hot = entries.filter_map(mark => temper.marked_queen(season, mark))
-  lines = pedigree.of(season, drawn.colony(edit dice), drawn.day(edit dice))
+  lines = pedigree.of(season, drawn.any_stand(edit dice), drawn.day(edit dice))
   traces = [
     of_outbreak(season, inspection.outbreak(season, entries.filter_map(comb.finding_of))),
     of_family(season, temper.relatives(season, hot)),

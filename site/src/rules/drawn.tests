@@ -5,24 +5,24 @@ import ./cards
 import ./helpers { entry, outfit }
 import ./linking { Gesture }
 import ./plain
-import ./records { ColonyId, Day, Entry, Event, LinkKind, Records }
+import ./records { Day, Entry, Event, LinkKind, Records, StandId }
 import ./season { Season }
 
 pub const day_count = 6
 
 pub fn day(edit dice: Rng) -> Day { dice.below(day_count) }
 
-pub fn colony(edit dice: Rng) -> ColonyId { dice.below(12) }
+pub fn any_stand(edit dice: Rng) -> StandId { dice.below(12) }
 
 pub fn one_of<T: Copy>(edit dice: Rng, items: [T]) -> T { items[dice.below(items.size)] }
 
 // It names stands, and a season may well refuse it.
 pub fn any_entry(edit dice: Rng) -> Entry {
   event: Event = match dice.below(27) {
-    0..=5 => :link(:brood, colony(edit dice))
-    6..=9 => :link(:split, colony(edit dice))
-    10..=12 => :link(:daughter, colony(edit dice))
-    13..=15 => :link(:merge, colony(edit dice))
+    0..=5 => :link(:brood, any_stand(edit dice))
+    6..=9 => :link(:split, any_stand(edit dice))
+    10..=12 => :link(:daughter, any_stand(edit dice))
+    13..=15 => :link(:merge, any_stand(edit dice))
     16 => :foulbrood(none)
     17 => :foulbrood(day(edit dice))
     18..=20 => :found_clean
@@ -32,7 +32,7 @@ pub fn any_entry(edit dice: Rng) -> Entry {
     else => one_of(edit dice, [Event.stocked, :died, :bought_queen, :superseded])
   }
 
-  entry(colony(edit dice), day(edit dice), event)
+  entry(any_stand(edit dice), day(edit dice), event)
 }
 
 // The outfit, with those of up to 8 restockings and 80 other drawn entries that it accepts.
@@ -48,7 +48,7 @@ pub fn offer(edit season: Season, added: Entry) {
 }
 
 pub fn restock(edit dice: Rng, edit season: Season) {
-  (stand, other, last): (ColonyId, ColonyId, Day) = (dice.below(8), dice.below(8), dice.below(4))
+  (stand, other, last): (StandId, StandId, Day) = (dice.below(8), dice.below(8), dice.below(4))
   death = entry(stand, last, :died)
   offer(edit season, one_of(edit dice, [death, death, entry(other, last, :link(:merge, stand))]))
   if dice.below(3) == 0 { offer(edit season, entry(stand, last, :comb_destroyed)) }
@@ -59,7 +59,7 @@ pub fn restock(edit dice: Rng, edit season: Season) {
 // Offers the deaths of a few hives on one day, some with their comb destroyed.
 pub fn lose_hives(edit dice: Rng, edit season: Season, day: Day) {
   for _ in 0..=dice.below(8) {
-    stand = colony(edit dice)
+    stand = any_stand(edit dice)
     offer(edit season, entry(stand, day, :died))
     if dice.below(3) == 0 { offer(edit season, entry(stand, day, :comb_destroyed)) }
   }

@@ -9,7 +9,7 @@ pub fn link(kind: LinkKind, from: ColonyId, to: ColonyId, day: Day) -> Entry {
   entry(to, day, :link(kind, from))
 }
 
-// Days 0 to 99. Home has colonies 0 to 3, and Ridge has 4 to 7 and a pallet of empty stands, 8 to
+// Days 0 to 99. Home has stands 0 to 3, and Ridge has 4 to 7 and a pallet of empty stands, 8 to
 // 11. Each stand's tag is its id plus 100. Colonies 12 and up are on the stands in `restocked`.
 pub fn outfit(entries: [Entry] = [], restocked: [StandId] = []) -> Season {
   stands = List.filled_by(12, id => Colony { tag: "{100 + id}", pallet: id / 4 })

@@ -7,7 +7,7 @@ import ./plain
 fn pairs(
   season: Season,
   kind: LinkKind,
-  from: ColonyId,
+  from: StandId,
   to: Target,
   by_pallet: Bool,
 ) -> List<(Int, Int)> {
@@ -176,6 +176,6 @@ test "each living hive of two pallets is either linked or named as left out" (
     .list()[1..]
     .filter(it => not (kind == :split and it.contains("over the comb of the dead-out")))
     .join(". ")
-  named = remark.replace(",", "").words().list().filter_map(it => season.records.colony_tagged(it))
+  named = remark.replace(",", "").words().list().filter_map(it => season.records.stand_tagged(it))
   expect named == missed and remark.ends_with(" left out.") != missed.is_empty()
 }

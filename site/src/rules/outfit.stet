@@ -1,5 +1,5 @@
 // Changes to the yards, the pallets and their names. Each returns a new Season, or is refused.
-import ./records { ColonyId, Day, Entry, PalletId, Records, Yard, YardId }
+import ./records { Day, Entry, PalletId, Records, StandId, Yard, YardId }
 import ./season { Season }
 
 // A yard that isn't known yet is added. Without `stocked_on`, the stands are left empty.
@@ -13,8 +13,10 @@ pub fn add_pallets(
   yard = book.yard_named(yard_name) else book.yards.size
   if yard == book.yards.size { book.yards.push(Yard { name: yard_name }) }
   for _ in 0..pallets {
-    for colony in book.add_pallet(yard, stands) {
-      if stocked_on is some(day) { book.entries.push(Entry { colony, day, event: :stocked }) }
+    for stand in book.add_pallet(yard, stands) {
+      if stocked_on is some(day) {
+        book.entries.push(Entry { colony: stand, day, event: :stocked })
+      }
     }
   }
 
@@ -26,10 +28,10 @@ pub fn move_pallet(take book: Records, pallet: PalletId, yard: YardId) -> Season
   Season(book)
 }
 
-pub fn rename(take book: Records, colony: ColonyId, tag: Str, yard_name: Str) -> Season {
-  yard = book.yard_of(colony)
-  for id in book.colony_ids() {
-    if book.stand_of(id) == book.stand_of(colony) { book.colonies[id].tag = tag }
+pub fn rename(take book: Records, stand: StandId, tag: Str, yard_name: Str) -> Season {
+  yard = book.yard_of(stand)
+  for colony in book.colony_ids() {
+    if book.stand_of(colony) == book.stand_of(stand) { book.colonies[colony].tag = tag }
   }
 
   book.yards[yard].name = yard_name

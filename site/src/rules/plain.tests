@@ -418,10 +418,10 @@ pub fn links_meant(book: Records, gesture: Gesture) -> List<Entry> {
   }
 
   var links = List<Entry>()
-  for at, colony in takers {
-    if kind == :daughter and colony == from and takers.size > 1 { continue }
+  for at, taker in takers {
+    if kind == :daughter and taker == from and takers.size > 1 { continue }
     source = if kind == :daughter { from } else { givers.get(at) else break }
-    links.push(Entry { colony, day, event: :link(kind, source) })
+    links.push(Entry { colony: taker, day, event: :link(kind, source) })
   }
 
   links
@@ -438,8 +438,8 @@ pub fn with_room(take book: Records, gesture: Gesture, links: [Entry]) -> Record
   book
 }
 
-fn stands(book: Records, pallet: PalletId) -> List<ColonyId> {
-  var found = List<ColonyId>()
+fn stands(book: Records, pallet: PalletId) -> List<StandId> {
+  var found = List<StandId>()
   for id, colony in book.colonies {
     if colony.pallet == pallet and colony.stand is none { found.push(id) }
   }
@@ -447,9 +447,9 @@ fn stands(book: Records, pallet: PalletId) -> List<ColonyId> {
   found
 }
 
-fn living_with(book: Records, colony: ColonyId, gesture: Gesture) -> List<ColonyId> {
-  stands(book, book.colonies[colony].pallet)
-    .filter(it => (gesture.by_pallet or it == colony) and has_bees_on(book, it, gesture.day))
+fn living_with(book: Records, stand: StandId, gesture: Gesture) -> List<StandId> {
+  stands(book, book.colonies[stand].pallet)
+    .filter(it => (gesture.by_pallet or it == stand) and has_bees_on(book, it, gesture.day))
 }
 
 pub fn has_bees_on(book: Records, stand: StandId, day: Day) -> Bool {
@@ -468,7 +468,7 @@ pub fn yard_meant(book: Records, gesture: Gesture) -> YardId {
 }
 
 // The pallet that it's dropped on is tried first, then the yard's others, and then a new one.
-fn stands_for(book: Records, gesture: Gesture, givers: [StandId]) -> List<ColonyId> {
+fn stands_for(book: Records, gesture: Gesture, givers: [StandId]) -> List<StandId> {
   (count, day) = (givers.size, gesture.day)
   if gesture.to is :stand(to) and not gesture.by_pallet and not givers.has(to) {
     has_ended = last_days(book.entries, to).any(last => last < day)
@@ -476,7 +476,7 @@ fn stands_for(book: Records, gesture: Gesture, givers: [StandId]) -> List<Colony
     if book.entries.has(Entry { colony: owner(book, to, day), day, event: :died }) { return [to] }
   }
 
-  var pallets = List<List<ColonyId>>()
+  var pallets = List<List<StandId>>()
   for id, pallet in book.pallets {
     if pallet.yard != yard_meant(book, gesture) { continue }
     pallets.push(stands(book, id).sorted_by(it => gesture.to != :stand(it)))

@@ -112,8 +112,8 @@ pub fn Records.pallets_in(self, yard: YardId) -> List<PalletId> {
 }
 
 // All the stands on this one's pallet, including itself.
-pub fn Records.pallet_mates(self, colony: ColonyId) -> List<StandId> {
-  @stands_on(@colonies[colony].pallet)
+pub fn Records.pallet_mates(self, stand: StandId) -> List<StandId> {
+  @stands_on(@colonies[stand].pallet)
 }
 
 // Adds a pallet of empty stands, and returns those.
@@ -142,7 +142,8 @@ fn Records.free_tags(self, yard: YardId, count: Size) -> List<Text> {
   tags
 }
 
-pub fn Records.colony_tagged(self, tag: Str) -> ColonyId? {
+// A stand's later colonies have its tag too, but its first comes before them.
+pub fn Records.stand_tagged(self, tag: Str) -> StandId? {
   @colonies.find_where(colony => name_key(colony.tag) == name_key(tag))
 }
 

@@ -45,9 +45,9 @@ fn on(month: Int, day: Int) -> Day {
   (time.Date.of(2026, month, day) else panic("that's a date")).day_number()
 }
 
-fn tag_of(id: ColonyId) -> Int { (id / hives_per_yard + 1) * 100 + id % hives_per_yard + 1 }
+fn tag_of(id: StandId) -> Int { (id / hives_per_yard + 1) * 100 + id % hives_per_yard + 1 }
 
-fn hive(tag: Int) -> ColonyId { (tag / 100 - 1) * hives_per_yard + tag % 100 - 1 }
+fn hive(tag: Int) -> StandId { (tag / 100 - 1) * hives_per_yard + tag % 100 - 1 }
 
 type Diary { rng: random.Rng, entries: List<Entry> = [], restocked: List<StandId> = [] }
 

@@ -1,7 +1,7 @@
 // How the page speaks of dates, places and entries.
 import time
 import ./cards { ends }
-import ./records { Calendar, ColonyId, Day, Entry, Event, PalletId, Records }
+import ./records { Calendar, ColonyId, Day, Entry, Event, PalletId, Records, StandId }
 import ./season { Season }
 
 const months: List<Text> = [
@@ -27,10 +27,10 @@ pub fn span(calendar: Calendar) -> Text {
 
 pub fn pallet(id: PalletId) -> Text { "P{id + 1}" }
 
-pub fn hives(book: Records, colonies: [ColonyId]) -> Text {
-  if colonies.size > 6 { return "{colonies.size} hives" }
-  tags = colonies.sorted().map(colony => "{book.tag(colony)}").join(", ")
-  if colonies.size == 1 { "Hive {tags}" } else { "Hives {tags}" }
+pub fn hives(book: Records, stands: [StandId]) -> Text {
+  if stands.size > 6 { return "{stands.size} hives" }
+  tags = stands.sorted().map(stand => "{book.tag(stand)}").join(", ")
+  if stands.size == 1 { "Hive {tags}" } else { "Hives {tags}" }
 }
 
 pub fn event(it: Event) -> Text {

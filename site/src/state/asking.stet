@@ -1,8 +1,8 @@
 // Which dialog is open.
-import ../rules/records { ColonyId }
+import ../rules/records { StandId }
 import ./dragging
 
-pub type Form = link | pallets | rename(ColonyId) | dates | new_season | file | help
+pub type Form = link | pallets | rename(StandId) | dates | new_season | file | help
 
 pub var shown: Form? = none
 

@@ -48,7 +48,7 @@ fn gesture_now() -> Gesture? {
   held = try @press
   some(:stand(from)) = held.spot else return none
 
-  // Undo or another tab may have taken the colony away since it was pressed.
+  // Undo or another tab may have taken the stand away since it was pressed.
   if not held.is_drag or from >= book.records.colonies.size { return none }
 
   // Any other link to itself is refused, but a split would be given a stand.

@@ -114,8 +114,8 @@ pub fn move_pallet(pallet: PalletId, yard: YardId) {
   }
 }
 
-pub fn rename(colony: ColonyId, tag: Str, yard: Str) -> Bool {
-  rearrange("Renaming {tag} in {yard}", () => outfit.rename(book.records, colony, tag, yard))
+pub fn rename(stand: StandId, tag: Str, yard: Str) -> Bool {
+  rearrange("Renaming {tag} in {yard}", () => outfit.rename(book.records, stand, tag, yard))
 }
 
 pub fn set_calendar(calendar: Calendar) -> Bool {

@@ -17,6 +17,6 @@ pub view OpenForm() {
     :new_season => <CalendarForm is_new={true}/>
     :file => <FileForm/>
     :pallets => <PalletsForm/>
-    :rename(colony) => if colony < book.records.colonies.size { <RenameForm colony={colony}/> }
+    :rename(stand) => if stand < book.records.colonies.size { <RenameForm stand={stand}/> }
   }
 }

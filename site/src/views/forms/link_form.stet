@@ -12,13 +12,13 @@ import ../../state/selecting
 import ./frame { Frame, NameField }
 
 fn target_named(name: Str) -> Target? {
-  if book.records.colony_tagged(name) is some(colony) { return :stand(colony) }
+  if book.records.stand_tagged(name) is some(stand) { return :stand(stand) }
   :yard(try book.records.yard_named(name))
 }
 
 pub view LinkForm() {
   var kind = dragging.kind
-  var from = selecting.stands.first().map(colony => "{book.records.tag(colony)}") else ""
+  var from = selecting.stands.first().map(stand => "{book.records.tag(stand)}") else ""
   var to = ""
   var date: time.Date? = time.Date.from_day_number(days.last_whole)
   var by_pallet = dragging.by_pallet
@@ -26,7 +26,7 @@ pub view LinkForm() {
   fn described() -> Gesture? {
     Gesture {
       kind: @kind,
-      from: try book.records.colony_tagged(@from),
+      from: try book.records.stand_tagged(@from),
       to: try target_named(@to),
       day: (try @date).day_number(),
       by_pallet: @by_pallet,
