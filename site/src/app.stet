@@ -30,7 +30,7 @@ const narrow = "(max-width: 760px)"
 
 var is_narrow = Window.matches_media(narrow)
 
-task follow_window {
+task watch_window {
   loop {
     await Window.wait_for(["resize"])
     @is_narrow = Window.matches_media(narrow)

@@ -6,7 +6,8 @@ import ../rules/plain
 test "a lane is lit for just the days on which it held suspect comb or a source's" (seed: u64) {
   var dice = random.new(seed)
   season = drawn.any_season(edit dice)
-  (entries, marks) = (plain.with_takeovers(season.records), drawn.followed_marks(edit dice, season))
+  (entries, marks) =
+    (plain.with_takeovers(season.records), drawn.switched_on_marks(edit dice, season))
   findings = marks.filter_map(comb.finding_of)
   lit = of_outbreak(season, inspection.outbreak(season, findings))
   model = plain.foulbrood(entries, marks)
@@ -40,7 +41,7 @@ test "a lane is lit for just the days on which it held suspect comb or a source'
 test "a temper lights the reigns of her family, and the links between them" (seed: u64) {
   var dice = random.new(seed)
   season = drawn.any_season(edit dice)
-  (entries, marks) = (season.records.entries, drawn.followed_marks(edit dice, season))
+  (entries, marks) = (season.records.entries, drawn.switched_on_marks(edit dice, season))
   hot = marks.filter_map(mark => temper.marked_queen(season, mark))
   lit = of_family(season, temper.relatives(season, hot))
   expect Set.of(lit.links.keys().filter(it => it.event is :link(_, _)))

@@ -1,6 +1,6 @@
 // A finding blames every lot of frames that came into its colony on its "Suspect since" day. Only
 // that day is saved, so it has to follow those frames when they're corrected.
-import ./comb { Finding, finding_of, moves_comb }
+import ./comb { Finding, finding_of, moves_comb, trace_comb }
 import ./records { Day, Entry }
 import ./season { Season, history_has_just_the_takeovers }
 
@@ -13,7 +13,7 @@ pub data Change { before: Season, after: Season, removed: [Entry] = [], added: [
 pub data Followed { season: Season, findings: List<Entry> }
 
 // The season after the change, once its findings have followed the frames that they blame.
-pub fn follow(change: Change) -> Followed {
+pub fn follow_frames(change: Change) -> Followed {
   // Only what a finding blames can change. No entry is lost, added or given another day.
   claim differ_only_in_blame(change.after.records.entries, result.season.records.entries)
   claim result.season.records.colonies == change.after.records.colonies
@@ -24,7 +24,7 @@ pub fn follow(change: Change) -> Followed {
     every lot in change.before.history {
       if blames(found, lot)
           and change.became(lot) is some(now)
-          and comb.follow(change.after.history, unblamed(found), :back).has(now) {
+          and trace_comb(change.after.history, unblamed(found), :back).has(now) {
         any kept in result.season.records.entries { is_alike(found, kept) and takes_in(kept, now) }
       }
     }
@@ -62,7 +62,7 @@ fn Change.reblamed(self, entry: Entry) -> Entry {
   claim every lot in @before.history {
     if blames(entry, lot)
         and @became(lot) is some(now)
-        and comb.follow(@after.history, unblamed(entry), :back).has(now) {
+        and trace_comb(@after.history, unblamed(entry), :back).has(now) {
       takes_in(result, now)
     }
   }
@@ -94,5 +94,5 @@ fn Change.became(self, lot: Entry) -> Entry? {
 }
 
 fn Change.can_reach(self, lot: Entry, finding: Finding) -> Bool {
-  comb.follow(@after.history, Finding { ..finding, since: none }, :back).has(lot)
+  trace_comb(@after.history, Finding { ..finding, since: none }, :back).has(lot)
 }

@@ -7,7 +7,7 @@ import ./plain
 fn corrected(before: Season, removed: [Entry], added: [Entry]) -> Followed {
   var after = copy before
   after.revise(removed, added)
-  follow(Change { before, after, removed, added })
+  follow_frames(Change { before, after, removed, added })
 }
 
 test "a day on which no frames came stays, even if some are then dated before it" {

@@ -1,7 +1,7 @@
 // The inspection list, in words and in the order in which it's walked.
 import csv
 import fields
-import ./comb { Finding, follow }
+import ./comb { Finding, trace_comb }
 import ./inspection { Outbreak, Reason, Status, is_worth_opening, was_clean_since }
 import ./records { ColonyId, Entry }
 import ./season { Season }
@@ -68,8 +68,8 @@ pub proof fn no_suspect_hive_goes_unopened(
   traced: Outbreak,
 ) {
   require traced.is_traced_from(season, findings) and findings.has(finding)
-  require (follow(season.history, finding, :onward).has(link) and link.colony == colony)
-    or (follow(season.history, finding, :back).has(link) and link.source() == colony)
+  require (trace_comb(season.history, finding, :onward).has(link) and link.colony == colony)
+    or (trace_comb(season.history, finding, :back).has(link) and link.source() == colony)
   require is_worth_opening(season, colony)
 
   spec first = if link.colony == colony { max(finding.day, link.day + 1) } else { finding.day }

@@ -6,7 +6,7 @@ import ./plain
 test "the list has each traced hive in its yard, and due until it's been seen clean" (seed: u64) {
   var dice = random.new(seed)
   season = drawn.any_season(edit dice)
-  marks = drawn.followed_marks(edit dice, season)
+  marks = drawn.switched_on_marks(edit dice, season)
   entries = plain.with_takeovers(season.records)
   model = plain.foulbrood(entries, marks)
   listed = stops(season, inspection.outbreak(season, marks.filter_map(comb.finding_of)))

@@ -1,7 +1,7 @@
 // The comb's ancestry: where a foulbrood colony's comb came from, and where it went.
 //
 // The records don't say in what order one day's work was done, so comb that left on the very day
-// that suspect frames arrived is followed too.
+// that suspect frames arrived is traced too.
 import ./records { ColonyId, Day, Entry }
 
 pub data Finding { colony: ColonyId, day: Day, since: Day? = none }
@@ -36,7 +36,8 @@ fn leads_to(link: Entry, direction: Direction, next: Entry) -> Bool {
   }
 }
 
-// Each link either begins the trace or follows from an earlier one, so none is there without cause.
+// Each link either begins the trace or leads on from an earlier one, so none is there without
+// cause.
 spec fn is_unbroken(links: [Entry], finding: Finding, direction: Direction) -> Bool {
   every at in 0..links.size {
     begins(finding, direction, links[at])
@@ -52,7 +53,7 @@ spec fn is_in_time(finding: Finding, direction: Direction, link: Entry) -> Bool 
 }
 
 // Returns every link that the suspect comb could have taken, and no other.
-pub fn follow(entries: [Entry], finding: Finding, direction: Direction) -> List<Entry> {
+pub fn trace_comb(entries: [Entry], finding: Finding, direction: Direction) -> List<Entry> {
   claim every link in result { entries.has(link) and moves_comb(link) }
   claim is_unbroken(result, finding, direction)
   claim every link in result { is_in_time(finding, direction, link) }
@@ -90,7 +91,7 @@ pub fn follow(entries: [Entry], finding: Finding, direction: Direction) -> List<
 
 // Comb that left a colony before any suspect frames arrived there is never implicated.
 pub proof fn earlier_comb_is_clear(entries: [Entry], finding: Finding, left: Entry) {
-  spec onward = follow(entries, finding, :onward)
+  spec onward = trace_comb(entries, finding, :onward)
   claim if left.source() != finding.colony
       and (every arrived in onward {
         if left.source() == arrived.colony { left.day < arrived.day }
@@ -101,9 +102,9 @@ pub proof fn earlier_comb_is_clear(entries: [Entry], finding: Finding, left: Ent
   claim if finding.since is some(since) and left.day < since { not onward.has(left) }
 }
 
-// Frames that reached a colony after it had given its comb away are never blamed for that comb.
-pub proof fn later_comb_is_blameless(entries: [Entry], finding: Finding, arrived: Entry) {
-  spec back = follow(entries, finding, :back)
+// Frames that reached a colony after it had given its comb away are never a source of that comb.
+pub proof fn later_comb_is_no_source(entries: [Entry], finding: Finding, arrived: Entry) {
+  spec back = trace_comb(entries, finding, :back)
   claim if arrived.colony != finding.colony
       and (every left in back {
         if left.source() == arrived.colony { left.day < arrived.day }
@@ -114,11 +115,11 @@ pub proof fn later_comb_is_blameless(entries: [Entry], finding: Finding, arrived
   claim if arrived.day > finding.day { not back.has(arrived) }
 }
 
-// No comb that left the marked colony, or followed suspect frames out of another, is ever missed.
-pub proof fn suspect_comb_is_followed(entries: [Entry], finding: Finding, left: Entry) {
+// No comb that left the marked colony, or left another after suspect frames came, is ever missed.
+pub proof fn suspect_comb_is_traced(entries: [Entry], finding: Finding, left: Entry) {
   require entries.has(left) and left.event is :link(:split | :merge | :brood, _)
 
-  spec onward = follow(entries, finding, :onward)
+  spec onward = trace_comb(entries, finding, :onward)
   claim if left.source() == finding.colony and (finding.since else left.day) <= left.day {
     onward.has(left)
   }
@@ -134,8 +135,10 @@ pub proof fn trace_is_kept(entries: [Entry], others: [Entry], finding: Finding, 
     if moves_comb(it) { others.has(it) }
   }
 
-  spec back = follow(entries, finding, :back)
-  claim every earlier in 0..min(at, back.size) { follow(others, finding, :back).has(back[earlier]) }
+  spec back = trace_comb(entries, finding, :back)
+  claim every earlier in 0..min(at, back.size) {
+    trace_comb(others, finding, :back).has(back[earlier])
+  }
 
   if at > 0 { trace_is_kept(entries, others, finding, at - 1) }
 }

@@ -82,7 +82,7 @@ pub fn blamed_entries(book: Records) -> List<Entry> {
 }
 
 // The season's marks, with about one in four switched off.
-pub fn followed_marks(edit dice: Rng, season: Season) -> List<Entry> {
+pub fn switched_on_marks(edit dice: Rng, season: Season) -> List<Entry> {
   season.records.entries.filter(it => it.event is :foulbrood(_) | :bad_temper and dice.below(4) > 0)
 }
 

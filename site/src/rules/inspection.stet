@@ -1,9 +1,9 @@
 // Turns the traces from some foulbrood findings into the colonies that have to be opened.
 import ./cards { Card, after_merges, heir_of, holder, holders, starts }
-import ./comb { Finding, finding_of, follow, moves_comb }
+import ./comb { Finding, finding_of, moves_comb, trace_comb }
 import ./records { ColonyId, Day, Entry }
 import ./season {
-  Season, handover_is_the_last_merge, history_follows_the_start, history_has_just_the_takeovers,
+  Season, handover_is_the_last_merge, start_precedes_history, history_has_just_the_takeovers,
   takeover_parts_the_history, takes_over,
 }
 
@@ -31,8 +31,8 @@ data Call { colony: ColonyId, reason: Reason, due: Int }
 
 // Whether this finding is cause for the call.
 spec fn is_cause(season: Season, finding: Finding, call: Call) -> Bool {
-  onward = follow(season.history, finding, :onward)
-  back = follow(season.history, finding, :back)
+  onward = trace_comb(season.history, finding, :onward)
+  back = trace_comb(season.history, finding, :back)
   match call.reason {
     :found(it) => it == finding and call.colony == finding.colony and call.due == finding.day
     :received(link) =>
@@ -60,9 +60,10 @@ spec fn Outbreak.answers(self, call: Call) -> Bool {
 spec fn Outbreak.has_the_traces(self, season: Season, findings: [Finding]) -> Bool {
   entries = season.history
   every link: Entry {
-    @went_to.has(link) == (any finding in findings { follow(entries, finding, :onward).has(link) })
+    @went_to.has(link)
+        == (any finding in findings { trace_comb(entries, finding, :onward).has(link) })
       and @came_from.has(link)
-        == any finding in findings { follow(entries, finding, :back).has(link) }
+        == any finding in findings { trace_comb(entries, finding, :back).has(link) }
   }
 }
 
@@ -112,25 +113,25 @@ fn calls_for(season: Season, findings: [Finding]) -> List<Call> {
 
   marked = findings.map(it => Call { colony: it.colony, reason: :found(it), due: it.day })
   exposed = findings.flat_map(finding => receivers(season, finding))
-  blamed = findings.flat_map(finding => sources(season, finding))
+  traced_back = findings.flat_map(finding => sources(season, finding))
 
   // Each of the three lists has only calls with a cause, and together they have them all.
   prove every call in marked { is_called_for(season, findings, call) }
   prove every call in exposed { is_called_for(season, findings, call) }
-  prove every call in blamed { is_called_for(season, findings, call) }
+  prove every call in traced_back { is_called_for(season, findings, call) }
   prove every finding in findings {
     every call: Call {
       if is_cause(season, finding, call) {
         match call.reason {
           :found(_) => marked.has(call)
           :received(_) => receivers(season, finding).has(call) and exposed.has(call)
-          else => sources(season, finding).has(call) and blamed.has(call)
+          else => sources(season, finding).has(call) and traced_back.has(call)
         }
       }
     }
   }
 
-  marked + exposed + blamed
+  marked + exposed + traced_back
 }
 
 fn receivers(season: Season, finding: Finding) -> List<Call> {
@@ -138,7 +139,7 @@ fn receivers(season: Season, finding: Finding) -> List<Call> {
     result.has(call) == (call.reason is :received(_) and is_cause(season, finding, call))
   }
 
-  follow(season.history, finding, :onward).map(link => Call {
+  trace_comb(season.history, finding, :onward).map(link => Call {
     colony: link.colony,
     reason: :received(link),
     due: max(finding.day, link.day + 1),
@@ -152,7 +153,7 @@ fn sources(season: Season, finding: Finding) -> List<Call> {
       == (call.reason is :gave(_) | :took_in(_, _) and is_cause(season, finding, call))
   }
 
-  back = follow(season.history, finding, :back)
+  back = trace_comb(season.history, finding, :back)
   calls = back.flat_map(link => source_and_heir(season, finding.day, link))
   prove every link in back {
     own = source_and_heir(season, finding.day, link)
@@ -357,8 +358,8 @@ spec fn shares_comb(season: Season, gift: Entry, left: Entry) -> Bool {
 }
 
 spec fn casts_doubt(season: Season, finding: Finding, left: Entry) -> Bool {
-  follow(season.history, finding, :onward).has(left)
-    or any gift in follow(season.history, finding, :back) { shares_comb(season, gift, left) }
+  trace_comb(season.history, finding, :onward).has(left)
+    or any gift in trace_comb(season.history, finding, :back) { shares_comb(season, gift, left) }
 }
 
 pub spec fn Outbreak.is_cleared(self, season: Season, left: Entry) -> Bool {
@@ -369,7 +370,7 @@ spec fn Outbreak.is_cleared_despite(self, season: Season, marks: [Entry], left: 
   @is_early(season, left)
     and not (any gift in @came_from { shares_comb(season, gift, left) })
     and every mark in marks {
-      if finding_of(mark) is some(finding) and not @follows(finding) {
+      if finding_of(mark) is some(finding) and not @is_switched_on(finding) {
         not casts_doubt(season, finding, left)
       }
     }
@@ -390,16 +391,16 @@ pub fn Outbreak.cleared(self, season: Season) -> List<Entry> {
     }
 
     finding = finding_of(mark) else continue
-    if links.is_empty() or @follows(finding) { continue }
-    exposed = follow(entries, finding, :onward)
-    links = without_sources(season, links, follow(entries, finding, :back))
+    if links.is_empty() or @is_switched_on(finding) { continue }
+    exposed = trace_comb(entries, finding, :onward)
+    links = without_sources(season, links, trace_comb(entries, finding, :back))
     links.retain(left => not exposed.has(left))
   }
 
   links
 }
 
-fn Outbreak.follows(self, finding: Finding) -> Bool {
+fn Outbreak.is_switched_on(self, finding: Finding) -> Bool {
   @visits.get(finding.colony) is some(visit) and visit.reasons.has(:found(finding))
 }
 

@@ -45,7 +45,7 @@ test "comb that left on the day that suspect frames arrived isn't cleared" {
 test "an outbreak agrees with playing the season forward and backward" (seed: u64) {
   var dice = random.new(seed)
   season = drawn.any_season(edit dice)
-  marks = drawn.followed_marks(edit dice, season)
+  marks = drawn.switched_on_marks(edit dice, season)
   traced = outbreak(season, marks.filter_map(comb.finding_of))
   model = plain.foulbrood(plain.with_takeovers(season.records), marks)
   expect traced.went_to == model.went_to

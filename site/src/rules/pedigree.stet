@@ -1,5 +1,5 @@
 // A colony's two ancestries as they stood on one day.
-import ./comb { Finding, follow }
+import ./comb { Finding, trace_comb }
 import ./queens { Queen, line_of, queen_on }
 import ./records { ColonyId, Day, Entry }
 import ./season { Season }
@@ -12,7 +12,7 @@ pub data Pedigree { colony: ColonyId, day: Day, queens: List<Queen>, comb: List<
 pub fn of(season: Season, colony: ColonyId, asked: Day) -> Pedigree? {
   card = season.cards[colony]
   day = asked.clamp((try card.start()).day, card.end()?.day else season.records.calendar.last)
-  arrivals = follow(season.history, Finding { colony, day }, :back)
+  arrivals = trace_comb(season.history, Finding { colony, day }, :back)
   Pedigree {
     colony,
     day,

@@ -177,7 +177,7 @@ pub fn line_of(hive_cards: [Card], queen: Queen) -> List<Queen>? {
   }
 }
 
-// Every queen who has a mother came with some entry, so following those covers them all.
+// Every queen who has a mother came with some entry, so trying those covers them all.
 pub fn has_circle(hive_cards: [Card]) -> Bool {
   claim result == any queen: Queen { is_own_ancestor(hive_cards, queen) }
 

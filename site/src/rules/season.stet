@@ -56,8 +56,8 @@ spec fn are_rivals(entry: Entry, other: Entry) -> Bool {
 }
 
 // Whether it's a split onto an unused stand, a new loan of brood, or a merge of a colony that has
-// no later history into one that isn't merged away itself or followed by another. Both have to be
-// alive, but for that stand.
+// no later history into one that isn't merged away itself or on a stand that's restocked later.
+// Both have to be alive, but for that stand.
 pub spec fn is_good_link(records: Records, link: Entry) -> Bool {
   :link(kind, from) = link.event else return false
   (entries, to, day) = (records.entries, link.colony, link.day)
@@ -125,7 +125,7 @@ pub fn Season.new(take records: Records) -> Season {
   claim if succeeds { result.records == old records }
   claim if would_pass(old records) { succeeds }
 
-  // The reason that's given is true, and a circle is only blamed if its queens had colonies.
+  // The reason that's given is true, and it's only a circle if its queens had colonies.
   claim if fails :not_alive(colony, day, _) { not was_alive(old records.entries, colony, day) }
   claim if fails :own_ancestor {
     every entry in old records.entries {

@@ -119,7 +119,7 @@ test "a restocking is refused, and moves nothing, if more than a death is in its
   expect season == before
 }
 
-test "a colony that died on its first day isn't followed that day" {
+test "a colony that died on its first day isn't replaced that day" {
   day: Day = each(0, 30)
   var season = outfit([entry(8, day, :stocked), entry(8, day, :died)], restocked: [8])
   expect season.enter([entry(12, day, :stocked)]) fails Refusal.two_colonies(8, _)

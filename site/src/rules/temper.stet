@@ -1,4 +1,4 @@
-// Follows a bad temper along the queen line. Comb has nothing to do with it.
+// Traces a bad temper along the queen line. Comb has nothing to do with it.
 import ./queens { Queen, ancestor, is_queen, line_of, mother, queen_found_on, queens_of, was_found }
 import ./records { Day, Entry }
 import ./season { Season }

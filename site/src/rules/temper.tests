@@ -52,7 +52,7 @@ test "a queen who's related to two marked ones is listed once, by the closer tie
 test "the family of some marked queens agrees with a plain search, with nobody twice" (seed: u64) {
   var dice = random.new(seed)
   season = drawn.any_season(edit dice)
-  marks = drawn.followed_marks(edit dice, season)
+  marks = drawn.switched_on_marks(edit dice, season)
   found = relatives(season, marks.filter_map(mark => marked_queen(season, mark)))
   model = plain.family(season.records.entries, marks)
   expect Map.of(found, it => (it.queen, it.kin)) == model and found.size == model.size

@@ -8,8 +8,8 @@ import ../rules/season { Season }
 
 pub type Lens = foulbrood | temper | ancestry
 
-// `muted` has the marks whose traces are switched off.
-pub data Focus { lens: Lens = :foulbrood, muted: List<Entry> = [] }
+// `switched_off` has the marks that aren't traced.
+pub data Focus { lens: Lens = :foulbrood, switched_off: List<Entry> = [] }
 
 // One step of Undo has both the entries and the focus, so links and traces come back together.
 data Version { season: Season, focus: Focus, last_change: Text }
@@ -31,7 +31,7 @@ pub var focus = Focus {}
 var last_change = ""
 var history = undo.History<Version>.new(max_steps: 200)
 
-tested claim @focus.muted.all(mark => @current.records.entries.has(mark))
+tested claim @focus.switched_off.all(mark => @current.records.entries.has(mark))
 
 pub live records = @current.records
 
@@ -51,7 +51,7 @@ fn take_saved() {
 
 // Otherwise a mark that went while it was switched off would be off, unasked, if it came back.
 fn forget_lost_marks() {
-  @focus.muted = @focus.muted.filter(mark => @current.records.entries.has(mark))
+  @focus.switched_off = @focus.switched_off.filter(mark => @current.records.entries.has(mark))
 }
 
 fn version() -> Version {
@@ -91,16 +91,18 @@ pub fn step_forward() -> Text? {
 }
 
 pub fn toggle_trace(mark: Entry) {
-  if @focus.muted.has(mark) {
-    @focus.muted.retain(it => it != mark)
+  if @focus.switched_off.has(mark) {
+    @focus.switched_off.retain(it => it != mark)
   } else {
-    @focus.muted.push(mark)
+    @focus.switched_off.push(mark)
   }
 }
 
-pub fn mute_all_but(mark: Entry) {
-  @focus.muted.retain(it => lens_for(it) != lens_for(mark))
-  @focus.muted.extend(@records.entries.filter(it => lens_for(it) == lens_for(mark) and it != mark))
+pub fn switch_off_all_but(mark: Entry) {
+  @focus.switched_off.retain(it => lens_for(it) != lens_for(mark))
+  @focus.switched_off.extend(
+    @records.entries.filter(it => lens_for(it) == lens_for(mark) and it != mark)
+  )
 }
 
 pub fn look_through(lens: Lens) { @focus.lens = lens }
@@ -119,4 +121,4 @@ pub fn show_traces_of(marks: [Entry]) {
   switch_on(marks)
 }
 
-pub fn switch_on(marks: [Entry]) { @focus.muted.retain(it => not marks.has(it)) }
+pub fn switch_on(marks: [Entry]) { @focus.switched_off.retain(it => not marks.has(it)) }

@@ -30,7 +30,7 @@ fn save(drafted: fn() -> Draft fails Refusal, is_confirmed: Bool = false) -> Lis
     return none
   }
 
-  followed = blame.follow(Change {
+  followed = blame.follow_frames(Change {
     before: book.current,
     after: draft.season,
     removed: draft.removed,

@@ -11,12 +11,12 @@ import ./days
 import ./selecting
 
 pub live marks = book.records.entries.filter(entry => book.lens_for(entry) == book.focus.lens)
-pub live followed = @marks.filter(mark => not book.focus.muted.has(mark))
+pub live switched_on = @marks.filter(mark => not book.focus.switched_off.has(mark))
 
-pub live outbreak = inspection.outbreak(book.current, @followed.filter_map(comb.finding_of))
+pub live outbreak = inspection.outbreak(book.current, @switched_on.filter_map(comb.finding_of))
 pub live stops = checklist.stops(book.current, @outbreak)
 
-live hot_queens = @followed.filter_map(mark => temper.marked_queen(book.current, mark))
+live hot_queens = @switched_on.filter_map(mark => temper.marked_queen(book.current, mark))
 live relatives = temper.relatives(book.current, @hot_queens)
 pub live members = family.members(book.current, @relatives)
 

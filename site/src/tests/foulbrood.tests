@@ -98,7 +98,7 @@ test "switching a finding off doesn't clear the comb that it exposed" {
   expect tab.count(css(".cleared li")) == 0
 }
 
-test "the inspection list follows a pallet that's moved" {
+test "the inspection list has a pallet that's moved in its new yard" {
   tab = open_outfit([link(:brood, 0, 4, 19), entry(0, 50, :foulbrood(none))])
   tab.click("P2")
   tab.click("Move pallet")

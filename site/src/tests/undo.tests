@@ -149,7 +149,7 @@ fn Run.drag(edit self, gesture: Gesture) {
   links = plain.links_meant(@now.book, gesture)
 
   // The new links are left selected, so a pallet's can be changed all at once.
-  if @follow(plain.changed(plain.with_room(@now.book, gesture, links), [], links))
+  if @mirror(plain.changed(plain.with_room(@now.book, gesture, links), [], links))
       and @dice.below(2) == 0 {
     made: List<Entry> = @now.book.entries[@now.book.entries.size - links.size..]
     @change_selected(made)
@@ -176,7 +176,7 @@ fn Run.record(edit self) {
   record(@tab, words.event(event), date_of(day))
   added = mates.filter(it => by_pallet or it == stand).map(it => entry(it, day, event))
   fitting = added.filter(it => plain.is_allowed(@now.book, plain.changed(@now.book, [], [it])))
-  _ = @follow_edit([], fitting)
+  _ = @mirror_edit([], fitting)
 }
 
 // Records a death, and then new bees on that stand on the same day.
@@ -186,14 +186,14 @@ fn Run.restock_a_dead_out(edit self) {
     .filter(it => plain.is_a_season(plain.changed(@now.book, [], [entry(it, day, :died)])))
   stand = @dice.choice(mortal) else return
   mark(@tab, @number(stand), "Died out", date_of(day))
-  _ = @follow_edit([], [entry(stand, day, :died)])
+  _ = @mirror_edit([], [entry(stand, day, :died)])
   if @dice.below(2) == 0 {
     gesture = drawn.any_gesture(edit @dice, @now.book)
     return @drag(Gesture { ..gesture, kind: :split, to: :stand(stand), day })
   }
 
   record(@tab, "Stocked", date_of(day))
-  _ = @follow_edit([], [entry(stand, day, :stocked)])
+  _ = @mirror_edit([], [entry(stand, day, :stocked)])
 }
 
 fn Run.pick_an_entry(edit self) {
@@ -219,18 +219,18 @@ fn Run.change(edit self, picked: Entry) {
 fn Run.change_selected(edit self, selected: [Entry]) {
   if @dice.below(2) == 0 {
     @tab.click("Delete")
-    _ = @follow_edit(selected, [])
+    _ = @mirror_edit(selected, [])
     return
   }
 
   day: Day = (selected[0].day + 1 + @dice.below(drawn.day_count - 1)) % drawn.day_count
   redate(@tab, date_of(day))
-  _ = @follow_edit(selected, selected.map(it => Entry { ..plain.by_stand(@now.book, it), day }))
+  _ = @mirror_edit(selected, selected.map(it => Entry { ..plain.by_stand(@now.book, it), day }))
 }
 
 fn Run.tick(edit self) {
   entries = plain.with_takeovers(@now.book)
-  traced = plain.foulbrood(entries, @now.followed())
+  traced = plain.foulbrood(entries, @now.switched_on())
   open = traced.counts_from.keys().filter(it => traced.is_ticked(entries, it) == false)
   colony = @dice.choice(open) else return
   day = drawn.day(edit @dice)
@@ -239,12 +239,12 @@ fn Run.tick(edit self) {
   @tab.type("Inspected on", date_of(day))
   if day < first {
     @tab.click(box)
-    _ = @follow_edit([], [])
+    _ = @mirror_edit([], [])
     @tab.type("Inspected on", date_of(first))
   }
 
   @tab.click(box)
-  _ = @follow_edit([], [entry(colony, max(day, first), :found_clean)])
+  _ = @mirror_edit([], [entry(colony, max(day, first), :found_clean)])
   expect @tab.is_checked(box)
 }
 
@@ -281,14 +281,14 @@ fn Run.change_lens(edit self) {
 }
 
 // Makes in the model the edit that the page was just asked for. Returns false if it's refused.
-fn Run.follow_edit(edit self, removed: [Entry], added: [Entry]) -> Bool {
+fn Run.mirror_edit(edit self, removed: [Entry], added: [Entry]) -> Bool {
   mark = if removed.is_empty() { added.first()?.event } else { none }
   wanted = plain.changed(@now.book, removed, added)
-  if not plain.is_a_season(wanted) { return @follow(wanted) }
-  @follow(plain.reblamed(@now.book, wanted, removed, added.size), mark)
+  if not plain.is_a_season(wanted) { return @mirror(wanted) }
+  @mirror(plain.reblamed(@now.book, wanted, removed, added.size), mark)
 }
 
-fn Run.follow(edit self, wanted: Records, mark: Event? = none) -> Bool {
+fn Run.mirror(edit self, wanted: Records, mark: Event? = none) -> Bool {
   if wanted == @now.book or not plain.is_allowed(@now.book, wanted) {
     before = copy @shown
     @look()
@@ -327,7 +327,7 @@ fn Run.look(edit self) {
   expect @tab.is_disabled("Undo") == @done.is_empty()
   expect @tab.is_disabled("Redo") == @undone.is_empty()
   expect @tab.texts(css(".marks li:not(.off) label"))
-    == @now.followed().map(it => words.dated_entry(checked(@now.book), it))
+    == @now.switched_on().map(it => words.dated_entry(checked(@now.book), it))
   @shown = picture(@tab, @now.book)
   expect @shown.tones == @now.tones()
   expect @tab.texts(css(".by-yard .hive-chip")).sorted()
@@ -352,20 +352,20 @@ fn Expected.marks(self) -> List<Entry> {
   })
 }
 
-fn Expected.followed(self) -> List<Entry> { @marks().filter(it => not @switched_off.has(it)) }
+fn Expected.switched_on(self) -> List<Entry> { @marks().filter(it => not @switched_off.has(it)) }
 
 fn Expected.listed(self) -> List<ColonyId> {
-  plain.foulbrood(plain.with_takeovers(@book), @followed()).counts_from.keys()
-    + plain.family(@book.entries, @followed()).map((queen, _) => queen.colony)
+  plain.foulbrood(plain.with_takeovers(@book), @switched_on()).counts_from.keys()
+    + plain.family(@book.entries, @switched_on()).map((queen, _) => queen.colony)
 }
 
 fn Expected.tones(self) -> Map<Entry, Text> {
-  traced = plain.foulbrood(plain.with_takeovers(@book), @followed())
+  traced = plain.foulbrood(plain.with_takeovers(@book), @switched_on())
   var tones = Map.of(links_in(@book), it => (it, Text("unlit")))
   for link in traced.cleared { tones[link] = "cleared" }
   for link in traced.came_from { tones[link] = "source" }
   for link in traced.went_to { tones[link] = "exposed" }
-  for link in plain.links_between_kin(@book.entries, @followed()) { tones[link] = "kin" }
+  for link in plain.links_between_kin(@book.entries, @switched_on()) { tones[link] = "kin" }
   tones
 }
 

@@ -15,7 +15,7 @@ import ../state/viewing
 import ./chart { Chart }
 import ./preview { Caption }
 
-fn follow_width(element: HTMLElement) {
+fn watch_width(element: HTMLElement) {
   ResizeObserver(_ => viewing.fit_to(F64(element.client_width) - names_width)).observe(element)
 }
 
@@ -29,7 +29,7 @@ pub view Diagram() {
     }
   }
 
-  <div id="diagram" class="diagram" on.mount={follow_width(element)}>
+  <div id="diagram" class="diagram" on.mount={watch_width(element)}>
     <div class="sheet" style.width="{viewing.scale.width + names_width}px">
       <CalendarStrip/>
       <div class="names" style.height="{viewing.placed.height}px">

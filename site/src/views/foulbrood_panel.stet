@@ -1,4 +1,4 @@
-// The panel for foulbrood: what was found, and the inspection list that follows from it.
+// The panel for foulbrood: what was found, and the inspection list that comes of it.
 import icons { Icon }
 import extra/data_table
 import ../rules/checklist { Stop }

@@ -11,17 +11,17 @@ import ../state/viewing
 pub view Marks() {
   <ul class="marks">
     for mark in tracing.marks key mark {
-      is_followed = not book.focus.muted.has(mark)
-      <li class.off={not is_followed}>
+      is_on = not book.focus.switched_off.has(mark)
+      <li class.off={not is_on}>
         <label>
-          <input type="checkbox" checked={is_followed} on.change={book.toggle_trace(mark)}/>
+          <input type="checkbox" checked={is_on} on.change={book.toggle_trace(mark)}/>
           {words.dated_entry(book.current, mark)}
         </label>
         if tracing.marks.size > 1 {
           <button
             class="link"
             aria-label="Only {words.dated_entry(book.current, mark)}"
-            on.click={book.mute_all_but(mark)}
+            on.click={book.switch_off_all_but(mark)}
           >
             "Only"
           </button>

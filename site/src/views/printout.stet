@@ -7,7 +7,7 @@ pub view Printout() {
   if tracing.stops.is_empty() { return }
   <article class="printout">
     <h1>"Inspection list"</h1>
-    <p>{tracing.followed.map(mark => words.dated_entry(book.current, mark)).join("; ")}</p>
+    <p>{tracing.switched_on.map(mark => words.dated_entry(book.current, mark)).join("; ")}</p>
     for yard in book.records.yards key yard.name {
       stops = tracing.stops.filter(stop => stop.yard == yard.name)
       if stops.is_empty() { continue }

@@ -39,8 +39,8 @@ spec fn takes_in(found: Entry, lot: Entry) -> Bool {
 pub proof fn frames_stay_traced(season: Season, other: Season, found: Entry, lot: Entry) {
   require differ_only_in_blame(season.records.entries, other.records.entries)
   require season.records.colonies == other.records.colonies and takes_in(found, lot)
-  claim if comb.follow(season.history, unblamed(found), :back).has(lot) {
-    finding_of(found) is some(finding) and comb.follow(other.history, finding, :back).has(lot)
+  claim if trace_comb(season.history, unblamed(found), :back).has(lot) {
+    finding_of(found) is some(finding) and trace_comb(other.history, finding, :back).has(lot)
   }
 
   prove every it in season.history {
@@ -49,7 +49,7 @@ pub proof fn frames_stay_traced(season: Season, other: Season, found: Entry, lot
     if moves_comb(it) { link_is_kept(season, other, it) }
   }
 
-  spec links = comb.follow(season.history, unblamed(found), :back)
+  spec links = trace_comb(season.history, unblamed(found), :back)
   comb.trace_is_kept(season.history, other.history, unblamed(found), links.size)
 }
 

@@ -16,16 +16,16 @@ pub proof fn exposure_respects_dates(
     left.source() == finding.colony and (finding.since else left.day) <= left.day
   }
 
-  spec followed_frames = any arrived in traced.went_to {
+  spec went_after_frames = any arrived in traced.went_to {
     left.source() == arrived.colony and arrived.day <= left.day
   }
 
-  claim traced.went_to.has(left) == (is_comb and (left_a_mark or followed_frames))
+  claim traced.went_to.has(left) == (is_comb and (left_a_mark or went_after_frames))
 }
 
 // Comb is lit as a source just if it reached a marked colony by the day of the finding, or reached
 // a source before that gave its own comb away.
-pub proof fn blame_respects_dates(
+pub proof fn sources_respect_dates(
   traced: Outbreak,
   season: Season,
   findings: [Finding],
@@ -86,11 +86,11 @@ pub proof fn taken_over_comb_is_never_missed(
   prove every link in traced.went_to { season.history.has(link) }
   prove every link in traced.came_from { season.history.has(link) }
   exposure_respects_dates(traced, season, findings, merge)
-  blame_respects_dates(traced, season, findings, merge)
+  sources_respect_dates(traced, season, findings, merge)
 }
 
 // A hive is listed just if it's marked, got exposed comb, is a source or holds a source's comb.
-pub proof fn list_follows_the_links(
+pub proof fn list_matches_the_links(
   traced: Outbreak,
   season: Season,
   findings: [Finding],
@@ -139,19 +139,19 @@ pub proof fn nobody_is_left_off(traced: Outbreak, season: Season, findings: [Fin
   }
 
   claim every finding in findings {
-    every link in follow(season.history, finding, :onward) {
+    every link in trace_comb(season.history, finding, :onward) {
       traced.is_due_from(link.colony, max(finding.day, link.day + 1))
     }
   }
 
   claim every finding in findings {
-    every link in follow(season.history, finding, :back) {
+    every link in trace_comb(season.history, finding, :back) {
       link.source() is some(source) and traced.is_due_from(source, finding.day)
     }
   }
 
   claim every finding in findings {
-    every link in follow(season.history, finding, :back) {
+    every link in trace_comb(season.history, finding, :back) {
       if link.source() is some(source)
           and holder(season.cards, source) is some(heir)
           and heir != source {
@@ -224,7 +224,7 @@ pub proof fn early_comb_left_before_suspicion(
 
   exposure_respects_dates(traced, season, findings, left)
   if left.source() is some(from) {
-    if season.history.has(left) { history_follows_the_start(season, left, from) }
+    if season.history.has(left) { start_precedes_history(season, left, from) }
     suspicion_has_a_cause(traced, season, findings, from, left.day)
     suspicion_has_a_cause(traced, season, findings, from, Int.max_value())
   }
@@ -251,11 +251,11 @@ pub proof fn cleared_comb_left_in_time(
   }
 
   prove every finding: Finding {
-    if traced.is_cleared(season, left) and traced.follows(finding) {
+    if traced.is_cleared(season, left) and traced.is_switched_on(finding) {
       not casts_doubt(season, finding, left)
     }
   } by {
-    followed_finding_adds_no_doubt(traced, season, findings, finding, left)
+    switched_on_finding_adds_no_doubt(traced, season, findings, finding, left)
   }
 }
 
@@ -277,8 +277,8 @@ pub proof fn doubtful_comb_is_never_cleared(
   require traced.is_traced_from(season, switched_on)
   require are_recorded(season, [finding]) and traced.is_cleared(season, left)
 
-  claim not follow(season.history, finding, :onward).has(left)
-  claim every gift in follow(season.history, finding, :back) {
+  claim not trace_comb(season.history, finding, :onward).has(left)
+  claim every gift in trace_comb(season.history, finding, :back) {
     if gift.source() is some(source) {
       left.source() != source
         and if holder(season.cards, source) returns heir { left.source() != heir }
@@ -305,13 +305,13 @@ pub proof fn merged_comb_is_still_listed(
   require traced.visits.has(colony) and holder(season.cards, colony) == last
   claim traced.visits.has(last)
 
-  list_follows_the_links(traced, season, findings, colony)
-  list_follows_the_links(traced, season, findings, last)
+  list_matches_the_links(traced, season, findings, colony)
+  list_matches_the_links(traced, season, findings, last)
   if traced.has_suspect_comb(findings, colony) {
     prove every merges: Int {
       traced.has_suspect_comb(findings, after_merges(season.cards, colony, merges))
     } by {
-      suspicion_follows_merges(traced, season, findings, colony, merges)
+      suspicion_outlasts_merges(traced, season, findings, colony, merges)
     }
   }
 }
@@ -321,7 +321,7 @@ spec fn Outbreak.has_suspect_comb(self, findings: [Finding], colony: ColonyId) -
     or any link in @went_to { link.colony == colony }
 }
 
-proof fn suspicion_follows_merges(
+proof fn suspicion_outlasts_merges(
   traced: Outbreak,
   season: Season,
   findings: [Finding],
@@ -333,7 +333,7 @@ proof fn suspicion_follows_merges(
   claim traced.has_suspect_comb(findings, after_merges(season.cards, colony, merges))
 
   if merges > 0 {
-    suspicion_follows_merges(traced, season, findings, colony, merges - 1)
+    suspicion_outlasts_merges(traced, season, findings, colony, merges - 1)
     spec gone = after_merges(season.cards, colony, merges - 1)
     if season.cards.get(gone)?.handover() is some(end) {
       exposure_respects_dates(traced, season, findings, end)
@@ -363,14 +363,14 @@ spec fn are_recorded(season: Season, findings: [Finding]) -> Bool {
   }
 }
 
-proof fn followed_finding_adds_no_doubt(
+proof fn switched_on_finding_adds_no_doubt(
   traced: Outbreak,
   season: Season,
   findings: [Finding],
   finding: Finding,
   left: Entry,
 ) {
-  require traced.is_traced_from(season, findings) and traced.follows(finding)
+  require traced.is_traced_from(season, findings) and traced.is_switched_on(finding)
   require not traced.went_to.has(left)
   require not any gift in traced.came_from { shares_comb(season, gift, left) }
   claim not casts_doubt(season, finding, left)
@@ -412,12 +412,12 @@ proof fn suspicion_has_a_cause(
 
 // A lemma knows nothing of a call unless it's told that the call returns.
 spec fn can_be_traced(season: Season, finding: Finding) -> Bool {
-  follow(season.history, finding, :onward) returns _ and can_find_sources(season, finding)
+  trace_comb(season.history, finding, :onward) returns _ and can_find_sources(season, finding)
 }
 
 spec fn can_find_sources(season: Season, finding: Finding) -> Bool {
-  follow(season.history, finding, :back) returns _
-    and every link in follow(season.history, finding, :back) {
+  trace_comb(season.history, finding, :back) returns _
+    and every link in trace_comb(season.history, finding, :back) {
       if link.source() is some(source)
           and holder(season.cards, source) is some(heir)
           and heir != source {
@@ -428,7 +428,7 @@ spec fn can_find_sources(season: Season, finding: Finding) -> Bool {
 
 proof fn links_are_called_for(season: Season, findings: [Finding]) {
   claim every finding in findings {
-    every link in follow(season.history, finding, :onward) {
+    every link in trace_comb(season.history, finding, :onward) {
       is_called_for(season, findings, Call {
         colony: link.colony,
         reason: :received(link),
@@ -438,7 +438,7 @@ proof fn links_are_called_for(season: Season, findings: [Finding]) {
   }
 
   claim every finding in findings {
-    every link in follow(season.history, finding, :back) {
+    every link in trace_comb(season.history, finding, :back) {
       link.source() is some(colony)
         and is_called_for(season, findings, Call { colony, reason: :gave(link), due: finding.day })
     }
@@ -451,12 +451,12 @@ proof fn calls_name_the_links(season: Season, findings: [Finding], calls: [Call]
   spec entries = season.history
   claim every link: Entry {
     calls.any(call => call.reason == :received(link))
-      == any finding in findings { follow(entries, finding, :onward).has(link) }
+      == any finding in findings { trace_comb(entries, finding, :onward).has(link) }
   }
 
   claim every link: Entry {
     calls.any(call => call.reason == :gave(link))
-      == any finding in findings { follow(entries, finding, :back).has(link) }
+      == any finding in findings { trace_comb(entries, finding, :back).has(link) }
   }
 
   links_are_called_for(season, findings)

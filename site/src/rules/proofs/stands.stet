@@ -65,7 +65,7 @@ pub proof fn entries_stay_with_their_colonies(
   require season.records.stand_of(colony) == season.records.stand_of(named)
   claim has_the_stand(season.records, colony, entry.day) == (colony == named)
 
-  entry_follows_the_start(season, entry, named)
+  start_precedes_entry(season, entry, named)
 }
 
 // Whether the heir began that day on a stand whose last colony had died, and still had its comb.
@@ -108,11 +108,11 @@ pub proof fn takeover_parts_the_history(
   claim every it in season.history {
     if it.mentions(heir) { day <= it.day }
   } by {
-    if it.mentions(heir) { history_follows_the_start(season, it, heir) }
+    if it.mentions(heir) { start_precedes_history(season, it, heir) }
   }
 }
 
-proof fn entry_follows_the_start(season: Season, entry: Entry, colony: ColonyId) {
+proof fn start_precedes_entry(season: Season, entry: Entry, colony: ColonyId) {
   require season.records.entries.has(entry) and entry.mentions(colony)
   claim any start in season.records.entries { starts(start, colony) and start.day <= entry.day }
 
@@ -124,12 +124,12 @@ proof fn entry_follows_the_start(season: Season, entry: Entry, colony: ColonyId)
   }
 }
 
-pub proof fn history_follows_the_start(season: Season, it: Entry, colony: ColonyId) {
+pub proof fn start_precedes_history(season: Season, it: Entry, colony: ColonyId) {
   require season.history.has(it) and it.mentions(colony)
   claim any start in season.records.entries { starts(start, colony) and start.day <= it.day }
 
   if season.records.entries.has(it) {
-    entry_follows_the_start(season, it, colony)
+    start_precedes_entry(season, it, colony)
   } else if it.source() is some(from) {
     takeover_is_as_recorded(season, from, it)
   }
@@ -142,7 +142,7 @@ proof fn takeover_is_as_recorded(season: Season, from: ColonyId, it: Entry) {
   if season.cards[from].end() is some(end) and season.cards[from].restocked is some(next) {
     prove season.records.entries.has(next) and restocks(season.records, next, from)
     prove season.records.entries.has(end) and ends(end, from) and end.day < next.day
-    entry_follows_the_start(season, end, from)
+    start_precedes_entry(season, end, from)
 
     prove has_the_stand(season.records, from, Int(it.day) - 1)
   }
@@ -177,7 +177,7 @@ proof fn last_to_begin_has_the_stand(season: Season, colony: ColonyId, other: Co
 
   prove is_next_start(season.records, colony, season.cards[colony].restocked)
 
-  // Neither has been followed by that day, so neither can be the later one.
+  // Neither has been replaced by that day, so neither can be the later one.
   prove every it in season.records.entries {
     if restocks(season.records, it, other) { day < it.day }
   }
@@ -195,7 +195,7 @@ pub proof fn handover_is_the_last_merge(season: Season, colony: ColonyId, it: En
   if season.records.entries.has(it) { prove fits_the_lives(season.cards, it) }
   if handover is some(merge) {
     prove season.history.has(merge) and merge.event == :link(:merge, colony)
-    history_follows_the_start(season, merge, colony)
+    start_precedes_history(season, merge, colony)
   }
 
   if it.source() is some(from) and season.cards.get(from)?.takeover() == it {
@@ -209,11 +209,11 @@ proof fn stand_was_used(season: Season, entry: Entry, colony: ColonyId) {
   spec stand = season.records.stand_of(colony)
   claim any start in season.records.entries { starts(start, stand) }
 
-  entry_follows_the_start(season, entry, colony)
+  start_precedes_entry(season, entry, colony)
   if stand != colony {
     prove any start in season.records.entries { restocks(season.records, start, stand) }
     if season.records.entries.first_where(it => ends(it, stand)) is some(end) {
-      entry_follows_the_start(season, end, stand)
+      start_precedes_entry(season, end, stand)
     }
   }
 }
