@@ -53,11 +53,11 @@ pub data Band {
 pub data Layout { bands: List<Band> = [], anchors: Map<ColonyId, Int> = Map(), height: Int = 0 }
 
 // With `only`, the other colonies' stands are left out, and so is any yard that has none of those.
-pub fn arrange(book: Records, folded: Set<YardId>, only: Set<ColonyId>?) -> Layout {
+pub fn arrange(records: Records, folded: Set<YardId>, only: Set<ColonyId>?) -> Layout {
   var layout = Layout {}
-  kept = only.map(colonies => Set.of(colonies.keys().map(colony => book.stand_of(colony))))
-  for yard in 0..book.yards.size {
-    var pallets = book.pallets_in(yard).map(pallet => (pallet, book.stands_on(pallet)))
+  kept = only.map(colonies => Set.of(colonies.keys().map(colony => records.stand_of(colony))))
+  for yard in 0..records.yards.size {
+    var pallets = records.pallets_in(yard).map(pallet => (pallet, records.stands_on(pallet)))
     if kept is some(wanted) {
       for edit pallet in pallets { pallet.1.retain(stand => wanted.has(stand)) }
       pallets.retain(pallet => not pallet.1.is_empty())
@@ -67,8 +67,8 @@ pub fn arrange(book: Records, folded: Set<YardId>, only: Set<ColonyId>?) -> Layo
     layout.add_band(yard, pallets, folded.has(yard))
   }
 
-  for colony in book.colony_ids() {
-    if layout.anchors.get(book.stand_of(colony)) is some(y) { layout.anchors[colony] = y }
+  for colony in records.colony_ids() {
+    if layout.anchors.get(records.stand_of(colony)) is some(y) { layout.anchors[colony] = y }
   }
 
   layout

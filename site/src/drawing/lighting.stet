@@ -23,10 +23,10 @@ pub fn Lighting.links_in(self, tone: Tone) -> List<Entry> {
   @links.keys().filter(link => @links[link] == tone)
 }
 
-pub fn Lighting.glows_in(self, book: Records, yard: YardId) -> List<Glow> {
+pub fn Lighting.glows_in(self, records: Records, yard: YardId) -> List<Glow> {
   var glows = List<Glow>()
   for colony, lane in @lanes {
-    if book.yard_of(colony) == yard { glows.extend(lane) }
+    if records.yard_of(colony) == yard { glows.extend(lane) }
   }
 
   glows.sorted_by(glow => -Int(glow.tone))

@@ -12,9 +12,9 @@ pub fn life(card: Card, scale: Scale) -> Stretch? {
 }
 
 // The marks that still show when the yard is folded.
-pub fn warnings_in(book: Records, yard: YardId) -> List<Entry> {
-  book.entries.filter(
-    entry => book.yard_of(entry.colony) == yard and entry.event is :foulbrood(_) | :bad_temper
+pub fn warnings_in(records: Records, yard: YardId) -> List<Entry> {
+  records.entries.filter(
+    entry => records.yard_of(entry.colony) == yard and entry.event is :foulbrood(_) | :bad_temper
   )
 }
 
@@ -23,12 +23,13 @@ pub fn warnings_in(book: Records, yard: YardId) -> List<Entry> {
 pub type Reach = near | far | outgoing | incoming
 pub data Arc { key entry: Entry, kind: LinkKind, x: F64, from_y: Int, to_y: Int, reach: Reach }
 
-pub fn arcs(book: Records, entries: [Entry], placed: Layout, scale: Scale) -> List<Arc> {
+pub fn arcs(records: Records, entries: [Entry], placed: Layout, scale: Scale) -> List<Arc> {
   entries.filter_map(entry => {
     :link(kind, from) = entry.event else return none
     (from_y, to_y, reach) = match (placed.anchors.get(from), placed.anchors.get(entry.colony)) {
       (some(a), some(b)) if a == b => return none
-      (some(a), some(b)) if book.yard_of(from) == book.yard_of(entry.colony) => (a, b, Reach.near)
+      (some(a), some(b)) if records.yard_of(from) == records.yard_of(entry.colony) =>
+        (a, b, Reach.near)
       (some(a), some(b)) => (a, b, Reach.far)
       (some(a), none) => (a, a, Reach.outgoing)
       (none, some(b)) => (b, b, Reach.incoming)

@@ -7,33 +7,34 @@ part proofs/cards
 // `restocked` is the entry that began the next colony on its stand.
 pub data Card { colony: ColonyId, entries: List<Entry>, restocked: Entry? }
 
-pub spec fn are_cards_of(cards: [Card], book: Records) -> Bool {
+pub spec fn are_cards_of(cards: [Card], records: Records) -> Bool {
   every colony in 0..cards.size {
     cards[colony].colony == colony
-      and cards[colony].entries == book.entries.filter(entry => entry.mentions(colony))
-      and is_next_start(book, colony, cards[colony].restocked)
+      and cards[colony].entries == records.entries.filter(entry => entry.mentions(colony))
+      and is_next_start(records, colony, cards[colony].restocked)
   }
 }
 
-pub spec fn is_next_start(book: Records, colony: ColonyId, start: Entry?) -> Bool {
+pub spec fn is_next_start(records: Records, colony: ColonyId, start: Entry?) -> Bool {
   opaque
-  (if start is some(it) { book.entries.has(it) and restocks(book, it, colony) })
-    and every other in book.entries {
-      if restocks(book, other, colony) { start is some(it) and it.day <= other.day }
+  (if start is some(it) { records.entries.has(it) and restocks(records, it, colony) })
+    and every other in records.entries {
+      if restocks(records, other, colony) { start is some(it) and it.day <= other.day }
     }
 }
 
-pub fn deal(book: Records) -> List<Card> {
-  claim result.size == book.colonies.size and are_cards_of(result, book)
+pub fn deal(records: Records) -> List<Card> {
+  claim result.size == records.colonies.size and are_cards_of(result, records)
 
-  restockings = book.entries.filter(it => starts(it, it.colony) and not book.is_stand(it.colony))
-  var cards = List.filled_by(book.colonies.size, colony => Card {
+  restockings =
+    records.entries.filter(it => starts(it, it.colony) and not records.is_stand(it.colony))
+  var cards = List.filled_by(records.colonies.size, colony => Card {
     colony,
     entries: [],
-    restocked: restockings.filter(it => restocks(book, it, colony)).min_by(it => it.day),
+    restocked: restockings.filter(it => restocks(records, it, colony)).min_by(it => it.day),
   })
 
-  for entry in book.entries {
+  for entry in records.entries {
     cards[entry.colony].entries.push(entry)
     if entry.source() is some(from) and from != entry.colony { cards[from].entries.push(entry) }
   }
@@ -54,10 +55,10 @@ pub fn ends(entry: Entry, colony: ColonyId) -> Bool {
 }
 
 // Whether the entry begins a later colony on this one's stand.
-pub fn restocks(book: Records, entry: Entry, colony: ColonyId) -> Bool {
+pub fn restocks(records: Records, entry: Entry, colony: ColonyId) -> Bool {
   colony < entry.colony
-    and book.colonies.get(entry.colony) is some(later)
-    and later.stand == book.stand_of(colony)
+    and records.colonies.get(entry.colony) is some(later)
+    and later.stand == records.stand_of(colony)
     and starts(entry, entry.colony)
 }
 

@@ -40,12 +40,12 @@ pub fn stops(season: Season, outbreak: Outbreak) -> List<Stop> {
     every stop in result { stop.is_true_to(season, outbreak) }
   }
 
-  book = season.records
+  records = season.records
   var listed = outbreak.visits.map((colony, visit) => Stop {
     colony,
-    yard: book.yards[book.yard_of(colony)].name,
-    pallet: words.pallet(book.colonies[colony].pallet),
-    hive: book.tag(colony),
+    yard: records.yards[records.yard_of(colony)].name,
+    pallet: words.pallet(records.colonies[colony].pallet),
+    hive: records.tag(colony),
     name: words.name(season, colony),
     why: visit.reasons.map(reason => explain(season, reason)).join(" "),
     state: describe(season, colony, visit.status(season)),
@@ -53,7 +53,7 @@ pub fn stops(season: Season, outbreak: Outbreak) -> List<Stop> {
     is_clean: visit.status(season) is :clean(_),
   })
 
-  listed.sort_by(stop => book.walking_order(stop.colony))
+  listed.sort_by(stop => records.walking_order(stop.colony))
   listed
 }
 
@@ -96,17 +96,17 @@ pub fn spreadsheet(listed: [Stop]) -> Text {
 }
 
 fn explain(season: Season, reason: Reason) -> Text {
-  book = season.records
+  records = season.records
   match reason {
-    :found(finding) => "Found {words.date(book, finding.day)}."
+    :found(finding) => "Found {words.date(records, finding.day)}."
     :received(link) => {
       giver = link.source() else panic("comb only moves along links")
-      "Got {comb_in(link)} from {words.name(season, giver)}, {words.date(book, link.day)}."
+      "Got {comb_in(link)} from {words.name(season, giver)}, {words.date(records, link.day)}."
     }
     :gave(link) =>
-      "Gave {comb_in(link)} to {words.name(season, link.colony)}, {words.date(book, link.day)}."
+      "Gave {comb_in(link)} to {words.name(season, link.colony)}, {words.date(records, link.day)}."
     :took_in(source, day) =>
-      "Has held the comb of {words.name(season, source)} since {words.date(book, day)}."
+      "Has held the comb of {words.name(season, source)} since {words.date(records, day)}."
   }
 }
 

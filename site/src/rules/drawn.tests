@@ -74,11 +74,13 @@ pub fn blame_a_lot(edit dice: Rng, edit season: Season) {
 }
 
 // The entries that make the blamed lots. For a takeover, that's the start of its colony.
-pub fn blamed_entries(book: Records) -> List<Entry> {
-  findings = book.entries.filter(it => it.event is :foulbrood(some(_)))
-  findings.flat_map(it => plain.blamed_lots(book, it)).flat_map(lot => book.entries.filter(it => {
-    it == lot or (not book.entries.has(lot) and cards.starts(it, lot.colony))
-  }))
+pub fn blamed_entries(records: Records) -> List<Entry> {
+  findings = records.entries.filter(it => it.event is :foulbrood(some(_)))
+  findings
+    .flat_map(it => plain.blamed_lots(records, it))
+    .flat_map(lot => records.entries.filter(it => {
+      it == lot or (not records.entries.has(lot) and cards.starts(it, lot.colony))
+    }))
 }
 
 // The season's marks, with about one in four switched off.
@@ -86,8 +88,8 @@ pub fn switched_on_marks(edit dice: Rng, season: Season) -> List<Entry> {
   season.records.entries.filter(it => it.event is :foulbrood(_) | :bad_temper and dice.below(4) > 0)
 }
 
-pub fn any_gesture(edit dice: Rng, book: Records) -> Gesture {
-  stands = book.colony_ids().filter(id => book.is_stand(id))
+pub fn any_gesture(edit dice: Rng, records: Records) -> Gesture {
+  stands = records.colony_ids().filter(id => records.is_stand(id))
   Gesture {
     kind: one_of(edit dice, LinkKind.all),
     from: one_of(edit dice, stands),

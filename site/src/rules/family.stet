@@ -19,19 +19,23 @@ pub data Member {
 pub Member is fields.Fields
 
 pub fn members(season: Season, relatives: [Relative]) -> List<Member> {
-  book = season.records
-  relatives.sorted_by(it => book.walking_order(it.queen.colony)).map(relative => {
-    (colony, since) = (relative.queen.colony, words.date(book, relative.queen.since))
+  records = season.records
+  relatives.sorted_by(it => records.walking_order(it.queen.colony)).map(relative => {
+    (colony, since) = (relative.queen.colony, words.date(records, relative.queen.since))
     gone = last_day(season, relative.queen)
     Member {
       id: "{colony} {relative.queen.since}",
       colony,
-      yard: book.yards[book.yard_of(colony)].name,
-      pallet: words.pallet(book.colonies[colony].pallet),
-      hive: book.tag(colony),
+      yard: records.yards[records.yard_of(colony)].name,
+      pallet: words.pallet(records.colonies[colony].pallet),
+      hive: records.tag(colony),
       tie: relative.kin.label
         + if relative.kin == :marked { "" } else { " of {words.name(season, relative.of.colony)}" },
-      reign: if gone is some(day) { "{since} to {words.date(book, day)}" } else { "since {since}" },
+      reign: if gone is some(day) {
+        "{since} to {words.date(records, day)}"
+      } else {
+        "since {since}"
+      },
       is_laying: gone is none,
     }
   })

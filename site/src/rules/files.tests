@@ -2,24 +2,26 @@ import ./helpers { entry, link, outfit }
 import ./records { Yard }
 
 test "a season reads back, but not one that breaks a rule" {
-  var book = outfit([link(:split, 0, 8, 10), entry(8, 30, :foulbrood(20))]).records
-  expect read_records(json.encode(book)) == book
-  book.entries.push(each(link(:brood, 8, 1, 9), link(:daughter, 1, 1, 9), link(:brood, 99, 1, 9)))
-  expect read_records(json.encode(book)) is none
+  var records = outfit([link(:split, 0, 8, 10), entry(8, 30, :foulbrood(20))]).records
+  expect read_records(json.encode(records)) == records
+  records.entries.push(
+    each(link(:brood, 8, 1, 9), link(:daughter, 1, 1, 9), link(:brood, 99, 1, 9))
+  )
+  expect read_records(json.encode(records)) is none
 }
 
 expect read_records("not a season") is none
 
 test "a restocked stand reads back, but not with a colony that doesn't fit it" {
-  var book = outfit([entry(0, 10, :died), entry(12, 30, :stocked)], restocked: [0, 0]).records
-  expect read_records(json.encode(book)) == book
+  var records = outfit([entry(0, 10, :died), entry(12, 30, :stocked)], restocked: [0, 0]).records
+  expect read_records(json.encode(records)) == records
   match each(0..3) {
-    0 => book.colonies[12].tag = "200"
-    1 => book.colonies[12].pallet = 1
-    else => book.colonies[12].stand = each(1, 12, 13, 99)
+    0 => records.colonies[12].tag = "200"
+    1 => records.colonies[12].pallet = 1
+    else => records.colonies[12].stand = each(1, 12, 13, 99)
   }
 
-  expect read_records(json.encode(book)) is none
+  expect read_records(json.encode(records)) is none
 }
 
 test "names are the same whatever spaces are around them, but not those within them" {
@@ -34,7 +36,9 @@ test "names are the same whatever spaces are around them, but not those within t
       var hives = outfit().records, yards = outfit().records
       (hives.colonies[0].tag, hives.colonies[1].tag, hives.colonies[2].tag) = ("A", "AA", name)
       yards.yards = ["A", "AA", name].map(it => Yard { name: it })
-      for book in [hives, yards] { expect (read_records(json.encode(book)) == book) == is_new }
+      for records in [hives, yards] {
+        expect (read_records(json.encode(records)) == records) == is_new
+      }
     }
   }
 }

@@ -227,9 +227,9 @@ fn make_room(edit season: Season, gesture: Gesture, givers: [ColonyId]) -> List<
     if empty.size >= count { return empty[..count].sorted() }
   }
 
-  var book = copy season.records
-  added = book.add_pallet(yard, book.pallet_mates(gesture.from).size)
-  season = Season(book)
+  var records = copy season.records
+  added = records.add_pallet(yard, records.pallet_mates(gesture.from).size)
+  season = Season(records)
   added[..count]
 }
 

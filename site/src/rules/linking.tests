@@ -23,9 +23,9 @@ test "a split goes to the stand that it's dropped on, or else to an empty one in
 test "a yard with no room gets a new pallet, with tags that aren't in use" {
   split = apply(outfit(), Gesture { kind: :split, from: 0, to: :yard(0), day: 20 })
   expect split.links == [link(:split, 0, 12, 20)]
-  book = split.season.records
-  expect book.pallets_in(0) == [0, 3]
-  expect book.stands_on(3).map(it => "{book.tag(it)}") == ["112", "113", "114", "115"]
+  records = split.season.records
+  expect records.pallets_in(0) == [0, 3]
+  expect records.stands_on(3).map(it => "{records.tag(it)}") == ["112", "113", "114", "115"]
 }
 
 test "by the pallet, the living colonies are paired in order" {
@@ -83,9 +83,9 @@ expect pairs(outfit(), :split, 8, :yard(0), true) fails Refusal.not_alive(8, 20,
 expect pairs(outfit(), :brood, 0, :yard(1), false) fails Refusal.needs_a_colony
 
 test "a new pallet's tags pass over one that a file spells another way" {
-  var book = outfit().records
-  book.colonies[0].tag = each("112 ", "11\u{301}2")
-  split = apply(Season(book), Gesture { kind: :split, from: 0, to: :yard(0), day: 20 })
+  var records = outfit().records
+  records.colonies[0].tag = each("112 ", "11\u{301}2")
+  split = apply(Season(records), Gesture { kind: :split, from: 0, to: :yard(0), day: 20 })
   expect split.season.records.tag(12) == "113"
 }
 
@@ -152,13 +152,13 @@ test "each living hive of two pallets is either linked or named as left out" (
 ) {
   var dice = random.new(seed), season = outfit()
   for (yard, stands) in [(0, home), (1, ridge)] {
-    var book = copy season.records
-    for hive in book.add_pallet(yard, stands) {
-      book.entries.push(entry(hive, if dice.below(8) == 0 { 3 } else { 0 }, :stocked))
-      if dice.below(8) == 0 { book.entries.push(entry(hive, 3, :died)) }
+    var records = copy season.records
+    for hive in records.add_pallet(yard, stands) {
+      records.entries.push(entry(hive, if dice.below(8) == 0 { 3 } else { 0 }, :stocked))
+      if dice.below(8) == 0 { records.entries.push(entry(hive, 3, :died)) }
     }
 
-    season = Season(book)
+    season = Season(records)
   }
 
   (kind, day) = (drawn.one_of(edit dice, LinkKind.all), drawn.day(edit dice))

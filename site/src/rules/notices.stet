@@ -72,9 +72,9 @@ fn deaths_moved(before: Season, draft: Draft) -> Text? {
   "{deaths} to {words.date(after.records, day)}"
 }
 
-fn left_out(book: Records, colonies: [ColonyId]) -> List<Text> {
+fn left_out(records: Records, colonies: [ColonyId]) -> List<Text> {
   if colonies.is_empty() { return [] }
-  tags = in_a_row(colonies.map(colony => "{book.tag(colony)}"))
+  tags = in_a_row(colonies.map(colony => "{records.tag(colony)}"))
   [if colonies.size == 1 { "{tags} is left out." } else { "{tags} are left out." }]
 }
 

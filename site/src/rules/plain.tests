@@ -22,19 +22,23 @@ pub fn is_alive(entries: [Entry], colony: ColonyId, day: Day) -> Bool {
     and last_days(entries, colony).all(last => day <= last)
 }
 
-pub fn stand_of(book: Records, colony: ColonyId) -> StandId {
-  book.colonies[colony].stand else colony
+pub fn stand_of(records: Records, colony: ColonyId) -> StandId {
+  records.colonies[colony].stand else colony
 }
 
-fn colonies_on(book: Records, stand: StandId) -> List<ColonyId> {
-  List.filled_by(book.colonies.size, id => ColonyId(id)).filter(id => stand_of(book, id) == stand)
+fn colonies_on(records: Records, stand: StandId) -> List<ColonyId> {
+  List
+    .filled_by(records.colonies.size, id => ColonyId(id))
+    .filter(id => stand_of(records, id) == stand)
 }
 
 // The colony that's alive on the stand that day, or else the last one before it, or else its first.
-pub fn owner(book: Records, stand: StandId, day: Day) -> ColonyId {
-  own = colonies_on(book, stand)
-  for earlier in reverse book.calendar.first..=day {
-    if own.first_where(it => is_alive(book.entries, it, earlier)) is some(colony) { return colony }
+pub fn owner(records: Records, stand: StandId, day: Day) -> ColonyId {
+  own = colonies_on(records, stand)
+  for earlier in reverse records.calendar.first..=day {
+    if own.first_where(it => is_alive(records.entries, it, earlier)) is some(colony) {
+      return colony
+    }
   }
 
   stand
@@ -42,17 +46,24 @@ pub fn owner(book: Records, stand: StandId, day: Day) -> ColonyId {
 
 // The records after a change, whether or not a season could have them. `added` names stands, and
 // each of those entries is given to its colonies. A start that's only moved keeps its colony.
-pub fn changed(book: Records, removed: [Entry], added: [Entry]) -> Records {
-  early = if removed.is_empty() { dead_on_arrival(book, added) } else { [] }
-  var draft = Records { ..book, entries: book.entries.filter(it => not (removed + early).has(it)) }
+pub fn changed(records: Records, removed: [Entry], added: [Entry]) -> Records {
+  early = if removed.is_empty() { dead_on_arrival(records, added) } else { [] }
+  var draft = Records {
+    ..records,
+    entries: records.entries.filter(it => not (removed + early).has(it)),
+  }
+
   for it in early { draft.entries.push(Entry { ..it, day: it.day - 1 }) }
   for at, asked in added {
     var entry = copy asked
-    if asked.event is :link(kind, from) { entry.event = :link(kind, owner(book, from, asked.day)) }
+    if asked.event is :link(kind, from) {
+      entry.event = :link(kind, owner(records, from, asked.day))
+    }
+
     entry.colony = match (asked.event, removed.get(at)) {
       (:stocked | :link(:split, _), some(start)) => start.colony
       (:stocked | :link(:split, _), none) => new_colony(edit draft, asked.colony)
-      else => owner(book, asked.colony, asked.day)
+      else => owner(records, asked.colony, asked.day)
     }
 
     draft.entries.push(entry)
@@ -62,8 +73,8 @@ pub fn changed(book: Records, removed: [Entry], added: [Entry]) -> Records {
 }
 
 // The lots of frames that came into a finding's colony on its "Suspect since" day.
-pub fn blamed_lots(book: Records, finding: Entry) -> List<Entry> {
-  comb_in(with_takeovers(book))
+pub fn blamed_lots(records: Records, finding: Entry) -> List<Entry> {
+  comb_in(with_takeovers(records))
     .filter(it => it.colony == finding.colony and finding.event == :foulbrood(it.day))
 }
 
@@ -71,7 +82,7 @@ pub fn blamed_lots(book: Records, finding: Entry) -> List<Entry> {
 // from `changed`, and so ends with the entries that were added.
 pub fn reblamed(before: Records, after: Records, removed: [Entry], added_count: Int) -> Records {
   added = after.entries[after.entries.size - added_count..]
-  var book = copy after, followers = List<Entry>()
+  var records = copy after, followers = List<Entry>()
   for finding in after.entries[..after.entries.size - added_count] {
     lots = blamed_lots(before, finding)
     now = lots.filter_map(lot => {
@@ -89,32 +100,32 @@ pub fn reblamed(before: Records, after: Records, removed: [Entry], added_count: 
     }
 
     if finding.event == :foulbrood(since) { continue }
-    book.entries.retain(it => it != finding)
+    records.entries.retain(it => it != finding)
     followers.push(Entry { ..finding, event: :foulbrood(since) })
   }
 
   for it in followers {
-    if not book.entries.has(it) { book.entries.push(it) }
+    if not records.entries.has(it) { records.entries.push(it) }
   }
 
-  book
+  records
 }
 
 // Whether those frames could have been in the finding's colony by its day.
-pub fn reaches(book: Records, lot: Entry, finding: Entry) -> Bool {
-  play(with_takeovers(book), [Entry { ..finding, event: :foulbrood(none) }]).came_from.has(lot)
+pub fn reaches(records: Records, lot: Entry, finding: Entry) -> Bool {
+  play(with_takeovers(records), [Entry { ..finding, event: :foulbrood(none) }]).came_from.has(lot)
 }
 
 // Each death that's recorded on the very day that its stand is restocked, and any comb of that
 // colony's that's recorded as destroyed on that day too.
-fn dead_on_arrival(book: Records, added: [Entry]) -> List<Entry> {
+fn dead_on_arrival(records: Records, added: [Entry]) -> List<Entry> {
   restockings =
     added.filter(it => it.event is :stocked | :link(:split, _)).map(it => (it.colony, it.day))
-  deaths = book.entries.filter(
-    it => it.event == :died and restockings.has((stand_of(book, it.colony), it.day))
+  deaths = records.entries.filter(
+    it => it.event == :died and restockings.has((stand_of(records, it.colony), it.day))
   )
 
-  book.entries.filter(it => {
+  records.entries.filter(it => {
     deaths.has(it) or (it.event == :comb_destroyed and deaths.has(Entry { ..it, event: :died }))
   })
 }
@@ -135,28 +146,28 @@ pub fn deaths_named(said: Str) -> List<Text> {
   tags.map(tag => "{tag} to {date else ""}").sorted()
 }
 
-fn new_colony(edit book: Records, stand: StandId) -> ColonyId {
-  unused = colonies_on(book, stand).first_where(it => first_days(book.entries, it).is_empty())
+fn new_colony(edit records: Records, stand: StandId) -> ColonyId {
+  unused = colonies_on(records, stand).first_where(it => first_days(records.entries, it).is_empty())
   if unused is some(colony) { return colony }
-  book.colonies.push(Colony { ..book.colonies[stand], stand })
-  book.colonies.size - 1
+  records.colonies.push(Colony { ..records.colonies[stand], stand })
+  records.colonies.size - 1
 }
 
 // The entry as a beekeeper would give it, by its stands.
-pub fn by_stand(book: Records, entry: Entry) -> Entry {
-  var asked = Entry { ..entry, colony: stand_of(book, entry.colony) }
-  if entry.event is :link(kind, from) { asked.event = :link(kind, stand_of(book, from)) }
+pub fn by_stand(records: Records, entry: Entry) -> Entry {
+  var asked = Entry { ..entry, colony: stand_of(records, entry.colony) }
+  if entry.event is :link(kind, from) { asked.event = :link(kind, stand_of(records, from)) }
   asked
 }
 
 // Whether the entries keep the rules, no stand has two colonies on a day, and the dates give each
 // entry to the colonies that it names.
-pub fn is_a_season(book: Records) -> Bool {
-  keeps_the_rules(book.entries) and book.entries.all(entry => {
+pub fn is_a_season(records: Records) -> Bool {
+  keeps_the_rules(records.entries) and records.entries.all(entry => {
     [entry.colony, entry.source() else entry.colony].all(colony => {
-      stand = stand_of(book, colony)
-      colonies_on(book, stand).count(it => is_alive(book.entries, it, entry.day)) <= 1
-        and owner(book, stand, entry.day) == colony
+      stand = stand_of(records, colony)
+      colonies_on(records, stand).count(it => is_alive(records.entries, it, entry.day)) <= 1
+        and owner(records, stand, entry.day) == colony
     })
   })
 }
@@ -176,17 +187,18 @@ fn days_found(entries: [Entry]) -> List<(ColonyId, Day)> {
 }
 
 // The entries, and a merge for each colony that began on comb that a dead-out had left.
-pub fn with_takeovers(book: Records) -> List<Entry> {
+pub fn with_takeovers(records: Records) -> List<Entry> {
   var merges = List<Entry>()
-  for start in book.entries.filter(it => it.event is :stocked | :link(:split, _)) {
-    last = owner(book, stand_of(book, start.colony), start.day - 1)
-    fate = book.entries.filter(it => it.colony == last and it.day < start.day).map(it => it.event)
+  for start in records.entries.filter(it => it.event is :stocked | :link(:split, _)) {
+    last = owner(records, stand_of(records, start.colony), start.day - 1)
+    fate =
+      records.entries.filter(it => it.colony == last and it.day < start.day).map(it => it.event)
     if fate.has(:died) and not fate.has(:comb_destroyed) {
       merges.push(Entry { ..start, event: :link(:merge, last) })
     }
   }
 
-  book.entries + merges.sorted_by(giver)
+  records.entries + merges.sorted_by(giver)
 }
 
 // The merges that took a colony's comb to where it stands now, or none if they go in a circle.
@@ -408,12 +420,12 @@ pub fn Trace.is_ticked(self, entries: [Entry], colony: ColonyId) -> Bool? {
 }
 
 // The links between stands that a gesture asks for, whether or not a season could have them.
-pub fn links_meant(book: Records, gesture: Gesture) -> List<Entry> {
+pub fn links_meant(records: Records, gesture: Gesture) -> List<Entry> {
   Gesture { kind, from, day, .. } = gesture
-  givers = living_with(book, from, gesture)
+  givers = living_with(records, from, gesture)
   takers = match gesture.to {
-    _ if kind == :split => stands_for(book, gesture, givers)
-    :stand(to) => living_with(book, to, gesture)
+    _ if kind == :split => stands_for(records, gesture, givers)
+    :stand(to) => living_with(records, to, gesture)
     :yard(_) => []
   }
 
@@ -428,68 +440,70 @@ pub fn links_meant(book: Records, gesture: Gesture) -> List<Entry> {
 }
 
 // The records with the new pallet that some splits need, if they do. Its tags are left blank.
-pub fn with_room(take book: Records, gesture: Gesture, links: [Entry]) -> Records {
-  if links.all(it => it.colony < book.colonies.size) { return book }
-  for _ in stands(book, book.colonies[gesture.from].pallet) {
-    book.colonies.push(Colony { tag: "", pallet: book.pallets.size })
+pub fn with_room(take records: Records, gesture: Gesture, links: [Entry]) -> Records {
+  if links.all(it => it.colony < records.colonies.size) { return records }
+  for _ in stands(records, records.colonies[gesture.from].pallet) {
+    records.colonies.push(Colony { tag: "", pallet: records.pallets.size })
   }
 
-  book.pallets.push(Pallet { yard: yard_meant(book, gesture) })
-  book
+  records.pallets.push(Pallet { yard: yard_meant(records, gesture) })
+  records
 }
 
-fn stands(book: Records, pallet: PalletId) -> List<StandId> {
+fn stands(records: Records, pallet: PalletId) -> List<StandId> {
   var found = List<StandId>()
-  for id, colony in book.colonies {
+  for id, colony in records.colonies {
     if colony.pallet == pallet and colony.stand is none { found.push(id) }
   }
 
   found
 }
 
-fn living_with(book: Records, stand: StandId, gesture: Gesture) -> List<StandId> {
-  stands(book, book.colonies[stand].pallet)
-    .filter(it => (gesture.by_pallet or it == stand) and has_bees_on(book, it, gesture.day))
+fn living_with(records: Records, stand: StandId, gesture: Gesture) -> List<StandId> {
+  stands(records, records.colonies[stand].pallet)
+    .filter(it => (gesture.by_pallet or it == stand) and has_bees_on(records, it, gesture.day))
 }
 
-pub fn has_bees_on(book: Records, stand: StandId, day: Day) -> Bool {
-  colonies_on(book, stand).any(it => is_alive(book.entries, it, day))
+pub fn has_bees_on(records: Records, stand: StandId, day: Day) -> Bool {
+  colonies_on(records, stand).any(it => is_alive(records.entries, it, day))
 }
 
-fn can_be_stocked(book: Records, stand: StandId, day: Day) -> Bool {
-  is_a_season(changed(book, [], [Entry { colony: stand, day, event: :stocked }]))
+fn can_be_stocked(records: Records, stand: StandId, day: Day) -> Bool {
+  is_a_season(changed(records, [], [Entry { colony: stand, day, event: :stocked }]))
 }
 
-pub fn yard_meant(book: Records, gesture: Gesture) -> YardId {
+pub fn yard_meant(records: Records, gesture: Gesture) -> YardId {
   match gesture.to {
-    :stand(to) => book.pallets[book.colonies[to].pallet].yard
+    :stand(to) => records.pallets[records.colonies[to].pallet].yard
     :yard(to) => to
   }
 }
 
 // The pallet that it's dropped on is tried first, then the yard's others, and then a new one.
-fn stands_for(book: Records, gesture: Gesture, givers: [StandId]) -> List<StandId> {
+fn stands_for(records: Records, gesture: Gesture, givers: [StandId]) -> List<StandId> {
   (count, day) = (givers.size, gesture.day)
   if gesture.to is :stand(to) and not gesture.by_pallet and not givers.has(to) {
-    has_ended = last_days(book.entries, to).any(last => last < day)
-    if has_ended and not has_bees_on(book, to, day) { return [to] }
-    if book.entries.has(Entry { colony: owner(book, to, day), day, event: :died }) { return [to] }
+    has_ended = last_days(records.entries, to).any(last => last < day)
+    if has_ended and not has_bees_on(records, to, day) { return [to] }
+    if records.entries.has(Entry { colony: owner(records, to, day), day, event: :died }) {
+      return [to]
+    }
   }
 
   var pallets = List<List<StandId>>()
-  for id, pallet in book.pallets {
-    if pallet.yard != yard_meant(book, gesture) { continue }
-    pallets.push(stands(book, id).sorted_by(it => gesture.to != :stand(it)))
+  for id, pallet in records.pallets {
+    if pallet.yard != yard_meant(records, gesture) { continue }
+    pallets.push(stands(records, id).sorted_by(it => gesture.to != :stand(it)))
   }
 
   for pallet in pallets.sorted_by(it => gesture.to != :stand(it[0])) {
     may_restock = gesture.by_pallet and gesture.to == :stand(pallet[0])
     empty = pallet.filter(
-      it => first_days(book.entries, it).is_empty()
-        or (may_restock and not givers.has(it) and can_be_stocked(book, it, day))
+      it => first_days(records.entries, it).is_empty()
+        or (may_restock and not givers.has(it) and can_be_stocked(records, it, day))
     )
     if empty.size >= count { return empty[..count].sorted() }
   }
 
-  List.filled_by(count, at => book.colonies.size + at)
+  List.filled_by(count, at => records.colonies.size + at)
 }

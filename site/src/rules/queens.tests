@@ -85,11 +85,11 @@ test "each queen's mother and line agree with playing the season through" (seed:
 }
 
 test "every season that the first builds accepted still opens" (seed: u64) {
-  var dice = random.new(seed), book = outfit().records
+  var dice = random.new(seed), records = outfit().records
   for _ in 0..60 {
-    entries = book.entries + [Entry { ..drawn.any_entry(edit dice), day: dice.below(3) }]
-    if plain.keeps_the_rules(entries, as_first_built: true) { book.entries = entries }
+    entries = records.entries + [Entry { ..drawn.any_entry(edit dice), day: dice.below(3) }]
+    if plain.keeps_the_rules(entries, as_first_built: true) { records.entries = entries }
   }
 
-  expect files.read_records(json.encode(book)) == book
+  expect files.read_records(json.encode(records)) == records
 }

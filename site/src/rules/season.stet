@@ -295,23 +295,23 @@ pub fn Season.newcomers(edit self, stands: [StandId]) -> List<ColonyId> {
     succeeds and result == [stand] and identical(self, old self)
   }
 
-  var book = copy @records, found = List<ColonyId>()
+  var records = copy @records, found = List<ColonyId>()
   for done, stand in stands {
     invariant found.size == done and every at in 0..done {
-      found[at] < book.colonies.size and book.stand_of(found[at]) == stands[at]
+      found[at] < records.colonies.size and records.stand_of(found[at]) == stands[at]
     }
 
-    invariant book.colonies.size >= @cards.size
-      and every id in 0..@cards.size { book.colonies[id] == @records.colonies[id] }
+    invariant records.colonies.size >= @cards.size
+      and every id in 0..@cards.size { records.colonies[id] == @records.colonies[id] }
 
     unborn = @cards.find_where(it => @records.stand_of(it.colony) == stand and it.start() is none)
-    found.push(unborn else book.colonies.size)
+    found.push(unborn else records.colonies.size)
     if unborn is none {
-      book.colonies.push(Colony { ..@records.colonies[stand], stand })
+      records.colonies.push(Colony { ..@records.colonies[stand], stand })
     }
   }
 
-  if book.colonies.size > @cards.size { self = Season(book) }
+  if records.colonies.size > @cards.size { self = Season(records) }
   found
 }
 

@@ -17,8 +17,8 @@ pub fn year(day: Day) -> Int { time.Date.from_day_number(day).year }
 pub fn full_date(day: Day) -> Text { "{day_and_month(day)} {year(day)}" }
 
 // The year is only given in a season that's long enough to have the same date twice.
-pub fn date(book: Records, day: Day) -> Text {
-  if book.calendar.day_count() > 365 { full_date(day) } else { day_and_month(day) }
+pub fn date(records: Records, day: Day) -> Text {
+  if records.calendar.day_count() > 365 { full_date(day) } else { day_and_month(day) }
 }
 
 pub fn span(calendar: Calendar) -> Text {
@@ -27,9 +27,9 @@ pub fn span(calendar: Calendar) -> Text {
 
 pub fn pallet(id: PalletId) -> Text { "P{id + 1}" }
 
-pub fn hives(book: Records, stands: [StandId]) -> Text {
+pub fn hives(records: Records, stands: [StandId]) -> Text {
   if stands.size > 6 { return "{stands.size} hives" }
-  tags = stands.sorted().map(stand => "{book.tag(stand)}").join(", ")
+  tags = stands.sorted().map(stand => "{records.tag(stand)}").join(", ")
   if stands.size == 1 { "Hive {tags}" } else { "Hives {tags}" }
 }
 

@@ -38,8 +38,8 @@ pub live records = @current.records
 pub live can_undo = @history.can_undo()
 pub live can_redo = @history.can_redo()
 
-pub fn checked(book: Records) -> Season {
-  Season(book) catch _ { panic("these records have been checked already") }
+pub fn checked(records: Records) -> Season {
+  Season(records) catch _ { panic("these records have been checked already") }
 }
 
 // Another tab has saved. An Undo here would erase its work, so the history goes.

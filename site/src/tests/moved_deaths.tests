@@ -129,9 +129,9 @@ test "deleting a restocking leaves the death where it was moved to" {
 
 test "a long caption on the top lane keeps its first lines, which name the deaths, in view" {
   blank = Records { calendar: Calendar { first: 0, last: 99 } }
-  var book = outfit.add_pallets(blank, "Home", 2, 8, 0).records
-  for colony in 0..8 { book.entries.push(entry(colony, 30, :died)) }
-  tab = open_season(book)
+  var records = outfit.add_pallets(blank, "Home", 2, 8, 0).records
+  for colony in 0..8 { records.entries.push(entry(colony, 30, :died)) }
+  tab = open_season(records)
   tab.click("By the pallet")
   lift(tab, 109, 101, 30)
   caption = css(".drag-caption")

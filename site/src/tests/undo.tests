@@ -18,7 +18,7 @@ with test_tabs
 // What the page draws of the links, the lighting and the lists.
 data Picture { tones: Map<Entry, Text>, glows: List<Text>, rows: List<Text>, notes: List<Text> }
 
-data Expected { book: Records, is_temper: Bool = false, switched_off: List<Entry> = [] }
+data Expected { records: Records, is_temper: Bool = false, switched_off: List<Entry> = [] }
 
 data Run {
   tab: BrowserTab,
@@ -102,13 +102,13 @@ fn begin(seed: Int, blames: Int = 0) -> Run {
   restocked = season.records.colonies.filter_map(it => it.stand)
   tab = open_outfit(season.records.entries[8..], restocked)
   tab.resize(1400, 1800)
-  Run { tab, dice, now: Expected { book: season.records }, shown: picture(tab, season.records) }
+  Run { tab, dice, now: Expected { records: season.records }, shown: picture(tab, season.records) }
 }
 
 fn Run.take_a_step(edit self) {
   match @dice.below(18) {
     0..=3 => {
-      gesture = drawn.any_gesture(edit @dice, @now.book)
+      gesture = drawn.any_gesture(edit @dice, @now.records)
       @drag(gesture)
     }
     4..=5 => @record()
@@ -146,49 +146,50 @@ fn Run.drag(edit self, gesture: Gesture) {
   if to == gesture.from { return }
   if @tab.is_checked("By the pallet") != gesture.by_pallet { @tab.click("By the pallet") }
   drag(@tab, gesture.kind.label, @number(gesture.from), @number(to), gesture.day)
-  links = plain.links_meant(@now.book, gesture)
+  links = plain.links_meant(@now.records, gesture)
 
   // The new links are left selected, so a pallet's can be changed all at once.
-  if @mirror(plain.changed(plain.with_room(@now.book, gesture, links), [], links))
+  if @mirror(plain.changed(plain.with_room(@now.records, gesture, links), [], links))
       and @dice.below(2) == 0 {
-    made: List<Entry> = @now.book.entries[@now.book.entries.size - links.size..]
+    made: List<Entry> = @now.records.entries[@now.records.entries.size - links.size..]
     @change_selected(made)
   }
 }
 
 fn Run.record(edit self) {
-  stand = plain.stand_of(@now.book, drawn.one_of(edit @dice, @now.book.entries).colony)
+  stand = plain.stand_of(@now.records, drawn.one_of(edit @dice, @now.records.entries).colony)
   event = drawn.one_of(edit @dice, [
     Event.foulbrood(none), :bad_temper, :superseded, :died, :stocked, :comb_destroyed,
   ])
 
   // A hive whose colony has never ended isn't offered for stocking.
-  if event == :stocked and plain.last_days(@now.book.entries, stand).is_empty() { return }
+  if event == :stocked and plain.last_days(@now.records.entries, stand).is_empty() { return }
   day = drawn.day(edit @dice)
-  mates = @now.book.pallet_mates(stand)
-  by_pallet = @dice.below(3) == 0 and mates.all(it => plain.has_bees_on(@now.book, it, day))
+  mates = @now.records.pallet_mates(stand)
+  by_pallet = @dice.below(3) == 0 and mates.all(it => plain.has_bees_on(@now.records, it, day))
   if by_pallet {
-    @tab.click(words.pallet(@now.book.colonies[stand].pallet))
+    @tab.click(words.pallet(@now.records.colonies[stand].pallet))
   } else {
     select(@tab, @number(stand))
   }
 
   record(@tab, words.event(event), date_of(day))
   added = mates.filter(it => by_pallet or it == stand).map(it => entry(it, day, event))
-  fitting = added.filter(it => plain.is_allowed(@now.book, plain.changed(@now.book, [], [it])))
+  fitting =
+    added.filter(it => plain.is_allowed(@now.records, plain.changed(@now.records, [], [it])))
   _ = @mirror_edit([], fitting)
 }
 
 // Records a death, and then new bees on that stand on the same day.
 fn Run.restock_a_dead_out(edit self) {
   day = drawn.day(edit @dice)
-  mortal = @now.book.colony_ids()[..12]
-    .filter(it => plain.is_a_season(plain.changed(@now.book, [], [entry(it, day, :died)])))
+  mortal = @now.records.colony_ids()[..12]
+    .filter(it => plain.is_a_season(plain.changed(@now.records, [], [entry(it, day, :died)])))
   stand = @dice.choice(mortal) else return
   mark(@tab, @number(stand), "Died out", date_of(day))
   _ = @mirror_edit([], [entry(stand, day, :died)])
   if @dice.below(2) == 0 {
-    gesture = drawn.any_gesture(edit @dice, @now.book)
+    gesture = drawn.any_gesture(edit @dice, @now.records)
     return @drag(Gesture { ..gesture, kind: :split, to: :stand(stand), day })
   }
 
@@ -197,20 +198,20 @@ fn Run.restock_a_dead_out(edit self) {
 }
 
 fn Run.pick_an_entry(edit self) {
-  picked = drawn.one_of(edit @dice, @now.book.entries)
+  picked = drawn.one_of(edit @dice, @now.records.entries)
   @change(picked)
 }
 
 fn Run.correct_blamed_frames(edit self) {
-  picked = @dice.choice(drawn.blamed_entries(@now.book)) else return
+  picked = @dice.choice(drawn.blamed_entries(@now.records)) else return
   @change(picked)
 }
 
 fn Run.change(edit self, picked: Entry) {
   select(@tab, @number(picked.colony))
-  stand = plain.stand_of(@now.book, picked.colony)
-  card = @now.book.entries
-    .filter(it => plain.by_stand(@now.book, it).mentions(stand))
+  stand = plain.stand_of(@now.records, picked.colony)
+  card = @now.records.entries
+    .filter(it => plain.by_stand(@now.records, it).mentions(stand))
     .sorted_by(it => it.day)
   @tab.click(css(".history {row_of(card, picked)} button"))
   @change_selected([picked])
@@ -225,11 +226,11 @@ fn Run.change_selected(edit self, selected: [Entry]) {
 
   day: Day = (selected[0].day + 1 + @dice.below(drawn.day_count - 1)) % drawn.day_count
   redate(@tab, date_of(day))
-  _ = @mirror_edit(selected, selected.map(it => Entry { ..plain.by_stand(@now.book, it), day }))
+  _ = @mirror_edit(selected, selected.map(it => Entry { ..plain.by_stand(@now.records, it), day }))
 }
 
 fn Run.tick(edit self) {
-  entries = plain.with_takeovers(@now.book)
+  entries = plain.with_takeovers(@now.records)
   traced = plain.foulbrood(entries, @now.switched_on())
   open = traced.counts_from.keys().filter(it => traced.is_ticked(entries, it) == false)
   colony = @dice.choice(open) else return
@@ -249,13 +250,13 @@ fn Run.tick(edit self) {
 }
 
 fn Run.move_a_pallet(edit self) {
-  pallet = @dice.below(@now.book.pallets.size)
-  yard = 1 - @now.book.pallets[pallet].yard
+  pallet = @dice.below(@now.records.pallets.size)
+  yard = 1 - @now.records.pallets[pallet].yard
   @tab.click(words.pallet(pallet))
   @tab.click("Move pallet")
-  @tab.click(role(:menuitemradio, @now.book.yards[yard].name))
+  @tab.click(role(:menuitemradio, @now.records.yards[yard].name))
   @remember()
-  @now.book.pallets[pallet].yard = yard
+  @now.records.pallets[pallet].yard = yard
   @look()
 }
 
@@ -283,13 +284,13 @@ fn Run.change_lens(edit self) {
 // Makes in the model the edit that the page was just asked for. Returns false if it's refused.
 fn Run.mirror_edit(edit self, removed: [Entry], added: [Entry]) -> Bool {
   mark = if removed.is_empty() { added.first()?.event } else { none }
-  wanted = plain.changed(@now.book, removed, added)
+  wanted = plain.changed(@now.records, removed, added)
   if not plain.is_a_season(wanted) { return @mirror(wanted) }
-  @mirror(plain.reblamed(@now.book, wanted, removed, added.size), mark)
+  @mirror(plain.reblamed(@now.records, wanted, removed, added.size), mark)
 }
 
 fn Run.mirror(edit self, wanted: Records, mark: Event? = none) -> Bool {
-  if wanted == @now.book or not plain.is_allowed(@now.book, wanted) {
+  if wanted == @now.records or not plain.is_allowed(@now.records, wanted) {
     before = copy @shown
     @look()
     expect @shown == before
@@ -297,14 +298,14 @@ fn Run.mirror(edit self, wanted: Records, mark: Event? = none) -> Bool {
   }
 
   // A death that's new or was given a new date by hand is the last entry.
-  moved = plain.deaths_moved(@now.book, wanted)
+  moved = plain.deaths_moved(@now.records, wanted)
   if not moved.is_empty() and wanted.entries.last()?.event != :died {
     expect @tab.texts(css("[data-kind='warning']")).any(it => plain.deaths_named(it) == moved)
   }
 
   @remember()
-  has_new_pallet = wanted.pallets.size > @now.book.pallets.size
-  @now.book = if has_new_pallet {
+  has_new_pallet = wanted.pallets.size > @now.records.pallets.size
+  @now.records = if has_new_pallet {
     Records { ..stored(@tab), entries: wanted.entries }
   } else {
     wanted
@@ -323,29 +324,32 @@ fn Run.remember(edit self) {
 
 // Reads the page, and checks it against the model and the plain traces.
 fn Run.look(edit self) {
-  expect stored(@tab) == @now.book
+  expect stored(@tab) == @now.records
   expect @tab.is_disabled("Undo") == @done.is_empty()
   expect @tab.is_disabled("Redo") == @undone.is_empty()
   expect @tab.texts(css(".marks li:not(.off) label"))
-    == @now.switched_on().map(it => words.dated_entry(checked(@now.book), it))
-  @shown = picture(@tab, @now.book)
+    == @now.switched_on().map(it => words.dated_entry(checked(@now.records), it))
+  @shown = picture(@tab, @now.records)
   expect @shown.tones == @now.tones()
   expect @tab.texts(css(".by-yard .hive-chip")).sorted()
     == @now.listed().map(it => @name(it)).sorted()
 }
 
 fn Run.number(self, colony: ColonyId) -> Int {
-  @now.book.tag(colony).to_int() else panic("the outfit's tags are numbers")
+  @now.records.tag(colony).to_int() else panic("the outfit's tags are numbers")
 }
 
 fn Run.name(self, colony: ColonyId) -> Text {
-  (book, tag) = (@now.book, @now.book.tag(colony))
-  if plain.owner(book, plain.stand_of(book, colony), book.calendar.last) == colony { return tag }
-  "{tag} (ended {plain.last_days(book.entries, colony)[0] + 1} Jan)"
+  (records, tag) = (@now.records, @now.records.tag(colony))
+  if plain.owner(records, plain.stand_of(records, colony), records.calendar.last) == colony {
+    return tag
+  }
+
+  "{tag} (ended {plain.last_days(records.entries, colony)[0] + 1} Jan)"
 }
 
 fn Expected.marks(self) -> List<Entry> {
-  @book.entries.filter(it => if @is_temper {
+  @records.entries.filter(it => if @is_temper {
     it.event == :bad_temper
   } else {
     it.event is :foulbrood(_)
@@ -355,27 +359,27 @@ fn Expected.marks(self) -> List<Entry> {
 fn Expected.switched_on(self) -> List<Entry> { @marks().filter(it => not @switched_off.has(it)) }
 
 fn Expected.listed(self) -> List<ColonyId> {
-  plain.foulbrood(plain.with_takeovers(@book), @switched_on()).counts_from.keys()
-    + plain.family(@book.entries, @switched_on()).map((queen, _) => queen.colony)
+  plain.foulbrood(plain.with_takeovers(@records), @switched_on()).counts_from.keys()
+    + plain.family(@records.entries, @switched_on()).map((queen, _) => queen.colony)
 }
 
 fn Expected.tones(self) -> Map<Entry, Text> {
-  traced = plain.foulbrood(plain.with_takeovers(@book), @switched_on())
-  var tones = Map.of(links_in(@book), it => (it, Text("unlit")))
+  traced = plain.foulbrood(plain.with_takeovers(@records), @switched_on())
+  var tones = Map.of(links_in(@records), it => (it, Text("unlit")))
   for link in traced.cleared { tones[link] = "cleared" }
   for link in traced.came_from { tones[link] = "source" }
   for link in traced.went_to { tones[link] = "exposed" }
-  for link in plain.links_between_kin(@book.entries, @switched_on()) { tones[link] = "kin" }
+  for link in plain.links_between_kin(@records.entries, @switched_on()) { tones[link] = "kin" }
   tones
 }
 
-fn picture(tab: BrowserTab, book: Records) -> Picture {
-  expect tab.count(css(".chart .arc")) == links_in(book).size
-  expect tab.count(css(".lane")) == book.stand_tags().size
-  season = checked(book)
+fn picture(tab: BrowserTab, records: Records) -> Picture {
+  expect tab.count(css(".chart .arc")) == links_in(records).size
+  expect tab.count(css(".lane")) == records.stand_tags().size
+  season = checked(records)
   Picture {
-    tones: Map.of(links_in(book), it => (it, tone_of(tab, words.dated_entry(season, it)))),
-    glows: book.stand_tags().flat_map(tag => glows_of(tab, tag)),
+    tones: Map.of(links_in(records), it => (it, tone_of(tab, words.dated_entry(season, it)))),
+    glows: records.stand_tags().flat_map(tag => glows_of(tab, tag)),
     rows: listed(tab),
     notes: tab.texts(css(".marks li, .tally, .cleared li, .yard .heading")),
   }
@@ -394,6 +398,6 @@ fn row_of(entries: [Entry], wanted: Entry) -> Text {
   "li:nth-child({(entries.find(wanted) else panic("it's one of them")) + 1})"
 }
 
-fn links_in(book: Records) -> List<Entry> {
-  plain.with_takeovers(book).filter(it => it.event is :link(_, _))
+fn links_in(records: Records) -> List<Entry> {
+  plain.with_takeovers(records).filter(it => it.event is :link(_, _))
 }
