@@ -1,4 +1,5 @@
 // Which links, and which stretches of which lanes, a trace lights up.
+import ../rules/clearing
 import ../rules/inspection { Outbreak, Visit }
 import ../rules/pedigree { Pedigree }
 import ../rules/queens { Queen, mother, origin }
@@ -55,14 +56,14 @@ fn Lighting.glow(edit self, season: Season, colony: ColonyId, from: Day?, to: Da
 spec fn tone_in(season: Season, outbreak: Outbreak, link: Entry) -> Tone? {
   if outbreak.went_to.has(link) { return :exposed }
   if outbreak.came_from.has(link) { return :source }
-  if outbreak.is_cleared(season, link) { :cleared } else { none }
+  if clearing.is_cleared(season, outbreak, link) { :cleared } else { none }
 }
 
 pub fn of_outbreak(season: Season, outbreak: Outbreak) -> Lighting {
   claim every link: Entry { result.links.get(link) == tone_in(season, outbreak, link) }
 
   var lit = Lighting {}
-  lit.tint(outbreak.cleared(season), :cleared)
+  lit.tint(clearing.cleared(season, outbreak), :cleared)
   lit.tint(outbreak.came_from.keys(), :source)
   lit.tint(outbreak.went_to.keys(), :exposed)
   for _, visit in outbreak.visits { lit.light_visit(season, visit) }

@@ -2,9 +2,10 @@
 import csv
 import fields
 import ./comb { Finding, trace_comb }
-import ./inspection { Outbreak, Reason, Status, is_worth_opening, was_clean_since }
+import ./inspection { Outbreak, Reason }
 import ./records { ColonyId, Entry }
 import ./season { Season }
+import ./status { Status, is_worth_opening, was_clean_since }
 import ./words
 
 pub data Stop {
@@ -48,9 +49,9 @@ pub fn stops(season: Season, outbreak: Outbreak) -> List<Stop> {
     hive: records.tag(colony),
     name: words.name(season, colony),
     why: visit.reasons.map(reason => explain(season, reason)).join(" "),
-    state: describe(season, colony, visit.status(season)),
-    is_due: visit.status(season) == :to_inspect,
-    is_clean: visit.status(season) is :clean(_),
+    state: describe(season, colony, status.of(season, visit)),
+    is_due: status.of(season, visit) == :to_inspect,
+    is_clean: status.of(season, visit) is :clean(_),
   })
 
   listed.sort_by(stop => records.walking_order(stop.colony))

@@ -1,10 +1,11 @@
-// Turns the traces from some foulbrood findings into the colonies that have to be opened.
-import ./cards { Card, after_merges, heir_of, holder, holders, starts }
-import ./comb { Finding, finding_of, moves_comb, trace_comb }
+// Turns the traces from some foulbrood findings into the colonies that go on the inspection list.
+// `status` says which of them are still due, and `clearing` which of their comb left in time.
+import ./cards { Card, after_merges, heir_of, holder, starts }
+import ./comb { Finding, trace_comb }
 import ./records { ColonyId, Day, Entry }
 import ./season {
-  Season, handover_is_the_last_merge, start_precedes_history, history_has_just_the_takeovers,
-  takeover_parts_the_history, takes_over,
+  Season, handover_is_the_last_merge, history_has_just_the_takeovers, takeover_parts_the_history,
+  takes_over,
 }
 
 part proofs/inspection
@@ -24,6 +25,11 @@ pub data Outbreak {
   went_to: Set<Entry> = Set(),
   came_from: Set<Entry> = Set(),
   visits: Map<ColonyId, Visit> = Map(),
+}
+
+// Whether the finding is one of those that were traced.
+pub fn Outbreak.is_switched_on(self, finding: Finding) -> Bool {
+  @visits.get(finding.colony) is some(visit) and visit.reasons.has(:found(finding))
 }
 
 // One reason to open a colony, and the day from which an inspection answers it.
@@ -172,6 +178,11 @@ fn source_and_heir(season: Season, found_on: Day, link: Entry) -> List<Call> {
   [gave, Call { colony: heir, reason: :took_in(source, merged), due: max(found_on, merged + 1) }]
 }
 
+// A dead-out whose comb was taken over counts too.
+pub spec fn was_merged_away(season: Season, colony: ColonyId) -> Bool {
+  any entry in season.history { entry.event == :link(:merge, colony) }
+}
+
 spec fn is_merged_by(season: Season, colony: ColonyId, day: Day) -> Bool {
   every entry in season.history {
     if entry.event == :link(:merge, colony) { entry.day <= day }
@@ -228,13 +239,13 @@ fn gather(calls: [Call]) -> Outbreak {
 }
 
 // Whether the finding makes its own colony's comb suspect by that day.
-spec fn reaches_back_to(season: Season, finding: Finding, day: Int) -> Bool {
+pub spec fn reaches_back_to(season: Season, finding: Finding, day: Int) -> Bool {
   if finding.since is some(since) { return since <= day }
   any entry in season.records.entries { starts(entry, finding.colony) and entry.day <= day }
 }
 
 // Whether the colony held suspect comb on that day, or had before.
-spec fn Visit.is_suspect_by(self, season: Season, day: Int) -> Bool {
+pub spec fn Visit.is_suspect_by(self, season: Season, day: Int) -> Bool {
   any reason in @reasons {
     match reason {
       :found(finding) => reaches_back_to(season, Finding { ..finding, colony: @colony }, day)
@@ -262,179 +273,4 @@ pub fn Visit.suspect_from(self, season: Season) -> Day? {
 // The last day on which it gave comb that reached a marked colony.
 pub fn Visit.source_until(self) -> Day? {
   @reasons.filter_map(reason => if reason is :gave(link) { some(link.day) } else { none }).max()
-}
-
-pub type Status =
-  | infected
-  | to_inspect
-  | clean(Entry)
-  | merged_into(ColonyId)
-  | restocked(Day)
-  | destroyed(Day)
-
-spec fn is_infected(season: Season, colony: ColonyId) -> Bool {
-  any entry in season.records.entries { entry.colony == colony and entry.event is :foulbrood(_) }
-}
-
-// A dead-out whose comb was taken over counts too.
-spec fn was_merged_away(season: Season, colony: ColonyId) -> Bool {
-  any entry in season.history { entry.event == :link(:merge, colony) }
-}
-
-spec fn was_taken_over(season: Season, colony: ColonyId) -> Bool {
-  season.cards.get(colony)?.takeover() is not none
-}
-
-spec fn was_destroyed(season: Season, colony: ColonyId) -> Bool {
-  any entry in season.records.entries { entry.colony == colony and entry.event == :comb_destroyed }
-}
-
-// Whether the colony has comb that might be infected or clean. A dead-out may still have some.
-pub spec fn is_worth_opening(season: Season, colony: ColonyId) -> Bool {
-  not is_infected(season, colony)
-    and not was_merged_away(season, colony)
-    and not was_destroyed(season, colony)
-}
-
-pub spec fn was_clean_since(season: Season, colony: ColonyId, day: Int) -> Bool {
-  any entry in season.records.entries {
-    entry.colony == colony and entry.event == :found_clean and day <= entry.day
-  }
-}
-
-// The clean inspections that count.
-pub fn Visit.inspections(self, season: Season) -> List<Entry> {
-  season.cards[@colony].entries.filter(entry => entry.event == :found_clean and entry.day >= @due)
-}
-
-pub fn Visit.status(self, season: Season) -> Status {
-  spec was_clean = was_clean_since(season, @colony, @due)
-  claim (result == :to_inspect) == (is_worth_opening(season, @colony) and not was_clean)
-  claim (result is :clean(_)) == (is_worth_opening(season, @colony) and was_clean)
-  claim if result is :clean(inspection) {
-    season.records.entries.has(inspection)
-      and inspection == Entry { colony: @colony, day: inspection.day, event: :found_clean }
-      and @due <= inspection.day
-      and not was_clean_since(season, @colony, inspection.day + 1)
-  }
-
-  claim (result == :infected)
-    == (is_infected(season, @colony)
-      and not was_destroyed(season, @colony)
-      and not was_taken_over(season, @colony))
-  claim (result is :restocked(_)) == was_taken_over(season, @colony)
-  claim (result is :destroyed(_)) == was_destroyed(season, @colony)
-  claim if result is :merged_into(heir) { holder(season.cards, @colony) == heir }
-
-  card = season.cards[@colony]
-  if card.destroyed_on() is some(day) { return :destroyed(day) }
-  if card.takeover() is some(takeover) { return :restocked(takeover.day) }
-  if card.entries.any(entry => entry.event is :foulbrood(_)) { return :infected }
-  if holder(season.cards, @colony) is some(heir) and heir != @colony { return :merged_into(heir) }
-  match @inspections(season).max_by(entry => entry.day) {
-    some(inspection) => :clean(inspection)
-    none => :to_inspect
-  }
-}
-
-// Whether these traces alone would clear the comb.
-spec fn Outbreak.is_early(self, season: Season, left: Entry) -> Bool {
-  season.history.has(left)
-    and not @came_from.has(left)
-    and left.event is :link(:split | :merge | :brood, from)
-    and @visits.get(from) is some(visit)
-    and not visit.is_suspect_by(season, left.day)
-    and visit.is_suspect_by(season, Int.max_value())
-}
-
-// Whether the hive is the one that made the gift, or ever took in that one's comb.
-spec fn ever_holds(season: Season, hive: ColonyId, gift: Entry) -> Bool {
-  gift.source() is some(source)
-    and any merges in 0..season.cards.size { after_merges(season.cards, source, merges) == hive }
-}
-
-spec fn shares_comb(season: Season, gift: Entry, left: Entry) -> Bool {
-  left.source() is some(giver) and ever_holds(season, giver, gift)
-}
-
-spec fn casts_doubt(season: Season, finding: Finding, left: Entry) -> Bool {
-  trace_comb(season.history, finding, :onward).has(left)
-    or any gift in trace_comb(season.history, finding, :back) { shares_comb(season, gift, left) }
-}
-
-pub spec fn Outbreak.is_cleared(self, season: Season, left: Entry) -> Bool {
-  @is_cleared_despite(season, season.records.entries, left)
-}
-
-spec fn Outbreak.is_cleared_despite(self, season: Season, marks: [Entry], left: Entry) -> Bool {
-  @is_early(season, left)
-    and not (any gift in @came_from { shares_comb(season, gift, left) })
-    and every mark in marks {
-      if finding_of(mark) is some(finding) and not @is_switched_on(finding) {
-        not casts_doubt(season, finding, left)
-      }
-    }
-}
-
-// The comb that left a suspect colony too early to have been infected there.
-pub fn Outbreak.cleared(self, season: Season) -> List<Entry> {
-  claim every left: Entry { result.has(left) == @is_cleared(season, left) }
-
-  entries = season.history
-  early = entries.filter(entry => @left_early(season, entry))
-  var links = without_sources(season, early, @came_from.keys())
-
-  // Switching a finding off doesn't make any comb safer.
-  for at, mark in season.records.entries {
-    invariant every left: Entry {
-      links.has(left) == @is_cleared_despite(season, season.records.entries[..at], left)
-    }
-
-    finding = finding_of(mark) else continue
-    if links.is_empty() or @is_switched_on(finding) { continue }
-    exposed = trace_comb(entries, finding, :onward)
-    links = without_sources(season, links, trace_comb(entries, finding, :back))
-    links.retain(left => not exposed.has(left))
-  }
-
-  links
-}
-
-fn Outbreak.is_switched_on(self, finding: Finding) -> Bool {
-  @visits.get(finding.colony) is some(visit) and visit.reasons.has(:found(finding))
-}
-
-// Drops the links from hives that made one of these gifts, or took in the comb of one that did.
-fn without_sources(season: Season, links: [Entry], gifts: [Entry]) -> List<Entry> {
-  claim every left: Entry {
-    result.has(left)
-      == (links.has(left) and not any gift in gifts { shares_comb(season, gift, left) })
-  }
-
-  doubtful = holders_of_sources(season, gifts)
-  links.filter(left => not (left.source() is some(giver) and doubtful.has(giver)))
-}
-
-fn holders_of_sources(season: Season, gifts: [Entry]) -> Set<ColonyId> {
-  claim every hive: ColonyId {
-    result.has(hive) == any gift in gifts { ever_holds(season, hive, gift) }
-  }
-
-  Set.of(gifts.flat_map(gift => holders_of_source(season, gift)))
-}
-
-fn holders_of_source(season: Season, gift: Entry) -> List<ColonyId> {
-  claim every hive: ColonyId { result.has(hive) == ever_holds(season, hive, gift) }
-
-  holders(season.cards, gift.source() else return [])
-}
-
-fn Outbreak.left_early(self, season: Season, entry: Entry) -> Bool {
-  claim if season.history.has(entry) { result == @is_early(season, entry) }
-
-  visit = @visits.get(entry.source() else return false) else return false
-  moves_comb(entry)
-    and not @came_from.has(entry)
-    and visit.suspect_from(season) is some(day)
-    and entry.day < day
 }

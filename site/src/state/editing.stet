@@ -11,6 +11,7 @@ import ../rules/records {
 }
 import ../rules/refusals
 import ../rules/season { Refusal, Season }
+import ../rules/status
 import ../rules/ticking
 import ../rules/words
 import ./book
@@ -80,7 +81,7 @@ pub fn remove(entries: [Entry]) { _ = save(() => drafts.of_deletion(book.current
 // Ticks a hive off the inspection list on the day that the list shows, or takes the tick back.
 pub fn toggle_clean(colony: ColonyId) {
   visit = copy (tracing.outbreak.visits.get(colony) else return)
-  inspections = visit.inspections(book.current)
+  inspections = status.inspections(book.current, visit)
   if not inspections.is_empty() {
     remove(inspections)
     toasts.show("Deleted: {words.batch(book.current, inspections)}", duration: 3s)
