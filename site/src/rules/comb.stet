@@ -89,6 +89,10 @@ pub fn trace_comb(entries: [Entry], finding: Finding, direction: Direction) -> L
   found
 }
 
+// The next three are about one finding's trace along any entries, which is how Ancestry and `blame`
+// use it. `exposure_respects_dates` and `sources_respect_dates` are only about an Outbreak, which
+// has all its findings' traces together, and the claims above share their helpers with the code.
+
 // Comb that left a colony before any suspect frames arrived there is never implicated.
 pub proof fn earlier_comb_is_clear(entries: [Entry], finding: Finding, left: Entry) {
   spec onward = trace_comb(entries, finding, :onward)

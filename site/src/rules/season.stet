@@ -4,10 +4,9 @@ import ./cards {
   restocks, settles_within, starts,
 }
 import ./queens {
-  Queen, ancestor, has_circle, is_own_ancestor, is_queen, mother, origin, reigns, requeens,
-  was_found,
+  Queen, ancestor, has_circle, is_own_ancestor, is_queen, mother, origin, requeens, was_found,
 }
-import ./records { Colony, ColonyId, Day, Entry, Pallet, Records, StandId, YardId, name_key }
+import ./records { Colony, ColonyId, Day, Entry, Records, StandId, YardId, name_key }
 
 part proofs/deaths
 part proofs/season

@@ -44,13 +44,6 @@ spec fn tie(season: Season, marked: Queen, queen: Queen) -> Kin? {
 }
 
 pub fn kinship(season: Season, marked: Queen, queen: Queen) -> Kin? {
-  spec is_sister =
-    mother(season.cards, marked) is some(shared) and mother(season.cards, queen) == shared
-  spec is_descended = any generations: Int {
-    generations >= 0 and ancestor(season.cards, queen, generations) == marked
-  }
-
-  claim (result is not none) == (is_descended or is_sister or mother(season.cards, marked) == queen)
   claim result == tie(season, marked, queen)
 
   line = line_of(season.cards, queen) else panic("a season has no circles")

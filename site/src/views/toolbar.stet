@@ -1,9 +1,7 @@
 // The controls above the diagram.
 import icons { Icon }
 import ../rules/records { LinkKind }
-import ../state/book
 import ../state/dragging
-import ../state/editing
 import ../state/viewing
 import ./symbols { Sign }
 

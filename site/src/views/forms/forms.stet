@@ -1,11 +1,10 @@
 import ../../state/asking
-import ../../state/selecting
+import ../../state/book
 import ./help { Help }
 import ./link_form { LinkForm }
 import ./pallets_form { PalletsForm }
 import ./rename_form { RenameForm }
 import ./season_forms { CalendarForm, FileForm }
-import ../../state/book
 
 pub view OpenForm() {
   form = asking.shown else return
