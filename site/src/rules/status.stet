@@ -3,7 +3,7 @@ import ./cards { holder }
 import ./comb { Finding }
 import ./inspection { Outbreak, Visit, nobody_is_left_off, was_merged_away }
 import ./records { ColonyId, Day, Entry }
-import ./season { Season }
+import ./season { Season, handover_is_the_last_merge }
 
 pub type Status =
   | infected
@@ -65,6 +65,7 @@ pub fn of(season: Season, visit: Visit) -> Status {
   claim if result is :merged_into(heir) { holder(season.cards, visit.colony) == heir }
 
   card = season.cards[visit.colony]
+  proof card_has_its_fate(season, visit.colony)
   if card.destroyed_on() is some(day) { return :destroyed(day) }
   if card.takeover() is some(takeover) { return :restocked(takeover.day) }
   if card.entries.any(entry => entry.event is :foulbrood(_)) { return :infected }
@@ -93,4 +94,22 @@ pub proof fn clean_means_seen_afterward(
   }
 
   nobody_is_left_off(traced, season, findings)
+}
+
+// A colony's own card says what the whole season does of its comb.
+proof fn card_has_its_fate(season: Season, colony: ColonyId) {
+  require colony < season.cards.size
+
+  spec card = season.cards[colony]
+  claim was_destroyed(season, colony) == (card.destroyed_on() is not none)
+  claim is_infected(season, colony) == card.entries.any(entry => entry.event is :foulbrood(_))
+  claim was_merged_away(season, colony) == (card.handover() is not none)
+
+  prove every it in season.history {
+    if it.event == :link(:merge, colony) { card.handover() == it }
+  } by {
+    handover_is_the_last_merge(season, colony, it)
+  }
+
+  if card.handover() is some(merge) { handover_is_the_last_merge(season, colony, merge) }
 }
