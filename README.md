@@ -1,150 +1,206 @@
 # Queen and Comb Lines
 
-An editable diagram of a beekeeper's season. Each stand is a lane along a calendar, banded by yard.
-Brown arcs move comb, and violet arcs pass on a queen's line. It traces foulbrood along the comb and
-bad temper along the queens, and opens on an invented season of 326 colonies in eight yards.
+This page is an editable diagram of a beekeeper's season. He records his splits, merges, daughter
+queens and borrowed brood on a calendar. It then traces foulbrood along the comb, to tell him which
+hives to open, and bad temper along the queens. It opens on an invented season of 326 colonies in
+eight yards.
 
-It's a page with no server, written in Stet, whose pages are experimental. It has only been tried in
-Chromium.
+It has no server, and saves the season in the browser. It's written in Stet, whose pages are
+experimental, and has only been tried in Chromium.
 
     stet run --watch                  # serves the page, and prints its address
-    stet prove --thorough
-    stet test --thorough --scripts    # needs Chromium
+    stet prove --thorough             # proves its claims
+    stet test --thorough --scripts    # runs its tests, which need Chromium
 
-## Using it
+## The words that it uses
 
-- **Link.** Choose Split, Merge, Daughter queen or Borrowed brood, and drag from one lane to another.
-  The link takes the day on which you drop it, so a drop on the names makes none. A split finds an
-  empty stand in the yard where it lands, or gets a new pallet. With a keyboard or a finger, use
-  **Add a link**. A finger on the diagram never makes one: it selects, scrolls or does nothing.
-- **Mark.** Click a lane on a day, and record foulbrood, a bad temper, a new queen, a death or
-  destroyed comb. A mark is saved on the day that "Day to record" shows, and is refused while that's
-  impossible, half typed or blank. The field then stays empty until a date is typed or a lane is
-  clicked. Click a link or a mark to change its date or delete it.
-- **Restock.** Drop a split on a stand whose colony has gone or died that day, or record it as
-  *Stocked*.
-- **Trace.** *Disease* lights where the comb came from and went, and gives an inspection list by yard
-  to tick off, print or download. *Temper* lists a marked queen's family. *Ancestry* shows both of a
-  colony's lines. **Only traced** hides the rest.
-- **By the pallet,** a drag pairs the living hives of two pallets in order, or requeens a pallet from
-  one breeder. A merge or a loan of brood names each living hive on either pallet that it leaves out,
-  both before and after it's made. Click a pallet's name to mark or move all of it. Its mark goes on
-  just those hives that could each have it alone, and is refused with a reason only if there are none.
-- **Search** for hives, pallets or yards, with commas between them. Click a yard's name to fold it.
+- A **stand** is a numbered place for a hive, on a pallet in a yard. Each has a lane in the diagram.
+- A **colony** is the bees on a stand, from the day that they're stocked or split off until they die
+  or are merged away. To **restock** a stand is to give it another. "Hive" means a stand's colony.
+- A **dead-out** is a colony that has died, and left its comb. In a **takeover**, the next colony on
+  its stand gets that comb.
+- An **entry** is anything that's recorded on a day. A **link** is an entry between two colonies.
+  Brown links move comb, and violet ones pass on a queen's line. A **mark** is any other entry.
+- A **finding** is a mark that says that foulbrood was found in a colony.
+- A **lot** is the frames that came into a colony by one split, merge, loan of brood or takeover.
 
-The season is saved in the browser. The **Season** menu downloads it, opens one or starts an empty
-one, and `?` lists the shortcuts. A pallet or a yard can't be deleted, except by Undo. Undo also
-brings back a season that was replaced. It goes back at most 200 changes, and only until the page is
-closed or another tab saves.
+## Tracing an outbreak
 
-No two stands have the same tag, and no two yards the same name. Names that differ only by case,
-accents or spaces of any kind around them are the same name. A file with two such names is refused,
-and a saved season with them can't be read.
+Open the page on the invented season, where foulbrood was found in hive 117 on 24 Jul. If you've
+changed it, choose "Load the invented season…" from the Season menu.
 
-If a saved season can't be read, a warning offers to download its text exactly as it was saved. The
-warning lasts through edits and reloads, until the text is discarded and that's confirmed. Each such
-text has its own warning. If there's no room to keep one, the page says that it can't save changes.
+1. Look at the Disease tab. The diagram lights where 117's comb came from and where it went, and the
+   list says "8 hives to open in 4 yards".
+2. Say that you suspect the brood that 117 borrowed in May. Click Edit beside "Foulbrood in 117, 24
+   Jul", and then click "Brood from 112 into 117, 2 May" below the diagram. Hives 113 and 235 leave
+   the list, which now says "6 hives to open in 4 yards".
+3. Say that you've opened 141, and it's healthy. Set "Inspected on" to 30 Jul 2026, and tick 141.
+   The page says "141 inspected clean, 30 Jul", and five are left: 311, 103, 214, 241 and 526.
+4. Click Undo twice to bring back the eight.
 
-## Blaming frames
+For your own outfit, start an empty season from the Season menu, add pallets and drag links between
+their lanes. To trace a case, click its lane on the day that you found it, and click Foulbrood.
+Pressing `?` lists the shortcuts.
 
-- **A finding blames every lot of frames** that came into its colony on its "Suspect since" day,
-  whether that day was clicked or typed.
-- **When a blamed lot gets a new date or is deleted,** the finding becomes suspect from the earliest
-  of those lots that still reach its colony by the day of the finding. If none does, all its comb is
-  suspect again. The page says how each finding changed, and one Undo takes it all back. A finding's
-  own date never moves.
-- **A finding counts as already recorded on its day,** whatever it blames. So its colony can't be
-  marked again that day, or have another finding moved there. A season that has two still opens.
+## The rules
 
-The ticket was silent on these:
+### The diagram
 
-- **A takeover is a lot too.** It gets a new date with its restocking, and "Comb destroyed" deletes
-  it.
-- **Only the day is remembered.** If one of two blamed lots is dated later, the finding stays with
-  the other, and no longer follows the first.
-- **A new date can put blamed frames in an earlier colony on the stand.** If that colony's comb came
-  on to the marked one, all its comb is suspect again, so that they stay in the trace.
-- **A finding that follows its frames is switched on.** If it then says just what another finding of
-  that colony and day says, the two become one.
+- Search finds hives, pallets and yards, with commas between them. Clicking a yard's name folds it,
+  and "Only traced" hides the hives that aren't in the trace.
+- A stand's number has the color of its latest colony. On its lane, a bar begins each later colony,
+  and a dotted arrow is a takeover.
+- A finger selects, scrolls or does nothing. It never makes a link.
 
-## Restocking
+### Links
 
-- **A stand takes a new colony** from the day after its last one died or was merged away, any number
-  of times, and keeps its number and lane. An entry belongs to the colony that's alive there that day,
-  or else to the last one before it.
-- **Restocking on the day of a death** moves the death to the day before, along with "Comb destroyed"
-  if that's on the same day. No other date changes, and a merge never moves. The page names each such
-  hive and its new date, during a drag and afterwards, and one Undo takes it all back. By the pallet,
-  a death only moves if its stand does get a new colony. Giving a restocking a new date, or deleting
-  it, moves no death.
-- **A split that's dropped on a stand of either kind** goes there, or is refused. By the pallet, the
-  stands that can be restocked on the pallet that it's dropped on count as empty. Otherwise only
-  stands that were never used are found. Stocking a pallet restocks all that it can.
-- **The next colony takes over a dead-out's comb,** which is traced as a merge on its first day. The
-  page names each such dead-out, and says if foulbrood was found in it. A colony that was merged away
-  leaves no comb.
-- **"Comb destroyed"** leaves nothing to take over. Only a dead-out can have it, once, from the day it
-  died until the day before any restocking, and it can have no mark on a later day.
-- **Each traced colony has its own row.** Every list tells a stand's earlier colonies apart by the day
-  each ended. One whose comb was taken over or destroyed isn't due, and says so even if it had
-  foulbrood. A finding or a clean inspection is one colony's, and never excuses another.
-- **Sharing a stand makes no queens kin.** Ancestry shows the colony whose day was clicked, or the
-  latest if its number was. Its comb's line includes any that it took over.
-- **A change is refused** if it would put two colonies on a stand on one day, or pass some other entry
-  from one colony to another. No link can be dated in the gap between two.
+- To make a link, choose its kind and drag from one lane to another, or use "Add a link". A drag
+  takes the day on which it's dropped, so a drop on the names makes nothing.
+- A link is refused, changing nothing, if it's outside the season, if either colony wasn't alive
+  that day, or if it makes a queen her own ancestor. A colony begins only once and ends only once,
+  and is alive on both of those days.
+- A split goes to the stand that it's dropped on, if that was never used or is to be restocked.
+  Otherwise it finds a stand that was never used in that yard, or gets a new pallet.
+- By the pallet, a drag pairs the living hives of two pallets in order, or requeens a pallet from
+  one breeder. A merge or a loan names each living hive on either pallet that it leaves out, both
+  before and after it's made.
+- Click a link or a mark to give it a new date or delete it.
 
-The tickets were silent on these, and the owner has accepted them:
+### Marks
 
-- **A mark goes by its date,** whichever of a stand's colonies was clicked. An entry that's given a
-  new date goes to the colony of that day, except that a start or an end stays with its own.
-- **A stand's number has the color of its latest colony.** On the lane, a bar begins each later
-  colony, and a dotted arrow is comb that was taken over.
-- **A pallet passes over a stand** that has any entry on or after the day of the restocking, other
-  than a death and destroyed comb that would move back.
-- **A dead-out with any other entry on the day it died,** such as foulbrood, a link or its own start,
-  can't be restocked that day, since that entry would pass to the new colony. Stocking it alone or
-  dropping one split on it is refused, and its death stays.
-- **A hive that gives a split isn't restocked by it,** or by the rest of its pallet's, even if it died
+- Click a lane on a day to record foulbrood, a bad temper, a clean inspection, a new queen, a death,
+  destroyed comb or a stocking.
+- A mark is saved on the day that "Day to record" shows, and is refused while that's impossible,
+  half typed or blank. The field then stays empty until a date is typed or a lane is clicked.
+- Click a pallet's name to mark or move all of it. A mark for several hives goes on just those that
+  could each have it alone, and is refused, with a reason, only if there are none.
+- A colony can't get a second finding on one day, by a mark or by a new date, whatever the first one
+  blames. A season that already has two still opens.
+- A finding or a bad temper is switched on, and so traced, whenever it's new or changed. Its box
+  beside the diagram switches it off.
+
+### Restocking
+
+- A stand takes a new colony from the day after its last one died or was merged away, any number of
+  times, and keeps its number and lane. To restock it, drop a split on it or mark it as Stocked.
+- An entry belongs to the colony that's alive on its stand that day, or else to the last one before
+  it, whichever was clicked. That holds for a new date too, except that a start or an end stays with
+  its own colony. No link can be dated in the gap between two colonies.
+- A change is refused if it would put two colonies on a stand on one day, or pass some other entry
+  from one colony to another.
+- One split that's dropped on a stand whose colony has gone, or died that day, goes there or is
+  refused. A pallet's splits count the stands that can be restocked on the pallet that they're
+  dropped on as empty, and stocking a pallet restocks all that it can. Both pass over a stand that
+  has an entry on that day or later, other than those that move back.
+- A hive that gives a split isn't restocked by it, or by the rest of its pallet's, even if it died
   that day. They find other stands.
-- **Undo and Redo name the moved deaths too,** as part of the change that they take back or repeat.
-- **Any edit that makes a takeover says so,** such as deleting "Comb destroyed". It speaks of
+
+**Moved deaths**
+
+- Restocking on the day of a death moves the death back a day, along with "Comb destroyed" if that's
+  on the same day. No other date changes, and a merge never moves. By the pallet, a death only moves
+  if its stand does get a new colony.
+- A dead-out that has any other entry on the day it died, such as a finding, a link or its own
+  start, can't be restocked that day, and its death stays.
+- The page names each hive whose death moves, and its new date, during a drag, afterward and on Undo
+  and Redo.
+- Giving a restocking a new date, or deleting it, moves no death.
+
+**Takeovers**
+
+- The next colony takes over a dead-out's comb, which is traced as a merge on its first day. A
+  colony that was merged away leaves no comb.
+- "Comb destroyed" leaves nothing to take over. Only a dead-out can have it, once, from the day it
+  died until the day before any restocking, and it can have no mark on a later day.
+- Any edit that makes a takeover names the dead-out, even deleting "Comb destroyed". It warns of
   foulbrood only if that was found in the dead-out itself.
-- **A source's comb that's handed down twice** lists the source and its last holder, as merges do.
 
-## Where the brief was silent
+### Foulbrood
 
-- **How long has a marked colony been infected?** Nobody knows, so at first all of its own comb is
-  suspect, for its whole life. Edit the finding to blame one lot of frames, or to give a date, and
-  what came or went before then is dropped.
-- **A day has no order.** Comb that left on the day that suspect frames arrived is followed. A colony
-  is alive on its first day and its last.
-- **A source isn't taken to be infected.** It's listed for inspection, but what it gave to others is
-  only traced once it's marked too. If it was merged away, the hive that has its comb is listed.
-- **"Left in time" means no need to look.** It's said of comb that left before its hive became suspect
-  in the traces that are switched on. It isn't said if any finding, on or off, makes that hive suspect
-  by that day, or makes it a possible source or the holder of a source's comb, whatever the dates. A
-  holder still counts once it's been merged away in turn. Comb that's only denied its green is unlit,
-  and puts nobody on the list.
-- **A daughter belongs to the queen who was in the breeder's hive that morning,** as a split's does,
-  or on a colony's first day to its first queen. A hive's own daughter is recorded as *Superseded*,
-  and not by a link to itself.
-- **A queen isn't her hive.** A colony may later be given its old queen's granddaughter, and two
-  established hives may swap daughters in a day. So a circle can only be made on the first day of
-  each colony in it, and that's what is refused. A supersedure on a colony's first day is one.
-- **Queens stay put.** The half of a split that keeps the old queen keeps the hive's number. The
-  other half raises her daughter, unless it's given a queen that day. A merge keeps the receiver's.
-- **A temper belongs to the queen who was there that morning,** even if she's replaced the same day.
-  It's traced to her mother, sisters and descendants, but not to nieces.
-- **A clean inspection counts** from the day of the finding, but only from the day after the last
-  suspect frames arrive, since the hive may have been opened before they went in. It ticks off one
-  hive, and doesn't shorten the trace.
-- **A tick is dated** by "Inspected on", which stays in view above the list. That's the day of the
-  season's latest entry until it's set. Then it stays until it's changed, the page is reloaded or the
-  season is replaced in that tab. A tick is refused if the date is blank, outside the season or too
-  soon to count. If it's too soon, the page names the first day that would count. Taking a tick back
-  deletes each of that hive's inspections that count.
-- **A mark that's new or changed is switched on.** Switching one isn't a step of Undo, but Undo puts
-  the switches back as they were before the change that it undoes.
+- Nobody knows how long a colony has been infected, so at first a finding suspects all of its comb,
+  for its whole life. Once it's given a "Suspect since" day, what came or went before that is
+  dropped.
+- Comb is **exposed** ("Went to") if it left a marked hive that was suspect by then, or a hive that
+  exposed comb had reached by then. So comb that left before suspect frames came is never implicated
+  by them. A day has no order, so comb that left on the day that they came is exposed.
+- Comb is **traced back** ("Came from") if it reached a marked hive while that was suspect, up to
+  the day of the finding, or reached a hive by the day that it gave traced-back comb away. The hive
+  that such comb came from is a **source**. A source isn't taken to be infected, so what it gave to
+  others is only traced once it's marked too.
+- Comb has **left in time**, and needs no look, if its hive only became suspect afterward in the
+  traces that are switched on, and no finding casts doubt on it. A finding does that, whether it's
+  on or off, if it exposes the comb, or makes its hive a source or ever the holder of a source's
+  comb, whatever the dates. Comb that's only in doubt is unlit, and puts nobody on the list.
+- Just those three kinds of link are lit. One that's both exposed and traced back shows as exposed.
+
+### Blaming frames
+
+- A finding **blames** every lot that came into its colony on its "Suspect since" day, whether that
+  day was typed or a lot was clicked.
+- When a blamed lot gets a new date or is deleted, the finding follows it. It becomes suspect from
+  the earliest of those lots that still reach its colony by the day of the finding, or else all its
+  comb is suspect again. The page says how each finding changed. A finding's own date never moves.
+- A takeover gets a new date with its restocking, and "Comb destroyed" deletes it.
+- Only the day is remembered. If one of two blamed lots is dated later, the finding stays with the
+  other, and no longer follows the first.
+- A new date can put a blamed lot in an earlier colony on the stand. If that colony's comb came on
+  to the marked one, all its comb is suspect again, so that the lot stays in the trace.
+- If a finding comes to say just what another of that colony and day says, the two become one.
+
+### The inspection list
+
+- The list goes by yard, and can be ticked off, printed or downloaded. A hive is listed if it's
+  marked, got exposed comb, is a source, or now holds the comb of a source that was merged away. If
+  a source's comb was handed on twice, the source and its last holder are listed.
+- Each colony has its own row, and every list tells a stand's earlier colonies apart by the day each
+  ended. A finding or a clean inspection is one colony's, and never excuses another.
+- A listed hive is due unless it has foulbrood, was merged away, had its comb taken over or
+  destroyed, or has a clean inspection that counts. Its row says that its comb was taken over or
+  destroyed even if it had foulbrood.
+- An inspection counts from the day of the finding, but only from the day after the hive last got
+  exposed comb or a merged source's, since it may have been opened before that went in. It doesn't
+  shorten the trace. A clean hive shows the date of its latest inspection.
+- A tick records an inspection on the day in "Inspected on", which stays in view above the list.
+  That's the day of the season's latest entry until it's set. Then it stays until it's changed, the
+  page is reloaded or the season is replaced in that tab.
+- A tick is refused if its date is blank, outside the season or too soon to count. If it's too soon,
+  the page names the first day that would count. Taking a tick back deletes each of that hive's
+  inspections that count.
+
+### Queens
+
+- Queens stay put. The half of a split that keeps the old queen keeps the hive's number, and the
+  other half raises her daughter, unless it's given a queen that day. A merge keeps the receiver's
+  queen, and sharing a stand makes no queens kin.
+- A daughter, or a bad temper, belongs to the queen who was in the hive that morning, even if she's
+  replaced that day. On a colony's first day, it belongs to its first queen. A hive's own daughter
+  is recorded as Superseded, and not by a link to itself.
+- A colony may later be given its old queen's granddaughter, and two established hives may swap
+  daughters in a day. So a queen could only be her own ancestor by a circle on the first day of each
+  colony in it. A supersedure on a colony's first day is such a circle.
+- The Temper tab lists a marked queen with her mother, sisters and descendants, but not her nieces.
+- The Ancestry tab shows both lines of the colony whose day was clicked, or of a stand's latest if
+  its number was. Its comb's line includes any that it took over.
+
+### Names
+
+- No two stands have the same tag, and no two yards the same name. Names that differ only by case,
+  accents or spaces of any kind around them are the same name. A file with two such names is
+  refused, and a saved season with them can't be read.
+- A pallet or a yard can't be deleted, except by Undo.
+
+### Saving and Undo
+
+- The Season menu downloads the season, opens one or starts an empty one.
+- One Undo takes back a whole change, with its traces, the deaths that it moved and the findings
+  that followed it. It also brings back a season that was replaced. It goes back at most 200
+  changes, and only until the page is closed or another tab saves.
+- Switching a mark on or off isn't a step of Undo, but Undo puts the switches back as they were
+  before the change that it undoes.
+- If a saved season can't be read, a warning offers to download its text exactly as it was saved.
+  The warning lasts through edits and reloads, until the text is discarded and that's confirmed.
+  Each such text has its own warning. If there's no room to keep one, the page says that it can't
+  save.
 
 ## Known limits
 
@@ -157,169 +213,83 @@ The tickets were silent on these, and the owner has accepted them:
   the click that adds the link.
 - A pen drags a link as a mouse does.
 
-## The rules, and how they're kept
+## What's proved, and what's only tested
 
-The proofs are about the rules, which take a season and a change or some marks, and give an answer.
+The proofs are about functions that take a season and a change or some marks, and give an answer.
 What the page hands to them, and how it shows and saves their answers, is only tested. No proof says
-that the page can't crash or hang. [REVIEWS.md](REVIEWS.md) has what reviews have found.
+that the page can't crash or hang.
 
-### Links
+It's proved that:
 
-Every change, file and saved season is checked when it's made or opened. It's proved, in `season`,
-that none gets through unless:
+- **Every change, file and saved season** is checked. None gets through with a link whose colonies
+  weren't both alive, a colony that begins or ends twice, a queen who's her own ancestor, two
+  colonies on a stand at once, or an entry that belongs to the wrong one.
+- **A change to the entries** leaves the season as it was if it's refused. Otherwise it adds and
+  removes just what it was given, apart from moved deaths and findings that follow their lots, and
+  gives no colony a second finding on one day.
+- **An accepted drag or link form** adds only links, with the kind, the day and the hives or pallets
+  that were asked for. A split begins a colony on the stand or pallet that was pointed at, or on a
+  stand that was never used. A pallet's merge or loan finds just the hives that it leaves out.
+- **Three links are always accepted** from one living hive on a day of the season. They're a split
+  onto a stand that was never used, a new loan to another living hive, and a merge into another, if
+  the giver has no end or later entry and the receiver is never merged away or replaced.
+- **An accepted mark** has the kind and the day that were asked for. If any of the chosen stands
+  could have it alone, which is found by trying each, it goes on just those, once each.
+- **A drag, a link form or a mark** moves just the deaths and destroyed comb that the rules say.
+- **The traces of foulbrood** light just the comb that the rules call exposed, traced back or left
+  in time. They go only along links and takeovers, in order of date, and never miss a takeover.
+- **A blamed lot** is still traced back after a change, if it still reaches its colony by the day of
+  the finding. Following the lots changes only what findings blame.
+- **The inspection list** has just the hives that the rules say, once each, with the right tag,
+  yard, reasons and clean date. If one was merged away, the hive that has its comb is listed. Just
+  the right ones are due, except that for a merged source's comb it's proved only that no inspection
+  counts too soon.
+- **A tick** is allowed just if its date is in the season and counts, and makes an inspection that
+  day.
+- **Each queen's mother,** and the queen that a temper belongs to, are those that the rules say. A
+  marked queen's family is just those that the rules name, each with her closest tie.
+- **An unreadable save** is only discarded after a yes in a dialog.
 
-- Both colonies of every link were alive on its day.
-- Each colony begins at most once, and ends at most once.
-- No queen is her own ancestor.
+Every other rule is only tested. In particular, it's only tested that:
 
-Also proved, in `season` and `linking`:
+- Any other good change is accepted, including every restocking and every mark.
+- A refusal gives the right reason. The proofs say only that a link outside the season is refused
+  for that, that a hive which the season's check calls not alive wouldn't be, and that the check
+  never speaks of a circle while a new queen has no living hive.
+- Pallets are paired in order, a split gets the right stand, and a mark or an entry with a new date
+  goes to the colony of its day. A mark or a tick is saved on the day that its field shows.
+- A change to the entries leaves names and places alone, and a change to those or to the season's
+  dates keeps the entries.
+- What became of each blamed lot is found, and its finding is then suspect from the right day.
+- The Temper list has each queen once, with the right hive, yard and days.
+- The notices are right, Undo brings everything back, and nothing else loses an unreadable save.
 
-- A refused change to the entries leaves the season as it was. An accepted one adds and removes just
-  the entries that it was given, apart from the deaths that move under *Stands*, and the findings
-  that follow their frames under *Foulbrood*.
-- An accepted drag or link form adds one or more links, and no other entry. Each has the kind and the
-  day that were asked for, and joins the hives or pallets that were pointed at. A split instead
-  begins a new colony, on the stand or pallet that was pointed at, or on a stand that was never used.
-- Three links from one living hive, on a day of the season, are always made just as they're drawn:
-  - a split onto a stand that was never used;
-  - a new loan of brood to another living hive;
-  - a merge into another living hive, if the giver has no end and no later entry, and the receiver is
-    never merged away and its stand isn't restocked later.
-- A drag or link form that's dated outside the season is refused for that reason.
-- A merge or a loan by the pallet finds every hive that it leaves out: each one on either pallet
-  that's alive that day and in none of its links. It finds no others.
+The tests work in these ways:
 
-Only tested:
-
-- That any other good change is accepted. That includes every restocking and every mark.
-- That an entry with a new date has the kind, the day and the hives that were asked for.
-- That a finger never makes a link, and which names count as the same.
-- How pallets are paired, and which stand or new pallet a split gets.
-- That a change to the entries leaves names and places alone, and that a change to names, pallets or
-  the season's dates keeps the entries.
-- That a refusal gives the right reason. Two parts are proved of the check above: a hive that it calls
-  not alive wouldn't be, and it never blames a circle of queens while a new queen has no living hive.
-
-### Marks
-
-Proved, in `marking` and `season`:
-
-- An accepted mark has the kind and the day that were asked for.
-- If any of the chosen stands could have it alone, an accepted mark goes on just those, once each.
-  That's found by trying it on each of them.
-- No change to the entries gives a colony a second finding on one day, whatever the first blames.
-
-Only tested: that the day asked for is the one on show, that a mark goes to the stand's colony of
-that day, and that a pallet's is refused just if none of its hives could have it.
-
-### Stands
-
-Proved of every season, in `season`:
-
-- A stand never has two colonies on one day.
-- An entry always belongs to the colony that had its stand on its day, or else the last one before.
-  No change passes some other entry to a different colony.
-
-Proved of every accepted drag, link form and mark, in `season`, `linking` and `marking`:
-
-- Restocking a stand on the day that its colony died moves the death back by one day, along with
-  "Comb destroyed" if it's on that day. A death on a colony's first day never moves.
-- No other entry changes, and none is lost. A finding may then follow its frames, as under
-  *Foulbrood*.
-
-Only tested: that the page names each moved death and each dead-out whose comb is taken over, that
-one Undo takes it all back, that a new date for a restocking or its deletion moves no death, and when
-"Comb destroyed" is refused.
-
-### Foulbrood
-
-Proved in `comb`, `blame`, `inspection`, `checklist`, `lighting` and `ticking`. Here a hive means one
-colony, and taking over a dead-out's comb counts as a merge.
-
-Blamed frames:
-
-- After a change, each lot that a finding blamed is still traced back from it, if that lot still
-  reaches its colony by the day of the finding, directly or through other hives.
-- Following them changes only what findings blame. No finding's day moves, and no other entry
-  changes.
-- Only tested: finding what became of each lot, which day the finding is then suspect from, that the
-  others stay as they were, and that the page says so and makes it one step of Undo.
-
-The traces:
-
-- They go only along recorded links and takeovers, and never miss a takeover. There's one wherever a
-  colony begins on a stand whose last colony died and didn't have its comb destroyed.
-- Comb is *exposed* ("Went to") just if it left a marked hive that was suspect by then, or a hive that
-  exposed comb had reached by then. So comb that left before suspect frames came is never implicated
-  by them.
-- Comb is *traced back* ("Came from") just if it reached a marked hive while that was suspect, up to
-  the day of the finding, or reached a hive by the day that it gave traced-back comb away. The hive
-  that such comb came from is a *source*.
-- Every link in either trace leads to or from a marked hive, by links in order of date.
-- Comb has "Left in time" just if its hive became suspect only after it left, and no finding, on or
-  off, casts doubt on it. A finding does that if it exposes the comb, or makes its hive a source or
-  one that a source's comb was merged into.
-- Just those three kinds of link are given a color. One that's on both traces shows as exposed.
-
-The inspection list:
-
-- A hive is listed just if it's marked, got exposed comb, is a source, or holds the comb of a source
-  that was merged away. It's listed once, with its own tag and yard, and for just the reasons that
-  the traces give.
-- A listed hive is due unless it has foulbrood, was merged away, had its comb destroyed, or has a
-  clean inspection that counts. If it was merged away, the hive that has its comb is listed.
-- An inspection counts from the day of the finding, but only from the day after the hive last got
-  exposed comb or a merged source's. For a merged source's, it's proved that none counts too soon,
-  and only tested that one counts as soon as it should.
-- A clean hive's date is that of its latest inspection.
-- A tick is allowed just if its date is in the season and counts for that hive, and it makes an
-  inspection on exactly that day. That this is the date on show, and is saved, is only tested.
-
-### Queens
-
-Proved, in `queens` and `temper`:
-
-- A queen's mother is just the one that the entries give, by the rules under *Where the brief was
-  silent*. A queen is nobody's mother on the day that she comes, unless she's her colony's first.
-- A temper belongs to the queen who was there that morning, or on a colony's first day to its first
-  queen.
-- A temper's family is just the marked queens and their mothers, sisters and descendants, each with
-  her closest tie.
-
-Only tested: that the Temper list has each of them once, with the right hive, yard and days.
-
-### Unreadable saves
-
-It's proved, in `app`, that the page only discards one after a yes in a dialog. That nothing else
-loses its text, and that its download is exact, is only tested, on random runs in two tabs.
-
-### How the rest is tested
-
-- **On random seasons,** against a slow model that calls none of the rules (`rules/plain.tests`):
-  which changes and gestures are accepted, the hives that a pallet's mark goes on, the moved deaths
-  that are named, how findings follow their frames, both traces, the inspection list's order, and the
-  days for which each lane is lit. Also that a season which an earlier build accepted still opens,
-  unless two of its names are now the same.
-- **Undo and Redo,** on the real page, through eight random runs of 30 steps with fixed seeds. They
-  mix drags, refusals, deletions, new dates, pallets, ticks, switched-off marks and restockings on
-  the day of a death, on seasons with restocked stands. After each step, what's saved, the links'
-  colors and the listed hives have to match the model, and a moved death has to be named. After Undo
-  or Redo, the lists and the lighting have to be just as they were. Three more runs only correct
-  blamed frames.
-- **Touches and typed dates,** on the real page, through random runs with fixed seeds. Touch is
+- Random seasons are compared with a slow model that calls none of the rules. That covers which
+  changes are accepted, a pallet's marks, moved deaths, findings that follow their lots, both
+  traces, the list's order, the days for which each lane is lit, and that earlier builds' seasons
+  still open, unless two of their names are now the same.
+- Undo and Redo are compared with that model on the real page, through eleven random runs of edits
+  with fixed seeds. Touches, typed dates and unreadable saves have random runs too. Touch is
   emulated, and hasn't been tried on a real phone.
-- **By examples alone:** the Ancestry tab, all wording and the days in it, search, folding, the forms,
-  files, printing, two tabs' edits at once and the drawing's geometry.
-- **By hand alone:** that the latest entries outlast a killed browser.
+- Examples alone cover Ancestry, the wording, search, folding, the forms, files, printing, two tabs'
+  edits at once and the drawing's geometry.
+- That the latest entries outlast a killed browser was only tried by hand.
 
 ## The code
 
-In `site/src`, `rules` has the season and its traces, and `drawing` has the geometry. Neither has
-vars or views. `state` holds the page's vars and `views` draws them. The styles are in `site/styles`.
-The longer proofs are in `rules/proofs`.
+The code is in `site/src`, and the styles are in `site/styles`.
+
+- `rules` has the season, its traces and their claims, and `drawing` has the geometry. Neither has
+  vars or views, and their tests are beside them. The longer proofs are in `rules/proofs`.
+- `state` holds the page's vars, and `views` draws them. Every edit becomes a `Draft`, which
+  `state/editing.stet` saves and `rules/notices.stet` puts into words.
+- `tests` has the tests of the real page, with a file for each subject of the rules above.
 
 Each colony has its own id, and a stand has that of its first. Takeovers are never saved. A season
-works them out, and adds them to the `history` that comb is traced along.
+works them out, and adds them to the `history` that comb is traced along. The spec functions and the
+slow model in `rules/plain.tests` repeat the rules on purpose, so keep them apart from the code.
 
 The page uses Stet's look, data table, panes, undo, icons, dialogs, toasts, tabs, menus, tooltips,
 shortcuts, uploads and combobox. It leaves out `zoomable`, which scales both ways, where here only
